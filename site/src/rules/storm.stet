@@ -1,0 +1,90 @@
+// An imaginary storm, which is drawn as keyframes and moves in a straight line between them.
+import ./clock { Minute }
+import ./geometry { Line, Point, Spot, between }
+
+pub const least_radius = 40
+pub const most_radius = 800
+pub const least_wind = 10
+pub const most_wind = 300
+
+// In the map's units.
+pub type Radius = Int where least_radius <= it <= most_radius
+
+// In km/h.
+pub type Wind = Int where least_wind <= it <= most_wind, "Give a wind from 10 to 300 km/h."
+
+pub data Keyframe { minute: Minute, eye: Spot, radius: Radius, peak: Wind }
+
+// The storm at one moment. Its wind is `peak` at the eye, and falls evenly to nothing at `radius`.
+pub data Shape { eye: Point, radius: F64, peak: F64 }
+
+pub type Storm { pub readonly keyframes: List<Keyframe> } where keyframes.size > 0
+  claim every i in 1..@keyframes.size { @keyframes[i - 1].minute < @keyframes[i].minute }
+
+pub fn Storm.new(first: Keyframe) -> Storm { Storm { keyframes: [first] } }
+
+// Adds a keyframe, in place of any that's at the same minute.
+pub fn Storm.set(edit self, keyframe: Keyframe) {
+  claim @keyframes.has(keyframe)
+
+  index = @keyframes.find_where(other => other.minute >= keyframe.minute) else @keyframes.size
+  if index < @keyframes.size and @keyframes[index].minute == keyframe.minute {
+    @keyframes[index] = keyframe
+  } else {
+    @keyframes.insert(index, keyframe)
+  }
+}
+
+// Moves a keyframe as near to `minute` as it can go without passing its neighbors.
+pub fn Storm.retime(edit self, index: Size, minute: Int) {
+  require index < @keyframes.size
+
+  earliest = if index > 0 { @keyframes[index - 1].minute + 1 } else { 0 }
+  latest = if @keyframes.get(index + 1) is some(next) { next.minute - 1 } else { clock.length }
+  @keyframes[index].minute = minute.clamp(earliest, latest)
+}
+
+// A storm always keeps one keyframe.
+pub fn Storm.remove(edit self, index: Size) {
+  if @keyframes.size > 1 and index < @keyframes.size { _ = @keyframes.remove(index) }
+}
+
+// Before its first keyframe and after its last, the storm stands still.
+pub fn Storm.shape_at(self, minute: Int) -> Shape {
+  index = @keyframes.find_last_where(keyframe => keyframe.minute <= minute)
+    else return @keyframes[0].shape()
+
+  last = @keyframes[index]
+  next = @keyframes.get(index + 1) else return last.shape()
+  fraction = F64(minute - last.minute) / F64(next.minute - last.minute)
+  Shape {
+    eye: Line { from: last.eye.point(), to: next.eye.point() }.point_at(fraction),
+    radius: between(F64(last.radius), F64(next.radius), fraction),
+    peak: between(F64(last.peak), F64(next.peak), fraction),
+  }
+}
+
+// A keyframe that would leave the storm as it is.
+pub fn Storm.keyframe_at(self, minute: Minute) -> Keyframe {
+  shape = @shape_at(minute)
+  Keyframe {
+    minute,
+    eye: shape.eye.spot(),
+    radius: nearest_radius(shape.radius),
+    peak: shape.peak.round().to_int_clamped(least_wind, most_wind),
+  }
+}
+
+pub fn nearest_radius(radius: F64) -> Radius {
+  radius.round().to_int_clamped(least_radius, most_radius)
+}
+
+fn Keyframe.shape(self) -> Shape {
+  Shape { eye: @eye.point(), radius: F64(@radius), peak: F64(@peak) }
+}
+
+// How far from the eye the wind is at least this strong, if it is anywhere.
+pub fn Shape.reach_of(self, wind: Wind) -> F64? {
+  if F64(wind) > @peak { return none }
+  @radius * (1.0 - F64(wind) / @peak)
+}
