@@ -21,10 +21,9 @@ spec fn time_taken(way: [Link]) -> Int { way.sum(link => Int(link.minutes)) }
 
 // The brief's rule, for a vehicle that follows `way` without stopping.
 pub spec fn stays_open(way: [Link], leaves: Int) -> Bool {
-  every i in 0..way.size {
-    enters = leaves + time_taken(way[..i])
-    every minute in enters..enters + way[i].minutes { is_open(way[i], minute) }
-  }
+  first = way.first() else return true
+  arrives = leaves + first.minutes
+  (every minute in leaves..arrives { is_open(first, minute) }) and stays_open(way[1..], arrives)
 }
 
 // Follows a way for as long as it's open.
@@ -33,7 +32,9 @@ pub fn drive(way: [Link], leaves: Int) -> Drive {
   claim if result.halt is none { result.ends == leaves + time_taken(way) }
 
   var stretches = List<Stretch>(), now = leaves
-  for link in way {
+  for i, link in way {
+    invariant stays_open(way, leaves) == stays_open(way[i..], now)
+
     if now + link.minutes > link.closes {
       is_partway = now < link.closes
       if is_partway {

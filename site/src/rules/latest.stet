@@ -1,0 +1,113 @@
+// The last minute at which a vehicle can leave a place and still get through to a goal.
+import ./clock
+import ./travel { Link, stays_open }
+
+pub data LastChance { leaves: Int, way: List<Link> }
+
+// Whether a way is made of these links, end to end, and goes from `from` to one of the goals.
+spec fn leads(links: [Link], way: [Link], from: Int, goals: [Int]) -> Bool {
+  first = way.first() else return goals.has(from)
+  links.has(first) and first.from == from and leads(links, way[1..], first.to, goals)
+}
+
+spec fn works(links: [Link], way: [Link], from: Int, goals: [Int], leaves: Int) -> Bool {
+  0 <= leaves <= clock.length and leads(links, way, from, goals) and stays_open(way, leaves)
+}
+
+spec fn is_real(links: [Link], chance: LastChance, from: Int, goals: [Int]) -> Bool {
+  0 <= chance.leaves <= clock.length
+    and every leaves in 0..chance.leaves + 1 { works(links, chance.way, from, goals, leaves) }
+}
+
+// It's none if even a vehicle that left as the drill began wouldn't get through.
+pub fn last_chance(links: [Link], from: Int, goals: [Int]) -> LastChance? {
+  // The way that's given works at the minute that's given, and at any before it.
+  claim if result is some(chance) { is_real(links, chance, from, goals) }
+
+  // No way at all works any later.
+  claim every way: List<Link> {
+    every leaves: Int {
+      if works(links, way, from, goals, leaves) { result is some(last) and leaves <= last.leaves }
+    }
+  }
+
+  var best = Map<Int, LastChance>()
+  for i, goal in goals {
+    invariant all_real(links, best, goals) and has_goals(best, goals[..i])
+
+    best[goal] = LastChance { leaves: clock.length, way: [] }
+  }
+
+  loop {
+    invariant all_real(links, best, goals) and has_goals(best, goals)
+
+    if not improve(edit best, links, goals) { break }
+  }
+
+  prove every way: List<Link> {
+    every leaves: Int {
+      if works(links, way, from, goals, leaves) { allows(best, from, leaves) }
+    }
+  } by {
+    none_is_later(links, best, way, from, goals, leaves)
+  }
+
+  best.get(from)
+}
+
+// Works backward along each link, and returns whether that let any place leave later.
+fn improve(edit best: Map<Int, LastChance>, links: [Link], goals: [Int]) -> Bool {
+  proved require all_real(links, best, goals) and has_goals(best, goals)
+  claim all_real(links, best, goals) and has_goals(best, goals)
+  claim result or every link in links { is_settled(best, link) }
+
+  var has_improved = false
+  for i, link in links {
+    invariant all_real(links, best, goals) and has_goals(best, goals)
+    invariant has_improved or every earlier in links[..i] { is_settled(best, earlier) }
+
+    onward = best.get(link.to) else continue
+    leaves = min(onward.leaves, link.closes) - link.minutes
+    if leaves < 0 or (best.get(link.from) is some(known) and known.leaves >= leaves) { continue }
+    best[link.from] = LastChance { leaves, way: [link] + onward.way }
+    has_improved = true
+  }
+
+  has_improved
+}
+
+spec fn all_real(links: [Link], best: Map<Int, LastChance>, goals: [Int]) -> Bool {
+  every place, chance in best { is_real(links, chance, place, goals) }
+}
+
+spec fn allows(best: Map<Int, LastChance>, place: Int, leaves: Int) -> Bool {
+  best.get(place) is some(chance) and leaves <= chance.leaves
+}
+
+spec fn has_goals(best: Map<Int, LastChance>, goals: [Int]) -> Bool {
+  every goal in goals { allows(best, goal, clock.length) }
+}
+
+// This link offers nothing better than what's known.
+spec fn is_settled(best: Map<Int, LastChance>, link: Link) -> Bool {
+  onward = best.get(link.to) else return true
+  leaves = min(onward.leaves, link.closes) - link.minutes
+  leaves < 0 or allows(best, link.from, leaves)
+}
+
+// Once no single link offers anything better, no longer way does either.
+proof fn none_is_later(
+  links: [Link],
+  best: Map<Int, LastChance>,
+  way: [Link],
+  from: Int,
+  goals: [Int],
+  leaves: Int,
+) {
+  require has_goals(best, goals) and every link in links { is_settled(best, link) }
+  claim if works(links, way, from, goals, leaves) { allows(best, from, leaves) }
+
+  if way.first() is some(first) {
+    none_is_later(links, best, way[1..], first.to, goals, leaves + first.minutes)
+  }
+}
