@@ -17,7 +17,7 @@ pub data Drive { stretches: List<Stretch>, ends: Int, halt: Halt? }
 
 spec fn is_open(link: Link, minute: Int) -> Bool { minute < link.closes }
 
-spec fn time_taken(way: [Link]) -> Int { way.sum(link => Int(link.minutes)) }
+pub spec fn time_taken(way: [Link]) -> Int { way.sum(link => Int(link.minutes)) }
 
 // The brief's rule, for a vehicle that follows `way` without stopping.
 pub spec fn stays_open(way: [Link], leaves: Int) -> Bool {

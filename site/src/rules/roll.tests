@@ -1,0 +1,34 @@
+import ./village { chapel, islet, mill, school, shore, small_village }
+
+fn names(families: [Family]) -> List<Text> { families.map(family => Text(family.name)) }
+
+test "a family that doesn't fit waits, and a smaller one behind it boards" {
+  var roll = Roll(small_village())
+  expect names(roll.board(:truck, shore, school)) == ["Abad", "Cruz"]
+  expect roll.people_aboard(:truck) == 9 and roll.people_at_home(shore) == 5
+
+  roll.arrive(:truck)
+  expect roll.people_aboard(:truck) == 0 and roll.people_inside(school) == 9
+  expect names(roll.board(:truck, shore, school)) == ["Bato"]
+  expect roll.people_sheltered() == 9 and roll.people_unsheltered() == 16
+}
+
+test "two vehicles can't be promised the same places in a shelter" {
+  var roll = Roll(small_village())
+  expect names(roll.board(:truck, shore, chapel)) == ["Abad", "Cruz"]
+  expect roll.board(:first_boat, islet, chapel).is_empty()
+}
+
+test "people who are stuck stay aboard, and give up their places" {
+  var roll = Roll(small_village())
+  _ = roll.board(:truck, shore, chapel)
+  roll.strand(:truck)
+  roll.arrive(:truck)
+  expect roll.people_aboard(:truck) == 9 and roll.people_inside(chapel) == 0
+  expect names(roll.board(:first_boat, islet, chapel)) == ["Diaz"]
+}
+
+test "nobody boards for a place that isn't a shelter" {
+  var roll = Roll(small_village())
+  expect roll.board(:truck, shore, mill).is_empty()
+}
