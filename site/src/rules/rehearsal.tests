@@ -1,0 +1,101 @@
+import ./clock { Minute }
+import ./journey { trip }
+import ./network { easterly, small_network }
+import ./storm { Keyframe, storm_of }
+import ./village { chapel, islet, school, shore, small_village }
+import ./weather { Variation, Weather }
+
+pub fn rehearse(trips: [Trip]) -> Rehearsal {
+  Rehearsal(small_village(), small_network(easterly()), trips)
+}
+
+fn plights(rehearsal: Rehearsal) -> List<(Text, Plight)> {
+  rehearsal.stranded().map(it => (Text(it.family.name), it.plight))
+}
+
+test "people are at home until the vehicle leaves, and aboard until it arrives" {
+  rehearsal = rehearse([trip(:truck, 0, shore, school)])
+  counts = [39, 40, 69, 70].map(minute => {
+    now = rehearsal.roll_at(minute)
+    (now.people_at_home(shore), now.people_aboard(:truck), now.people_inside(school))
+  })
+
+  expect counts == [(14, 0, 0), (5, 9, 0), (5, 9, 0), (5, 0, 9)]
+}
+
+test "each stranded family has its reason" {
+  expect plights(rehearse([trip(:truck, 0, shore, school), trip(:first_boat, 30, islet, school)]))
+    == [("Bato", :no_room), ("Diaz", :stuck_aboard(:first_boat)), ("Enad", :no_room)]
+  expect plights(rehearse([trip(:first_boat, 200, islet, school)])) == [
+    ("Abad", :no_trip), ("Bato", :no_trip), ("Cruz", :no_trip), ("Diaz", :trip_failed),
+    ("Enad", :trip_failed),
+  ]
+}
+
+test "vehicles that set out in the same minute share the shelter's places" {
+  var village = small_village()
+  village.place(school).role = :shelter(14)
+  trips = [
+    trip(:first_boat, 0, islet, school),
+    trip(:second_boat, 30, islet, school),
+    trip(:truck, 0, shore, school),
+  ]
+  rehearsal = Rehearsal(village, small_network(easterly()), trips)
+  expect rehearsal.journeys.all(it => it.sets_out == 40)
+  expect rehearsal.journeys.map(it => rehearsal.passengers_of(it.trip.id).size) == [2, 1, 0]
+  expect rehearsal.at_end.people_inside(school) == 13
+}
+
+pub type Plan = List<(Vehicle, Minute, Bool)> where it.size <= 8
+
+// Each vehicle's trips are ones that it could make on a calm day.
+pub fn trips_of(plan: Plan) -> List<Trip> {
+  List.filled_by(plan.size, id => {
+    (vehicle, starts, is_to_chapel) = plan[id]
+    home = if vehicle.is_boat { islet } else { shore }
+    shelter = if is_to_chapel and not vehicle.is_boat { chapel } else { school }
+    Trip { id, vehicle, starts, home, shelter }
+  })
+}
+
+test "no vehicle is ever on a route in a wind that has reached its limit, or in two places" (
+  plan: Plan,
+  first: Keyframe,
+  last: Keyframe,
+  variation: Variation,
+) {
+  (village, weather) = (small_village(), Weather(storm_of([first, last]), variation))
+  rehearsal = Rehearsal(village, Network(village, weather), trips_of(plan))
+  for vehicle in Vehicle.all {
+    var place = village.setup(vehicle).base, free_at = 0
+    for made in rehearsal.journeys.filter(it => it.trip.vehicle == vehicle) {
+      for stretch in made.fetching + made.carrying {
+        expect stretch.link.from == place and stretch.enters >= max(free_at, made.trip.starts)
+        (place, free_at) = (stretch.link.to, stretch.until)
+
+        route = village.route(stretch.link.route)
+        expect vehicle.can_use(route)
+        for minute in stretch.enters..stretch.until {
+          expect weather.wind_on(village.line_of(route), minute) < route.limit
+        }
+      }
+
+      if made.outcome is :completed { expect place == made.trip.shelter }
+    }
+  }
+}
+
+test "everyone is somewhere at every minute, and only completed trips shelter anyone" (
+  plan: Plan,
+  minute: Minute,
+) {
+  rehearsal = rehearse(trips_of(plan))
+  now = rehearsal.roll_at(minute)
+  arrived = rehearsal.journeys.filter(it => it.outcome is :completed and it.ends <= minute)
+  inside = now.people_inside(school) + now.people_inside(chapel)
+  aboard = Vehicle.all.sum(vehicle => now.people_aboard(vehicle))
+
+  expect now.people_at_home(shore) + now.people_at_home(islet) + aboard + inside == 25
+  expect inside == arrived.sum(it => village.people_in(rehearsal.passengers_of(it.trip.id)))
+  expect rehearsal.roll_at(clock.length).households == rehearsal.at_end.households
+}
