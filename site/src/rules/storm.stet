@@ -1,4 +1,5 @@
 // An imaginary storm, which is drawn as keyframes and moves in a straight line between them.
+import json { Json }
 import ./clock { Minute }
 import ./geometry { Line, Point, Spot, between }
 
@@ -20,6 +21,8 @@ pub data Shape { eye: Point, radius: F64, peak: F64 }
 
 pub type Storm { pub readonly keyframes: List<Keyframe> } where keyframes.size > 0
   claim every i in 1..@keyframes.size { @keyframes[i - 1].minute < @keyframes[i].minute }
+
+pub Storm is Json
 
 pub fn Storm.new(first: Keyframe) -> Storm { Storm { keyframes: [first] } }
 

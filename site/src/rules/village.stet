@@ -50,6 +50,14 @@ pub data Village {
 
 pub fn Vehicle.can_use(self, route: Route) -> Bool { @is_boat == route.kind.is_by_water }
 
+pub fn Role.label(self) -> Str {
+  match self {
+    :neighborhood(_) => "Neighborhood"
+    :shelter(_) => "Shelter"
+    :junction => "Junction"
+  }
+}
+
 pub fn Route.touches(self, place: Int) -> Bool { @from == place or @to == place }
 
 pub fn Place.is_neighborhood(self) -> Bool { @role is :neighborhood(_) }

@@ -1,0 +1,127 @@
+// The document that's edited and saved: a village, a storm and a plan of trips.
+import json { Json }
+import ./geometry { Spot }
+import ./journey { Trip }
+import ./storm { Keyframe, Storm }
+import ./village { Family, FamilySize, Name, Place, Role, Route, RouteKind, Vehicle, Village }
+import ./weather { Variation }
+
+// `worse` is how much earlier and wider the other storms are that the plan is tried against.
+pub data Drill {
+  title: Name,
+  village: Village = Village {},
+  storm: Storm,
+  trips: List<Trip> = [],
+  worse: Variation = Variation { earlier: 45, wider: 20 },
+}
+
+pub Drill is Json
+
+pub fn blank() -> Drill {
+  var storm = Storm(Keyframe { minute: 0, eye: Spot { x: 920, y: 520 }, radius: 160, peak: 90 })
+  storm.set(Keyframe { minute: 480, eye: Spot { x: 400, y: 280 }, radius: 460, peak: 160 })
+  Drill { title: "Untitled drill", storm }
+}
+
+// Returns none unless the text is a drill whose parts all fit together.
+pub fn from_text(text: Str) -> Drill? {
+  drill = try json.try_decode<Drill>(text)
+  if drill.is_sound() { drill } else { none }
+}
+
+pub fn Drill.is_sound(self) -> Bool {
+  ids = @ids()
+  is_place = Set.of(@village.places.map(place => place.id))
+  Set.of(ids).size == ids.size
+    and ids.all(id => 0 <= id < 1_000_000_000)
+    and @village.routes.all(
+      it => it.from != it.to and is_place.has(it.from) and is_place.has(it.to)
+    )
+    and @village.fleet.all(it => if it.base is some(base) { is_place.has(base) } else { true })
+    and @trips.all(trip => @can_make(trip))
+}
+
+fn Drill.can_make(self, trip: Trip) -> Bool {
+  (@village.find_place(trip.home) is some(home) and home.is_neighborhood())
+    and (@village.find_place(trip.shelter) is some(shelter) and shelter.is_shelter())
+}
+
+fn Drill.ids(self) -> List<Int> {
+  @village.places.flat_map(place => [place.id] + place.families().map(family => family.id))
+    + @village.routes.map(route => route.id)
+    + @trips.map(trip => trip.id)
+}
+
+pub fn Drill.next_id(self) -> Int { (@ids().max() else 0) + 1 }
+
+// Returns the new place's id. A place starts with a name such as "Shelter 2".
+pub fn Drill.add_place(edit self, role: Role, spot: Spot) -> Int {
+  noun = role.label()
+  var number = 1
+  while @village.places.any(place => place.name == "{noun} {number}") { number += 1 }
+
+  id = @next_id()
+  @village.places.push(Place { id, name: "{noun} {number}", spot, role })
+  id
+}
+
+// Its routes and trips go with it.
+pub fn Drill.remove_place(edit self, id: Int) {
+  @village.places.retain(place => place.id != id)
+  @village.routes.retain(route => not route.touches(id))
+  @trips.retain(trip => trip.home != id and trip.shelter != id)
+  @find_bases()
+}
+
+// Returns the new route's id, or none if there's nothing to join, or a route of that kind does so.
+pub fn Drill.connect(edit self, kind: RouteKind, from: Int, to: Int) -> Int? {
+  if from == to or @village.find_place(from) is none or @village.find_place(to) is none {
+    return none
+  }
+
+  if @village.routes.any(it => it.kind == kind and it.touches(from) and it.touches(to)) {
+    return none
+  }
+
+  id = @next_id()
+  @village.routes.push(Route { id, kind, from, to, limit: kind.usual_limit })
+  @find_bases()
+  id
+}
+
+pub fn Drill.remove_route(edit self, id: Int) {
+  @village.routes.retain(route => route.id != id)
+  @find_bases()
+}
+
+// Moves each vehicle that's left with no route to a place that has one.
+fn Drill.find_bases(edit self) {
+  for vehicle in Vehicle.all {
+    stops = @village.stops_for(vehicle).map(place => place.id)
+    edit setup = @village.setup(vehicle)
+    if not (setup.base is some(base) and stops.has(base)) { setup.base = stops.first() }
+  }
+}
+
+pub fn Drill.add_family(edit self, home: Int, name: Name, size: FamilySize) {
+  id = @next_id()
+  @change_families(home, families => families.push(Family { id, name, size }))
+}
+
+pub fn Drill.change_families(edit self, home: Int, change: fn(edit List<Family>)) {
+  if edit @village.find_place(home) is some(place) {
+    if edit place.role is :neighborhood(families) { change(edit families) }
+  }
+}
+
+// Gives the trip an id and returns that, unless it isn't from a neighborhood to a shelter.
+pub fn Drill.add_trip(edit self, trip: Trip) -> Int? {
+  if not @can_make(trip) { return none }
+  id = @next_id()
+  @trips.push(Trip { ..trip, id })
+  id
+}
+
+pub fn Drill.find_trip(self, id: Int) -> edit Trip? { @trips.first_where(trip => trip.id == id) }
+
+pub fn Drill.remove_trip(edit self, id: Int) { @trips.retain(trip => trip.id != id) }

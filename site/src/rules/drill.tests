@@ -1,0 +1,73 @@
+import ./journey { trip }
+import ./network { easterly }
+import ./village { chapel, islet, mill, school, shore, small_village }
+
+pub fn small_drill(trips: List<Trip> = []) -> Drill {
+  Drill { title: "Small drill", village: small_village(), storm: easterly(), trips }
+}
+
+test "removing a place takes its routes and trips, and moves the vehicles that were kept there" {
+  var drill = small_drill([trip(:truck, 0, shore, school), trip(:truck, 90, shore, chapel)])
+  drill.remove_place(school)
+  expect drill.village.routes.map(route => route.id) == [11, 13]
+  expect drill.trips.map(it => it.shelter) == [chapel]
+  expect drill.village.fleet.map(setup => setup.base) == [shore, none, none]
+}
+
+test "the first crossing gives the boats a base" {
+  var drill = blank()
+  home = drill.add_place(:neighborhood([]), Spot { x: 1, y: 1 })
+  other = drill.add_place(:neighborhood([]), Spot { x: 99, y: 1 })
+  expect drill.connect(:crossing, home, other) is not none
+  expect drill.village.fleet.map(setup => setup.base) == [none, home, home]
+  expect drill.village.places.map(place => Text(place.name)) == ["Neighborhood 1", "Neighborhood 2"]
+}
+
+test "two places are joined at most once by each kind of route" {
+  var drill = small_drill()
+  expect drill.connect(:road, mill, shore) is none and drill.connect(:road, mill, mill) is none
+  expect drill.connect(:crossing, mill, shore) is not none
+}
+
+test "a file whose parts don't fit together isn't read" {
+  text = json.encode(small_drill([trip(:first_boat, 0, islet, school)]))
+  expect from_text(text) is not none
+
+  damage = [
+    (`"to":2`, `"to":77`),
+    (`"id":22`, `"id":21`),
+    (`"base":4`, `"base":77`),
+    (`"shelter":3`, `"shelter":2`),
+    (`"minute":440`, `"minute":0`),
+    (`"size":6`, `"size":-6`),
+  ]
+  for (sound, damaged) in damage { expect from_text(text.replace(sound, damaged)) is none }
+}
+
+type Id = Int where 0 <= it <= 28
+
+type Edit =
+  | add_shelter(Spot)
+  | add_neighborhood(Spot)
+  | add_family(Id, Name, FamilySize)
+  | add_trip(Vehicle, Id, Id)
+  | connect(RouteKind, Id, Id)
+  | remove_place(Id)
+  | remove_route(Id)
+
+test "whatever is done to a drill, it can be saved and read back" (edits: List<Edit>) {
+  var drill = small_drill()
+  for step in edits {
+    match step {
+      :add_shelter(spot) => _ = drill.add_place(:shelter(9), spot)
+      :add_neighborhood(spot) => _ = drill.add_place(:neighborhood([]), spot)
+      :add_family(home, name, size) => drill.add_family(home, name, size)
+      :add_trip(vehicle, home, shelter) => _ = drill.add_trip(trip(vehicle, 0, home, shelter))
+      :connect(kind, from, to) => _ = drill.connect(kind, from, to)
+      :remove_place(id) => drill.remove_place(id)
+      :remove_route(id) => drill.remove_route(id)
+    }
+  }
+
+  expect from_text(json.encode(drill)) == drill
+}

@@ -1,0 +1,30 @@
+import ./drill { small_drill }
+import ./journey { trip }
+import ./rehearsal { Plan, trips_of }
+import ./storm { Keyframe, storm_of }
+import ./village { islet, school, shore }
+
+test "a plan that just works as drawn fails in a worse storm" {
+  trips = [trip(:second_boat, 0, islet, school), trip(:first_boat, 20, islet, school)]
+  all = outlooks(Drill { ..small_drill(trips), worse: Variation { earlier: 15, wider: 5 } })
+
+  // The crossing closes at 99 as drawn. A storm that's 5% wider gets there 5 minutes sooner.
+  expect all.map(it => it.last_minute_of(islet)) == [69, 54, 64, 49]
+
+  // Nobody comes for the shore's 14, and the Enads' boat would land at minute 90.
+  expect all.map(it => it.people_stranded()) == [14, 21, 14, 21]
+}
+
+test "a worse storm never gives a neighborhood more time" (
+  plan: Plan,
+  first: Keyframe,
+  last: Keyframe,
+  worse: Variation,
+) {
+  all = outlooks(Drill { ..small_drill(trips_of(plan)), storm: storm_of([first, last]), worse })
+  for home in [shore, islet] {
+    [as_drawn, earlier, wider, both] =
+      all.map(it => it.last_minute_of(home) else -1) else panic("four trials")
+    expect both <= earlier <= as_drawn and both <= wider <= as_drawn
+  }
+}
