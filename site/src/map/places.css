@@ -1,0 +1,20 @@
+.place { color: white; }
+
+.neighborhood, .shelter { stroke: white; stroke-width: 2.5; }
+.neighborhood { fill: var(--home); }
+.shelter { fill: var(--safe); }
+.junction { fill: #fffaf0; stroke: #5d5340; stroke-width: 2.5; }
+
+text { text-anchor: middle; }
+
+.name {
+  font-size: 16px;
+  font-weight: 700;
+  fill: white;
+  stroke: var(--map-ink);
+  stroke-width: 4;
+  stroke-linejoin: round;
+  paint-order: stroke;
+}
+
+.name.minor { font-size: 13px; font-weight: 500; stroke-width: 3; }
