@@ -10,11 +10,12 @@
   --map-ink: #14303f;
   --home: #b4531d;
   --safe: #157a4b;
+  --closing: #ffc145;
   --closed: #d62839;
 }
 
 .editor {
   display: grid;
-  grid-template-rows: auto minmax(0, 1fr);
+  grid-template-rows: auto minmax(0, 1fr) auto;
   height: 100dvh;
 }

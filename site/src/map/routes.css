@@ -8,3 +8,12 @@ path { fill: none; stroke-linecap: round; }
 
 .crossing .casing { stroke: none; }
 .crossing .surface { stroke: #e8fbff; stroke-width: 4; stroke-dasharray: 1 9; }
+
+.route.closing .surface { stroke: var(--closing); }
+.route.closed .surface { stroke: #ff6673; }
+
+.sign text { font-size: 13px; font-weight: 700; text-anchor: middle; }
+.closing .sign rect { fill: var(--closing); }
+.closing .sign text { fill: #3a2600; }
+.closed .sign rect { fill: var(--closed); }
+.closed .sign text { fill: white; }

@@ -1,16 +1,41 @@
+import ../rules/clock
 import ../rules/village { Route }
 import ../state/document
+import ../state/playback
+import ../state/results
+
+// A route is marked for this many minutes before it closes.
+const warning_minutes = 30
+
+type Condition = open | closing | closed
+
+fn condition_of(route: Route) -> Condition {
+  closes = results.shown.network.closing_of(route.id) else return :open
+  if closes <= playback.minute { return :closed }
+  if closes <= playback.minute + warning_minutes { :closing } else { :open }
+}
 
 pub view Routes() {
   for route in document.village.routes { <RouteLine route={route}/> }
 }
 
 view RouteLine(route: Route) {
+  live condition = condition_of(route)
+
   line = document.village.line_of(route)
   path = "M{line.from.x},{line.from.y} L{line.to.x},{line.to.y}"
 
-  <g class="route {route.kind.name}" aria-label={document.village.name_of(route)}>
+  <g class="route {route.kind.name} {@condition.name}" aria-label={document.village.name_of(route)}>
     <path class="casing" d={path}/>
     <path class="surface" d={path}/>
+    if @condition != :open and results.shown.network.closing_of(route.id) is some(closes) {
+      middle = line.point_at(0.5)
+      <g class="sign" transform="translate({middle.x} {middle.y})">
+        <rect x="-46" y="-11" width="92" height="22" rx="5"/>
+        <text y="4.5">
+          "{if @condition == :closed { "Closed" } else { "Closes" }} {clock.time_of_day(closes)}"
+        </text>
+      </g>
+    }
   </g>
 }

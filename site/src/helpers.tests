@@ -1,0 +1,17 @@
+import json
+import test_tabs { BrowserTab, open_blank_tab }
+import ./rules/drill { Drill, small_drill }
+import ./rules/journey { Trip }
+
+pub fn open_drill(saved: Drill) -> BrowserTab {
+  tab = open_blank_tab()
+  tab.store(:local, "drill", json.encode(saved))
+  tab.visit("/")
+  tab
+}
+
+// The village that's pictured in rules/village.tests. As the storm is drawn, its crossing closes at
+// 11:39 and its bridge at 17:19.
+pub fn open_small(trips: List<Trip> = []) -> BrowserTab { open_drill(small_drill(trips)) }
+
+pub fn scrub(tab: BrowserTab, minute: Int) { tab.type("Time", "{minute}") }

@@ -1,0 +1,45 @@
+// The clock, and the tracks under it.
+import icons { Icon }
+import ../rules/clock
+import ../state/playback
+import ./scale { percent }
+
+pub view Timeline() {
+  <section class="timeline" aria-label="Timeline">
+    <Transport/>
+    <Ruler/>
+    <div class="playhead-lane">
+      <div class="playhead" style.left="{percent(playback.minute)}%"></div>
+    </div>
+  </section>
+}
+
+view Transport() {
+  <div class="transport">
+    <button
+      class="primary icon"
+      aria-label={if playback.is_playing { "Pause" } else { "Play" }}
+      on.click={playback.toggle()}
+    >
+      <Icon name={if playback.is_playing { icons.pause } else { icons.play }}/>
+    </button>
+    <strong id="clock">{clock.time_of_day(playback.minute)}</strong>
+  </div>
+}
+
+view Ruler() {
+  <div id="ruler">
+    for hour in 0..=clock.length / 60 {
+      <span style.left="{percent(hour * 60)}%">{clock.time_of_day(hour * 60)}</span>
+    }
+    <input
+      type="range"
+      aria-label="Time"
+      aria-valuetext={clock.time_of_day(playback.minute)}
+      min="0"
+      max={clock.length}
+      value={playback.minute}
+      on.input={playback.seek(value)}
+    />
+  </div>
+}
