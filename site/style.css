@@ -14,6 +14,10 @@
   --closed: #d62839;
 }
 
+.truck { --vehicle: #7a4bc2; }
+.first_boat { --vehicle: #1f5fd0; }
+.second_boat { --vehicle: #087f8c; }
+
 .editor {
   display: grid;
   grid-template-rows: auto minmax(0, 1fr) auto;

@@ -1,10 +1,13 @@
+import widgets/tooltips { Tooltips }
+import ./header { Header }
 import ./map/map { VillageMap }
 import ./timeline/timeline { Timeline }
 
 view Page() {
   <main class="editor">
-    <header><h1>"Typhoon Drill Timeline"</h1></header>
+    <Header/>
     <VillageMap/>
     <Timeline/>
+    <Tooltips/>
   </main>
 }

@@ -4,6 +4,7 @@ import ./land { Land }
 import ./places { Places }
 import ./routes { Routes }
 import ./typhoon { Typhoon }
+import ./vehicles { Vehicles }
 
 pub view VillageMap() {
   <section class="sea" aria-label="Map">
@@ -13,6 +14,7 @@ pub view VillageMap() {
         <Typhoon/>
         <Routes/>
         <Places/>
+        <Vehicles/>
       </svg>
     </Zoomable>
   </section>

@@ -2,10 +2,13 @@
 
 .neighborhood, .shelter { stroke: white; stroke-width: 2.5; }
 .neighborhood { fill: var(--home); }
+.emptied { fill: #66727a; }
 .shelter { fill: var(--safe); }
 .junction { fill: #fffaf0; stroke: #5d5340; stroke-width: 2.5; }
 
 text { text-anchor: middle; }
+
+.count { font-size: 16px; font-weight: 700; fill: white; }
 
 .name {
   font-size: 16px;

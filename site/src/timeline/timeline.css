@@ -1,5 +1,5 @@
 .timeline {
-  --heads: 9.5rem;
+  --heads: 11rem;
 
   position: relative;
   display: grid;

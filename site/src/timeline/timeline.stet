@@ -1,13 +1,16 @@
 // The clock, and the tracks under it.
 import icons { Icon }
 import ../rules/clock
+import ../rules/village { Vehicle }
 import ../state/playback
 import ./scale { percent }
+import ./trip_tracks { TripTrack }
 
 pub view Timeline() {
   <section class="timeline" aria-label="Timeline">
     <Transport/>
     <Ruler/>
+    for vehicle in Vehicle.all { <TripTrack vehicle={vehicle}/> }
     <div class="playhead-lane">
       <div class="playhead" style.left="{percent(playback.minute)}%"></div>
     </div>

@@ -1,0 +1,26 @@
+// Where each trip's block goes on its vehicle's track.
+import ../rules/clock
+import ../rules/journey { Journey }
+
+// In minutes. A trip that isn't made takes no time, but still needs a block to be picked up by.
+const shortest = 22
+
+pub data Block { journey: Journey, from: Int, until: Int }
+
+pub fn lay_out(journeys: [Journey]) -> List<Block> {
+  var blocks = List<Block>()
+  for made in journeys {
+    after = if made.ends == made.starts { blocks.last()?.until else 0 } else { 0 }
+    least = if made.outcome is :completed { 0 } else { shortest }
+    from = min(max(made.starts, after), clock.length - least)
+    blocks.push(Block { journey: made, from, until: clock.nearest(max(made.ends, from + least)) })
+  }
+
+  blocks
+}
+
+// How much of the block, in percent, comes before the vehicle sets out for the shelter.
+pub fn Block.percent_empty(self) -> F64 {
+  sets_out = @journey.sets_out else return 100.0
+  F64(sets_out - @from) * 100.0 / F64(@until - @from)
+}

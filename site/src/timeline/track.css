@@ -1,0 +1,16 @@
+.track {
+  display: grid;
+  grid-column: 1 / -1;
+  grid-template-columns: subgrid;
+  min-height: 2.25rem;
+  border-top: 1px solid var(--border);
+}
+
+.head { display: flex; align-items: center; justify-content: space-between; padding-right: 0.5rem; }
+
+/* There's a line for each of the drill's eight hours. */
+.lane {
+  position: relative;
+  background: linear-gradient(to right, var(--border) 1px, transparent 1px) 0 0 / 12.5% 100%;
+  box-shadow: 1px 0 var(--border);
+}

@@ -1,0 +1,15 @@
+import ../state/playback
+import ./scale
+
+// One row of the timeline. A click on an empty part of its lane moves the playhead there.
+pub view Track(head: view(), children: view(), ...div) {
+  <div class="track" role="group" ...>
+    <div class="head">head()</div>
+    <div
+      class="lane"
+      on.click={if event.target_is_self { playback.seek(scale.minutes_in(event.x, event.width)) }}
+    >
+      children()
+    </div>
+  </div>
+}

@@ -1,0 +1,36 @@
+.label { display: flex; align-items: center; gap: 0.35rem; font-weight: 600; white-space: nowrap; }
+.label :global(svg) { width: 1.1rem; height: 1.1rem; color: light-dark(var(--vehicle), color-mix(in srgb, var(--vehicle), white 45%)); }
+.label small { font-weight: 400; color: var(--muted-foreground); }
+
+.trip {
+  --tone: var(--vehicle);
+
+  position: absolute;
+  inset-block: 3px;
+  display: flex;
+  align-items: center;
+  gap: 0.25rem;
+  min-height: 0;
+  padding: 0 0.4rem;
+  overflow: hidden;
+  border: 1px solid var(--tone);
+  border-radius: 6px;
+  background: color-mix(in srgb, var(--tone) 12%, var(--background));
+  color: var(--foreground);
+  font-size: 0.78rem;
+  white-space: nowrap;
+}
+
+.trip > *, .trip > :global(svg) { position: relative; }
+.trip > :global(svg) { flex: none; width: 0.85rem; height: 0.85rem; color: var(--destructive); }
+.home { flex: 1; min-width: 0; overflow: hidden; text-overflow: ellipsis; text-align: start; }
+
+/* The darker part is the time that the vehicle is loaded. */
+.trip > .carrying {
+  position: absolute;
+  inset: 0;
+  background: color-mix(in srgb, var(--tone) 36%, var(--background));
+}
+
+.trip.failed { --tone: var(--closed); }
+.trip.idle { --tone: gray; border-style: dashed; }

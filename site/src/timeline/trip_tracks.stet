@@ -1,0 +1,49 @@
+// A track for each vehicle, with a block for each of its trips.
+import icons { Icon }
+import ../map/vehicles { icon_of }
+import ../rules/clock { time_of_day }
+import ../rules/village { Vehicle, people_in }
+import ../state/document
+import ../state/results
+import ../wording
+import ./blocks { Block }
+import ./scale { percent }
+import ./track { Track }
+
+pub view TripTrack(vehicle: Vehicle) {
+  live journeys = results.shown.rehearsal.journeys.filter(it => it.trip.vehicle == vehicle)
+
+  <Track class={vehicle.name} aria-label="{vehicle.label}'s trips">
+    view head() {
+      <span class="label">
+        <Icon name={icon_of(vehicle)}/>
+        {vehicle.label}
+        <small>"{document.village.setup(vehicle).seats} seats"</small>
+      </span>
+    }
+    for block in blocks.lay_out(@journeys) key block.journey.trip.id { <TripBlock block={block}/> }
+  </Track>
+}
+
+view TripBlock(block: Block) {
+  made = block.journey
+  trip = made.trip
+  aboard = people_in(results.shown.rehearsal.passengers_of(trip.id))
+  has_failed = made.outcome is not :completed
+  title = wording.trip_title(document.village, trip)
+
+  <button
+    class="plain trip"
+    class.failed={has_failed}
+    class.idle={not has_failed and aboard == 0}
+    style.left="{percent(block.from)}%"
+    style.width="{percent(block.until - block.from)}%"
+    aria-label="{title} at {time_of_day(trip.starts)}"
+    data-tip="{title}. {wording.outcome(document.village, made, aboard)}"
+  >
+    <span class="carrying" style.left="{block.percent_empty()}%"></span>
+    if has_failed { <Icon name={icons.triangle_alert}/> }
+    <span class="home">{document.village.place(trip.home).name}</span>
+    if made.sets_out is not none { <b>{aboard}</b> }
+  </button>
+}

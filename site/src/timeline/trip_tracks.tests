@@ -1,0 +1,52 @@
+import test_tabs { css }
+import ../helpers { open_small, scrub }
+import ../rules/journey { trip }
+import ../rules/village { chapel, islet, school, shore }
+
+with test_tabs
+
+test "a trip's block covers its minutes, and says who it brings" {
+  tab = open_small([trip(:truck, 120, shore, chapel)])
+  expect tab.texts(css(".truck .trip")) == ["Shore 9"]
+  expect tab.attribute(css(".trip"), "data-tip")
+    == "Truck from Shore to Chapel. Brings 9 people to shelter at 13:30."
+
+  (lane, block) = (tab.bounding_box(css(".truck .lane")), tab.bounding_box(css(".trip")))
+  expect (block.x - lane.x).is_near(lane.width * 120.0 / 480.0, 1.0)
+  expect block.width.is_near(lane.width * 90.0 / 480.0, 1.0)
+}
+
+test "the map and the roll call follow people from home to the shelter" {
+  tab = open_small([trip(:truck, 0, shore, school)])
+  scrub(tab, 39)
+  expect tab.texts(css(".roll-call li")) == ["25 at home", "0 aboard", "0 in shelter"]
+
+  scrub(tab, 60)
+  expect tab.texts(css(".roll-call li")) == ["16 at home", "9 aboard", "0 in shelter"]
+  expect tab.name_of(css(".vehicle.truck")) == "Truck, 9 aboard"
+  expect tab.attribute(css(".vehicle.truck"), "style") == "translate: 400px 300px;"
+
+  scrub(tab, 70)
+  expect tab.texts(css(".roll-call li")) == ["16 at home", "0 aboard", "9 in shelter"]
+  expect tab.texts(css(".place .count")) == ["5", "9/20", "11", "0/10"]
+}
+
+test "a boat that's caught keeps its passengers, and its later trips aren't made" {
+  tab = open_small([trip(:first_boat, 30, islet, school), trip(:first_boat, 31, islet, school)])
+  expect tab.name_of(css(".vehicle.first_boat")) == "Boat 1, 4 aboard, stuck"
+  expect tab.attribute("Boat 1 from Islet to School at 10:30", "data-tip")
+    == "Boat 1 from Islet to School. Stuck with 4 people aboard. The Islet–School crossing closes at 11:39."
+  expect tab.attribute("Boat 1 from Islet to School at 10:31", "data-tip")
+    == "Boat 1 from Islet to School. Not made. The vehicle is stuck on an earlier trip."
+}
+
+test "a trip that would end after dark doesn't succeed" {
+  tab = open_small([
+    trip(:truck, 0, shore, chapel),
+    trip(:truck, 470, shore, chapel),
+    trip(:truck, 480, shore, school),
+  ])
+  expect tab.attribute("Truck from Shore to Chapel at 17:50", "data-tip")
+    == "Truck from Shore to Chapel. Stuck with nobody aboard. The drill ends at 18:00."
+  expect tab.count(css(".trip.failed")) == 2
+}
