@@ -21,5 +21,22 @@
 .editor {
   display: grid;
   grid-template-rows: auto minmax(0, 1fr) auto;
+  grid-template-columns: minmax(0, 1fr) 25rem;
   height: 100dvh;
 }
+
+.editor > header { grid-column: 1 / -1; }
+.editor > section { grid-column: 1; }
+
+.editor > aside {
+  display: grid;
+  grid-area: 2 / 2 / 4;
+  align-content: start;
+  gap: 1.1rem;
+  padding: 0.9rem 1rem;
+  overflow-y: auto;
+  border-left: 1px solid var(--border);
+  background: var(--sidebar);
+}
+
+.editor > aside h2 { margin: 0 0 0.45rem; font-size: 1rem; }

@@ -1,6 +1,8 @@
 import widgets/tooltips { Tooltips }
 import ./header { Header }
 import ./map/map { VillageMap }
+import ./report/report { Report }
+import ./report/trials { Trials }
 import ./timeline/timeline { Timeline }
 
 view Page() {
@@ -8,6 +10,10 @@ view Page() {
     <Header/>
     <VillageMap/>
     <Timeline/>
+    <aside>
+      <Trials/>
+      <Report/>
+    </aside>
     <Tooltips/>
   </main>
 }

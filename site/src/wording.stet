@@ -1,8 +1,10 @@
 // The sentences that describe a drill's results.
 import ./rules/clock { time_of_day }
+import ./rules/departure { LastDeparture }
 import ./rules/journey { Journey, Trip }
+import ./rules/rehearsal { Plight }
 import ./rules/travel { Halt }
-import ./rules/village { Village }
+import ./rules/village { Family, Village }
 
 pub fn people(count: Int) -> Text { count.with_noun("person", "people") }
 
@@ -29,4 +31,51 @@ pub fn outcome(village: Village, made: Journey, aboard: Int) -> Text {
 fn cause(village: Village, halt: Halt) -> Text {
   if halt.link.closes == clock.length { return "The drill ends at {time_of_day(clock.length)}." }
   "The {village.name_of(village.route(halt.link.route))} closes at {time_of_day(halt.link.closes)}."
+}
+
+pub fn verdict(stranded: Int, population: Int) -> Text {
+  if population == 0 { return "Nobody to move yet" }
+  if stranded == 0 { "Everyone sheltered" } else { "{stranded} stranded" }
+}
+
+// A last departure in a word or two.
+pub fn deadline(last: LastDeparture) -> Text {
+  match last {
+    :by(found) => time_of_day(found.minute)
+    :cut_off => "Cut off"
+    :no_room => "No room"
+    :no_route => "No route"
+  }
+}
+
+pub fn deadline_detail(village: Village, last: LastDeparture) -> Text {
+  match last {
+    :by(found) => {
+      limit = if found.bottleneck() is some(link) {
+        "the {village.route(link.route).kind.name} closes at {time_of_day(link.closes)}"
+      } else {
+        "dark"
+      }
+
+      "{found.vehicle.label} to {village.place(found.shelter).name}, before {limit}."
+    }
+    :cut_off => "No vehicle can come and go in time."
+    :no_room => "No shelter in reach has room for its families."
+    :no_route => "No vehicle can get from here to a shelter."
+  }
+}
+
+pub fn plight(village: Village, home: Int, why: Plight) -> Text {
+  name = village.place(home).name
+  match why {
+    :stuck_aboard(vehicle) => "From {name}, stuck aboard {vehicle.label}"
+    :no_trip => "At home in {name}: no trip comes"
+    :trip_failed => "At home in {name}: a trip fails"
+    :no_room => "At home in {name}: no room aboard or in the shelter"
+  }
+}
+
+// Such as "Reyes (6), Lim (3)".
+pub fn family_list(families: [Family]) -> Text {
+  families.map(family => "{family.name} ({family.size})").join(", ")
 }

@@ -21,3 +21,9 @@ text { text-anchor: middle; }
 }
 
 .name.minor { font-size: 13px; font-weight: 500; stroke-width: 3; }
+
+.deadline text { font-size: 13px; font-weight: 700; fill: var(--map-ink); }
+.deadline.calm rect { fill: white; }
+.deadline.soon rect { fill: var(--closing); }
+.deadline.missed rect { fill: var(--closed); }
+.deadline.missed text { fill: white; }

@@ -1,7 +1,10 @@
 import icons { Icon }
+import ../rules/departure { LastDeparture }
 import ../rules/village { Place }
 import ../state/document
+import ../state/playback
 import ../state/results
+import ../wording
 
 pub view Places() {
   for place in document.village.places { <PlaceMarker place={place}/> }
@@ -35,6 +38,30 @@ view Neighborhood(place: Place) {
   <Icon name={icons.house} x="-23" y="-10" width="20" height="20"/>
   <text class="count" x="12" y="5.5">{at_home}</text>
   <text class="name" y="37">{place.name}</text>
+  if at_home > 0 or place.population() == 0 { <Deadline home={place.id}/> }
+}
+
+type Urgency = calm | soon | missed
+
+// The last departure is counted down for this many minutes.
+const countdown_minutes = 30
+
+fn countdown(last: LastDeparture, now: Int) -> (Urgency, Text) {
+  :by(found) = last else return (:missed, wording.deadline(last))
+  left = found.minute - now
+  if left < 0 { return (:missed, "Too late") }
+  if left == 0 { return (:soon, "Leave now") }
+  if left <= countdown_minutes { return (:soon, "{left} min left") }
+  (:calm, "Leave by {wording.deadline(last)}")
+}
+
+view Deadline(home: Int) {
+  (urgency, words) = countdown(results.shown.departure_of(home), playback.minute)
+
+  <g class="deadline {urgency.name}">
+    <rect x="-54" y="44" width="108" height="22" rx="11"/>
+    <text y="59.5">{words}</text>
+  </g>
 }
 
 view Shelter(place: Place) {

@@ -58,4 +58,4 @@
 }
 
 .playhead-lane { position: absolute; grid-column: 2; inset: 2.2rem 1.75rem 0.6rem 0; pointer-events: none; }
-.playhead { position: absolute; inset-block: 0; width: 2px; translate: -1px 0; background: var(--foreground); }
+.playhead { position: absolute; inset-block: 0; width: 2px; translate: -1px 0; background: var(--primary); }

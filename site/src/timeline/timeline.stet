@@ -3,6 +3,7 @@ import icons { Icon }
 import ../rules/clock
 import ../rules/village { Vehicle }
 import ../state/playback
+import ./deadline_track { DeadlineTrack }
 import ./scale { percent }
 import ./trip_tracks { TripTrack }
 
@@ -11,6 +12,7 @@ pub view Timeline() {
     <Transport/>
     <Ruler/>
     for vehicle in Vehicle.all { <TripTrack vehicle={vehicle}/> }
+    <DeadlineTrack/>
     <div class="playhead-lane">
       <div class="playhead" style.left="{percent(playback.minute)}%"></div>
     </div>

@@ -1,7 +1,3 @@
-.label { display: flex; align-items: center; gap: 0.35rem; font-weight: 600; white-space: nowrap; }
-.label :global(svg) { width: 1.1rem; height: 1.1rem; color: light-dark(var(--vehicle), color-mix(in srgb, var(--vehicle), white 45%)); }
-.label small { font-weight: 400; color: var(--muted-foreground); }
-
 .trip {
   --tone: var(--vehicle);
 

@@ -15,7 +15,7 @@ pub view TripTrack(vehicle: Vehicle) {
 
   <Track class={vehicle.name} aria-label="{vehicle.label}'s trips">
     view head() {
-      <span class="label">
+      <span class="track-label">
         <Icon name={icon_of(vehicle)}/>
         {vehicle.label}
         <small>"{document.village.setup(vehicle).seats} seats"</small>

@@ -1,0 +1,39 @@
+// What the drill shows under the chosen storm: when each neighborhood has to leave, and who doesn't
+// reach a shelter.
+import ../rules/village { Place }
+import ../state/document
+import ../state/results
+import ../wording
+import ./stranded { StrandedList }
+
+pub view Report() {
+  <section id="departures">
+    <h2>"Last moment to set out"</h2>
+    if results.homes_by_urgency.is_empty() {
+      <p class="muted">
+        "Add a neighborhood and a shelter to the map, and join them with a route."
+      </p>
+    }
+    <ol>
+      for home in results.homes_by_urgency { <DepartureRow home={home}/> }
+    </ol>
+  </section>
+  if document.village.population() > 0 {
+    <section id="stranded">
+      <h2>"Stranded"</h2>
+      <StrandedList outlook={results.shown}/>
+    </section>
+  }
+}
+
+view DepartureRow(home: Place) {
+  last = results.shown.departure_of(home.id)
+
+  <li>
+    <div class="departure">
+      <strong>{home.name}</strong>
+      <b class.danger={last is not :by(_)}>{wording.deadline(last)}</b>
+      <small>{wording.deadline_detail(document.village, last)}</small>
+    </div>
+  </li>
+}

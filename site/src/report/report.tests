@@ -1,0 +1,75 @@
+import test_tabs { css }
+import ../helpers { open_drill, open_small, scrub }
+import ../rules/drill
+import ../rules/journey { trip }
+import ../rules/village { chapel, islet, school, shore }
+
+with test_tabs
+
+test "each neighborhood's last departure is listed, soonest first, for the chosen storm" {
+  tab = open_small()
+  expect tab.texts(css("#departures li")) == [
+    "Islet 11:09 Boat 1 to School, before the crossing closes at 11:39.",
+    "Shore 17:10 Truck to Chapel, before dark.",
+  ]
+  expect tab.texts(css(".flag")) == ["Islet 11:09", "Shore 17:10"]
+
+  // A storm that's 20% wider closes the crossing 20 minutes sooner.
+  tab.click(css("#trial-wider"))
+  expect tab.texts(css("#departures b")) == ["10:49", "17:10"]
+  expect tab.texts(css(".route.closed")) == ["Closed 11:19"]
+
+  // The last boat would have to leave at 10:24, before one that's large enough could get there.
+  tab.click(css("#trial-earlier"))
+  expect tab.texts(css("#departures li"))[0] == "Islet Cut off No vehicle can come and go in time."
+  expect tab.texts(css(".flag")) == ["Shore 17:10"]
+}
+
+test "the map counts down to a neighborhood's last departure" {
+  tab = open_small()
+  tags = [0, 45, 69, 70].map(minute => {
+    scrub(tab, minute)
+    tab.texts(css(".place .deadline"))[1]
+  })
+
+  expect tags == ["Leave by 11:09", "24 min left", "Leave now", "Too late"]
+}
+
+test "a flag takes the playhead to its minute" {
+  tab = open_small()
+  tab.click("Islet 11:09")
+  expect tab.texts(css("#clock")) == ["11:09"]
+}
+
+test "each storm has its own count and list of the stranded" {
+  tab = open_small([
+    trip(:truck, 0, shore, school),
+    trip(:truck, 100, shore, chapel),
+    trip(:second_boat, 0, islet, school),
+    trip(:first_boat, 20, islet, school),
+  ])
+  expect tab.texts(css(".trial")) == [
+    "As drawn Everyone sheltered",
+    "45 min earlier 7 stranded",
+    "20% wider 7 stranded",
+    "Earlier and wider 11 stranded",
+  ]
+  expect tab.is_visible("Nobody. Every family reaches a shelter.")
+
+  tab.click(css("#trial-both"))
+  expect tab.texts(css("#stranded li"))
+    == ["4 From Islet, stuck aboard Boat 2 Diaz (4)", "7 At home in Islet: a trip fails Enad (7)"]
+}
+
+test "with no trips, everyone is stranded at home" {
+  expect open_small().texts(css("#stranded li")) == [
+    "14 At home in Shore: no trip comes Abad (6), Bato (5), Cruz (3)",
+    "11 At home in Islet: no trip comes Diaz (4), Enad (7)",
+  ]
+}
+
+test "an empty map says what to do" {
+  tab = open_drill(drill.blank())
+  expect tab.is_visible("Add a neighborhood and a shelter to the map, and join them with a route.")
+  expect tab.texts(css("#trial-as_drawn")) == ["As drawn Nobody to move yet"]
+}

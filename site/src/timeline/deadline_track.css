@@ -1,0 +1,20 @@
+.deadlines { min-height: 2.9rem; }
+
+.flag {
+  position: absolute;
+  top: 3px;
+  width: auto;
+  min-height: 0;
+  padding: 0 0.35rem;
+  translate: -100% 0;
+  border: solid var(--home);
+  border-width: 0 2px 0 0;
+  border-radius: 4px 0 0 4px;
+  background: color-mix(in srgb, var(--home) 16%, var(--background));
+  font-size: 0.75rem;
+  line-height: 1.25rem;
+  white-space: nowrap;
+}
+
+.flag.lower { top: calc(1.25rem + 5px); }
+.flag.early { translate: none; border-width: 0 0 0 2px; border-radius: 0 4px 4px 0; }
