@@ -11,7 +11,7 @@ table Site  | label: Name   | x: Int | y: Int {
   baybay    | "Baybay"      | 545    | 480
   riverside | "Riverside"   | 330    | 470
   bukid     | "Bukid"       | 115    | 385
-  puti      | "Isla Puti"   | 815    | 330
+  puti      | "Isla Puti"   | 800    | 330
   gamay     | "Isla Gamay"  | 775    | 125
   school    | "Hill School" | 235    | 155
   chapel    | "Chapel"      | 510    | 215
@@ -62,7 +62,7 @@ const trips: List<(Vehicle, Minute, Site, Site)> = [
   (:truck, 270, :riverside, :school),
   (:truck, 340, :bukid, :school),
   (:first_boat, 15, :puti, :chapel),
-  (:first_boat, 125, :puti, :chapel),
+  (:first_boat, 130, :puti, :chapel),
   (:first_boat, 210, :gamay, :chapel),
   (:second_boat, 30, :puti, :chapel),
   (:second_boat, 135, :gamay, :chapel),

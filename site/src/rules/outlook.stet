@@ -4,6 +4,7 @@ import ./departure { LastDeparture }
 import ./drill { Drill }
 import ./network { Network }
 import ./rehearsal { Rehearsal }
+import ./village { Place }
 import ./weather { Variation, Weather }
 
 pub table Trial | is_earlier: Bool | is_wider: Bool {
@@ -64,6 +65,11 @@ pub fn Outlook.departure_of(self, home: Int) -> LastDeparture {
 
 pub fn Outlook.last_minute_of(self, home: Int) -> Int? {
   if @departures.get(home) is some(:by(found)) { found.minute } else { none }
+}
+
+// Those that have no departure at all come first.
+pub fn Outlook.by_urgency(self, homes: [Place]) -> List<Place> {
+  homes.sorted_by(home => @last_minute_of(home.id) else -1)
 }
 
 pub fn Outlook.people_stranded(self) -> Int { @rehearsal.at_end.people_unsheltered() }

@@ -7,6 +7,7 @@ pub view Track(head: view(), children: view(), ...div) {
     <div class="head">head()</div>
     <div
       class="lane"
+      role="presentation"
       on.click={if event.target_is_self { playback.seek(scale.minutes_in(event.x, event.width)) }}
     >
       children()

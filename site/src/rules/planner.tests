@@ -1,0 +1,34 @@
+import ./drill { small_drill }
+import ./example
+import ./journey { trip }
+import ./village { chapel, islet, school, shore }
+
+test "the suggestion for the example shelters everyone in all four storms" {
+  drill = example.san_isidro()
+  trips = better_plan(drill) else panic("there's a better plan")
+  expect stranded_by(drill, trips) == [0, 0, 0, 0]
+
+  improved = Drill { ..drill, trips }
+  expect improved.is_sound() and better_plan(improved) is none
+}
+
+test "the islet's places in the school are kept for it" {
+  drill = small_drill()
+  trips = better_plan(drill) else panic("there's a better plan")
+  expect stranded_by(drill, trips)[0] == 0
+  expect trips.any(it => it.shelter == chapel)
+}
+
+test "an empty map needs no plan" { expect better_plan(drill.blank()) is none }
+
+test "a new trip goes where the vehicle can, and avoids a shelter that's full" {
+  drill = small_drill([
+    trip(:truck, 0, shore, school),
+    trip(:second_boat, 0, islet, school),
+    trip(:first_boat, 0, islet, school),
+  ])
+  under = outlook.outlooks(drill)[0]
+  expect likely_trip(drill.village, under, :truck, 90).map(it => (it.home, it.shelter))
+    == (shore, chapel)
+  expect likely_trip(drill.village, under, :first_boat, 90)?.home == islet
+}
