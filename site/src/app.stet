@@ -1,8 +1,11 @@
+import widgets/toasts { ToastList }
 import widgets/tooltips { Tooltips }
 import ./header { Header }
+import ./inspector/inspector { Inspector }
 import ./map/map { VillageMap }
 import ./report/report { Report }
 import ./report/trials { Trials }
+import ./state/selection
 import ./timeline/timeline { Timeline }
 
 view Page() {
@@ -12,8 +15,13 @@ view Page() {
     <Timeline/>
     <aside>
       <Trials/>
-      <Report/>
+      if selection.subject is some(subject) {
+        <Inspector key={subject} subject={subject}/>
+      } else {
+        <Report/>
+      }
     </aside>
     <Tooltips/>
+    <ToastList/>
   </main>
 }

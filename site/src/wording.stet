@@ -3,7 +3,7 @@ import ./rules/clock { time_of_day }
 import ./rules/departure { LastDeparture }
 import ./rules/journey { Journey, Trip }
 import ./rules/rehearsal { Plight }
-import ./rules/travel { Halt }
+import ./rules/travel { Halt, Link }
 import ./rules/village { Family, Village }
 
 pub fn people(count: Int) -> Text { count.with_noun("person", "people") }
@@ -78,4 +78,10 @@ pub fn plight(village: Village, home: Int, why: Plight) -> Text {
 // Such as "Reyes (6), Lim (3)".
 pub fn family_list(families: [Family]) -> Text {
   families.map(family => "{family.name} ({family.size})").join(", ")
+}
+
+// Such as "Baybay → Market → Chapel".
+pub fn way(village: Village, links: [Link]) -> Text {
+  first = links.first() else return ""
+  ([first.from] + links.map(link => link.to)).map(id => Text(village.place(id).name)).join(" → ")
 }

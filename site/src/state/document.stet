@@ -1,9 +1,61 @@
 // The drill that's open, which is saved in the browser at each change.
 import storage
-import ../rules/drill
+import extra/undo
+import ../rules/drill { Drill }
 import ../rules/example
 
-live store = storage.slot("drill", example.san_isidro(), from_text: drill.from_text)
+live store = storage.slot(
+  "drill",
+  example.san_isidro(),
+  from_text: drill.from_text,
+  on.outside_change: forget_history(),
+)
 
-pub live current = @store.value
+var history = undo.History<Drill>.new(max_steps: 200)
+
+// How the drill would be if the drag that's under way ended now. A whole drag is one step to undo.
+var draft: Drill? = none
+
+pub live current = @draft else @store.value
 pub live village = @current.village
+pub live can_undo = @history.can_undo()
+pub live can_redo = @history.can_redo()
+
+pub fn change(make_change: fn(edit Drill)) {
+  preview(make_change)
+  keep_preview()
+}
+
+// Shows a change to the saved drill, in place of any other that's being shown, without saving it.
+pub fn preview(make_change: fn(edit Drill)) {
+  var changed = copy @store.value
+  make_change(edit changed)
+  @draft = changed
+}
+
+pub fn keep_preview() {
+  changed = replace(edit @draft, none) else return
+  if changed == @store.value { return }
+  @history.record(@store.value)
+  @store.set(changed)
+}
+
+pub fn drop_preview() { @draft = none }
+
+pub fn step_back() {
+  drop_preview()
+  var version = copy @store.value
+  if @history.undo(edit version) { @store.set(version) }
+}
+
+pub fn step_forward() {
+  drop_preview()
+  var version = copy @store.value
+  if @history.redo(edit version) { @store.set(version) }
+}
+
+// Once another tab has changed the drill, an undo here would erase its work.
+fn forget_history() {
+  drop_preview()
+  @history.clear()
+}

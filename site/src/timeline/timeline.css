@@ -1,5 +1,5 @@
 .timeline {
-  --heads: 11rem;
+  --heads: 11.5rem;
 
   position: relative;
   display: grid;

@@ -30,3 +30,4 @@
 
 .trip.failed { --tone: var(--closed); }
 .trip.idle { --tone: gray; border-style: dashed; }
+.trip[aria-pressed="true"] { z-index: 1; box-shadow: 0 0 0 2px var(--foreground); }

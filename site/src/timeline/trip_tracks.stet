@@ -4,7 +4,10 @@ import ../map/vehicles { icon_of }
 import ../rules/clock { time_of_day }
 import ../rules/village { Vehicle, people_in }
 import ../state/document
+import ../state/planning
+import ../state/playback
 import ../state/results
+import ../state/selection
 import ../wording
 import ./blocks { Block }
 import ./scale { percent }
@@ -20,6 +23,14 @@ pub view TripTrack(vehicle: Vehicle) {
         {vehicle.label}
         <small>"{document.village.setup(vehicle).seats} seats"</small>
       </span>
+      <button
+        class="ghost icon small"
+        aria-label="Add a trip for {vehicle.label}"
+        data-tip="Add a trip at the playhead"
+        on.click={planning.add_trip(vehicle, playback.minute)}
+      >
+        <Icon name={icons.plus}/>
+      </button>
     }
     for block in blocks.lay_out(@journeys) key block.journey.trip.id { <TripBlock block={block}/> }
   </Track>
@@ -39,6 +50,8 @@ view TripBlock(block: Block) {
     style.left="{percent(block.from)}%"
     style.width="{percent(block.until - block.from)}%"
     aria-label="{title} at {time_of_day(trip.starts)}"
+    aria-pressed={selection.subject == :trip(trip.id)}
+    on.click={selection.select(:trip(trip.id))}
     data-tip="{title}. {wording.outcome(document.village, made, aboard)}"
   >
     <span class="carrying" style.left="{block.percent_empty()}%"></span>

@@ -1,0 +1,1 @@
+#story { margin: 0; padding-left: 1.1rem; color: var(--muted-foreground); }

@@ -1,0 +1,71 @@
+import ../rules/clock { time_of_day }
+import ../rules/journey { Journey, boarding_minutes }
+import ../rules/village { Vehicle, people_in }
+import ../state/document
+import ../state/planning { change_trip }
+import ../state/results
+import ../wording
+import ./fields { Panel, PlaceField, RemoveButton, TimeField }
+
+pub view TripForm(id: Int) {
+  made = results.shown.rehearsal.journey_of(id) else return
+  trip = made.trip
+
+  <Panel title="Trip">
+    <div class="pair">
+      <label>
+        "Vehicle"
+        <select value={trip.vehicle} on.change={change_trip(id, it => it.vehicle = value)}>
+          for vehicle in Vehicle.all { <option value={vehicle.name}>{vehicle.label}</option> }
+        </select>
+      </label>
+      <TimeField
+        label="Starts at"
+        minute={trip.starts}
+        on.choose={change_trip(id, it => it.starts = value)}
+      />
+      <PlaceField
+        label="Picks up in"
+        places={document.village.neighborhoods()}
+        chosen={trip.home}
+        on.choose={change_trip(id, it => it.home = value)}
+      />
+      <PlaceField
+        label="Takes them to"
+        places={document.village.shelters()}
+        chosen={trip.shelter}
+        on.choose={change_trip(id, it => it.shelter = value)}
+      />
+    </div>
+    <Story made={made}/>
+    <RemoveButton label="Remove this trip"/>
+  </Panel>
+}
+
+// What happens on the trip, under the storm that's being shown.
+view Story(made: Journey) {
+  passengers = results.shown.rehearsal.passengers_of(made.trip.id)
+  home = document.village.place(made.trip.home).name
+  is_useful = made.outcome is :completed and not passengers.is_empty()
+
+  <p
+    id="outcome"
+    class="alert"
+    class.success={is_useful}
+    class.danger={made.outcome is not :completed}
+  >
+    {wording.outcome(document.village, made, people_in(passengers))}
+  </p>
+  <ul id="story">
+    if made.starts > made.trip.starts and made.outcome is not :no_vehicle {
+      <li>"It waits until {time_of_day(made.starts)} for the trip before it."</li>
+    }
+    if made.sets_out is some(sets_out) {
+      <li>
+        "It boards for {boarding_minutes} minutes, and leaves {home} at {time_of_day(sets_out)}."
+      </li>
+      <li>"Its way is {wording.way(document.village, made.carrying.map(it => it.link))}."</li>
+    }
+    if not passengers.is_empty() { <li>"Aboard: {wording.family_list(passengers)}."</li> }
+  </ul>
+}

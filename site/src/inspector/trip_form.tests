@@ -1,0 +1,92 @@
+import test_tabs { css, open_tab }
+import ../helpers { open_drill, open_small, scrub }
+import ../rules/drill
+import ../rules/journey { trip }
+import ../rules/village { school, shore }
+
+with test_tabs
+
+test "a trip is added at the playhead, and can be changed" {
+  tab = open_small()
+  scrub(tab, 15)
+  tab.click("Add a trip for Truck")
+  expect tab.texts(css("#outcome")) == ["Brings 9 people to shelter at 11:25."]
+
+  tab.type("Takes them to", "Chapel")
+  tab.type("Starts at", "12:00")
+  tab.press("enter")
+  expect tab.texts(css("#outcome")) == ["Brings 9 people to shelter at 13:30."]
+  expect tab.texts(css("#story li")) == [
+    "It boards for 10 minutes, and leaves Shore at 12:40.",
+    "Its way is Shore → Mill → Chapel.",
+    "Aboard: Abad (6), Cruz (3).",
+  ]
+
+  tab.type("Vehicle", "Boat 2")
+  expect tab.texts(css("#outcome")) == ["Not made. No crossings lead there."]
+  expect tab.count(css(".second_boat .trip")) == 1 and tab.count(css(".truck .trip")) == 0
+}
+
+test "a time outside the drill is refused" {
+  tab = open_small([trip(:truck, 30, shore, school)])
+  tab.click(css(".trip"))
+  tab.type("Starts at", "25:00")
+  tab.press("enter")
+  expect tab.is_visible("Give a time from 10:00 to 18:00.") and tab.value("Starts at") == "10:30"
+  expect tab.is_disabled("Undo")
+}
+
+test "adding twice queues the second trip behind the first" {
+  tab = open_small()
+  scrub(tab, 0)
+  tab.click("Add a trip for Truck")
+  tab.click("Add a trip for Truck")
+  expect tab.texts(css("#story li"))[0] == "It waits until 11:10 for the trip before it."
+  expect tab.texts(css(".trip")) == ["Shore 9", "Shore 5"]
+}
+
+test "a vehicle with nowhere to go says what it needs" {
+  tab = open_drill(drill.blank())
+  tab.click("Add a trip for Boat 1")
+  expect tab.is_visible(
+    "Boat 1 needs crossings that join its base to a neighborhood and a shelter."
+  )
+}
+
+test "removing a trip can be undone and redone, and lasts after a reload" {
+  tab = open_small([trip(:truck, 30, shore, school)])
+  tab.click(css(".trip"))
+  tab.click("Remove this trip")
+  expect tab.count(css(".trip")) == 0 and tab.is_visible("Last moment to set out")
+
+  tab.click("Undo")
+  expect tab.count(css(".trip")) == 1
+  tab.click("Redo")
+  tab.reload()
+  expect tab.count(css(".trip")) == 0
+}
+
+test "two tabs edit the same drill, and neither can undo the other's work" {
+  one = open_small([trip(:truck, 30, shore, school)])
+  one.click("Add a trip for Truck")
+  other = open_tab("/")
+  other.click("Truck from Shore to School at 14:15")
+  other.click("Remove this trip")
+  other.click("Add a trip for Boat 1")
+
+  expect one.count(css(".truck .trip")) == 1 and one.count(css(".first_boat .trip")) == 1
+  expect one.is_disabled("Undo")
+}
+
+test "a suggested plan mends the example, and can be undone" {
+  tab = open_tab("/")
+  expect tab.count(css(".trial .danger")) == 3
+
+  tab.click("Suggest a plan")
+  expect tab.count(css(".trial .success")) == 4
+  tab.click("Suggest a plan")
+  expect tab.is_visible("No better plan was found, so the trips are as they were.")
+
+  tab.click("Undo")
+  expect tab.count(css(".trial .danger")) == 3
+}

@@ -1,0 +1,41 @@
+// Changes to the plan of trips.
+import widgets/toasts
+import ../rules/clock
+import ../rules/journey { Trip }
+import ../rules/planner
+import ../rules/village { Vehicle }
+import ./document
+import ./results
+import ./selection
+
+pub fn add_trip(vehicle: Vehicle, starts: Int) {
+  trip = planner.likely_trip(document.village, results.shown, vehicle, clock.nearest(starts)) else {
+    routes = if vehicle.is_boat { "crossings" } else { "roads" }
+    toasts.show(
+      "{vehicle.label} needs {routes} that join its base to a neighborhood and a shelter."
+    )
+    return
+  }
+
+  id = document.current.next_id()
+  document.change(open => _ = open.add_trip(trip))
+  selection.select(:trip(id))
+}
+
+pub fn change_trip(id: Int, make_change: fn(edit Trip)) {
+  document.change(open => if edit open.find_trip(id) is some(trip) { make_change(edit trip) })
+}
+
+pub fn suggest() {
+  trips = planner.better_plan(document.current) else {
+    toasts.show("No better plan was found, so the trips are as they were.")
+    return
+  }
+
+  selection.clear()
+  document.change(open => open.trips = copy trips)
+  toasts.show(
+    "Planned {trips.size.with_noun("trip")}. Undo brings back the ones from before.",
+    kind: :success,
+  )
+}
