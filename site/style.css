@@ -10,6 +10,7 @@
   --map-ink: #14303f;
   --home: #b4531d;
   --safe: #157a4b;
+  --picked: #5ff2ff;
   --closing: #ffc145;
   --closed: #d62839;
 }

@@ -15,3 +15,8 @@ pub fn open_drill(saved: Drill) -> BrowserTab {
 pub fn open_small(trips: List<Trip> = []) -> BrowserTab { open_drill(small_drill(trips)) }
 
 pub fn scrub(tab: BrowserTab, minute: Int) { tab.type("Time", "{minute}") }
+
+pub fn enter(tab: BrowserTab, field: Str, text: Str) {
+  tab.type(field, text)
+  tab.press("enter")
+}

@@ -27,3 +27,6 @@ text { text-anchor: middle; }
 .deadline.soon rect { fill: var(--closing); }
 .deadline.missed rect { fill: var(--closed); }
 .deadline.missed text { fill: white; }
+
+.place { cursor: pointer; outline: none; }
+.place:is([aria-pressed="true"], :focus-visible) > :first-child { stroke: var(--picked); stroke-width: 5; }

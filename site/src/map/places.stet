@@ -4,6 +4,7 @@ import ../rules/village { Place }
 import ../state/document
 import ../state/playback
 import ../state/results
+import ../state/selection
 import ../wording
 
 pub view Places() {
@@ -11,12 +12,22 @@ pub view Places() {
 }
 
 view PlaceMarker(place: Place) {
-  <g class="place" transform="translate({place.spot.x} {place.spot.y})" aria-label={place.name}>
+  <g
+    class="place"
+    transform="translate({place.spot.x} {place.spot.y})"
+    role="button"
+    tabindex="0"
+    aria-label={place.name}
+    aria-pressed={selection.subject == :place(place.id)}
+    on.pointerdown={event.stop_propagation()}
+    on.click={selection.select(:place(place.id))}
+    on.keydown.enter={selection.select(:place(place.id))}
+  >
     match place.role {
       :neighborhood(_) => <Neighborhood place={place}/>
       :shelter(_) => <Shelter place={place}/>
       :junction => {
-        <circle class="junction" r="8"/>
+        <circle class="junction" r="9"/>
         <text class="name minor" y="26">{place.name}</text>
       }
     }

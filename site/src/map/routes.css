@@ -1,5 +1,12 @@
 path { fill: none; stroke-linecap: round; }
 
+.route { cursor: pointer; outline: none; }
+
+/* The halo is there to be clicked even when it isn't seen. */
+.halo { stroke: transparent; stroke-width: 22; }
+.route:hover .halo { stroke: #ffffff40; }
+.route:is(.traced, :focus-visible) .halo { stroke: var(--picked); stroke-opacity: 0.6; }
+
 .casing { stroke: #5d5340; stroke-width: 9; }
 .surface { stroke: #fffaf0; stroke-width: 5.5; }
 

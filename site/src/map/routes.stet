@@ -3,6 +3,7 @@ import ../rules/village { Route }
 import ../state/document
 import ../state/playback
 import ../state/results
+import ../state/selection { Subject }
 
 // A route is marked for this many minutes before it closes.
 const warning_minutes = 30
@@ -15,6 +16,20 @@ fn condition_of(route: Route) -> Condition {
   if closes <= playback.minute + warning_minutes { :closing } else { :open }
 }
 
+live traced = routes_of(selection.subject)
+
+// The routes to pick out: a neighborhood's last way to shelter, or those that a trip uses.
+fn routes_of(subject: Subject?) -> List<Int> {
+  match subject {
+    some(:route(id)) => [id]
+    some(:place(id)) if results.shown.departure_of(id) is :by(last) => last.way.map(it => it.route)
+    some(:trip(id)) if results.shown.rehearsal.journey_of(id) is some(made) => {
+      (made.fetching + made.carrying).map(it => it.link.route)
+    }
+    else => []
+  }
+}
+
 pub view Routes() {
   for route in document.village.routes { <RouteLine route={route}/> }
 }
@@ -25,7 +40,17 @@ view RouteLine(route: Route) {
   line = document.village.line_of(route)
   path = "M{line.from.x},{line.from.y} L{line.to.x},{line.to.y}"
 
-  <g class="route {route.kind.name} {@condition.name}" aria-label={document.village.name_of(route)}>
+  <g
+    class="route {route.kind.name} {@condition.name}"
+    class.traced={@traced.has(route.id)}
+    role="button"
+    tabindex="0"
+    aria-label={document.village.name_of(route)}
+    on.pointerdown={event.stop_propagation()}
+    on.click={selection.select(:route(route.id))}
+    on.keydown.enter={selection.select(:route(route.id))}
+  >
+    <path class="halo" d={path}/>
     <path class="casing" d={path}/>
     <path class="surface" d={path}/>
     if @condition != :open and results.shown.network.closing_of(route.id) is some(closes) {

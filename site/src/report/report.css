@@ -13,3 +13,4 @@ li { margin: 0; }
 
 .departure b { font-size: 1.15rem; font-variant-numeric: tabular-nums; }
 .departure small { grid-column: 1 / -1; color: var(--muted-foreground); font-weight: 400; }
+.departure:hover { border-radius: var(--radius); background: var(--secondary); }

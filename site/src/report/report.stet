@@ -3,6 +3,7 @@
 import ../rules/village { Place }
 import ../state/document
 import ../state/results
+import ../state/selection
 import ../wording
 import ./stranded { StrandedList }
 
@@ -30,10 +31,10 @@ view DepartureRow(home: Place) {
   last = results.shown.departure_of(home.id)
 
   <li>
-    <div class="departure">
+    <button class="plain departure" on.click={selection.select(:place(home.id))}>
       <strong>{home.name}</strong>
       <b class.danger={last is not :by(_)}>{wording.deadline(last)}</b>
       <small>{wording.deadline_detail(document.village, last)}</small>
-    </div>
+    </button>
   </li>
 }

@@ -1,8 +1,9 @@
 // The one thing that's picked out on the map or the timeline, and shown in the side panel.
 import ../rules/drill { Drill }
+import ../rules/village { Vehicle }
 import ./document
 
-pub type Subject = trip(Int)
+pub type Subject = place(Int) | route(Int) | trip(Int) | vehicle(Vehicle)
 
 var chosen: Subject? = none
 
@@ -15,7 +16,10 @@ pub live subject = if @chosen is some(it) and exists(document.current, it) {
 
 fn exists(open: Drill, thing: Subject) -> Bool {
   match thing {
+    :place(id) => open.village.find_place(id) is not none
+    :route(id) => open.village.find_route(id) is not none
     :trip(id) => open.find_trip(id) is not none
+    :vehicle(_) => true
   }
 }
 
@@ -27,6 +31,9 @@ pub fn remove() {
   thing = @subject else return
   clear()
   document.change(open => match thing {
+    :place(id) => open.remove_place(id)
+    :route(id) => open.remove_route(id)
     :trip(id) => open.remove_trip(id)
+    :vehicle(_) => {}
   })
 }

@@ -18,11 +18,16 @@ pub view TripTrack(vehicle: Vehicle) {
 
   <Track class={vehicle.name} aria-label="{vehicle.label}'s trips">
     view head() {
-      <span class="track-label">
+      seats = Int(document.village.setup(vehicle).seats).with_noun("seat")
+      <button
+        class="plain track-label"
+        aria-label="{vehicle.label}, {seats}"
+        on.click={selection.select(:vehicle(vehicle))}
+      >
         <Icon name={icon_of(vehicle)}/>
         {vehicle.label}
-        <small>"{document.village.setup(vehicle).seats} seats"</small>
-      </span>
+        <small>{seats}</small>
+      </button>
       <button
         class="ghost icon small"
         aria-label="Add a trip for {vehicle.label}"

@@ -1,0 +1,59 @@
+import ../rules/village { Place }
+import ../state/document
+import ../state/results
+import ../wording
+import ./families { Families }
+import ./fields { Panel, RemoveButton }
+
+fn change_place(id: Int, make_change: fn(edit Place)) {
+  document.change(open => if edit open.village.find_place(id) is some(place) {
+    make_change(edit place)
+  })
+}
+
+pub view PlaceForm(id: Int) {
+  place = document.village.find_place(id) else return
+
+  <Panel title={place.role.label()}>
+    <label>
+      "Name" <input value={place.name} on.change={change_place(id, it => it.name = copy value)}/>
+    </label>
+    match place.role {
+      :neighborhood(families) => {
+        <LastWay home={id}/>
+        <Families home={id} families={families}/>
+      }
+      :shelter(capacity) => {
+        <label>
+          "People it holds"
+          <input
+            inputmode="numeric"
+            value={capacity}
+            on.change={change_place(id, it => it.role = :shelter(value))}
+          />
+        </label>
+        <p class="muted">
+          "The plan brings {wording.people(results.shown.rehearsal.at_end.people_inside(id))} here."
+        </p>
+      }
+      :junction => <p class="muted">"Routes meet or bend here. Nobody waits at a junction."</p>
+    }
+    <RemoveButton label="Remove {place.name}"/>
+  </Panel>
+}
+
+view LastWay(home: Int) {
+  last = results.shown.departure_of(home)
+
+  <div id="last-way" class="alert {if last is :by(_) { "primary" } else { "danger" }}">
+    <div>
+      if last is :by(found) {
+        <p><strong>"The last load has to leave by {wording.deadline(last)}."</strong></p>
+        <p>{wording.deadline_detail(document.village, last)}</p>
+        <p>{wording.way(document.village, found.way)}</p>
+      } else {
+        <p>{wording.deadline_detail(document.village, last)}</p>
+      }
+    </div>
+  </div>
+}
