@@ -11,6 +11,7 @@
   --home: #b4531d;
   --safe: #157a4b;
   --picked: #5ff2ff;
+  --storm: light-dark(#4b44a8, #a9a3ff);
   --closing: #ffc145;
   --closed: #d62839;
 }

@@ -1,12 +1,15 @@
 // The sentences that describe a drill's results.
 import ./rules/clock { time_of_day }
 import ./rules/departure { LastDeparture }
+import ./rules/geometry { units_per_km }
 import ./rules/journey { Journey, Trip }
 import ./rules/rehearsal { Plight }
 import ./rules/travel { Halt, Link }
 import ./rules/village { Family, Village }
 
 pub fn people(count: Int) -> Text { count.with_noun("person", "people") }
+
+pub fn km(units: Int) -> Text { "{(F64(units) / F64(units_per_km)).to_fixed(1)} km" }
 
 // Such as "Truck from Baybay to Chapel".
 pub fn trip_title(village: Village, trip: Trip) -> Text {

@@ -6,3 +6,8 @@
 #inspector :global(label) { grid-template-columns: minmax(0, 1fr); }
 
 .remove { justify-self: start; color: var(--destructive); }
+
+.slider { gap: 0; }
+.slider span { display: flex; justify-content: space-between; gap: 0.5rem; }
+.slider b { font-variant-numeric: tabular-nums; }
+.slider input { width: 100%; min-width: 0; }

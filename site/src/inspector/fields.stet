@@ -3,6 +3,7 @@ import icons { Icon }
 import widgets/toasts
 import ../rules/clock { Minute, time_of_day }
 import ../rules/village { Place }
+import ../state/document
 import ../state/selection
 
 pub view Panel(title: Str, children: view()) {
@@ -44,5 +45,32 @@ pub view PlaceField(label: Str, places: [Place], chosen: Int, on.choose: Int) {
     <select value={chosen} on.change={on.choose(value)}>
       for place in places { <option value={place.id}>{place.name}</option> }
     </select>
+  </label>
+}
+
+// `on.slide` should preview its change, which is kept as one step when the slider is let go.
+pub view Slider(
+  label: Str,
+  reading: Str,
+  amount: Int,
+  least: Int,
+  most: Int,
+  step: Int = 1,
+  on.slide: Int,
+) {
+  <label class="slider">
+    <span>{label} <b>{reading}</b></span>
+    <input
+      type="range"
+      aria-label={label}
+      aria-valuetext={reading}
+      min={least}
+      max={most}
+      step={step}
+      value={amount}
+      on.input={on.slide(value)}
+      on.change={document.keep_preview()}
+      on.pointerup={document.keep_preview()}
+    />
   </label>
 }

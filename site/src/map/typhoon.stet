@@ -42,7 +42,7 @@ view WindRing(limit: Wind) {
   <g class="ring" data-wind={limit}>
     <circle cx={@shape.eye.x} cy={@shape.eye.y} r={reach}/>
     if reach > 50.0 {
-      label = toward_middle(@shape, reach, turn: 125.0)
+      label = toward_middle(@shape, reach, turn: -75.0)
       <text x={label.x} y={label.y} dy="4">"{limit} km/h"</text>
     }
   </g>

@@ -1,4 +1,7 @@
 // The four storms that the plan is tried against. Choosing one shows it on the whole page.
+import ../inspector/fields { Slider }
+import ../rules/clock
+import ../rules/weather
 import ../state/document
 import ../state/results
 import ../wording
@@ -22,5 +25,34 @@ pub view Trials() {
         </button>
       }
     </div>
+    <Margins/>
   </section>
+}
+
+view Margins() {
+  worse = document.current.worse
+
+  <details>
+    <summary>"How much worse?"</summary>
+    <div class="margins">
+      <Slider
+        label="Earlier by"
+        reading={clock.duration(worse.earlier)}
+        amount={worse.earlier}
+        least={5}
+        most={weather.most_earlier}
+        step={5}
+        on.slide={document.preview(open => open.worse.earlier = value)}
+      />
+      <Slider
+        label="Wider by"
+        reading="{worse.wider}%"
+        amount={worse.wider}
+        least={5}
+        most={weather.most_wider}
+        step={5}
+        on.slide={document.preview(open => open.worse.wider = value)}
+      />
+    </div>
+  </details>
 }

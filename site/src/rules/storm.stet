@@ -38,6 +38,17 @@ pub fn Storm.set(edit self, keyframe: Keyframe) {
   }
 }
 
+// Changes the keyframe at a minute, adding one first if there's none.
+pub fn Storm.change_at(edit self, minute: Minute, make_change: fn(edit Keyframe)) {
+  var keyframe = @keyframe_at(minute)
+  make_change(edit keyframe)
+  @set(keyframe)
+}
+
+pub fn Storm.index_at(self, minute: Int) -> Int? {
+  @keyframes.find_where(it => it.minute == minute)
+}
+
 // Moves a keyframe as near to `minute` as it can go without passing its neighbors.
 pub fn Storm.retime(edit self, index: Size, minute: Int) {
   require index < @keyframes.size

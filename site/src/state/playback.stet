@@ -8,9 +8,11 @@ pub var minute: Minute = 255
 pub var is_playing = false
 
 pub fn seek(to: Int) {
-  @is_playing = false
+  pause()
   @minute = clock.nearest(to)
 }
+
+pub fn pause() { @is_playing = false }
 
 pub fn toggle() {
   if not @is_playing and @minute == clock.length { @minute = 0 }

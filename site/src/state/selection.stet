@@ -2,8 +2,10 @@
 import ../rules/drill { Drill }
 import ../rules/village { Vehicle }
 import ./document
+import ./playback
 
-pub type Subject = place(Int) | route(Int) | trip(Int) | vehicle(Vehicle)
+// The storm is edited at the playhead, so its keyframes needn't be told apart here.
+pub type Subject = place(Int) | route(Int) | trip(Int) | vehicle(Vehicle) | storm
 
 var chosen: Subject? = none
 
@@ -19,7 +21,7 @@ fn exists(open: Drill, thing: Subject) -> Bool {
     :place(id) => open.village.find_place(id) is not none
     :route(id) => open.village.find_route(id) is not none
     :trip(id) => open.find_trip(id) is not none
-    :vehicle(_) => true
+    :vehicle(_) | :storm => true
   }
 }
 
@@ -29,11 +31,13 @@ pub fn clear() { @chosen = none }
 
 pub fn remove() {
   thing = @subject else return
+  minute = playback.minute
   clear()
   document.change(open => match thing {
     :place(id) => open.remove_place(id)
     :route(id) => open.remove_route(id)
     :trip(id) => open.remove_trip(id)
+    :storm => if open.storm.index_at(minute) is some(index) { open.storm.remove(index) }
     :vehicle(_) => {}
   })
 }

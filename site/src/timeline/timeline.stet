@@ -5,12 +5,14 @@ import ../rules/village { Vehicle }
 import ../state/playback
 import ./deadline_track { DeadlineTrack }
 import ./scale { percent }
+import ./storm_track { StormTrack }
 import ./trip_tracks { TripTrack }
 
 pub view Timeline() {
   <section class="timeline" aria-label="Timeline">
     <Transport/>
     <Ruler/>
+    <StormTrack/>
     for vehicle in Vehicle.all { <TripTrack vehicle={vehicle}/> }
     <DeadlineTrack/>
     <div class="playhead-lane">
