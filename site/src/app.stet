@@ -5,11 +5,12 @@ import ./inspector/inspector { Inspector }
 import ./map/map { VillageMap }
 import ./report/report { Report }
 import ./report/trials { Trials }
+import ./state/gestures
 import ./state/selection
 import ./timeline/timeline { Timeline }
 
 view Page() {
-  <main class="editor">
+  <main class="editor" on.keydown.escape={gestures.cancel()}>
     <Header/>
     <VillageMap/>
     <Timeline/>

@@ -20,3 +20,7 @@ pub fn enter(tab: BrowserTab, field: Str, text: Str) {
   tab.type(field, text)
   tab.press("enter")
 }
+
+pub fn saved(tab: BrowserTab) -> Drill {
+  drill.from_text(tab.stored(:local, "drill") else "") else panic("no drill is saved")
+}

@@ -28,5 +28,5 @@ text { text-anchor: middle; }
 .deadline.missed rect { fill: var(--closed); }
 .deadline.missed text { fill: white; }
 
-.place { cursor: pointer; outline: none; }
+.place { cursor: pointer; outline: none; touch-action: none; }
 .place:is([aria-pressed="true"], :focus-visible) > :first-child { stroke: var(--picked); stroke-width: 5; }

@@ -2,6 +2,7 @@ import icons { Icon }
 import ../rules/departure { LastDeparture }
 import ../rules/village { Place }
 import ../state/document
+import ../state/gestures
 import ../state/playback
 import ../state/results
 import ../state/selection
@@ -19,8 +20,9 @@ view PlaceMarker(place: Place) {
     tabindex="0"
     aria-label={place.name}
     aria-pressed={selection.subject == :place(place.id)}
-    on.pointerdown={event.stop_propagation()}
+    on.pointerdown={gestures.press(:place(place.id), event)}
     on.click={selection.select(:place(place.id))}
+    on.keydown={gestures.nudge(:place(place.id), event)}
     on.keydown.enter={selection.select(:place(place.id))}
   >
     match place.role {

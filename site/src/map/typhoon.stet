@@ -1,7 +1,6 @@
 // The storm that's being shown, with a ring for each wind at which some route closes.
 import ../drawing/clouds
-import ../rules/geometry { Point, map_height, map_width }
-import ../rules/storm { Shape, Wind }
+import ../rules/storm { Wind }
 import ../state/document
 import ../state/playback
 import ../state/results
@@ -42,16 +41,8 @@ view WindRing(limit: Wind) {
   <g class="ring" data-wind={limit}>
     <circle cx={@shape.eye.x} cy={@shape.eye.y} r={reach}/>
     if reach > 50.0 {
-      label = toward_middle(@shape, reach, turn: -75.0)
+      label = @shape.toward_middle(reach, turn: -75.0)
       <text x={label.x} y={label.y} dy="4">"{limit} km/h"</text>
     }
   </g>
-}
-
-// A point at this distance from the eye, on the side where there's most map to show it on. `turn`
-// moves it round by some degrees.
-pub fn toward_middle(around: Shape, distance: F64, turn: F64 = 0.0) -> Point {
-  (across, down) = (F64(map_width / 2) - around.eye.x, F64(map_height / 2) - around.eye.y)
-  angle = down.atan2(across) + turn.to_radians()
-  Point { x: around.eye.x + distance * angle.cos(), y: around.eye.y + distance * angle.sin() }
 }

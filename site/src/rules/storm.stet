@@ -1,7 +1,7 @@
 // An imaginary storm, which is drawn as keyframes and moves in a straight line between them.
 import json { Json }
 import ./clock { Minute }
-import ./geometry { Line, Point, Spot, between }
+import ./geometry { Line, Point, Spot, between, map_height, map_width }
 
 pub const least_radius = 40
 pub const most_radius = 800
@@ -101,4 +101,12 @@ fn Keyframe.shape(self) -> Shape {
 pub fn Shape.reach_of(self, wind: Wind) -> F64? {
   if F64(wind) > @peak { return none }
   @radius * (1.0 - F64(wind) / @peak)
+}
+
+// A point at this distance from the eye, on the side where there's most map to show it on. `turn`
+// moves it round by some degrees.
+pub fn Shape.toward_middle(self, distance: F64, turn: F64 = 0.0) -> Point {
+  (across, down) = (F64(map_width / 2) - @eye.x, F64(map_height / 2) - @eye.y)
+  angle = down.atan2(across) + turn.to_radians()
+  Point { x: @eye.x + distance * angle.cos(), y: @eye.y + distance * angle.sin() }
 }

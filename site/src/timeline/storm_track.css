@@ -23,6 +23,8 @@ polygon { fill: color-mix(in srgb, var(--storm) 22%, transparent); }
   padding: 0;
   translate: -50% -50%;
   rotate: 45deg;
+  cursor: ew-resize;
+  touch-action: none;
   border: 2px solid var(--storm);
   border-radius: 3px;
   background: var(--background);

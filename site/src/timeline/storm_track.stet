@@ -3,6 +3,7 @@ import icons { Icon }
 import ../rules/clock { Minute, time_of_day }
 import ../rules/storm { Storm }
 import ../state/document
+import ../state/gestures
 import ../state/keyframing
 import ../state/playback
 import ../state/results
@@ -10,7 +11,7 @@ import ./scale { percent }
 import ./track { Track }
 
 pub view StormTrack() {
-  <Track class="storm" aria-label="The storm's keyframes">
+  <Track class="storm" aria-label="The storm's keyframes" on.place={keyframing.add_at(value)}>
     view head() {
       <button class="plain track-label" on.click={keyframing.open_at(playback.minute)}>
         <Icon name={icons.wind}/>"Storm"
@@ -40,7 +41,7 @@ pub view StormTrack() {
       ></span>
     }
     for i, keyframe in document.current.storm.keyframes key i {
-      <Diamond minute={keyframe.minute}/>
+      <Diamond index={i} minute={keyframe.minute}/>
     }
   </Track>
 }
@@ -52,12 +53,14 @@ fn band(drawn: Storm) -> Text {
   (top + bottom).join(" ")
 }
 
-view Diamond(minute: Minute) {
+view Diamond(index: Size, minute: Minute) {
   <button
     class="plain keyframe"
     style.left="{percent(minute)}%"
     aria-label="Keyframe at {time_of_day(minute)}"
     aria-pressed={minute == playback.minute}
     on.click={keyframing.open_at(minute)}
+    on.pointerdown={gestures.press(:keyframe(index, minute), event)}
+    on.keydown={gestures.nudge(:keyframe(index, minute), event)}
   ></button>
 }

@@ -15,6 +15,8 @@
   color: var(--foreground);
   font-size: 0.78rem;
   white-space: nowrap;
+  cursor: grab;
+  touch-action: none;
 }
 
 .trip > *, .trip > :global(svg) { position: relative; }

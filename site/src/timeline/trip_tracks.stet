@@ -4,6 +4,7 @@ import ../map/vehicles { icon_of }
 import ../rules/clock { time_of_day }
 import ../rules/village { Vehicle, people_in }
 import ../state/document
+import ../state/gestures
 import ../state/planning
 import ../state/playback
 import ../state/results
@@ -16,7 +17,11 @@ import ./track { Track }
 pub view TripTrack(vehicle: Vehicle) {
   live journeys = results.shown.rehearsal.journeys.filter(it => it.trip.vehicle == vehicle)
 
-  <Track class={vehicle.name} aria-label="{vehicle.label}'s trips">
+  <Track
+    class={vehicle.name}
+    aria-label="{vehicle.label}'s trips"
+    on.place={planning.add_trip(vehicle, value)}
+  >
     view head() {
       seats = Int(document.village.setup(vehicle).seats).with_noun("seat")
       <button
@@ -57,6 +62,8 @@ view TripBlock(block: Block) {
     aria-label="{title} at {time_of_day(trip.starts)}"
     aria-pressed={selection.subject == :trip(trip.id)}
     on.click={selection.select(:trip(trip.id))}
+    on.pointerdown={gestures.press(:trip(trip.id, made.starts), event)}
+    on.keydown={gestures.nudge(:trip(trip.id, made.starts), event)}
     data-tip="{title}. {wording.outcome(document.village, made, aboard)}"
   >
     <span class="carrying" style.left="{block.percent_empty()}%"></span>

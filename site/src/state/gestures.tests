@@ -1,0 +1,112 @@
+import json
+import test_tabs { BrowserTab, css, role }
+import ../helpers { open_small, saved, scrub }
+import ../rules/geometry { Spot }
+import ../rules/journey { trip }
+import ../rules/storm
+import ../rules/village { chapel, islet, school, shore }
+
+with test_tabs
+
+fn pull(tab: BrowserTab, from: (F64, F64), to: (F64, F64)) {
+  tab.point_at(css("#map"), from.0, from.1)
+  tab.pointer_down()
+  tab.point_at(css("#map"), (from.0 + to.0) / 2.0, (from.1 + to.1) / 2.0)
+  tab.point_at(css("#map"), to.0, to.1)
+}
+
+// Presses a track at one minute, and moves to another.
+fn slide(tab: BrowserTab, track: Str, from: F64, to: F64) {
+  lane = css("{track} .lane")
+  scale = tab.bounding_box(lane).width / 480.0
+  tab.point_at(lane, from * scale, 15.0)
+  tab.pointer_down()
+  tab.point_at(lane, (from + to) / 2.0 * scale, 15.0)
+  tab.point_at(lane, to * scale, 15.0)
+}
+
+test "dragging a place moves it, and the results follow before it's dropped" {
+  tab = open_small()
+  pull(tab, (700.0, 400.0), (650.0, 400.0))
+  expect tab.is_visible("Closed 12:29") and saved(tab).village.place(islet).spot.x == 700
+
+  tab.pointer_up()
+  expect saved(tab).village.place(islet).spot == Spot { x: 650, y: 400 }
+
+  tab.click("Undo")
+  expect tab.is_visible("Closed 11:39") and tab.is_disabled("Undo")
+}
+
+test "a drag that's interrupted changes nothing" {
+  tab = open_small()
+  pull(tab, (700.0, 400.0), (650.0, 400.0))
+  tab.press("escape")
+  tab.pointer_up()
+  expect tab.is_visible("Closed 11:39") and tab.is_disabled("Undo")
+
+  tab.finger_down(css("#map"), 700.0, 400.0)
+  tab.finger_move(css("#map"), 650.0, 400.0)
+  expect tab.is_visible("Closed 12:29")
+  tab.cancel_touch()
+  expect tab.is_visible("Closed 11:39") and tab.is_disabled("Undo")
+}
+
+test "a place that another tab removes in the middle of a drag stays removed" {
+  tab = open_small()
+  pull(tab, (700.0, 400.0), (650.0, 400.0))
+  var other = saved(tab)
+  other.remove_place(islet)
+  tab.store(:local, "drill", json.encode(other))
+  tab.point_at(css("#map"), 600.0, 500.0)
+  tab.pointer_up()
+  expect saved(tab) == other
+}
+
+test "dragging the eye and the edge sets a keyframe at the playhead" {
+  tab = open_small()
+  scrub(tab, 100)
+  pull(tab, (800.0, 400.0), (850.0, 300.0))
+  tab.pointer_up()
+  pull(tab, (650.0, 300.0), (550.0, 300.0))
+  tab.pointer_up()
+  expect saved(tab).storm.keyframes[1] == storm.keyframe(100, 850, 300, radius: 300)
+}
+
+test "a trip can be dragged past another" {
+  tab = open_small([trip(:truck, 0, shore, school), trip(:truck, 100, shore, chapel)])
+  slide(tab, ".truck", 30.0, 270.0)
+  tab.pointer_up()
+  expect saved(tab).trips.map(it => Int(it.starts)) == [240, 100]
+  expect tab.value("Starts at") == "14:00"
+}
+
+test "a keyframe can be dragged in time, and takes the playhead with it" {
+  tab = open_small()
+  slide(tab, ".storm", 440.0, 220.0)
+  tab.pointer_up()
+  expect tab.texts(css("#clock")) == ["13:40"] and tab.is_visible("Closed 10:49")
+}
+
+test "a double click on a track places a trip there" {
+  tab = open_small()
+  lane = css(".truck .lane")
+  tab.point_at(lane, tab.bounding_box(lane).width / 4.0, 15.0)
+  tab.double_click(lane)
+  expect tab.value("Starts at") == "12:00"
+}
+
+test "the arrow keys move places and trips" {
+  tab = open_small([trip(:truck, 30, shore, school)])
+  tab.press_in(role(:button, "Shore"), "down")
+  tab.press_in(css(".trip"), "left")
+  tab.press("left")
+  expect saved(tab).village.place(shore).spot.y == 210 and saved(tab).trips[0].starts == 20
+}
+
+test "a worse storm has no handles, and the map says which it is" {
+  tab = open_small()
+  tab.click(css("#trial-earlier"))
+  expect tab.is_visible("What if: 45 min earlier") and not tab.is_visible("The storm's eye")
+  tab.click("Show it as drawn")
+  expect tab.is_visible("The storm's eye")
+}
