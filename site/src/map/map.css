@@ -1,3 +1,5 @@
+.map { display: grid; grid-template-columns: auto minmax(0, 1fr); min-height: 0; }
+
 .sea {
   position: relative;
   min-height: 0;
@@ -6,6 +8,13 @@
 }
 
 #map { overflow: visible; user-select: none; }
+#map.sketching { cursor: crosshair; }
+#map.sketching :global(.route) { pointer-events: none; }
+
+#map-bounds { fill: transparent; }
+.sketching #map-bounds { stroke: #ffffff55; stroke-dasharray: 4 6; }
+
+.pending { stroke: var(--picked); stroke-width: 5; stroke-linecap: round; pointer-events: none; }
 
 .banner {
   position: absolute;
@@ -23,4 +32,10 @@
   background: var(--popover);
   box-shadow: 0 2px 10px #0005;
   font-weight: 600;
+  pointer-events: none;
 }
+
+.banner button { flex: none; pointer-events: auto; }
+
+/* The zoom buttons go at the top, since the example's storm comes in at the bottom corner. */
+.sea :global(:has(> [aria-label="Zoom in"])) { flex-direction: column; inset: 0.5rem 0.5rem auto auto; }

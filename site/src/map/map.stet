@@ -1,35 +1,70 @@
 import extra/zoomable { Zoomable }
 import ../rules/geometry { map_height, map_width }
 import ../state/document
+import ../state/gestures { on_map }
 import ../state/results
+import ../state/sketching
 import ./land { Land }
 import ./places { Places }
 import ./routes { Routes }
 import ./storm_handles { StormHandles, StormPath }
+import ./toolbar { Toolbar }
 import ./typhoon { Typhoon }
 import ./vehicles { Vehicles }
 
 pub view VillageMap() {
-  is_as_drawn = results.trial == :as_drawn
-
-  <section class="sea" aria-label="Map">
-    <Zoomable label="Map of the village" fills most={4.0}>
-      <svg id="map" viewBox="0 0 {map_width} {map_height}">
-        <rect id="map-bounds" width={map_width} height={map_height} fill="none"/>
-        <Land/>
-        <Typhoon/>
-        <Routes/>
-        if is_as_drawn { <StormPath/> }
-        <Places/>
-        <Vehicles/>
-        if is_as_drawn { <StormHandles/> }
-      </svg>
-    </Zoomable>
-    if not is_as_drawn {
-      <p class="banner">
-        <span>"What if: {results.trial.label(document.current.worse).lower_ascii()}"</span>
-        <button class="small" on.click={results.show(:as_drawn)}>"Show it as drawn"</button>
-      </p>
-    }
+  <section class="map" aria-label="Map">
+    <Toolbar/>
+    <div class="sea">
+      <Zoomable label="Map of the village" fills most={4.0}><Picture/></Zoomable>
+      <Banner/>
+    </div>
   </section>
+}
+
+view Picture() {
+  is_sketching = sketching.tool != :select
+  has_handles = results.trial == :as_drawn and not is_sketching
+
+  <svg
+    id="map"
+    viewBox="0 0 {map_width} {map_height}"
+    class.sketching={is_sketching}
+    on.pointermove={sketching.point_at(on_map(event.client_x, event.client_y))}
+  >
+    <g
+      role="presentation"
+      on.click={
+        if on_map(event.client_x, event.client_y) is some(point) { sketching.use_at(point) }
+      }
+    >
+      <rect id="map-bounds" width={map_width} height={map_height}/>
+      <Land/>
+    </g>
+    <Typhoon/>
+    <Routes/>
+    if sketching.start is some(from) {
+      to = sketching.pointer else from.spot.point()
+      <line class="pending" x1={from.spot.x} y1={from.spot.y} x2={to.x} y2={to.y}/>
+    }
+    if has_handles { <StormPath/> }
+    <Places/>
+    <Vehicles/>
+    if has_handles { <StormHandles/> }
+  </svg>
+}
+
+// Says what a click on the map will do, or else that the storm isn't the one that was drawn.
+view Banner() {
+  if sketching.hint is some(hint) {
+    <p class="banner" role="status">
+      <span>{hint}</span>
+      <button class="small" on.click={sketching.choose(:select)}>"Stop drawing"</button>
+    </p>
+  } else if results.trial != :as_drawn {
+    <p class="banner">
+      <span>"What if: {results.trial.label(document.current.worse).lower_ascii()}"</span>
+      <button class="small" on.click={results.show(:as_drawn)}>"Show it as drawn"</button>
+    </p>
+  }
 }

@@ -2,17 +2,38 @@ import icons { Icon }
 import ../rules/departure { LastDeparture }
 import ../rules/village { Place }
 import ../state/document
-import ../state/gestures
+import ../state/gestures { Handle }
 import ../state/playback
 import ../state/results
 import ../state/selection
+import ../state/sketching
 import ../wording
 
 pub view Places() {
   for place in document.village.places { <PlaceMarker place={place}/> }
 }
 
+live is_joining = sketching.tool.route is not none
+
 view PlaceMarker(place: Place) {
+  live handle = Handle.place(place.id)
+
+  // A route starts at the press and can end at the release, so it can be dragged as well as
+  // clicked.
+  fn press(event: PointerEvent) {
+    event.stop_propagation()
+    if @is_joining { sketching.use_on(place.id) }
+    if sketching.tool == :select { gestures.press(@handle, event) }
+  }
+
+  fn click() {
+    if sketching.tool == :select {
+      gestures.pick(@handle)
+    } else if not @is_joining {
+      sketching.use_at(place.spot.point())
+    }
+  }
+
   <g
     class="place"
     transform="translate({place.spot.x} {place.spot.y})"
@@ -20,10 +41,11 @@ view PlaceMarker(place: Place) {
     tabindex="0"
     aria-label={place.name}
     aria-pressed={selection.subject == :place(place.id)}
-    on.pointerdown={gestures.press(:place(place.id), event)}
-    on.click={selection.select(:place(place.id))}
-    on.keydown={gestures.nudge(:place(place.id), event)}
-    on.keydown.enter={selection.select(:place(place.id))}
+    on.pointerdown={press(event)}
+    on.pointerup={if @is_joining and sketching.start is not none { sketching.use_on(place.id) }}
+    on.click={click()}
+    on.keydown.enter={if @is_joining { sketching.use_on(place.id) } else { click() }}
+    on.keydown={gestures.nudge(@handle, event)}
   >
     match place.role {
       :neighborhood(_) => <Neighborhood place={place}/>

@@ -1,5 +1,5 @@
 .timeline {
-  --heads: 11.5rem;
+  --heads: 12rem;
 
   position: relative;
   display: grid;

@@ -6,7 +6,7 @@
   border-top: 1px solid var(--border);
 }
 
-.head { display: flex; align-items: center; justify-content: space-between; padding-right: 0.5rem; }
+.head { display: flex; align-items: center; justify-content: space-between; padding-right: 0.9rem; }
 
 /* There's a line for each of the drill's eight hours. */
 .lane {

@@ -1,0 +1,99 @@
+// The map's tools, which add places and routes.
+import widgets/toasts
+import ../rules/geometry { Point, Spot }
+import ../rules/village { Role, RouteKind }
+import ./document
+import ./gestures { place_margin }
+import ./selection
+
+pub table Tool | label: Str     | route: RouteKind? {
+  select       | "Select"       | none
+  neighborhood | "Neighborhood" | none
+  shelter      | "Shelter"      | none
+  road         | "Road"         | :road
+  bridge       | "Bridge"       | :bridge
+  crossing     | "Crossing"     | :crossing
+}
+
+const usual_capacity = 50
+
+// A click that's this near a place is taken to mean that place, in the map's units.
+const snap_distance = 30.0
+
+pub var tool = Tool.select
+
+// Where the pointer last was on the map, for the line that follows it.
+pub var pointer: Point? = none
+
+var anchor: Int? = none
+
+// The place that the next route will start from. An undo may have taken it away.
+pub live start = if @anchor is some(id) { document.village.find_place(id) } else { none }
+
+pub live hint = match @tool {
+  :select => none
+  :neighborhood | :shelter => some("Click where the {@tool.name} is.")
+  else => some(
+    if @start is some(from) {
+      "Click the place that the {@tool.name} from {from.name} leads to, or anywhere else for a bend."
+    } else {
+      "Click the place where the {@tool.name} starts."
+    }
+  )
+}
+
+pub fn choose(chosen: Tool) { (@tool, @anchor, @pointer) = (chosen, none, none) }
+
+pub fn point_at(point: Point?) {
+  if @tool.route is not none { @pointer = point }
+}
+
+// Uses the tool on a point of the map.
+pub fn use_at(point: Point) {
+  spot = point.spot(margin: place_margin)
+  near = document.village.places.first_where(
+    it => it.spot.point().distance_to(spot.point()) < snap_distance
+  )?.id
+  match @tool {
+    :select => selection.clear()
+    :neighborhood | :shelter if near is not none => toasts.show("There's already a place there.")
+    :neighborhood => add_place(:neighborhood([]), spot)
+    :shelter => add_place(:shelter(usual_capacity), spot)
+    else => if near is some(id) { use_on(id) } else { bend_at(spot) }
+  }
+}
+
+// Starts or ends a route at a place.
+pub fn use_on(place: Int) {
+  kind = @tool.route else return
+  @pointer = none
+  from = @start?.id else {
+    @anchor = place
+    return
+  }
+
+  if from == place { return }
+  @anchor = none
+  id = document.current.next_id()
+  document.change(open => _ = open.connect(kind, from, place))
+  if document.village.find_route(id) is none {
+    toasts.show("A {kind.name} already joins those two.")
+  } else {
+    selection.select(:route(id))
+  }
+}
+
+fn add_place(role: Role, spot: Spot) {
+  id = document.current.next_id()
+  document.change(open => _ = open.add_place(role, spot))
+  selection.select(:place(id))
+  choose(:select)
+}
+
+// Carries the route on to a new junction, from which it can go further.
+fn bend_at(spot: Spot) {
+  (some(kind), some(from)) = (@tool.route, @start?.id) else return
+  id = document.current.next_id()
+  document.change(open => _ = open.connect(kind, from, open.add_place(:junction, spot)))
+  @anchor = id
+}

@@ -1,0 +1,109 @@
+import test_tabs { BrowserTab, css, role }
+import ../helpers { enter, open_drill, open_small, saved }
+import ../rules/drill
+
+with test_tabs
+
+fn click_map(tab: BrowserTab, x: F64, y: F64) {
+  tab.point_at(css("#map"), x, y)
+  tab.pointer_down()
+  tab.pointer_up()
+}
+
+fn route_names(tab: BrowserTab) -> List<Text> {
+  village = saved(tab).village
+  village.routes.map(route => village.name_of(route))
+}
+
+test "a village can be sketched from nothing, and its first trip made" {
+  tab = open_drill(drill.blank())
+  tab.click("Neighborhood tool")
+  click_map(tab, 100.0, 300.0)
+  enter(tab, "Name", "Cove")
+  enter(tab, "New family's name", "Luna")
+  tab.click("Shelter tool")
+  click_map(tab, 260.0, 180.0)
+  enter(tab, "Name", "Hall")
+
+  tab.click("Road tool")
+  click_map(tab, 100.0, 300.0)
+  click_map(tab, 100.0, 180.0)
+  click_map(tab, 260.0, 180.0)
+  expect route_names(tab) == ["Cove–Junction 1 road", "Junction 1–Hall road"]
+
+  // The truck starts at the cove. Boarding takes 10 minutes, and 7 km of road take 21.
+  tab.click("Suggest a plan")
+  expect tab.attribute(css(".trip"), "data-tip")
+    == "Truck from Cove to Hall. Brings 4 people to shelter at 10:31."
+  expect tab.texts(css("#trial-as_drawn")) == ["As drawn Everyone sheltered"]
+}
+
+test "a route can be dragged from one place to another, or made with the keys" {
+  tab = open_small()
+  tab.click("Crossing tool")
+  tab.point_at(css("#map"), 700.0, 400.0)
+  tab.pointer_down()
+  tab.point_at(css("#map"), 600.0, 200.0)
+  tab.pointer_up()
+  expect tab.is_visible("Click the place where the crossing starts.")
+
+  tab.click("Road tool")
+  tab.press_in(role(:button, "Chapel"), "enter")
+  tab.press_in(role(:button, "School"), "enter")
+  expect route_names(tab)[4..] == ["Islet–Shore crossing", "Chapel–School road"]
+}
+
+test "a route isn't drawn twice, or from a place to itself" {
+  tab = open_small()
+  tab.click("Road tool")
+  click_map(tab, 600.0, 200.0)
+  click_map(tab, 600.0, 200.0)
+  click_map(tab, 400.0, 200.0)
+  expect tab.is_visible("A road already joins those two.") and tab.is_disabled("Undo")
+}
+
+test "a place isn't put on top of another" {
+  tab = open_small()
+  tab.click("Shelter tool")
+  click_map(tab, 605.0, 200.0)
+  expect tab.is_visible("There's already a place there.") and tab.is_disabled("Undo")
+}
+
+test "undoing a bend leaves no route half drawn" {
+  tab = open_small()
+  tab.click("Road tool")
+  click_map(tab, 600.0, 200.0)
+  click_map(tab, 700.0, 150.0)
+  expect tab.count(css(".pending")) == 1
+
+  tab.click("Undo")
+  expect tab.count(css(".pending")) == 0
+    and tab.is_visible("Click the place where the road starts.")
+}
+
+test "a place lands under the pointer when the map is zoomed in" {
+  tab = open_small()
+  tab.click("Zoom in")
+  tab.click("Shelter tool")
+
+  // Panning isn't a click.
+  tab.point_at(css("#map"), 520.0, 320.0)
+  tab.pointer_down()
+  tab.point_at(css("#map"), 480.0, 300.0)
+  tab.pointer_up()
+  expect tab.is_disabled("Undo")
+
+  click_map(tab, 520.0, 320.0)
+  added = saved(tab).village.places[5].spot
+  expect (added.x - 520).abs() <= 1 and (added.y - 320).abs() <= 1
+}
+
+test "a click on a place or a route picks it, and one on the sea lets go" {
+  tab = open_small()
+  click_map(tab, 600.0, 200.0)
+  expect tab.value("Name") == "Shore"
+  click_map(tab, 250.0, 200.0)
+  expect tab.is_visible("Remove this road")
+  click_map(tab, 900.0, 100.0)
+  expect tab.is_visible("Last moment to set out")
+}
