@@ -1,3 +1,4 @@
+import widgets/dialog { ConfirmDialog }
 import widgets/toasts { ToastList }
 import widgets/tooltips { Tooltips }
 import ./header { Header }
@@ -5,6 +6,7 @@ import ./inspector/inspector { Inspector }
 import ./map/map { VillageMap }
 import ./report/report { Report }
 import ./report/trials { Trials }
+import ./state/document
 import ./state/gestures
 import ./state/selection
 import ./timeline/timeline { Timeline }
@@ -15,6 +17,7 @@ view Page() {
     <VillageMap/>
     <Timeline/>
     <aside>
+      <StorageTrouble/>
       <Trials/>
       if selection.subject is some(subject) {
         <Inspector key={subject} subject={subject}/>
@@ -24,5 +27,18 @@ view Page() {
     </aside>
     <Tooltips/>
     <ToastList/>
+    <ConfirmDialog/>
   </main>
+}
+
+view StorageTrouble() {
+  if document.has_save_failed {
+    <p class="alert danger" role="alert">
+      "This browser couldn't save the drill. Save it to a file before you leave."
+    </p>
+  } else if document.is_unreadable {
+    <p class="alert warning" role="alert">
+      "The drill that was saved here couldn't be read, so this is the example."
+    </p>
+  }
 }

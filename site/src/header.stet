@@ -1,11 +1,15 @@
 import icons { Icon }
+import ./file_menu { FileMenu }
 import ./roll_call { RollCall }
 import ./state/document
 import ./state/planning
 
 pub view Header() {
   <header>
-    <h1><Icon name={icons.tornado}/>"Typhoon Drill Timeline"</h1>
+    <div class="actions">
+      <h1><Icon name={icons.tornado}/>"Typhoon Drill Timeline"</h1>
+      <FileMenu/>
+    </div>
     <RollCall/>
     <div class="actions">
       <button

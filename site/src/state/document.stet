@@ -8,6 +8,7 @@ live store = storage.slot(
   "drill",
   example.san_isidro(),
   from_text: drill.from_text,
+  shows_notice: false,
   on.outside_change: forget_history(),
 )
 
@@ -18,6 +19,8 @@ var draft: Drill? = none
 
 pub live current = @draft else @store.value
 pub live village = @current.village
+pub live is_unreadable = @store.is_unreadable
+pub live has_save_failed = @store.has_failed
 pub live can_undo = @history.can_undo()
 pub live can_redo = @history.can_redo()
 

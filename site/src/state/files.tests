@@ -1,0 +1,65 @@
+import test_tabs { BrowserTab, css, open_blank_tab, open_tab }
+import ../helpers { enter, open_small, saved }
+import ../rules/drill { small_drill }
+
+with test_tabs
+
+fn choose_file(tab: BrowserTab, text: Str) {
+  tab.add_file("drill.json", "application/json", text.bytes)
+  tab.click(css("#file-menu"))
+  tab.type(css("input[type=file]"), "drill.json")
+}
+
+test "a drill that's saved to a file opens in another browser" {
+  tab = open_small()
+  tab.click(css("#file-menu"))
+  enter(tab, "Name of the drill", "June drill")
+  tab.click("Save to a file")
+  file = tab.downloads()[0]
+  expect file.name == "June drill.json"
+
+  other = open_tab("/", browser: "other")
+  choose_file(other, file.text())
+  expect saved(other) == Drill { ..small_drill(), title: "June drill" }
+  expect other.texts(css("#departures b")) == ["11:09", "17:10"]
+}
+
+test "a file that isn't a drill changes nothing" {
+  tab = open_small()
+  choose_file(tab, `{"title":"Shopping list"}`)
+  expect tab.is_visible("That file isn't a drill that this page can read.")
+  expect saved(tab) == small_drill()
+}
+
+test "starting over asks first, and can be undone" {
+  tab = open_small()
+  tab.click(css("#file-menu"))
+  tab.click("Start a blank map")
+  tab.click("Cancel")
+  expect tab.count(css(".place")) == 5
+
+  tab.click(css("#file-menu"))
+  tab.click("Start a blank map")
+  tab.click("Replace")
+  expect tab.count(css(".place")) == 0 and tab.is_visible("Click where the neighborhood is.")
+
+  tab.click("Undo")
+  expect saved(tab) == small_drill()
+}
+
+test "a saved drill that's damaged gives way to the example, and the page says so" {
+  tab = open_blank_tab()
+  tab.store(:local, "drill", json.encode(small_drill()).replace(`"to":2`, `"to":77`))
+  tab.visit("/")
+  expect tab.is_visible("The drill that was saved here couldn't be read, so this is the example.")
+  expect tab.count(css(".place")) == 9
+}
+
+test "editing goes on when the browser can't save, with a warning" {
+  tab = open_small()
+  tab.set_storage_full(true)
+  tab.click("Add a trip for Truck")
+  tab.click("Add a trip for Truck")
+  expect tab.count(css(".trip")) == 2
+  expect tab.is_visible("This browser couldn't save the drill. Save it to a file before you leave.")
+}
