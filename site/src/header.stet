@@ -1,10 +1,13 @@
 import icons { Icon }
 import ./file_menu { FileMenu }
+import ./report/briefing { Briefing }
 import ./roll_call { RollCall }
 import ./state/document
 import ./state/planning
 
 pub view Header() {
+  var shows_briefing = false
+
   <header>
     <div class="actions">
       <h1><Icon name={icons.tornado}/>"Typhoon Drill Timeline"</h1>
@@ -33,6 +36,10 @@ pub view Header() {
       <button on.click={planning.suggest()}>
         <Icon name={icons.wand_sparkles}/>"Suggest a plan"
       </button>
+      <button class="primary" on.click={@shows_briefing = true}>
+        <Icon name={icons.clipboard_list}/>"Briefing"
+      </button>
     </div>
   </header>
+  if @shows_briefing { <Briefing on.close={@shows_briefing = false}/> }
 }

@@ -7,6 +7,9 @@ import ./rules/rehearsal { Plight }
 import ./rules/travel { Halt, Link }
 import ./rules/village { Family, Village }
 
+pub const last_load_caution =
+  "These times are for the last load. If there are several, start sooner."
+
 pub fn people(count: Int) -> Text { count.with_noun("person", "people") }
 
 pub fn km(units: Int) -> Text { "{(F64(units) / F64(units_per_km)).to_fixed(1)} km" }

@@ -14,6 +14,8 @@ pub view Report() {
       <p class="muted">
         "Add a neighborhood and a shelter to the map, and join them with a route."
       </p>
+    } else {
+      <small class="muted">{wording.last_load_caution}</small>
     }
     <ol>
       for home in results.homes_by_urgency { <DepartureRow home={home}/> }

@@ -1,0 +1,89 @@
+// All of the drill's results on one sheet, to print and hand round.
+import icons { Icon }
+import extra/data_table { Column, column }
+import widgets/dialog { Dialog }
+import ../rules/outlook { Trial }
+import ../state/document
+import ../state/results
+import ../wording
+import ./sheets { Comparison }
+import ./stranded { StrandedList }
+
+pub view Briefing(on.close) {
+  <Dialog class="briefing" aria-label="Briefing" on.close={on.close()}>
+    <header>
+      <hgroup>
+        <h2>{document.current.title}</h2>
+        <p>"A rehearsal with an imaginary storm. It isn't a forecast."</p>
+      </hgroup>
+      <div class="row buttons">
+        <button class="primary" on.click={Window.print()}>
+          <Icon name={icons.printer}/>"Print"
+        </button>
+        <button on.click={on.close()}>"Close"</button>
+      </div>
+    </header>
+    <ByStorm
+      title="Latest workable departures"
+      subject="Neighborhood"
+      note="People"
+      rows={sheets.departures(document.village, results.outlooks)}
+    />
+    <p class="muted caution">{wording.last_load_caution}</p>
+    if document.village.population() > 0 { <StrandedByStorm/> }
+    <Errands/>
+    <ByStorm
+      title="When routes close"
+      subject="Route"
+      note="Limit"
+      rows={sheets.closings(document.village, results.outlooks)}
+    />
+  </Dialog>
+}
+
+// The rows are already in the order that matters, so the tables aren't for sorting.
+fn plain_column(field: Str, label: Str) -> Column { column(field, label, sortable: false) }
+
+view ByStorm(title: Str, subject: Str, note: Str, rows: List<Comparison>) {
+  live columns = [plain_column("name", subject), plain_column("note", note)]
+    + Trial.all.map(trial => plain_column(trial.name, trial.label(document.current.worse)))
+  live table = data_table.table(rows, row => row.id, @columns, is_paged: false)
+
+  <section aria-label={title}>
+    <h3>{title}</h3>
+    <data_table.Table table={@table} label={title} empty="There are none on the map yet."/>
+  </section>
+}
+
+view StrandedByStorm() {
+  <section>
+    <h3>"Stranded"</h3>
+    <div class="storms">
+      for outlook in results.outlooks {
+        <div id="stranded-{outlook.trial.name}">
+          <h4>{outlook.trial.label(document.current.worse)}</h4>
+          <StrandedList outlook={outlook}/>
+        </div>
+      }
+    </div>
+  </section>
+}
+
+view Errands() {
+  live rows = sheets.errands(document.village, results.outlooks[Int(Trial.as_drawn)])
+  live columns = [
+    plain_column("vehicle", "Vehicle"),
+    plain_column("starts", "Starts"),
+    plain_column("home", "Picks up in"),
+    plain_column("sets_out", "Leaves"),
+    plain_column("shelter", "Shelter"),
+    plain_column("arrives", "Arrives"),
+    plain_column("aboard", "Aboard"),
+  ]
+  live table = data_table.table(@rows, row => row.id, @columns, is_paged: false)
+
+  <section aria-label="Trips">
+    <h3>"Trips, with the storm as drawn"</h3>
+    <data_table.Table table={@table} label="Trips" empty="No trips are planned yet."/>
+  </section>
+}

@@ -1,0 +1,45 @@
+import test_tabs { css }
+import ../helpers { open_drill, open_small }
+import ../rules/drill
+import ../rules/journey { trip }
+import ../rules/village { chapel, islet, school, shore }
+
+with test_tabs
+
+test "the briefing sets the four storms side by side" {
+  tab = open_small([
+    trip(:truck, 5, shore, chapel),
+    trip(:first_boat, 20, islet, school),
+    trip(:second_boat, 200, islet, school),
+  ])
+
+  // What's being shown on the map makes no difference to it.
+  tab.click(css("#trial-both"))
+  tab.click("Briefing")
+  expect tab.texts(css("section[aria-label='Latest workable departures'] tr")) == [
+    "Neighborhood People As drawn 45 min earlier 20% wider Earlier and wider",
+    "Islet 11 11:09 Cut off 10:49 Cut off",
+    "Shore 14 17:10 17:10 17:10 17:10",
+  ]
+  expect tab.texts(css("section[aria-label='When routes close'] tbody tr")) == [
+    "Islet–School crossing 50 km/h 11:39 10:54 11:19 10:34",
+    "Mill–School bridge 70 km/h 17:19 16:34 17:07 16:22",
+    "Shore–Mill road 90 km/h Stays open Stays open Stays open Stays open",
+    "Mill–Chapel road 90 km/h Stays open Stays open Stays open Stays open",
+  ]
+  expect tab.texts(css("section[aria-label='Trips'] tbody tr")) == [
+    "Truck 10:05 Shore 10:45 Chapel, via Mill 11:35 Abad (6), Cruz (3)",
+    "Boat 1 10:20 Islet 11:00 School 11:30 Diaz (4)",
+    "Boat 2 13:20 Islet – School – Called off. The Islet–School crossing closes at 11:39.",
+  ]
+  expect tab.texts(css("#stranded-as_drawn small")) == ["Bato (5)", "Enad (7)"]
+  expect tab.texts(css("#stranded-wider small")) == ["Bato (5)", "Diaz (4)", "Enad (7)"]
+}
+
+test "an empty drill's briefing says that it's empty" {
+  tab = open_drill(drill.blank())
+  tab.click("Briefing")
+  expect tab.is_visible("No trips are planned yet.")
+  tab.click("Close")
+  expect not tab.is_visible("No trips are planned yet.")
+}
