@@ -6,13 +6,13 @@ import ./inspector/inspector { Inspector }
 import ./map/map { VillageMap }
 import ./report/report { Report }
 import ./report/trials { Trials }
+import ./state/commands
 import ./state/document
-import ./state/gestures
 import ./state/selection
 import ./timeline/timeline { Timeline }
 
 view Page() {
-  <main class="editor" on.keydown.escape={gestures.cancel()}>
+  <main class="editor" on.keydown={commands.press(event)}>
     <Header/>
     <VillageMap/>
     <Timeline/>

@@ -11,4 +11,4 @@ header {
 h1 { display: flex; align-items: center; gap: 0.5rem; margin: 0; font-size: 1.1rem; white-space: nowrap; }
 h1 :global(svg) { color: var(--primary-text); }
 
-.actions { display: flex; align-items: center; gap: 0.35rem; }
+.title, .actions { display: flex; align-items: center; gap: 0.35rem; }

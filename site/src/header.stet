@@ -1,5 +1,6 @@
 import icons { Icon }
 import ./file_menu { FileMenu }
+import ./help { Help }
 import ./report/briefing { Briefing }
 import ./roll_call { RollCall }
 import ./state/document
@@ -7,32 +8,32 @@ import ./state/planning
 
 pub view Header() {
   var shows_briefing = false
+  var shows_help = false
 
   <header>
-    <div class="actions">
+    <div class="title">
       <h1><Icon name={icons.tornado}/>"Typhoon Drill Timeline"</h1>
       <FileMenu/>
     </div>
     <RollCall/>
     <div class="actions">
-      <button
-        class="ghost icon"
-        aria-label="Undo"
-        data-tip="Undo"
+      <IconButton
+        label="Undo"
+        icon={icons.undo_2}
         disabled={not document.can_undo}
         on.click={document.step_back()}
-      >
-        <Icon name={icons.undo_2}/>
-      </button>
-      <button
-        class="ghost icon"
-        aria-label="Redo"
-        data-tip="Redo"
+      />
+      <IconButton
+        label="Redo"
+        icon={icons.redo_2}
         disabled={not document.can_redo}
         on.click={document.step_forward()}
-      >
-        <Icon name={icons.redo_2}/>
-      </button>
+      />
+      <IconButton
+        label="How it works"
+        icon={icons.circle_question_mark}
+        on.click={@shows_help = true}
+      />
       <button on.click={planning.suggest()}>
         <Icon name={icons.wand_sparkles}/>"Suggest a plan"
       </button>
@@ -42,4 +43,9 @@ pub view Header() {
     </div>
   </header>
   if @shows_briefing { <Briefing on.close={@shows_briefing = false}/> }
+  if @shows_help { <Help on.close={@shows_help = false}/> }
+}
+
+view IconButton(label: Str, icon: icons.Drawing, ...button) {
+  <button class="ghost icon" aria-label={label} data-tip={label} ...><Icon name={icon}/></button>
 }

@@ -1,0 +1,61 @@
+import widgets/dialog { Dialog }
+import widgets/shortcuts
+import ./rules/journey { boarding_minutes }
+import ./state/commands
+
+pub view Help(on.close) {
+  <Dialog class="help" aria-label="How it works" on.close={on.close()}>
+    <header>
+      <h2>"How it works"</h2>
+      <button on.click={on.close()}>"Close"</button>
+    </header>
+    <div class="columns">
+      <Steps/>
+      <Rules/>
+    </div>
+    <h3>"Keys"</h3>
+    <shortcuts.Sheet commands={commands.all}/>
+    <p class="muted">"The arrow keys move the place, trip or keyframe that has the focus."</p>
+  </Dialog>
+}
+
+view Steps() {
+  <div>
+    <h3>"Running a drill"</h3>
+    <ol>
+      <li>
+        <b>"Sketch the village."</b>
+        " Add neighborhoods and shelters, and join them. The truck uses roads and bridges, and the boats use crossings."
+      </li>
+      <li>
+        <b>"Draw the storm."</b>
+        " Move the playhead, and drag the storm's eye or edge. That sets a keyframe."
+      </li>
+      <li>
+        <b>"Plan the trips."</b>
+        " Press + on a vehicle's track, or double-click it. Drag a trip to change its time. Its shaded part is the way to the shelter."
+      </li>
+      <li>
+        <b>"Try worse storms."</b>
+        " Choose one to see who would be stranded, and move trips until nobody is."
+      </li>
+    </ol>
+  </div>
+}
+
+view Rules() {
+  <div>
+    <h3>"The rules"</h3>
+    <ul>
+      <li>"The wind is strongest at the eye, and fades evenly to the storm's edge."</li>
+      <li>"A route closes when the wind on any part of it reaches its limit, and stays closed."</li>
+      <li>
+        "Drivers take the quickest way that will stay open. If there's none, the trip fails where the usual way closes."
+      </li>
+      <li>
+        "Boarding takes {boarding_minutes} minutes. A family boards together, and only if there's room for it aboard and in the shelter."
+      </li>
+      <li>"Anyone who isn't in a shelter by dark is stranded."</li>
+    </ul>
+  </div>
+}
