@@ -23,8 +23,9 @@
 .editor {
   display: grid;
   grid-template-rows: auto minmax(0, 1fr) auto;
-  grid-template-columns: minmax(0, 1fr) 25rem;
+  grid-template-columns: minmax(0, 1fr) clamp(21rem, 28vw, 25rem);
   height: 100dvh;
+  min-height: 40rem;
 }
 
 .editor > header { grid-column: 1 / -1; }
@@ -42,3 +43,9 @@
 }
 
 .editor > aside h2 { margin: 0 0 0.45rem; font-size: 1rem; }
+
+/* In a narrow window the side panel goes under the timeline, and the page scrolls. */
+@media (width < 900px) {
+  .editor { display: block; height: auto; }
+  .editor > aside { min-height: 24rem; border-left: none; border-top: 1px solid var(--border); }
+}

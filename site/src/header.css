@@ -12,3 +12,17 @@ h1 { display: flex; align-items: center; gap: 0.5rem; margin: 0; font-size: 1.1r
 h1 :global(svg) { color: var(--primary-text); }
 
 .title, .actions { display: flex; align-items: center; gap: 0.35rem; }
+
+@media (width < 1180px) {
+  h1 span { position: absolute; clip-path: inset(50%); width: 1px; overflow: hidden; }
+}
+
+@media (width < 900px) {
+  header { gap: 0.4rem; padding-inline: 0.6rem; }
+  header :global(.roll-call) { order: 1; width: 100%; }
+}
+
+@media (width < 600px) {
+  .actions { gap: 0.15rem; }
+  .actions span { position: absolute; clip-path: inset(50%); width: 1px; overflow: hidden; }
+}

@@ -12,7 +12,7 @@ pub view Header() {
 
   <header>
     <div class="title">
-      <h1><Icon name={icons.tornado}/>"Typhoon Drill Timeline"</h1>
+      <h1><Icon name={icons.tornado}/><span>"Typhoon Drill Timeline"</span></h1>
       <FileMenu/>
     </div>
     <RollCall/>
@@ -35,10 +35,10 @@ pub view Header() {
         on.click={@shows_help = true}
       />
       <button on.click={planning.suggest()}>
-        <Icon name={icons.wand_sparkles}/>"Suggest a plan"
+        <Icon name={icons.wand_sparkles}/><span>"Suggest a plan"</span>
       </button>
       <button class="primary" on.click={@shows_briefing = true}>
-        <Icon name={icons.clipboard_list}/>"Briefing"
+        <Icon name={icons.clipboard_list}/><span>"Briefing"</span>
       </button>
     </div>
   </header>

@@ -7,8 +7,7 @@ import ./rules/rehearsal { Plight }
 import ./rules/travel { Halt, Link }
 import ./rules/village { Family, Village }
 
-pub const last_load_caution =
-  "These times are for the last load. If there are several, start sooner."
+pub const last_load_caution = "For the last load. If it takes several, start sooner."
 
 pub fn people(count: Int) -> Text { count.with_noun("person", "people") }
 
@@ -40,7 +39,7 @@ fn cause(village: Village, halt: Halt) -> Text {
 }
 
 pub fn verdict(stranded: Int, population: Int) -> Text {
-  if population == 0 { return "Nobody to move yet" }
+  if population == 0 { return "No residents yet" }
   if stranded == 0 { "Everyone sheltered" } else { "{stranded} stranded" }
 }
 

@@ -11,3 +11,8 @@
 .slider span { display: flex; justify-content: space-between; gap: 0.5rem; }
 .slider b { font-variant-numeric: tabular-nums; }
 .slider input { width: 100%; min-width: 0; }
+
+/* The form goes first, to be as near as it can to the map and the timeline above it. */
+@media (width < 900px) {
+  #inspector { order: -1; padding-top: 0; border-top: none; }
+}

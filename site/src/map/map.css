@@ -39,3 +39,9 @@
 
 /* The zoom buttons go at the top, since the example's storm comes in at the bottom corner. */
 .sea :global(:has(> [aria-label="Zoom in"])) { flex-direction: column; inset: 0.5rem 0.5rem auto auto; }
+
+@media (width < 900px) {
+  .map { grid-template-columns: minmax(0, 1fr); }
+  .sea { aspect-ratio: 3 / 2; }
+  .banner { top: 0.3rem; left: 0.3rem; max-width: calc(100% - 3.5rem); translate: none; font-size: 0.8rem; }
+}

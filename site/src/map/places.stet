@@ -47,14 +47,16 @@ view PlaceMarker(place: Place) {
     on.keydown.enter={if @is_joining { sketching.use_on(place.id) } else { click() }}
     on.keydown={gestures.nudge(@handle, event)}
   >
-    match place.role {
-      :neighborhood(_) => <Neighborhood place={place}/>
-      :shelter(_) => <Shelter place={place}/>
-      :junction => {
-        <circle class="junction" r="9"/>
-        <text class="name minor" y="26">{place.name}</text>
+    <g class="marker">
+      match place.role {
+        :neighborhood(_) => <Neighborhood place={place}/>
+        :shelter(_) => <Shelter place={place}/>
+        :junction => {
+          <circle class="junction" r="9"/>
+          <text class="name minor" y="26">{place.name}</text>
+        }
       }
-    }
+    </g>
   </g>
 }
 

@@ -55,7 +55,13 @@ view RouteLine(route: Route) {
     <path class="surface" d={path}/>
     if @condition != :open and results.shown.network.closing_of(route.id) is some(closes) {
       middle = line.point_at(0.5)
-      <g class="sign" transform="translate({middle.x} {middle.y})">
+
+      // Where there's room, the sign stands above the route, and out of the vehicles' way.
+      is_level = (line.to.x - line.from.x).abs() > (line.to.y - line.from.y).abs()
+      <g
+        class="sign"
+        transform="translate({middle.x} {middle.y - if is_level { 27.0 } else { 0.0 }})"
+      >
         <rect x="-46" y="-11" width="92" height="22" rx="5"/>
         <text y="4.5">
           "{if @condition == :closed { "Closed" } else { "Closes" }} {clock.time_of_day(closes)}"

@@ -20,3 +20,8 @@ button {
 button :global(svg) { width: 1.35rem; height: 1.35rem; }
 button:hover { background: var(--secondary); }
 button[aria-pressed="true"] { background: var(--primary); color: var(--primary-foreground); }
+
+@media (width < 900px) {
+  .tools { flex-direction: row; padding: 0.25rem; }
+  button { flex: auto; width: auto; padding-block: 0.3rem; }
+}

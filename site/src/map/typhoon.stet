@@ -41,7 +41,7 @@ view WindRing(limit: Wind) {
   <g class="ring" data-wind={limit}>
     <circle cx={@shape.eye.x} cy={@shape.eye.y} r={reach}/>
     if reach > 50.0 {
-      label = @shape.toward_middle(reach, turn: -35.0)
+      label = @shape.toward_middle(reach, turn: 100.0)
       <text x={label.x} y={label.y} dy="4">"{limit} km/h"</text>
     }
   </g>

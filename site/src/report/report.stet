@@ -27,6 +27,9 @@ pub view Report() {
       <StrandedList outlook={results.shown}/>
     </section>
   }
+  <p class="tip">
+    "Press play to watch the drill. Drag the storm's eye, a place or a trip to change it, or click one to edit it."
+  </p>
 }
 
 view DepartureRow(home: Place) {

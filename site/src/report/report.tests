@@ -71,5 +71,5 @@ test "with no trips, everyone is stranded at home" {
 test "an empty map says what to do" {
   tab = open_drill(drill.blank())
   expect tab.is_visible("Add a neighborhood and a shelter to the map, and join them with a route.")
-  expect tab.texts(css("#trial-as_drawn")) == ["As drawn Nobody to move yet"]
+  expect tab.texts(css("#trial-as_drawn")) == ["As drawn No residents yet"]
 }

@@ -58,9 +58,9 @@ const routes: List<(RouteKind, Site, Site)> = [
 const trips: List<(Vehicle, Minute, Site, Site)> = [
   (:truck, 0, :baybay, :school),
   (:truck, 100, :baybay, :school),
-  (:truck, 200, :riverside, :chapel),
-  (:truck, 270, :riverside, :school),
-  (:truck, 340, :bukid, :school),
+  (:truck, 208, :riverside, :chapel),
+  (:truck, 278, :riverside, :school),
+  (:truck, 348, :bukid, :school),
   (:first_boat, 15, :puti, :chapel),
   (:first_boat, 130, :puti, :chapel),
   (:first_boat, 210, :gamay, :chapel),

@@ -18,3 +18,8 @@
 
 .flag.lower { top: calc(1.25rem + 5px); }
 .flag.early { translate: none; border-width: 0 0 0 2px; border-radius: 0 4px 4px 0; }
+
+/* The flags would cover each other, and the list just below has the same times. */
+@media (width < 600px) {
+  .deadlines.deadlines { display: none; }
+}

@@ -59,3 +59,10 @@
 
 .playhead-lane { position: absolute; grid-column: 2; inset: 2.2rem 1.75rem 0.6rem 0; pointer-events: none; }
 .playhead { position: absolute; inset-block: 0; width: 2px; translate: -1px 0; background: var(--primary); }
+
+@media (width < 600px) {
+  .timeline { --heads: 8rem; padding-inline: 0.5rem 1.3rem; }
+  .playhead-lane { right: 1.3rem; }
+  #clock { font-size: 1.3rem; }
+  #ruler span:nth-child(even) { display: none; }
+}

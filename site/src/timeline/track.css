@@ -31,3 +31,7 @@
 }
 
 .head :global(small) { font-weight: 400; color: var(--muted-foreground); }
+
+@media (width < 600px) {
+  .head :global(small) { display: none; }
+}

@@ -33,3 +33,8 @@
 .trip.failed { --tone: var(--closed); }
 .trip.idle { --tone: gray; border-style: dashed; }
 .trip[aria-pressed="true"] { z-index: 1; box-shadow: 0 0 0 2px var(--foreground); }
+
+@media (width < 600px) {
+  .trip { justify-content: center; gap: 0; padding: 0 0.15rem; }
+  .home { display: none; }
+}
