@@ -13,9 +13,11 @@ pub view FileMenu() {
     <div class="choices">
       <label>
         "Name of the drill"
+
+        // A click elsewhere takes this field away with no `on.change`, so each key is saved.
         <input
           value={document.current.title}
-          on.change={document.change(open => open.title = copy value)}
+          on.input={document.change(open => open.title = copy value)}
         />
       </label>
       <button

@@ -52,3 +52,15 @@ test "the worse storms can be made more or less so" {
   expect tab.attribute(css(".closure:last-of-type"), "data-tip")
     == "Islet–School crossing closes at 11:19"
 }
+
+test "Escape in the middle of a slide leaves no unsaved change on show" {
+  tab = open_small()
+  tab.click("Keyframe at 10:00")
+  tab.hover("Radius")
+  tab.pointer_down()
+  expect not tab.is_visible("Islet 11:09")
+
+  tab.press("escape")
+  tab.pointer_up()
+  expect tab.is_visible("Islet 11:09") and tab.is_disabled("Undo")
+}

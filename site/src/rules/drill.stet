@@ -1,7 +1,8 @@
 // The document that's edited and saved: a village, a storm and a plan of trips.
 import json { Json }
+import ./clock
 import ./geometry { Spot }
-import ./journey { Trip }
+import ./journey { Journey, Trip }
 import ./storm { Keyframe, Storm }
 import ./village { Family, FamilySize, Name, Place, Role, Route, RouteKind, Vehicle, Village }
 import ./weather { Variation }
@@ -123,5 +124,17 @@ pub fn Drill.add_trip(edit self, trip: Trip) -> Int? {
 }
 
 pub fn Drill.find_trip(self, id: Int) -> edit Trip? { @trips.first_where(trip => trip.id == id) }
+
+// Moves a trip along its track from where it's seen to start, which `journeys` gives. The trips
+// that were waiting behind it are pinned where they're seen too, or it would jump past them.
+pub fn Drill.shift_trip(edit self, id: Int, minutes: Int, journeys: [Journey]) {
+  index = journeys.find_where(it => it.trip.id == id) else return
+  if minutes == 0 { return }
+  for made in journeys[index..].filter(it => it.trip.vehicle == journeys[index].trip.vehicle) {
+    if edit @find_trip(made.trip.id) is some(trip) {
+      trip.starts = clock.nearest(made.starts + if trip.id == id { minutes } else { 0 })
+    }
+  }
+}
 
 pub fn Drill.remove_trip(edit self, id: Int) { @trips.retain(trip => trip.id != id) }

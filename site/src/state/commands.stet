@@ -39,6 +39,9 @@ pub fn press(event: KeyEvent) {
     :undo => document.step_back()
     :redo => document.step_forward()
     :remove => selection.remove()
-    :escape => if sketching.tool == :select { selection.clear() } else { sketching.choose(:select) }
+    :escape => {
+      document.drop_preview()
+      if sketching.tool == :select { selection.clear() } else { sketching.choose(:select) }
+    }
   }
 }

@@ -63,3 +63,11 @@ test "editing goes on when the browser can't save, with a warning" {
   expect tab.count(css(".trip")) == 2
   expect tab.is_visible("This browser couldn't save the drill. Save it to a file before you leave.")
 }
+
+test "a new name is kept when a click elsewhere closes the menu" {
+  tab = open_small()
+  tab.click(css("#file-menu"))
+  tab.type("Name of the drill", "June drill")
+  tab.click("Storm")
+  expect saved(tab).title == "June drill"
+}

@@ -5,11 +5,13 @@ import extra/sortable/dragging
 import ../rules/clock { Minute }
 import ../rules/drill { Drill }
 import ../rules/geometry { Point, map_width }
+import ../rules/journey { Journey }
 import ../rules/storm { nearest_radius }
 import ../timeline/scale
 import ./document
 import ./keyframing
 import ./playback
+import ./results
 import ./selection
 
 // How far a place is kept from the map's edges, so that its labels can be read.
@@ -20,7 +22,7 @@ pub type Handle =
   | eye(minute: Minute)
   | rim(minute: Minute)
   | keyframe(index: Size, minute: Minute)
-  | trip(id: Int, starts: Int)
+  | trip(id: Int)
 
 // How far a handle has moved, in the map's units and in minutes.
 data Shift { across: F64 = 0.0, down: F64 = 0.0, minutes: Int = 0 }
@@ -34,6 +36,7 @@ live drag = dragging.drag<Handle>(
 
 var held: Handle? = none
 var pressed_at = Point { x: 0.0, y: 0.0 }
+var journeys_when_picked = List<Journey>()
 
 pub live is_dragging = @held is not none
 
@@ -66,7 +69,10 @@ pub fn nudge(handle: Handle, event: KeyEvent) {
 pub fn pick(handle: Handle) {
   match handle {
     :place(id) => selection.select(:place(id))
-    :trip(id, _) => selection.select(:trip(id))
+    :trip(id) => {
+      selection.select(:trip(id))
+      @journeys_when_picked = results.shown.rehearsal.journeys
+    }
     :eye(minute) | :rim(minute) | :keyframe(_, minute) => keyframing.open_at(minute)
   }
 }
@@ -128,9 +134,7 @@ fn apply(edit open: Drill, handle: Handle, shift: Shift) {
     :keyframe(index, minute) => if index < open.storm.keyframes.size {
       open.storm.retime(index, minute + shift.minutes)
     }
-    :trip(id, starts) => if edit open.find_trip(id) is some(trip) {
-      trip.starts = clock.nearest(starts + shift.minutes)
-    }
+    :trip(id) => open.shift_trip(id, shift.minutes, @journeys_when_picked)
   }
 }
 

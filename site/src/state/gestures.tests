@@ -110,3 +110,17 @@ test "a worse storm has no handles, and the map says which it is" {
   tab.click("Show it as drawn")
   expect tab.is_visible("The storm's eye")
 }
+
+test "moving a trip that's waiting its turn doesn't send it behind the next one" {
+  tab = open_small([
+    trip(:truck, 0, shore, school),
+    trip(:truck, 1, shore, chapel),
+    trip(:truck, 2, shore, school),
+  ])
+  tab.press_in("Truck from Shore to Chapel at 10:01", "up")
+  expect tab.is_disabled("Undo")
+
+  // It was waiting until minute 70, and the third trip until 160.
+  tab.press("right")
+  expect saved(tab).trips.map(it => Int(it.starts)) == [0, 75, 160]
+}

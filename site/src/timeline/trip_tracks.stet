@@ -62,8 +62,8 @@ view TripBlock(block: Block) {
     aria-label="{title} at {time_of_day(trip.starts)}"
     aria-pressed={selection.subject == :trip(trip.id)}
     on.click={selection.select(:trip(trip.id))}
-    on.pointerdown={gestures.press(:trip(trip.id, made.starts), event)}
-    on.keydown={gestures.nudge(:trip(trip.id, made.starts), event)}
+    on.pointerdown={gestures.press(:trip(trip.id), event)}
+    on.keydown={gestures.nudge(:trip(trip.id), event)}
     data-tip="{title}. {wording.outcome(document.village, made, aboard)}"
   >
     <span class="carrying" style.left="{block.percent_empty()}%"></span>
