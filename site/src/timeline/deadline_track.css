@@ -18,6 +18,7 @@
 
 .flag.lower { top: calc(1.25rem + 5px); }
 .flag.early { translate: none; border-width: 0 0 0 2px; border-radius: 0 4px 4px 0; }
+.flag.bare { top: auto; bottom: -0.45rem; height: 0.5rem; padding: 0 3px; }
 
 /* The flags would cover each other, and the list just below has the same times. */
 @media (width < 600px) {
