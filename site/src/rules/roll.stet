@@ -51,6 +51,9 @@ fn capacity(village: Village, shelter: Int) -> Int {
 
 // Everyone starts at home.
 pub fn Roll.new(take village: Village) -> Roll {
+  claim result.households.map(it => it.family) == village.places.flat_map(it => it.families())
+  claim every household in result.households { household.whereabouts == :at_home }
+
   households = village.places.flat_map(place => {
     place.families().map(family => Household { family, home: place.id, whereabouts: :at_home })
   })
