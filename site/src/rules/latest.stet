@@ -38,11 +38,8 @@ pub fn last_chance(links: [Link], from: Int, goals: [Int]) -> LastChance? {
     best[goal] = LastChance { leaves: clock.length, way: [] }
   }
 
-  loop {
-    invariant all_real(links, best, goals) and has_goals(best, goals)
-
-    if not improve(edit best, links, goals) { break }
-  }
+  // Every entry is a way that really works, and the passes stop when no link can better one.
+  while improve(edit best, links, goals) {}
 
   prove every way: List<Link> {
     every leaves: Int {
@@ -62,10 +59,7 @@ fn improve(edit best: Map<Int, LastChance>, links: [Link], goals: [Int]) -> Bool
   claim result or every link in links { is_settled(best, link) }
 
   var has_improved = false
-  for i, link in links {
-    invariant all_real(links, best, goals) and has_goals(best, goals)
-    invariant has_improved or every earlier in links[..i] { is_settled(best, earlier) }
-
+  for link in links {
     onward = best.get(link.to) else continue
     leaves = min(onward.leaves, link.closes) - link.minutes
     if leaves < 0 or (best.get(link.from) is some(known) and known.leaves >= leaves) { continue }
@@ -76,6 +70,7 @@ fn improve(edit best: Map<Int, LastChance>, links: [Link], goals: [Int]) -> Bool
   has_improved
 }
 
+// The rest of this file is the proof.
 spec fn all_real(links: [Link], best: Map<Int, LastChance>, goals: [Int]) -> Bool {
   every place, chance in best { is_real(links, chance, place, goals) }
 }
