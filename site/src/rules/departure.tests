@@ -2,7 +2,7 @@ import ./journey { trip }
 import ./network { easterly }
 import ./rehearsal { Rehearsal, rehearse }
 import ./storm { Keyframe, Storm, keyframe, storm_of }
-import ./village { chapel, islet, school, shore, small_village }
+import ./village { Family, chapel, islet, school, shore, small_village }
 import ./weather { Variation, Weather }
 
 fn last_from(village: Village, storm: Storm, home: Int) -> LastDeparture {
@@ -75,4 +75,13 @@ test "a trip that sets out at the last minute gets through, and none does a minu
     late = Rehearsal(village, network, [trip(found.vehicle, starts + 1, home, shelter)])
     expect late.at_end.people_sheltered() == 0
   }
+}
+
+test "a family that no vehicle could hold doesn't take away the others' departure" {
+  var village = small_village()
+  village.place(islet).role = :neighborhood([
+    Family { id: 24, name: "Diaz", size: 4 },
+    Family { id: 25, name: "Enad", size: 12 },
+  ])
+  expect last_from(village, easterly(), islet) is :by(Departure { minute: 69, .. })
 }

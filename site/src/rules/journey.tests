@@ -45,6 +45,14 @@ test "an empty truck that finds the bridge closed is free for another trip" {
   expect journeys[1] is Journey { ends: 71, outcome: :completed, .. }
 }
 
+test "its next trip starts from where it turned back" {
+  var village = small_village()
+  village.setup(:truck).base = shore
+  bridge_out = small_network(storm.Storm(storm.keyframe(0, 400, 400)))
+  trips = [trip(:truck, 0, school, chapel), trip(:truck, 0, shore, chapel)]
+  expect follow_track(village, bridge_out, :truck, trips).map(it => it.ends) == [10, 80]
+}
+
 test "a truck can't be sent over the water" {
   expect track([trip(:truck, 0, islet, school)])[0] is Journey { ends: 0, outcome: :no_route, .. }
 }

@@ -46,6 +46,15 @@ test "vehicles that set out in the same minute share the shelter's places" {
   expect rehearsal.at_end.people_inside(school) == 13
 }
 
+test "places that are given up can be taken in the same minute" {
+  var village = small_village()
+  village.place(school).role = :shelter(9)
+
+  // The boat is caught at minute 99, just as the truck sets out.
+  trips = [trip(:first_boat, 30, islet, school), trip(:truck, 59, shore, school)]
+  expect Rehearsal(village, small_network(easterly()), trips).at_end.people_inside(school) == 9
+}
+
 pub type Plan = List<(Vehicle, Minute, Bool)> where it.size <= 8
 
 // Each vehicle's trips are ones that it could make on a calm day.

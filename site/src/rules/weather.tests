@@ -29,6 +29,11 @@ test "a storm that passes before the drill starts leaves the route closed" {
   expect weather.wind_on(coast, 0) == 0 and weather.closing_minute(coast, 50) == 0
 }
 
+test "a storm that's strengthening counts as strong as it gets in each minute" {
+  building = storm_of([keyframe(0, 600, 300, peak: 10), keyframe(100, 600, 300, peak: 110)])
+  expect Weather(building, Variation {}).closing_minute(coast, 50) == 39
+}
+
 test "a storm can't jump over a route between two minutes" {
   jumping = storm_of([keyframe(10, 1000, 300, radius: 40), keyframe(11, 0, 300, radius: 40)])
   expect Weather(jumping, Variation {}).closing_minute(coast, 90) == 10

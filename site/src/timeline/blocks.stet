@@ -16,6 +16,18 @@ pub fn lay_out(journeys: [Journey]) -> List<Block> {
     blocks.push(Block { journey: made, from, until: clock.nearest(max(made.ends, from + least)) })
   }
 
+  // One that isn't made gives way to the next, and to the end of the drill.
+  var room_until = clock.length
+  for i in reverse 0..blocks.size {
+    edit block = blocks[i]
+    if block.journey.ends == block.journey.starts and block.until > room_until {
+      block.until = max(room_until, shortest)
+      block.from = block.until - shortest
+    }
+
+    room_until = block.from
+  }
+
   blocks
 }
 

@@ -30,7 +30,7 @@
   background: color-mix(in srgb, var(--tone) 36%, var(--background));
 }
 
-.trip.failed { --tone: var(--closed); }
+.trip.failed { z-index: 1; --tone: var(--closed); }
 .trip.idle { --tone: gray; border-style: dashed; }
 .trip[aria-pressed="true"] { z-index: 1; box-shadow: 0 0 0 2px var(--foreground); }
 

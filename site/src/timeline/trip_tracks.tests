@@ -50,3 +50,9 @@ test "a trip that would end after dark doesn't succeed" {
     == "Truck from Shore to Chapel. Stuck with nobody aboard. The drill ends at 18:00."
   expect tab.count(css(".trip.failed")) == 2
 }
+
+test "trips that aren't made don't hide each other, even at the drill's end" {
+  tab = open_small([200, 201, 479, 480].map(minute => trip(:truck, minute, islet, school)))
+  lefts = tab.bounding_boxes(css(".trip")).map(box => box.x)
+  for i in 1..4 { expect lefts[i] - lefts[i - 1] > 25.0 }
+}
