@@ -8,7 +8,15 @@ header {
   border-bottom: 1px solid var(--border);
 }
 
-h1 { display: flex; align-items: center; gap: 0.5rem; margin: 0; font-size: 1.1rem; white-space: nowrap; }
+h1 {
+  display: flex;
+  align-items: center;
+  gap: 0.5rem;
+  margin: 0;
+  font-size: 1.1rem;
+  white-space: nowrap;
+}
+
 h1 :global(svg) { color: var(--primary-text); }
 
 .title, .actions { display: flex; align-items: center; gap: 0.35rem; }

@@ -17,5 +17,12 @@ li::before {
   background: var(--tone);
 }
 
-.bar { display: flex; height: 6px; overflow: hidden; border-radius: 3px; background: var(--accent); }
+.bar {
+  display: flex;
+  height: 6px;
+  overflow: hidden;
+  border-radius: 3px;
+  background: var(--accent);
+}
+
 .bar span { background: var(--tone); transition: flex-grow 200ms; }

@@ -1,8 +1,27 @@
-#inspector { display: grid; gap: 0.75rem; padding-top: 0.9rem; border-top: 1px solid var(--border); }
-#inspector header { display: flex; align-items: center; justify-content: space-between; gap: 0.5rem; }
+#inspector {
+  display: grid;
+  gap: 0.75rem;
+  padding-top: 0.9rem;
+  border-top: 1px solid var(--border);
+}
+
+#inspector header {
+  display: flex;
+  align-items: center;
+  justify-content: space-between;
+  gap: 0.5rem;
+}
+
 #inspector header h2 { margin: 0; }
 #inspector :global(p) { margin: 0; }
-#inspector :global(.pair) { display: grid; grid-template-columns: 1fr 1fr; align-items: start; gap: 0.6rem; }
+
+#inspector :global(.pair) {
+  display: grid;
+  grid-template-columns: 1fr 1fr;
+  align-items: start;
+  gap: 0.6rem;
+}
+
 #inspector :global(label) { grid-template-columns: minmax(0, 1fr); }
 
 .remove { justify-self: start; color: var(--destructive); }

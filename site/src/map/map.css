@@ -14,6 +14,10 @@
 #map-bounds { fill: transparent; }
 .sketching #map-bounds { stroke: #ffffff55; stroke-dasharray: 4 6; }
 
+.scale { opacity: 0.8; pointer-events: none; }
+.scale path { fill: none; stroke: white; stroke-width: 1.5; }
+.scale text { fill: white; font-size: 13px; text-anchor: middle; }
+
 .pending { stroke: var(--picked); stroke-width: 5; stroke-linecap: round; pointer-events: none; }
 
 .banner {
@@ -38,10 +42,20 @@
 .banner button { flex: none; pointer-events: auto; }
 
 /* The zoom buttons go at the top, since the example's storm comes in at the bottom corner. */
-.sea :global(:has(> [aria-label="Zoom in"])) { flex-direction: column; inset: 0.5rem 0.5rem auto auto; }
+.sea :global(:has(> [aria-label="Zoom in"])) {
+  flex-direction: column;
+  inset: 0.5rem 0.5rem auto auto;
+}
 
 @media (width < 900px) {
   .map { grid-template-columns: minmax(0, 1fr); }
   .sea { aspect-ratio: 3 / 2; }
-  .banner { top: 0.3rem; left: 0.3rem; max-width: calc(100% - 3.5rem); translate: none; font-size: 0.8rem; }
+
+  .banner {
+    top: 0.3rem;
+    left: 0.3rem;
+    max-width: calc(100% - 3.5rem);
+    translate: none;
+    font-size: 0.8rem;
+  }
 }

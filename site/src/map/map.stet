@@ -1,5 +1,5 @@
 import extra/zoomable { Zoomable }
-import ../rules/geometry { map_height, map_width }
+import ../rules/geometry { map_height, map_width, units_per_km }
 import ../state/document
 import ../state/gestures { on_map }
 import ../state/results
@@ -42,6 +42,7 @@ view Picture() {
       <Land/>
     </g>
     <Typhoon/>
+    <ScaleBar/>
     <Routes/>
     if sketching.start is some(from) {
       to = sketching.pointer else from.spot.point()
@@ -52,6 +53,13 @@ view Picture() {
     <Vehicles/>
     if has_handles { <StormHandles/> }
   </svg>
+}
+
+view ScaleBar() {
+  <g class="scale" transform="translate(16 {map_height - 10})">
+    <path d="M0,-6 V0 H{2 * units_per_km} V-6"/>
+    <text x={units_per_km} y="-7">"2 km"</text>
+  </g>
 }
 
 // Says what a click on the map will do, or else that the storm isn't the one that was drawn.

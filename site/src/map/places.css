@@ -29,7 +29,11 @@ text { text-anchor: middle; }
 .deadline.missed text { fill: white; }
 
 .place { cursor: pointer; outline: none; touch-action: none; }
-.place:is([aria-pressed="true"], :focus-visible) .marker > :first-child { stroke: var(--picked); stroke-width: 5; }
+
+.place:is([aria-pressed="true"], :focus-visible) .marker > :first-child {
+  stroke: var(--picked);
+  stroke-width: 5;
+}
 
 @media (width < 600px) {
   .marker { scale: 1.4; }

@@ -10,7 +10,13 @@ path { fill: none; stroke-linecap: round; }
 .casing { stroke: #5d5340; stroke-width: 9; }
 .surface { stroke: #fffaf0; stroke-width: 5.5; }
 
-.bridge .casing { stroke: light-dark(#5d5340, #d8c79b); stroke-width: 14; stroke-dasharray: 2.5 5; stroke-linecap: butt; }
+.bridge .casing {
+  stroke: light-dark(#5d5340, #d8c79b);
+  stroke-width: 14;
+  stroke-dasharray: 2.5 5;
+  stroke-linecap: butt;
+}
+
 .bridge .surface { stroke: #ffe9b8; }
 
 .crossing .casing { stroke: none; }

@@ -1,12 +1,24 @@
 .briefing { width: min(62rem, 100vw - 1rem); max-width: none; }
 
-header { display: flex; flex-wrap: wrap; align-items: start; justify-content: space-between; gap: 0.75rem; }
+header {
+  display: flex;
+  flex-wrap: wrap;
+  align-items: start;
+  justify-content: space-between;
+  gap: 0.75rem;
+}
+
 h2 { margin: 0; font-size: 1.5rem; }
 h3 { margin: 1rem 0 0.4rem; font-size: 1.1rem; break-after: avoid; }
 h4 { margin: 0 0 0.3rem; font-size: 0.95rem; }
 
 .caution { margin: 0.4rem 0 0; }
-.storms { display: grid; grid-template-columns: repeat(auto-fit, minmax(min(22rem, 100%), 1fr)); gap: 0.8rem 1.2rem; }
+
+.storms {
+  display: grid;
+  grid-template-columns: repeat(auto-fit, minmax(min(22rem, 100%), 1fr));
+  gap: 0.8rem 1.2rem;
+}
 
 /* A list of families has to be read in full, so cells wrap and aren't cut short. */
 section :global(table) { table-layout: auto; }

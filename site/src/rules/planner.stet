@@ -62,11 +62,8 @@ pub fn likely_trip(village: Village, under: Outlook, vehicle: Vehicle, starts: M
   })
 
   home = try homes.min_by(it => at_end.people_at_home(it.id) == 0)
-  smallest = at_end.households
-      .filter(it => it.home == home.id and not it.is_sheltered())
-      .map(it => Int(it.family.size))
-      .min()
-    else 1
+  waiting = at_end.households.filter(it => it.home == home.id and not it.is_sheltered())
+  smallest = waiting.map(it => Int(it.family.size)).min() else 1
   shelter = try shelters_in_reach(village, under.network, vehicle, home.id).min_by(it => {
     is_full = at_end.people_inside(it.id) + smallest > it.capacity()
     (is_full, under.network.usual_minutes(vehicle, home.id, it.id) else 0)

@@ -36,7 +36,12 @@
   cursor: ew-resize;
 }
 
-#ruler input::-webkit-slider-runnable-track { height: 6px; border-radius: 3px; background: var(--accent); }
+#ruler input::-webkit-slider-runnable-track {
+  height: 6px;
+  border-radius: 3px;
+  background: var(--accent);
+}
+
 #ruler input::-moz-range-track { height: 6px; border-radius: 3px; background: var(--accent); }
 
 #ruler input::-webkit-slider-thumb {
@@ -46,7 +51,7 @@
   margin-top: -6px;
   border: none;
   border-radius: 50%;
-  background: var(--foreground);
+  background: var(--primary);
 }
 
 #ruler input::-moz-range-thumb {
@@ -54,11 +59,23 @@
   height: 18px;
   border: none;
   border-radius: 50%;
-  background: var(--foreground);
+  background: var(--primary);
 }
 
-.playhead-lane { position: absolute; grid-column: 2; inset: 2.2rem 1.75rem 0.6rem 0; pointer-events: none; }
-.playhead { position: absolute; inset-block: 0; width: 2px; translate: -1px 0; background: var(--primary); }
+.playhead-lane {
+  position: absolute;
+  grid-column: 2;
+  inset: 2.2rem 1.75rem 0.6rem 0;
+  pointer-events: none;
+}
+
+.playhead {
+  position: absolute;
+  inset-block: 0;
+  width: 2px;
+  translate: -1px 0;
+  background: var(--primary);
+}
 
 @media (width < 600px) {
   .timeline { --heads: 8rem; padding-inline: 0.5rem 1.3rem; }
