@@ -45,7 +45,9 @@ pub fn Weather.wind_on(self, line: Line, minute: Int) -> Int {
   require -@variation.earlier <= minute <= clock.length
 
   sweep = @sweeps[minute + @variation.earlier]
-  wind = sweep.peak * (sweep.radius - line.gap_to(sweep.path)) / sweep.radius
+
+  // In this form, rounding can't make a wider storm come out weaker.
+  wind = sweep.peak - sweep.peak * line.gap_to(sweep.path) / sweep.radius
   wind.floor().to_int_clamped(0, storm.most_wind)
 }
 

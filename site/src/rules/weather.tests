@@ -39,6 +39,13 @@ test "a storm can't jump over a route between two minutes" {
   expect Weather(jumping, Variation {}).closing_minute(coast, 90) == 10
 }
 
+test "the wind at the eye is the full peak, however much wider the storm is" {
+  overhead = storm_of([keyframe(0, 600, 300, radius: 58, peak: 121)])
+  for wider in 0..=most_wider {
+    expect Weather(overhead, Variation { wider }).wind_on(coast, 0) == 121
+  }
+}
+
 test "a worse storm never keeps a route open for longer" (
   first: Keyframe,
   others: List<Keyframe>,
