@@ -47,13 +47,14 @@ Where it's silent, the page decides as follows.
   they knew what was coming. If there's none, the trip fails where the usual way closes. A vehicle
   that's caught on a route, or cut off after setting out for the shelter, stays there with its
   passengers. One that's turned back before that can make its next trip.
-- **A trip** waits for the one before it, fetches from one neighborhood, boards for 10 minutes and
-  goes to one shelter. Families board whole and in their listed order, if there's room for them
-  aboard and in the shelter. Nobody changes vehicles.
+- **A trip** waits for the one before it, goes to one neighborhood, waits there if it's told to,
+  boards for 10 minutes and goes to one shelter. Families board whole and in their listed order, if
+  there's room for them aboard and in the shelter. Nobody changes vehicles.
 - **The latest workable departure** is for a neighborhood's last load. It needs a vehicle that could
   have come from its base by then, and a shelter that the plan leaves room in. Both have to hold the
-  largest family that any vehicle there could. It doesn't ask whether that vehicle is busy with
-  another trip, which the list of the stranded does.
+  largest family that any vehicle there could. If the vehicle would have to come early and wait, the
+  lists say so. Whether it's busy with another trip isn't asked here, but does count toward who is
+  stranded.
 
 ## What's proved
 

@@ -62,7 +62,9 @@ pub fn deadline_detail(village: Village, last: LastDeparture) -> Text {
         "dark"
       }
 
-      "{found.vehicle.label} to {village.place(found.shelter).name}, before {limit}."
+      plan = "{found.vehicle.label} to {village.place(found.shelter).name}, before {limit}."
+      comes_by = found.comes_by else return plan
+      "{plan} It has to leave its base by {time_of_day(comes_by)}, and wait here."
     }
     :cut_off => "No vehicle can come and go in time."
     :no_room => "No shelter in reach has room for its families."

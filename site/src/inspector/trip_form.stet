@@ -36,6 +36,14 @@ pub view TripForm(id: Int) {
         chosen={trip.shelter}
         on.choose={change_trip(id, it => it.shelter = value)}
       />
+      <label class="wait">
+        "Wait before boarding, in minutes"
+        <input
+          inputmode="numeric"
+          value={trip.waits}
+          on.change={change_trip(id, it => it.waits = value)}
+        />
+      </label>
     </div>
     <Story made={made}/>
     <RemoveButton label="Remove this trip"/>

@@ -1,8 +1,9 @@
 import test_tabs { css, open_tab }
-import ../helpers { open_drill, open_small, scrub }
-import ../rules/drill
+import ../helpers { enter, open_drill, open_small, scrub }
+import ../rules/drill { small_drill }
 import ../rules/journey { trip }
-import ../rules/village { school, shore }
+import ../rules/storm { keyframe, storm_of }
+import ../rules/village { chapel, school, shore }
 
 with test_tabs
 
@@ -89,4 +90,21 @@ test "a suggested plan mends the example, and can be undone" {
 
   tab.click("Undo")
   expect tab.count(css(".trial .danger")) == 3
+}
+
+test "a truck that comes early and waits can take the last departure" {
+  var early_bridge = small_drill([trip(:truck, 86, shore, chapel)])
+  early_bridge.storm = storm_of([keyframe(0, 900, 400), keyframe(106, 460, 400)])
+  tab = open_drill(early_bridge)
+  expect tab.texts(css("#departures li")).last()
+    == "Shore 17:10 Truck to Chapel, before dark. It has to leave its base by 11:25, and wait here."
+
+  tab.click(css(".trip"))
+  expect tab.texts(css("#outcome"))
+    == ["Stuck with nobody aboard. The Mill–School bridge closes at 11:45."]
+
+  enter(tab, "Starts at", "11:25")
+  enter(tab, "Wait before boarding, in minutes", "305")
+  expect tab.texts(css("#story li"))[0] == "It boards for 10 minutes, and leaves Shore at 17:10."
+  expect tab.texts(css("#outcome")) == ["Brings 9 people to shelter at 18:00."]
 }

@@ -19,7 +19,7 @@ test "the briefing sets the four storms side by side" {
   expect tab.texts(css("section[aria-label='Latest workable departures'] tr")) == [
     "Neighborhood People As drawn 45 min earlier 20% wider Earlier and wider",
     "Islet 11 11:09 Cut off 10:49 Cut off",
-    "Shore 14 17:10 17:10 17:10 17:10",
+    "Shore 14 17:10 17:10, if Truck leaves its base by 16:14 17:10 17:10, if Truck leaves its base by 16:02",
   ]
   expect tab.texts(css("section[aria-label='When routes close'] tbody tr")) == [
     "Islet–School crossing 50 km/h 11:39 10:54 11:19 10:34",

@@ -1,6 +1,7 @@
 // The rows of the briefing's tables, as the text that's printed.
 import fields
 import ../rules/clock { time_of_day }
+import ../rules/departure { LastDeparture }
 import ../rules/journey { Journey }
 import ../rules/outlook { Outlook }
 import ../rules/village { Village, people_in }
@@ -38,9 +39,17 @@ fn compare(id: Int, name: Str, note: Str, cells: [Text]) -> Comparison {
 
 pub fn departures(village: Village, outlooks: [Outlook]) -> List<Comparison> {
   outlooks[0].by_urgency(village.neighborhoods()).map(home => {
-    times = outlooks.map(it => wording.deadline(it.departure_of(home.id)))
+    times = outlooks.map(it => deadline_cell(it.departure_of(home.id)))
     compare(home.id, home.name, "{home.population()}", times)
   })
+}
+
+fn deadline_cell(last: LastDeparture) -> Text {
+  if last is :by(found) and found.comes_by is some(minute) {
+    return "{wording.deadline(last)}, if {found.vehicle.label} leaves its base by {time_of_day(minute)}"
+  }
+
+  wording.deadline(last)
 }
 
 pub fn closings(village: Village, outlooks: [Outlook]) -> List<Comparison> {

@@ -8,7 +8,14 @@ import ./roll { Roll }
 import ./travel { Link }
 import ./village { Place, Vehicle, Village }
 
-pub data Departure { minute: Int, vehicle: Vehicle, shelter: Int, way: List<Link> }
+pub data Departure {
+  minute: Int,
+  vehicle: Vehicle,
+  shelter: Int,
+  way: List<Link>,
+  // If the way in closes sooner, the vehicle has to leave its base by this minute, and then wait.
+  comes_by: Int?,
+}
 
 pub type LastDeparture =
   | by(Departure)
@@ -74,10 +81,23 @@ fn last_by(
   chance = try latest.last_chance(links, home, goals)
 
   // The vehicle also has to be able to come from its base, and be boarded, by then.
-  way_there = try travel.open_way(links, try village.setup(vehicle).base, home, 0)
-  if travel.drive(way_there, 0).ends + boarding_minutes > chance.leaves { return none }
+  base = try village.setup(vehicle).base
+  if (try boarded_at(links, base, home, 0)) > chance.leaves { return none }
 
-  Departure { minute: chance.leaves, vehicle, shelter: (try chance.way.last()).to, way: chance.way }
+  last_start = (try latest.last_chance(links, base, [home])).leaves
+  has_to_wait = (try boarded_at(links, base, home, last_start)) < chance.leaves
+  Departure {
+    minute: chance.leaves,
+    vehicle,
+    shelter: (try chance.way.last()).to,
+    way: chance.way,
+    comes_by: if has_to_wait { last_start } else { none },
+  }
+}
+
+// The soonest that a vehicle which leaves its base at `starts` could be ready to set out again.
+fn boarded_at(links: [Link], base: Int, home: Int, starts: Int) -> Int? {
+  travel.drive(try travel.open_way(links, base, home, starts), starts).ends + boarding_minutes
 }
 
 // The stretch that leaves no time to spare. It's none if what's short is the day, and not the way.

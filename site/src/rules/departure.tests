@@ -1,4 +1,4 @@
-import ./journey { trip }
+import ./journey { Trip, trip }
 import ./network { easterly }
 import ./rehearsal { Rehearsal, rehearse }
 import ./storm { Keyframe, Storm, keyframe, storm_of }
@@ -49,6 +49,15 @@ test "a neighborhood is cut off if no boat that's large enough can come in time"
   expect last_from(small_village(), early, islet) is :cut_off
 }
 
+test "a vehicle has to come early and wait if its way in closes before the way out" {
+  over_the_bridge = storm_of([keyframe(228, 300, 187, 40, 168), keyframe(0, 300, 479, 478, 59)])
+
+  // The bridge closes at minute 106, and takes 20 minutes to cross.
+  expect last_from(small_village(), over_the_bridge, shore)
+    is :by(Departure { comes_by: some(86), .. })
+  expect last_from(small_village(), easterly(), islet) is :by(Departure { comes_by: none, .. })
+}
+
 test "a neighborhood with no route has no departure" {
   var village = small_village()
   village.routes.retain(route => route.kind != :crossing)
@@ -66,14 +75,23 @@ test "a trip that sets out at the last minute gets through, and none does a minu
   network = Network(village, Weather(storm, Variation {}))
 
   // Both vehicles that could be chosen start at the school, which is 30 minutes from either home.
-  starts = found.minute - boarding_minutes - 30
-  on_time = Rehearsal(village, network, [trip(found.vehicle, starts, home, found.shelter)])
+  just_in_time = found.minute - boarding_minutes - 30
+  starts = found.comes_by else just_in_time
+  planned = Trip {
+    ..trip(found.vehicle, starts, home, found.shelter),
+    waits: just_in_time - starts,
+  }
+
+  on_time = Rehearsal(village, network, [planned])
   expect on_time.journeys[0] is journey.Journey { outcome: :completed, .. }
   expect on_time.journeys[0].sets_out == found.minute
 
   for shelter in [school, chapel] {
-    late = Rehearsal(village, network, [trip(found.vehicle, starts + 1, home, shelter)])
-    expect late.at_end.people_sheltered() == 0
+    starts_late = Trip { ..planned, shelter, starts: starts + 1 }
+    waits_too_long = Trip { ..planned, shelter, waits: planned.waits + 1 }
+    for late in [starts_late, waits_too_long] {
+      expect Rehearsal(village, network, [late]).at_end.people_sheltered() == 0
+    }
   }
 }
 

@@ -7,8 +7,18 @@ import ./village { Vehicle, Village }
 
 pub const boarding_minutes = 10
 
-// The vehicle goes from wherever it is to the neighborhood `home`, and from there to `shelter`.
-pub data Trip { key id: Int, vehicle: Vehicle, starts: Minute, home: Int, shelter: Int }
+pub type Wait = Int where 0 <= it <= clock.length, "Give a wait from 0 to 480 minutes."
+
+// The vehicle goes from wherever it is to the neighborhood `home`, waits there if it's told to, and
+// takes people from there to `shelter`.
+pub data Trip {
+  key id: Int,
+  vehicle: Vehicle,
+  starts: Minute,
+  home: Int,
+  shelter: Int,
+  waits: Wait = 0,
+}
 
 pub type Outcome =
   | completed
@@ -59,7 +69,7 @@ fn attempt(trip: Trip, links: [Link], place: Int?, starts: Int) -> Journey {
   not_made = Journey { trip, starts, ends: starts, outcome: :no_route }
   from = place else return Journey { ..not_made, outcome: :no_vehicle }
   to_home = choose_way(links, from, trip.home, starts) else return not_made
-  sets_out = starts + to_home.sum(link => Int(link.minutes)) + boarding_minutes
+  sets_out = starts + to_home.sum(link => Int(link.minutes)) + trip.waits + boarding_minutes
   to_shelter = choose_way(links, trip.home, trip.shelter, sets_out) else return not_made
   play_out(trip, starts, to_home, to_shelter)
 }
@@ -72,7 +82,7 @@ fn choose_way(links: [Link], from: Int, to: Int, leaves: Int) -> List<Link>? {
 
 fn play_out(trip: Trip, starts: Int, to_home: [Link], to_shelter: [Link]) -> Journey {
   // A trip succeeds just when each stretch stays open for the whole time that the vehicle is on it.
-  spec loaded_at = starts + time_taken(to_home) + boarding_minutes
+  spec loaded_at = starts + time_taken(to_home) + trip.waits + boarding_minutes
   claim (result.outcome is :completed)
     == (stays_open(to_home, starts) and stays_open(to_shelter, loaded_at))
 
@@ -92,7 +102,7 @@ fn play_out(trip: Trip, starts: Int, to_home: [Link], to_shelter: [Link]) -> Jou
     }
   }
 
-  sets_out = fetch.ends + boarding_minutes
+  sets_out = fetch.ends + trip.waits + boarding_minutes
   carry = travel.drive(to_shelter, sets_out)
   if carry.halt is some(halt) and carry.stretches.is_empty() {
     return Journey { ..so_far, ends: sets_out, outcome: :called_off(halt) }
