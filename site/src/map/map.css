@@ -7,7 +7,7 @@
   background: var(--sea);
 }
 
-#map { overflow: visible; user-select: none; }
+#map { width: 100%; height: 100%; overflow: visible; user-select: none; }
 #map.sketching { cursor: crosshair; }
 #map.sketching :global(.route) { pointer-events: none; }
 

@@ -1,4 +1,5 @@
 import ../rules/clock
+import ../rules/geometry { Line, Point }
 import ../rules/village { Route }
 import ../state/document
 import ../state/playback
@@ -54,14 +55,8 @@ view RouteLine(route: Route) {
     <path class="casing" d={path}/>
     <path class="surface" d={path}/>
     if @condition != :open and results.shown.network.closing_of(route.id) is some(closes) {
-      middle = line.point_at(0.5)
-
-      // Where there's room, the sign stands above the route, and out of the vehicles' way.
-      is_level = (line.to.x - line.from.x).abs() > (line.to.y - line.from.y).abs()
-      <g
-        class="sign"
-        transform="translate({middle.x} {middle.y - if is_level { 27.0 } else { 0.0 }})"
-      >
+      at = sign_point(line)
+      <g class="sign" transform="translate({at.x} {at.y})">
         <rect x="-46" y="-11" width="92" height="22" rx="5"/>
         <text y="4.5">
           "{if @condition == :closed { "Closed" } else { "Closes" }} {clock.time_of_day(closes)}"
@@ -69,4 +64,13 @@ view RouteLine(route: Route) {
       </g>
     }
   </g>
+}
+
+// The sign is wide, so it can stand out of the vehicles' way only beside a route that's fairly
+// level.
+fn sign_point(line: Line) -> Point {
+  (middle, across, down) = (line.point_at(0.5), line.to.x - line.from.x, line.to.y - line.from.y)
+  if across.abs() <= down.abs() { return middle }
+  scale = 30.0 * across.sign() / line.length()
+  Point { x: middle.x - down * scale, y: middle.y + across * scale }
 }
