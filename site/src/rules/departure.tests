@@ -49,6 +49,13 @@ test "a neighborhood is cut off if no boat that's large enough can come in time"
   expect last_from(small_village(), early, islet) is :cut_off
 }
 
+test "a neighborhood that can just be saved, with no minute to spare, isn't cut off" {
+  // The boat is ready to leave the islet at minute 40, and the crossing closes at 70.
+  just_enough = storm_of([keyframe(0, 871, 400), keyframe(440, 431, 400)])
+  expect last_from(small_village(), just_enough, islet)
+    is :by(Departure { minute: 40, vehicle: :first_boat, comes_by: none, .. })
+}
+
 test "a vehicle has to come early and wait if its way in closes before the way out" {
   over_the_bridge = storm_of([keyframe(228, 300, 187, 40, 168), keyframe(0, 300, 479, 478, 59)])
 

@@ -1,6 +1,7 @@
 import ./network { easterly, small_network }
 import ./storm
-import ./village { chapel, islet, mill, school, shore, small_village }
+import ./village { chapel, islet, mill, ring_village, school, shore, small_village }
+import ./weather { Variation, Weather }
 
 pub fn trip(vehicle: Vehicle, starts: Minute, home: Int, shelter: Int) -> Trip {
   Trip { id: 100 + Int(vehicle) * 1000 + starts, vehicle, starts, home, shelter }
@@ -51,6 +52,30 @@ test "its next trip starts from where it turned back" {
   bridge_out = small_network(storm.Storm(storm.keyframe(0, 400, 400)))
   trips = [trip(:truck, 0, school, chapel), trip(:truck, 0, shore, chapel)]
   expect follow_track(village, bridge_out, :truck, trips).map(it => it.ends) == [10, 80]
+}
+
+fn ring_track(trips: [Trip]) -> List<Journey> {
+  village = ring_village()
+  follow_track(village, Network(village, Weather(easterly(), Variation {})), :truck, trips)
+}
+
+fn routes_of(stretches: [Stretch]) -> List<Int> { stretches.map(it => it.link.route) }
+
+test "a driver goes round if the bridge would close during the wait" {
+  // The truck is at the shore by minute 30, and has to leave by 289 to get over the bridge.
+  just_in_time = ring_track([Trip { ..trip(:truck, 0, shore, school), waits: 249 }])[0]
+  expect just_in_time is Journey { sets_out: some(289), ends: 319, outcome: :completed, .. }
+  expect routes_of(just_in_time.carrying) == [11, 12]
+
+  later = ring_track([Trip { ..trip(:truck, 0, shore, school), waits: 250 }])[0]
+  expect later is Journey { sets_out: some(290), ends: 365, outcome: :completed, .. }
+  expect routes_of(later.carrying) == [11, 13, 15]
+}
+
+test "a trip that's held up goes round a bridge that was open when it was due to start" {
+  held_up = ring_track([trip(:truck, 230, shore, school), trip(:truck, 231, shore, chapel)])[1]
+  expect held_up is Journey { starts: 300, sets_out: some(385), ends: 435, outcome: :completed, .. }
+  expect routes_of(held_up.fetching) == [15, 13, 11]
 }
 
 test "a truck can't be sent over the water" {

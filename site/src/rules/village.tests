@@ -50,6 +50,19 @@ pub fn small_village() -> Village {
   }
 }
 
+// The same with a second way to the school, and a bridge that the easterly storm closes at minute
+// 319.
+//
+//     Chapel ──40── Mill ──10── Shore
+//        │           │20 (bridge)
+//        └────25── School ~~30~~ Islet
+pub fn ring_village() -> Village {
+  var village = small_village()
+  village.routes.push(route(15, :road, chapel, school, 25))
+  village.route(12).limit = 10
+  village
+}
+
 test "a village counts its people" {
   village = small_village()
   expect village.neighborhoods().map(place => place.population()) == [14, 11]
