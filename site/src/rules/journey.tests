@@ -1,4 +1,6 @@
+import ./model { Hop }
 import ./network { easterly, small_network }
+import ./samples { sample_count, sample_drill }
 import ./storm
 import ./village { chapel, islet, mill, ring_village, school, shore, small_village }
 import ./weather { Variation, Weather }
@@ -86,4 +88,78 @@ test "a vehicle is at its base, then under way, and then where it was caught" {
   journeys = track([trip(:first_boat, 44, islet, school)])
   points = [0, 59, 80, 300].map(minute => position(small_village(), :first_boat, journeys, minute))
   expect points.map(point => point?.x) == [400.0, 550.0, 700.0, 550.0]
+}
+
+type Ending = arrived | turned_back | stuck | no_way | never_began
+
+// `place` is where the vehicle can start its next trip from.
+data Fate { ending: Ending, ends: Int, sets_out: Int? = none, place: Int? }
+
+// What the README allows to become of a trip. There's more than one fate only if two ways tie.
+fn allowed_fates(hops: [Hop], planned: Trip, place: Int?, starts: Int) -> List<Fate> {
+  from = place else return [Fate { ending: :never_began, ends: starts, place }]
+  if model.ways(hops, from, planned.home).is_empty()
+      or model.ways(hops, planned.home, planned.shelter).is_empty() {
+    return [Fate { ending: :no_way, ends: starts, place }]
+  }
+
+  model.choices(hops, from, planned.home, starts).flat_map(way => {
+    stop = model.follow(way, from, starts)
+    if stop.has_arrived {
+      return fates_once_boarded(hops, planned, stop.minute + planned.waits + model.boarding)
+    }
+
+    ending: Ending = if stop.place is none { :stuck } else { :turned_back }
+    [Fate { ending, ends: stop.minute, place: stop.place }]
+  })
+}
+
+fn fates_once_boarded(hops: [Hop], planned: Trip, sets_out: Int) -> List<Fate> {
+  model.choices(hops, planned.home, planned.shelter, sets_out).map(way => {
+    stop = model.follow(way, planned.home, sets_out)
+    if stop.has_arrived {
+      Fate { ending: :arrived, ends: stop.minute, sets_out, place: planned.shelter }
+    } else if stop.minute == sets_out {
+      Fate { ending: :turned_back, ends: sets_out, place: planned.home }
+    } else {
+      Fate { ending: :stuck, ends: stop.minute, sets_out, place: none }
+    }
+  })
+}
+
+fn fate_of(made: Journey, place: Int?) -> Fate {
+  fate = Fate { ending: :arrived, ends: made.ends, sets_out: made.sets_out, place }
+  match made.outcome {
+    :completed => Fate { ..fate, place: made.trip.shelter }
+    :called_off(halt) => Fate { ..fate, ending: :turned_back, place: halt.link.from }
+    :caught(_) => Fate { ..fate, ending: :stuck, place: none }
+    :no_route => Fate { ..fate, ending: :no_way }
+    :no_vehicle => Fate { ..fate, ending: :never_began }
+  }
+}
+
+test "in villages with many ways, each trip ends as it does when every way is tried" {
+  var seen = Set<Ending>()
+  for seed in 0..sample_count {
+    drill = sample_drill(seed)
+    weather = Weather(drill.storm, drill.worse)
+    network = Network(drill.village, weather)
+    for vehicle in Vehicle.all {
+      journeys = follow_track(drill.village, network, vehicle, drill.trips)
+      expect journeys.map(it => it.trip)
+        == drill.trips.filter(it => it.vehicle == vehicle).sorted_by(it => (it.starts, it.id))
+
+      hops = model.hops_for(drill.village, weather, vehicle)
+      var place = drill.village.setup(vehicle).base, free_at = 0
+      for made in journeys {
+        fate = fate_of(made, place)
+        expect made.starts == max(free_at, made.trip.starts)
+        expect allowed_fates(hops, made.trip, place, made.starts).has(fate)
+        (place, free_at) = (fate.place, fate.ends)
+        seen.add(fate.ending)
+      }
+    }
+  }
+
+  expect seen.size == Ending.all.size
 }
