@@ -1,6 +1,7 @@
 import ./clock { Minute }
 import ./journey { trip }
 import ./network { easterly, small_network }
+import ./samples { sample_count, sample_drill }
 import ./storm { Keyframe, storm_of }
 import ./village { chapel, islet, school, shore, small_village }
 import ./weather { Variation, Weather }
@@ -107,4 +108,97 @@ test "everyone is somewhere at every minute, and only completed trips shelter an
   expect now.people_at_home(shore) + now.people_at_home(islet) + aboard + inside == 25
   expect inside == arrived.sum(it => village.people_in(rehearsal.passengers_of(it.trip.id)))
   expect rehearsal.roll_at(clock.length).households == rehearsal.at_end.households
+}
+
+// A plain model of who moves where, which keeps count of each shelter's places as it goes.
+data Tally {
+  households: List<Household>,
+  places_left: Map<Int, Int>,
+  // Each trip's passengers, by their positions in `households`.
+  riders: Map<Int, List<Int>> = Map(),
+}
+
+fn tally_of(village: Village) -> Tally {
+  var tally = Tally { households: [], places_left: Map() }
+  for place in village.places {
+    tally.places_left[place.id] = place.capacity()
+    for family in place.families() {
+      tally.households.push(Household { family, home: place.id, whereabouts: :at_home })
+    }
+  }
+
+  tally
+}
+
+fn Tally.set_out(edit self, planned: Trip, seats: Int) {
+  var seats_left = seats
+  for i, household in copy @households {
+    size = household.family.size
+    if household.home != planned.home or household.whereabouts != :at_home { continue }
+    if size > seats_left or size > @places_left[planned.shelter] { continue }
+    seats_left -= size
+    @places_left[planned.shelter] -= size
+    @households[i].whereabouts = :riding(planned.vehicle, planned.shelter)
+    @riders.get_or_insert(planned.id, []).push(i)
+  }
+}
+
+fn Tally.finish(edit self, made: Journey) {
+  for i in copy (@riders.get(made.trip.id) else []) {
+    if made.outcome is :completed {
+      @households[i].whereabouts = :sheltered(made.trip.shelter)
+    } else {
+      @households[i].whereabouts = :stuck(made.trip.vehicle)
+      @places_left[made.trip.shelter] += @households[i].family.size
+    }
+  }
+}
+
+// The reason that the page should give for a family, which is none if it's safe.
+fn reason_for(household: Household, journeys: [Journey]) -> Plight? {
+  visits = journeys.count(it => it.trip.home == household.home)
+  loads = journeys.count(it => it.trip.home == household.home and it.sets_out is not none)
+  match household.whereabouts {
+    :sheltered(_) => none
+    :stuck(vehicle) => :stuck_aboard(vehicle)
+    :riding(_, _) => panic("every trip is over")
+    :at_home if visits == 0 => :no_trip
+    :at_home => if loads < visits { :trip_failed } else { :no_room }
+  }
+}
+
+test "in villages with many ways, each family is where a plain tally has it, minute by minute" {
+  var seen = Set<Plight?>()
+  for seed in 0..sample_count {
+    drill = sample_drill(seed)
+    network = Network(drill.village, Weather(drill.storm, drill.worse))
+    rehearsal = Rehearsal(drill.village, network, drill.trips)
+    journeys = rehearsal.journeys
+    expect journeys.map(it => it.trip).sorted_by(it => it.id) == drill.trips
+
+    var tally = tally_of(drill.village)
+    for minute in 0..=clock.length {
+      for made in journeys.filter(it => it.ends == minute) { tally.finish(made) }
+      for made in journeys.filter(it => it.sets_out == minute) {
+        tally.set_out(made.trip, drill.village.setup(made.trip.vehicle).seats)
+      }
+
+      expect rehearsal.roll_at(minute).households == tally.households
+    }
+
+    expect rehearsal.at_end.households == tally.households
+    for planned in drill.trips {
+      riders = tally.riders.get(planned.id) else []
+      expect rehearsal.passengers_of(planned.id) == riders.map(i => tally.households[i].family)
+    }
+
+    expect rehearsal.stranded() == tally.households.filter_map(it => {
+      Stranded { family: it.family, home: it.home, plight: try reason_for(it, journeys) }
+    })
+
+    for household in tally.households { seen.add(reason_for(household, journeys)) }
+  }
+
+  // Some family was safe, and some had each reason, including each of the three vehicles.
+  expect seen.size == 7
 }
