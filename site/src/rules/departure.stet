@@ -1,6 +1,6 @@
 // The latest workable departure for a neighborhood: the last minute at which a load of its people
 // can set out and still reach a shelter.
-import ./clock
+import ./clock { Minute }
 import ./journey { boarding_minutes }
 import ./latest
 import ./network { Network }
@@ -82,9 +82,8 @@ fn last_by(
 
   // The vehicle also has to be able to come from its base, and be boarded, by then.
   base = try village.setup(vehicle).base
-  if (try boarded_at(links, base, home, 0)) > chance.leaves { return none }
-
-  last_start = (try latest.last_chance(links, base, [home])).leaves
+  needed_by = try Minute.of(chance.leaves - boarding_minutes)
+  last_start = (try latest.last_chance(links, base, [home], due: needed_by)).leaves
   has_to_wait = (try boarded_at(links, base, home, last_start)) < chance.leaves
   Departure {
     minute: chance.leaves,

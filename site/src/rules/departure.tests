@@ -1,8 +1,11 @@
 import ./journey { Trip, trip }
+import ./model
 import ./network { easterly }
+import ./outlook
 import ./rehearsal { Rehearsal, rehearse }
+import ./samples { sample_count, sample_drill }
 import ./storm { Keyframe, Storm, keyframe, storm_of }
-import ./village { Family, chapel, islet, school, shore, small_village }
+import ./village { Family, chapel, islet, ring_village, school, shore, small_village }
 import ./weather { Variation, Weather }
 
 fn last_from(village: Village, storm: Storm, home: Int) -> LastDeparture {
@@ -65,6 +68,20 @@ test "a vehicle has to come early and wait if its way in closes before the way o
   expect last_from(small_village(), easterly(), islet) is :by(Departure { comes_by: none, .. })
 }
 
+test "so does one whose only other way in is too slow" {
+  var village = ring_village()
+  village.route(15).minutes = 90
+
+  // Over the bridge by minute 319, it's at the shore by 329. A minute later it would have to go
+  // round, and wouldn't be there until 440.
+  expect last_from(village, easterly(), shore)
+    is :by(Departure { minute: 430, comes_by: some(299), .. })
+
+  // If the way round is quick enough, it can come that way and needn't wait.
+  expect last_from(ring_village(), easterly(), shore)
+    is :by(Departure { minute: 430, comes_by: none, .. })
+}
+
 test "a neighborhood with no route has no departure" {
   var village = small_village()
   village.routes.retain(route => route.kind != :crossing)
@@ -109,4 +126,103 @@ test "a family that no vehicle could hold doesn't take away the others' departur
     Family { id: 25, name: "Enad", size: 12 },
   ])
   expect last_from(village, easterly(), islet) is :by(Departure { minute: 69, .. })
+}
+
+// A vehicle and a shelter that could serve a neighborhood on a calm day. `last` is the last minute
+// at which it could set out under the storm.
+data Pairing { vehicle: Vehicle, shelter: Place, last: Int? }
+
+fn pairings(village: Village, weather: Weather, home: Int) -> List<Pairing> {
+  Vehicle.all.flat_map(vehicle => {
+    base = village.setup(vehicle).base else return []
+    hops = model.hops_for(village, weather, vehicle)
+    ways_in = model.ways(hops, base, home)
+    comes = ways_in.map(way => model.follow(way, base, 0)).filter(it => it.has_arrived)
+    ready = comes.map(it => it.minute + model.boarding).min() else model.day
+
+    village.shelters().filter_map(shelter => {
+      ways_out = model.ways(hops, home, shelter.id)
+      if ways_in.is_empty() or ways_out.is_empty() { return none }
+      last = List.filled_by(model.day, minute => minute).last_where(minute => {
+        minute >= ready and ways_out.any(way => model.follow(way, home, minute).has_arrived)
+      })
+
+      Pairing { vehicle, shelter, last }
+    })
+  })
+}
+
+// Those whose vehicle and shelter both hold the largest family that any of the vehicles could.
+fn large_enough(village: Village, planned: Roll, home: Place, all: [Pairing]) -> List<Pairing> {
+  var largest = 1
+  for family in home.families() {
+    if all.any(it => family.size <= village.setup(it.vehicle).seats) {
+      largest = max(largest, family.size)
+    }
+  }
+
+  all.filter(pairing => {
+    others = planned.households.filter(it => {
+      it.home != home.id and it.whereabouts == :sheltered(pairing.shelter.id)
+    })
+
+    largest <= village.setup(pairing.vehicle).seats
+      and largest + others.sum(it => Int(it.family.size)) <= pairing.shelter.capacity()
+  })
+}
+
+test "in villages with many ways, the last departure is what trying every minute and way gives" {
+  set_time_limit(120s)
+  for seed in 0..sample_count {
+    drill = sample_drill(seed)
+    outlooks = outlook.outlooks(drill)
+    under = outlooks[seed % outlooks.size]
+    for home in drill.village.neighborhoods() {
+      all = pairings(drill.village, under.weather, home.id)
+      usable = large_enough(drill.village, outlooks[0].rehearsal.at_end, home, all)
+      last = usable.filter_map(it => it.last).max()
+      match under.departure_of(home.id) {
+        :by(found) => {
+          expect found.minute == last
+          expect usable.any(it => {
+            (it.vehicle, it.shelter.id, it.last) == (found.vehicle, found.shelter, last)
+          })
+        }
+        :cut_off => expect last is none and not usable.is_empty()
+        :no_room => expect usable.is_empty() and not all.is_empty()
+        :no_route => expect all.is_empty()
+      }
+    }
+  }
+}
+
+// The trips that set out just at a last departure, found by trying each start.
+fn trips_on_time(village: Village, network: Network, home: Int, found: Departure) -> List<Trip> {
+  List.filled_by(found.minute, starts => starts).filter_map(starts => {
+    prompt = trip(found.vehicle, clock.nearest(starts), home, found.shelter)
+    ready = try journey.follow_track(village, network, found.vehicle, [prompt])[0].sets_out
+    Trip { ..prompt, waits: try journey.Wait.of(found.minute - ready) }
+  })
+}
+
+test "a last departure can be rehearsed, and says when the vehicle has to come early and wait" {
+  set_time_limit(120s)
+  for seed in 0..sample_count {
+    drill = sample_drill(seed)
+    under = outlook.outlooks(drill)[seed % outlook.Trial.all.size]
+    for home in drill.village.neighborhoods() {
+      :by(found) = under.departure_of(home.id) else continue
+      latest_trip = trips_on_time(drill.village, under.network, home.id, found).last()
+        else panic("no trip can set out then")
+      expect found.comes_by
+        == if latest_trip.waits > 0 { some(Int(latest_trip.starts)) } else { none }
+
+      made = journey.follow_track(drill.village, under.network, found.vehicle, [latest_trip])[0]
+      expect made.outcome is :completed and made.sets_out == found.minute
+
+      late = Trip { ..latest_trip, waits: latest_trip.waits + 1 }
+      expect journey.follow_track(drill.village, under.network, found.vehicle, [late])[0].outcome
+        is not :completed
+    }
+  }
 }

@@ -1,6 +1,6 @@
 // The last minute at which a vehicle can leave a place and still get through to a goal.
-import ./clock
-import ./travel { Link, stays_open }
+import ./clock { Minute }
+import ./travel { Link, stays_open, time_taken }
 
 pub data LastChance { leaves: Int, way: List<Link> }
 
@@ -10,52 +10,63 @@ spec fn leads(links: [Link], way: [Link], from: Int, goals: [Int]) -> Bool {
   links.has(first) and first.from == from and leads(links, way[1..], first.to, goals)
 }
 
-spec fn works(links: [Link], way: [Link], from: Int, goals: [Int], leaves: Int) -> Bool {
-  0 <= leaves <= clock.length and leads(links, way, from, goals) and stays_open(way, leaves)
+spec fn works(links: [Link], way: [Link], from: Int, goals: [Int], leaves: Int, due: Int) -> Bool {
+  0 <= leaves <= due
+    and leaves + time_taken(way) <= due
+    and leads(links, way, from, goals)
+    and stays_open(way, leaves)
 }
 
-spec fn is_real(links: [Link], chance: LastChance, from: Int, goals: [Int]) -> Bool {
-  0 <= chance.leaves <= clock.length
-    and every leaves in 0..chance.leaves + 1 { works(links, chance.way, from, goals, leaves) }
+spec fn is_real(links: [Link], chance: LastChance, from: Int, goals: [Int], due: Int) -> Bool {
+  0 <= chance.leaves <= due
+    and every leaves in 0..chance.leaves + 1 { works(links, chance.way, from, goals, leaves, due) }
 }
 
-// It's none if even a vehicle that left as the drill began wouldn't get through.
-pub fn last_chance(links: [Link], from: Int, goals: [Int]) -> LastChance? {
+// The vehicle has to arrive by the minute `due`. It's none if even one that left as the drill began
+// wouldn't.
+pub fn last_chance(
+  links: [Link],
+  from: Int,
+  goals: [Int],
+  due: Minute = clock.length,
+) -> LastChance? {
   // The way that's given works at the minute that's given, and at any before it.
-  claim if result is some(chance) { is_real(links, chance, from, goals) }
+  claim if result is some(chance) { is_real(links, chance, from, goals, due) }
 
   // No way at all works any later.
   claim every way: List<Link> {
     every leaves: Int {
-      if works(links, way, from, goals, leaves) { result is some(last) and leaves <= last.leaves }
+      if works(links, way, from, goals, leaves, due) {
+        result is some(last) and leaves <= last.leaves
+      }
     }
   }
 
   var best = Map<Int, LastChance>()
   for i, goal in goals {
-    invariant all_real(links, best, goals) and has_goals(best, goals[..i])
+    invariant all_real(links, best, goals, due) and has_goals(best, goals[..i], due)
 
-    best[goal] = LastChance { leaves: clock.length, way: [] }
+    best[goal] = LastChance { leaves: due, way: [] }
   }
 
   // Every entry is a way that really works, and the passes stop when no link can better one.
-  while improve(edit best, links, goals) {}
+  while improve(edit best, links, goals, due) {}
 
   prove every way: List<Link> {
     every leaves: Int {
-      if works(links, way, from, goals, leaves) { allows(best, from, leaves) }
+      if works(links, way, from, goals, leaves, due) { allows(best, from, leaves) }
     }
   } by {
-    none_is_later(links, best, way, from, goals, leaves)
+    none_is_later(links, best, way, from, goals, leaves, due)
   }
 
   best.get(from)
 }
 
 // Works backward along each link, and returns whether that let any place leave later.
-fn improve(edit best: Map<Int, LastChance>, links: [Link], goals: [Int]) -> Bool {
-  proved require all_real(links, best, goals) and has_goals(best, goals)
-  claim all_real(links, best, goals) and has_goals(best, goals)
+fn improve(edit best: Map<Int, LastChance>, links: [Link], goals: [Int], due: Minute) -> Bool {
+  proved require all_real(links, best, goals, due) and has_goals(best, goals, due)
+  claim all_real(links, best, goals, due) and has_goals(best, goals, due)
   claim result or every link in links { is_settled(best, link) }
 
   var has_improved = false
@@ -71,16 +82,16 @@ fn improve(edit best: Map<Int, LastChance>, links: [Link], goals: [Int]) -> Bool
 }
 
 // The rest of this file is the proof.
-spec fn all_real(links: [Link], best: Map<Int, LastChance>, goals: [Int]) -> Bool {
-  every place, chance in best { is_real(links, chance, place, goals) }
+spec fn all_real(links: [Link], best: Map<Int, LastChance>, goals: [Int], due: Int) -> Bool {
+  every place, chance in best { is_real(links, chance, place, goals, due) }
 }
 
 spec fn allows(best: Map<Int, LastChance>, place: Int, leaves: Int) -> Bool {
   best.get(place) is some(chance) and leaves <= chance.leaves
 }
 
-spec fn has_goals(best: Map<Int, LastChance>, goals: [Int]) -> Bool {
-  every goal in goals { allows(best, goal, clock.length) }
+spec fn has_goals(best: Map<Int, LastChance>, goals: [Int], due: Int) -> Bool {
+  every goal in goals { allows(best, goal, due) }
 }
 
 // This link offers nothing better than what's known.
@@ -98,11 +109,12 @@ proof fn none_is_later(
   from: Int,
   goals: [Int],
   leaves: Int,
+  due: Int,
 ) {
-  require has_goals(best, goals) and every link in links { is_settled(best, link) }
-  claim if works(links, way, from, goals, leaves) { allows(best, from, leaves) }
+  require has_goals(best, goals, due) and every link in links { is_settled(best, link) }
+  claim if works(links, way, from, goals, leaves, due) { allows(best, from, leaves) }
 
   if way.first() is some(first) {
-    none_is_later(links, best, way[1..], first.to, goals, leaves + first.minutes)
+    none_is_later(links, best, way[1..], first.to, goals, leaves + first.minutes, due)
   }
 }

@@ -17,6 +17,12 @@ test "there's no chance if the way closes too soon, or there's no goal" {
   expect last_chance([link(0, 1, 10, 480)], 0, []) is none
 }
 
+test "a vehicle that's due by some minute may have to take a way that closes sooner" {
+  (quick, slow) = (link(0, 1, 10, 50), link(0, 1, 60, 200))
+  expect [9, 30, 90, 101, 480].map(due => last_chance([quick, slow], 0, [1], due: due)?.leaves)
+    == [none, 20, 40, 41, 140]
+}
+
 test "it's the last minute at which driving any of the ways gets through" (
   sketch: Sketch,
   from: Stop,
