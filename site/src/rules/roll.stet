@@ -10,7 +10,7 @@ pub type Whereabouts =
 
 pub data Household { family: Family, home: Int, whereabouts: Whereabouts }
 
-pub type Roll { village: Village, pub readonly households: List<Household> }
+pub type Roll { pub readonly village: Village, pub readonly households: List<Household> }
   // No vehicle takes more people than it holds.
   claim every vehicle: Vehicle {
     aboard(@households, vehicle) <= @village.setup(vehicle).seats
@@ -20,8 +20,22 @@ pub type Roll { village: Village, pub readonly households: List<Household> }
   // Those limits never change, and nobody is ever added to the roll or lost from it.
   claim every method { identical(old @village, @village) }
   claim every method { same_families(old @households, @households) }
+  // Nobody goes back home, changes vehicles, or comes to a shelter other than by riding to it.
+  claim every method {
+    every i, now in @households {
+      may_become((old @households)[i].whereabouts, now.whereabouts)
+    }
+  }
 
-spec fn same_families(before: [Household], after: [Household]) -> Bool {
+spec fn may_become(before: Whereabouts, after: Whereabouts) -> Bool {
+  after == before or match before {
+    :at_home => after is :riding(_, _)
+    :riding(vehicle, shelter) => after == :sheltered(shelter) or after == :stuck(vehicle)
+    :stuck(_) | :sheltered(_) => false
+  }
+}
+
+pub spec fn same_families(before: [Household], after: [Household]) -> Bool {
   after.size == before.size and every i in 0..after.size {
     after[i].family == before[i].family and after[i].home == before[i].home
   }
@@ -49,10 +63,20 @@ fn capacity(village: Village, shelter: Int) -> Int {
   if village.find_place(shelter) is some(place) { place.capacity() } else { 0 }
 }
 
+pub spec fn lives_in(village: Village, household: Household) -> Bool {
+  any place in village.places {
+    place.id == household.home
+      and place.role is :neighborhood(families)
+      and families.has(household.family)
+  }
+}
+
 // Everyone starts at home.
 pub fn Roll.new(take village: Village) -> Roll {
   claim result.households.map(it => it.family) == village.places.flat_map(it => it.families())
   claim every household in result.households { household.whereabouts == :at_home }
+  claim every household in result.households { lives_in(village, household) }
+  claim identical(result.village, village)
 
   households = village.places.flat_map(place => {
     place.families().map(family => Household { family, home: place.id, whereabouts: :at_home })
@@ -64,6 +88,16 @@ pub fn Roll.new(take village: Village) -> Roll {
 // Takes the families of a neighborhood in their order, and passes over any that wouldn't fit in the
 // vehicle or in the shelter that it's going to. Returns those that boarded.
 pub fn Roll.board(edit self, vehicle: Vehicle, home: Int, shelter: Int) -> List<Family> {
+  // Only those who are at home in this neighborhood move, and only onto this vehicle.
+  claim every i, before in old @households {
+    @households[i].whereabouts == before.whereabouts
+      or (before.home == home
+        and before.whereabouts == :at_home
+        and @households[i].whereabouts == :riding(vehicle, shelter))
+  }
+
+  claim result == moved(old @households, @households)
+
   // Nobody is left behind who'd have fitted.
   claim every i in 0..@households.size {
     not (@households[i].home == home and @can_admit(i, vehicle, shelter))
@@ -71,6 +105,8 @@ pub fn Roll.board(edit self, vehicle: Vehicle, home: Int, shelter: Int) -> List<
 
   var boarded = List<Family>()
   for i in 0..@households.size {
+    invariant boarded == moved((old @households)[..i], @households[..i])
+
     if @households[i].home == home and @can_admit(i, vehicle, shelter) {
       @households[i].whereabouts = :riding(vehicle, shelter)
       boarded.push(@households[i].family)
@@ -78,6 +114,13 @@ pub fn Roll.board(edit self, vehicle: Vehicle, home: Int, shelter: Int) -> List<
   }
 
   boarded
+}
+
+// The families whose whereabouts have changed, in their order.
+spec fn moved(before: [Household], after: [Household]) -> [Family] {
+  (some(was), some(now)) = (before.last(), after.last()) else return []
+  moved(before[..before.size - 1], after[..after.size - 1])
+    + if now.whereabouts == was.whereabouts { [] } else { [was.family] }
 }
 
 fn Roll.can_admit(self, index: Size, vehicle: Vehicle, shelter: Int) -> Bool {
@@ -90,6 +133,14 @@ fn Roll.can_admit(self, index: Size, vehicle: Vehicle, shelter: Int) -> Bool {
 }
 
 pub fn Roll.arrive(edit self, vehicle: Vehicle) {
+  // This vehicle's passengers enter the shelter that they set out for, and nobody else moves.
+  claim every i, before in old @households {
+    @households[i].whereabouts == match before.whereabouts {
+      :riding(carrier, shelter) if carrier == vehicle => :sheltered(shelter)
+      else => before.whereabouts
+    }
+  }
+
   for edit household in @households {
     if household.whereabouts is :riding(carrier, shelter) and carrier == vehicle {
       household.whereabouts = :sheltered(shelter)
@@ -99,6 +150,14 @@ pub fn Roll.arrive(edit self, vehicle: Vehicle) {
 
 // Those aboard stay there, and their places in the shelter go to others.
 pub fn Roll.strand(edit self, vehicle: Vehicle) {
+  // This vehicle's passengers are stuck aboard it, and nobody else moves.
+  claim every i, before in old @households {
+    @households[i].whereabouts == match before.whereabouts {
+      :riding(carrier, _) if carrier == vehicle => :stuck(vehicle)
+      else => before.whereabouts
+    }
+  }
+
   for edit household in @households {
     if household.is_aboard(vehicle) { household.whereabouts = :stuck(vehicle) }
   }
@@ -108,14 +167,37 @@ pub fn Roll.people(self, is_counted: fn(Household) -> Bool) -> Int {
   @households.sum(it => if is_counted(it) { Int(it.family.size) } else { 0 })
 }
 
-pub fn Roll.people_aboard(self, vehicle: Vehicle) -> Int { aboard(@households, vehicle) }
+pub fn Roll.people_aboard(self, vehicle: Vehicle) -> Int {
+  // This counts without the helpers that boarding uses, so a slip in them can't hide a crowd.
+  claim result == @households.sum(it => match it.whereabouts {
+    :riding(carrier, _) | :stuck(carrier) if carrier == vehicle => Int(it.family.size)
+    else => 0
+  })
+
+  claim result <= @village.fleet[Int(vehicle)].seats
+
+  aboard(@households, vehicle)
+}
 
 pub fn Roll.people_at_home(self, home: Int) -> Int {
   @people(it => it.home == home and it.whereabouts == :at_home)
 }
 
 pub fn Roll.people_inside(self, shelter: Int) -> Int {
-  @people(it => it.whereabouts == :sheltered(shelter))
+  claim result == @households.sum(it => if it.whereabouts == :sheltered(shelter) {
+    Int(it.family.size)
+  } else {
+    0
+  })
+
+  // Anyone who's inside is in a real shelter, which holds them all.
+  claim result == 0 or any place in @village.places {
+    place.id == shelter and place.role is :shelter(holds) and result <= holds
+  }
+
+  inside = @people(it => it.whereabouts == :sheltered(shelter))
+  prove 0 <= inside <= booked(@households, shelter)
+  inside
 }
 
 pub fn Roll.people_sheltered(self) -> Int { @people(it => it.is_sheltered()) }
