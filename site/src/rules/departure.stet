@@ -88,7 +88,7 @@ fn last_by(
   Departure {
     minute: chance.leaves,
     vehicle,
-    shelter: (try chance.way.last()).to,
+    shelter: chance.goal,
     way: chance.way,
     comes_by: if has_to_wait { last_start } else { none },
   }

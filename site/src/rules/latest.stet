@@ -1,25 +1,19 @@
 // The last minute at which a vehicle can leave a place and still get through to a goal.
 import ./clock { Minute }
-import ./travel { Link, stays_open, time_taken }
+import ./travel { Link, gets_through, time_taken }
 
-pub data LastChance { leaves: Int, way: List<Link> }
+pub data LastChance { leaves: Int, goal: Int, way: List<Link> }
 
-// Whether a way is made of these links, end to end, and goes from `from` to one of the goals.
-spec fn leads(links: [Link], way: [Link], from: Int, goals: [Int]) -> Bool {
-  first = way.first() else return goals.has(from)
-  links.has(first) and first.from == from and leads(links, way[1..], first.to, goals)
-}
-
-spec fn works(links: [Link], way: [Link], from: Int, goals: [Int], leaves: Int, due: Int) -> Bool {
+pub spec fn works(links: [Link], way: [Link], from: Int, goal: Int, leaves: Int, due: Int) -> Bool {
   0 <= leaves <= due
     and leaves + time_taken(way) <= due
-    and leads(links, way, from, goals)
-    and stays_open(way, leaves)
+    and gets_through(links, way, from, goal, leaves)
 }
 
 spec fn is_real(links: [Link], chance: LastChance, from: Int, goals: [Int], due: Int) -> Bool {
-  0 <= chance.leaves <= due
-    and every leaves in 0..chance.leaves + 1 { works(links, chance.way, from, goals, leaves, due) }
+  0 <= chance.leaves <= due and goals.has(chance.goal) and every leaves in 0..chance.leaves + 1 {
+    works(links, chance.way, from, chance.goal, leaves, due)
+  }
 }
 
 // The vehicle has to arrive by the minute `due`. It's none if even one that left as the drill began
@@ -34,10 +28,12 @@ pub fn last_chance(
   claim if result is some(chance) { is_real(links, chance, from, goals, due) }
 
   // No way at all works any later.
-  claim every way: List<Link> {
-    every leaves: Int {
-      if works(links, way, from, goals, leaves, due) {
-        result is some(last) and leaves <= last.leaves
+  claim every goal in goals {
+    every way: List<Link> {
+      every leaves: Int {
+        if works(links, way, from, goal, leaves, due) {
+          result is some(last) and leaves <= last.leaves
+        }
       }
     }
   }
@@ -46,18 +42,20 @@ pub fn last_chance(
   for i, goal in goals {
     invariant all_real(links, best, goals, due) and has_goals(best, goals[..i], due)
 
-    best[goal] = LastChance { leaves: due, way: [] }
+    best[goal] = LastChance { leaves: due, goal, way: [] }
   }
 
   // Every entry is a way that really works, and the passes stop when no link can better one.
   while improve(edit best, links, goals, due) {}
 
-  prove every way: List<Link> {
-    every leaves: Int {
-      if works(links, way, from, goals, leaves, due) { allows(best, from, leaves) }
+  prove every goal in goals {
+    every way: List<Link> {
+      every leaves: Int {
+        if works(links, way, from, goal, leaves, due) { allows(best, from, leaves) }
+      }
     }
   } by {
-    none_is_later(links, best, way, from, goals, leaves, due)
+    none_is_later(links, best, way, from, goal, leaves, due)
   }
 
   best.get(from)
@@ -74,7 +72,7 @@ fn improve(edit best: Map<Int, LastChance>, links: [Link], goals: [Int], due: Mi
     onward = best.get(link.to) else continue
     leaves = min(onward.leaves, link.closes) - link.minutes
     if leaves < 0 or (best.get(link.from) is some(known) and known.leaves >= leaves) { continue }
-    best[link.from] = LastChance { leaves, way: [link] + onward.way }
+    best[link.from] = LastChance { leaves, goal: onward.goal, way: [link] + onward.way }
     has_improved = true
   }
 
@@ -107,14 +105,14 @@ proof fn none_is_later(
   best: Map<Int, LastChance>,
   way: [Link],
   from: Int,
-  goals: [Int],
+  goal: Int,
   leaves: Int,
   due: Int,
 ) {
-  require has_goals(best, goals, due) and every link in links { is_settled(best, link) }
-  claim if works(links, way, from, goals, leaves, due) { allows(best, from, leaves) }
+  require allows(best, goal, due) and every link in links { is_settled(best, link) }
+  claim if works(links, way, from, goal, leaves, due) { allows(best, from, leaves) }
 
   if way.first() is some(first) {
-    none_is_later(links, best, way[1..], first.to, goals, leaves + first.minutes, due)
+    none_is_later(links, best, way[1..], first.to, goal, leaves + first.minutes, due)
   }
 }

@@ -2,13 +2,13 @@ import ./travel { Sketch, Stop, every_way, link, links_of }
 
 test "a stretch late in the way can be the one that sets the time" {
   way = [link(0, 1, 10, 300), link(1, 2, 20, 130)]
-  expect last_chance(way, 0, [2]) == LastChance { leaves: 100, way }
+  expect last_chance(way, 0, [2]) == LastChance { leaves: 100, goal: 2, way }
 }
 
 test "a longer way or a farther goal is taken if it lasts longer" {
   (near, far) = (link(0, 1, 10, 50), link(0, 2, 60, 200))
-  expect last_chance([near, far], 0, [1]) == LastChance { leaves: 40, way: [near] }
-  expect last_chance([near, far], 0, [1, 2]) == LastChance { leaves: 140, way: [far] }
+  expect last_chance([near, far], 0, [1]) == LastChance { leaves: 40, goal: 1, way: [near] }
+  expect last_chance([near, far], 0, [1, 2]) == LastChance { leaves: 140, goal: 2, way: [far] }
 }
 
 test "there's no chance if the way closes too soon, or there's no goal" {

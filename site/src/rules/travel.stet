@@ -26,6 +26,16 @@ pub spec fn stays_open(way: [Link], leaves: Int) -> Bool {
   (every minute in leaves..arrives { is_open(first, minute) }) and stays_open(way[1..], arrives)
 }
 
+// Whether a way is made of these links, end to end, and goes from one place to the other.
+pub spec fn leads(links: [Link], way: [Link], from: Int, to: Int) -> Bool {
+  first = way.first() else return from == to
+  links.has(first) and first.from == from and leads(links, way[1..], first.to, to)
+}
+
+pub spec fn gets_through(links: [Link], way: [Link], from: Int, to: Int, leaves: Int) -> Bool {
+  leads(links, way, from, to) and stays_open(way, leaves)
+}
+
 // Follows a way for as long as it's open.
 pub fn drive(way: [Link], leaves: Int) -> Drive {
   claim (result.halt is none) == stays_open(way, leaves)
@@ -56,35 +66,129 @@ data Reached { minute: Int, way: List<Link> }
 
 // The quickest way that will stay open, if there is one.
 pub fn open_way(links: [Link], from: Int, to: Int, leaves: Int) -> List<Link>? {
-  quickest(links, from, to, leaves, (link, arrives) => arrives <= link.closes)
+  claim if result is some(way) { gets_through(links, way, from, to, leaves) }
+  claim every other: List<Link> {
+    if gets_through(links, other, from, to, leaves) { is_no_slower(result, other) }
+  }
+
+  quickest(links, from, to, leaves, :stormy)
 }
 
 // The way that a driver would take on a calm day.
 pub fn usual_way(links: [Link], from: Int, to: Int) -> List<Link>? {
-  quickest(links, from, to, 0, (_, _) => true)
+  claim if result is some(way) { leads(links, way, from, to) }
+  claim every other: List<Link> {
+    if leads(links, other, from, to) { is_no_slower(result, other) }
+  }
+
+  quickest(links, from, to, 0, :calm)
+}
+
+pub spec fn is_no_slower(found: List<Link>?, other: [Link]) -> Bool {
+  found is some(way) and time_taken(way) <= time_taken(other)
+}
+
+// Nothing closes on a calm day.
+type Day = calm | stormy
+
+spec fn will_do(links: [Link], way: [Link], from: Int, to: Int, leaves: Int, day: Day) -> Bool {
+  leads(links, way, from, to) and (day == :calm or stays_open(way, leaves))
 }
 
 // Routes never reopen, so it's always best to reach a place as early as possible.
-fn quickest(
-  links: [Link],
-  from: Int,
-  to: Int,
-  leaves: Int,
-  can_finish: fn(Link, Int) -> Bool,
-) -> List<Link>? {
-  var best = Map<Int, Reached>(), has_improved = true
+fn quickest(links: [Link], from: Int, to: Int, leaves: Int, day: Day) -> List<Link>? {
+  claim if result is some(way) { will_do(links, way, from, to, leaves, day) }
+  claim every other: List<Link> {
+    if will_do(links, other, from, to, leaves, day) { is_no_slower(result, other) }
+  }
+
+  var best = Map<Int, Reached>()
   best[from] = Reached { minute: leaves, way: [] }
-  while has_improved {
-    has_improved = false
-    for link in links {
-      start = best.get(link.from) else continue
-      minute = start.minute + link.minutes
-      if not can_finish(link, minute) { continue }
-      if best.get(link.to) is some(known) and known.minute <= minute { continue }
-      best[link.to] = Reached { minute, way: start.way + [link] }
-      has_improved = true
+
+  // Every entry is a way that really works, and the passes stop when no link can better one.
+  while improve(edit best, links, from, leaves, day) {}
+
+  prove every other: List<Link> {
+    if will_do(links, other, from, to, leaves, day) {
+      is_reached_by(best, to, leaves + time_taken(other))
     }
+  } by {
+    none_is_quicker(links, best, other, from, to, leaves, day)
   }
 
   best.get(to)?.way
+}
+
+// Works forward along each link, and returns whether that reached any place sooner.
+fn improve(edit best: Map<Int, Reached>, links: [Link], from: Int, leaves: Int, day: Day) -> Bool {
+  proved require all_real(links, best, from, leaves, day) and is_reached_by(best, from, leaves)
+  claim all_real(links, best, from, leaves, day) and is_reached_by(best, from, leaves)
+  claim result or every link in links { is_settled(best, link, day) }
+
+  var has_improved = false
+  for link in links {
+    start = best.get(link.from) else continue
+    minute = start.minute + link.minutes
+    if day == :stormy and minute > link.closes { continue }
+    if best.get(link.to) is some(known) and known.minute <= minute { continue }
+    proof goes_on(links, start.way, link, from, leaves)
+    best[link.to] = Reached { minute, way: start.way + [link] }
+    has_improved = true
+  }
+
+  has_improved
+}
+
+// The rest of this file is the proof.
+spec fn all_real(links: [Link], best: Map<Int, Reached>, from: Int, leaves: Int, day: Day) -> Bool {
+  every place, reached in best {
+    will_do(links, reached.way, from, place, leaves, day)
+      and reached.minute == leaves + time_taken(reached.way)
+  }
+}
+
+spec fn is_reached_by(best: Map<Int, Reached>, place: Int, minute: Int) -> Bool {
+  best.get(place) is some(reached) and reached.minute <= minute
+}
+
+// This link offers nothing better than what's known.
+spec fn is_settled(best: Map<Int, Reached>, link: Link, day: Day) -> Bool {
+  start = best.get(link.from) else return true
+  minute = start.minute + link.minutes
+  (day == :stormy and minute > link.closes) or is_reached_by(best, link.to, minute)
+}
+
+// A way can be made longer by a link that starts where it ends.
+proof fn goes_on(links: [Link], way: [Link], link: Link, from: Int, leaves: Int) {
+  claim if leads(links, way, from, link.from) and links.has(link) {
+    leads(links, way + [link], from, link.to)
+  }
+
+  claim if stays_open(way, leaves) and leaves + time_taken(way) + link.minutes <= link.closes {
+    stays_open(way + [link], leaves)
+  }
+
+  if way.first() is some(first) {
+    goes_on(links, way[1..], link, first.to, leaves + first.minutes)
+  }
+}
+
+// Once no single link offers anything better, no longer way does either.
+proof fn none_is_quicker(
+  links: [Link],
+  best: Map<Int, Reached>,
+  way: [Link],
+  from: Int,
+  to: Int,
+  leaves: Int,
+  day: Day,
+) {
+  require every link in links { is_settled(best, link, day) }
+  claim if is_reached_by(best, from, leaves) and will_do(links, way, from, to, leaves, day) {
+    is_reached_by(best, to, leaves + time_taken(way))
+  }
+
+  if way.first() is some(first) {
+    none_is_quicker(links, best, way[1..], first.to, to, leaves + first.minutes, day)
+  }
 }
