@@ -1,14 +1,54 @@
 // A village's routes under one storm.
 import ./clock { Minute }
 import ./travel { Link }
-import ./village { Vehicle, Village }
+import ./village { Route, Vehicle, Village }
 import ./weather { Weather }
 
 pub type Network { closings: Map<Int, Minute>, by_land: List<Link>, by_water: List<Link> }
 
+// The truck's links are the roads and bridges, and a boat's are the crossings.
+pub spec fn links_in(village: Village, weather: Weather, vehicle: Vehicle) -> [Link] {
+  links_along(village, weather, village.routes, vehicle != :truck)
+}
+
+// Each route goes both ways, with its own travel and closing times.
+spec fn links_along(village: Village, weather: Weather, routes: [Route], by_water: Bool) -> [Link] {
+  routes.filter(route => (route.kind == :crossing) == by_water).flat_map(route => {
+    minutes = village.minutes_of(route)
+    closes = weather.closing_minute(village.line_of(route), route.limit)
+    [
+      Link { route: route.id, from: route.from, to: route.to, minutes, closes },
+      Link { route: route.id, from: route.to, to: route.from, minutes, closes },
+    ]
+  })
+}
+
+// Until a link closes, the wind on its route is under the route's limit.
+pub spec fn is_safe_while_open(village: Village, weather: Weather, link: Link) -> Bool {
+  any route in village.routes {
+    route.id == link.route
+      and route.touches(link.from)
+      and route.touches(link.to)
+      and every minute in 0..link.closes {
+        weather.wind_on(village.line_of(route), minute) < route.limit
+      }
+  }
+}
+
 pub fn Network.new(village: Village, weather: Weather) -> Network {
+  claim every vehicle: Vehicle {
+    result.links_for(vehicle) == links_in(village, weather, vehicle)
+  }
+
+  claim every vehicle: Vehicle {
+    every link in result.links_for(vehicle) { is_safe_while_open(village, weather, link) }
+  }
+
   var network = Network { closings: Map(), by_land: [], by_water: [] }
-  for route in village.routes {
+  for i, route in village.routes {
+    invariant network.by_land == links_along(village, weather, village.routes[..i], false)
+    invariant network.by_water == links_along(village, weather, village.routes[..i], true)
+
     closes = weather.closing_minute(village.line_of(route), route.limit)
     minutes = village.minutes_of(route)
     network.closings[route.id] = closes

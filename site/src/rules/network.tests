@@ -1,3 +1,5 @@
+import ./model
+import ./samples { sample_count, sample_drill }
 import ./storm { Storm, keyframe, storm_of }
 import ./village { islet, school, shore, small_village }
 import ./weather { Variation }
@@ -23,4 +25,16 @@ test "the truck keeps to the land, and the boats to the water" {
   expect network.usual_minutes(:truck, school, islet) is none
   expect network.usual_minutes(:second_boat, school, islet) == 30
   expect network.usual_minutes(:second_boat, school, shore) is none
+}
+
+test "a route is shown as closed from the minute in which it would stop a vehicle" {
+  for seed in 0..sample_count {
+    drill = sample_drill(seed)
+    weather = Weather(drill.storm, drill.worse)
+    network = Network(drill.village, weather)
+    for hop in Vehicle.all.flat_map(vehicle => model.hops_for(drill.village, weather, vehicle)) {
+      expect not network.is_closed(hop.route, hop.closes - 1)
+      expect network.is_closed(hop.route, hop.closes) == (hop.closes < model.day)
+    }
+  }
 }
