@@ -2,7 +2,9 @@
 import ./clock { Minute }
 import ./geometry { Point }
 import ./network { Network }
-import ./travel { Halt, Link, Stretch, stays_open, time_taken }
+import ./travel {
+  Halt, Link, Stretch, are_on_time, gets_through, leads, stays_open, time_taken, way_of,
+}
 import ./village { Vehicle, Village }
 
 pub const boarding_minutes = 10
@@ -41,6 +43,84 @@ pub data Journey {
   carrying: List<Stretch> = [],
 }
 
+spec fn loaded_at(trip: Trip, starts: Int, to_home: [Link]) -> Int {
+  starts + time_taken(to_home) + trip.waits + boarding_minutes
+}
+
+// Whether a trip that took these two ways would find each stretch open for as long as it was on it.
+spec fn would_succeed(
+  links: [Link],
+  trip: Trip,
+  from: Int,
+  starts: Int,
+  to_home: [Link],
+  to_shelter: [Link],
+) -> Bool {
+  gets_through(links, to_home, from, trip.home, starts)
+    and gets_through(links, to_shelter, trip.home, trip.shelter, loaded_at(trip, starts, to_home))
+}
+
+// The journey went all the way, and the times that it gives are the ones that this took.
+pub spec fn went_through(links: [Link], from: Int, made: Journey) -> Bool {
+  sets_out = loaded_at(made.trip, made.starts, way_of(made.fetching))
+  would_succeed(links, made.trip, from, made.starts, way_of(made.fetching), way_of(made.carrying))
+    and made.sets_out is some(minute)
+    and minute == sets_out
+    and made.ends == sets_out + time_taken(way_of(made.carrying))
+    and are_on_time(made.fetching, made.starts)
+    and are_on_time(made.carrying, sets_out)
+}
+
+// The brief's rule, for a vehicle that's at `place`. A trip succeeds only by ways that stay open,
+// and fails only if there are none.
+spec fn is_fair(links: [Link], place: Int?, made: Journey) -> Bool {
+  from = place else return made.outcome is :no_vehicle
+  if made.outcome is :completed { return went_through(links, from, made) }
+
+  // One that's turned back is where its stretches took it.
+  if made.outcome is :called_off(halt)
+      and not leads(links, way_of(made.fetching), from, halt.link.from) {
+    return false
+  }
+
+  every to_home: List<Link> {
+    every to_shelter: List<Link> {
+      not would_succeed(links, made.trip, from, made.starts, to_home, to_shelter)
+    }
+  }
+}
+
+// Even a trip that fails keeps to the vehicle's own links.
+pub spec fn keeps_to(links: [Link], made: Journey) -> Bool {
+  (every stretch in made.fetching { links.has(stretch.link) })
+    and every stretch in made.carrying { links.has(stretch.link) }
+}
+
+// Boarding takes time, and a vehicle that has set out either arrives or is caught.
+pub spec fn is_in_order(made: Journey) -> Bool {
+  sets_out = made.sets_out else return made.starts <= made.ends and made.outcome is not :completed
+  made.starts < sets_out <= made.ends and made.outcome is :completed | :caught(_)
+}
+
+// Where a vehicle's next trip starts from. It's none if it has no base, or has been caught.
+spec fn place_after(base: Int?, journeys: [Journey]) -> Int? {
+  last = journeys.last() else return base
+  match last.outcome {
+    :completed => last.trip.shelter
+    :called_off(halt) => halt.link.from
+    :caught(_) => none
+    :no_route | :no_vehicle => place_after(base, journeys[..journeys.size - 1])
+  }
+}
+
+// Each trip starts as soon as it's due and the vehicle is free, from where the last one left it.
+pub spec fn is_fair_track(links: [Link], base: Int?, journeys: [Journey]) -> Bool {
+  every i, made in journeys {
+    made.starts == max(made.trip.starts, if i == 0 { 0 } else { journeys[i - 1].ends })
+      and is_fair(links, place_after(base, journeys[..i]), made)
+  }
+}
+
 // A vehicle makes its trips one at a time, in the order of their starts.
 pub fn follow_track(
   village: Village,
@@ -48,8 +128,27 @@ pub fn follow_track(
   vehicle: Vehicle,
   trips: [Trip],
 ) -> List<Journey> {
+  spec links = network.links_for(vehicle)
+  claim is_permutation(result.map(it => it.trip), trips.filter(it => it.vehicle == vehicle))
+  claim every i in 1..result.size { result[i - 1].trip.starts <= result[i].trip.starts }
+  claim is_fair_track(links, village.setup(vehicle).base, result)
+  claim every made in result {
+    made.trip.vehicle == vehicle and keeps_to(links, made) and is_in_order(made)
+  }
+
+  claim every i, made in result {
+    every earlier in result[..i] { earlier.ends <= made.starts }
+  }
+
   var journeys = List<Journey>(), place = village.setup(vehicle).base, free_at = 0
-  for trip in trips.filter(it => it.vehicle == vehicle).sorted_by(it => it.starts) {
+  in_order = trips.filter(it => it.vehicle == vehicle).sorted_by(it => it.starts)
+  for i, trip in in_order {
+    invariant journeys.map(it => it.trip) == in_order[..i]
+    invariant place == place_after(village.setup(vehicle).base, journeys)
+    invariant free_at == (journeys.last()?.ends else 0)
+    invariant is_fair_track(links, village.setup(vehicle).base, journeys)
+    invariant every made in journeys { made.ends <= free_at }
+
     journey = attempt(trip, network.links_for(vehicle), place, max(free_at, trip.starts))
     free_at = journey.ends
     place = match journey.outcome {
@@ -66,25 +165,49 @@ pub fn follow_track(
 }
 
 fn attempt(trip: Trip, links: [Link], place: Int?, starts: Int) -> Journey {
+  claim result.trip == trip and result.starts == starts
+  claim is_fair(links, place, result)
+  claim keeps_to(links, result) and is_in_order(result)
+
   not_made = Journey { trip, starts, ends: starts, outcome: :no_route }
   from = place else return Journey { ..not_made, outcome: :no_vehicle }
   to_home = choose_way(links, from, trip.home, starts) else return not_made
   sets_out = starts + to_home.sum(link => Int(link.minutes)) + trip.waits + boarding_minutes
   to_shelter = choose_way(links, trip.home, trip.shelter, sets_out) else return not_made
-  play_out(trip, starts, to_home, to_shelter)
+
+  // No other way gets to the neighborhood sooner, so none leaves more time for the way out.
+  prove every other_in: List<Link> {
+    every other_out: List<Link> {
+      if would_succeed(links, trip, from, starts, other_in, other_out) {
+        would_succeed(links, trip, from, starts, to_home, to_shelter)
+      }
+    }
+  } by {
+    travel.sooner_is_safe(other_out, sets_out, loaded_at(trip, starts, other_in))
+  }
+
+  made = play_out(trip, starts, to_home, to_shelter)
+  proof travel.stops_short(links, to_home, from, trip.home, made.fetching.size)
+  made
 }
 
 // If no way will stay open, the drill plays out the usual one, to show where the trip fails.
 fn choose_way(links: [Link], from: Int, to: Int, leaves: Int) -> List<Link>? {
+  claim if result is some(way) { leads(links, way, from, to) }
+  claim every other: List<Link> {
+    if gets_through(links, other, from, to, leaves) {
+      result is some(way) and stays_open(way, leaves) and time_taken(way) <= time_taken(other)
+    }
+  }
+
   if travel.open_way(links, from, to, leaves) is some(way) { return way }
   travel.usual_way(links, from, to)
 }
 
 fn play_out(trip: Trip, starts: Int, to_home: [Link], to_shelter: [Link]) -> Journey {
   // A trip succeeds just when each stretch stays open for the whole time that the vehicle is on it.
-  spec loaded_at = starts + time_taken(to_home) + trip.waits + boarding_minutes
   claim (result.outcome is :completed)
-    == (stays_open(to_home, starts) and stays_open(to_shelter, loaded_at))
+    == (stays_open(to_home, starts) and stays_open(to_shelter, loaded_at(trip, starts, to_home)))
 
   fetch = travel.drive(to_home, starts)
   so_far = Journey {

@@ -28,6 +28,10 @@ pub spec fn stays_open(way: [Link], leaves: Int) -> Bool {
 
 // Whether a way is made of these links, end to end, and goes from one place to the other.
 pub spec fn leads(links: [Link], way: [Link], from: Int, to: Int) -> Bool {
+  claim if result {
+    every link in way { links.has(link) }
+  }
+
   first = way.first() else return from == to
   links.has(first) and first.from == from and leads(links, way[1..], first.to, to)
 }
@@ -36,14 +40,36 @@ pub spec fn gets_through(links: [Link], way: [Link], from: Int, to: Int, leaves:
   leads(links, way, from, to) and stays_open(way, leaves)
 }
 
+pub spec fn way_of(stretches: [Stretch]) -> [Link] { stretches.map(stretch => stretch.link) }
+
+// The vehicle goes from end to end of each stretch, with no gap before the next.
+pub spec fn are_on_time(stretches: [Stretch], leaves: Int) -> Bool {
+  every i, stretch in stretches {
+    stretch.enters == (if i == 0 { leaves } else { stretches[i - 1].until })
+      and stretch.until == stretch.enters + stretch.link.minutes
+  }
+}
+
 // Follows a way for as long as it's open.
 pub fn drive(way: [Link], leaves: Int) -> Drive {
   claim (result.halt is none) == stays_open(way, leaves)
   claim if result.halt is none { result.ends == leaves + time_taken(way) }
+  claim if result.halt is none {
+    way_of(result.stretches) == way and are_on_time(result.stretches, leaves)
+  }
+
+  claim if result.halt is some(halt) and not halt.is_partway {
+    done = result.stretches.size
+    done < way.size and halt.link == way[done] and way_of(result.stretches) == way[..done]
+  }
+
+  claim result.ends >= leaves and every stretch in result.stretches { way.has(stretch.link) }
 
   var stretches = List<Stretch>(), now = leaves
   for i, link in way {
     invariant stays_open(way, leaves) == stays_open(way[i..], now)
+    invariant way_of(stretches) == way[..i] and are_on_time(stretches, leaves)
+    invariant now == (stretches.last()?.until else leaves)
 
     if now + link.minutes > link.closes {
       is_partway = now < link.closes
@@ -156,6 +182,24 @@ spec fn is_settled(best: Map<Int, Reached>, link: Link, day: Day) -> Bool {
   start = best.get(link.from) else return true
   minute = start.minute + link.minutes
   (day == :stormy and minute > link.closes) or is_reached_by(best, link.to, minute)
+}
+
+// A way that stays open would also have done so for an earlier start.
+pub proof fn sooner_is_safe(way: [Link], sooner: Int, later: Int) {
+  claim if sooner <= later and stays_open(way, later) { stays_open(way, sooner) }
+
+  if way.first() is some(first) {
+    sooner_is_safe(way[1..], sooner + first.minutes, later + first.minutes)
+  }
+}
+
+// The first part of a way leads to where the rest of it begins.
+pub proof fn stops_short(links: [Link], way: [Link], from: Int, to: Int, done: Int) {
+  claim if leads(links, way, from, to) and 0 <= done < way.size {
+    leads(links, way[..done], from, way[done].from)
+  }
+
+  if way.first() is some(first) { stops_short(links, way[1..], first.to, to, done - 1) }
 }
 
 // A way can be made longer by a link that starts where it ends.
