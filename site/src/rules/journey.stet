@@ -99,7 +99,9 @@ pub spec fn keeps_to(links: [Link], made: Journey) -> Bool {
 // Boarding takes time, and a vehicle that has set out either arrives or is caught.
 pub spec fn is_in_order(made: Journey) -> Bool {
   sets_out = made.sets_out else return made.starts <= made.ends and made.outcome is not :completed
-  made.starts < sets_out <= made.ends and made.outcome is :completed | :caught(_)
+  made.starts < sets_out <= made.ends
+    and made.outcome is :completed | :caught(_)
+    and (made.trip.home == made.trip.shelter or sets_out < made.ends <= clock.length)
 }
 
 // Where a vehicle's next trip starts from. It's none if it has no base, or has been caught.

@@ -1,8 +1,11 @@
 // A whole drill played through under one storm: every vehicle's trips, and who's on each of them.
-import ./journey { Journey, Trip }
+import ./clock
+import ./journey { Journey, Trip, is_fair_track, is_in_order, keeps_to }
 import ./network { Network }
-import ./roll { Household, Roll }
+import ./roll { Household, Roll, lives_in, same_families }
 import ./village { Family, Vehicle, Village }
+
+part proofs/rehearsal
 
 // Within a minute these happen in this order, so places that are given up can be taken at once.
 type Happening = stranding | arrival | boarding
@@ -16,25 +19,145 @@ pub type Rehearsal {
   events: List<Event>,
   passengers: Map<Int, List<Family>>,
 }
+  // When the drill ends, each family is at home or where one of its trips has left it.
+  claim are_accounted_for(@journeys, @at_end, clock.length)
+  // The rest is what it takes to play the drill back to any minute.
+  claim every household in @at_start.households { household.whereabouts == :at_home }
+  claim is_same_roll(@at_start, @at_end)
+  claim is_timetable(@journeys, @events)
+
+// Whether this journey came to the family's neighborhood, and has put it where it is at this
+// minute.
+pub spec fn accounts_for(made: Journey, household: Household, minute: Int) -> Bool {
+  sets_out = made.sets_out else return false
+  made.trip.home == household.home and match household.whereabouts {
+    :at_home => false
+    :riding(vehicle, shelter) => vehicle == made.trip.vehicle
+      and shelter == made.trip.shelter
+      and sets_out <= minute < made.ends
+    :stuck(vehicle) =>
+      vehicle == made.trip.vehicle and made.outcome is :caught(_) and made.ends <= minute
+    :sheltered(shelter) =>
+      shelter == made.trip.shelter and made.outcome is :completed and made.ends <= minute
+  }
+}
+
+spec fn are_accounted_for(journeys: [Journey], roll: Roll, minute: Int) -> Bool {
+  every household in roll.households {
+    household.whereabouts == :at_home
+      or any made in journeys { accounts_for(made, household, minute) }
+  }
+}
+
+// They have the same families, and the same limits.
+spec fn is_same_roll(one: Roll, other: Roll) -> Bool {
+  same_families(one.households, other.households) and identical(one.village, other.village)
+}
+
+// The journeys are the plan's trips, each made once and by the brief's rule.
+pub spec fn are_fair(
+  village: Village,
+  network: Network,
+  trips: [Trip],
+  journeys: [Journey],
+) -> Bool {
+  every vehicle: Vehicle { is_track_of(village, network, trips, journeys, vehicle) }
+}
+
+spec fn is_track_of(
+  village: Village,
+  network: Network,
+  trips: [Trip],
+  journeys: [Journey],
+  vehicle: Vehicle,
+) -> Bool {
+  track = journeys.filter(it => it.trip.vehicle == vehicle)
+  is_permutation(track.map(it => it.trip), trips.filter(it => it.vehicle == vehicle))
+    and is_fair_track(network.links_for(vehicle), village.setup(vehicle).base, track)
+}
+
+// The roll has each of the village's families once, in its own neighborhood, and the village's
+// limits.
+pub spec fn is_roll_of(village: Village, roll: Roll) -> Bool {
+  roll.households.map(it => it.family) == village.places.flat_map(it => it.families())
+    and (every household in roll.households { lives_in(village, household) })
+    and identical(roll.village, village)
+}
 
 pub fn Rehearsal.new(village: Village, network: Network, trips: [Trip]) -> Rehearsal {
-  journeys = Vehicle.all.flat_map(vehicle => journey.follow_track(village, network, vehicle, trips))
-  events = journeys.flat_map(events_of).sorted_by(event => (event.minute, Int(event.happening)))
+  // A drill can't hold such a trip, whose passengers would arrive before they had boarded.
+  require trips.all(trip => trip.home != trip.shelter)
+
+  claim are_fair(village, network, trips, result.journeys)
+  claim every made in result.journeys { keeps_to(network.links_for(made.trip.vehicle), made) }
+  claim is_roll_of(village, result.at_end)
+
+  journeys = follow_tracks(village, network, trips)
+  events = timetable(journeys)
   at_start = Roll(village)
 
   var at_end = copy at_start, passengers = Map<Int, List<Family>>()
-  for event in events {
+  for i, event in events {
+    invariant is_same_roll(at_start, at_end) and are_explained(journeys, events, i, at_end)
+
+    spec before = at_end
     boarded = apply(edit at_end, event)
+    proof stay_explained(journeys, events, i, before, at_end)
     if event.happening == :boarding { passengers[event.trip.id] = boarded }
   }
 
+  proof account_for_all(journeys, events, events.size, at_end, clock.length)
   Rehearsal { journeys, at_end, at_start, events, passengers }
+}
+
+fn follow_tracks(village: Village, network: Network, trips: [Trip]) -> List<Journey> {
+  claim are_fair(village, network, trips, result) and take_turns(result)
+  claim every made in result {
+    trips.has(made.trip)
+      and is_in_order(made)
+      and keeps_to(network.links_for(made.trip.vehicle), made)
+  }
+
+  var journeys = List<Journey>()
+  for done, vehicle in Vehicle.all {
+    invariant every made in journeys { Int(made.trip.vehicle) < done }
+    invariant every other: Vehicle {
+      Int(other) >= done or is_track_of(village, network, trips, journeys, other)
+    }
+
+    track = journey.follow_track(village, network, vehicle, trips)
+    prove every made in track { trips.has(made.trip) } by {
+      prove track.map(it => it.trip).has(made.trip)
+    }
+
+    prove every other: Vehicle {
+      (journeys + track).filter(it => it.trip.vehicle == other)
+        == if other == vehicle { track } else { journeys.filter(it => it.trip.vehicle == other) }
+    }
+
+    journeys += track
+  }
+
+  journeys
+}
+
+fn timetable(journeys: [Journey]) -> List<Event> {
+  claim are_events_of(journeys, result)
+
+  journeys.flat_map(events_of).sorted_by(event => (event.minute, Int(event.happening)))
 }
 
 fn events_of(journey: Journey) -> List<Event> {
   // Nobody reaches a shelter on a trip that fails.
   claim result.any(event => event.happening == :arrival)
     == (journey.outcome is :completed and journey.sets_out is not none)
+
+  claim result
+    == if journey.sets_out is some(minute) {
+      [boarding_of(journey, minute), ending_of(journey)]
+    } else {
+      []
+    }
 
   sets_out = journey.sets_out else return []
   ending: Happening = if journey.outcome is :completed { :arrival } else { :stranding }
@@ -46,6 +169,8 @@ fn events_of(journey: Journey) -> List<Event> {
 
 // Returns the families that boarded.
 fn apply(edit roll: Roll, event: Event) -> List<Family> {
+  claim is_played(event, old roll, roll)
+
   trip = event.trip
   match event.happening {
     :boarding => return roll.board(trip.vehicle, trip.home, trip.shelter)
@@ -57,11 +182,19 @@ fn apply(edit roll: Roll, event: Event) -> List<Family> {
 }
 
 pub fn Rehearsal.roll_at(self, minute: Int) -> Roll {
+  claim is_same_roll(@at_end, result) and are_accounted_for(@journeys, result, minute)
+
   var now = copy @at_start
-  for event in @events {
-    if event.minute <= minute { _ = apply(edit now, event) }
+  due = @events.partition_point(event => event.minute <= minute)
+  for i in 0..due {
+    invariant is_same_roll(@at_start, now) and are_explained(@journeys, @events, i, now)
+
+    spec before = now
+    _ = apply(edit now, @events[i])
+    proof stay_explained(@journeys, @events, i, before, now)
   }
 
+  proof account_for_all(@journeys, @events, due, now, minute)
   now
 }
 

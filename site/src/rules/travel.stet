@@ -63,6 +63,7 @@ pub fn drive(way: [Link], leaves: Int) -> Drive {
     done < way.size and halt.link == way[done] and way_of(result.stretches) == way[..done]
   }
 
+  claim if not result.stretches.is_empty() { leaves < result.ends <= clock.length }
   claim result.ends >= leaves and every stretch in result.stretches { way.has(stretch.link) }
 
   var stretches = List<Stretch>(), now = leaves
