@@ -1,11 +1,11 @@
 // The latest workable departure for a neighborhood: the last minute at which a load of its people
 // can set out and still reach a shelter.
 import ./clock { Minute }
-import ./journey { boarding_minutes }
+import ./journey { Trip, boarding_minutes, loaded_at, would_succeed }
 import ./latest
 import ./network { Network }
 import ./roll { Roll }
-import ./travel { Link }
+import ./travel { Link, are_joined, is_quickest }
 import ./village { Place, Vehicle, Village }
 
 pub data Departure {
@@ -32,25 +32,79 @@ pub fn last_departure(
   planned: Roll,
   home: Place,
 ) -> LastDeparture {
-  serving =
-    Vehicle.all.filter(it => not shelters_in_reach(village, network, it, home.id).is_empty())
-  most_seats = serving.map(it => Int(village.setup(it).seats)).max() else return :no_route
+  claim is_last_departure(village, network, planned, home, result)
 
-  // A time is no use to a family that wouldn't fit, so it has to suit the largest that can travel.
-  sizes = home.families().map(family => Int(family.size))
-  needed = sizes.filter(size => size <= most_seats).max() else 1
+  // It blames the storm only if there'd be a way and enough room on a calm day.
+  claim (result is :no_route)
+    == every vehicle: Vehicle { not serves(village, network, vehicle, home.id) }
+  claim (result is :by(_) | :cut_off)
+    == any vehicle: Vehicle { has_goal(village, network, planned, home, vehicle) }
 
-  var options = List<Departure>(), has_room = false
-  for vehicle in serving.filter(it => village.setup(it).seats >= needed) {
-    goals = shelters_in_reach(village, network, vehicle, home.id)
-      .filter(shelter => room_for(home.id, shelter, planned) >= needed)
-      .map(shelter => shelter.id)
+  needed = places_needed(village, network, home) else return :no_route
+
+  var best: Departure? = none, has_room = false
+  for done, vehicle in Vehicle.all {
+    invariant if best is some(found) {
+      is_workable(village, network, home.id, found)
+        and counts(village, network, planned, home, found.vehicle, found.shelter)
+    }
+
+    invariant every trip: Trip {
+      if Int(trip.vehicle) < done
+          and trip.home == home.id
+          and counts(village, network, planned, home, trip.vehicle, trip.shelter) {
+        is_no_later(village, network, trip, best?.minute)
+      }
+    }
+
+    invariant has_room == any earlier: Vehicle {
+      Int(earlier) < done and has_goal(village, network, planned, home, earlier)
+    }
+
+    goals = goals_for(village, network, planned, home, vehicle, needed)
+    prove goals.is_empty() or counts(village, network, planned, home, vehicle, goals[0])
     has_room = has_room or not goals.is_empty()
-    if last_by(village, network, vehicle, home.id, goals) is some(option) { options.push(option) }
+    option = last_by(village, network, vehicle, home.id, goals) else continue
+    if best is some(known) and known.minute >= option.minute { continue }
+    best = option
   }
 
-  if options.min_by(it => -it.minute) is some(best) { return :by(best) }
+  if best is some(found) { return :by(found) }
   if has_room { :cut_off } else { :no_room }
+}
+
+// A time is no use to a family that wouldn't fit, so it has to suit the largest that can travel.
+// It's none if no vehicle could get from here to a shelter.
+fn places_needed(village: Village, network: Network, home: Place) -> Int? {
+  claim (result is none)
+    == every vehicle: Vehicle { not serves(village, network, vehicle, home.id) }
+  claim if result is some(needed) { is_least_enough(village, network, home, needed) }
+
+  serving =
+    Vehicle.all.filter(it => not shelters_in_reach(village, network, it, home.id).is_empty())
+  most_seats = try serving.map(it => Int(village.setup(it).seats)).max()
+  sizes = home.families().map(family => Int(family.size))
+  sizes.filter(size => size <= most_seats).max() else 1
+}
+
+// The shelters in a vehicle's reach that have `needed` places left, if it has that many seats.
+fn goals_for(
+  village: Village,
+  network: Network,
+  planned: Roll,
+  home: Place,
+  vehicle: Vehicle,
+  needed: Int,
+) -> List<Int> {
+  proved require is_least_enough(village, network, home, needed)
+  claim every shelter: Int {
+    result.has(shelter) == counts(village, network, planned, home, vehicle, shelter)
+  }
+
+  if village.setup(vehicle).seats < needed { return [] }
+  shelters_in_reach(village, network, vehicle, home.id)
+    .filter(shelter => room_for(home.id, shelter, planned) >= needed)
+    .map(shelter => shelter.id)
 }
 
 // The shelters that a vehicle could take a neighborhood's people to on a calm day.
@@ -60,12 +114,24 @@ pub fn shelters_in_reach(
   vehicle: Vehicle,
   home: Int,
 ) -> List<Place> {
+  claim every place in result {
+    village.places.has(place) and could_serve(village, network, vehicle, home, place)
+  }
+
+  claim every place in village.places {
+    result.has(place) or not could_serve(village, network, vehicle, home, place)
+  }
+
+  claim result.is_empty() == not serves(village, network, vehicle, home)
+
   base = village.setup(vehicle).base else return []
   if network.usual_minutes(vehicle, base, home) is none { return [] }
   village.shelters().filter(shelter => network.usual_minutes(vehicle, home, shelter.id) is not none)
 }
 
 fn room_for(home: Int, shelter: Place, planned: Roll) -> Int {
+  claim if shelter.is_shelter() { result == places_left(planned, home, shelter) }
+
   shelter.capacity()
     - planned.people(it => it.home != home and it.whereabouts == :sheltered(shelter.id))
 }
@@ -77,26 +143,60 @@ fn last_by(
   home: Int,
   goals: [Int],
 ) -> Departure? {
+  claim if result is some(found) {
+    found.vehicle == vehicle
+      and goals.has(found.shelter)
+      and is_workable(village, network, home, found)
+  }
+
+  claim every trip: Trip {
+    if trip.vehicle == vehicle and trip.home == home and goals.has(trip.shelter) {
+      is_no_later(village, network, trip, result?.minute)
+    }
+  }
+
   links = network.links_for(vehicle)
+  base = try village.setup(vehicle).base
+
+  // The two searches cover both halves of any trip that succeeds.
+  prove every trip: Trip {
+    every to_home: List<Link> {
+      every to_shelter: List<Link> {
+        if trip.home != trip.shelter
+            and would_succeed(links, trip, base, trip.starts, to_home, to_shelter) {
+          latest.works(
+            links,
+            to_shelter,
+            trip.home,
+            trip.shelter,
+            loaded_at(trip, trip.starts, to_home),
+            clock.length,
+          )
+        }
+      }
+    }
+  } by {
+    travel.ends_by_dark(to_shelter, loaded_at(trip, trip.starts, to_home))
+  }
+
   chance = try latest.last_chance(links, home, goals)
 
   // The vehicle also has to be able to come from its base, and be boarded, by then.
-  base = try village.setup(vehicle).base
   needed_by = try Minute.of(chance.leaves - boarding_minutes)
   last_start = (try latest.last_chance(links, base, [home], due: needed_by)).leaves
-  has_to_wait = (try boarded_at(links, base, home, last_start)) < chance.leaves
-  Departure {
+  way_in = try travel.open_way(links, base, home, last_start)
+  waits = needed_by - travel.drive(way_in, last_start).ends
+  found = Departure {
     minute: chance.leaves,
     vehicle,
     shelter: chance.goal,
     way: chance.way,
-    comes_by: if has_to_wait { last_start } else { none },
+    comes_by: if waits > 0 { last_start } else { none },
   }
-}
 
-// The soonest that a vehicle which leaves its base at `starts` could be ready to set out again.
-fn boarded_at(links: [Link], base: Int, home: Int, starts: Int) -> Int? {
-  travel.drive(try travel.open_way(links, base, home, starts), starts).ends + boarding_minutes
+  spec trip = Trip { id: 0, vehicle, starts: last_start, home, shelter: found.shelter, waits }
+  prove is_trip_for(village, network, home, found, trip, way_in)
+  found
 }
 
 // The stretch that leaves no time to spare. It's none if what's short is the day, and not the way.
@@ -104,4 +204,152 @@ pub fn Departure.bottleneck(self) -> Link? {
   stretches = travel.drive(@way, @minute).stretches
   tight = try stretches.first_where(it => it.until == it.link.closes)
   if tight.link.closes < clock.length { tight.link } else { none }
+}
+
+// The rest of this file says what the claims mean.
+pub spec fn is_last_departure(
+  village: Village,
+  network: Network,
+  planned: Roll,
+  home: Place,
+  last: LastDeparture,
+) -> Bool {
+  minute = if last is :by(found) { some(found.minute) } else { none }
+
+  // The time that's given works, with a vehicle and a shelter that are large enough.
+  works = if last is :by(found) {
+    is_workable(village, network, home.id, found)
+      and counts(village, network, planned, home, found.vehicle, found.shelter)
+  } else {
+    true
+  }
+
+  // No such trip sets out any later, and if no time is given, none succeeds at all.
+  works and every trip: Trip {
+    if trip.home == home.id
+        and counts(village, network, planned, home, trip.vehicle, trip.shelter) {
+      is_no_later(village, network, trip, minute)
+    }
+  }
+}
+
+// On a calm day, the vehicle could come from its base and go on to this shelter.
+spec fn could_serve(
+  village: Village,
+  network: Network,
+  vehicle: Vehicle,
+  home: Int,
+  shelter: Place,
+) -> Bool {
+  links = network.links_for(vehicle)
+  shelter.role is :shelter(_)
+    and village.setup(vehicle).base is some(base)
+    and are_joined(links, base, home)
+    and are_joined(links, home, shelter.id)
+}
+
+spec fn serves(village: Village, network: Network, vehicle: Vehicle, home: Int) -> Bool {
+  any shelter in village.places { could_serve(village, network, vehicle, home, shelter) }
+}
+
+// This many places would do for each family that some vehicle there has the seats for.
+spec fn is_enough(village: Village, network: Network, home: Place, places: Int) -> Bool {
+  places >= 1 and every family in home.families() {
+    family.size <= places or every vehicle: Vehicle {
+      village.setup(vehicle).seats < family.size or not serves(village, network, vehicle, home.id)
+    }
+  }
+}
+
+spec fn is_least_enough(village: Village, network: Network, home: Place, needed: Int) -> Bool {
+  is_enough(village, network, home, needed) and not is_enough(village, network, home, needed - 1)
+}
+
+// The places in a shelter that the plan doesn't give to other neighborhoods.
+spec fn places_left(planned: Roll, home: Int, shelter: Place) -> Int {
+  :shelter(holds) = shelter.role else return 0
+  holds - planned.households.sum(it => {
+    if it.home != home and it.whereabouts == :sheltered(shelter.id) {
+      Int(it.family.size)
+    } else {
+      0
+    }
+  })
+}
+
+// Whether a last departure may use this vehicle and this shelter.
+spec fn counts(
+  village: Village,
+  network: Network,
+  planned: Roll,
+  home: Place,
+  vehicle: Vehicle,
+  shelter: Int,
+) -> Bool {
+  is_enough(village, network, home, village.setup(vehicle).seats) and any place in village.places {
+    place.id == shelter
+      and could_serve(village, network, vehicle, home.id, place)
+      and is_enough(village, network, home, places_left(planned, home.id, place))
+  }
+}
+
+spec fn has_goal(
+  village: Village,
+  network: Network,
+  planned: Roll,
+  home: Place,
+  vehicle: Vehicle,
+) -> Bool {
+  any shelter: Int { counts(village, network, planned, home, vehicle, shelter) }
+}
+
+// Whether a trip would succeed by these ways, if it were its vehicle's first.
+spec fn would_succeed_first(
+  village: Village,
+  network: Network,
+  trip: Trip,
+  to_home: [Link],
+  to_shelter: [Link],
+) -> Bool {
+  village.setup(trip.vehicle).base is some(base)
+    and would_succeed(network.links_for(trip.vehicle), trip, base, trip.starts, to_home, to_shelter)
+}
+
+// Some trip sets out at just this minute and succeeds. It waits only if `comes_by` gives its start.
+spec fn is_workable(village: Village, network: Network, home: Int, found: Departure) -> Bool {
+  any trip: Trip {
+    any to_home: List<Link> { is_trip_for(village, network, home, found, trip, to_home) }
+  }
+}
+
+spec fn is_trip_for(
+  village: Village,
+  network: Network,
+  home: Int,
+  found: Departure,
+  trip: Trip,
+  to_home: [Link],
+) -> Bool {
+  (trip.vehicle, trip.home, trip.shelter) == (found.vehicle, home, found.shelter)
+    and would_succeed_first(village, network, trip, to_home, found.way)
+    and village.setup(trip.vehicle).base is some(base)
+    and is_quickest(network.links_for(trip.vehicle), to_home, base, home, trip.starts)
+    and loaded_at(trip, trip.starts, to_home) == found.minute
+    and if found.comes_by is some(starts) {
+      trip.starts == starts and trip.waits > 0
+    } else {
+      trip.waits == 0
+    }
+}
+
+// No way lets this trip succeed and set out after the minute `last`, or at all if that's none.
+spec fn is_no_later(village: Village, network: Network, trip: Trip, last: Int?) -> Bool {
+  every to_home: List<Link> {
+    every to_shelter: List<Link> {
+      if trip.home != trip.shelter
+          and would_succeed_first(village, network, trip, to_home, to_shelter) {
+        last is some(minute) and loaded_at(trip, trip.starts, to_home) <= minute
+      }
+    }
+  }
 }

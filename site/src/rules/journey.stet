@@ -43,12 +43,12 @@ pub data Journey {
   carrying: List<Stretch> = [],
 }
 
-spec fn loaded_at(trip: Trip, starts: Int, to_home: [Link]) -> Int {
+pub spec fn loaded_at(trip: Trip, starts: Int, to_home: [Link]) -> Int {
   starts + time_taken(to_home) + trip.waits + boarding_minutes
 }
 
 // Whether a trip that took these two ways would find each stretch open for as long as it was on it.
-spec fn would_succeed(
+pub spec fn would_succeed(
   links: [Link],
   trip: Trip,
   from: Int,

@@ -77,6 +77,8 @@ pub fn Network.is_closed(self, route: Int, minute: Int) -> Bool {
 
 // How long a vehicle takes between two places on a calm day, if it can get there at all.
 pub fn Network.usual_minutes(self, vehicle: Vehicle, from: Int, to: Int) -> Int? {
+  claim (result is not none) == travel.are_joined(@links_for(vehicle), from, to)
+
   way = try travel.usual_way(@links_for(vehicle), from, to)
   way.sum(link => Int(link.minutes))
 }

@@ -36,8 +36,19 @@ pub spec fn leads(links: [Link], way: [Link], from: Int, to: Int) -> Bool {
   links.has(first) and first.from == from and leads(links, way[1..], first.to, to)
 }
 
+pub spec fn are_joined(links: [Link], from: Int, to: Int) -> Bool {
+  any way: List<Link> { leads(links, way, from, to) }
+}
+
 pub spec fn gets_through(links: [Link], way: [Link], from: Int, to: Int, leaves: Int) -> Bool {
   leads(links, way, from, to) and stays_open(way, leaves)
+}
+
+// No way that stays open takes less time than this one.
+pub spec fn is_quickest(links: [Link], way: [Link], from: Int, to: Int, leaves: Int) -> Bool {
+  every other: List<Link> {
+    if gets_through(links, other, from, to, leaves) { time_taken(way) <= time_taken(other) }
+  }
 }
 
 pub spec fn way_of(stretches: [Stretch]) -> [Link] { stretches.map(stretch => stretch.link) }
@@ -192,6 +203,13 @@ pub proof fn sooner_is_safe(way: [Link], sooner: Int, later: Int) {
   if way.first() is some(first) {
     sooner_is_safe(way[1..], sooner + first.minutes, later + first.minutes)
   }
+}
+
+// No link is open after the drill ends.
+pub proof fn ends_by_dark(way: [Link], leaves: Int) {
+  claim if way.size > 0 and stays_open(way, leaves) { leaves + time_taken(way) <= clock.length }
+
+  if way.first() is some(first) { ends_by_dark(way[1..], leaves + first.minutes) }
 }
 
 // The first part of a way leads to where the rest of it begins.
