@@ -3,7 +3,8 @@ import ./clock { Minute }
 import ./geometry { Point }
 import ./network { Network }
 import ./travel {
-  Halt, Link, Stretch, are_on_time, gets_through, leads, stays_open, time_taken, way_of,
+  Halt, Link, Stretch, are_on_time, gets_through, is_quickest, leads, stays_open, time_taken,
+  way_of,
 }
 import ./village { Vehicle, Village }
 
@@ -60,8 +61,8 @@ pub spec fn would_succeed(
     and gets_through(links, to_shelter, trip.home, trip.shelter, loaded_at(trip, starts, to_home))
 }
 
-// The journey went all the way, and the times that it gives are the ones that this took.
-pub spec fn went_through(links: [Link], from: Int, made: Journey) -> Bool {
+// The journey went all the way by the quickest open ways, and the times that it gives are right.
+spec fn went_through(links: [Link], from: Int, made: Journey) -> Bool {
   sets_out = loaded_at(made.trip, made.starts, way_of(made.fetching))
   would_succeed(links, made.trip, from, made.starts, way_of(made.fetching), way_of(made.carrying))
     and made.sets_out is some(minute)
@@ -69,6 +70,8 @@ pub spec fn went_through(links: [Link], from: Int, made: Journey) -> Bool {
     and made.ends == sets_out + time_taken(way_of(made.carrying))
     and are_on_time(made.fetching, made.starts)
     and are_on_time(made.carrying, sets_out)
+    and is_quickest(links, way_of(made.fetching), from, made.trip.home, made.starts)
+    and is_quickest(links, way_of(made.carrying), made.trip.home, made.trip.shelter, sets_out)
 }
 
 // The brief's rule, for a vehicle that's at `place`. A trip succeeds only by ways that stay open,
@@ -90,10 +93,11 @@ spec fn is_fair(links: [Link], place: Int?, made: Journey) -> Bool {
   }
 }
 
-// Even a trip that fails keeps to the vehicle's own links.
+// Even a trip that fails keeps to the vehicle's own links, and is on none before it's due to start.
 pub spec fn keeps_to(links: [Link], made: Journey) -> Bool {
-  (every stretch in made.fetching { links.has(stretch.link) })
-    and every stretch in made.carrying { links.has(stretch.link) }
+  every stretch in made.fetching + made.carrying {
+    links.has(stretch.link) and made.trip.starts <= stretch.enters
+  }
 }
 
 // Boarding takes time, and a vehicle that has set out either arrives or is caught.
@@ -167,6 +171,7 @@ pub fn follow_track(
 }
 
 fn attempt(trip: Trip, links: [Link], place: Int?, starts: Int) -> Journey {
+  proved require starts >= trip.starts
   claim result.trip == trip and result.starts == starts
   claim is_fair(links, place, result)
   claim keeps_to(links, result) and is_in_order(result)

@@ -1,10 +1,11 @@
 // The plan is tried against four storms: the one that was drawn, and three that are worse.
 import ./clock
-import ./departure { LastDeparture }
+import ./departure { LastDeparture, is_last_departure }
 import ./drill { Drill }
-import ./network { Network }
-import ./rehearsal { Rehearsal }
-import ./village { Place }
+import ./network { Network, links_in }
+import ./rehearsal { Rehearsal, are_fair, is_roll_of }
+import ./roll { Roll }
+import ./village { Place, Vehicle, Village }
 import ./weather { Variation, Weather }
 
 pub table Trial | is_earlier: Bool | is_wider: Bool {
@@ -41,22 +42,52 @@ pub data Outlook {
 
 // There's one for each trial, in their order.
 pub fn outlooks(drill: Drill) -> List<Outlook> {
-  var all = Trial.all.map(trial => {
-    weather = Weather(drill.storm, trial.variation(drill.worse))
-    network = Network(drill.village, weather)
-    Outlook { trial, weather, network, rehearsal: Rehearsal(drill.village, network, drill.trips) }
-  })
+  claim result.map(it => it.trial) == Trial.all
+  claim every outlook in result { is_rehearsal_of(drill, outlook) }
+  claim every outlook in result {
+    are_last_departures(
+      drill.village,
+      outlook.network,
+      result[0].rehearsal.at_end,
+      outlook.departures,
+    )
+  }
+
+  // Whatever the plan, no vehicle is ever on a route in a wind that has reached the route's limit.
+  claim every outlook in result { keeps_out_of_the_wind(drill.village, outlook) }
+
+  var all = List<Outlook>()
+  for trial in Trial.all { all.push(rehearse_under(drill, trial)) }
 
   // Room in the shelters is judged by the plan as it's meant to go. Otherwise a worse storm could
   // give one neighborhood more time, by stranding another.
   planned = copy all[Int(Trial.as_drawn)].rehearsal.at_end
   for edit outlook in all {
-    outlook.departures = Map.of(drill.village.neighborhoods(), home => {
-      (home.id, departure.last_departure(drill.village, outlook.network, planned, home))
-    })
+    outlook.departures = last_departures(drill.village, outlook.network, planned)
   }
 
   all
+}
+
+fn rehearse_under(drill: Drill, trial: Trial) -> Outlook {
+  claim result.trial == trial and is_rehearsal_of(drill, result)
+  claim keeps_out_of_the_wind(drill.village, result)
+
+  weather = Weather(drill.storm, trial.variation(drill.worse))
+  network = Network(drill.village, weather)
+  Outlook { trial, weather, network, rehearsal: Rehearsal(drill.village, network, drill.trips) }
+}
+
+fn last_departures(village: Village, network: Network, planned: Roll) -> Map<Int, LastDeparture> {
+  claim are_last_departures(village, network, planned, result)
+
+  var departures = Map<Int, LastDeparture>()
+  for home in village.places {
+    if not home.is_neighborhood() { continue }
+    departures[home.id] = departure.last_departure(village, network, planned, home)
+  }
+
+  departures
 }
 
 pub fn Outlook.departure_of(self, home: Int) -> LastDeparture {
@@ -72,4 +103,56 @@ pub fn Outlook.by_urgency(self, homes: [Place]) -> List<Place> {
   homes.sorted_by(home => @last_minute_of(home.id) else -1)
 }
 
-pub fn Outlook.people_stranded(self) -> Int { @rehearsal.at_end.people_unsheltered() }
+pub fn Outlook.people_stranded(self) -> Int {
+  claim result == @rehearsal.at_end.households.sum(it => {
+    if it.whereabouts is :sheltered(_) { 0 } else { Int(it.family.size) }
+  })
+
+  @rehearsal.at_end.people_unsheltered()
+}
+
+// The rest of this file says what the claims mean.
+
+// The outlook has the drill's own village and trips, under the storm that its trial names.
+spec fn is_rehearsal_of(drill: Drill, outlook: Outlook) -> Bool {
+  (village, weather, network) = (drill.village, outlook.weather, outlook.network)
+  identical(weather.storm, drill.storm)
+    and weather.variation.earlier
+      == (if outlook.trial is :earlier | :both { drill.worse.earlier } else { 0 })
+    and weather.variation.wider
+      == (if outlook.trial is :wider | :both { drill.worse.wider } else { 0 })
+    and (every vehicle: Vehicle {
+      network.links_for(vehicle) == links_in(village, weather, vehicle)
+    })
+    and are_fair(village, network, drill.trips, outlook.rehearsal.journeys)
+    and is_roll_of(village, outlook.rehearsal.at_end)
+}
+
+spec fn keeps_out_of_the_wind(village: Village, outlook: Outlook) -> Bool {
+  every made in outlook.rehearsal.journeys {
+    every stretch in made.fetching + made.carrying {
+      stretch.enters >= 0 and any route in village.routes {
+        route.id == stretch.link.route and every minute in stretch.enters..stretch.until {
+          outlook.weather.wind_on(village.line_of(route), minute) < route.limit
+        }
+      }
+    }
+  }
+}
+
+// Each neighborhood's id has an entry, which is the last departure of a neighborhood with that id.
+spec fn are_last_departures(
+  village: Village,
+  network: Network,
+  planned: Roll,
+  departures: Map<Int, LastDeparture>,
+) -> Bool {
+  (every place in village.places {
+    place.role is not :neighborhood(_) or departures.has(place.id)
+  })
+    and every id, last in departures {
+      any home in village.places {
+        home.id == id and is_last_departure(village, network, planned, home, last)
+      }
+    }
+}

@@ -75,7 +75,8 @@ pub fn drive(way: [Link], leaves: Int) -> Drive {
   }
 
   claim if not result.stretches.is_empty() { leaves < result.ends <= clock.length }
-  claim result.ends >= leaves and every stretch in result.stretches { way.has(stretch.link) }
+  claim result.ends >= leaves
+  claim every stretch in result.stretches { way.has(stretch.link) and stretch.enters >= leaves }
 
   var stretches = List<Stretch>(), now = leaves
   for i, link in way {

@@ -17,18 +17,25 @@ pub data Variation { earlier: Lead = 0, wider: Percent = 0 }
 type Sweep { path: Line, radius: F64, peak: F64 }
 
 // An earlier storm has been blowing for a while when the drill starts, so the sweeps begin then.
-pub type Weather { storm: Storm, pub readonly variation: Variation, sweeps: List<Sweep> }
+pub type Weather {
+  pub readonly storm: Storm,
+  pub readonly variation: Variation,
+  sweeps: List<Sweep>,
+}
   claim @sweeps.size == @variation.earlier + clock.length + 1
 
 pub fn Weather.new(take storm: Storm, variation: Variation) -> Weather {
-  sweeps = List.filled_by(variation.earlier + clock.length + 1, minute => {
+  claim identical(result.storm, storm) and result.variation == variation
+
+  var sweeps = List<Sweep>()
+  for minute in 0..variation.earlier + clock.length + 1 {
     (now, next) = (storm.shape_at(minute), storm.shape_at(minute + 1))
-    Sweep {
+    sweeps.push(Sweep {
       path: Line { from: now.eye, to: next.eye },
       radius: widened(max(now.radius, next.radius), variation.wider),
       peak: max(now.peak, next.peak),
-    }
-  })
+    })
+  }
 
   Weather { storm, variation, sweeps }
 }
