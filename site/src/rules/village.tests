@@ -77,6 +77,12 @@ test "a route's time comes from its length unless one is given" {
   expect village.routes.map(it => village.minutes_by_length(it)) == [15, 15, 23, 30]
 }
 
+test "part of a minute's travel counts as a whole one" {
+  var village = small_village()
+  village.place(shore).spot = Spot { x: 601, y: 200 }
+  expect village.minutes_by_length(village.route(11)) == 16
+}
+
 test "a boat can be kept only where there's a crossing" {
   expect small_village().stops_for(:first_boat).map(place => place.id) == [school, islet]
 }

@@ -1,4 +1,5 @@
-import ./geometry { Spot, line }
+import random
+import ./geometry { Point, Spot, line, points_on }
 import ./storm { Keyframe, keyframe, storm_of }
 
 // The eye comes from the east at one unit a minute, and its wind is 50 km/h at 100 units out.
@@ -32,6 +33,69 @@ test "a storm that passes before the drill starts leaves the route closed" {
 test "a storm that's strengthening counts as strong as it gets in each minute" {
   building = storm_of([keyframe(0, 600, 300, peak: 10), keyframe(100, 600, 300, peak: 110)])
   expect Weather(building, Variation {}).closing_minute(coast, 50) == 39
+}
+
+test "so does one that's weakening, growing or shrinking" {
+  // The coast is 100 units from the eye, and each storm changes within minute 0.
+  changes = [
+    (keyframe(0, 700, 300, peak: 120), keyframe(1, 700, 300, peak: 10)),
+    (keyframe(0, 700, 300, radius: 40), keyframe(1, 700, 300, radius: 400)),
+    (keyframe(0, 700, 300, radius: 500), keyframe(1, 700, 300, radius: 40)),
+  ]
+  winds =
+    changes.map(((now, next)) => Weather(storm_of([now, next]), Variation {}).wind_on(coast, 0))
+  expect winds == [60, 75, 80]
+}
+
+test "the storm that's drawn is as much earlier and wider as the one that's tried" {
+  expect approaching(Variation { earlier: 60, wider: 50 }).shape_at(100)
+    == Shape { eye: Point { x: 740.0, y: 300.0 }, radius: 300.0, peak: 100.0 }
+}
+
+// The README's wind at one point and instant, worked out afresh from keyframes that are in order.
+fn plain_wind(keyframes: [Keyframe], variation: Variation, point: Point, instant: F64) -> F64 {
+  time = instant + F64(variation.earlier)
+  last = keyframes.last_where(it => F64(it.minute) <= time) else keyframes[0]
+  next = keyframes.first_where(it => F64(it.minute) > time) else last
+  part = if next == last { 0.0 } else { (time - F64(last.minute)) / F64(next.minute - last.minute) }
+  [x, y, radius, peak] = [
+    (last.eye.x, next.eye.x),
+    (last.eye.y, next.eye.y),
+    (Int(last.radius), Int(next.radius)),
+    (Int(last.peak), Int(next.peak)),
+  ].map(((from, to)) => F64(from) * (1.0 - part) + F64(to) * part) else panic("four numbers")
+
+  edge = radius * (1.0 + F64(variation.wider) / 100.0)
+  peak * (1.0 - (point.x - x).hypot(point.y - y) / edge)
+}
+
+test "while a route is open, the wind is under its limit at each point and instant that's tried" {
+  var rng = random.new(1), closed_partway = 0
+  for _ in 0..200 {
+    drawn = storm_of(List.filled_by(1 + rng.below(4), _ => {
+      keyframe(
+        rng.below(481),
+        rng.below(1001),
+        rng.below(601),
+        40 + rng.below(761),
+        10 + rng.below(291),
+      )
+    }))
+
+    variation = Variation { earlier: rng.below(181), wider: rng.below(101) }
+    ends = List.filled_by(4, _ => F64(rng.below(601)))
+    (route, limit) = (line(ends[0], ends[1], ends[2], ends[3]), 10 + rng.below(140))
+
+    closes = Weather(drawn, variation).closing_minute(route, limit)
+    if 0 < closes < clock.length { closed_partway += 1 }
+    for point in points_on(route, 20) {
+      for halves in 0..closes * 2 {
+        expect plain_wind(drawn.keyframes, variation, point, F64(halves) / 2.0) < F64(limit)
+      }
+    }
+  }
+
+  expect closed_partway >= 20
 }
 
 test "a storm can't jump over a route between two minutes" {
