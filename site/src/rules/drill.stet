@@ -7,6 +7,8 @@ import ./storm { Keyframe, Storm }
 import ./village { Family, FamilySize, Name, Place, Role, Route, RouteKind, Vehicle, Village }
 import ./weather { Variation }
 
+const id_limit = 1_000_000_000
+
 // `worse` is how much earlier and wider the other storms are that the plan is tried against.
 pub data Drill {
   title: Name,
@@ -34,7 +36,7 @@ pub fn Drill.is_sound(self) -> Bool {
   ids = @ids()
   is_place = Set.of(@village.places.map(place => place.id))
   Set.of(ids).size == ids.size
-    and ids.all(id => 0 <= id < 1_000_000_000)
+    and ids.all(id => 0 <= id < id_limit)
     and @village.routes.all(
       it => it.from != it.to and is_place.has(it.from) and is_place.has(it.to)
     )
@@ -53,7 +55,16 @@ fn Drill.ids(self) -> List<Int> {
     + @trips.map(trip => trip.id)
 }
 
-pub fn Drill.next_id(self) -> Int { (@ids().max() else 0) + 1 }
+pub fn Drill.next_id(self) -> Int {
+  ids = @ids()
+  var id = (ids.max() else 0) + 1
+  if id < id_limit { return id }
+
+  // A file may have used the largest id, and a drill with a larger one couldn't be read back.
+  id = 1
+  while ids.has(id) { id += 1 }
+  id
+}
 
 // Returns the new place's id. A place starts with a name such as "Shelter 2".
 pub fn Drill.add_place(edit self, role: Role, spot: Spot) -> Int {

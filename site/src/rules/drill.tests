@@ -14,6 +14,12 @@ test "removing a place takes its routes and trips, and moves the vehicles that w
   expect drill.village.fleet.map(setup => setup.base) == [shore, none, none]
 }
 
+test "removing a route moves a vehicle that's left with none" {
+  var drill = small_drill()
+  drill.remove_route(12)
+  expect drill.village.fleet.map(setup => setup.base) == [shore, school, islet]
+}
+
 test "the first crossing gives the boats a base" {
   var drill = blank()
   home = drill.add_place(:neighborhood([]), Spot { x: 1, y: 1 })
@@ -40,8 +46,21 @@ test "a file whose parts don't fit together isn't read" {
     (`"shelter":3`, `"shelter":2`),
     (`"minute":440`, `"minute":0`),
     (`"size":6`, `"size":-6`),
+    (`"from":1`, `"from":77`),
+    (`"from":1`, `"from":2`),
+    (`"home":4`, `"home":3`),
+    (`"id":22`, `"id":-1`),
+    (`"id":22`, `"id":1000000000`),
   ]
   for (sound, damaged) in damage { expect from_text(text.replace(sound, damaged)) is none }
+}
+
+test "a drill that has used the largest id can still be added to and read back" {
+  var drill = small_drill([Trip { ..trip(:truck, 0, shore, school), id: 999_999_999 }])
+  expect drill.is_sound()
+  drill.add_family(shore, "Fajardo", 2)
+  drill.add_family(shore, "Galang", 2)
+  expect from_text(json.encode(drill)) == drill
 }
 
 type Id = Int where 0 <= it <= 28

@@ -25,13 +25,17 @@ fn score(stranded: [Int]) -> (Int, Int) { (stranded[0], stranded.sum()) }
 fn plan_for(drill: Drill, under: Outlook) -> List<Trip> {
   var trips = List<Trip>()
   for home in under.by_urgency(drill.village.neighborhoods()) {
-    while soonest_trip(drill.village, under, trips, home.id, drill.next_id() + trips.size)
+    while soonest_trip(drill.village, under, trips, home.id, unused_id(drill, trips))
         is some(trip) {
       trips.push(trip)
     }
   }
 
   trips
+}
+
+fn unused_id(drill: Drill, proposed: [Trip]) -> Int {
+  Drill { ..drill, trips: drill.trips + proposed }.next_id()
 }
 
 // The trip to put at the end of some track that would bring more of these people in soonest.

@@ -1,6 +1,7 @@
 import ./drill { small_drill }
 import ./example
 import ./journey { trip }
+import ./samples { sample_drill }
 import ./village { chapel, islet, school, shore }
 
 test "the suggestion for the example shelters everyone in all four storms" {
@@ -17,6 +18,22 @@ test "the islet's places in the school are kept for it" {
   trips = better_plan(drill) else panic("there's a better plan")
   expect stranded_by(drill, trips)[0] == 0
   expect trips.any(it => it.shelter == chapel)
+}
+
+test "a suggestion can be saved, and never strands more people in the storm as it's drawn" {
+  set_time_limit(120s)
+  for seed in 0..60 {
+    drill = sample_drill(seed)
+    trips = better_plan(drill) else continue
+    expect Drill { ..drill, trips }.is_sound()
+    expect stranded_by(drill, trips)[0] <= stranded_by(drill, drill.trips)[0]
+  }
+}
+
+test "a suggestion can be saved even if the drill has used the largest id" {
+  drill = small_drill([Trip { ..trip(:truck, 0, shore, school), id: 999_999_999 }])
+  trips = better_plan(drill) else panic("there's a better plan")
+  expect Drill { ..drill, trips }.is_sound()
 }
 
 test "an empty map needs no plan" { expect better_plan(drill.blank()) is none }
