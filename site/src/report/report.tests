@@ -1,8 +1,8 @@
 import test_tabs { css }
 import ../helpers { open_drill, open_small, scrub }
-import ../rules/drill
+import ../rules/drill { small_drill }
 import ../rules/journey { trip }
-import ../rules/village { chapel, islet, school, shore }
+import ../rules/village { chapel, islet, ring_village, school, shore }
 
 with test_tabs
 
@@ -23,6 +23,24 @@ test "each neighborhood's last departure is listed, soonest first, for the chose
   tab.click(css("#trial-earlier"))
   expect tab.texts(css("#departures li"))[0] == "Islet Cut off No vehicle can come and go in time."
   expect tab.texts(css(".flag")) == ["Shore 17:10"]
+}
+
+test "the list warns when the truck has to come before the bridge closes, the way round being too slow" {
+  var sketch = small_drill()
+  sketch.village = ring_village()
+  sketch.village.route(15).minutes = 90
+  expect open_drill(sketch).texts(css("#departures li"))[1]
+    == "Shore 17:10 Truck to Chapel, before dark. It has to leave its base by 14:59, and wait here."
+}
+
+test "a neighborhood with no room to go to, or no route, says which" {
+  var sketch = small_drill()
+  sketch.remove_route(14)
+  for shelter in [school, chapel] { sketch.village.place(shelter).role = :shelter(5) }
+  expect open_drill(sketch).texts(css("#departures li")) == [
+    "Shore No room No shelter in reach has room for its families.",
+    "Islet No route No vehicle can get from here to a shelter.",
+  ]
 }
 
 test "the map counts down to a neighborhood's last departure" {

@@ -5,6 +5,7 @@ import ./outlook
 import ./rehearsal { Rehearsal, rehearse }
 import ./samples { sample_count, sample_drill }
 import ./storm { Keyframe, Storm, keyframe, storm_of }
+import ./travel { link }
 import ./village { Family, chapel, islet, ring_village, school, shore, small_village }
 import ./weather { Variation, Weather }
 
@@ -26,6 +27,12 @@ test "the last boat lands just as the crossing closes" {
 test "a farther shelter is used if its road outlasts the bridge" {
   expect summary(last_from(small_village(), easterly(), shore))
     == (430, Vehicle.truck, chapel, none)
+}
+
+test "the stretch that's named is the one with no time to spare, and not the first to close" {
+  way = [link(0, 1, 10, 100), link(1, 2, 60, 130), link(2, 3, 10, 200)]
+  expect Departure { minute: 60, vehicle: :truck, shelter: 3, way, comes_by: none }.bottleneck()
+    == way[1]
 }
 
 test "a shelter that couldn't take the largest family doesn't count" {

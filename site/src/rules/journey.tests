@@ -86,8 +86,9 @@ test "a truck can't be sent over the water" {
 
 test "a vehicle is at its base, then under way, and then where it was caught" {
   journeys = track([trip(:first_boat, 44, islet, school)])
-  points = [0, 59, 80, 300].map(minute => position(small_village(), :first_boat, journeys, minute))
-  expect points.map(point => point?.x) == [400.0, 550.0, 700.0, 550.0]
+  points =
+    [0, 59, 80, 85, 300].map(minute => position(small_village(), :first_boat, journeys, minute))
+  expect points.map(point => point?.x) == [400.0, 550.0, 700.0, 690.0, 550.0]
 }
 
 type Ending = arrived | turned_back | stuck | no_way | never_began
