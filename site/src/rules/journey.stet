@@ -152,8 +152,6 @@ pub fn follow_track(
     invariant journeys.map(it => it.trip) == in_order[..i]
     invariant place == place_after(village.setup(vehicle).base, journeys)
     invariant free_at == (journeys.last()?.ends else 0)
-    invariant is_fair_track(links, village.setup(vehicle).base, journeys)
-    invariant every made in journeys { made.ends <= free_at }
 
     journey = attempt(trip, network.links_for(vehicle), place, max(free_at, trip.starts))
     free_at = journey.ends

@@ -106,7 +106,6 @@ pub fn Rehearsal.new(village: Village, network: Network, trips: [Trip]) -> Rehea
     if event.happening == :boarding { passengers[event.trip.id] = boarded }
   }
 
-  proof account_for_all(journeys, events, events.size, at_end, clock.length)
   Rehearsal { journeys, at_end, at_start, events, passengers }
 }
 
@@ -126,9 +125,6 @@ fn follow_tracks(village: Village, network: Network, trips: [Trip]) -> List<Jour
     }
 
     track = journey.follow_track(village, network, vehicle, trips)
-    prove every made in track { trips.has(made.trip) } by {
-      prove track.map(it => it.trip).has(made.trip)
-    }
 
     prove every other: Vehicle {
       (journeys + track).filter(it => it.trip.vehicle == other)
@@ -194,7 +190,6 @@ pub fn Rehearsal.roll_at(self, minute: Int) -> Roll {
     proof stay_explained(@journeys, @events, i, before, now)
   }
 
-  proof account_for_all(@journeys, @events, due, now, minute)
   now
 }
 

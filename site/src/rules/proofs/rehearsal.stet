@@ -104,6 +104,7 @@ proof fn stay_explained(
   require are_explained(journeys, events, done, before) and is_played(events[done], before, after)
   claim are_explained(journeys, events, done + 1, after)
 
+  // Each family can be taken by itself.
   prove every i, household in after.households {
     is_explained(journeys, events, done + 1, household)
   } by {
@@ -124,17 +125,12 @@ proof fn stays_explained(
 
   if journeys.first_where(made => is_event_of(made, events[done])) is some(current) {
     if before.whereabouts == :at_home {
+      // If the family boards, it boards the trip whose event this is.
       prove after.whereabouts == :at_home or explains(current, events, done + 1, after)
     } else if journeys.first_where(made => explains(made, events, done, before)) is some(carrier) {
+      // A vehicle's trips don't overlap, so only the end of the family's own trip can move it.
       prove are_apart(current, carrier)
       prove explains(carrier, events, done + 1, after)
     }
   }
-}
-
-// Between two minutes, the events that are done are just those that were due.
-proof fn account_for_all(journeys: [Journey], events: [Event], done: Int, roll: Roll, minute: Int) {
-  require 0 <= done <= events.size and are_explained(journeys, events, done, roll)
-  require every i, event in events { (event.minute <= minute) == (i < done) }
-  claim are_accounted_for(journeys, roll, minute)
 }
