@@ -1,7 +1,7 @@
 import ./drill { small_drill }
 import ./example
 import ./journey { trip }
-import ./samples { sample_drill }
+import ./samples { sample_count, sample_drill }
 import ./village { chapel, islet, school, shore }
 
 test "the suggestion for the example shelters everyone in all four storms" {
@@ -22,7 +22,7 @@ test "the islet's places in the school are kept for it" {
 
 test "a suggestion can be saved, and never strands more people in the storm as it's drawn" {
   set_time_limit(120s)
-  for seed in 0..60 {
+  for seed in 0..sample_count {
     drill = sample_drill(seed)
     trips = better_plan(drill) else continue
     expect Drill { ..drill, trips }.is_sound()
@@ -34,6 +34,10 @@ test "a suggestion can be saved even if the drill has used the largest id" {
   drill = small_drill([Trip { ..trip(:truck, 0, shore, school), id: 999_999_999 }])
   trips = better_plan(drill) else panic("there's a better plan")
   expect Drill { ..drill, trips }.is_sound()
+}
+
+test "the storm as it's drawn counts for more than all of the worse ones" {
+  expect score([0, 9, 9, 9]) < score([1, 1, 1, 1]) and score([1, 1, 1, 1]) < score([1, 1, 1, 2])
 }
 
 test "an empty map needs no plan" { expect better_plan(drill.blank()) is none }
