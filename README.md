@@ -52,43 +52,74 @@ Where it's silent, the page decides as follows.
   there's room for them aboard and in the shelter. Nobody changes vehicles.
 - **The latest workable departure** is for a neighborhood's last load. It needs a vehicle that could
   have come from its base by then, and a shelter that the plan leaves room in. Both have to hold the
-  largest family that any vehicle there could. If the vehicle would have to come early and wait, the
-  lists say so. Whether it's busy with another trip isn't asked here, but does count toward who is
-  stranded.
+  largest family that any vehicle there could, or one person if there's no such family. If the
+  vehicle would have to come early and wait, the lists say so, and give the last minute at which it
+  can leave its base and be there in time. Whether it's busy with another trip isn't asked here, but
+  does count toward who is stranded.
 
 ## What's proved
 
-These are claims in site/src/rules, which `stet prove` proves for every input.
+These are claims in site/src/rules, which `stet prove` proves for every input. They're carried
+through to the four results that the page shows (outlook.stet), each of which is proved to have the
+drill's own village and trips, and its own storm's settings.
 
-- **Closing** (weather.stet). A route is open only in minutes when its wind is under its limit, and
-  doesn't close before the wind has reached that. Working out the wind is only tested.
-- **Trips** (travel.stet, journey.stet, rehearsal.stet). Given its way and the closing times, a trip
-  succeeds exactly when every stretch is open for every minute that the vehicle is on it, and no
-  other trip counts as an arrival. Choosing the way, giving each stretch its route's closing time,
-  and putting trips and arrivals in order are only tested.
-- **People** (roll.stet). The roll starts with every family at home, and never gains or loses one.
-  Its type allows a family to be only at home, aboard or in a shelter. No vehicle or shelter is ever
-  over its limit, and boarding leaves behind no family that would have fitted.
-- **The stranded** (rehearsal.stet) are exactly the families that the final roll doesn't have in a
-  shelter. The reasons that are given for them are only tested.
-- **The last minute to leave** (latest.stet). For one vehicle's routes and a list of shelters, the
-  way that's found gets through at that minute and at any earlier one, and no way does any later.
-  Which vehicles and shelters count, and taking the latest of them, are only tested.
+- **Closing** (weather.stet, network.stet). A route is open only in minutes when its wind is under
+  its limit, and doesn't close before the wind has reached that. The truck has just the roads and
+  bridges, and the boats just the crossings. No vehicle is ever on a route in a wind that has
+  reached its limit, even on a trip that fails. Working out the wind and a route's travel time is
+  only tested.
+- **Trips** (travel.stet, journey.stet). Each of the plan's trips is tried once, as soon as it's due
+  and its vehicle is free. It succeeds exactly when there's a way to the neighborhood, and one on to
+  the shelter after the wait and the boarding, whose every stretch is open for every minute that the
+  vehicle is on it. It then takes the quickest such ways. Where and when a trip fails, and whether
+  the vehicle is stuck or turned back, are only tested.
+- **People** (roll.stet). The roll starts with each family at home in its own neighborhood, and
+  never gains or loses one. Its type allows a family to be only at home, aboard or in a shelter. No
+  vehicle or shelter is ever over its limit. Boarding takes only that neighborhood's families from
+  home, and leaves none that would have fitted. An arrival or a stranding moves all of that
+  vehicle's passengers and nobody else, and nobody goes back home or changes vehicles. That families
+  board in their listed order is only tested.
+- **The rehearsal** (rehearsal.stet). At every minute, a family that isn't at home is where a trip
+  from its own neighborhood has put it: aboard while that trip is on its way to the shelter, stuck
+  if it was caught, or in its shelter if it has arrived. That every trip does pick people up, who
+  goes first within a minute, and each trip's list of passengers are only tested.
+- **The stranded** (rehearsal.stet, outlook.stet) are exactly the families that the final roll
+  doesn't have in a shelter, and the count is of their people. The reasons that are given are only
+  tested.
+- **The latest workable departure** (latest.stet, departure.stet). A vehicle's first trip can set
+  out at the minute that's given and succeed. It needs no wait, unless a minute to leave its base is
+  given, and then it works from that minute. No first trip can set out later and succeed, with any
+  vehicle and shelter that are large enough, and if no time is given, none succeeds at all. "Cut
+  off", "No room" and "No route" are each given just when they apply. That the minute to leave the
+  base is the last one, and which stretch is named as closing, are only tested.
 - **Keyframes** (storm.stet) are always in order, with at most one in any minute.
+
+A proof says nothing about a call that panics or never ends, so that the searches end is only
+tested. The claims about departures take it that no two places share an id, which is checked when a
+drill is read and tested for edits. That no trip's shelter is its own neighborhood is checked at run
+time, in each rehearsal.
 
 ## What's only tested
 
 Besides what's named above, that's the suggested plans, editing, undo, saving, and all that the page
-draws. Generated tests compare the searches with trying every way, check each vehicle against the
-wind minute by minute, and check that a worse storm never gives more time. Page tests read back the
-figures, lists and positions for a small village that was worked out by hand, and try interrupted
-drags, bad entries, damaged files, a full store, two tabs and a phone's screen.
+draws or puts into words.
+
+- **Against a plain model.** In 300 random villages with many ways between places (samples.tests),
+  each trip's end, each family's whereabouts at every minute, and each last departure are compared
+  with trying every way and every minute. Each departure is also rehearsed, on time and a minute
+  late.
+- **The wind** is checked against a plain formula at points along a route, and a worse storm is
+  checked never to give more time.
+- **Page tests** read back the figures, lists and positions for small villages that were worked out
+  by hand, both as the storm is drawn and under a worse one. They also try interrupted drags, bad
+  entries, damaged files, a full store, two tabs and a phone's screen.
 
 ## The code
 
-In site/src, rules/ has the model, with no vars or views. state/ has the open drill and what's being
-done to it. map/, timeline/, inspector/ and report/ are the views, and drawing/ makes the coast and
-the clouds. saved/, at the top, records the layout of a saved drill.
+In site/src, rules/ has the model, with no vars or views, and rules/proofs has the longest proof.
+state/ has the open drill and what's being done to it. map/, timeline/, inspector/ and report/ are
+the views, and drawing/ makes the coast and the clouds. saved/, at the top, records the layout of a
+saved drill.
 
 It uses Stet's look, icons, zoomable, sortable and its dragging, data_table, undo, uploads, dialog,
 menus, toasts, tooltips and shortcuts. It leaves out three parts that might have fitted:
