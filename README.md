@@ -69,10 +69,11 @@ drill's own village and trips, and its own storm's settings.
   reached its limit, even on a trip that fails. Working out the wind and a route's travel time is
   only tested.
 - **Trips** (travel.stet, journey.stet). Each of the plan's trips is tried once, as soon as it's due
-  and its vehicle is free. It succeeds exactly when there's a way to the neighborhood, and one on to
-  the shelter after the wait and the boarding, whose every stretch is open for every minute that the
-  vehicle is on it. It then takes the quickest such ways. Where and when a trip fails, and whether
-  the vehicle is stuck or turned back, are only tested.
+  and its vehicle is free. Unless the vehicle is stuck or has no base, it succeeds exactly when
+  there's a way from where that is to the neighborhood, and one on to the shelter after the wait and
+  the boarding, whose every stretch is open for every minute that the vehicle is on it. It then
+  takes the quickest such ways. Where and when a trip fails, and whether the vehicle is stuck or
+  turned back, are only tested.
 - **People** (roll.stet). The roll starts with each family at home in its own neighborhood, and
   never gains or loses one. Its type allows a family to be only at home, aboard or in a shelter. No
   vehicle or shelter is ever over its limit. Boarding takes only that neighborhood's families from
