@@ -135,6 +135,18 @@ test "a family that no vehicle could hold doesn't take away the others' departur
   expect last_from(village, easterly(), islet) is :by(Departure { minute: 69, .. })
 }
 
+test "a neighborhood has no departure if none of its families fits any vehicle" {
+  var village = small_village()
+  village.place(islet).role = :neighborhood([Family { id: 25, name: "Enad", size: 12 }])
+  expect last_from(village, easterly(), islet) is :no_room
+}
+
+test "one whose families haven't been entered yet has the departure of a single person" {
+  var village = small_village()
+  village.place(islet).role = :neighborhood([])
+  expect last_from(village, easterly(), islet) is :by(Departure { minute: 69, .. })
+}
+
 // A vehicle and a shelter that could serve a neighborhood on a calm day. `last` is the last minute
 // at which it could set out under the storm.
 data Pairing { vehicle: Vehicle, shelter: Place, last: Int? }
