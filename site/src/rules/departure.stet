@@ -220,6 +220,7 @@ pub spec fn is_last_departure(
   works = if last is :by(found) {
     is_workable(village, network, home.id, found)
       and counts(village, network, planned, home, found.vehicle, found.shelter)
+      and is_of_use(village, planned, home, found)
   } else {
     true
   }
@@ -229,6 +230,15 @@ pub spec fn is_last_departure(
     if trip.home == home.id
         and counts(village, network, planned, home, trip.vehicle, trip.shelter) {
       is_no_later(village, network, trip, minute)
+    }
+  }
+}
+
+// If anyone lives there, some family would have room both aboard and in the shelter.
+spec fn is_of_use(village: Village, planned: Roll, home: Place, found: Departure) -> Bool {
+  home.families().is_empty() or any family in home.families() {
+    family.size <= village.setup(found.vehicle).seats and any shelter in village.places {
+      shelter.id == found.shelter and family.size <= places_left(planned, home.id, shelter)
     }
   }
 }
