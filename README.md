@@ -39,8 +39,8 @@ Where it's silent, the page decides as follows.
 
 - **Time.** A drill runs from 10:00 to 18:00, in whole minutes. Anyone who isn't in a shelter by
   then is stranded.
-- **Wind** falls evenly from the eye to the storm's edge. A route closes in the first minute in which
-  the wind on any part of it reaches its limit.
+- **Wind** falls evenly from the eye to the storm's edge. A route closes in the first minute in
+  which the wind on any part of it reaches its limit.
 - **A closed route stays closed.** Otherwise the "latest departure" could be one that's after the
   storm has gone over the houses.
 - **Drivers** take the quickest way that will stay open under the storm that's being tried, as if
@@ -52,10 +52,11 @@ Where it's silent, the page decides as follows.
   there's room for them aboard and in the shelter. Nobody changes vehicles.
 - **The latest workable departure** is for a neighborhood's last load. It needs a vehicle that could
   have come from its base by then, and a shelter that the plan leaves room in. Both have to hold the
-  largest family that any vehicle there could, or one person if there's no such family. If the
-  vehicle would have to come early and wait, the lists say so, and give the last minute at which it
-  can leave its base and be there in time. Whether it's busy with another trip isn't asked here, but
-  does count toward who is stranded.
+  largest family that any vehicle there could. If no family fits any of them, there's no time to
+  give, and until families are entered, the time is for one person. If the vehicle would have to
+  come early and wait, the lists say so, and give the last minute at which it can leave its base and
+  be there in time. Whether it's busy with another trip isn't asked here, but does count toward who
+  is stranded.
 
 ## What's proved
 

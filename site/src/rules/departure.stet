@@ -21,7 +21,7 @@ pub type LastDeparture =
   | by(Departure)
   // The storm closes every way before a vehicle could come and go.
   | cut_off
-  // Every shelter that it could reach is too small, or is filled by other neighborhoods.
+  // Its vehicles are too small, or each shelter in reach is, or is filled by other neighborhoods.
   | no_room
   | no_route
 
@@ -74,7 +74,8 @@ pub fn last_departure(
 }
 
 // A time is no use to a family that wouldn't fit, so it has to suit the largest that can travel.
-// It's none if no vehicle could get from here to a shelter.
+// If none can, no vehicle is large enough even for the smallest. It's none if no vehicle could get
+// from here to a shelter.
 fn places_needed(village: Village, network: Network, home: Place) -> Int? {
   claim (result is none)
     == every vehicle: Vehicle { not serves(village, network, vehicle, home.id) }
@@ -84,7 +85,7 @@ fn places_needed(village: Village, network: Network, home: Place) -> Int? {
     Vehicle.all.filter(it => not shelters_in_reach(village, network, it, home.id).is_empty())
   most_seats = try serving.map(it => Int(village.setup(it).seats)).max()
   sizes = home.families().map(family => Int(family.size))
-  sizes.filter(size => size <= most_seats).max() else 1
+  sizes.filter(size => size <= most_seats).max() else sizes.min() else 1
 }
 
 // The shelters in a vehicle's reach that have `needed` places left, if it has that many seats.
@@ -262,13 +263,15 @@ spec fn serves(village: Village, network: Network, vehicle: Vehicle, home: Int) 
   any shelter in village.places { could_serve(village, network, vehicle, home, shelter) }
 }
 
-// This many places would do for each family that some vehicle there has the seats for.
+// This many places would do for some family, and for each that a vehicle there has the seats for.
 spec fn is_enough(village: Village, network: Network, home: Place, places: Int) -> Bool {
-  places >= 1 and every family in home.families() {
-    family.size <= places or every vehicle: Vehicle {
-      village.setup(vehicle).seats < family.size or not serves(village, network, vehicle, home.id)
+  places >= 1
+    and (home.families().is_empty() or any family in home.families() { family.size <= places })
+    and every family in home.families() {
+      family.size <= places or every vehicle: Vehicle {
+        village.setup(vehicle).seats < family.size or not serves(village, network, vehicle, home.id)
+      }
     }
-  }
 }
 
 spec fn is_least_enough(village: Village, network: Network, home: Place, needed: Int) -> Bool {

@@ -173,7 +173,7 @@ fn pairings(village: Village, weather: Weather, home: Int) -> List<Pairing> {
 
 // Those whose vehicle and shelter both hold the largest family that any of the vehicles could.
 fn large_enough(village: Village, planned: Roll, home: Place, all: [Pairing]) -> List<Pairing> {
-  var largest = 1
+  var largest = home.families().map(family => Int(family.size)).min() else 1
   for family in home.families() {
     if all.any(it => family.size <= village.setup(it.vehicle).seats) {
       largest = max(largest, family.size)
