@@ -43,6 +43,15 @@ test "a neighborhood with no room to go to, or no route, says which" {
   ]
 }
 
+test "a neighborhood isn't told that nobody can leave when only its largest family can't" {
+  // In the earlier storm the large boat can't come in time, but the small one is already there.
+  tab = open_small([trip(:second_boat, 0, islet, school)])
+  tab.click(css("#trial-earlier"))
+  expect tab.texts(css(".trip")) == ["Islet 4"] and tab.count(css(".trip.failed")) == 0
+  expect tab.texts(css("#departures li"))[0]
+    == "Islet Cut off No vehicle can bring a family of 7 to a shelter with room in time. Smaller families may still get out."
+}
+
 test "the map counts down to a neighborhood's last departure" {
   tab = open_small()
   tags = [0, 45, 69, 70].map(minute => {
