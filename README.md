@@ -53,10 +53,11 @@ Where it's silent, the page decides as follows.
 - **The latest workable departure** is for a neighborhood's last load. It needs a vehicle that could
   have come from its base by then, and a shelter that the plan leaves room in. Both have to hold the
   largest family that any vehicle there could. If no family fits any of them, there's no time to
-  give, and until families are entered, the time is for one person. If the vehicle would have to
-  come early and wait, the lists say so, and give the last minute at which it can leave its base and
-  be there in time. Whether it's busy with another trip isn't asked here, but does count toward who
-  is stranded.
+  give, and until families are entered, the time is for one person. "Cut off" and "No room" are
+  about that family too, so the lists give its size, and say when smaller ones may still get out. If
+  the vehicle would have to come early and wait, the lists say so, and give the last minute at which
+  it can leave its base and be there in time. Whether it's busy with another trip isn't asked here,
+  but does count toward who is stranded.
 
 ## What's proved
 

@@ -5,7 +5,7 @@ import ./rules/geometry { units_per_km }
 import ./rules/journey { Journey, Trip }
 import ./rules/rehearsal { Plight }
 import ./rules/travel { Halt, Link }
-import ./rules/village { Family, Village }
+import ./rules/village { Family, Place, Village }
 
 pub const last_load_caution = "For the last load. If it takes several, start sooner."
 
@@ -47,13 +47,13 @@ pub fn verdict(stranded: Int, population: Int) -> Text {
 pub fn deadline(last: LastDeparture) -> Text {
   match last {
     :by(found) => time_of_day(found.minute)
-    :cut_off => "Cut off"
-    :no_room => "No room"
+    :cut_off(_) => "Cut off"
+    :no_room(_) => "No room"
     :no_route => "No route"
   }
 }
 
-pub fn deadline_detail(village: Village, last: LastDeparture) -> Text {
+pub fn deadline_detail(village: Village, home: Place, last: LastDeparture) -> Text {
   match last {
     :by(found) => {
       limit = if found.bottleneck() is some(link) {
@@ -66,9 +66,22 @@ pub fn deadline_detail(village: Village, last: LastDeparture) -> Text {
       comes_by = found.comes_by else return plan
       "{plan} It has to leave its base by {time_of_day(comes_by)}, and wait here."
     }
-    :cut_off => "No vehicle can come and go in time."
-    :no_room => "No shelter in reach has room for its families."
+    :cut_off(needed) =>
+      "No vehicle can bring {family_of(needed)} to a shelter with room in time.{hope(home, needed)}"
+    :no_room(needed) => "There's no room for {family_of(needed)}, aboard or in a shelter in reach.{hope(home, needed)}"
     :no_route => "No vehicle can get from here to a shelter."
+  }
+}
+
+fn family_of(size: Int) -> Text {
+  if size == 1 { "anyone" } else { "a family of {size}" }
+}
+
+fn hope(home: Place, needed: Int) -> Str {
+  if home.families().any(it => it.size < needed) {
+    " Smaller families may still get out."
+  } else {
+    ""
   }
 }
 

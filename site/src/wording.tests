@@ -15,7 +15,7 @@ test "where there's no departure, the words rule out only families that no trip 
       largest_saved = saved.map(it => Int(it.family.size)).max() else continue
       partly_saved += 1
 
-      words = deadline_detail(drill.village, last)
+      words = deadline_detail(drill.village, home, last)
       expect words.ends_with("Smaller families may still get out.")
       expect home.families().any(family => {
         family.size > largest_saved and words.contains("a family of {family.size}")

@@ -20,7 +20,7 @@ pub view PlaceForm(id: Int) {
     </label>
     match place.role {
       :neighborhood(families) => {
-        <LastWay home={id}/>
+        <LastWay home={place}/>
         <Families home={id} families={families}/>
       }
       :shelter(capacity) => {
@@ -42,17 +42,17 @@ pub view PlaceForm(id: Int) {
   </Panel>
 }
 
-view LastWay(home: Int) {
-  last = results.shown.departure_of(home)
+view LastWay(home: Place) {
+  last = results.shown.departure_of(home.id)
 
   <div id="last-way" class="alert {if last is :by(_) { "primary" } else { "danger" }}">
     <div>
       if last is :by(found) {
         <p><strong>"The last load has to leave by {wording.deadline(last)}."</strong></p>
-        <p>{wording.deadline_detail(document.village, last)}</p>
+        <p>{wording.deadline_detail(document.village, home, last)}</p>
         <p>{wording.way(document.village, found.way)}</p>
       } else {
-        <p>{wording.deadline_detail(document.village, last)}</p>
+        <p>{wording.deadline_detail(document.village, home, last)}</p>
       }
     </div>
   </div>

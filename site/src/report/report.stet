@@ -39,7 +39,7 @@ view DepartureRow(home: Place) {
     <button class="plain departure" on.click={selection.select(:place(home.id))}>
       <strong>{home.name}</strong>
       <b class.danger={last is not :by(_)}>{wording.deadline(last)}</b>
-      <small>{wording.deadline_detail(document.village, last)}</small>
+      <small>{wording.deadline_detail(document.village, home, last)}</small>
     </button>
   </li>
 }

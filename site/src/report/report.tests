@@ -21,7 +21,8 @@ test "each neighborhood's last departure is listed, soonest first, for the chose
 
   // The last boat would have to leave at 10:24, before one that's large enough could get there.
   tab.click(css("#trial-earlier"))
-  expect tab.texts(css("#departures li"))[0] == "Islet Cut off No vehicle can come and go in time."
+  expect tab.texts(css("#departures li"))[0]
+    == "Islet Cut off No vehicle can bring a family of 7 to a shelter with room in time. Smaller families may still get out."
   expect tab.texts(css(".flag")) == ["Shore 17:10"]
 }
 
@@ -38,7 +39,7 @@ test "a neighborhood with no room to go to, or no route, says which" {
   sketch.remove_route(14)
   for shelter in [school, chapel] { sketch.village.place(shelter).role = :shelter(5) }
   expect open_drill(sketch).texts(css("#departures li")) == [
-    "Shore No room No shelter in reach has room for its families.",
+    "Shore No room There's no room for a family of 6, aboard or in a shelter in reach. Smaller families may still get out.",
     "Islet No route No vehicle can get from here to a shelter.",
   ]
 }
@@ -50,6 +51,19 @@ test "a neighborhood isn't told that nobody can leave when only its largest fami
   expect tab.texts(css(".trip")) == ["Islet 4"] and tab.count(css(".trip.failed")) == 0
   expect tab.texts(css("#departures li"))[0]
     == "Islet Cut off No vehicle can bring a family of 7 to a shelter with room in time. Smaller families may still get out."
+}
+
+test "no hope is held out for smaller families where there are none" {
+  var sketch = small_drill()
+  sketch.change_families(islet, families => families.retain(it => it.size == 7))
+  sketch.village.setup(:first_boat).seats = 6
+  expect open_drill(sketch).texts(css("#departures li"))[0]
+    == "Islet No room There's no room for a family of 7, aboard or in a shelter in reach."
+
+  sketch.change_families(islet, families => families.clear())
+  sketch.village.place(school).role = :shelter(0)
+  expect open_drill(sketch).texts(css("#departures li"))[0]
+    == "Islet No room There's no room for anyone, aboard or in a shelter in reach."
 }
 
 test "the map counts down to a neighborhood's last departure" {

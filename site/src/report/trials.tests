@@ -44,7 +44,9 @@ test "a trip's block and its form follow the chosen storm" {
 test "the forms of places and routes follow the chosen storm" {
   tab = open_in_the_worst_storm()
   tab.click(role(:button, "Islet"))
-  expect tab.texts(css("#last-way p")) == ["No vehicle can come and go in time."]
+  expect tab.texts(css("#last-way p")) == [
+    "No vehicle can bring a family of 7 to a shelter with room in time. Smaller families may still get out.",
+  ]
 
   tab.click(role(:button, "School"))
   expect tab.is_visible("The plan brings 0 people here.")

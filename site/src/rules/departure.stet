@@ -17,12 +17,13 @@ pub data Departure {
   comes_by: Int?,
 }
 
+// `needed` is the size of the family that a departure has to suit. Smaller ones may still get out.
 pub type LastDeparture =
   | by(Departure)
   // The storm closes every way before a vehicle could come and go.
-  | cut_off
+  | cut_off(needed: Int)
   // Its vehicles are too small, or each shelter in reach is, or is filled by other neighborhoods.
-  | no_room
+  | no_room(needed: Int)
   | no_route
 
 // `planned` is where the plan leaves everyone, which says what room the shelters have left.
@@ -37,8 +38,11 @@ pub fn last_departure(
   // It blames the storm only if there'd be a way and enough room on a calm day.
   claim (result is :no_route)
     == every vehicle: Vehicle { not serves(village, network, vehicle, home.id) }
-  claim (result is :by(_) | :cut_off)
+  claim (result is :by(_) | :cut_off(_))
     == any vehicle: Vehicle { has_goal(village, network, planned, home, vehicle) }
+  claim if result is :cut_off(size) | :no_room(size) {
+    is_least_enough(village, network, home, size)
+  }
 
   needed = places_needed(village, network, home) else return :no_route
 
@@ -70,7 +74,7 @@ pub fn last_departure(
   }
 
   if best is some(found) { return :by(found) }
-  if has_room { :cut_off } else { :no_room }
+  if has_room { :cut_off(needed) } else { :no_room(needed) }
 }
 
 // A time is no use to a family that wouldn't fit, so it has to suit the largest that can travel.

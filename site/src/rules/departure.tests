@@ -41,7 +41,7 @@ test "a shelter that couldn't take the largest family doesn't count" {
   expect summary(last_from(village, easterly(), shore)) == (409, Vehicle.truck, school, some(12))
 
   village.place(school).role = :shelter(5)
-  expect last_from(village, easterly(), shore) is :no_room
+  expect last_from(village, easterly(), shore) is :no_room(6)
 }
 
 test "nor does one that the plan fills with other neighborhoods" {
@@ -49,14 +49,14 @@ test "nor does one that the plan fills with other neighborhoods" {
   village.place(school).role = :shelter(15)
   network = Network(village, Weather(easterly(), Variation {}))
   planned = rehearse([trip(:truck, 0, shore, school)]).at_end
-  expect last_departure(village, network, planned, village.place(islet)) is :no_room
+  expect last_departure(village, network, planned, village.place(islet)) is :no_room(7)
 }
 
 test "a neighborhood is cut off if no boat that's large enough can come in time" {
   // The crossing closes at minute 69. Only the small boat is at the islet, and it can't take the
   // Enads.
   early = storm_of([keyframe(0, 870, 400), keyframe(440, 430, 400)])
-  expect last_from(small_village(), early, islet) is :cut_off
+  expect last_from(small_village(), early, islet) is :cut_off(7)
 }
 
 test "a neighborhood that can just be saved, with no minute to spare, isn't cut off" {
@@ -138,7 +138,7 @@ test "a family that no vehicle could hold doesn't take away the others' departur
 test "a neighborhood has no departure if none of its families fits any vehicle" {
   var village = small_village()
   village.place(islet).role = :neighborhood([Family { id: 25, name: "Enad", size: 12 }])
-  expect last_from(village, easterly(), islet) is :no_room
+  expect last_from(village, easterly(), islet) is :no_room(12)
 }
 
 test "one whose families haven't been entered yet has the departure of a single person" {
@@ -207,8 +207,8 @@ test "in villages with many ways, the last departure is what trying every minute
             (it.vehicle, it.shelter.id, it.last) == (found.vehicle, found.shelter, last)
           })
         }
-        :cut_off => expect last is none and not usable.is_empty()
-        :no_room => expect usable.is_empty() and not all.is_empty()
+        :cut_off(_) => expect last is none and not usable.is_empty()
+        :no_room(_) => expect usable.is_empty() and not all.is_empty()
         :no_route => expect all.is_empty()
       }
     }
