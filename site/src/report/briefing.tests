@@ -1,4 +1,4 @@
-import test_tabs { css }
+import test_tabs { css, open_tab }
 import ../helpers { open_drill, open_small }
 import ../rules/drill
 import ../rules/journey { trip }
@@ -34,6 +34,17 @@ test "the briefing sets the four storms side by side" {
   ]
   expect tab.texts(css("#stranded-as_drawn small")) == ["Bato (5)", "Enad (7)"]
   expect tab.texts(css("#stranded-wider small")) == ["Bato (5)", "Diaz (4)", "Enad (7)"]
+}
+
+test "a departure that works only the long way round says so, in the list and on the sheet" {
+  // Isla Puti's own crossing to the chapel takes 32 minutes, and closes at 13:27.
+  tab = open_tab("/")
+  words = "Boat 1 to Chapel via Isla Gamay, before the crossing closes at 13:27."
+  expect tab.texts(css("#departures li"))[0] == "Isla Puti 13:06 {words}"
+
+  tab.click("Briefing")
+  expect tab.texts(css("section[aria-label='Latest workable departures'] tbody tr"))[0]
+    .starts_with("Isla Puti 27 13:06. {words}")
 }
 
 test "an empty drill's briefing says that it's empty" {
