@@ -56,7 +56,8 @@ Where it's silent, the page decides as follows.
   give, and until families are entered, the time is for one person. "Cut off" and "No room" are
   about that family too, so the lists give its size, and say when smaller ones may still get out. If
   the vehicle would have to come early and wait, the lists say so, and give the last minute at which
-  it can leave its base and be there in time. Whether it's busy with another trip isn't asked here,
+  it can leave its base and be there in time. The lists name the vehicle, the shelter and the way,
+  since a time may work by no other. Whether the vehicle is busy with another trip isn't asked here,
   but does count toward who is stranded.
 
 ## What's proved

@@ -62,7 +62,8 @@ pub fn deadline_detail(village: Village, home: Place, last: LastDeparture) -> Te
         "dark"
       }
 
-      plan = "{found.vehicle.label} to {village.place(found.shelter).name}, before {limit}."
+      plan =
+        "{found.vehicle.label} to {destination(village, found.shelter, found.way)}, before {limit}."
       comes_by = found.comes_by else return plan
       "{plan} It has to leave its base by {time_of_day(comes_by)}, and wait here."
     }
@@ -98,6 +99,15 @@ pub fn plight(village: Village, home: Int, why: Plight) -> Text {
 // Such as "Reyes (6), Lim (3)".
 pub fn family_list(families: [Family]) -> Text {
   families.map(family => "{family.name} ({family.size})").join(", ")
+}
+
+// Such as "Chapel via Mill and Market". The way that stays open may not be the usual one.
+pub fn destination(village: Village, shelter: Int, links: [Link]) -> Text {
+  name = village.place(shelter).name
+  if links.size < 2 { return name }
+  var stops = links[1..].map(link => Text(village.place(link.from).name))
+  last = stops.remove(stops.size - 1)
+  if stops.is_empty() { "{name} via {last}" } else { "{name} via {stops.join(", ")} and {last}" }
 }
 
 // Such as "Baybay → Market → Chapel".

@@ -1,5 +1,7 @@
 import ./rules/outlook
 import ./rules/samples { sample_count, sample_drill }
+import ./rules/travel { link }
+import ./rules/village { chapel, mill, ring_village, school, shore }
 
 test "where there's no departure, the words rule out only families that no trip shelters" {
   set_time_limit(120s)
@@ -24,4 +26,12 @@ test "where there's no departure, the words rule out only families that no trip 
   }
 
   expect partly_saved > 0
+}
+
+test "a shelter is named with each place on the way to it" {
+  village = ring_village()
+  way = [link(shore, mill, 1, 9), link(mill, chapel, 1, 9), link(chapel, school, 1, 9)]
+  expect destination(village, school, way) == "School via Mill and Chapel"
+  expect destination(village, school, way[1..]) == "School via Chapel"
+  expect destination(village, school, way[2..]) == "School"
 }

@@ -47,13 +47,10 @@ view LastWay(home: Place) {
 
   <div id="last-way" class="alert {if last is :by(_) { "primary" } else { "danger" }}">
     <div>
-      if last is :by(found) {
+      if last is :by(_) {
         <p><strong>"The last load has to leave by {wording.deadline(last)}."</strong></p>
-        <p>{wording.deadline_detail(document.village, home, last)}</p>
-        <p>{wording.way(document.village, found.way)}</p>
-      } else {
-        <p>{wording.deadline_detail(document.village, home, last)}</p>
       }
+      <p>{wording.deadline_detail(document.village, home, last)}</p>
     </div>
   </div>
 }

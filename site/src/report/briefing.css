@@ -24,6 +24,11 @@ h4 { margin: 0 0 0.3rem; font-size: 0.95rem; }
 section :global(table) { table-layout: auto; }
 section :global(td) { max-width: none; white-space: normal; }
 
+/* A departure's time has the first line to itself, above what it depends on. */
+.departures :global(td) { vertical-align: baseline; white-space: pre-line; }
+.departures :global(td:nth-child(n + 3)) { font-size: 0.85rem; }
+.departures :global(td:nth-child(n + 3))::first-line { font-size: 1rem; font-weight: 700; }
+
 @media print {
   .buttons { display: none; }
   .briefing { width: auto; }

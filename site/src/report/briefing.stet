@@ -24,6 +24,7 @@ pub view Briefing(on.close) {
       </div>
     </header>
     <ByStorm
+      class="departures"
       title="Latest workable departures"
       subject="Neighborhood"
       note="People"
@@ -44,12 +45,12 @@ pub view Briefing(on.close) {
 // The rows are already in the order that matters, so the tables aren't for sorting.
 fn plain_column(field: Str, label: Str) -> Column { column(field, label, sortable: false) }
 
-view ByStorm(title: Str, subject: Str, note: Str, rows: List<Comparison>) {
+view ByStorm(title: Str, subject: Str, note: Str, rows: List<Comparison>, ...section) {
   live columns = [plain_column("name", subject), plain_column("note", note)]
     + Trial.all.map(trial => plain_column(trial.name, trial.label(document.current.worse)))
   live table = data_table.table(rows, row => row.id, @columns, is_paged: false)
 
-  <section aria-label={title}>
+  <section aria-label={title} ...>
     <h3>{title}</h3>
     <data_table.Table table={@table} label={title} empty="There are none on the map yet."/>
   </section>

@@ -16,10 +16,14 @@ test "the briefing sets the four storms side by side" {
   // What's being shown on the map makes no difference to it.
   tab.click(css("#trial-both"))
   tab.click("Briefing")
+  cut_off = "Cut off No vehicle can bring a family of 7 to a shelter with room in time. Smaller families may still get out."
+  by_boat = "Boat 1 to School, before the crossing closes at"
+  by_truck = "17:10 Truck to Chapel via Mill, before dark."
+  waits = "{by_truck} It has to leave its base by"
   expect tab.texts(css("section[aria-label='Latest workable departures'] tr")) == [
     "Neighborhood People As drawn 45 min earlier 20% wider Earlier and wider",
-    "Islet 11 11:09 Cut off 10:49 Cut off",
-    "Shore 14 17:10 17:10, if Truck leaves its base by 16:14 17:10 17:10, if Truck leaves its base by 16:02",
+    "Islet 11 11:09 {by_boat} 11:39. {cut_off} 10:49 {by_boat} 11:19. {cut_off}",
+    "Shore 14 {by_truck} {waits} 16:14, and wait here. {by_truck} {waits} 16:02, and wait here.",
   ]
   expect tab.texts(css("section[aria-label='When routes close'] tbody tr")) == [
     "Islet–School crossing 50 km/h 11:39 10:54 11:19 10:34",
@@ -28,7 +32,7 @@ test "the briefing sets the four storms side by side" {
     "Mill–Chapel road 90 km/h Stays open Stays open Stays open Stays open",
   ]
   expect tab.texts(css("section[aria-label='Trips'] tbody tr")) == [
-    "Truck 10:05 Shore 10:45 Chapel, via Mill 11:35 Abad (6), Cruz (3)",
+    "Truck 10:05 Shore 10:45 Chapel via Mill 11:35 Abad (6), Cruz (3)",
     "Boat 1 10:20 Islet 11:00 School 11:30 Diaz (4)",
     "Boat 2 13:20 Islet – School – Called off. The Islet–School crossing closes at 11:39.",
   ]
@@ -44,7 +48,7 @@ test "a departure that works only the long way round says so, in the list and on
 
   tab.click("Briefing")
   expect tab.texts(css("section[aria-label='Latest workable departures'] tbody tr"))[0]
-    .starts_with("Isla Puti 27 13:06. {words}")
+    .starts_with("Isla Puti 27 13:06 {words}")
 }
 
 test "an empty drill's briefing says that it's empty" {

@@ -1,8 +1,6 @@
 // The rows of the briefing's tables, as the text that's printed.
 import fields
 import ../rules/clock { time_of_day }
-import ../rules/departure { LastDeparture }
-import ../rules/journey { Journey }
 import ../rules/outlook { Outlook }
 import ../rules/village { Village, people_in }
 import ../wording
@@ -39,17 +37,13 @@ fn compare(id: Int, name: Str, note: Str, cells: [Text]) -> Comparison {
 
 pub fn departures(village: Village, outlooks: [Outlook]) -> List<Comparison> {
   outlooks[0].by_urgency(village.neighborhoods()).map(home => {
-    times = outlooks.map(it => deadline_cell(it.departure_of(home.id)))
+    times = outlooks.map(it => {
+      last = it.departure_of(home.id)
+      "{wording.deadline(last)}\n{wording.deadline_detail(village, home, last)}"
+    })
+
     compare(home.id, home.name, "{home.population()}", times)
   })
-}
-
-fn deadline_cell(last: LastDeparture) -> Text {
-  if last is :by(found) and found.comes_by is some(minute) {
-    return "{wording.deadline(last)}, if {found.vehicle.label} leaves its base by {time_of_day(minute)}"
-  }
-
-  wording.deadline(last)
 }
 
 pub fn closings(village: Village, outlooks: [Outlook]) -> List<Comparison> {
@@ -67,13 +61,14 @@ pub fn errands(village: Village, under: Outlook) -> List<Errand> {
   under.rehearsal.journeys.map(made => {
     passengers = under.rehearsal.passengers_of(made.trip.id)
     is_useful = made.outcome is :completed and not passengers.is_empty()
+    way = if made.outcome is :completed { made.carrying.map(it => it.link) } else { [] }
     Errand {
       id: "{made.trip.id}",
       vehicle: made.trip.vehicle.label,
       starts: time_of_day(made.starts),
       home: village.place(made.trip.home).name,
       sets_out: if made.sets_out is some(minute) { time_of_day(minute) } else { "–" },
-      shelter: destination(village, made),
+      shelter: wording.destination(village, made.trip.shelter, way),
       arrives: if made.outcome is :completed { time_of_day(made.ends) } else { "–" },
       aboard: if is_useful {
         wording.family_list(passengers)
@@ -82,12 +77,4 @@ pub fn errands(village: Village, under: Outlook) -> List<Errand> {
       },
     }
   })
-}
-
-// The driver may have to go the long way round, so the sheet names the places on the way.
-fn destination(village: Village, made: Journey) -> Text {
-  shelter = village.place(made.trip.shelter).name
-  if made.outcome is not :completed or made.carrying.size < 2 { return shelter }
-  stops = made.carrying[1..].map(stretch => Text(village.place(stretch.link.from).name))
-  "{shelter}, via {stops.join(", ")}"
 }
