@@ -66,6 +66,21 @@ test "no hope is held out for smaller families where there are none" {
     == "Islet No room There's no room for anyone, aboard or in a shelter in reach."
 }
 
+test "a last departure says when its shelter can't take the whole neighborhood" {
+  // The first trip leaves one place in the chapel, so the Batos can't follow it at 17:10.
+  tab = open_small([trip(:truck, 0, shore, chapel), trip(:truck, 370, shore, chapel)])
+  expect tab.texts(css(".trip")) == ["Shore 9", "Shore 0"]
+  expect tab.texts(css("#departures li"))[1]
+    == "Shore 17:10 Truck to Chapel via Mill, before dark. Chapel has room for only 10 people from here."
+}
+
+test "a last departure names the families that are too large for it" {
+  var sketch = small_drill()
+  sketch.village.setup(:first_boat).seats = 6
+  expect open_drill(sketch).texts(css("#departures li"))[0]
+    == "Islet 11:09 Boat 1 to School, before the crossing closes at 11:39. No vehicle here can take Enad (7)."
+}
+
 test "the map counts down to a neighborhood's last departure" {
   tab = open_small()
   tags = [0, 45, 69, 70].map(minute => {
