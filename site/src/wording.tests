@@ -28,6 +28,38 @@ test "where there's no departure, the words rule out only families that no trip 
   expect partly_saved > 0
 }
 
+test "a departure's vehicle and shelter can take everyone, or else its words say what they can't" {
+  set_time_limit(120s)
+  var kinds = Set<(Bool, Bool)>()
+  for seed in 0..sample_count {
+    drill = sample_drill(seed)
+    outlooks = outlook.outlooks(drill)
+    for home in drill.village.neighborhoods() {
+      last = outlooks[seed % outlooks.size].departure_of(home.id)
+      :by(found) = last else continue
+      words = deadline_detail(drill.village, home, last)
+
+      var room: Int = drill.village.place(found.shelter).capacity(), wanted = 0
+      for other in outlooks[0].rehearsal.at_end.households {
+        if other.home != home.id and other.whereabouts == :sheltered(found.shelter) {
+          room -= other.family.size
+        }
+      }
+
+      for family in home.families() {
+        fits = family.size <= drill.village.setup(found.vehicle).seats
+        expect words.contains("{family.name} ({family.size})") == not fits
+        if fits { wanted += family.size }
+      }
+
+      expect words.contains("has room for only {people(room)}") == (room < wanted)
+      kinds.add((room < wanted, wanted < home.population()))
+    }
+  }
+
+  expect kinds.size == 4
+}
+
 test "a shelter is named with each place on the way to it" {
   village = ring_village()
   way = [link(shore, mill, 1, 9), link(mill, chapel, 1, 9), link(chapel, school, 1, 9)]
