@@ -51,14 +51,16 @@ Where it's silent, the page decides as follows.
   boards for 10 minutes and goes to one shelter. Families board whole and in their listed order, if
   there's room for them aboard and in the shelter. Nobody changes vehicles.
 - **The latest workable departure** is for a neighborhood's last load. It needs a vehicle that could
-  have come from its base by then, and a shelter that the plan leaves room in. Both have to hold the
-  largest family that any vehicle there could. If no family fits any of them, there's no time to
-  give, and until families are entered, the time is for one person. "Cut off" and "No room" are
-  about that family too, so the lists give its size, and say when smaller ones may still get out. If
-  the vehicle would have to come early and wait, the lists say so, and give the last minute at which
-  it can leave its base and be there in time. The lists name the vehicle, the shelter and the way,
-  since a time may work by no other. Whether the vehicle is busy with another trip isn't asked here,
-  but does count toward who is stranded.
+  have come from its base by then, and a shelter that the plan doesn't fill with other
+  neighborhoods. Both have to hold the largest family that any vehicle there could. If no family
+  fits any of them, there's no time to give, and until families are entered, the time is for one
+  person. Whether the vehicle is busy with another trip isn't asked here, but does count toward who
+  is stranded.
+- **The lists say what a departure depends on:** its vehicle, shelter and way, and if the vehicle
+  would have to come early and wait, the last minute at which it can leave its base. They say when
+  that shelter can't take the whole neighborhood, and name any family that fits no vehicle. "Cut
+  off" and "No room" are about the largest family too, so they give its size, and say when smaller
+  ones may still get out.
 
 ## What's proved
 

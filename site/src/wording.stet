@@ -1,11 +1,11 @@
 // The sentences that describe a drill's results.
 import ./rules/clock { time_of_day }
-import ./rules/departure { LastDeparture }
+import ./rules/departure { Departure, LastDeparture }
 import ./rules/geometry { units_per_km }
 import ./rules/journey { Journey, Trip }
 import ./rules/rehearsal { Plight }
 import ./rules/travel { Halt, Link }
-import ./rules/village { Family, Place, Village }
+import ./rules/village { Family, Place, Village, people_in }
 
 pub const last_load_caution = "For the last load. If it takes several, start sooner."
 
@@ -55,23 +55,42 @@ pub fn deadline(last: LastDeparture) -> Text {
 
 pub fn deadline_detail(village: Village, home: Place, last: LastDeparture) -> Text {
   match last {
-    :by(found) => {
-      limit = if found.bottleneck() is some(link) {
-        "the {village.route(link.route).kind.name} closes at {time_of_day(link.closes)}"
-      } else {
-        "dark"
-      }
-
-      plan =
-        "{found.vehicle.label} to {destination(village, found.shelter, found.way)}, before {limit}."
-      comes_by = found.comes_by else return plan
-      "{plan} It has to leave its base by {time_of_day(comes_by)}, and wait here."
-    }
+    :by(found) => last_trip(village, found) + left_out(village, home, found)
     :cut_off(needed) =>
       "No vehicle can bring {family_of(needed)} to a shelter with room in time.{hope(home, needed)}"
     :no_room(needed) => "There's no room for {family_of(needed)}, aboard or in a shelter in reach.{hope(home, needed)}"
     :no_route => "No vehicle can get from here to a shelter."
   }
+}
+
+fn last_trip(village: Village, found: Departure) -> Text {
+  limit = if found.bottleneck() is some(link) {
+    "the {village.route(link.route).kind.name} closes at {time_of_day(link.closes)}"
+  } else {
+    "dark"
+  }
+
+  plan =
+    "{found.vehicle.label} to {destination(village, found.shelter, found.way)}, before {limit}."
+  comes_by = found.comes_by else return plan
+  "{plan} It has to leave its base by {time_of_day(comes_by)}, and wait here."
+}
+
+// A last departure has room for any one family that can travel, which may not be everyone.
+fn left_out(village: Village, home: Place, found: Departure) -> Text {
+  seats = village.setup(found.vehicle).seats
+  too_large = home.families().filter(family => family.size > seats)
+
+  var words = ""
+  if found.room < home.population() - people_in(too_large) {
+    words += " {village.place(found.shelter).name} has room for only {people(found.room)} from here."
+  }
+
+  if not too_large.is_empty() {
+    words += " No vehicle here can take {family_list(too_large)}."
+  }
+
+  words
 }
 
 fn family_of(size: Int) -> Text {

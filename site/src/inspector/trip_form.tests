@@ -97,7 +97,7 @@ test "a truck that comes early and waits can take the last departure" {
   early_bridge.storm = storm_of([keyframe(0, 900, 400), keyframe(106, 460, 400)])
   tab = open_drill(early_bridge)
   expect tab.texts(css("#departures li")).last()
-    == "Shore 17:10 Truck to Chapel via Mill, before dark. It has to leave its base by 11:25, and wait here."
+    == "Shore 17:10 Truck to Chapel via Mill, before dark. It has to leave its base by 11:25, and wait here. Chapel has room for only 10 people from here."
 
   tab.click(css(".trip"))
   expect tab.texts(css("#outcome"))

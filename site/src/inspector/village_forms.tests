@@ -8,8 +8,10 @@ with test_tabs
 test "a neighborhood shows its last way out, on the map too" {
   tab = open_small()
   tab.click(css("#departures button", showing: "Shore"))
-  expect tab.texts(css("#last-way p"))
-    == ["The last load has to leave by 17:10.", "Truck to Chapel via Mill, before dark."]
+  expect tab.texts(css("#last-way p")) == [
+    "The last load has to leave by 17:10.",
+    "Truck to Chapel via Mill, before dark. Chapel has room for only 10 people from here.",
+  ]
   expect tab.count(css(".route.traced")) == 2
 }
 

@@ -20,10 +20,11 @@ test "the briefing sets the four storms side by side" {
   by_boat = "Boat 1 to School, before the crossing closes at"
   by_truck = "17:10 Truck to Chapel via Mill, before dark."
   waits = "{by_truck} It has to leave its base by"
+  room = "Chapel has room for only 10 people from here."
   expect tab.texts(css("section[aria-label='Latest workable departures'] tr")) == [
     "Neighborhood People As drawn 45 min earlier 20% wider Earlier and wider",
     "Islet 11 11:09 {by_boat} 11:39. {cut_off} 10:49 {by_boat} 11:19. {cut_off}",
-    "Shore 14 {by_truck} {waits} 16:14, and wait here. {by_truck} {waits} 16:02, and wait here.",
+    "Shore 14 {by_truck} {room} {waits} 16:14, and wait here. {room} {by_truck} {room} {waits} 16:02, and wait here. {room}",
   ]
   expect tab.texts(css("section[aria-label='When routes close'] tbody tr")) == [
     "Islet–School crossing 50 km/h 11:39 10:54 11:19 10:34",

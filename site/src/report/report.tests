@@ -10,7 +10,7 @@ test "each neighborhood's last departure is listed, soonest first, for the chose
   tab = open_small()
   expect tab.texts(css("#departures li")) == [
     "Islet 11:09 Boat 1 to School, before the crossing closes at 11:39.",
-    "Shore 17:10 Truck to Chapel via Mill, before dark.",
+    "Shore 17:10 Truck to Chapel via Mill, before dark. Chapel has room for only 10 people from here.",
   ]
   expect tab.texts(css(".flag")) == ["Islet 11:09", "Shore 17:10"]
 
@@ -31,7 +31,7 @@ test "the list warns when the truck has to come before the bridge closes, the wa
   sketch.village = ring_village()
   sketch.village.route(15).minutes = 90
   expect open_drill(sketch).texts(css("#departures li"))[1]
-    == "Shore 17:10 Truck to Chapel via Mill, before dark. It has to leave its base by 14:59, and wait here."
+    == "Shore 17:10 Truck to Chapel via Mill, before dark. It has to leave its base by 14:59, and wait here. Chapel has room for only 10 people from here."
 }
 
 test "a neighborhood with no room to go to, or no route, says which" {

@@ -12,6 +12,8 @@ pub data Departure {
   minute: Int,
   vehicle: Vehicle,
   shelter: Int,
+  // The places in that shelter that the plan doesn't give to other neighborhoods.
+  room: Int,
   way: List<Link>,
   // If the way in closes sooner, the vehicle has to leave its base by this minute, and then wait.
   comes_by: Int?,
@@ -68,7 +70,7 @@ pub fn last_departure(
     goals = goals_for(village, network, planned, home, vehicle, needed)
     prove goals.is_empty() or counts(village, network, planned, home, vehicle, goals[0])
     has_room = has_room or not goals.is_empty()
-    option = last_by(village, network, vehicle, home.id, goals) else continue
+    option = last_by(village, network, planned, vehicle, home.id, goals) else continue
     if best is some(known) and known.minute >= option.minute { continue }
     best = option
   }
@@ -144,6 +146,7 @@ fn room_for(home: Int, shelter: Place, planned: Roll) -> Int {
 fn last_by(
   village: Village,
   network: Network,
+  planned: Roll,
   vehicle: Vehicle,
   home: Int,
   goals: [Int],
@@ -195,6 +198,7 @@ fn last_by(
     minute: chance.leaves,
     vehicle,
     shelter: chance.goal,
+    room: room_for(home, village.place(chance.goal), planned),
     way: chance.way,
     comes_by: if waits > 0 { last_start } else { none },
   }

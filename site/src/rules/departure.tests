@@ -31,8 +31,14 @@ test "a farther shelter is used if its road outlasts the bridge" {
 
 test "the stretch that's named is the one with no time to spare, and not the first to close" {
   way = [link(0, 1, 10, 100), link(1, 2, 60, 130), link(2, 3, 10, 200)]
-  expect Departure { minute: 60, vehicle: :truck, shelter: 3, way, comes_by: none }.bottleneck()
-    == way[1]
+  expect Departure {
+    minute: 60,
+    vehicle: :truck,
+    shelter: 3,
+    room: 9,
+    way,
+    comes_by: none,
+  }.bottleneck() == way[1]
 }
 
 test "a shelter that couldn't take the largest family doesn't count" {
