@@ -1,10 +1,11 @@
 import json
 import test_tabs { BrowserTab, css, role }
-import ../helpers { open_small, saved, scrub }
+import ../helpers { open_drill, open_small, saved, scrub }
+import ../rules/drill { small_drill }
 import ../rules/geometry { Spot }
 import ../rules/journey { trip }
 import ../rules/storm
-import ../rules/village { chapel, islet, school, shore }
+import ../rules/village { chapel, islet, ring_village, school, shore }
 
 with test_tabs
 
@@ -123,4 +124,24 @@ test "moving a trip that's waiting its turn doesn't send it behind the next one"
   // It was waiting until minute 70, and the third trip until 160.
   tab.press("right")
   expect saved(tab).trips.map(it => Int(it.starts)) == [0, 75, 160]
+}
+
+test "a delay in a worse storm isn't written into the plan when a trip is moved" {
+  var sketch = small_drill([
+    trip(:truck, 0, shore, school),
+    trip(:truck, 235, shore, school),
+    trip(:truck, 305, shore, chapel),
+  ])
+  sketch.village = ring_village()
+  sketch.village.setup(:truck).seats = 6
+  tab = open_drill(sketch)
+
+  // In the earlier storm the second trip has to go round, and holds up the third until minute 350.
+  tab.click(css("#trial-earlier"))
+  tab.press_in("Truck from Shore to School at 10:00", "right")
+  expect tab.texts(css("#trial-as_drawn")) == ["As drawn 11 stranded"]
+  expect saved(tab).trips.map(it => Int(it.starts)) == [5, 235, 305]
+
+  tab.press_in("Truck from Shore to Chapel at 15:05", "left")
+  expect saved(tab).trips.map(it => Int(it.starts)) == [5, 235, 305]
 }
