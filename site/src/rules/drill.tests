@@ -1,5 +1,7 @@
 import ./journey { trip }
 import ./network { easterly }
+import ./outlook
+import ./samples { sample_count, sample_drill }
 import ./village { chapel, islet, mill, school, shore, small_village }
 
 pub fn small_drill(trips: List<Trip> = []) -> Drill {
@@ -61,6 +63,39 @@ test "a drill that has used the largest id can still be added to and read back" 
   drill.add_family(shore, "Fajardo", 2)
   drill.add_family(shore, "Galang", 2)
   expect from_text(json.encode(drill)) == drill
+}
+
+test "under any storm, moving a trip changes no other's start but to keep it behind that trip" {
+  set_time_limit(120s)
+  for seed in 0..sample_count {
+    before = sample_drill(seed)
+    seen = outlook.outlooks(before)[seed % outlook.Trial.all.size].rehearsal.journeys
+    for i, moved in seen {
+      for minutes in [-60, -5, 5, 60] {
+        var after = copy before
+        after.shift_trip(moved.trip.id, minutes, seen)
+        starts = (after.find_trip(moved.trip.id) else panic("it's still there")).starts
+        aimed_at = clock.nearest(moved.starts + minutes)
+        expect starts == if minutes < 0 { min(aimed_at, moved.trip.starts) } else { aimed_at }
+
+        // The trips that are still seen to come after it have to be made after it, in their order.
+        behind = seen[i + 1..]
+          .filter(it => it.trip.vehicle == moved.trip.vehicle and it.starts > aimed_at)
+          .map(it => it.trip.id)
+        if starts + behind.size <= clock.length {
+          order = after.trips.sorted_by(it => it.starts).map(it => it.id)
+          expect order.filter(id => id == moved.trip.id or behind.has(id))
+            == [moved.trip.id] + behind
+        }
+
+        for j, now in after.trips {
+          if now.id == moved.trip.id or now == before.trips[j] { continue }
+          expect minutes > 0 and behind.has(now.id)
+          expect before.trips[j].starts < now.starts <= starts + behind.size
+        }
+      }
+    }
+  }
 }
 
 type Id = Int where 0 <= it <= 28
