@@ -20,8 +20,9 @@ It opens with an example whose plan works for the storm as drawn, and fails in t
 - **Sketch.** The tools beside the map add neighborhoods, shelters and routes. Click anything to
   edit it. The coast is drawn round whatever you sketch, and is only scenery.
 - **Draw the storm.** Dragging its eye or its edge sets a keyframe at the playhead.
-- **Plan.** Press + on a track, or double-click it, and drag trips in time. *Suggest a plan* looks
-  for a plan that strands fewer people, though it may miss the best one.
+- **Plan.** Press + on a track, or double-click it, and drag trips in time. Moving one changes no
+  other's start, but to keep it waiting behind. *Suggest a plan* looks for a plan that strands fewer
+  people, though it may miss the best one.
 - **Test it.** Choose one of the four storms to see it on the map. *Briefing* sets them side by
   side, on a sheet to print.
 

@@ -136,16 +136,28 @@ pub fn Drill.add_trip(edit self, trip: Trip) -> Int? {
 
 pub fn Drill.find_trip(self, id: Int) -> edit Trip? { @trips.first_where(trip => trip.id == id) }
 
-// Moves a trip along its track from where it's seen to start, which `journeys` gives. The trips
-// that were waiting behind it are pinned where they're seen too, or it would jump past them.
+// Moves a trip along its track from where it's seen to start, which `journeys` gives. Those may be
+// held up by a worse storm, so no more of their delay goes into the plan than it takes to do that.
 pub fn Drill.shift_trip(edit self, id: Int, minutes: Int, journeys: [Journey]) {
   index = journeys.find_where(it => it.trip.id == id) else return
-  if minutes == 0 { return }
-  for made in journeys[index..].filter(it => it.trip.vehicle == journeys[index].trip.vehicle) {
-    if edit @find_trip(made.trip.id) is some(trip) {
-      trip.starts = clock.nearest(made.starts + if trip.id == id { minutes } else { 0 })
-    }
+  seen = journeys[index]
+  aimed_at = clock.nearest(seen.starts + minutes)
+  if minutes < 0 { @start_trip_at(id, min(aimed_at, seen.trip.starts)) }
+  if minutes <= 0 { return }
+  @start_trip_at(id, aimed_at)
+
+  // The trips that are waiting behind it have to be due after it, or it would jump past them.
+  var last_due: Int = aimed_at
+  for made in journeys[index + 1..] {
+    if made.trip.vehicle != seen.trip.vehicle or made.starts <= aimed_at { continue }
+    if made.trip.starts > last_due { break }
+    last_due += 1
+    @start_trip_at(made.trip.id, last_due)
   }
+}
+
+fn Drill.start_trip_at(edit self, id: Int, minute: Int) {
+  if edit @find_trip(id) is some(trip) { trip.starts = clock.nearest(minute) }
 }
 
 pub fn Drill.remove_trip(edit self, id: Int) { @trips.retain(trip => trip.id != id) }

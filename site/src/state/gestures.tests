@@ -121,9 +121,9 @@ test "moving a trip that's waiting its turn doesn't send it behind the next one"
   tab.press_in("Truck from Shore to Chapel at 10:01", "up")
   expect tab.is_disabled("Undo")
 
-  // It was waiting until minute 70, and the third trip until 160.
+  // It was waiting until minute 70. The third trip is put off just enough to stay behind it.
   tab.press("right")
-  expect saved(tab).trips.map(it => Int(it.starts)) == [0, 75, 160]
+  expect saved(tab).trips.map(it => Int(it.starts)) == [0, 75, 76]
 }
 
 test "a delay in a worse storm isn't written into the plan when a trip is moved" {
