@@ -145,3 +145,14 @@ test "a delay in a worse storm isn't written into the plan when a trip is moved"
   tab.press_in("Truck from Shore to Chapel at 15:05", "left")
   expect saved(tab).trips.map(it => Int(it.starts)) == [5, 235, 305]
 }
+
+test "a name that's being typed is kept when a finger drags another place" {
+  tab = open_small()
+  tab.click(role(:button, "Shore"))
+  tab.type("Name", "Beach")
+  tab.finger_down(css("#map"), 700.0, 400.0)
+  tab.finger_move(css("#map"), 650.0, 400.0)
+  tab.finger_up()
+  expect saved(tab).village.place(shore).name == "Beach"
+  expect saved(tab).village.place(islet).spot.x == 650
+}
