@@ -156,3 +156,29 @@ test "a name that's being typed is kept when a finger drags another place" {
   expect saved(tab).village.place(shore).name == "Beach"
   expect saved(tab).village.place(islet).spot.x == 650
 }
+
+test "whatever a finger drags, an entry is kept as a step of its own" {
+  for target in [
+    "Islet",
+    "The storm's eye",
+    "The eye at 10:00",
+    "Keyframe at 17:20",
+    "Truck from Shore to School at 10:30",
+  ] {
+    tab = open_small([trip(:truck, 30, shore, school)])
+    tab.click("Boat 1, 8 seats")
+    tab.type("People it holds", "12")
+
+    box = tab.bounding_box(role(:button, target))
+    tab.finger_down(role(:button, target), box.width / 2.0, 12.0)
+    tab.finger_move(role(:button, target), box.width / 2.0 + 30.0, 12.0)
+    tab.finger_up()
+    expect not tab.is_visible("People it holds")
+
+    tab.click("Undo")
+    var expected = small_drill([trip(:truck, 30, shore, school)])
+    expected.village.setup(:first_boat).seats = 12
+    expect saved(tab) == expected
+    tab.close()
+  }
+}
