@@ -2,6 +2,7 @@ import icons { Icon }
 import ../rules/departure { LastDeparture }
 import ../rules/village { Place }
 import ../state/document
+import ../state/entries
 import ../state/gestures { Handle }
 import ../state/playback
 import ../state/results
@@ -22,8 +23,11 @@ view PlaceMarker(place: Place) {
   // clicked.
   fn press(event: PointerEvent) {
     event.stop_propagation()
-    if @is_joining { sketching.use_on(place.id) }
     if sketching.tool == :select { gestures.press(@handle, event) }
+    if @is_joining {
+      entries.finish()
+      sketching.use_on(place.id)
+    }
   }
 
   fn click() {

@@ -9,6 +9,7 @@ import ../rules/journey { Journey }
 import ../rules/storm { nearest_radius }
 import ../timeline/scale
 import ./document
+import ./entries
 import ./keyframing
 import ./playback
 import ./results
@@ -43,6 +44,7 @@ pub live is_dragging = @held is not none
 pub fn press(handle: Handle, event: PointerEvent) {
   // The map would otherwise take the press as the start of a pan.
   event.stop_propagation()
+  entries.finish()
   if @drag.begin(handle, event.handle, on_handle: true) {
     @pressed_at = Point { x: event.client_x, y: event.client_y }
   }

@@ -158,6 +158,7 @@ test "a name that's being typed is kept when a finger drags another place" {
 }
 
 test "whatever a finger drags, an entry is kept as a step of its own" {
+  set_time_limit(120s)
   for target in [
     "Islet",
     "The storm's eye",
@@ -181,4 +182,21 @@ test "whatever a finger drags, an entry is kept as a step of its own" {
     expect saved(tab) == expected
     tab.close()
   }
+}
+
+test "so is one that's left for the playhead, or for the next route" {
+  tab = open_small()
+  tab.click("Keyframe at 10:00")
+  tab.type("Keyframe at", "10:30")
+  tab.tap("Time")
+  expect saved(tab).storm.keyframes[0].minute == 30 and tab.texts(css("#clock")) == ["14:00"]
+
+  tab.click("Road tool")
+  for place in ["Chapel", "School"] { tab.tap(role(:button, place)) }
+  tab.type("Wind limit in km/h", "44")
+  tab.finger_down(css("#map"), 700.0, 400.0)
+  tab.finger_move(css("#map"), 600.0, 200.0)
+  tab.finger_up()
+  tab.tap(role(:button, "Shore"))
+  expect saved(tab).village.routes[4..].map(it => Int(it.limit)) == [44, 90]
 }

@@ -2,6 +2,7 @@
 import icons { Icon }
 import ../rules/clock
 import ../rules/village { Vehicle }
+import ../state/entries
 import ../state/playback
 import ./deadline_track { DeadlineTrack }
 import ./scale { percent }
@@ -46,6 +47,7 @@ view Ruler() {
       min="0"
       max={clock.length}
       value={playback.minute}
+      on.pointerdown={entries.finish()}
       on.input={playback.seek(value)}
     />
   </div>
