@@ -16,7 +16,9 @@ fn preview_keyframe(make_change: fn(edit Keyframe)) {
 
 fn move_keyframe(index: Size, to: Minute) {
   document.change(open => open.storm.retime(index, to))
-  reached = document.current.storm.keyframes[index].minute
+
+  // Another tab may have just removed it.
+  reached = document.current.storm.keyframes.get(index)?.minute else return
   playback.seek(reached)
   if reached != to { toasts.show("A keyframe can't pass the one beside it.") }
 }

@@ -1,6 +1,7 @@
 // The drill that's open, which is saved in the browser at each change.
 import storage
 import extra/undo
+import widgets/toasts
 import ../rules/drill { Drill }
 import ../rules/example
 
@@ -40,7 +41,7 @@ pub fn keep_preview() {
   changed = replace(edit @draft, none) else return
   if changed == @store.value { return }
   @history.record(@store.value)
-  @store.set(changed)
+  save(changed)
 }
 
 pub fn drop_preview() { @draft = none }
@@ -48,13 +49,27 @@ pub fn drop_preview() { @draft = none }
 pub fn step_back() {
   drop_preview()
   var version = copy @store.value
-  if @history.undo(edit version) { @store.set(version) }
+  if @history.undo(edit version) { save(version) }
 }
 
 pub fn step_forward() {
   drop_preview()
   var version = copy @store.value
-  if @history.redo(edit version) { @store.set(version) }
+  if @history.redo(edit version) { save(version) }
+}
+
+// Another tab may have saved something that this one hasn't heard of yet, and that's left alone.
+fn save(next: Drill) {
+  known = copy @store.value
+  is_saved = @store.change(newest => {
+    if newest != known { return false }
+    newest = copy next
+    true
+  })
+
+  if is_saved { return }
+  forget_history()
+  toasts.show("Another tab has just changed the drill, so this change wasn't made.", kind: :warning)
 }
 
 // Once another tab has changed the drill, an undo here would erase its work.
