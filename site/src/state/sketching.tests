@@ -107,3 +107,11 @@ test "a click on a place or a route picks it, and one on the sea lets go" {
   click_map(tab, 900.0, 100.0)
   expect tab.is_visible("Last moment to set out")
 }
+
+test "a neighborhood can be added and moved with the keys alone" {
+  tab = open_drill(drill.blank())
+  tab.press_in("Neighborhood tool", "enter")
+  tab.press_in("Add it in a free spot", "enter")
+  tab.press("left")
+  expect saved(tab).village.places.map(it => (it.spot.x, it.spot.y)) == [(490, 300)]
+}
