@@ -115,3 +115,23 @@ test "a neighborhood can be added and moved with the keys alone" {
   tab.press("left")
   expect saved(tab).village.places.map(it => (it.spot.x, it.spot.y)) == [(490, 300)]
 }
+
+test "the keys can do all that each tool does, and put no place on top of another" {
+  tab = open_small()
+  for tool in Tool.all.filter(it => it != :select) {
+    before = saved(tab).village
+    tab.press_in("{tool.label} tool", "enter")
+    if tool.route is some(kind) {
+      tab.press_in(role(:button, "Mill"), "enter")
+      tab.press_in("Add a bend", "enter")
+      tab.press_in(role(:button, "Islet"), "enter")
+      expect saved(tab).village.routes[before.routes.size..].map(it => it.kind) == [kind, kind]
+    } else {
+      tab.press_in("Add it in a free spot", "enter")
+      expect saved(tab).village.places.last()?.role.label() == tool.label
+    }
+
+    [added] = saved(tab).village.places[before.places.size..] else panic("one place is added")
+    expect before.places.all(it => it.spot.point().distance_to(added.spot.point()) >= 80.0)
+  }
+}
