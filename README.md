@@ -18,7 +18,8 @@ It opens with an example whose plan works for the storm as drawn, and fails in t
 
 - **Watch.** Press play, or drag the playhead.
 - **Sketch.** The tools beside the map add neighborhoods, shelters and routes. Click anything to
-  edit it. The coast is drawn round whatever you sketch, and is only scenery.
+  edit it. With a keyboard, a button above the map adds the place or bend, and the arrow keys move
+  it. The coast is drawn round whatever you sketch, and is only scenery.
 - **Draw the storm.** Dragging its eye or its edge sets a keyframe at the playhead.
 - **Plan.** Press + on a track, or double-click it, and drag trips in time. Moving one changes no
   other's start, but to keep it waiting behind. *Suggest a plan* looks for a plan that strands fewer

@@ -58,4 +58,7 @@
     translate: none;
     font-size: 0.8rem;
   }
+
+  /* On a small map this would cover too much, so it waits until the keyboard reaches it. */
+  .banner .for-keys:not(:focus) { position: absolute; opacity: 0; pointer-events: none; }
 }

@@ -67,6 +67,11 @@ view Banner() {
   if sketching.hint is some(hint) {
     <p class="banner" role="status">
       <span>{hint}</span>
+      if sketching.tool.route is none or sketching.start is not none {
+        <button class="small for-keys" on.click={sketching.use_at_free_spot()}>
+          if sketching.tool.route is none { "Add it in a free spot" } else { "Add a bend" }
+        </button>
+      }
       <button class="small" on.click={sketching.choose(:select)}>"Stop drawing"</button>
     </p>
   } else if results.trial != :as_drawn {

@@ -39,6 +39,7 @@ view PlaceMarker(place: Place) {
   }
 
   <g
+    id="place-{place.id}"
     class="place"
     transform="translate({place.spot.x} {place.spot.y})"
     role="button"

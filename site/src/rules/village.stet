@@ -1,5 +1,5 @@
 // What the committee sketches: places, the routes between them, and its three vehicles.
-import ./geometry { Line, Spot }
+import ./geometry { Line, Point, Spot, map_height, map_width }
 import ./storm { Wind }
 
 pub const most_name_length = 30
@@ -99,6 +99,21 @@ pub fn Village.population(self) -> Int { @places.sum(place => place.population()
 // The places where a vehicle could be kept, which are the ends of the routes that it can use.
 pub fn Village.stops_for(self, vehicle: Vehicle) -> List<Place> {
   @places.filter(place => @routes.any(route => vehicle.can_use(route) and route.touches(place.id)))
+}
+
+// The spot nearest to a point that's clear of every place, or on a crowded map, the clearest one.
+pub fn Village.free_spot(self, near: Point) -> Spot {
+  (step, clearance) = (50, 100.0)
+  var spots = List<Spot>()
+  for x in step..map_width by step {
+    for y in step..map_height by step { spots.push(Spot { x, y }) }
+  }
+
+  nearest_first = spots.sorted_by(spot => spot.point().distance_to(near))
+  nearest_first.min_by(spot => {
+    gaps = @places.map(place => place.spot.point().distance_to(spot.point()))
+    -min(gaps.min() else clearance, clearance)
+  }) else panic("the map has spots")
 }
 
 pub fn Village.line_of(self, route: Route) -> Line { @line_between(route.from, route.to) }

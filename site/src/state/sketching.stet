@@ -1,6 +1,6 @@
 // The map's tools, which add places and routes.
 import widgets/toasts
-import ../rules/geometry { Point, Spot }
+import ../rules/geometry { Point, Spot, map_height, map_width }
 import ../rules/village { Role, RouteKind }
 import ./document
 import ./gestures { place_margin }
@@ -61,6 +61,15 @@ pub fn use_at(point: Point) {
     :shelter => add_place(:shelter(usual_capacity), spot)
     else => if near is some(id) { use_on(id) } else { bend_at(spot) }
   }
+}
+
+// Does for the keyboard what a click on an empty part of the map does. The new place gets the
+// focus, so that the arrow keys can move it.
+pub fn use_at_free_spot() {
+  near = (@start?.spot else Spot { x: map_width / 2, y: map_height / 2 }).point()
+  id = document.current.next_id()
+  use_at(document.village.free_spot(near).point())
+  Window.focus("place-{id}")
 }
 
 // Starts or ends a route at a place.
