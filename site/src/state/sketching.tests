@@ -1,11 +1,20 @@
 import test_tabs { BrowserTab, css, role }
-import ../helpers { enter, open_drill, open_small, saved }
-import ../rules/drill
+import ../helpers { enter, open_drill, open_small, saved, scrub }
+import ../rules/drill { small_drill }
+import ../rules/village { islet, school }
 
 with test_tabs
 
 fn click_map(tab: BrowserTab, x: F64, y: F64) {
   tab.point_at(css("#map"), x, y)
+  tab.pointer_down()
+  tab.pointer_up()
+}
+
+// Whatever is drawn on top there gets the click.
+fn click_middle_of(tab: BrowserTab, selector: Str) {
+  (sea, box) = (tab.bounding_box(css(".sea")), tab.bounding_box(css(selector)))
+  tab.point_at(css(".sea"), box.x - sea.x + box.width / 2.0, box.y - sea.y + box.height / 2.0)
   tab.pointer_down()
   tab.pointer_up()
 }
@@ -134,4 +143,13 @@ test "the keys can do all that each tool does, and put no place on top of anothe
     [added] = saved(tab).village.places[before.places.size..] else panic("one place is added")
     expect before.places.all(it => it.spot.point().distance_to(added.spot.point()) >= 80.0)
   }
+}
+
+test "a crossing can still be clicked after a road is drawn between the same places" {
+  var sketch = small_drill()
+  _ = sketch.connect(:road, islet, school)
+  tab = open_drill(sketch)
+  scrub(tab, 0)
+  click_middle_of(tab, ".crossing .surface")
+  expect tab.is_visible("Remove this crossing")
 }
