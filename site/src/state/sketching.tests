@@ -1,7 +1,8 @@
 import test_tabs { BrowserTab, css, role }
 import ../helpers { enter, open_drill, open_small, saved, scrub }
 import ../rules/drill { small_drill }
-import ../rules/village { islet, school }
+import ../rules/geometry { Spot }
+import ../rules/village { RouteKind, islet, school }
 
 with test_tabs
 
@@ -152,4 +153,43 @@ test "a crossing can still be clicked after a road is drawn between the same pla
   scrub(tab, 0)
   click_middle_of(tab, ".crossing .surface")
   expect tab.is_visible("Remove this crossing")
+}
+
+test "routes of every kind between two places each show their own line and sign, at any slope" {
+  set_time_limit(120s)
+  for (x, y) in [(700, 400), (400, 80), (620, 180), (180, 200)] {
+    var sketch = small_drill()
+    sketch.village.places.retain(place => place.id == school or place.id == islet)
+    sketch.village.routes.clear()
+    sketch.village.place(islet).spot = Spot { x, y }
+    for (kind, from, to) in [
+      (RouteKind.road, islet, school),
+      (:bridge, school, islet),
+      (:crossing, islet, school),
+    ] {
+      id = sketch.connect(kind, from, to) else panic("there's none of this kind yet")
+      sketch.village.route(id).limit = 10
+    }
+
+    // The storm closes them all, and shows no handles that would be in the way.
+    sketch.storm.change_at(440, keyframe => keyframe.radius = 800)
+    tab = open_drill(sketch)
+    scrub(tab, 480)
+    tab.click(css("#trial-wider"))
+
+    [one, two, three] = tab.bounding_boxes(css(".sign")) else panic("each has a sign")
+    expect not (one.overlaps(two) or two.overlaps(three) or three.overlaps(one))
+    for kind in RouteKind.all {
+      click_middle_of(tab, ".{kind.name} .sign")
+      expect tab.is_visible("Remove this {kind.name}")
+    }
+
+    scrub(tab, 0)
+    for kind in RouteKind.all {
+      click_middle_of(tab, ".{kind.name} .surface")
+      expect tab.is_visible("Remove this {kind.name}")
+    }
+
+    tab.close()
+  }
 }
