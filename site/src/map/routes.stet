@@ -1,10 +1,10 @@
 import ../rules/clock
-import ../rules/geometry { Line, Point }
 import ../rules/village { Route }
 import ../state/document
 import ../state/playback
 import ../state/results
 import ../state/selection { Subject }
+import ./lanes
 
 // A route is marked for this many minutes before it closes.
 const warning_minutes = 30
@@ -38,8 +38,8 @@ pub view Routes() {
 view RouteLine(route: Route) {
   live condition = condition_of(route)
 
-  line = document.village.line_of(route)
-  path = "M{line.from.x},{line.from.y} L{line.to.x},{line.to.y}"
+  lane = lanes.lane_of(document.village, route)
+  path = "M{lane.line.from.x},{lane.line.from.y} L{lane.line.to.x},{lane.line.to.y}"
 
   <g
     class="route {route.kind.name} {@condition.name}"
@@ -55,22 +55,14 @@ view RouteLine(route: Route) {
     <path class="casing" d={path}/>
     <path class="surface" d={path}/>
     if @condition != :open and results.shown.network.closing_of(route.id) is some(closes) {
-      at = sign_point(line)
-      <g class="sign" transform="translate({at.x} {at.y})">
-        <rect x="-46" y="-11" width="92" height="22" rx="5"/>
+      news = "{if @condition == :closed { "Closed" } else { "Closes" }} {clock.time_of_day(closes)}"
+      width = if lane.is_shared { lanes.sign_width } else { 92.0 }
+      <g class="sign" transform="translate({lane.sign.x} {lane.sign.y})">
+        <rect x={-width / 2.0} y="-11" width={width} height="22" rx="5"/>
         <text y="4.5">
-          "{if @condition == :closed { "Closed" } else { "Closes" }} {clock.time_of_day(closes)}"
+          if lane.is_shared { "{route.kind.label} {news.lower_ascii()}" } else { {news} }
         </text>
       </g>
     }
   </g>
-}
-
-// The sign is wide, so it can stand out of the vehicles' way only beside a route that's fairly
-// level.
-fn sign_point(line: Line) -> Point {
-  (middle, across, down) = (line.point_at(0.5), line.to.x - line.from.x, line.to.y - line.from.y)
-  if across.abs() <= down.abs() { return middle }
-  scale = 30.0 * across.sign() / line.length()
-  Point { x: middle.x - down * scale, y: middle.y + across * scale }
 }

@@ -180,6 +180,7 @@ test "routes of every kind between two places each show their own line and sign,
     [one, two, three] = tab.bounding_boxes(css(".sign")) else panic("each has a sign")
     expect not (one.overlaps(two) or two.overlaps(three) or three.overlaps(one))
     for kind in RouteKind.all {
+      expect tab.texts(css(".{kind.name} .sign"))[0].starts_with("{kind.label} closed ")
       click_middle_of(tab, ".{kind.name} .sign")
       expect tab.is_visible("Remove this {kind.name}")
     }
