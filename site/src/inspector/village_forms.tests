@@ -96,3 +96,10 @@ test "removing a shelter takes its routes and trips with it" {
   tab.click("Undo")
   expect tab.count(css(".route")) == 4 and tab.count(css(".trip")) == 2
 }
+
+test "removing the only road from a vehicle's base says where it starts now" {
+  tab = open_small()
+  tab.press_in("Mill–School bridge", "enter")
+  tab.click("Remove this bridge")
+  expect tab.is_visible("Truck has no route from School any more, so it now starts from Shore.")
+}
