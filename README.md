@@ -49,6 +49,8 @@ Where it's silent, the page decides as follows.
   they knew what was coming. If there's none, the trip fails where the usual way closes. A vehicle
   that's caught on a route, or cut off after setting out for the shelter, stays there with its
   passengers. One that's turned back before that can make its next trip.
+- **A vehicle's base** is where it starts. If that loses its last route, the vehicle is moved to a
+  place that has one, and the page says so.
 - **A trip** waits for the one before it, goes to one neighborhood, waits there if it's told to,
   boards for 10 minutes and goes to one shelter. Families board whole and in their listed order, if
   there's room for them aboard and in the shelter. Nobody changes vehicles.

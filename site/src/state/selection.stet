@@ -1,6 +1,7 @@
 // The one thing that's picked out on the map or the timeline, and shown in the side panel.
+import widgets/toasts
 import ../rules/drill { Drill }
-import ../rules/village { Vehicle }
+import ../rules/village { Vehicle, Village }
 import ./document
 import ./playback
 
@@ -32,6 +33,7 @@ pub fn clear() { @chosen = none }
 pub fn remove() {
   thing = @subject else return
   minute = playback.minute
+  before = copy document.village
   clear()
   document.change(open => match thing {
     :place(id) => open.remove_place(id)
@@ -40,4 +42,18 @@ pub fn remove() {
     :storm => if open.storm.index_at(minute) is some(index) { open.storm.remove(index) }
     :vehicle(_) => {}
   })
+
+  report_new_bases(before, document.village)
+}
+
+// Every trip's time depends on where its vehicle starts, so that mustn't change unnoticed.
+fn report_new_bases(before: Village, after: Village) {
+  for vehicle in Vehicle.all {
+    (some(was), some(now)) = (before.setup(vehicle).base, after.setup(vehicle).base) else continue
+    if now == was { continue }
+    toasts.show(
+      "{vehicle.label} has no route from {before.place(was).name} any more, so it now starts from {after.place(now).name}.",
+      kind: :warning,
+    )
+  }
 }
