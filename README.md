@@ -73,10 +73,10 @@ through to the four results that the page shows (outlook.stet), each of which is
 drill's own village and trips, and its own storm's settings.
 
 - **Closing** (weather.stet, network.stet). A route is open only in minutes when its wind is under
-  its limit, and doesn't close before the wind has reached that. The truck has just the roads and
-  bridges, and the boats just the crossings. No vehicle is ever on a route in a wind that has
-  reached its limit, even on a trip that fails. Working out the wind and a route's travel time is
-  only tested.
+  its limit, and doesn't close before the wind has reached that. The closing time that's looked up
+  for the page is that same minute. The truck has just the roads and bridges, and the boats just the
+  crossings. No vehicle is ever on a route in a wind that has reached its limit, even on a trip that
+  fails. Working out the wind and a route's travel time is only tested.
 - **Trips** (travel.stet, journey.stet). Each of the plan's trips is tried once, as soon as it's due
   and its vehicle is free. Unless the vehicle is stuck or has no base, it succeeds exactly when
   there's a way from where that is to the neighborhood, and one on to the shelter after the wait and
@@ -94,14 +94,17 @@ drill's own village and trips, and its own storm's settings.
   if it was caught, or in its shelter if it has arrived. That every trip does pick people up, who
   goes first within a minute, and each trip's list of passengers are only tested.
 - **The stranded** (rehearsal.stet, outlook.stet) are exactly the families that the final roll
-  doesn't have in a shelter, and the count is of their people. The reasons that are given are only
-  tested.
+  doesn't have in a shelter, each under its own neighborhood, and the count is of their people. The
+  reasons that are given are only tested.
 - **The latest workable departure** (latest.stet, departure.stet). A vehicle's first trip can set
   out at the minute that's given and succeed. It needs no wait, unless a minute to leave its base is
-  given, and then it works from that minute. No first trip can set out later and succeed, with any
-  vehicle and shelter that are large enough, and if no time is given, none succeeds at all. "Cut
-  off", "No room" and "No route" are each given just when they apply. That the minute to leave the
-  base is the last one, and which stretch is named as closing, are only tested.
+  given, and then it works from that minute. If anyone lives there, some family fits both its
+  vehicle and its shelter, though the whole last load may not. No first trip can set out later and
+  succeed, with any vehicle and shelter that are large enough, and if no time is given, no such trip
+  succeeds at all. Smaller vehicles and shelters are left out of that. "Cut off", "No room" and "No
+  route" are each given just when they apply, with the right size of family. That the minute to
+  leave the base is the last one, which stretch is named as closing, and the figure for the
+  shelter's room are only tested.
 - **Keyframes** (storm.stet) are always in order, with at most one in any minute.
 
 A proof says nothing about a call that panics or never ends, so that the searches end is only
@@ -117,12 +120,12 @@ draws or puts into words.
 - **Against a plain model.** In 300 random villages with many ways between places (samples.tests),
   each trip's end, each family's whereabouts at every minute, and each last departure are compared
   with trying every way and every minute. Each departure is also rehearsed, on time and a minute
-  late.
+  late, and its words are checked for its way and for whom it leaves out.
 - **The wind** is checked against a plain formula at points along a route, and a worse storm is
   checked never to give more time.
 - **Page tests** read back the figures, lists and positions for small villages that were worked out
   by hand, both as the storm is drawn and under a worse one. They also try interrupted drags, bad
-  entries, damaged files, a full store, two tabs and a phone's screen.
+  entries, damaged files, a full store, two tabs, sketching by keyboard and a phone's screen.
 
 ## The code
 

@@ -36,15 +36,7 @@ pub fn last_departure(
   home: Place,
 ) -> LastDeparture {
   claim is_last_departure(village, network, planned, home, result)
-
-  // It blames the storm only if there'd be a way and enough room on a calm day.
-  claim (result is :no_route)
-    == every vehicle: Vehicle { not serves(village, network, vehicle, home.id) }
-  claim (result is :by(_) | :cut_off(_))
-    == any vehicle: Vehicle { has_goal(village, network, planned, home, vehicle) }
-  claim if result is :cut_off(size) | :no_room(size) {
-    is_least_enough(village, network, home, size)
-  }
+  claim gives_true_reason(village, network, planned, home, result)
 
   needed = places_needed(village, network, home) else return :no_route
 
@@ -240,6 +232,24 @@ pub spec fn is_last_departure(
         and counts(village, network, planned, home, trip.vehicle, trip.shelter) {
       is_no_later(village, network, trip, minute)
     }
+  }
+}
+
+// The storm is blamed only if there'd be a way and enough room on a calm day.
+pub spec fn gives_true_reason(
+  village: Village,
+  network: Network,
+  planned: Roll,
+  home: Place,
+  last: LastDeparture,
+) -> Bool {
+  has_way = any vehicle: Vehicle { serves(village, network, vehicle, home.id) }
+  has_room = any vehicle: Vehicle { has_goal(village, network, planned, home, vehicle) }
+  match last {
+    :by(_) => has_way and has_room
+    :cut_off(needed) => has_way and has_room and is_least_enough(village, network, home, needed)
+    :no_room(needed) => has_way and not has_room and is_least_enough(village, network, home, needed)
+    :no_route => not has_way and not has_room
   }
 }
 

@@ -35,6 +35,17 @@ pub spec fn is_safe_while_open(village: Village, weather: Weather, link: Link) -
   }
 }
 
+// The closing times that the page shows, which are looked up by a route's id, are the routes' own.
+pub spec fn shows_closings(village: Village, weather: Weather, network: Network) -> Bool {
+  every asked in village.routes {
+    any route in village.routes {
+      closes = weather.closing_minute(village.line_of(route), route.limit)
+      route.id == asked.id
+        and network.closing_of(asked.id) == if closes < clock.length { some(closes) } else { none }
+    }
+  }
+}
+
 pub fn Network.new(village: Village, weather: Weather) -> Network {
   claim every vehicle: Vehicle {
     result.links_for(vehicle) == links_in(village, weather, vehicle)
@@ -43,6 +54,8 @@ pub fn Network.new(village: Village, weather: Weather) -> Network {
   claim every vehicle: Vehicle {
     every link in result.links_for(vehicle) { is_safe_while_open(village, weather, link) }
   }
+
+  claim shows_closings(village, weather, result)
 
   var network = Network { closings: Map(), by_land: [], by_water: [] }
   for i, route in village.routes {

@@ -1,8 +1,8 @@
 // The plan is tried against four storms: the one that was drawn, and three that are worse.
 import ./clock
-import ./departure { LastDeparture, is_last_departure }
+import ./departure { LastDeparture, gives_true_reason, is_last_departure }
 import ./drill { Drill }
-import ./network { Network, links_in }
+import ./network { Network, links_in, shows_closings }
 import ./rehearsal { Rehearsal, are_fair, is_roll_of }
 import ./roll { Roll }
 import ./village { Place, Vehicle, Village }
@@ -124,6 +124,7 @@ spec fn is_rehearsal_of(drill: Drill, outlook: Outlook) -> Bool {
     and (every vehicle: Vehicle {
       network.links_for(vehicle) == links_in(village, weather, vehicle)
     })
+    and shows_closings(village, weather, network)
     and are_fair(village, network, drill.trips, outlook.rehearsal.journeys)
     and is_roll_of(village, outlook.rehearsal.at_end)
 }
@@ -152,7 +153,9 @@ spec fn are_last_departures(
   })
     and every id, last in departures {
       any home in village.places {
-        home.id == id and is_last_departure(village, network, planned, home, last)
+        home.id == id
+          and is_last_departure(village, network, planned, home, last)
+          and gives_true_reason(village, network, planned, home, last)
       }
     }
 }

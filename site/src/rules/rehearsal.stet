@@ -205,9 +205,12 @@ pub type Plight = stuck_aboard(Vehicle) | no_trip | trip_failed | no_room
 pub data Stranded { family: Family, home: Int, plight: Plight }
 
 pub fn Rehearsal.stranded(self) -> List<Stranded> {
-  // It lists every family that isn't in a shelter, once, and no other.
-  claim result.map(it => it.family)
-    == @at_end.households.filter(it => not it.is_sheltered()).map(it => it.family)
+  // It lists every family that isn't in a shelter, once and with its own neighborhood, and no
+  // other.
+  claim result.map(it => (it.family, it.home))
+    == @at_end.households
+      .filter(it => it.whereabouts is not :sheltered(_))
+      .map(it => (it.family, it.home))
 
   @at_end.households.filter(it => not it.is_sheltered()).map(household => {
     Stranded { family: household.family, home: household.home, plight: @plight_of(household) }
