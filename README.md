@@ -12,6 +12,23 @@ It's written in Stet, whose pages are experimental. It has been tried only in Ch
     stet prove
     stet release        # writes the site to site/dist
 
+## Open questions for the owner
+
+The brief doesn't settle these, and each could mislead a committee.
+
+- **Should last departures share the vehicles?** Each is worked out as if its vehicle had nothing
+  else to do. In the example, Riverside's 16:59 and Bukid's 17:17 both need the truck, which can
+  keep only one of them. Working them out around the plan would make them change with every trip.
+- **Should a last departure have room for the whole last load?** It needs room only for one family,
+  and doesn't count its own neighbors' earlier loads. The lists warn when the shelter is too small
+  for everyone, but don't give the earlier time to a larger one. The map's tags and the timeline's
+  flags give just the time, with none of its conditions.
+- **Should smaller families get a time of their own** when the largest is cut off or has no room?
+  The lists say only that they may still get out.
+- **Should drivers know which storm is coming?** They do, so a plan can pass a worse storm by a
+  detour that isn't on the briefing, whose trips are for the storm as drawn. Holding them to the
+  printed ways would strand more people.
+
 ## Using it
 
 It opens with an example whose plan works for the storm as drawn, and fails in the three worse ones.
@@ -27,7 +44,10 @@ It opens with an example whose plan works for the storm as drawn, and fails in t
 - **Test it.** Choose one of the four storms to see it on the map. *Briefing* sets them side by
   side, on a sheet to print.
 
-The browser keeps one drill, and the menu under its name saves it to a file or opens another.
+The browser keeps one drill, and the menu under its name saves it to a file or opens another. An
+entry in the side panel is saved on Enter or when its field is left. If the saved drill can't be
+read, the page shows the example, and the first change moves the damaged text to the storage key
+"drill.unread".
 
 ## The rules
 
