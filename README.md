@@ -12,23 +12,6 @@ It's written in Stet, whose pages are experimental. It has been tried only in Ch
     stet prove
     stet release        # writes the site to site/dist
 
-## Open questions for the owner
-
-The brief doesn't settle these, and each could mislead a committee.
-
-- **Should last departures share the vehicles?** Each is worked out as if its vehicle had nothing
-  else to do. In the example, Riverside's 16:59 and Bukid's 17:17 both need the truck, which can
-  keep only one of them. Working them out around the plan would make them change with every trip.
-- **Should a last departure have room for the whole last load?** It needs room only for one family,
-  and doesn't count its own neighbors' earlier loads. The lists warn when the shelter is too small
-  for everyone, but don't give the earlier time to a larger one. The map's tags and the timeline's
-  flags give just the time, with none of its conditions.
-- **Should smaller families get a time of their own** when the largest is cut off or has no room?
-  The lists say only that they may still get out.
-- **Should drivers know which storm is coming?** They do, so a plan can pass a worse storm by a
-  detour that isn't on the briefing, whose trips are for the storm as drawn. Holding them to the
-  printed ways would strand more people.
-
 ## Using it
 
 It opens with an example whose plan works for the storm as drawn, and fails in the three worse ones.
@@ -57,18 +40,18 @@ The brief gives three:
 2. Every resident is always at home, aboard a vehicle or in a shelter.
 3. No vehicle or shelter takes more people than it holds.
 
-Where it's silent, the page decides as follows.
+Where it's silent, the rules are as follows.
 
 - **Time.** A drill runs from 10:00 to 18:00, in whole minutes. Anyone who isn't in a shelter by
-  then is stranded.
+  then is stranded. The day and the boarding time are fixed.
 - **Wind** falls evenly from the eye to the storm's edge. A route closes in the first minute in
   which the wind on any part of it reaches its limit.
 - **A closed route stays closed.** Otherwise the "latest departure" could be one that's after the
   storm has gone over the houses.
-- **Drivers** take the quickest way that will stay open under the storm that's being tried, as if
-  they knew what was coming. If there's none, the trip fails where the usual way closes. A vehicle
-  that's caught on a route, or cut off after setting out for the shelter, stays there with its
-  passengers. One that's turned back before that can make its next trip.
+- **Drivers** take the quickest way that will stay open under the storm that's being tried, since
+  they know which storm is coming. If there's none, the trip fails where the usual way closes. A
+  vehicle that's caught on a route, or cut off after setting out for the shelter, stays there with
+  its passengers. One that's turned back before that can make its next trip.
 - **A vehicle's base** is where it starts. If that loses its last route, the vehicle is moved to a
   place that has one, and the page says so.
 - **A trip** waits for the one before it, goes to one neighborhood, waits there if it's told to,
@@ -76,15 +59,18 @@ Where it's silent, the page decides as follows.
   there's room for them aboard and in the shelter. Nobody changes vehicles.
 - **The latest workable departure** is for a neighborhood's last load. It needs a vehicle that could
   have come from its base by then, and a shelter that the plan doesn't fill with other
-  neighborhoods. Both have to hold the largest family that any vehicle there could. If no family
-  fits any of them, there's no time to give, and until families are entered, the time is for one
-  person. Whether the vehicle is busy with another trip isn't asked here, but does count toward who
-  is stranded.
+  neighborhoods. Both have to hold the largest family that any vehicle there could, and smaller
+  families get no time of their own. Among equally late departures, one is preferred whose shelter
+  has room for everyone there who can travel. If no family fits any vehicle, there's no time to
+  give, and until families are entered, the time is for one person.
+- **Each last departure takes its vehicle to be free,** so two may need the same one. The list, the
+  briefing and a neighborhood's panel say so. A busy vehicle does count toward who is stranded.
 - **The lists say what a departure depends on:** its vehicle, shelter and way, and if the vehicle
   would have to come early and wait, the last minute at which it can leave its base. They say when
   that shelter can't take the whole neighborhood, and name any family that fits no vehicle. "Cut
   off" and "No room" are about the largest family too, so they give its size, and say when smaller
   ones may still get out.
+- **An entry that's still being typed** may be lost on a reload.
 
 ## What's proved
 
