@@ -7,7 +7,7 @@ import ./rules/rehearsal { Plight }
 import ./rules/travel { Halt, Link }
 import ./rules/village { Family, Place, Village, people_in }
 
-pub const last_load_caution = "For the last load. If it takes several, start sooner."
+pub const last_load_caution = "For the last load, and only if its vehicle is free then. If it takes several loads, or another neighborhood needs that vehicle, start sooner."
 
 pub fn people(count: Int) -> Text { count.with_noun("person", "people") }
 

@@ -51,6 +51,7 @@ view LastWay(home: Place) {
         <p><strong>"The last load has to leave by {wording.deadline(last)}."</strong></p>
       }
       <p>{wording.deadline_detail(document.village, home, last)}</p>
+      if last is :by(_) { <small>{wording.last_load_caution}</small> }
     </div>
   </div>
 }

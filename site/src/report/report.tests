@@ -1,4 +1,4 @@
-import test_tabs { css }
+import test_tabs { css, open_tab, role }
 import ../helpers { open_drill, open_small, scrub }
 import ../rules/drill { small_drill }
 import ../rules/journey { trip }
@@ -79,6 +79,18 @@ test "a last departure names the families that are too large for it" {
   sketch.village.setup(:first_boat).seats = 6
   expect open_drill(sketch).texts(css("#departures li"))[0]
     == "Islet 11:09 Boat 1 to School, before the crossing closes at 11:39. No vehicle here can take Enad (7)."
+}
+
+test "the list, a neighborhood's panel and the briefing say that a time needs its vehicle free" {
+  caution = "For the last load, and only if its vehicle is free then. If it takes several loads, or another neighborhood needs that vehicle, start sooner."
+  tab = open_tab("/")
+  expect tab.texts(css("#departures > small")) == [caution]
+
+  tab.click(role(:button, "Riverside"))
+  expect tab.texts(css("#last-way small")) == [caution]
+
+  tab.click("Briefing")
+  expect tab.texts(css(".briefing .caution")) == [caution]
 }
 
 test "the map counts down to a neighborhood's last departure" {
