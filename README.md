@@ -107,10 +107,11 @@ drill's own village and trips, and its own storm's settings.
   given, and then it works from that minute. If anyone lives there, some family fits both its
   vehicle and its shelter, though the whole last load may not. No first trip can set out later and
   succeed, with any vehicle and shelter that are large enough, and if no time is given, no such trip
-  succeeds at all. Smaller vehicles and shelters are left out of that. "Cut off", "No room" and "No
-  route" are each given just when they apply, with the right size of family. That the minute to
-  leave the base is the last one, which stretch is named as closing, and the figure for the
-  shelter's room are only tested.
+  succeeds at all. Smaller vehicles and shelters are left out of that. If its shelter can't take
+  everyone there who can travel, no trip to one that can sets out as late. "Cut off", "No room" and
+  "No route" are each given just when they apply, with the right size of family. That the minute to
+  leave the base is the last one, which stretch is named as closing, and the figure that's shown for
+  the shelter's room are only tested.
 - **Keyframes** (storm.stet) are always in order, with at most one in any minute.
 
 A proof says nothing about a call that panics or never ends, so that the searches end is only

@@ -1,7 +1,9 @@
 import json
 import test_tabs { BrowserTab, open_blank_tab }
 import ./rules/drill { Drill, small_drill }
+import ./rules/example
 import ./rules/journey { Trip }
+import ./rules/village { Capacity }
 
 pub fn open_drill(saved: Drill) -> BrowserTab {
   tab = open_blank_tab()
@@ -23,4 +25,17 @@ pub fn enter(tab: BrowserTab, field: Str, text: Str) {
 
 pub fn saved(tab: BrowserTab) -> Drill {
   drill.from_text(tab.stored(:local, "drill") else "") else panic("no drill is saved")
+}
+
+// The id of a place in the example.
+pub fn site(name: Str) -> Int {
+  (example.san_isidro().village.places.first_where(it => it.name == name)
+    else panic("no {name}")).id
+}
+
+// The example with no trips, and a shelter that holds this many.
+pub fn unplanned_example(shelter: Str, holds: Capacity) -> Drill {
+  var made = Drill { ..example.san_isidro(), trips: [] }
+  made.village.place(site(shelter)).role = :shelter(holds)
+  made
 }

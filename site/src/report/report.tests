@@ -1,5 +1,5 @@
 import test_tabs { css, open_tab, role }
-import ../helpers { open_drill, open_small, scrub }
+import ../helpers { open_drill, open_small, scrub, unplanned_example }
 import ../rules/drill { small_drill }
 import ../rules/journey { trip }
 import ../rules/village { chapel, islet, ring_village, school, shore }
@@ -72,6 +72,13 @@ test "a last departure says when its shelter can't take the whole neighborhood" 
   expect tab.texts(css(".trip")) == ["Shore 9", "Shore 0"]
   expect tab.texts(css("#departures li"))[1]
     == "Shore 17:10 Truck to Chapel via Mill, before dark. Chapel has room for only 10 people from here."
+}
+
+test "a last departure goes to a shelter with room for everyone, if that's no earlier" {
+  expect open_drill(unplanned_example("Hill School", 20)).texts(css("#departures li"))[2..4] == [
+    "Baybay 15:19 Truck to Chapel via Riverside and Market, before the road closes at 15:36.",
+    "Riverside 16:59 Truck to Hill School via Bukid and Rice Mill, before the road closes at 17:38. It has to leave its base by 15:52, and wait here. Hill School has room for only 20 people from here.",
+  ]
 }
 
 test "a last departure names the families that are too large for it" {

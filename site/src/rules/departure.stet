@@ -6,7 +6,7 @@ import ./latest
 import ./network { Network }
 import ./roll { Roll }
 import ./travel { Link, are_joined, is_quickest }
-import ./village { Place, Vehicle, Village }
+import ./village { Family, Place, Vehicle, Village, people_in }
 
 pub data Departure {
   minute: Int,
@@ -37,15 +37,13 @@ pub fn last_departure(
 ) -> LastDeparture {
   claim is_last_departure(village, network, planned, home, result)
   claim gives_true_reason(village, network, planned, home, result)
+  claim if result is :by(found) { prefers_room(village, network, planned, home, found) }
 
   needed = places_needed(village, network, home) else return :no_route
 
   var best: Departure? = none, has_room = false
   for done, vehicle in Vehicle.all {
-    invariant if best is some(found) {
-      is_workable(village, network, home.id, found)
-        and counts(village, network, planned, home, found.vehicle, found.shelter)
-    }
+    invariant if best is some(found) { is_option(village, network, planned, home, found) }
 
     invariant every trip: Trip {
       if Int(trip.vehicle) < done
@@ -67,8 +65,59 @@ pub fn last_departure(
     best = option
   }
 
-  if best is some(found) { return :by(found) }
+  if best is some(found) {
+    return :by(with_room_for_all(village, network, planned, home, needed, found))
+  }
+
   if has_room { :cut_off(needed) } else { :no_room(needed) }
+}
+
+// A departure that's as late, and whose shelter has room for everyone who can travel, if there's
+// one.
+fn with_room_for_all(
+  village: Village,
+  network: Network,
+  planned: Roll,
+  home: Place,
+  needed: Int,
+  found: Departure,
+) -> Departure {
+  proved require is_least_enough(village, network, home, needed)
+  proved require is_option(village, network, planned, home, found)
+  claim result.minute >= found.minute and is_option(village, network, planned, home, result)
+  claim prefers_room(village, network, planned, home, result)
+
+  travelers = people_in(home.families().filter(family => family.size <= needed))
+  prove every family in home.families() {
+    (family.size <= needed) == can_travel(village, network, home.id, family)
+  }
+
+  prove travelers == travelers_in(village, network, home)
+  if found.room >= travelers { return found }
+  for done, vehicle in Vehicle.all {
+    invariant every trip: Trip {
+      if Int(trip.vehicle) < done
+          and trip.home == home.id
+          and counts(village, network, planned, home, trip.vehicle, trip.shelter)
+          and takes_all(village, network, planned, home, trip.shelter) {
+        is_no_later(village, network, trip, found.minute - 1)
+      }
+    }
+
+    goals = goals_for(village, network, planned, home, vehicle, needed)
+      .filter(goal => room_for(home.id, village.place(goal), planned) >= travelers)
+    prove every shelter: Int {
+      if counts(village, network, planned, home, vehicle, shelter)
+          and takes_all(village, network, planned, home, shelter) {
+        goals.has(shelter)
+      }
+    }
+
+    other = last_by(village, network, planned, vehicle, home.id, goals) else continue
+    if other.minute >= found.minute { return other }
+  }
+
+  found
 }
 
 // A time is no use to a family that wouldn't fit, so it has to suit the largest that can travel.
@@ -146,6 +195,7 @@ fn last_by(
   claim if result is some(found) {
     found.vehicle == vehicle
       and goals.has(found.shelter)
+      and found.room == room_for(home, village.place(found.shelter), planned)
       and is_workable(village, network, home, found)
   }
 
@@ -251,6 +301,57 @@ pub spec fn gives_true_reason(
     :no_room(needed) => has_way and not has_room and is_least_enough(village, network, home, needed)
     :no_route => not has_way and not has_room
   }
+}
+
+// If its shelter can't take everyone who can travel, no trip to one that can sets out as late.
+pub spec fn prefers_room(
+  village: Village,
+  network: Network,
+  planned: Roll,
+  home: Place,
+  found: Departure,
+) -> Bool {
+  takes_all(village, network, planned, home, found.shelter) or every trip: Trip {
+    if trip.home == home.id
+        and counts(village, network, planned, home, trip.vehicle, trip.shelter)
+        and takes_all(village, network, planned, home, trip.shelter) {
+      is_no_later(village, network, trip, found.minute - 1)
+    }
+  }
+}
+
+spec fn takes_all(
+  village: Village,
+  network: Network,
+  planned: Roll,
+  home: Place,
+  shelter: Int,
+) -> Bool {
+  village.find_place(shelter) is some(place)
+    and room_for(home.id, place, planned) >= travelers_in(village, network, home)
+}
+
+spec fn travelers_in(village: Village, network: Network, home: Place) -> Int {
+  home.families().filter(it => can_travel(village, network, home.id, it)).sum(it => Int(it.size))
+}
+
+spec fn can_travel(village: Village, network: Network, home: Int, family: Family) -> Bool {
+  any vehicle: Vehicle {
+    family.size <= village.setup(vehicle).seats and serves(village, network, vehicle, home)
+  }
+}
+
+// It works, with a vehicle and a shelter that are large enough.
+spec fn is_option(
+  village: Village,
+  network: Network,
+  planned: Roll,
+  home: Place,
+  found: Departure,
+) -> Bool {
+  is_workable(village, network, home.id, found)
+    and counts(village, network, planned, home, found.vehicle, found.shelter)
+    and found.room == room_for(home.id, village.place(found.shelter), planned)
 }
 
 // If anyone lives there, some family would have room both aboard and in the shelter.

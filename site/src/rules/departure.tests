@@ -6,7 +6,7 @@ import ./rehearsal { Rehearsal, rehearse }
 import ./samples { sample_count, sample_drill }
 import ./storm { Keyframe, Storm, keyframe, storm_of }
 import ./travel { link }
-import ./village { Family, chapel, islet, ring_village, school, shore, small_village }
+import ./village { Route, chapel, islet, ring_village, school, shore, small_village }
 import ./weather { Variation, Weather }
 
 fn last_from(village: Village, storm: Storm, home: Int) -> LastDeparture {
@@ -56,6 +56,35 @@ test "nor does one that the plan fills with other neighborhoods" {
   network = Network(village, Weather(easterly(), Variation {}))
   planned = rehearse([trip(:truck, 0, shore, school)]).at_end
   expect last_departure(village, network, planned, village.place(islet)) is :no_room(7)
+}
+
+test "of two equally late departures, the one with room for everyone is given, even by another vehicle" {
+  // On a calm day, both the truck and a boat take 30 minutes, to the school and to the chapel.
+  calm = storm_of([keyframe(0, 990, 10, 40, 10)])
+  var village = small_village()
+  village.routes.push(Route {
+    id: 15,
+    kind: :crossing,
+    from: shore,
+    to: chapel,
+    limit: 50,
+    minutes: 30,
+  })
+
+  village.setup(:first_boat).base = chapel
+  village.place(school).role = :shelter(13)
+  village.place(chapel).role = :shelter(14)
+  expect summary(last_from(village, calm, shore)) == (450, Vehicle.first_boat, chapel, none)
+
+  // A minute matters more than room.
+  village.route(15).minutes = 31
+  expect summary(last_from(village, calm, shore)) == (450, Vehicle.truck, school, none)
+
+  // A family that can't travel needs no room.
+  village.route(15).minutes = 30
+  village.place(shore).role =
+    :neighborhood(village.place(shore).families() + [Family { id: 26, name: "Faro", size: 11 }])
+  expect summary(last_from(village, calm, shore)) == (450, Vehicle.first_boat, chapel, none)
 }
 
 test "a neighborhood is cut off if no boat that's large enough can come in time" {
@@ -186,14 +215,26 @@ fn large_enough(village: Village, planned: Roll, home: Place, all: [Pairing]) ->
     }
   }
 
-  all.filter(pairing => {
-    others = planned.households.filter(it => {
-      it.home != home.id and it.whereabouts == :sheltered(pairing.shelter.id)
-    })
+  all.filter(
+    it => largest <= village.setup(it.vehicle).seats and it.has_room(planned, home, largest)
+  )
+}
 
-    largest <= village.setup(pairing.vehicle).seats
-      and largest + others.sum(it => Int(it.family.size)) <= pairing.shelter.capacity()
-  })
+fn Pairing.has_room(self, planned: Roll, home: Place, people: Int) -> Bool {
+  others = planned.households.filter(
+    it => it.home != home.id and it.whereabouts == :sheltered(@shelter.id)
+  )
+  people + others.sum(it => Int(it.family.size)) <= @shelter.capacity()
+}
+
+// Of the latest pairings, those with room for everyone who can travel, or all of them if none has.
+fn preferred(village: Village, planned: Roll, home: Place, usable: [Pairing]) -> List<Pairing> {
+  last = usable.filter_map(it => it.last).max()
+  latest = usable.filter(it => it.last == last)
+  travelers = home.families()
+    .filter(family => usable.any(it => family.size <= village.setup(it.vehicle).seats))
+  roomy = latest.filter(it => it.has_room(planned, home, travelers.sum(family => Int(family.size))))
+  if roomy.is_empty() { latest } else { roomy }
 }
 
 test "in villages with many ways, the last departure is what trying every minute and way gives" {
@@ -209,7 +250,7 @@ test "in villages with many ways, the last departure is what trying every minute
       match under.departure_of(home.id) {
         :by(found) => {
           expect found.minute == last
-          expect usable.any(it => {
+          expect preferred(drill.village, outlooks[0].rehearsal.at_end, home, usable).any(it => {
             (it.vehicle, it.shelter.id, it.last) == (found.vehicle, found.shelter, last)
           })
         }

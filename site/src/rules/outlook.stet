@@ -1,6 +1,6 @@
 // The plan is tried against four storms: the one that was drawn, and three that are worse.
 import ./clock
-import ./departure { LastDeparture, gives_true_reason, is_last_departure }
+import ./departure { LastDeparture, gives_true_reason, is_last_departure, prefers_room }
 import ./drill { Drill }
 import ./network { Network, links_in, shows_closings }
 import ./rehearsal { Rehearsal, are_fair, is_roll_of }
@@ -156,6 +156,11 @@ spec fn are_last_departures(
         home.id == id
           and is_last_departure(village, network, planned, home, last)
           and gives_true_reason(village, network, planned, home, last)
+          and if last is :by(found) {
+            prefers_room(village, network, planned, home, found)
+          } else {
+            true
+          }
       }
     }
 }
