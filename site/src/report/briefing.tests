@@ -1,6 +1,7 @@
 import test_tabs { css, open_tab }
-import ../helpers { open_drill, open_small }
-import ../rules/drill
+import ../helpers { open_drill, open_small, site }
+import ../rules/drill { Drill }
+import ../rules/example
 import ../rules/journey { trip }
 import ../rules/village { chapel, islet, school, shore }
 
@@ -50,6 +51,27 @@ test "a departure that works only the long way round says so, in the list and on
   tab.click("Briefing")
   expect tab.texts(css("section[aria-label='Latest workable departures'] tbody tr"))[0]
     .starts_with("Isla Puti 27 13:06 {words}")
+}
+
+// The road is a minute slower than the bridge beside it, and outlasts it.
+fn example_with_a_road_beside_the_bridge() -> Drill {
+  var made = example.san_isidro()
+  road = made.connect(:road, site("Riverside"), site("Market")) else panic("there's no road yet")
+  made.village.route(road).limit = 150
+  made.village.route(road).minutes = 16
+  made.trips[3].starts = 274
+  made
+}
+
+test "where a road and a bridge join the same two places, the sheet says which is taken" {
+  tab = open_drill(example_with_a_road_beside_the_bridge())
+  tab.click("Briefing")
+  by_bridge = "via Market (by the Riverside–Market bridge)"
+  expect tab.texts(css("section[aria-label='Trips'] tbody tr"))[3]
+    == "Truck 14:34 Riverside 15:11 Hill School {by_bridge} 15:40 Villar (7), Ramos (3)"
+  expect tab.texts(css("section[aria-label='Latest workable departures'] tbody tr"))[2].starts_with(
+    "Baybay 29 15:19 Truck to Hill School via Riverside and Market (by the Riverside–Market bridge), before"
+  )
 }
 
 test "an empty drill's briefing says that it's empty" {
