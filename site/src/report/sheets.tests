@@ -1,3 +1,4 @@
+import ../rules/model { Hop }
 import ../rules/outlook
 import ../rules/samples { sample_count, sample_drill }
 
@@ -17,3 +18,56 @@ test "each time on the sheet comes with its vehicle, its shelter and every place
     }
   }
 }
+
+// Every way that a driver could take some words to mean. They're those after a place's name, such
+// as " via Mill and Market (by the Mill–Market road)".
+fn ways_meant(village: Village, hops: [Hop], from: Int, to: Int, words: Str) -> List<List<Hop>> {
+  (places, routes) = words.cut_text(" (by the ")
+  stops = places.trim_prefix(" via ").replace(" and ", ", ")
+  model.ways(hops, from, to).filter(way => {
+    passed = way.filter(hop => hop.to != to).map(hop => Text(village.place(hop.to).name))
+    taken = way.map(hop => village.name_of(village.route(hop.route)))
+    passed.join(", ") == stops
+      and if routes is some(named) {
+        named.trim_suffix(")").split_text(" and the ").all(name => taken.has(name))
+      } else {
+        true
+      }
+  })
+}
+
+fn between(text: Str, before: Str, after: Str) -> Str? {
+  (try text.cut_text(before).1).cut_text(after).0
+}
+
+test "each way to a shelter on the sheet can be read in only one way, which stays open" {
+  set_time_limit(120s)
+  for seed in 0..sample_count {
+    drill = sample_drill(seed)
+    (village, outlooks) = (drill.village, outlook.outlooks(drill))
+    for i, row in errands(village, outlooks[0]) {
+      made = outlooks[0].rehearsal.journeys[i]
+      if made.outcome is not :completed { continue }
+      hops = model.hops_for(village, outlooks[0].weather, made.trip.vehicle)
+      words = row.shelter.trim_prefix(village.place(made.trip.shelter).name)
+      meant = ways_meant(village, hops, made.trip.home, made.trip.shelter, words)
+      expect meant.size == 1
+      expect model.follow(meant[0], made.trip.home, minute_of(row.sets_out)).has_arrived
+    }
+
+    for row in departures(village, outlooks) {
+      home = row.id.to_int() else panic("a row's id is its neighborhood's")
+      for i, cell in [row.as_drawn, row.earlier, row.wider, row.both] {
+        :by(found) = outlooks[i].departure_of(home) else continue
+        hops = model.hops_for(village, outlooks[i].weather, found.vehicle)
+        words = between(cell, " to {village.place(found.shelter).name}", ", before")
+          else panic("no way out")
+        meant = ways_meant(village, hops, home, found.shelter, words)
+        expect meant.size == 1
+        expect model.follow(meant[0], home, minute_of(cell[..5])).has_arrived
+      }
+    }
+  }
+}
+
+fn minute_of(time: Str) -> Int { clock.parse(time) else panic("{time} isn't a time") }
