@@ -121,12 +121,26 @@ pub fn family_list(families: [Family]) -> Text {
 }
 
 // Such as "Chapel via Mill and Market". The way that stays open may not be the usual one.
-pub fn destination(village: Village, shelter: Int, links: [Link]) -> Text {
-  name = village.place(shelter).name
-  if links.size < 2 { return name }
-  var stops = links[1..].map(link => Text(village.place(link.from).name))
-  last = stops.remove(stops.size - 1)
-  if stops.is_empty() { "{name} via {last}" } else { "{name} via {stops.join(", ")} and {last}" }
+pub fn destination(village: Village, place: Int, links: [Link]) -> Text {
+  "{village.place(place).name}{via(village, links)}{choice_of_routes(village, links)}"
+}
+
+fn via(village: Village, links: [Link]) -> Text {
+  if links.size < 2 { return "" }
+  " via {listed(links[1..].map(link => Text(village.place(link.from).name)))}"
+}
+
+// Where a road and a bridge join the same two places, the places don't say which is taken.
+fn choice_of_routes(village: Village, links: [Link]) -> Text {
+  chosen = links.map(link => village.route(link.route)).filter(route => village.has_twin(route))
+  if chosen.is_empty() { return "" }
+  " (by {chosen.map(route => "the {village.name_of(route)}").join(" and ")})"
+}
+
+// Such as "A, B and C".
+fn listed(items: [Text]) -> Text {
+  if items.size < 2 { return items.join("") }
+  "{items[..items.size - 1].join(", ")} and {items[items.size - 1]}"
 }
 
 // Such as "Baybay → Market → Chapel".

@@ -1,7 +1,6 @@
 import ./rules/outlook
 import ./rules/samples { sample_count, sample_drill }
-import ./rules/travel { link }
-import ./rules/village { chapel, mill, ring_village, school, shore }
+import ./rules/village { Route, chapel, mill, ring_village, school, shore }
 
 test "where there's no departure, the words rule out only families that no trip shelters" {
   set_time_limit(120s)
@@ -60,10 +59,36 @@ test "a departure's vehicle and shelter can take everyone, or else its words say
   expect kinds.size == 4
 }
 
+fn along(village: Village, routes: [Int], start: Int) -> List<Link> {
+  var way = List<Link>(), from = start
+  for id in routes {
+    route = village.route(id)
+    to = if route.from == from { route.to } else { route.from }
+    way.push(Link { route: id, from, to, minutes: 1, closes: 9 })
+    from = to
+  }
+
+  way
+}
+
 test "a shelter is named with each place on the way to it" {
   village = ring_village()
-  way = [link(shore, mill, 1, 9), link(mill, chapel, 1, 9), link(chapel, school, 1, 9)]
+  way = along(village, [11, 13, 15], shore)
   expect destination(village, school, way) == "School via Mill and Chapel"
   expect destination(village, school, way[1..]) == "School via Chapel"
   expect destination(village, school, way[2..]) == "School"
+}
+
+test "a way names its route only where the vehicle has a choice of two" {
+  var village = ring_village()
+  village.routes += [
+    Route { id: 16, kind: :bridge, from: mill, to: shore, limit: 70 },
+    Route { id: 17, kind: :crossing, from: mill, to: chapel, limit: 50 },
+    Route { id: 18, kind: :bridge, from: chapel, to: school, limit: 70 },
+  ]
+  expect destination(village, school, along(village, [11, 13, 18], shore))
+    == "School via Mill and Chapel (by the Shore–Mill road and the Chapel–School bridge)"
+  expect destination(village, mill, along(village, [16], shore))
+    == "Mill (by the Mill–Shore bridge)"
+  expect destination(village, chapel, along(village, [17], mill)) == "Chapel"
 }

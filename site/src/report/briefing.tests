@@ -70,7 +70,7 @@ test "where a road and a bridge join the same two places, the sheet says which i
   expect tab.texts(css("section[aria-label='Trips'] tbody tr"))[3]
     == "Truck 14:34 Riverside 15:11 Hill School {by_bridge} 15:40 Villar (7), Ramos (3)"
   expect tab.texts(css("section[aria-label='Latest workable departures'] tbody tr"))[2].starts_with(
-    "Baybay 29 15:19 Truck to Hill School via Riverside and Market (by the Riverside–Market bridge), before"
+    "Baybay 29 15:19 Truck to Hill School via Riverside and Market (by the Riverside–Market road), before"
   )
 }
 
