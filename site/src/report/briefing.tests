@@ -1,4 +1,4 @@
-import test_tabs { css, open_tab }
+import test_tabs { css, open_tab, role }
 import ../helpers { open_drill, open_small, site }
 import ../rules/drill { Drill }
 import ../rules/example
@@ -51,6 +51,23 @@ test "a departure that works only the long way round says so, in the list and on
   tab.click("Briefing")
   expect tab.texts(css("section[aria-label='Latest workable departures'] tbody tr"))[0]
     .starts_with("Isla Puti 27 13:06 {words}")
+}
+
+test "a last departure names its way in just when the usual one wouldn't get through" {
+  way_in = "Its way in from Chapel is via Market, Hill School and Rice Mill."
+  way_out = "Truck to Hill School via Rice Mill, before the road closes at"
+  wider = "{way_out} 17:22. {way_in} It has to leave its base by 15:41, and wait here."
+  both = "{way_out} 16:37. {way_in} It has to leave its base by 14:56, and wait here."
+
+  tab = open_tab("/")
+  tab.click(css("#trial-both"))
+  expect tab.texts(css("#departures li", showing: "way in")) == ["Bukid 16:16 {both}"]
+
+  tab.click(role(:button, "Bukid"))
+  expect tab.texts(css("#last-way p"))[1] == both
+
+  tab.click("Briefing")
+  expect tab.texts(css(".departures td", showing: "way in")) == ["17:01 {wider}", "16:16 {both}"]
 }
 
 // The road is a minute slower than the bridge beside it, and outlasts it.
