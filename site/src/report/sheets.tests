@@ -70,4 +70,45 @@ test "each way to a shelter on the sheet can be read in only one way, which stay
   }
 }
 
+test "a driver keeps each last departure by its way in, which is named just when a usual way would fail" {
+  set_time_limit(120s)
+  var named = 0
+  for seed in 0..sample_count {
+    drill = sample_drill(seed)
+    (village, outlooks) = (drill.village, outlook.outlooks(drill))
+    for row in departures(village, outlooks) {
+      home = row.id.to_int() else panic("a row's id is its neighborhood's")
+      for i, cell in [row.as_drawn, row.earlier, row.wider, row.both] {
+        :by(found) = outlooks[i].departure_of(home) else continue
+        base = village.setup(found.vehicle).base else panic("it has a base")
+        hops = model.hops_for(village, outlooks[i].weather, found.vehicle)
+        all = model.ways(hops, base, home)
+        usual =
+          all.filter(way => all.all(other => model.minutes_of(way) <= model.minutes_of(other)))
+        words = between(cell, "Its way in from {village.place(base).name} is", ".")
+        ways = if words is some(given) {
+          ways_meant(village, hops, base, home, given.trim_prefix(" direct"))
+        } else {
+          usual
+        }
+
+        // Unless told to come early, a driver sets off just in time to board.
+        boards = minute_of(cell[..5]) - model.boarding
+        starts = between(cell, "base by ", ",").map(time => minute_of(time))
+          else boards - model.minutes_of(ways[0])
+        for way in ways {
+          stop = model.follow(way, base, starts)
+          expect starts >= 0 and stop.has_arrived and stop.minute <= boards
+        }
+
+        if words is none { continue }
+        named += 1
+        expect ways.size == 1 and usual.any(way => not model.follow(way, base, starts).has_arrived)
+      }
+    }
+  }
+
+  expect named > 0
+}
+
 fn minute_of(time: Str) -> Int { clock.parse(time) else panic("{time} isn't a time") }
