@@ -66,10 +66,11 @@ Where it's silent, the rules are as follows.
 - **Each last departure takes its vehicle to be free,** so two may need the same one. The list, the
   briefing and a neighborhood's panel say so. A busy vehicle does count toward who is stranded.
 - **The lists say what a departure depends on:** its vehicle, shelter and way, and if the vehicle
-  would have to come early and wait, the last minute at which it can leave its base. They say when
-  that shelter can't take the whole neighborhood, and name any family that fits no vehicle. "Cut
-  off" and "No room" are about the largest family too, so they give its size, and say when smaller
-  ones may still get out.
+  would have to come early and wait, the last minute at which it can leave its base. They name its
+  way in from there just when a calm day's quickest way wouldn't get through, and where several are
+  equally quick, when any of them wouldn't. They say when the shelter can't take the whole
+  neighborhood, and name any family that fits no vehicle. "Cut off" and "No room" are about the
+  largest family too, so they give its size, and say when smaller ones may still get out.
 - **A way is given by every place that it passes.** Where a road and a bridge join the same two
   places, it says which is taken.
 - **An entry that's still being typed** may be lost on a reload.
@@ -106,14 +107,15 @@ drill's own village and trips, and its own storm's settings.
   reasons that are given are only tested.
 - **The latest workable departure** (latest.stet, departure.stet). A vehicle's first trip can set
   out at the minute that's given and succeed. It needs no wait, unless a minute to leave its base is
-  given, and then it works from that minute. If anyone lives there, some family fits both its
-  vehicle and its shelter, though the whole last load may not. No first trip can set out later and
-  succeed, with any vehicle and shelter that are large enough, and if no time is given, no such trip
-  succeeds at all. Smaller vehicles and shelters are left out of that. If its shelter can't take
-  everyone there who can travel, no trip to one that can sets out as late. "Cut off", "No room" and
-  "No route" are each given just when they apply, with the right size of family. That the minute to
-  leave the base is the last one, which stretch is named as closing, and the figure that's shown for
-  the shelter's room are only tested.
+  given, and then it works from that minute. It works by the way in that's given, and one is given
+  only if a calm day's quickest way would meet a closed route. If none is, it works by every one of
+  those. If anyone lives there, some family fits both its vehicle and its shelter, though the whole
+  last load may not. No first trip can set out later and succeed, with any vehicle and shelter that
+  are large enough, and if no time is given, no such trip succeeds at all. Smaller vehicles and
+  shelters are left out of that. If its shelter can't take everyone there who can travel, no trip to
+  one that can sets out as late. "Cut off", "No room" and "No route" are each given just when they
+  apply, with the right size of family. That the minute to leave the base is the last one, which
+  stretch is named as closing, and the figure that's shown for the shelter's room are only tested.
 - **Keyframes** (storm.stet) are always in order, with at most one in any minute.
 
 A proof says nothing about a call that panics or never ends, so that the searches end is only

@@ -70,10 +70,19 @@ fn last_trip(village: Village, found: Departure) -> Text {
     "dark"
   }
 
-  plan =
+  var words =
     "{found.vehicle.label} to {destination(village, found.shelter, found.way)}, before {limit}."
-  comes_by = found.comes_by else return plan
-  "{plan} It has to leave its base by {time_of_day(comes_by)}, and wait here."
+  if found.way_in is some(links) { words += " {way_in(village, links)}" }
+  if found.comes_by is some(minute) {
+    words += " It has to leave its base by {time_of_day(minute)}, and wait here."
+  }
+
+  words
+}
+
+fn way_in(village: Village, links: [Link]) -> Text {
+  places = if links.size == 1 { " direct" } else { via(village, links) }
+  "Its way in from {village.place(links[0].from).name} is{places}{choice_of_routes(village, links)}."
 }
 
 // A last departure has room for any one family that can travel, which may not be everyone.

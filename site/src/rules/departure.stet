@@ -5,7 +5,7 @@ import ./journey { Trip, boarding_minutes, loaded_at, would_succeed }
 import ./latest
 import ./network { Network }
 import ./roll { Roll }
-import ./travel { Link, are_joined, is_quickest }
+import ./travel { Link, are_joined, is_quickest, is_usual, stays_open }
 import ./village { Family, Place, Vehicle, Village, people_in }
 
 pub data Departure {
@@ -15,6 +15,8 @@ pub data Departure {
   // The places in that shelter that the plan doesn't give to other neighborhoods.
   room: Int,
   way: List<Link>,
+  // The way from its base, if one that's quickest on a calm day wouldn't get through.
+  way_in: List<Link>?,
   // If the way in closes sooner, the vehicle has to leave its base by this minute, and then wait.
   comes_by: Int?,
 }
@@ -236,17 +238,19 @@ fn last_by(
   last_start = (try latest.last_chance(links, base, [home], due: needed_by)).leaves
   way_in = try travel.open_way(links, base, home, last_start)
   waits = needed_by - travel.drive(way_in, last_start).ends
+  spec to_home = way_in
   found = Departure {
     minute: chance.leaves,
     vehicle,
     shelter: chance.goal,
     room: room_for(home, village.place(chance.goal), planned),
     way: chance.way,
+    way_in: if travel.usual_way_may_close(links, base, home, last_start) { way_in } else { none },
     comes_by: if waits > 0 { last_start } else { none },
   }
 
   spec trip = Trip { id: 0, vehicle, starts: last_start, home, shelter: found.shelter, waits }
-  prove is_trip_for(village, network, home, found, trip, way_in)
+  prove is_trip_for(village, network, home, found, trip, to_home)
   found
 }
 
@@ -467,11 +471,27 @@ spec fn is_trip_for(
     and village.setup(trip.vehicle).base is some(base)
     and is_quickest(network.links_for(trip.vehicle), to_home, base, home, trip.starts)
     and loaded_at(trip, trip.starts, to_home) == found.minute
+    and gives_way_in(network.links_for(trip.vehicle), base, found, trip, to_home)
     and if found.comes_by is some(starts) {
       trip.starts == starts and trip.waits > 0
     } else {
       trip.waits == 0
     }
+}
+
+// The way in is given just when a usual way would close. Otherwise, any of those will do.
+spec fn gives_way_in(links: [Link], base: Int, found: Departure, trip: Trip, to_home: [Link]) -> Bool {
+  if found.way_in is some(given) {
+    return given == to_home and any usual: List<Link> {
+      is_usual(links, usual, base, trip.home) and not stays_open(usual, trip.starts)
+    }
+  }
+
+  every usual: List<Link> {
+    if is_usual(links, usual, base, trip.home) {
+      stays_open(usual, trip.starts) and loaded_at(trip, trip.starts, usual) == found.minute
+    }
+  }
 }
 
 // No way lets this trip succeed and set out after the minute `last`, or at all if that's none.

@@ -37,6 +37,7 @@ test "the stretch that's named is the one with no time to spare, and not the fir
     shelter: 3,
     room: 9,
     way,
+    way_in: none,
     comes_by: none,
   }.bottleneck() == way[1]
 }

@@ -101,7 +101,8 @@ pub fn drive(way: [Link], leaves: Int) -> Drive {
   Drive { stretches, ends: now, halt: none }
 }
 
-data Reached { minute: Int, way: List<Link> }
+// `is_caught` says that the storm would close this way too soon.
+data Reached { minute: Int, way: List<Link>, is_caught: Bool }
 
 // The quickest way that will stay open, if there is one.
 pub fn open_way(links: [Link], from: Int, to: Int, leaves: Int) -> List<Link>? {
@@ -123,15 +124,34 @@ pub fn usual_way(links: [Link], from: Int, to: Int) -> List<Link>? {
   quickest(links, from, to, 0, :calm)
 }
 
+// It's one of the quickest ways on a calm day.
+pub spec fn is_usual(links: [Link], way: [Link], from: Int, to: Int) -> Bool {
+  leads(links, way, from, to) and every other: List<Link> {
+    if leads(links, other, from, to) { time_taken(way) <= time_taken(other) }
+  }
+}
+
+// Whether a driver who goes as on a calm day may meet a closed route. Where several ways are
+// equally quick, there's no telling which that driver would take.
+pub fn usual_way_may_close(links: [Link], from: Int, to: Int, leaves: Int) -> Bool {
+  claim result == any way: List<Link> {
+    is_usual(links, way, from, to) and not stays_open(way, leaves)
+  }
+
+  way = quickest(links, from, to, leaves, :unlucky) else return false
+  drive(way, leaves).halt is not none
+}
+
 pub spec fn is_no_slower(found: List<Link>?, other: [Link]) -> Bool {
   found is some(way) and time_taken(way) <= time_taken(other)
 }
 
-// Nothing closes on a calm day.
-type Day = calm | stormy
+// Nothing closes on a calm day. On an unlucky one the driver chooses as if it were calm, and of
+// equally quick ways, takes one that closes.
+type Day = calm | stormy | unlucky
 
 spec fn will_do(links: [Link], way: [Link], from: Int, to: Int, leaves: Int, day: Day) -> Bool {
-  leads(links, way, from, to) and (day == :calm or stays_open(way, leaves))
+  leads(links, way, from, to) and (day != :stormy or stays_open(way, leaves))
 }
 
 // Routes never reopen, so it's always best to reach a place as early as possible.
@@ -141,8 +161,14 @@ fn quickest(links: [Link], from: Int, to: Int, leaves: Int, day: Day) -> List<Li
     if will_do(links, other, from, to, leaves, day) { is_no_slower(result, other) }
   }
 
+  claim every other: List<Link> {
+    if day == :unlucky and leads(links, other, from, to) and not stays_open(other, leaves) {
+      result is some(way) and (time_taken(way) < time_taken(other) or not stays_open(way, leaves))
+    }
+  }
+
   var best = Map<Int, Reached>()
-  best[from] = Reached { minute: leaves, way: [] }
+  best[from] = Reached { minute: leaves, way: [], is_caught: false }
 
   // Every entry is a way that really works, and the passes stop when no link can better one.
   while improve(edit best, links, from, leaves, day) {}
@@ -155,10 +181,18 @@ fn quickest(links: [Link], from: Int, to: Int, leaves: Int, day: Day) -> List<Li
     none_is_quicker(links, best, other, from, to, leaves, day)
   }
 
+  prove every other: List<Link> {
+    if day == :unlucky and leads(links, other, from, to) and not stays_open(other, leaves) {
+      is_caught_by(best, to, leaves + time_taken(other))
+    }
+  } by {
+    none_is_unluckier(links, best, other, from, to, leaves, day)
+  }
+
   best.get(to)?.way
 }
 
-// Works forward along each link, and returns whether that reached any place sooner.
+// Works forward along each link, and returns whether that changed the way to any place.
 fn improve(edit best: Map<Int, Reached>, links: [Link], from: Int, leaves: Int, day: Day) -> Bool {
   proved require all_real(links, best, from, leaves, day) and is_reached_by(best, from, leaves)
   claim all_real(links, best, from, leaves, day) and is_reached_by(best, from, leaves)
@@ -168,10 +202,15 @@ fn improve(edit best: Map<Int, Reached>, links: [Link], from: Int, leaves: Int, 
   for link in links {
     start = best.get(link.from) else continue
     minute = start.minute + link.minutes
-    if day == :stormy and minute > link.closes { continue }
-    if best.get(link.to) is some(known) and known.minute <= minute { continue }
+    is_caught = start.is_caught or minute > link.closes
+    if day == :stormy and is_caught { continue }
+    if best.get(link.to) is some(known) {
+      wins_a_tie = day == :unlucky and is_caught and not known.is_caught
+      if known.minute < minute or (known.minute == minute and not wins_a_tie) { continue }
+    }
+
     proof goes_on(links, start.way, link, from, leaves)
-    best[link.to] = Reached { minute, way: start.way + [link] }
+    best[link.to] = Reached { minute, way: start.way + [link], is_caught }
     has_improved = true
   }
 
@@ -183,6 +222,7 @@ spec fn all_real(links: [Link], best: Map<Int, Reached>, from: Int, leaves: Int,
   every place, reached in best {
     will_do(links, reached.way, from, place, leaves, day)
       and reached.minute == leaves + time_taken(reached.way)
+      and reached.is_caught == not stays_open(reached.way, leaves)
   }
 }
 
@@ -190,10 +230,20 @@ spec fn is_reached_by(best: Map<Int, Reached>, place: Int, minute: Int) -> Bool 
   best.get(place) is some(reached) and reached.minute <= minute
 }
 
+// A way that closes, and gets there at this minute, wouldn't replace the one that's known.
+spec fn is_caught_by(best: Map<Int, Reached>, place: Int, minute: Int) -> Bool {
+  best.get(place) is some(reached)
+    and (reached.minute < minute or (reached.minute == minute and reached.is_caught))
+}
+
 // This link offers nothing better than what's known.
 spec fn is_settled(best: Map<Int, Reached>, link: Link, day: Day) -> Bool {
   start = best.get(link.from) else return true
   minute = start.minute + link.minutes
+  if day == :unlucky and (start.is_caught or minute > link.closes) {
+    return is_caught_by(best, link.to, minute)
+  }
+
   (day == :stormy and minute > link.closes) or is_reached_by(best, link.to, minute)
 }
 
@@ -228,9 +278,8 @@ proof fn goes_on(links: [Link], way: [Link], link: Link, from: Int, leaves: Int)
     leads(links, way + [link], from, link.to)
   }
 
-  claim if stays_open(way, leaves) and leaves + time_taken(way) + link.minutes <= link.closes {
-    stays_open(way + [link], leaves)
-  }
+  claim stays_open(way + [link], leaves)
+    == (stays_open(way, leaves) and leaves + time_taken(way) + link.minutes <= link.closes)
 
   if way.first() is some(first) {
     goes_on(links, way[1..], link, first.to, leaves + first.minutes)
@@ -254,5 +303,28 @@ proof fn none_is_quicker(
 
   if way.first() is some(first) {
     none_is_quicker(links, best, way[1..], first.to, to, leaves + first.minutes, day)
+  }
+}
+
+// Nor, on an unlucky day, does a longer way that closes.
+proof fn none_is_unluckier(
+  links: [Link],
+  best: Map<Int, Reached>,
+  way: [Link],
+  from: Int,
+  to: Int,
+  leaves: Int,
+  day: Day,
+) {
+  require every link in links { is_settled(best, link, day) }
+  claim if day == :unlucky
+      and is_reached_by(best, from, leaves)
+      and leads(links, way, from, to)
+      and (is_caught_by(best, from, leaves) or not stays_open(way, leaves)) {
+    is_caught_by(best, to, leaves + time_taken(way))
+  }
+
+  if way.first() is some(first) {
+    none_is_unluckier(links, best, way[1..], first.to, to, leaves + first.minutes, day)
   }
 }

@@ -43,6 +43,15 @@ test "a driver goes the long way round once the short way won't last" {
   expect usual_way(links, 0, 2) == [short]
 }
 
+test "of two ways that are equally quick on a calm day, either may be the one that closes" {
+  (direct, out, back) = (link(0, 2, 30, 480), link(0, 1, 10, 50), link(1, 2, 20, 480))
+  for links in [[direct, out, back], [back, out, direct]] {
+    expect not usual_way_may_close(links, 0, 2, 40) and usual_way_may_close(links, 0, 2, 41)
+  }
+
+  expect not usual_way_may_close([link(0, 2, 29, 480), out, back], 0, 2, 41)
+}
+
 test "no way that stays open is quicker than the one that's found" (
   sketch: Sketch,
   from: Stop,
