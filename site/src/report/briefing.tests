@@ -1,4 +1,4 @@
-import test_tabs { css, open_tab, role }
+import test_tabs { BrowserTab, css, open_tab, role }
 import ../helpers { open_drill, open_small, site }
 import ../rules/drill { Drill }
 import ../rules/example
@@ -89,6 +89,58 @@ test "where a road and a bridge join the same two places, the sheet says which i
   expect tab.texts(css("section[aria-label='Latest workable departures'] tbody tr"))[2].starts_with(
     "Baybay 29 15:19 Truck to Hill School via Riverside and Market (by the Riverside–Market road), before"
   )
+}
+
+// The rows under each of the three worse storms, or the words that say that there are none.
+fn detours(tab: BrowserTab) -> List<List<Text>> {
+  ["earlier", "wider", "both"].map(storm => tab.texts(css("#detours-{storm} :is(tbody tr, p)")))
+}
+
+const no_detours: List<Text> = ["No detours."]
+
+test "the sheet gives both of a trip's ways, and its detour in a worse storm, whichever is shown" {
+  tab = open_tab("/")
+  for shown in ["as_drawn", "earlier", "wider", "both"] {
+    tab.click(css("#trial-{shown}"))
+    tab.click("Briefing")
+    expect tab.texts(css("section[aria-label='Trips'] tbody tr"))[3]
+      == "Truck 14:38 Riverside via Market 15:15 Hill School via Market 15:44 Villar (7), Ramos (3)"
+    expect tab.texts(css("section[aria-label='Detours'] h4"))
+      == ["45 min earlier", "20% wider", "Earlier and wider"]
+    expect detours(tab) == [
+      no_detours,
+      no_detours,
+      ["Truck 14:38 Riverside via Market Hill School via Bukid and Rice Mill 15:54"],
+    ]
+    tab.click("Close")
+  }
+}
+
+test "a trip's way in may be the long way round, and one that fails in a worse storm is no detour" {
+  var late = Drill {
+    ..example.san_isidro(),
+    trips: [trip(:truck, 360, site("Riverside"), site("Hill School"))],
+  }
+
+  late.village.setup(:truck).base = site("Hill School")
+  tab = open_drill(late)
+  tab.click("Briefing")
+  expect tab.texts(css("section[aria-label='Trips'] tbody tr")) == [
+    "Truck 16:00 Riverside via Rice Mill and Bukid 16:49 Hill School via Bukid and Rice Mill 17:28 Mercado (5), Aquino (6), Tan (4)",
+  ]
+  expect detours(tab) == [no_detours, no_detours, no_detours]
+}
+
+test "taking the road in place of the bridge beside it is a detour" {
+  tab = open_drill(example_with_a_road_beside_the_bridge())
+  tab.click("Briefing")
+  expect detours(tab) == [
+    no_detours,
+    no_detours,
+    [
+      "Truck 14:34 Riverside via Market (by the Riverside–Market bridge) Hill School via Market (by the Riverside–Market road) 15:41",
+    ],
+  ]
 }
 
 test "an empty drill's briefing says that it's empty" {
