@@ -111,4 +111,40 @@ test "a driver keeps each last departure by its way in, which is named just when
   expect named > 0
 }
 
+// The ways to the neighborhood and to the shelter that the sheet gives for a trip in one storm.
+fn printed_ways(village: Village, outlooks: [Outlook], trip: Int) -> (Text, Text) {
+  row = errands(village, outlooks[0]).first_where(it => it.id == "{trip}")
+    else panic("each trip has a row")
+  (row.home, row.shelter)
+}
+
+// Takes the one way that some words give to a place, and returns the minute at which it gets there.
+fn drive_by(village: Village, hops: [Hop], from: Int, to: Int, words: Str, leaves: Int) -> Int {
+  expect words.starts_with(village.place(to).name)
+  meant = ways_meant(village, hops, from, to, words.trim_prefix(village.place(to).name))
+  expect meant.size == 1
+  stop = model.follow(meant[0], from, leaves)
+  expect stop.has_arrived
+  stop.minute
+}
+
+test "a driver who follows the sheet's ways for a storm makes each trip that succeeds in it" {
+  set_time_limit(120s)
+  for seed in 0..sample_count {
+    drill = sample_drill(seed)
+    (village, outlooks) = (drill.village, outlook.outlooks(drill))
+    for under in outlooks {
+      for made in under.rehearsal.journeys.filter(it => it.outcome is :completed) {
+        trip = made.trip
+        hops = model.hops_for(village, under.weather, trip.vehicle)
+        (way_in, way_out) = printed_ways(village, outlooks, trip.id)
+        from = made.fetching.first()?.link.from else trip.home
+        comes = drive_by(village, hops, from, trip.home, way_in, made.starts)
+        leaves = comes + trip.waits + model.boarding
+        expect drive_by(village, hops, trip.home, trip.shelter, way_out, leaves) == made.ends
+      }
+    }
+  }
+}
+
 fn minute_of(time: Str) -> Int { clock.parse(time) else panic("{time} isn't a time") }
