@@ -71,6 +71,8 @@ Where it's silent, the rules are as follows.
   equally quick, when any of them wouldn't. They say when the shelter can't take the whole
   neighborhood, and name any family that fits no vehicle. "Cut off" and "No room" are about the
   largest family too, so they give its size, and say when smaller ones may still get out.
+- **The briefing gives both ways of each trip that succeeds** as drawn. Under each worse storm,
+  "Detours" lists every trip that succeeds there by other routes, or that succeeds only there.
 - **A way is given by every place that it passes.** Where a road and a bridge join the same two
   places, it says which is taken.
 - **An entry that's still being typed** may be lost on a reload.

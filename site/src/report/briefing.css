@@ -10,9 +10,11 @@ header {
 
 h2 { margin: 0; font-size: 1.5rem; }
 h3 { margin: 1rem 0 0.4rem; font-size: 1.1rem; break-after: avoid; }
-h4 { margin: 0 0 0.3rem; font-size: 0.95rem; }
+h4 { margin: 0 0 0.3rem; font-size: 0.95rem; break-after: avoid; }
 
 .caution { margin: 0.4rem 0 0; }
+.detours { margin-top: 0.7rem; }
+section p { margin: 0; }
 
 .storms {
   display: grid;

@@ -2,7 +2,7 @@
 import icons { Icon }
 import extra/data_table { Column, column }
 import widgets/dialog { Dialog }
-import ../rules/outlook { Trial }
+import ../rules/outlook { Outlook, Trial }
 import ../state/document
 import ../state/results
 import ../wording
@@ -33,6 +33,7 @@ pub view Briefing(on.close) {
     <p class="muted caution">{wording.last_load_caution}</p>
     if document.village.population() > 0 { <StrandedByStorm/> }
     <Errands/>
+    <Detours/>
     <ByStorm
       title="When routes close"
       subject="Route"
@@ -87,4 +88,38 @@ view Errands() {
     <h3>"Trips, with the storm as drawn"</h3>
     <data_table.Table table={@table} label="Trips" empty="No trips are planned yet."/>
   </section>
+}
+
+view Detours() {
+  <section aria-label="Detours">
+    <h3>"Detours"</h3>
+    <p class="muted">
+      "In a worse storm, these ways take the place of those above. A way with no “via” is direct."
+    </p>
+    for outlook in results.outlooks {
+      if outlook.trial != :as_drawn { <DetoursUnder outlook={outlook}/> }
+    }
+  </section>
+}
+
+view DetoursUnder(outlook: Outlook) {
+  live storm = outlook.trial.label(document.current.worse)
+  live rows = sheets.detours(document.village, results.outlooks[Int(Trial.as_drawn)], outlook)
+  live columns = [
+    plain_column("vehicle", "Vehicle"),
+    plain_column("starts", "Planned start"),
+    plain_column("home", "Picks up in"),
+    plain_column("shelter", "Shelter"),
+    plain_column("arrives", "Arrives"),
+  ]
+  live table = data_table.table(@rows, row => row.id, @columns, is_paged: false)
+
+  <div id="detours-{outlook.trial.name}" class="detours">
+    <h4>{@storm}</h4>
+    if @rows.is_empty() {
+      <p>"No detours."</p>
+    } else {
+      <data_table.Table table={@table} label="Detours: {@storm}"/>
+    }
+  </div>
 }

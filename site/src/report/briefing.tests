@@ -34,7 +34,7 @@ test "the briefing sets the four storms side by side" {
     "Mill–Chapel road 90 km/h Stays open Stays open Stays open Stays open",
   ]
   expect tab.texts(css("section[aria-label='Trips'] tbody tr")) == [
-    "Truck 10:05 Shore 10:45 Chapel via Mill 11:35 Abad (6), Cruz (3)",
+    "Truck 10:05 Shore via Mill 10:45 Chapel via Mill 11:35 Abad (6), Cruz (3)",
     "Boat 1 10:20 Islet 11:00 School 11:30 Diaz (4)",
     "Boat 2 13:20 Islet – School – Called off. The Islet–School crossing closes at 11:39.",
   ]
@@ -85,7 +85,7 @@ test "where a road and a bridge join the same two places, the sheet says which i
   tab.click("Briefing")
   by_bridge = "via Market (by the Riverside–Market bridge)"
   expect tab.texts(css("section[aria-label='Trips'] tbody tr"))[3]
-    == "Truck 14:34 Riverside 15:11 Hill School {by_bridge} 15:40 Villar (7), Ramos (3)"
+    == "Truck 14:34 Riverside {by_bridge} 15:11 Hill School {by_bridge} 15:40 Villar (7), Ramos (3)"
   expect tab.texts(css("section[aria-label='Latest workable departures'] tbody tr"))[2].starts_with(
     "Baybay 29 15:19 Truck to Hill School via Riverside and Market (by the Riverside–Market road), before"
   )
@@ -141,6 +141,16 @@ test "taking the road in place of the bridge beside it is a detour" {
       "Truck 14:34 Riverside via Market (by the Riverside–Market bridge) Hill School via Market (by the Riverside–Market road) 15:41",
     ],
   ]
+}
+
+test "a detour gives the trip's planned start, though it's held up behind another" {
+  var drill = example.san_isidro()
+  drill.trips[3].starts = 210
+  tab = open_drill(drill)
+  tab.click("Briefing")
+  expect tab.texts(css("section[aria-label='Trips'] tbody tr"))[3].starts_with("Truck 14:34")
+  expect detours(tab)[2]
+    == ["Truck 13:30 Riverside via Market Hill School via Bukid and Rice Mill 15:50"]
 }
 
 test "an empty drill's briefing says that it's empty" {

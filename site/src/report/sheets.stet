@@ -1,6 +1,7 @@
 // The rows of the briefing's tables, as the text that's printed.
 import fields
 import ../rules/clock { time_of_day }
+import ../rules/journey { Journey }
 import ../rules/outlook { Outlook }
 import ../rules/village { Village, people_in }
 import ../wording
@@ -27,8 +28,11 @@ pub data Errand {
   aboard: Text,
 }
 
+pub data Detour { id: Text, vehicle: Text, starts: Text, home: Text, shelter: Text, arrives: Text }
+
 pub Comparison is fields.Fields
 pub Errand is fields.Fields
+pub Detour is fields.Fields
 
 fn compare(id: Int, name: Str, note: Str, cells: [Text]) -> Comparison {
   [as_drawn, earlier, wider, both] = cells else panic("there are four storms")
@@ -61,14 +65,14 @@ pub fn errands(village: Village, under: Outlook) -> List<Errand> {
   under.rehearsal.journeys.map(made => {
     passengers = under.rehearsal.passengers_of(made.trip.id)
     is_useful = made.outcome is :completed and not passengers.is_empty()
-    way = if made.outcome is :completed { made.carrying.map(it => it.link) } else { [] }
+    (home, shelter) = ways_of(village, made)
     Errand {
       id: "{made.trip.id}",
       vehicle: made.trip.vehicle.label,
       starts: time_of_day(made.starts),
-      home: village.place(made.trip.home).name,
+      home,
       sets_out: if made.sets_out is some(minute) { time_of_day(minute) } else { "–" },
-      shelter: wording.destination(village, made.trip.shelter, way),
+      shelter,
       arrives: if made.outcome is :completed { time_of_day(made.ends) } else { "–" },
       aboard: if is_useful {
         wording.family_list(passengers)
@@ -77,4 +81,31 @@ pub fn errands(village: Village, under: Outlook) -> List<Errand> {
       },
     }
   })
+}
+
+pub fn detours(village: Village, as_drawn: Outlook, under: Outlook) -> List<Detour> {
+  under.detours(as_drawn).map(made => {
+    (home, shelter) = ways_of(village, made)
+    Detour {
+      id: "{made.trip.id}",
+      vehicle: made.trip.vehicle.label,
+      starts: time_of_day(made.trip.starts),
+      home,
+      shelter,
+      arrives: time_of_day(made.ends),
+    }
+  })
+}
+
+// A trip's neighborhood and its shelter, each with the way there if the trip succeeds.
+fn ways_of(village: Village, made: Journey) -> (Text, Text) {
+  (home, shelter) = (made.trip.home, made.trip.shelter)
+  if made.outcome is not :completed {
+    return (village.place(home).name, village.place(shelter).name)
+  }
+
+  (
+    wording.destination(village, home, made.fetching.map(it => it.link)),
+    wording.destination(village, shelter, made.carrying.map(it => it.link)),
+  )
 }

@@ -112,10 +112,20 @@ test "a driver keeps each last departure by its way in, which is named just when
 }
 
 // The ways to the neighborhood and to the shelter that the sheet gives for a trip in one storm.
-fn printed_ways(village: Village, outlooks: [Outlook], trip: Int) -> (Text, Text) {
-  row = errands(village, outlooks[0]).first_where(it => it.id == "{trip}")
+fn printed_ways(village: Village, as_drawn: Outlook, under: Outlook, trip: Int) -> (Text, Text) {
+  row = errands(village, as_drawn).first_where(it => it.id == "{trip}")
     else panic("each trip has a row")
-  (row.home, row.shelter)
+  detour = detours(village, as_drawn, under).first_where(it => it.id == row.id) else {
+    expect row.arrives != "–"
+    return (row.home, row.shelter)
+  }
+
+  // A detour is listed only if the trip's own row won't do.
+  expect row.arrives == "–"
+    or (row.home, row.shelter) != (detour.home, detour.shelter)
+    or under.rehearsal.journey_of(trip)?.fetching.first()?.link.from
+      != as_drawn.rehearsal.journey_of(trip)?.fetching.first()?.link.from
+  (detour.home, detour.shelter)
 }
 
 // Takes the one way that some words give to a place, and returns the minute at which it gets there.
@@ -137,7 +147,7 @@ test "a driver who follows the sheet's ways for a storm makes each trip that suc
       for made in under.rehearsal.journeys.filter(it => it.outcome is :completed) {
         trip = made.trip
         hops = model.hops_for(village, under.weather, trip.vehicle)
-        (way_in, way_out) = printed_ways(village, outlooks, trip.id)
+        (way_in, way_out) = printed_ways(village, outlooks[0], under, trip.id)
         from = made.fetching.first()?.link.from else trip.home
         comes = drive_by(village, hops, from, trip.home, way_in, made.starts)
         leaves = comes + trip.waits + model.boarding

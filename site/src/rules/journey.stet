@@ -240,6 +240,11 @@ fn play_out(trip: Trip, starts: Int, to_home: [Link], to_shelter: [Link]) -> Jou
   Journey { ..so_far, ends: carry.ends, outcome, sets_out, carrying: carry.stretches }
 }
 
+// The ids of the routes that it takes to the neighborhood, and of those that it takes from there.
+pub fn Journey.routes(self) -> (List<Int>, List<Int>) {
+  (@fetching.map(it => it.link.route), @carrying.map(it => it.link.route))
+}
+
 // Where a vehicle is, given the journeys of its track. It's nowhere if it has no base.
 pub fn position(village: Village, vehicle: Vehicle, journeys: [Journey], minute: Int) -> Point? {
   stretches =

@@ -2,6 +2,7 @@
 import ./clock
 import ./departure { LastDeparture, gives_true_reason, is_last_departure, prefers_room }
 import ./drill { Drill }
+import ./journey { Journey }
 import ./network { Network, links_in, shows_closings }
 import ./rehearsal { Rehearsal, are_fair, is_roll_of }
 import ./roll { Roll }
@@ -101,6 +102,14 @@ pub fn Outlook.last_minute_of(self, home: Int) -> Int? {
 // Those that have no departure at all come first.
 pub fn Outlook.by_urgency(self, homes: [Place]) -> List<Place> {
   homes.sorted_by(home => @last_minute_of(home.id) else -1)
+}
+
+// The trips that succeed under this storm by other routes than as drawn, or that succeed only here.
+pub fn Outlook.detours(self, as_drawn: Outlook) -> List<Journey> {
+  @rehearsal.journeys.filter(made => {
+    drawn = as_drawn.rehearsal.journey_of(made.trip.id) else panic("each storm tries every trip")
+    made.outcome is :completed and (drawn.outcome is not :completed or drawn.routes() != made.routes())
+  })
 }
 
 pub fn Outlook.people_stranded(self) -> Int {
