@@ -153,6 +153,30 @@ test "a detour gives the trip's planned start, though it's held up behind anothe
     == ["Truck 13:30 Riverside via Market Hill School via Bukid and Rice Mill 15:50"]
 }
 
+test "the sheet says how far a trip goes before it's called off, if a later one succeeds from there" {
+  // As drawn, the truck is caught on the road from Baybay. An earlier storm closes that road before
+  // the truck gets to it, which leaves it free to go on to Bukid.
+  hill = site("Hill School")
+  trips = [trip(:truck, 270, site("Baybay"), hill), trip(:truck, 280, site("Bukid"), hill)]
+  tab = open_drill(Drill { ..example.san_isidro(), trips })
+  tab.click("Briefing")
+  saved: List<Text> = [
+    "Truck 14:40 Bukid Hill School via Rice Mill 15:46",
+    "Truck's 14:30 trip to Baybay is called off, and goes only as far as Riverside via Market. From there it starts for Bukid at 14:57.",
+  ]
+  expect detours(tab) == [saved, no_detours, saved]
+}
+
+test "it does so for the storm as drawn too" {
+  hill = site("Hill School")
+  trips = [trip(:truck, 320, site("Baybay"), hill), trip(:truck, 330, site("Bukid"), hill)]
+  tab = open_drill(Drill { ..example.san_isidro(), trips })
+  tab.click("Briefing")
+  expect tab.texts(css("section[aria-label='Trips'] > p")) == [
+    "Truck's 15:20 trip to Baybay is called off, and goes only as far as Riverside via Market. From there it starts for Bukid at 15:47.",
+  ]
+}
+
 test "an empty drill's briefing says that it's empty" {
   tab = open_drill(drill.blank())
   tab.click("Briefing")
