@@ -1,6 +1,7 @@
 import ../rules/model { Hop }
 import ../rules/outlook
 import ../rules/samples { sample_count, sample_drill }
+import ../rules/village { Vehicle }
 
 test "each time on the sheet comes with its vehicle, its shelter and every place on its way" {
   set_time_limit(120s)
@@ -111,21 +112,23 @@ test "a driver keeps each last departure by its way in, which is named just when
   expect named > 0
 }
 
-// The ways to the neighborhood and to the shelter that the sheet gives for a trip in one storm.
-fn printed_ways(village: Village, as_drawn: Outlook, under: Outlook, trip: Int) -> (Text, Text) {
-  row = errands(village, as_drawn).first_where(it => it.id == "{trip}")
-    else panic("each trip has a row")
-  detour = detours(village, as_drawn, under).first_where(it => it.id == row.id) else {
-    expect row.arrives != "–"
-    return (row.home, row.shelter)
+// The row that the sheet has for a trip in one storm, which is its detour if it has one.
+fn printed_row(village: Village, as_drawn: Outlook, under: Outlook, trip: Int) -> Detour {
+  if detours(village, as_drawn, under).first_where(it => it.id == "{trip}") is some(detour) {
+    return detour
   }
 
-  // A detour is listed only if the trip's own row won't do.
-  expect row.arrives == "–"
-    or (row.home, row.shelter) != (detour.home, detour.shelter)
-    or under.rehearsal.journey_of(trip)?.fetching.first()?.link.from
-      != as_drawn.rehearsal.journey_of(trip)?.fetching.first()?.link.from
-  (detour.home, detour.shelter)
+  row = errands(village, as_drawn).first_where(it => it.id == "{trip}")
+    else panic("each trip has a row")
+  expect row.arrives != "–"
+  Detour {
+    id: row.id,
+    vehicle: row.vehicle,
+    starts: row.starts,
+    home: row.home,
+    shelter: row.shelter,
+    arrives: row.arrives,
+  }
 }
 
 // Takes the one way that some words give to a place, and returns the minute at which it gets there.
@@ -138,23 +141,62 @@ fn drive_by(village: Village, hops: [Hop], from: Int, to: Int, words: Str, leave
   stop.minute
 }
 
-test "a driver who follows the sheet's ways for a storm makes each trip that succeeds in it" {
+test "a driver who follows the sheet from the base makes each trip that succeeds in a storm" {
   set_time_limit(120s)
   for seed in 0..sample_count {
     drill = sample_drill(seed)
     (village, outlooks) = (drill.village, outlook.outlooks(drill))
     for under in outlooks {
-      for made in under.rehearsal.journeys.filter(it => it.outcome is :completed) {
-        trip = made.trip
-        hops = model.hops_for(village, under.weather, trip.vehicle)
-        (way_in, way_out) = printed_ways(village, outlooks[0], under, trip.id)
-        from = made.fetching.first()?.link.from else trip.home
-        comes = drive_by(village, hops, from, trip.home, way_in, made.starts)
-        leaves = comes + trip.waits + model.boarding
-        expect drive_by(village, hops, trip.home, trip.shelter, way_out, leaves) == made.ends
+      for vehicle in Vehicle.all { follow_the_sheet(village, outlooks[0], under, vehicle) }
+    }
+  }
+}
+
+fn follow_the_sheet(village: Village, as_drawn: Outlook, under: Outlook, vehicle: Vehicle) {
+  hops = model.hops_for(village, under.weather, vehicle)
+  var place = village.setup(vehicle).base else return
+  var now = 0
+  for made in under.rehearsal.journeys {
+    trip = made.trip
+    if trip.vehicle != vehicle or made.outcome is not :completed { continue }
+    row = printed_row(village, as_drawn, under, trip.id)
+    now = drive_by(village, hops, place, trip.home, row.home, max(now, minute_of(row.starts)))
+    now = drive_by(
+      village,
+      hops,
+      trip.home,
+      trip.shelter,
+      row.shelter,
+      now + trip.waits + model.boarding,
+    )
+    place = trip.shelter
+    expect now == made.ends
+  }
+}
+
+test "a trip is a detour just when it succeeds, and as drawn fails or takes other routes" {
+  set_time_limit(120s)
+  var kinds = Set<(Bool, Bool)>()
+  for seed in 0..sample_count {
+    drill = sample_drill(seed)
+    outlooks = outlook.outlooks(drill)
+    for under in outlooks[1..] {
+      listed = detours(drill.village, outlooks[0], under).map(it => it.id)
+      for i, made in under.rehearsal.journeys {
+        drawn = outlooks[0].rehearsal.journeys[i]
+        hops = [made, drawn].map(
+          it => (it.fetching + it.carrying).map(on => (on.link.route, on.link.to))
+        )
+        is_listed = listed.has("{made.trip.id}")
+        expect is_listed
+          == (made.outcome is :completed
+            and (drawn.outcome is not :completed or hops[0] != hops[1]))
+        kinds.add((is_listed, drawn.outcome is :completed))
       }
     }
   }
+
+  expect kinds.size == 4
 }
 
 fn minute_of(time: Str) -> Int { clock.parse(time) else panic("{time} isn't a time") }
