@@ -73,6 +73,8 @@ Where it's silent, the rules are as follows.
   largest family too, so they give its size, and say when smaller ones may still get out.
 - **The briefing gives both ways of each trip that succeeds** as drawn. Under each worse storm,
   "Detours" lists every trip that succeeds there by other routes, or that succeeds only there.
+- **If a trip is called off and a later one succeeds,** the briefing says for that storm how far the
+  vehicle goes, by which way, and when its next trips start. Their ways begin where it stopped.
 - **A way is given by every place that it passes.** Where a road and a bridge join the same two
   places, it says which is taken.
 - **An entry that's still being typed** may be lost on a reload.

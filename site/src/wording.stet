@@ -38,6 +38,15 @@ fn cause(village: Village, halt: Halt) -> Text {
   "The {village.name_of(village.route(halt.link.route))} closes at {time_of_day(halt.link.closes)}."
 }
 
+// How far a trip gets before it's called off, and when the vehicle's next trips start.
+pub fn turning_back(village: Village, made: Journey, halt: Halt, next: [Journey]) -> Text {
+  title = "{made.trip.vehicle.label}'s {time_of_day(made.starts)} trip to {village.place(made.trip.home).name}"
+  place = destination(village, halt.link.from, made.fetching.map(it => it.link))
+  how_far = if made.fetching.is_empty() { " before it leaves" } else { ", and goes only as far as" }
+  starts = next.map(it => "for {village.place(it.trip.home).name} at {time_of_day(it.starts)}")
+  "{title} is called off{how_far} {place}. From there it starts {starts.join(", then ")}."
+}
+
 pub fn verdict(stranded: Int, population: Int) -> Text {
   if population == 0 { return "No residents yet" }
   if stranded == 0 { "Everyone sheltered" } else { "{stranded} stranded" }

@@ -15,6 +15,7 @@ h4 { margin: 0 0 0.3rem; font-size: 0.95rem; break-after: avoid; }
 .caution { margin: 0.4rem 0 0; }
 .detours { margin-top: 0.7rem; }
 section p { margin: 0; }
+section .note { margin-top: 0.4rem; }
 
 .storms {
   display: grid;

@@ -87,6 +87,7 @@ view Errands() {
   <section aria-label="Trips">
     <h3>"Trips, with the storm as drawn"</h3>
     <data_table.Table table={@table} label="Trips" empty="No trips are planned yet."/>
+    <TurningsBack outlook={results.outlooks[Int(Trial.as_drawn)]}/>
   </section>
 }
 
@@ -121,5 +122,12 @@ view DetoursUnder(outlook: Outlook) {
     } else {
       <data_table.Table table={@table} label="Detours: {@storm}"/>
     }
+    <TurningsBack outlook={outlook}/>
   </div>
+}
+
+view TurningsBack(outlook: Outlook) {
+  for i, note in sheets.turnings_back(document.village, outlook) key i {
+    <p class="note">{note}</p>
+  }
 }

@@ -167,13 +167,26 @@ test "the sheet says how far a trip goes before it's called off, if a later one 
   expect detours(tab) == [saved, no_detours, saved]
 }
 
-test "it does so for the storm as drawn too" {
+test "it does so for the storm as drawn too, and for a trip that never leaves" {
   hill = site("Hill School")
   trips = [trip(:truck, 320, site("Baybay"), hill), trip(:truck, 330, site("Bukid"), hill)]
   tab = open_drill(Drill { ..example.san_isidro(), trips })
   tab.click("Briefing")
   expect tab.texts(css("section[aria-label='Trips'] > p")) == [
     "Truck's 15:20 trip to Baybay is called off, and goes only as far as Riverside via Market. From there it starts for Bukid at 15:47.",
+  ]
+
+  // The small boat finds the crossing to Isla Puti closed. Nothing depends on its last trip.
+  (puti, gamay, hall) = (site("Isla Puti"), site("Isla Gamay"), site("Chapel"))
+  by_boat = [
+    trip(:second_boat, 210, puti, hall),
+    trip(:second_boat, 215, gamay, hall),
+    trip(:second_boat, 300, puti, hall),
+  ]
+  other = open_drill(Drill { ..example.san_isidro(), trips: by_boat })
+  other.click("Briefing")
+  expect other.texts(css("section[aria-label='Trips'] > p")) == [
+    "Boat 2's 13:30 trip to Isla Puti is called off before it leaves Chapel. From there it starts for Isla Gamay at 13:35.",
   ]
 }
 

@@ -3,7 +3,7 @@ import fields
 import ../rules/clock { time_of_day }
 import ../rules/journey { Journey }
 import ../rules/outlook { Outlook }
-import ../rules/village { Village, people_in }
+import ../rules/village { Vehicle, Village, people_in }
 import ../wording
 
 // Something that has a time under each of the four storms.
@@ -95,6 +95,28 @@ pub fn detours(village: Village, as_drawn: Outlook, under: Outlook) -> List<Deto
       arrives: time_of_day(made.ends),
     }
   })
+}
+
+// A trip that's called off leaves its vehicle somewhere else, and may free it sooner. A driver has
+// to know that in order to make the trips that succeed after it.
+pub fn turnings_back(village: Village, under: Outlook) -> List<Text> {
+  var notes = List<Text>()
+  for vehicle in Vehicle.all {
+    track = under.rehearsal.journeys.filter(
+      it => it.trip.vehicle == vehicle and it.outcome is :completed | :called_off(_)
+    )
+    last_success = track.find_last_where(it => it.outcome is :completed) else continue
+    for i, made in track[..last_success] {
+      :called_off(halt) = made.outcome else continue
+      later = track[i + 1..last_success + 1]
+
+      // The next one that's called off has a note of its own, which takes over from this.
+      last = later.find_where(it => it.outcome is :called_off(_)) else later.size - 1
+      notes.push(wording.turning_back(village, made, halt, later[..last + 1]))
+    }
+  }
+
+  notes
 }
 
 // A trip's neighborhood and its shelter, each with the way there if the trip succeeds.

@@ -1,7 +1,6 @@
 import ../rules/model { Hop }
 import ../rules/outlook
 import ../rules/samples { sample_count, sample_drill }
-import ../rules/village { Vehicle }
 
 test "each time on the sheet comes with its vehicle, its shelter and every place on its way" {
   set_time_limit(120s)
@@ -154,24 +153,37 @@ test "a driver who follows the sheet from the base makes each trip that succeeds
 
 fn follow_the_sheet(village: Village, as_drawn: Outlook, under: Outlook, vehicle: Vehicle) {
   hops = model.hops_for(village, under.weather, vehicle)
-  var place = village.setup(vehicle).base else return
-  var now = 0
-  for made in under.rehearsal.journeys {
-    trip = made.trip
-    if trip.vehicle != vehicle or made.outcome is not :completed { continue }
-    row = printed_row(village, as_drawn, under, trip.id)
-    now = drive_by(village, hops, place, trip.home, row.home, max(now, minute_of(row.starts)))
-    now = drive_by(
-      village,
-      hops,
-      trip.home,
-      trip.shelter,
-      row.shelter,
-      now + trip.waits + model.boarding,
-    )
-    place = trip.shelter
-    expect now == made.ends
+  track = under.rehearsal.journeys.filter(it => it.trip.vehicle == vehicle)
+  last_success = track.find_last_where(it => it.outcome is :completed) else return
+  var notes = Deque<Text>(), starts_given = Deque<Int>()
+  for note in turnings_back(village, under) {
+    if note.starts_with(vehicle.label) { notes.push_back(note) }
   }
+
+  var place = village.setup(vehicle).base else panic("it has a base"), now = 0
+  for made in track[..last_success + 1] {
+    trip = made.trip
+    if made.outcome is :completed {
+      row = printed_row(village, as_drawn, under, trip.id)
+      starts = starts_given.pop_front() else minute_of(row.starts)
+      now = drive_by(village, hops, place, trip.home, row.home, max(now, starts))
+      leaves = now + trip.waits + model.boarding
+      now = drive_by(village, hops, trip.home, trip.shelter, row.shelter, leaves)
+      place = trip.shelter
+      expect now == made.ends
+    } else if made.outcome is :called_off(_) {
+      note = notes.pop_front() else panic("the sheet doesn't say that it's called off")
+      starts = minute_of(between(note, "'s ", " trip") else "")
+      words = between(note, "as far as ", ".") else between(note, "leaves ", ".") else ""
+      stop = village.places.first_where(it => words.starts_with(it.name)) else panic("no place")
+      now = drive_by(village, hops, place, stop.id, words, max(now, starts))
+      place = stop.id
+      starts_given.clear()
+      for rest in note.split_text(" at ")[1..] { starts_given.push_back(minute_of(rest[..5])) }
+    }
+  }
+
+  expect notes.is_empty() and starts_given.is_empty()
 }
 
 test "a trip is a detour just when it succeeds, and as drawn fails or takes other routes" {
