@@ -1,0 +1,77 @@
+// A time that leaves people out is marked on the map and the timeline, as it is in the list.
+import test_tabs { BrowserTab, css, open_tab, role, wait }
+import ../helpers { enter, open_drill, scrub, site, unplanned_example }
+
+with test_tabs
+
+const alons = "No vehicle here can take Alon (12)."
+
+// Each mark on the map, as its neighborhood and its warning.
+fn marked_tags(tab: BrowserTab) -> List<Text> {
+  ["Isla Puti", "Isla Gamay", "Baybay", "Riverside", "Bukid"].filter_map(name => {
+    mark = css("#place-{site(name)} .deadline .mark")
+    if tab.count(mark) == 0 { return none }
+    some("{name}: {tab.name_of(mark)}")
+  })
+}
+
+fn marked_flags(tab: BrowserTab) -> List<Text> { tab.texts(css(".flag:has(.mark)")) }
+
+fn open_with_twelve_alons() -> BrowserTab {
+  tab = open_tab("/")
+  scrub(tab, 0)
+  expect tab.count(css(".deadline")) == 5 and tab.count(css(".mark")) == 0
+  tab.click(role(:button, "Isla Puti"))
+  enter(tab, "People in Alon", "12")
+  tab
+}
+
+test "a time that a family can't use is marked, also during the countdown and after it" {
+  tab = open_with_twelve_alons()
+  for (minute, words) in [
+    (0, "Leave by 13:06"), (170, "16 min left"), (186, "Leave now"), (187, "Too late"),
+  ] {
+    scrub(tab, minute)
+    expect tab.texts(css(".deadline:has(.mark)")) == [words]
+    expect marked_tags(tab) == ["Isla Puti: {alons}"] and marked_flags(tab) == ["Isla Puti 13:06"]
+  }
+}
+
+test "a mark gives its warning to the pointer, the keyboard and a screen reader" {
+  tab = open_with_twelve_alons()
+  for mark in [css(".deadline .mark"), css(".flag .mark")] {
+    tab.hover(css("h1"))
+    wait(1s)
+    expect not tab.is_visible(role(:tooltip))
+    tab.hover(mark)
+    wait(1s)
+    expect tab.texts(role(:tooltip)) == [alons]
+  }
+
+  tab.hover(css("h1"))
+  tab.press_in("Isla Gamay 14:45", "shift+tab")
+  wait(1s)
+  expect tab.is_focused("Isla Puti 13:06") and tab.texts(role(:tooltip)) == [alons]
+
+  tab.press("tab")
+  wait(1s)
+  for button in [role(:button, "Isla Puti"), "Isla Puti 13:06"] {
+    expect tab.name_of(css("#{tab.attribute(button, "aria-describedby") else "none"}")) == alons
+  }
+}
+
+test "a time is marked if its shelter is too small for everyone, and not if it's just large enough" {
+  tab = open_drill(unplanned_example("Chapel", 20))
+  expect marked_tags(tab) == ["Isla Puti: Chapel has room for only 20 people from here."]
+  expect marked_flags(tab) == ["Isla Puti 13:06"]
+
+  tab.click(role(:button, "Chapel"))
+  enter(tab, "People it holds", "27")
+  expect tab.count(css(".mark")) == 0
+}
+
+test "a time that also works to a larger shelter isn't marked" {
+  tab = open_drill(unplanned_example("Hill School", 20))
+  expect marked_tags(tab) == ["Riverside: Hill School has room for only 20 people from here."]
+  expect marked_flags(tab) == ["Riverside 16:59"]
+}
