@@ -1,6 +1,8 @@
 // A time that leaves people out is marked on the map and the timeline, as it is in the list.
 import test_tabs { BrowserTab, css, open_tab, role, wait }
 import ../helpers { enter, open_drill, scrub, site, unplanned_example }
+import ../rules/outlook { Trial }
+import ../rules/samples { sample_drill }
 
 with test_tabs
 
@@ -74,4 +76,35 @@ test "a time that also works to a larger shelter isn't marked" {
   tab = open_drill(unplanned_example("Hill School", 20))
   expect marked_tags(tab) == ["Riverside: Hill School has room for only 20 people from here."]
   expect marked_flags(tab) == ["Riverside 16:59"]
+}
+
+test "in random villages under each storm, a tag and a flag are marked with just what the list warns of" {
+  set_time_limit(120s)
+  var kinds = Set<Int>()
+  for seed in 0..30 {
+    drill = sample_drill(seed)
+    tab = open_drill(drill)
+    scrub(tab, 0)
+    for trial in Trial.all {
+      tab.click(css("#trial-{trial.name}"))
+      for home in drill.village.neighborhoods() {
+        row = tab.texts(css("#departures li", showing: home.name))
+            .first_where(it => it.starts_with(home.name))
+          else panic("it's listed")
+        warnings = row.trim_suffix(".")
+          .split_text(". ")
+          .filter(it => it.contains("has room for only") or it.starts_with("No vehicle here"))
+        kinds.add(warnings.size)
+        for label in ["#place-{home.id} .deadline", ".flag[aria-label^='{home.name}']"] {
+          mark = css("{label} .mark")
+          expect tab.count(mark) == min(warnings.size, 1)
+          if not warnings.is_empty() { expect tab.name_of(mark) == "{warnings.join(". ")}." }
+        }
+      }
+    }
+
+    tab.close()
+  }
+
+  expect kinds.size == 3
 }
