@@ -71,6 +71,10 @@ Where it's silent, the rules are as follows.
   equally quick, when any of them wouldn't. They say when the shelter can't take the whole
   neighborhood, and name any family that fits no vehicle. "Cut off" and "No room" are about the
   largest family too, so they give its size, and say when smaller ones may still get out.
+- **A time's tag and flag carry a warning mark** just when the list warns of its shelter's room or
+  of a family that fits no vehicle, under the storm that's shown. The mark gives the same words, and
+  stays through the countdown and after it. "Cut off", "No room" and "No route" aren't times, and
+  have no mark.
 - **The briefing gives both ways of each trip that succeeds** as drawn. Under each worse storm,
   "Detours" lists every trip that succeeds there by other routes, or that succeeds only there.
 - **If a trip is called off and a later one succeeds,** the briefing says for that storm how far the

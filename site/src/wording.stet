@@ -64,7 +64,9 @@ pub fn deadline(last: LastDeparture) -> Text {
 
 pub fn deadline_detail(village: Village, home: Place, last: LastDeparture) -> Text {
   match last {
-    :by(found) => last_trip(village, found) + left_out(village, home, found)
+    :by(found) if warning(village, home, last) is some(words) =>
+      "{last_trip(village, found)} {words}"
+    :by(found) => last_trip(village, found)
     :cut_off(needed) =>
       "No vehicle can bring {family_of(needed)} to a shelter with room in time.{hope(home, needed)}"
     :no_room(needed) => "There's no room for {family_of(needed)}, aboard or in a shelter in reach.{hope(home, needed)}"
@@ -94,21 +96,25 @@ fn way_in(village: Village, links: [Link]) -> Text {
   "Its way in from {village.place(links[0].from).name} is{places}{choice_of_routes(village, links)}."
 }
 
-// A last departure has room for any one family that can travel, which may not be everyone.
-fn left_out(village: Village, home: Place, found: Departure) -> Text {
+// Whom a time leaves out. It has room for any one family that can travel, which may not be
+// everyone.
+pub fn warning(village: Village, home: Place, last: LastDeparture) -> Text? {
+  :by(found) = last else return none
   seats = village.setup(found.vehicle).seats
   too_large = home.families().filter(family => family.size > seats)
 
-  var words = ""
+  var sentences = List<Text>()
   if found.room < home.population() - people_in(too_large) {
-    words += " {village.place(found.shelter).name} has room for only {people(found.room)} from here."
+    sentences.push(
+      "{village.place(found.shelter).name} has room for only {people(found.room)} from here."
+    )
   }
 
   if not too_large.is_empty() {
-    words += " No vehicle here can take {family_list(too_large)}."
+    sentences.push("No vehicle here can take {family_list(too_large)}.")
   }
 
-  words
+  if sentences.is_empty() { none } else { sentences.join(" ") }
 }
 
 fn family_of(size: Int) -> Text {

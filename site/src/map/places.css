@@ -28,6 +28,10 @@ text { text-anchor: middle; }
 .deadline.missed rect { fill: var(--closed); }
 .deadline.missed text { fill: white; }
 
+.mark { color: #a3121f; }
+.mark :global(svg) { stroke-width: 2.5; }
+.missed .mark { color: white; }
+
 .place { cursor: pointer; outline: none; touch-action: none; }
 
 .place:is([aria-pressed="true"], :focus-visible) .marker > :first-child {

@@ -18,6 +18,11 @@ live is_joining = sketching.tool.route is not none
 
 view PlaceMarker(place: Place) {
   live handle = Handle.place(place.id)
+  live warning = if has_tag(place) {
+    wording.warning(document.village, place, results.shown.departure_of(place.id))
+  } else {
+    none
+  }
 
   // A route starts at the press and can end at the release, so it can be dragged as well as
   // clicked.
@@ -45,6 +50,7 @@ view PlaceMarker(place: Place) {
     role="button"
     tabindex="0"
     aria-label={place.name}
+    aria-describedby={if @warning is not none { "tag-mark-{place.id}" } else { none }}
     aria-pressed={selection.subject == :place(place.id)}
     on.pointerdown={press(event)}
     on.pointerup={if @is_joining and sketching.start is not none { sketching.use_on(place.id) }}
@@ -54,7 +60,10 @@ view PlaceMarker(place: Place) {
   >
     <g class="marker">
       match place.role {
-        :neighborhood(_) => <Neighborhood place={place}/>
+        :neighborhood(_) => {
+          <Neighborhood place={place}/>
+          if has_tag(place) { <Deadline home={place.id} warning={@warning}/> }
+        }
         :shelter(_) => <Shelter place={place}/>
         :junction => {
           <circle class="junction" r="9"/>
@@ -80,8 +89,10 @@ view Neighborhood(place: Place) {
   <Icon name={icons.house} x="-23" y="-10" width="20" height="20"/>
   <text class="count" x="12" y="5.5">{at_home}</text>
   <text class="name" y="37">{place.name}</text>
-  if at_home > 0 or place.population() == 0 { <Deadline home={place.id}/> }
 }
+
+// Once everyone has left, the time no longer matters.
+fn has_tag(place: Place) -> Bool { results.roll_now.people_at_home(place.id) > 0 or place.population() == 0 }
 
 type Urgency = calm | soon | missed
 
@@ -97,12 +108,18 @@ fn countdown(last: LastDeparture, now: Int) -> (Urgency, Text) {
   (:calm, "Leave by {wording.deadline(last)}")
 }
 
-view Deadline(home: Int) {
+view Deadline(home: Int, warning: Text?) {
   (urgency, words) = countdown(results.shown.departure_of(home), playback.minute)
+  mark_width = if warning is none { 0 } else { 20 }
 
-  <g class="deadline {urgency.name}">
-    <rect x="-54" y="44" width="108" height="22" rx="11"/>
-    <text y="59.5">{words}</text>
+  <g class="deadline {urgency.name}" data-tip={warning}>
+    <rect x={-54 - mark_width / 2} y="44" width={108 + mark_width} height="22" rx="11"/>
+    if warning is some(label) {
+      <g id="tag-mark-{home}" class="mark" role="img" aria-label={label}>
+        <Icon name={icons.triangle_alert} x="-58" y="46.5" width="16" height="16"/>
+      </g>
+    }
+    <text x={mark_width / 2} y="59.5">{words}</text>
   </g>
 }
 

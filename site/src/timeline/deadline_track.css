@@ -3,6 +3,9 @@
 .flag {
   position: absolute;
   top: 3px;
+  display: flex;
+  align-items: center;
+  gap: 0.2rem;
   width: auto;
   min-height: 0;
   padding: 0 0.35rem;
@@ -19,6 +22,12 @@
 .flag.lower { top: calc(1.25rem + 5px); }
 .flag.early { translate: none; border-width: 0 0 0 2px; border-radius: 0 4px 4px 0; }
 .flag.bare { top: auto; bottom: -0.45rem; height: 0.5rem; padding: 0 3px; }
+
+.mark { display: flex; color: var(--destructive); }
+.mark :global(svg) { width: 0.85rem; height: 0.85rem; stroke-width: 2.5; }
+
+/* A bare pole's mark hangs below both rows of flags, and in front of other poles. */
+.flag.bare:has(.mark) { z-index: 1; top: calc(2.5rem + 5px); height: 0.85rem; padding: 0 1px; }
 
 /* The flags would cover each other, and the list just below has the same times. */
 @media (width < 600px) {

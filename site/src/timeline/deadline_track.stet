@@ -1,15 +1,17 @@
 // A flag at each neighborhood's last departure.
 import icons { Icon }
-import ../rules/clock { time_of_day }
+import ../state/document
 import ../state/playback
 import ../state/results
-import ./flags
+import ../wording
+import ./flags { Deadline, Flag }
 import ./scale { percent }
 import ./track { Track }
 
-live departures = results.homes_by_urgency.filter_map(home => {
+live deadlines = results.homes_by_urgency.filter_map(home => {
   minute = try results.shown.last_minute_of(home.id)
-  some(("{home.name} {time_of_day(minute)}", minute))
+  warning = wording.warning(document.village, home, results.shown.departure_of(home.id))
+  some(Deadline { home: home.id, name: home.name, minute, warning })
 })
 
 pub view DeadlineTrack() {
@@ -17,19 +19,36 @@ pub view DeadlineTrack() {
     view head() {
       <span class="track-label"><Icon name={icons.flag}/>"Last departures"</span>
     }
-    for i, flag in flags.lay_out(@departures) key i {
-      <button
-        class="plain flag"
-        class.lower={flag.row == 1}
-        class.bare={flag.row is none}
-        class.early={flag.flies_right}
-        style.left="{percent(flag.minute)}%"
-        aria-label={flag.label}
-        data-tip={if flag.row is none { some(flag.label) } else { none }}
-        on.click={playback.seek(flag.minute)}
-      >
-        if flag.row is not none { {flag.label} }
-      </button>
-    }
+    for i, flag in flags.lay_out(@deadlines) key i { <FlagButton flag={flag}/> }
   </Track>
+}
+
+view FlagButton(flag: Flag) {
+  deadline = flag.deadline
+
+  <button
+    class="plain flag"
+    class.lower={flag.row == 1}
+    class.bare={flag.row is none}
+    class.early={flag.flies_right}
+    style.left="{percent(deadline.minute)}%"
+    aria-label={deadline.label()}
+    aria-describedby={if deadline.warning is not none { "flag-mark-{deadline.home}" } else { none }}
+    data-tip={tip_for(flag)}
+    on.click={playback.seek(deadline.minute)}
+  >
+    if deadline.warning is some(warning) {
+      <span id="flag-mark-{deadline.home}" class="mark" role="img" aria-label={warning}>
+        <Icon name={icons.triangle_alert}/>
+      </span>
+    }
+    if flag.row is not none { {deadline.label()} }
+  </button>
+}
+
+// A bare pole shows no label, so its tip has that too.
+fn tip_for(flag: Flag) -> Text? {
+  if flag.row is not none { return flag.deadline.warning }
+  warning = flag.deadline.warning else return flag.deadline.label()
+  "{flag.deadline.label()}. {warning}"
 }

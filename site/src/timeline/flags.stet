@@ -1,29 +1,38 @@
 // Where the flags of the last departures go, so that none covers another.
+import ../rules/clock
 
 // About how many minutes of the track a letter takes up, in a window of ordinary width.
 const minutes_a_letter = 5
+const letters_a_mark = 3
+
+// One that has a warning is drawn with a mark.
+pub data Deadline { home: Int, name: Text, minute: Int, warning: Text? = none }
+
+pub fn Deadline.label(self) -> Text { "{@name} {clock.time_of_day(@minute)}" }
 
 // A flag flies to the left of its pole unless it's too early to. One that has no room on either of
 // the two rows is left as a bare pole.
-pub data Flag { label: Text, minute: Int, flies_right: Bool, row: Int? }
+pub data Flag { deadline: Deadline, flies_right: Bool, row: Int? }
 
-// The departures have to be in order.
-pub fn lay_out(departures: [(Text, Int)]) -> List<Flag> {
+// The deadlines have to be in order.
+pub fn lay_out(deadlines: [Deadline]) -> List<Flag> {
   var flags = List<Flag>(), taken_until = [0, 0]
-  for (label, minute) in departures {
-    width = label.char_count() * minutes_a_letter
+  for deadline in deadlines {
+    minute = deadline.minute
+    letters = deadline.label().char_count() + if deadline.warning is none { 0 } else { letters_a_mark }
+    width = letters * minutes_a_letter
     flies_right = minute < width
     from = if flies_right { minute } else { minute - width }
     row = taken_until.find_where(until => until <= from)
     if row is some(free) { taken_until[free] = from + width }
-    flags.push(Flag { label, minute, flies_right, row })
+    flags.push(Flag { deadline, flies_right, row })
   }
 
   flags
 }
 
 test "crowded flags take the second row, and then go bare" {
-  flags = lay_out([10, 100, 110, 120, 200].map(minute => (Text("Cove 12:00"), minute)))
+  flags = lay_out([10, 100, 110, 120, 200].map(minute => Deadline { home: 1, name: "Cove", minute }))
   expect flags.map(it => it.row) == [0, 1, 0, none, 0]
   expect flags.map(it => it.flies_right) == [true, false, false, false, false]
 }
