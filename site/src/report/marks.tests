@@ -1,8 +1,11 @@
 // A time that leaves people out is marked on the map and the timeline, as it is in the list.
 import test_tabs { BrowserTab, css, open_tab, role, wait }
 import ../helpers { enter, open_drill, scrub, site, unplanned_example }
+import ../rules/drill { Drill }
+import ../rules/geometry { Spot }
 import ../rules/outlook { Trial }
 import ../rules/samples { sample_drill }
+import ../rules/village { RouteKind }
 
 with test_tabs
 
@@ -107,4 +110,38 @@ test "in random villages under each storm, a tag and a flag are marked with just
   }
 
   expect kinds.size == 3
+}
+
+// Every time is marked. One is so early that its flag flies to the right, toward another, and
+// the last three are too close together for all of them to have a flag.
+fn crowded_drill() -> Drill {
+  var made = unplanned_example("Chapel", 14)
+  made.village.place(site("Hill School")).role = :shelter(14)
+  for (kind, spot, shelter) in [
+    (RouteKind.crossing, Spot { x: 890, y: 470 }, site("Chapel")),
+    (RouteKind.road, Spot { x: 90, y: 60 }, site("Hill School")),
+  ] {
+    home = made.add_place(:neighborhood([]), spot)
+    for _ in 0..3 { made.add_family(home, "Faro", 5) }
+    route = made.connect(kind, home, shelter) else panic("the place is new")
+    made.village.route(route).minutes = 20
+  }
+
+  made
+}
+
+test "a mark covers no other text, in a window of any width" {
+  tab = open_drill(crowded_drill())
+  scrub(tab, 0)
+  expect tab.count(css(".flag.early .mark")) == 1 and tab.count(css(".flag.bare .mark")) == 1
+  for width in [1400, 1024, 900, 620] {
+    tab.resize(width, 900)
+    for mark in tab.bounding_boxes(css(".mark")) {
+      expect not tab.bounding_boxes(css("#map text, .flag .name, .flag .time"))
+        .any(text => text.overlaps(mark))
+    }
+
+    flags = tab.bounding_boxes(css(".flag"))
+    for flag in flags { expect flags.count(other => other.overlaps(flag)) == 1 }
+  }
 }

@@ -17,17 +17,20 @@
   font-size: 0.75rem;
   line-height: 1.25rem;
   white-space: nowrap;
+  overflow: hidden;
 }
 
 .flag.lower { top: calc(1.25rem + 5px); }
 .flag.early { translate: none; border-width: 0 0 0 2px; border-radius: 0 4px 4px 0; }
 .flag.bare { top: auto; bottom: -0.45rem; height: 0.5rem; padding: 0 3px; }
 
+.name { overflow: hidden; text-overflow: ellipsis; }
+
 .mark { display: flex; color: var(--destructive); }
-.mark :global(svg) { width: 0.85rem; height: 0.85rem; stroke-width: 2.5; }
+.mark :global(svg) { width: 0.75rem; height: 0.75rem; stroke-width: 2.5; }
 
 /* A bare pole's mark hangs below both rows of flags, and in front of other poles. */
-.flag.bare:has(.mark) { z-index: 1; top: calc(2.5rem + 5px); height: 0.85rem; padding: 0 1px; }
+.flag.bare:has(.mark) { z-index: 1; top: calc(2.5rem + 5px); height: 0.75rem; padding: 0 1px; }
 
 /* The flags would cover each other, and the list just below has the same times. */
 @media (width < 600px) {

@@ -1,5 +1,6 @@
 // A flag at each neighborhood's last departure.
 import icons { Icon }
+import ../rules/clock { time_of_day }
 import ../state/document
 import ../state/playback
 import ../state/results
@@ -32,6 +33,7 @@ view FlagButton(flag: Flag) {
     class.bare={flag.row is none}
     class.early={flag.flies_right}
     style.left="{percent(deadline.minute)}%"
+    style.max-width="{percent(flag.reach)}%"
     aria-label={deadline.label()}
     aria-describedby={if deadline.warning is not none { "flag-mark-{deadline.home}" } else { none }}
     data-tip={tip_for(flag)}
@@ -42,7 +44,10 @@ view FlagButton(flag: Flag) {
         <Icon name={icons.triangle_alert}/>
       </span>
     }
-    if flag.row is not none { {deadline.label()} }
+    if flag.row is not none {
+      <span class="name">{deadline.name}</span>
+      <span class="time">" {time_of_day(deadline.minute)}"</span>
+    }
   </button>
 }
 

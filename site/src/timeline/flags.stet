@@ -11,8 +11,9 @@ pub data Deadline { home: Int, name: Text, minute: Int, warning: Text? = none }
 pub fn Deadline.label(self) -> Text { "{@name} {clock.time_of_day(@minute)}" }
 
 // A flag flies to the left of its pole unless it's too early to. One that has no room on either of
-// the two rows is left as a bare pole.
-pub data Flag { deadline: Deadline, flies_right: Bool, row: Int? }
+// the two rows is left as a bare pole. In a narrow window its letters take up more of the track, so
+// it has to keep within `reach` minutes of its pole.
+pub data Flag { deadline: Deadline, flies_right: Bool, row: Int?, reach: Int }
 
 // The deadlines have to be in order.
 pub fn lay_out(deadlines: [Deadline]) -> List<Flag> {
@@ -24,8 +25,20 @@ pub fn lay_out(deadlines: [Deadline]) -> List<Flag> {
     flies_right = minute < width
     from = if flies_right { minute } else { minute - width }
     row = taken_until.find_where(until => until <= from)
-    if row is some(free) { taken_until[free] = from + width }
-    flags.push(Flag { deadline, flies_right, row })
+    var reach = if flies_right { clock.length - minute } else { minute }
+    if row is some(free) {
+      // A flag that flies toward this one shares the gap between them.
+      var border = taken_until[free]
+      if edit flags.last_where(it => it.row == row) is some(before) and before.flies_right {
+        border = (border + from) / 2
+        before.reach = border - before.deadline.minute
+      }
+
+      if not flies_right { reach = minute - border }
+      taken_until[free] = from + width
+    }
+
+    flags.push(Flag { deadline, flies_right, row, reach })
   }
 
   flags
@@ -35,4 +48,5 @@ test "crowded flags take the second row, and then go bare" {
   flags = lay_out([10, 100, 110, 120, 200].map(minute => Deadline { home: 1, name: "Cove", minute }))
   expect flags.map(it => it.row) == [0, 1, 0, none, 0]
   expect flags.map(it => it.flies_right) == [true, false, false, false, false]
+  expect flags.filter(it => it.row is not none).map(it => it.reach) == [50, 100, 50, 90]
 }
