@@ -55,6 +55,31 @@ test "a saved drill that's damaged gives way to the example, and the page says s
   expect tab.count(css(".place")) == 9
 }
 
+const rescue = "Save the damaged drill to a file"
+
+test "a damaged drill can be saved to a file, from the warning and afterward from the menu" {
+  whole = json.encode(example.san_isidro())
+  cut = whole[..whole.size - 20]
+  tab = open_blank_tab()
+  tab.store(:local, "drill", cut)
+  tab.visit("/")
+  tab.click(css("[role=alert] button", text: rescue))
+  expect tab.downloads().map(it => it.text()) == [cut] and tab.stored(:local, "drill") == cut
+
+  tab.click("Add a trip for Truck")
+  tab.reload()
+  tab.click(css("#file-menu"))
+  tab.click(rescue)
+  expect tab.downloads().map(it => it.text()) == [cut, cut] and tab.count(css(".trip")) == 11
+}
+
+test "a browser that never had a damaged drill offers none" {
+  for tab in [open_tab("/", browser: "new"), open_small()] {
+    tab.click(css("#file-menu"))
+    expect tab.is_visible("Save to a file") and not tab.is_visible(rescue)
+  }
+}
+
 test "editing goes on when the browser can't save, with a warning" {
   tab = open_small()
   tab.set_storage_full(true)
