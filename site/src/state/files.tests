@@ -1,4 +1,4 @@
-import test_tabs { BrowserTab, css, open_blank_tab, open_tab }
+import test_tabs { BrowserTab, css, open_blank_tab, open_tab, wait }
 import ../helpers { enter, open_small, saved }
 import ../rules/drill { small_drill }
 
@@ -77,6 +77,44 @@ test "a browser that never had a damaged drill offers none" {
   for tab in [open_tab("/", browser: "new"), open_small()] {
     tab.click(css("#file-menu"))
     expect tab.is_visible("Save to a file") and not tab.is_visible(rescue)
+  }
+}
+
+type Mishap = damage(Text) | add_trip | reload | fill_storage | free_storage
+type Mishaps = List<Mishap> where it.size <= 8
+
+fn all_stored(tab: BrowserTab) -> List<(Text, Text?)> {
+  tab.stored_keys(:local).map(key => (key, tab.stored(:local, key)))
+}
+
+test "whatever happens, the menu gives the newest damaged text exactly, and changes nothing" (
+  mishaps: Mishaps,
+) {
+  tab = open_small()
+  var newest: Text? = none
+  for mishap in mishaps {
+    match mishap {
+      :damage(text) => {
+        tab.store(:local, "drill", text)
+        newest = text
+      }
+      :add_trip => tab.click("Add a trip for Truck")
+      :reload => tab.reload()
+      :fill_storage => tab.set_storage_full(true)
+      :free_storage => tab.set_storage_full(false)
+    }
+
+    before = all_stored(tab)
+    tab.click(css("#file-menu"))
+    offer = css(".choices button", text: rescue)
+    expect tab.is_visible(offer) == (newest is not none)
+    if newest is some(text) {
+      tab.click(offer)
+      wait(2s)
+      expect tab.downloads().last()?.body == text.bytes and all_stored(tab) == before
+    } else {
+      tab.press("escape")
+    }
   }
 }
 
