@@ -29,8 +29,9 @@ It opens with an example whose plan works for the storm as drawn, and fails in t
 
 The browser keeps one drill, and the menu under its name saves it to a file or opens another. An
 entry in the side panel is saved on Enter or when its field is left. If the saved drill can't be
-read, the page shows the example, and the first change moves the damaged text to the storage key
-"drill.unread".
+read, the page shows the example and a warning, with a button that saves the damaged text to a file,
+exactly as it is. The menu has that button too, for as long as the browser keeps the text. Of two
+damaged drills, it gives the newer.
 
 ## The rules
 

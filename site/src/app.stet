@@ -8,6 +8,7 @@ import ./report/report { Report }
 import ./report/trials { Trials }
 import ./state/commands
 import ./state/document
+import ./state/files
 import ./state/selection
 import ./timeline/timeline { Timeline }
 
@@ -37,8 +38,11 @@ view StorageTrouble() {
       "This browser couldn't save the drill. Save it to a file before you leave."
     </p>
   } else if document.is_unreadable {
-    <p class="alert warning" role="alert">
-      "The drill that was saved here couldn't be read, so this is the example."
-    </p>
+    <div class="alert warning" role="alert">
+      <div>
+        <p>"The drill that was saved here couldn't be read, so this is the example."</p>
+        <button class="small" on.click={files.download_damaged()}>"Save the damaged drill to a file"</button>
+      </div>
+    </div>
   }
 }

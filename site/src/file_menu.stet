@@ -1,6 +1,7 @@
 import icons { Icon }
 import uploads
 import widgets/menus { Popover, close_popover }
+import ./state/damaged
 import ./state/document
 import ./state/files
 
@@ -29,6 +30,7 @@ pub view FileMenu() {
       >
         <Icon name={icons.download}/>"Save to a file"
       </button>
+      <DamagedDrillButton/>
       <uploads.FileButton
         class="ghost"
         accept=".json"
@@ -60,4 +62,21 @@ pub view FileMenu() {
       </button>
     </div>
   </Popover>
+}
+
+// It looks in the browser's storage each time that the menu is opened.
+view DamagedDrillButton() {
+  var is_kept = damaged.newest() is not none
+
+  if @is_kept or document.is_unreadable {
+    <button
+      class="ghost"
+      on.click={
+        close_popover()
+        files.download_damaged()
+      }
+    >
+      <Icon name={icons.file_exclamation_point}/>"Save the damaged drill to a file"
+    </button>
+  }
 }

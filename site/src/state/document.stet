@@ -4,9 +4,10 @@ import extra/undo
 import widgets/toasts
 import ../rules/drill { Drill }
 import ../rules/example
+import ./damaged
 
 live store = storage.slot(
-  "drill",
+  damaged.drill_key,
   example.san_isidro(),
   from_text: drill.from_text,
   shows_notice: false,
@@ -60,6 +61,7 @@ pub fn step_forward() {
 
 // Another tab may have saved something that this one hasn't heard of yet, and that's left alone.
 fn save(next: Drill) {
+  damaged.keep_in_order()
   known = copy @store.value
   is_saved = @store.change(newest => {
     if newest != known { return false }

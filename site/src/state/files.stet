@@ -5,6 +5,7 @@ import widgets/dialog
 import widgets/toasts
 import ../rules/drill { Drill }
 import ../rules/example
+import ./damaged
 import ./document
 import ./playback
 import ./results
@@ -16,6 +17,15 @@ const most_bytes = 1_000_000
 
 pub fn download() {
   Files.download(File([json.encode(document.current)], "{document.current.title}.json"))
+}
+
+pub fn download_damaged() {
+  text = damaged.newest() else {
+    toasts.show("This browser no longer has the damaged drill.", kind: :error)
+    return
+  }
+
+  Files.download(File([text], "Damaged drill.json"))
 }
 
 pub action start_blank() {

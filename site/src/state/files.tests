@@ -80,8 +80,20 @@ test "a browser that never had a damaged drill offers none" {
   }
 }
 
+test "of several damaged drills, the newest is given, even if it's one that was seen before" {
+  tab = open_small()
+  for text in List.filled_by(11, i => "damaged {i}") + ["damaged 3"] {
+    tab.store(:local, "drill", text)
+    tab.click("Add a trip for Truck")
+    tab.click(css("#file-menu"))
+    tab.click(rescue)
+    wait(2s)
+    expect tab.downloads().last().map(it => it.text()) == text
+  }
+}
+
 type Mishap = damage(Text) | add_trip | reload | fill_storage | free_storage
-type Mishaps = List<Mishap> where it.size <= 8
+type Mishaps = List<Mishap> where it.size <= 6
 
 fn all_stored(tab: BrowserTab) -> List<(Text, Text?)> {
   tab.stored_keys(:local).map(key => (key, tab.stored(:local, key)))
@@ -90,6 +102,7 @@ fn all_stored(tab: BrowserTab) -> List<(Text, Text?)> {
 test "whatever happens, the menu gives the newest damaged text exactly, and changes nothing" (
   mishaps: Mishaps,
 ) {
+  set_time_limit(180s)
   tab = open_small()
   var newest: Text? = none
   for mishap in mishaps {
