@@ -41,7 +41,9 @@ view StorageTrouble() {
     <div class="alert warning" role="alert">
       <div>
         <p>"The drill that was saved here couldn't be read, so this is the example."</p>
-        <button class="small" on.click={files.download_damaged()}>"Save the damaged drill to a file"</button>
+        <button class="small" on.click={files.download_damaged()}>
+          "Save the damaged drill to a file"
+        </button>
       </div>
     </div>
   }

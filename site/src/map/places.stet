@@ -92,7 +92,9 @@ view Neighborhood(place: Place) {
 }
 
 // Once everyone has left, the time no longer matters.
-fn has_tag(place: Place) -> Bool { results.roll_now.people_at_home(place.id) > 0 or place.population() == 0 }
+fn has_tag(place: Place) -> Bool {
+  results.roll_now.people_at_home(place.id) > 0 or place.population() == 0
+}
 
 type Urgency = calm | soon | missed
 

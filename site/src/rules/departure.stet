@@ -480,7 +480,13 @@ spec fn is_trip_for(
 }
 
 // The way in is given just when a usual way would close. Otherwise, any of those will do.
-spec fn gives_way_in(links: [Link], base: Int, found: Departure, trip: Trip, to_home: [Link]) -> Bool {
+spec fn gives_way_in(
+  links: [Link],
+  base: Int,
+  found: Departure,
+  trip: Trip,
+  to_home: [Link],
+) -> Bool {
   if found.way_in is some(given) {
     return given == to_home and any usual: List<Link> {
       is_usual(links, usual, base, trip.home) and not stays_open(usual, trip.starts)

@@ -108,7 +108,8 @@ pub fn Outlook.by_urgency(self, homes: [Place]) -> List<Place> {
 pub fn Outlook.detours(self, as_drawn: Outlook) -> List<Journey> {
   @rehearsal.journeys.filter(made => {
     drawn = as_drawn.rehearsal.journey_of(made.trip.id) else panic("each storm tries every trip")
-    made.outcome is :completed and (drawn.outcome is not :completed or drawn.routes() != made.routes())
+    made.outcome is :completed
+      and (drawn.outcome is not :completed or drawn.routes() != made.routes())
   })
 }
 

@@ -103,7 +103,12 @@ pub fn Village.stops_for(self, vehicle: Vehicle) -> List<Place> {
 
 // Whether a vehicle on this route could take another between the same two places.
 pub fn Village.has_twin(self, route: Route) -> Bool {
-  @routes.any(other => other.id != route.id and other.kind.is_by_water == route.kind.is_by_water and other.touches(route.from) and other.touches(route.to))
+  @routes.any(
+    other => other.id != route.id
+      and other.kind.is_by_water == route.kind.is_by_water
+      and other.touches(route.from)
+      and other.touches(route.to)
+  )
 }
 
 // The spot nearest to a point that's clear of every place, or on a crowded map, the clearest one.

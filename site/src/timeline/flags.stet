@@ -20,7 +20,8 @@ pub fn lay_out(deadlines: [Deadline]) -> List<Flag> {
   var flags = List<Flag>(), taken_until = [0, 0]
   for deadline in deadlines {
     minute = deadline.minute
-    letters = deadline.label().char_count() + if deadline.warning is none { 0 } else { letters_a_mark }
+    letters = deadline.label().char_count()
+      + if deadline.warning is none { 0 } else { letters_a_mark }
     width = letters * minutes_a_letter
     flies_right = minute < width
     from = if flies_right { minute } else { minute - width }
@@ -45,7 +46,8 @@ pub fn lay_out(deadlines: [Deadline]) -> List<Flag> {
 }
 
 test "crowded flags take the second row, and then go bare" {
-  flags = lay_out([10, 100, 110, 120, 200].map(minute => Deadline { home: 1, name: "Cove", minute }))
+  flags =
+    lay_out([10, 100, 110, 120, 200].map(minute => Deadline { home: 1, name: "Cove", minute }))
   expect flags.map(it => it.row) == [0, 1, 0, none, 0]
   expect flags.map(it => it.flies_right) == [true, false, false, false, false]
   expect flags.filter(it => it.row is not none).map(it => it.reach) == [50, 100, 50, 90]
