@@ -43,6 +43,7 @@ pub fn last_departure(
 
   needed = places_needed(village, network, home) else return :no_route
 
+  all_goals = Vehicle.all.map(it => goals_for(village, network, planned, home, it, needed))
   var best: Departure? = none, has_room = false
   for done, vehicle in Vehicle.all {
     invariant if best is some(found) { is_option(village, network, planned, home, found) }
@@ -59,7 +60,7 @@ pub fn last_departure(
       Int(earlier) < done and has_goal(village, network, planned, home, earlier)
     }
 
-    goals = goals_for(village, network, planned, home, vehicle, needed)
+    goals = all_goals[done]
     prove goals.is_empty() or counts(village, network, planned, home, vehicle, goals[0])
     has_room = has_room or not goals.is_empty()
     option = last_by(village, network, planned, vehicle, home.id, goals) else continue
@@ -68,22 +69,30 @@ pub fn last_departure(
   }
 
   if best is some(found) {
-    return :by(with_room_for_all(village, network, planned, home, needed, found))
+    return :by(with_room_for_all(village, network, planned, home, needed, all_goals, found))
   }
 
   if has_room { :cut_off(needed) } else { :no_room(needed) }
 }
 
 // A departure that's as late, and whose shelter has room for everyone who can travel, if there's
-// one.
+// one. `all_goals` has each vehicle's shelters, which are slow to find.
 fn with_room_for_all(
   village: Village,
   network: Network,
   planned: Roll,
   home: Place,
   needed: Int,
+  all_goals: [List<Int>],
   found: Departure,
 ) -> Departure {
+  proved require all_goals.size == Vehicle.all.size and every vehicle: Vehicle {
+    every shelter: Int {
+      all_goals[Int(vehicle)].has(shelter)
+        == counts(village, network, planned, home, vehicle, shelter)
+    }
+  }
+
   proved require is_least_enough(village, network, home, needed)
   proved require is_option(village, network, planned, home, found)
   claim result.minute >= found.minute and is_option(village, network, planned, home, result)
@@ -106,8 +115,8 @@ fn with_room_for_all(
       }
     }
 
-    goals = goals_for(village, network, planned, home, vehicle, needed)
-      .filter(goal => room_for(home.id, village.place(goal), planned) >= travelers)
+    goals =
+      all_goals[done].filter(goal => room_for(home.id, village.place(goal), planned) >= travelers)
     prove every shelter: Int {
       if counts(village, network, planned, home, vehicle, shelter)
           and takes_all(village, network, planned, home, shelter) {
