@@ -81,7 +81,8 @@ Where it's silent, the rules are as follows.
 - **If a trip is called off and a later one succeeds,** the briefing says for that storm how far the
   vehicle goes, by which way, and when its next trips start. Their ways begin where it stopped.
 - **A way is given by every place that it passes.** Where a road and a bridge join the same two
-  places, it says which is taken.
+  places, it says which is taken. The words rely on places having different names, which isn't
+  enforced.
 - **An entry that's still being typed** may be lost on a reload.
 
 ## What's proved
@@ -134,13 +135,17 @@ time, in each rehearsal.
 
 ## What's only tested
 
-Besides what's named above, that's the suggested plans, editing, undo, saving, and all that the page
-draws or puts into words.
+Besides what's named above, that's the suggested plans, editing, undo, saving, which trips are
+detours, which times are marked, and all that the page draws or puts into words.
 
 - **Against a plain model.** In 300 random villages with many ways between places (samples.tests),
   each trip's end, each family's whereabouts at every minute, and each last departure are compared
   with trying every way and every minute. Each departure is also rehearsed, on time and a minute
   late, and its words are checked for its way and for whom it leaves out.
+- **The briefing.** In the same villages and under each storm, a driver who has only the sheet's
+  words makes every trip that succeeds and every last departure, and meets no closed route. In 30 of
+  them, each tag and flag on the page is compared with the list's warnings.
+- **A damaged drill** is asked for after random runs of damage, edits, reloads and a full store.
 - **The wind** is checked against a plain formula at points along a route, and a worse storm is
   checked never to give more time.
 - **Page tests** read back the figures, lists and positions for small villages that were worked out
