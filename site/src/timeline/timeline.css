@@ -4,7 +4,7 @@
   position: relative;
   display: grid;
   grid-template-columns: var(--heads) minmax(0, 1fr);
-  padding: 0.5rem 1.75rem 0.8rem 0.75rem;
+  padding: 0.5rem 1.75rem 0.6rem 0.75rem;
   user-select: none;
 }
 
@@ -65,7 +65,7 @@
 .playhead-lane {
   position: absolute;
   grid-column: 2;
-  inset: 2.2rem 1.75rem 0.8rem 0;
+  inset: 2.2rem 1.75rem 0.6rem 0;
   pointer-events: none;
 }
 
