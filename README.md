@@ -76,6 +76,8 @@ Where it's silent, the rules are as follows.
   of a family that fits no vehicle, under the storm that's shown. The mark gives the same words, and
   stays through the countdown and after it. "Cut off", "No room" and "No route" aren't times, and
   have no mark.
+- **A driver who follows the briefing's ways for a storm** makes every trip that succeeds in it, and
+  every last departure, without meeting a closed route.
 - **The briefing gives both ways of each trip that succeeds** as drawn. Under each worse storm,
   "Detours" lists every trip that succeeds there by other routes, or that succeeds only there.
 - **If a trip is called off and a later one succeeds,** the briefing says for that storm how far the
@@ -142,7 +144,7 @@ detours, which times are marked, and all that the page draws or puts into words.
   each trip's end, each family's whereabouts at every minute, and each last departure are compared
   with trying every way and every minute. Each departure is also rehearsed, on time and a minute
   late, and its words are checked for its way and for whom it leaves out.
-- **The briefing.** In the same villages and under each storm, a driver who has only the sheet's
+- **The briefing.** In the same villages and under each storm, a driver who goes by the sheet's
   words makes every trip that succeeds and every last departure, and meets no closed route. In 30 of
   them, each tag and flag on the page is compared with the list's warnings.
 - **A damaged drill** is asked for after random runs of damage, edits, reloads and a full store.
