@@ -43,8 +43,8 @@ The brief gives three:
 
 Where it's silent, the rules are as follows.
 
-- **Time.** A drill runs from 10:00 to 18:00, in whole minutes. Anyone who isn't in a shelter by
-  then is stranded. The day and the boarding time are fixed.
+- **Time.** A drill runs from 10:00 to 18:00, in whole minutes. Anyone who isn't in an ordinary
+  shelter by then is stranded. The day and the boarding time are fixed.
 - **Wind** falls evenly from the eye to the storm's edge. A route closes in the first minute in
   which the wind on any part of it reaches its limit.
 - **A closed route stays closed.** Otherwise the "latest departure" could be one that's after the
@@ -55,17 +55,37 @@ Where it's silent, the rules are as follows.
   its passengers. One that's turned back before that can make its next trip.
 - **A vehicle's base** is where it starts. If that loses its last route, the vehicle is moved to a
   place that has one, and the page says so.
-- **A trip** waits for the one before it, goes to one neighborhood, waits there if it's told to,
-  boards for 10 minutes and goes to one shelter. Families board whole and in their listed order, if
-  there's room for them aboard and in the shelter. Nobody changes vehicles.
+- **A trip** waits for the one before it, goes to one neighborhood or waiting shelter, waits there
+  if it's told to, boards for 10 minutes and goes to one shelter. Families board whole, if there's
+  room for them aboard and in the shelter. At home they board in their listed order.
+- **A waiting shelter** is one that's ticked "Only for waiting". Families change vehicles there, and
+  nowhere else. Nobody is safe before reaching an ordinary shelter, and nobody leaves one. Any
+  vehicle may bring families or pick them up, but a pick-up goes to an ordinary shelter. Trips that
+  the checkbox makes impossible are removed, in the same step of Undo, and the page says how many.
+- **A pick-up at a waiting shelter** takes only families that had arrived when its boarding began,
+  in order of arrival. Ties go to those that came by the truck, Boat 1 and Boat 2, and then by
+  listed order. Its panel names those that arrive later, up to the very minute in which it leaves.
+- **A family holds its place** in a waiting shelter from when it leaves home until it leaves again
+  or is stuck, and holds none in an ordinary shelter until it sets out for one. Within a minute,
+  pick-ups at waiting shelters come before those at homes.
 - **The latest workable departure** is for a neighborhood's last load. It needs a vehicle that could
   have come from its base by then, and a shelter that the plan doesn't fill with other
   neighborhoods. Both have to hold the largest family that any vehicle there could, and smaller
   families get no time of their own. Among equally late departures, one is preferred whose shelter
   has room for everyone there who can travel. If no family fits any vehicle, there's no time to
   give, and until families are entered, the time is for one person.
-- **Each last departure takes its vehicle to be free,** so two may need the same one. The list, the
-  briefing and a neighborhood's panel say so. A busy vehicle does count toward who is stranded.
+- **A last departure ends in an ordinary shelter, and may change once,** between a boat and the
+  truck, at a waiting shelter. A family can travel if some way, with a change or without, has seats
+  for it throughout. Both vehicles and both shelters have to hold the largest that can, and the
+  waiting shelter is taken to be empty. Among equally late departures, room for everyone in the
+  ordinary shelter comes first, and then not changing. Both legs are given in full, with the arrival
+  at the waiting shelter and the last minute to leave it.
+- **A waiting shelter has its own last departure,** with no further change, as if the families that
+  the plan brings there as drawn lived there. Those include any that it then takes on. Its tag shows
+  only while someone waits.
+- **Each last departure takes its vehicles to be free,** and to come from their bases, so two may
+  need the same one. The list, the briefing and a place's panel say so. A busy vehicle does count
+  toward who is stranded.
 - **The lists say what a departure depends on:** its vehicle, shelter and way, and if the vehicle
   would have to come early and wait, the last minute at which it can leave its base. They name its
   way in from there just when a calm day's quickest way wouldn't get through, and where several are
@@ -85,6 +105,12 @@ Where it's silent, the rules are as follows.
 - **A way is given by every place that it passes.** Where a road and a bridge join the same two
   places, it says which is taken. The words rely on places having different names, which isn't
   enforced.
+- **A trip's panel gives its way in and its way out,** each as far as the vehicle gets.
+- **A suggested plan** uses waiting shelters only if that strands fewer people, and as drawn, takes
+  on to an ordinary shelter everyone whom it brings to one.
+- **A new trip** is a pick-up if the plan leaves people waiting, under the storm that's shown, where
+  that vehicle could fetch them and go on to an ordinary shelter. From a neighborhood, it goes to a
+  waiting shelter only if no ordinary one in reach has room.
 - **An entry that's still being typed** may be lost on a reload.
 
 ## What's proved
