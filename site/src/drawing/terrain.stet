@@ -42,7 +42,7 @@ fn ground_under(village: Village, place: Place) -> Feature? {
   line = Line { from: place.spot.point(), to: place.spot.point() }
   match place.role {
     :neighborhood(_) => Feature { line, reach: 64.0 }
-    :shelter(_) => Feature { line, reach: 92.0 }
+    :shelter(_) | :waiting_shelter(_) => Feature { line, reach: 92.0 }
     :junction if village.stops_for(:truck).has(place) => Feature { line, reach: 70.0 }
     :junction => none
   }

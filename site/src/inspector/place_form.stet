@@ -23,13 +23,13 @@ pub view PlaceForm(id: Int) {
         <LastWay home={place}/>
         <Families home={id} families={families}/>
       }
-      :shelter(capacity) => {
+      :shelter(capacity) | :waiting_shelter(capacity) => {
         <label>
           "People it holds"
           <input
             inputmode="numeric"
             value={capacity}
-            on.change={change_place(id, it => it.role = :shelter(value))}
+            on.change={change_place(id, it => it.set_capacity(value))}
           />
         </label>
         <p class="muted">

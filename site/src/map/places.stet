@@ -64,7 +64,7 @@ view PlaceMarker(place: Place) {
           <Neighborhood place={place}/>
           if has_tag(place) { <Deadline home={place.id} warning={@warning}/> }
         }
-        :shelter(_) => <Shelter place={place}/>
+        :shelter(_) | :waiting_shelter(_) => <Shelter place={place}/>
         :junction => {
           <circle class="junction" r="9"/>
           <text class="name minor" y="26">{place.name}</text>

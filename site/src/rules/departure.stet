@@ -185,7 +185,8 @@ pub fn shelters_in_reach(
 
   base = village.setup(vehicle).base else return []
   if network.usual_minutes(vehicle, base, home) is none { return [] }
-  village.shelters().filter(shelter => network.usual_minutes(vehicle, home, shelter.id) is not none)
+  village.ordinary_shelters()
+    .filter(shelter => network.usual_minutes(vehicle, home, shelter.id) is not none)
 }
 
 fn room_for(home: Int, shelter: Place, planned: Roll) -> Int {

@@ -37,7 +37,7 @@ pub spec fn accounts_for(made: Journey, household: Household, minute: Int) -> Bo
       and sets_out <= minute < made.ends
     :stuck(vehicle) =>
       vehicle == made.trip.vehicle and made.outcome is :caught(_) and made.ends <= minute
-    :sheltered(shelter) =>
+    :waiting(shelter) | :sheltered(shelter) =>
       shelter == made.trip.shelter and made.outcome is :completed and made.ends <= minute
   }
 }
@@ -170,7 +170,7 @@ fn apply(edit roll: Roll, event: Event) -> List<Family> {
   trip = event.trip
   match event.happening {
     :boarding => return roll.board(trip.vehicle, trip.home, trip.shelter)
-    :arrival => roll.arrive(trip.vehicle)
+    :arrival => roll.arrive(trip.vehicle, event.minute)
     :stranding => roll.strand(trip.vehicle)
   }
 
@@ -199,8 +199,13 @@ pub fn Rehearsal.journey_of(self, trip: Int) -> read Journey? {
 
 pub fn Rehearsal.passengers_of(self, trip: Int) -> List<Family> { @passengers.get(trip) else [] }
 
-// Why a family isn't in a shelter when the drill ends.
-pub type Plight = stuck_aboard(Vehicle) | no_trip | trip_failed | no_room
+// Why a family isn't in an ordinary shelter when the drill ends.
+pub type Plight =
+  | stuck_aboard(Vehicle)
+  | left_waiting(shelter: Int)
+  | no_trip
+  | trip_failed
+  | no_room
 
 pub data Stranded { family: Family, home: Int, plight: Plight }
 
@@ -219,6 +224,7 @@ pub fn Rehearsal.stranded(self) -> List<Stranded> {
 
 fn Rehearsal.plight_of(self, household: Household) -> Plight {
   if household.whereabouts is :stuck(vehicle) { return :stuck_aboard(vehicle) }
+  if household.whereabouts is :waiting(shelter) { return :left_waiting(shelter) }
   visits = @journeys.filter(it => it.trip.home == household.home)
   if visits.is_empty() { return :no_trip }
   if visits.any(it => it.sets_out is none) { :trip_failed } else { :no_room }

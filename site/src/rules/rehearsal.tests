@@ -3,7 +3,7 @@ import ./journey { trip }
 import ./network { easterly, small_network }
 import ./samples { sample_count, sample_drill }
 import ./storm { Keyframe, storm_of }
-import ./village { chapel, islet, school, shore, small_village }
+import ./village { chapel, islet, landing_village, school, shore, small_village }
 import ./weather { Variation, Weather }
 
 pub fn rehearse(trips: [Trip]) -> Rehearsal {
@@ -31,6 +31,12 @@ test "each stranded family has its reason" {
     ("Abad", :no_trip), ("Bato", :no_trip), ("Cruz", :no_trip), ("Diaz", :trip_failed),
     ("Enad", :trip_failed),
   ]
+}
+
+test "a family that's still in a waiting shelter at dark is stranded" {
+  trips = [trip(:first_boat, 0, islet, school), trip(:truck, 0, shore, chapel)]
+  expect plights(Rehearsal(landing_village(), small_network(easterly()), trips))
+    == [("Bato", :no_room), ("Diaz", :left_waiting(school)), ("Enad", :no_room)]
 }
 
 test "vehicles that set out in the same minute share the shelter's places" {
@@ -161,6 +167,7 @@ fn reason_for(household: Household, journeys: [Journey]) -> Plight? {
   match household.whereabouts {
     :sheltered(_) => none
     :stuck(vehicle) => :stuck_aboard(vehicle)
+    :waiting(shelter) => :left_waiting(shelter)
     :riding(_, _) => panic("every trip is over")
     :at_home if visits == 0 => :no_trip
     :at_home => if loads < visits { :trip_failed } else { :no_room }

@@ -6,9 +6,18 @@ pub type Whereabouts =
   | at_home
   | riding(vehicle: Vehicle, shelter: Int)
   | stuck(vehicle: Vehicle)
+  | waiting(shelter: Int)
   | sheltered(shelter: Int)
 
-pub data Household { family: Family, home: Int, whereabouts: Whereabouts }
+// How a family came to a waiting shelter. It keeps this after it has gone on from there.
+pub data Stopover { shelter: Int, minute: Int, vehicle: Vehicle }
+
+pub data Household {
+  family: Family,
+  home: Int,
+  whereabouts: Whereabouts,
+  stopover: Stopover? = none,
+}
 
 pub type Roll { pub readonly village: Village, pub readonly households: List<Household> }
   // No vehicle takes more people than it holds.
@@ -17,6 +26,9 @@ pub type Roll { pub readonly village: Village, pub readonly households: List<Hou
   }
   // Nor does a shelter, even once everyone who's on the way to it has arrived.
   claim every shelter: Int { booked(@households, shelter) <= capacity(@village, shelter) }
+  // Nobody counts as safe anywhere but in an ordinary shelter, or waits anywhere but in a waiting
+  // one.
+  claim every household in @households { is_in_place(@village, household) }
   // Those limits never change, and nobody is ever added to the roll or lost from it.
   claim every method { identical(old @village, @village) }
   claim every method { same_families(old @households, @households) }
@@ -27,11 +39,28 @@ pub type Roll { pub readonly village: Village, pub readonly households: List<Hou
     }
   }
 
+spec fn is_in_place(village: Village, household: Household) -> Bool {
+  role = match household.whereabouts {
+    :at_home => return household.stopover is none
+    :stuck(_) => return true
+    :riding(_, shelter) | :waiting(shelter) | :sheltered(shelter) =>
+      village.find_place(shelter)?.role
+  }
+
+  match (household.whereabouts, role) {
+    (:riding(_, _) | :sheltered(_), some(:shelter(_))) => true
+    (:riding(_, _), some(:waiting_shelter(_))) => household.stopover is none
+    (:waiting(shelter), some(:waiting_shelter(_))) => household.stopover?.shelter == shelter
+    else => false
+  }
+}
+
 spec fn may_become(before: Whereabouts, after: Whereabouts) -> Bool {
   after == before or match before {
     :at_home => after is :riding(_, _)
-    :riding(vehicle, shelter) => after == :sheltered(shelter) or after == :stuck(vehicle)
-    :stuck(_) | :sheltered(_) => false
+    :riding(vehicle, shelter) =>
+      after == :sheltered(shelter) or after == :waiting(shelter) or after == :stuck(vehicle)
+    :stuck(_) | :waiting(_) | :sheltered(_) => false
   }
 }
 
@@ -46,7 +75,7 @@ pub fn Household.is_aboard(self, vehicle: Vehicle) -> Bool {
 }
 
 fn Household.has_place_in(self, shelter: Int) -> Bool {
-  @whereabouts is :riding(_, place) | :sheltered(place) and place == shelter
+  @whereabouts is :riding(_, place) | :waiting(place) | :sheltered(place) and place == shelter
 }
 
 pub fn Household.is_sheltered(self) -> Bool { @whereabouts is :sheltered(_) }
@@ -132,18 +161,27 @@ fn Roll.can_admit(self, index: Size, vehicle: Vehicle, shelter: Int) -> Bool {
     and booked(@households, shelter) + size <= capacity(@village, shelter)
 }
 
-pub fn Roll.arrive(edit self, vehicle: Vehicle) {
+pub fn Roll.arrive(edit self, vehicle: Vehicle, minute: Int) {
   // This vehicle's passengers enter the shelter that they set out for, and nobody else moves.
   claim every i, before in old @households {
-    @households[i].whereabouts == match before.whereabouts {
-      :riding(carrier, shelter) if carrier == vehicle => :sheltered(shelter)
-      else => before.whereabouts
+    (@households[i].whereabouts, @households[i].stopover) == match before.whereabouts {
+      :riding(carrier, shelter) if carrier == vehicle => if @village.is_for_waiting(shelter) {
+        (Whereabouts.waiting(shelter), some(Stopover { shelter, minute, vehicle }))
+      } else {
+        (Whereabouts.sheltered(shelter), before.stopover)
+      }
+      else => (before.whereabouts, before.stopover)
     }
   }
 
   for edit household in @households {
     if household.whereabouts is :riding(carrier, shelter) and carrier == vehicle {
-      household.whereabouts = :sheltered(shelter)
+      if @village.is_for_waiting(shelter) {
+        household.whereabouts = :waiting(shelter)
+        household.stopover = Stopover { shelter, minute, vehicle }
+      } else {
+        household.whereabouts = :sheltered(shelter)
+      }
     }
   }
 }
@@ -198,6 +236,23 @@ pub fn Roll.people_inside(self, shelter: Int) -> Int {
   inside = @people(it => it.whereabouts == :sheltered(shelter))
   prove 0 <= inside <= booked(@households, shelter)
   inside
+}
+
+pub fn Roll.people_waiting_at(self, shelter: Int) -> Int {
+  claim result == @households.sum(it => if it.whereabouts == :waiting(shelter) {
+    Int(it.family.size)
+  } else {
+    0
+  })
+
+  // Anyone who's waiting is in a real waiting shelter, which holds them all.
+  claim result == 0 or any place in @village.places {
+    place.id == shelter and place.role is :waiting_shelter(holds) and result <= holds
+  }
+
+  waiting = @people(it => it.whereabouts == :waiting(shelter))
+  prove 0 <= waiting <= booked(@households, shelter)
+  waiting
 }
 
 pub fn Roll.people_sheltered(self) -> Int { @people(it => it.is_sheltered()) }

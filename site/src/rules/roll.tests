@@ -1,4 +1,4 @@
-import ./village { chapel, islet, mill, school, shore, small_village }
+import ./village { chapel, islet, landing_village, mill, school, shore, small_village }
 
 fn names(families: [Family]) -> List<Text> { families.map(family => Text(family.name)) }
 
@@ -7,7 +7,7 @@ test "a family that doesn't fit waits, and a smaller one behind it boards" {
   expect names(roll.board(:truck, shore, school)) == ["Abad", "Cruz"]
   expect roll.people_aboard(:truck) == 9 and roll.people_at_home(shore) == 5
 
-  roll.arrive(:truck)
+  roll.arrive(:truck, 70)
   expect roll.people_aboard(:truck) == 0 and roll.people_inside(school) == 9
   expect names(roll.board(:truck, shore, school)) == ["Bato"]
   expect roll.people_sheltered() == 9 and roll.people_unsheltered() == 16
@@ -23,7 +23,7 @@ test "people who are stuck stay aboard, and give up their places" {
   var roll = Roll(small_village())
   _ = roll.board(:truck, shore, chapel)
   roll.strand(:truck)
-  roll.arrive(:truck)
+  roll.arrive(:truck, 70)
   expect roll.people_aboard(:truck) == 9 and roll.people_inside(chapel) == 0
   expect names(roll.board(:first_boat, islet, chapel)) == ["Diaz"]
 }
@@ -31,4 +31,16 @@ test "people who are stuck stay aboard, and give up their places" {
 test "nobody boards for a place that isn't a shelter" {
   var roll = Roll(small_village())
   expect roll.board(:truck, shore, mill).is_empty()
+}
+
+test "people in a waiting shelter aren't safe, and hold their places there" {
+  var village = landing_village()
+  village.place(school).set_capacity(13)
+  var roll = Roll(village)
+  expect names(roll.board(:truck, shore, school)) == ["Abad", "Cruz"]
+  roll.arrive(:truck, 70)
+  expect roll.people_waiting_at(school) == 9 and roll.people_inside(school) == 0
+  expect roll.people_sheltered() == 0 and roll.people_unsheltered() == 25
+  expect names(roll.board(:first_boat, islet, school)) == ["Diaz"]
+  expect roll.board(:truck, shore, school).is_empty()
 }

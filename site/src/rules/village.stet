@@ -14,7 +14,14 @@ pub type Capacity = Int where 0 <= it <= 9999, "A shelter holds from 0 to 9999 p
 pub type TravelTime = Int where 1 <= it <= 480, "Give a time from 1 to 480 minutes."
 
 pub data Family { key id: Int, name: Name, size: FamilySize }
-pub type Role = neighborhood(families: List<Family>) | shelter(capacity: Capacity) | junction
+
+pub type Role =
+  | neighborhood(families: List<Family>)
+  | shelter(capacity: Capacity)
+  // Families change vehicles here, and aren't safe until they've gone on to an ordinary shelter.
+  | waiting_shelter(capacity: Capacity)
+  | junction
+
 pub data Place { key id: Int, name: Name, spot: Spot, role: Role }
 
 pub table RouteKind | label: Str | is_by_water: Bool | usual_limit: Wind | km_per_hour: F64 {
@@ -54,6 +61,7 @@ pub fn Role.label(self) -> Str {
   match self {
     :neighborhood(_) => "Neighborhood"
     :shelter(_) => "Shelter"
+    :waiting_shelter(_) => "Waiting shelter"
     :junction => "Junction"
   }
 }
@@ -62,7 +70,11 @@ pub fn Route.touches(self, place: Int) -> Bool { @from == place or @to == place 
 
 pub fn Place.is_neighborhood(self) -> Bool { @role is :neighborhood(_) }
 
-pub fn Place.is_shelter(self) -> Bool { @role is :shelter(_) }
+pub fn Place.is_shelter(self) -> Bool { @role is :shelter(_) | :waiting_shelter(_) }
+
+pub fn Place.is_ordinary_shelter(self) -> Bool { @role is :shelter(_) }
+
+pub fn Place.is_for_waiting(self) -> Bool { @role is :waiting_shelter(_) }
 
 pub fn Place.families(self) -> List<Family> {
   if @role is :neighborhood(families) { families } else { [] }
@@ -71,7 +83,11 @@ pub fn Place.families(self) -> List<Family> {
 pub fn Place.population(self) -> Int { people_in(@families()) }
 
 pub fn Place.capacity(self) -> Capacity {
-  if @role is :shelter(capacity) { capacity } else { 0 }
+  if @role is :shelter(capacity) | :waiting_shelter(capacity) { capacity } else { 0 }
+}
+
+pub fn Place.set_capacity(edit self, holds: Capacity) {
+  if edit @role is :shelter(capacity) | :waiting_shelter(capacity) { capacity = holds }
 }
 
 pub fn people_in(families: [Family]) -> Int { families.sum(family => Int(family.size)) }
@@ -93,6 +109,14 @@ pub fn Village.setup(self, vehicle: Vehicle) -> edit Setup { @fleet[Int(vehicle)
 pub fn Village.neighborhoods(self) -> List<Place> { @places.filter(it => it.is_neighborhood()) }
 
 pub fn Village.shelters(self) -> List<Place> { @places.filter(it => it.is_shelter()) }
+
+pub fn Village.ordinary_shelters(self) -> List<Place> {
+  @places.filter(it => it.is_ordinary_shelter())
+}
+
+pub fn Village.is_for_waiting(self, id: Int) -> Bool {
+  @find_place(id) is some(place) and place.is_for_waiting()
+}
 
 pub fn Village.population(self) -> Int { @places.sum(place => place.population()) }
 

@@ -63,6 +63,13 @@ pub fn ring_village() -> Village {
   village
 }
 
+// The small village with the school only for waiting, so the islet's people have to change there.
+pub fn landing_village() -> Village {
+  var village = small_village()
+  village.place(school).role = :waiting_shelter(20)
+  village
+}
+
 test "a village counts its people" {
   village = small_village()
   expect village.neighborhoods().map(place => place.population()) == [14, 11]
