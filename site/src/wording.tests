@@ -5,7 +5,7 @@ import ./rules/village { Route, chapel, mill, ring_village, school, shore }
 test "where there's no departure, the words rule out only families that no trip shelters" {
   set_time_limit(120s)
   var partly_saved = 0
-  for seed in 0..sample_count {
+  for seed in 0..samples.first_with_waiting {
     drill = sample_drill(seed)
     under = outlook.outlooks(drill)[0]
     for home in drill.village.neighborhoods() {

@@ -195,7 +195,7 @@ fn pairings(village: Village, weather: Weather, home: Int) -> List<Pairing> {
     comes = ways_in.map(way => model.follow(way, base, 0)).filter(it => it.has_arrived)
     ready = comes.map(it => it.minute + model.boarding).min() else model.day
 
-    village.shelters().filter_map(shelter => {
+    village.ordinary_shelters().filter_map(shelter => {
       ways_out = model.ways(hops, home, shelter.id)
       if ways_in.is_empty() or ways_out.is_empty() { return none }
       last = List.filled_by(model.day, minute => minute).last_where(minute => {

@@ -45,8 +45,9 @@ pub fn Drill.is_sound(self) -> Bool {
 }
 
 fn Drill.can_make(self, trip: Trip) -> Bool {
-  (@village.find_place(trip.home) is some(home) and home.is_neighborhood())
-    and (@village.find_place(trip.shelter) is some(shelter) and shelter.is_shelter())
+  @village.find_place(trip.home) is some(home)
+    and @village.find_place(trip.shelter) is some(shelter)
+    and home.may_send_to(shelter)
 }
 
 fn Drill.ids(self) -> List<Int> {
@@ -83,6 +84,16 @@ pub fn Drill.remove_place(edit self, id: Int) {
   @village.routes.retain(route => not route.touches(id))
   @trips.retain(trip => trip.home != id and trip.shelter != id)
   @find_bases()
+}
+
+// Makes a shelter only for waiting, or ordinary again, and removes the trips that this rules out.
+pub fn Drill.set_waiting(edit self, id: Int, is_for_waiting: Bool) {
+  if edit @village.find_place(id) is some(place) and place.is_shelter() {
+    holds = place.capacity()
+    place.role = if is_for_waiting { :waiting_shelter(holds) } else { :shelter(holds) }
+  }
+
+  @trips = @trips.filter(trip => @can_make(trip))
 }
 
 // Returns the new route's id, or none if there's nothing to join, or a route of that kind does so.
@@ -126,7 +137,7 @@ pub fn Drill.change_families(edit self, home: Int, change: fn(edit List<Family>)
   }
 }
 
-// Gives the trip an id and returns that, unless it isn't from a neighborhood to a shelter.
+// Gives the trip an id and returns that, unless no trip may go between those two places.
 pub fn Drill.add_trip(edit self, trip: Trip) -> Int? {
   if not @can_make(trip) { return none }
   id = @next_id()

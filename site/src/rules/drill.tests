@@ -16,6 +16,21 @@ test "removing a place takes its routes and trips, and moves the vehicles that w
   expect drill.village.fleet.map(setup => setup.base) == [shore, none, none]
 }
 
+test "changing what a shelter is for removes just the trips that it rules out" {
+  var drill = small_drill([trip(:first_boat, 0, islet, school), trip(:truck, 0, shore, chapel)])
+  pick_up = trip(:truck, 90, school, chapel)
+  expect drill.add_trip(pick_up) is none
+
+  drill.set_waiting(school, true)
+  expect drill.add_trip(pick_up) is not none and drill.village.place(school).capacity() == 20
+  for (shelter, is_for_waiting) in [(school, false), (chapel, true)] {
+    var changed = copy drill
+    changed.set_waiting(shelter, is_for_waiting)
+    expect changed.trips == drill.trips[..2]
+    expect from_text(json.encode(Drill { ..changed, trips: drill.trips })) is none
+  }
+}
+
 test "removing a route moves a vehicle that's left with none" {
   var drill = small_drill()
   drill.remove_route(12)
@@ -108,6 +123,7 @@ type Edit =
   | connect(RouteKind, Id, Id)
   | remove_place(Id)
   | remove_route(Id)
+  | set_waiting(Id, Bool)
 
 test "whatever is done to a drill, it can be saved and read back" (edits: List<Edit>) {
   var drill = small_drill()
@@ -120,6 +136,7 @@ test "whatever is done to a drill, it can be saved and read back" (edits: List<E
       :connect(kind, from, to) => _ = drill.connect(kind, from, to)
       :remove_place(id) => drill.remove_place(id)
       :remove_route(id) => drill.remove_route(id)
+      :set_waiting(id, is_for_waiting) => drill.set_waiting(id, is_for_waiting)
     }
   }
 

@@ -12,8 +12,8 @@ pub const boarding_minutes = 10
 
 pub type Wait = Int where 0 <= it <= clock.length, "Give a wait from 0 to 480 minutes."
 
-// The vehicle goes from wherever it is to the neighborhood `home`, waits there if it's told to, and
-// takes people from there to `shelter`.
+// The vehicle goes from wherever it is to `home`, which is a neighborhood or a waiting shelter. It
+// waits there if it's told to, and takes people from there to `shelter`.
 pub data Trip {
   key id: Int,
   vehicle: Vehicle,
@@ -39,7 +39,7 @@ pub data Journey {
   ends: Int,
   outcome: Outcome,
   fetching: List<Stretch> = [],
-  // When it leaves the neighborhood for the shelter, if it does.
+  // When it leaves `home` for the shelter, if it does.
   sets_out: Int? = none,
   carrying: List<Stretch> = [],
 }

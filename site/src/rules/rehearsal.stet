@@ -1,6 +1,6 @@
 // A whole drill played through under one storm: every vehicle's trips, and who's on each of them.
 import ./clock
-import ./journey { Journey, Trip, is_fair_track, is_in_order, keeps_to }
+import ./journey { Journey, Trip, boarding_minutes, is_fair_track, is_in_order, keeps_to }
 import ./network { Network }
 import ./roll { Household, Roll, lives_in, same_families }
 import ./village { Family, Vehicle, Village }
@@ -93,7 +93,7 @@ pub fn Rehearsal.new(village: Village, network: Network, trips: [Trip]) -> Rehea
   claim is_roll_of(village, result.at_end)
 
   journeys = follow_tracks(village, network, trips)
-  events = timetable(journeys)
+  events = timetable(village, journeys)
   at_start = Roll(village)
 
   var at_end = copy at_start, passengers = Map<Int, List<Family>>()
@@ -137,10 +137,13 @@ fn follow_tracks(village: Village, network: Network, trips: [Trip]) -> List<Jour
   journeys
 }
 
-fn timetable(journeys: [Journey]) -> List<Event> {
+fn timetable(village: Village, journeys: [Journey]) -> List<Event> {
   claim are_events_of(journeys, result)
 
-  journeys.flat_map(events_of).sorted_by(event => (event.minute, Int(event.happening)))
+  // Pick-ups at waiting shelters come before those at homes, which can then take the places freed.
+  journeys.flat_map(events_of).sorted_by(
+    event => (event.minute, Int(event.happening), not village.is_for_waiting(event.trip.home))
+  )
 }
 
 fn events_of(journey: Journey) -> List<Event> {
@@ -169,6 +172,8 @@ fn apply(edit roll: Roll, event: Event) -> List<Family> {
 
   trip = event.trip
   match event.happening {
+    :boarding if roll.village.is_for_waiting(trip.home) =>
+      return roll.pick_up(trip.vehicle, trip.home, trip.shelter, event.minute - boarding_minutes)
     :boarding => return roll.board(trip.vehicle, trip.home, trip.shelter)
     :arrival => roll.arrive(trip.vehicle, event.minute)
     :stranding => roll.strand(trip.vehicle)
@@ -198,6 +203,12 @@ pub fn Rehearsal.journey_of(self, trip: Int) -> read Journey? {
 }
 
 pub fn Rehearsal.passengers_of(self, trip: Int) -> List<Family> { @passengers.get(trip) else [] }
+
+// The families that come to a waiting shelter while this trip is boarding there, and so miss it.
+pub fn Rehearsal.latecomers_to(self, made: Journey) -> List<Family> {
+  sets_out = made.sets_out else return []
+  @at_end.arrivals_at(made.trip.home, sets_out - boarding_minutes + 1, sets_out)
+}
 
 // Why a family isn't in an ordinary shelter when the drill ends.
 pub type Plight =

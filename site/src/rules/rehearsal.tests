@@ -1,9 +1,10 @@
 import ./clock { Minute }
 import ./journey { trip }
 import ./network { easterly, small_network }
+import ./roll { Stopover }
 import ./samples { sample_count, sample_drill }
 import ./storm { Keyframe, storm_of }
-import ./village { chapel, islet, landing_village, school, shore, small_village }
+import ./village { Route, chapel, islet, landing_village, school, shore, small_village }
 import ./weather { Variation, Weather }
 
 pub fn rehearse(trips: [Trip]) -> Rehearsal {
@@ -37,6 +38,40 @@ test "a family that's still in a waiting shelter at dark is stranded" {
   trips = [trip(:first_boat, 0, islet, school), trip(:truck, 0, shore, chapel)]
   expect plights(Rehearsal(landing_village(), small_network(easterly()), trips))
     == [("Bato", :no_room), ("Diaz", :left_waiting(school)), ("Enad", :no_room)]
+}
+
+fn names(families: [Family]) -> List<Text> { families.map(family => Text(family.name)) }
+
+test "a pick-up takes those who had come when its boarding began, and the others miss it" {
+  // The boat lands the Diazes at minute 70.
+  results = [59, 60, 69, 70].map(starts => {
+    pick_up = trip(:truck, starts, school, chapel)
+    trips = [trip(:first_boat, 0, islet, school), pick_up]
+    rehearsal = Rehearsal(landing_village(), small_network(easterly()), trips)
+    (rehearsal.passengers_of(pick_up.id).size, rehearsal.latecomers_to(rehearsal.journeys[0]).size)
+  })
+
+  expect results == [(0, 0), (0, 1), (0, 1), (1, 0)]
+}
+
+test "of families that arrive in the same minute, those from the first boat board first" {
+  var village = landing_village()
+  village.routes.push(Route {
+    id: 15,
+    kind: :crossing,
+    from: shore,
+    to: school,
+    limit: 300,
+    minutes: 30,
+  })
+
+  village.setup(:second_boat).base = school
+
+  // The Batos are listed before the Diazes, and both land at minute 70.
+  pick_up = trip(:truck, 70, school, chapel)
+  trips = [trip(:second_boat, 0, shore, school), trip(:first_boat, 0, islet, school), pick_up]
+  network = Network(village, Weather(easterly(), Variation {}))
+  expect names(Rehearsal(village, network, trips).passengers_of(pick_up.id)) == ["Diaz", "Bato"]
 }
 
 test "vehicles that set out in the same minute share the shelter's places" {
@@ -122,12 +157,15 @@ data Tally {
   places_left: Map<Int, Int>,
   // Each trip's passengers, by their positions in `households`.
   riders: Map<Int, List<Int>> = Map(),
+  // Each waiting shelter has a line, which families join as they arrive.
+  lines: Map<Int, List<Int>> = Map(),
 }
 
 fn tally_of(village: Village) -> Tally {
   var tally = Tally { households: [], places_left: Map() }
   for place in village.places {
     tally.places_left[place.id] = place.capacity()
+    if place.role is :waiting_shelter(_) { tally.lines[place.id] = [] }
     for family in place.families() {
       tally.households.push(Household { family, home: place.id, whereabouts: :at_home })
     }
@@ -136,26 +174,38 @@ fn tally_of(village: Village) -> Tally {
   tally
 }
 
-fn Tally.set_out(edit self, planned: Trip, seats: Int) {
+fn Tally.set_out(edit self, planned: Trip, seats: Int, minute: Int) {
   var seats_left = seats
-  for i, household in copy @households {
+  for i in copy (@lines.get(planned.home) else List.filled_by(@households.size, it => it)) {
+    household = copy @households[i]
     size = household.family.size
-    if household.home != planned.home or household.whereabouts != :at_home { continue }
-    if size > seats_left or size > @places_left[planned.shelter] { continue }
+    is_there = if household.stopover is some(came) {
+      household.whereabouts == :waiting(planned.home) and came.minute + 10 <= minute
+    } else {
+      household.home == planned.home and household.whereabouts == :at_home
+    }
+
+    if not is_there or size > seats_left or size > @places_left[planned.shelter] { continue }
     seats_left -= size
     @places_left[planned.shelter] -= size
+    if @lines.has(planned.home) { @places_left[planned.home] += size }
     @households[i].whereabouts = :riding(planned.vehicle, planned.shelter)
     @riders.get_or_insert(planned.id, []).push(i)
   }
 }
 
 fn Tally.finish(edit self, made: Journey) {
+  (shelter, vehicle) = (made.trip.shelter, made.trip.vehicle)
   for i in copy (@riders.get(made.trip.id) else []) {
-    if made.outcome is :completed {
-      @households[i].whereabouts = :sheltered(made.trip.shelter)
+    if made.outcome is not :completed {
+      @households[i].whereabouts = :stuck(vehicle)
+      @places_left[shelter] += @households[i].family.size
+    } else if @lines.has(shelter) {
+      @households[i].whereabouts = :waiting(shelter)
+      @households[i].stopover = Stopover { shelter, minute: made.ends, vehicle }
+      @lines[shelter].push(i)
     } else {
-      @households[i].whereabouts = :stuck(made.trip.vehicle)
-      @places_left[made.trip.shelter] += @households[i].family.size
+      @households[i].whereabouts = :sheltered(shelter)
     }
   }
 }
@@ -175,7 +225,8 @@ fn reason_for(household: Household, journeys: [Journey]) -> Plight? {
 }
 
 test "in villages with many ways, each family is where a plain tally has it, minute by minute" {
-  var seen = Set<Plight?>()
+  set_time_limit(120s)
+  var seen = Set<Plight?>(), changes = 0, misses = 0
   for seed in 0..sample_count {
     drill = sample_drill(seed)
     network = Network(drill.village, Weather(drill.storm, drill.worse))
@@ -186,8 +237,16 @@ test "in villages with many ways, each family is where a plain tally has it, min
     var tally = tally_of(drill.village)
     for minute in 0..=clock.length {
       for made in journeys.filter(it => it.ends == minute) { tally.finish(made) }
-      for made in journeys.filter(it => it.sets_out == minute) {
-        tally.set_out(made.trip, drill.village.setup(made.trip.vehicle).seats)
+      for is_pick_up in [true, false] {
+        for made in journeys.filter(it => it.sets_out == minute) {
+          if tally.lines.has(made.trip.home) != is_pick_up { continue }
+          tally.set_out(made.trip, drill.village.setup(made.trip.vehicle).seats, minute)
+          late = (tally.lines.get(made.trip.home) else [])
+            .map(i => tally.households[i])
+            .filter(it => it.stopover is some(came) and came.minute + 10 > minute)
+          expect rehearsal.latecomers_to(made) == late.map(it => it.family)
+          misses += late.size
+        }
       }
 
       expect rehearsal.roll_at(minute).households == tally.households
@@ -203,9 +262,14 @@ test "in villages with many ways, each family is where a plain tally has it, min
       Stranded { family: it.family, home: it.home, plight: try reason_for(it, journeys) }
     })
 
-    for household in tally.households { seen.add(reason_for(household, journeys)) }
+    for household in tally.households {
+      reason = reason_for(household, journeys)
+      seen.add(if reason is some(:left_waiting(_)) { :left_waiting(0) } else { reason })
+      if household.stopover is not none and reason is none { changes += 1 }
+    }
   }
 
   // Some family was safe, and some had each reason, including each of the three vehicles.
-  expect seen.size == 7
+  expect seen.size == 8
+  expect changes > 100 and misses > 10
 }

@@ -32,7 +32,8 @@ pub type Roll { pub readonly village: Village, pub readonly households: List<Hou
   // Those limits never change, and nobody is ever added to the roll or lost from it.
   claim every method { identical(old @village, @village) }
   claim every method { same_families(old @households, @households) }
-  // Nobody goes back home, changes vehicles, or comes to a shelter other than by riding to it.
+  // Nobody goes back home, leaves an ordinary shelter, changes vehicles anywhere but in a waiting
+  // one, or comes to a shelter other than by riding to it.
   claim every method {
     every i, now in @households {
       may_become((old @households)[i].whereabouts, now.whereabouts)
@@ -57,10 +58,10 @@ spec fn is_in_place(village: Village, household: Household) -> Bool {
 
 spec fn may_become(before: Whereabouts, after: Whereabouts) -> Bool {
   after == before or match before {
-    :at_home => after is :riding(_, _)
+    :at_home | :waiting(_) => after is :riding(_, _)
     :riding(vehicle, shelter) =>
       after == :sheltered(shelter) or after == :waiting(shelter) or after == :stuck(vehicle)
-    :stuck(_) | :waiting(_) | :sheltered(_) => false
+    :stuck(_) | :sheltered(_) => false
   }
 }
 
@@ -76,6 +77,13 @@ pub fn Household.is_aboard(self, vehicle: Vehicle) -> Bool {
 
 fn Household.has_place_in(self, shelter: Int) -> Bool {
   @whereabouts is :riding(_, place) | :waiting(place) | :sheltered(place) and place == shelter
+}
+
+fn Household.is_at_home_in(self, home: Int) -> Bool { @home == home and @whereabouts == :at_home }
+
+// Whether it's waiting in this shelter, and had arrived by this minute.
+pub fn Household.is_ready_at(self, shelter: Int, minute: Int) -> Bool {
+  @whereabouts == :waiting(shelter) and @stopover is some(stopover) and stopover.minute <= minute
 }
 
 pub fn Household.is_sheltered(self) -> Bool { @whereabouts is :sheltered(_) }
@@ -119,24 +127,24 @@ pub fn Roll.new(take village: Village) -> Roll {
 pub fn Roll.board(edit self, vehicle: Vehicle, home: Int, shelter: Int) -> List<Family> {
   // Only those who are at home in this neighborhood move, and only onto this vehicle.
   claim every i, before in old @households {
-    @households[i].whereabouts == before.whereabouts
+    @households[i] == before
       or (before.home == home
         and before.whereabouts == :at_home
-        and @households[i].whereabouts == :riding(vehicle, shelter))
+        and @households[i] == Household { ..before, whereabouts: :riding(vehicle, shelter) })
   }
 
   claim result == moved(old @households, @households)
 
   // Nobody is left behind who'd have fitted.
   claim every i in 0..@households.size {
-    not (@households[i].home == home and @can_admit(i, vehicle, shelter))
+    not (@households[i].is_at_home_in(home) and @has_room_for(i, vehicle, shelter))
   }
 
   var boarded = List<Family>()
   for i in 0..@households.size {
     invariant boarded == moved((old @households)[..i], @households[..i])
 
-    if @households[i].home == home and @can_admit(i, vehicle, shelter) {
+    if @households[i].is_at_home_in(home) and @has_room_for(i, vehicle, shelter) {
       @households[i].whereabouts = :riding(vehicle, shelter)
       boarded.push(@households[i].family)
     }
@@ -152,12 +160,57 @@ spec fn moved(before: [Household], after: [Household]) -> [Family] {
     + if now.whereabouts == was.whereabouts { [] } else { [was.family] }
 }
 
-fn Roll.can_admit(self, index: Size, vehicle: Vehicle, shelter: Int) -> Bool {
+// Takes the families that had come to the waiting shelter `from` by the minute `begins`, in order
+// of arrival, and passes over any that wouldn't fit. Returns those that boarded.
+pub fn Roll.pick_up(
+  edit self,
+  vehicle: Vehicle,
+  from: Int,
+  shelter: Int,
+  begins: Int,
+) -> List<Family> {
+  require not @village.is_for_waiting(shelter)
+
+  // Only those who were already waiting here move, and only onto this vehicle.
+  claim every i, before in old @households {
+    @households[i] == before
+      or (before.is_ready_at(from, begins)
+        and @households[i] == Household { ..before, whereabouts: :riding(vehicle, shelter) })
+  }
+
+  // None of them is left behind who'd have fitted.
+  claim every i in 0..@households.size {
+    not (@households[i].is_ready_at(from, begins) and @has_room_for(i, vehicle, shelter))
+  }
+
+  var boarded = List<Family>()
+  for i in in_order_of_arrival(@households) {
+    if @households[i].is_ready_at(from, begins) and @has_room_for(i, vehicle, shelter) {
+      @households[i].whereabouts = :riding(vehicle, shelter)
+      boarded.push(@households[i].family)
+    }
+  }
+
+  boarded
+}
+
+// The positions of the families that have come to a waiting shelter. Ties go by the vehicle that
+// brought them, and then by listed order.
+fn in_order_of_arrival(households: [Household]) -> List<Size> {
+  var arrivals = List<(Int, Int, Size)>()
+  for i, household in households {
+    stopover = household.stopover else continue
+    arrivals.push((stopover.minute, Int(stopover.vehicle), i))
+  }
+
+  arrivals.sorted().map(it => it.2)
+}
+
+fn Roll.has_room_for(self, index: Size, vehicle: Vehicle, shelter: Int) -> Bool {
   require index < @households.size
 
   size = @households[index].family.size
-  @households[index].whereabouts == :at_home
-    and aboard(@households, vehicle) + size <= @village.setup(vehicle).seats
+  aboard(@households, vehicle) + size <= @village.setup(vehicle).seats
     and booked(@households, shelter) + size <= capacity(@village, shelter)
 }
 
@@ -201,6 +254,16 @@ pub fn Roll.strand(edit self, vehicle: Vehicle) {
   }
 }
 
+// The families that came to this waiting shelter from the minute `first` to `last`, as they came.
+pub fn Roll.arrivals_at(self, shelter: Int, first: Int, last: Int) -> List<Family> {
+  in_order_of_arrival(@households)
+    .map(i => @households[i])
+    .filter(
+      it => it.stopover is some(came) and came.shelter == shelter and first <= came.minute <= last
+    )
+    .map(it => it.family)
+}
+
 pub fn Roll.people(self, is_counted: fn(Household) -> Bool) -> Int {
   @households.sum(it => if is_counted(it) { Int(it.family.size) } else { 0 })
 }
@@ -217,9 +280,7 @@ pub fn Roll.people_aboard(self, vehicle: Vehicle) -> Int {
   aboard(@households, vehicle)
 }
 
-pub fn Roll.people_at_home(self, home: Int) -> Int {
-  @people(it => it.home == home and it.whereabouts == :at_home)
-}
+pub fn Roll.people_at_home(self, home: Int) -> Int { @people(it => it.is_at_home_in(home)) }
 
 pub fn Roll.people_inside(self, shelter: Int) -> Int {
   claim result == @households.sum(it => if it.whereabouts == :sheltered(shelter) {

@@ -9,8 +9,10 @@ import ./storm { keyframe, storm_of }
 import ./village { Role, RouteKind, Vehicle }
 import ./weather { Variation }
 
-// Tests go through this many seeds, so that each run tries the same drills.
-pub const sample_count = 300
+// Tests go through this many seeds, so that each run tries the same drills. Those from
+// `first_with_waiting` on have waiting shelters.
+pub const sample_count = 800
+pub const first_with_waiting = 300
 
 fn pick<T: Copy>(edit rng: Rng, choices: [T]) -> T { choices[rng.below(choices.size)] }
 
@@ -71,7 +73,64 @@ pub fn sample_drill(seed: Int) -> Drill {
     _ = made.add_trip(trip)
   }
 
+  if seed >= first_with_waiting { add_waiting_shelters(edit rng, edit made, homes, shelters) }
   made
+}
+
+fn join(edit rng: Rng, edit made: Drill, kind: RouteKind, from: Int, to: Int) {
+  id = made.connect(kind, from, to) else return
+  made.village.route(id).minutes = some_minutes(edit rng, 40)
+  made.village.route(id).limit = 60 + rng.below(241)
+}
+
+// Most of the old routes go, so that a change is often the only way, or the latest.
+fn add_waiting_shelters(edit rng: Rng, edit made: Drill, homes: [Int], shelters: [Int]) {
+  for route in copy made.village.routes {
+    if rng.chance(0.6) { made.remove_route(route.id) }
+  }
+
+  for _ in 0..rng.below(8) {
+    made.add_family(pick(edit rng, homes), "Family", 1 + rng.below(6))
+  }
+
+  if rng.chance(0.5) { made.trips.clear() }
+  made.village.place(shelters[1]).set_capacity(rng.below(60))
+  for _ in 0..1 + rng.below(2) {
+    spot = Spot { x: 450 + rng.below(100), y: 250 + rng.below(100) }
+    stop = made.add_place(:waiting_shelter(rng.below(25)), spot)
+    boats_land = rng.chance(0.7)
+    (kind_in, kind_on) = if boats_land {
+      (RouteKind.crossing, RouteKind.road)
+    } else {
+      (RouteKind.road, RouteKind.crossing)
+    }
+
+    for home in homes {
+      if rng.chance(0.8) { join(edit rng, edit made, kind_in, home, stop) }
+    }
+
+    for shelter in shelters {
+      if rng.chance(0.8) { join(edit rng, edit made, kind_on, stop, shelter) }
+    }
+
+    for _ in 0..2 + rng.below(6) {
+      is_pick_up = rng.chance(0.4)
+      is_by_boat = if rng.chance(0.9) { boats_land != is_pick_up } else { rng.chance(0.5) }
+      _ = made.add_trip(Trip {
+        id: 0,
+        vehicle: if is_by_boat { pick(edit rng, Vehicle.all[1..]) } else { :truck },
+        starts: some_minutes(edit rng, if is_pick_up { 200 } else { 60 }),
+        home: if is_pick_up { stop } else { pick(edit rng, homes) },
+        shelter: if is_pick_up { pick(edit rng, shelters) } else { stop },
+        waits: if rng.chance(0.3) { some_minutes(edit rng, 60) } else { 0 },
+      })
+    }
+  }
+
+  for vehicle in Vehicle.all {
+    stops = made.village.stops_for(vehicle).map(place => place.id)
+    made.village.setup(vehicle).base = rng.choice(stops)
+  }
 }
 
 test "every sample is a drill that the page would open" {

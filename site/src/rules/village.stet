@@ -76,6 +76,12 @@ pub fn Place.is_ordinary_shelter(self) -> Bool { @role is :shelter(_) }
 
 pub fn Place.is_for_waiting(self) -> Bool { @role is :waiting_shelter(_) }
 
+// A family changes vehicles at most once, so a trip from a waiting shelter can't go to another.
+pub fn Place.may_send_to(self, shelter: Place) -> Bool {
+  if @is_for_waiting() { return shelter.is_ordinary_shelter() }
+  @is_neighborhood() and shelter.is_shelter()
+}
+
 pub fn Place.families(self) -> List<Family> {
   if @role is :neighborhood(families) { families } else { [] }
 }
