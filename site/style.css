@@ -9,6 +9,7 @@
   --sea: light-dark(#1d6488, #0c2c44);
   --map-ink: #14303f;
   --home: #b4531d;
+  --waiting: #a83279;
   --safe: #157a4b;
   --picked: #5ff2ff;
   --storm: light-dark(#4b44a8, #a9a3ff);

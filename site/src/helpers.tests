@@ -1,8 +1,9 @@
 import json
 import test_tabs { BrowserTab, open_blank_tab }
+import ./rules/clock
 import ./rules/drill { Drill, small_drill }
 import ./rules/example
-import ./rules/journey { Trip }
+import ./rules/journey { Trip, trip }
 import ./rules/village { Capacity }
 
 pub fn open_drill(saved: Drill) -> BrowserTab {
@@ -38,4 +39,23 @@ pub fn unplanned_example(shelter: Str, holds: Capacity) -> Drill {
   var made = Drill { ..example.san_isidro(), trips: [] }
   made.village.place(site(shelter)).role = :shelter(holds)
   made
+}
+
+// The example with the Chapel only for waiting, and these trips in place of its own.
+pub fn landing_example(trips: List<Trip> = []) -> Drill {
+  var made = Drill { ..example.san_isidro(), trips }
+  made.set_waiting(site("Chapel"), true)
+  made
+}
+
+// A boat from each island to the Chapel, both starting at 10:00.
+pub fn two_boats() -> List<Trip> {
+  [
+    trip(:first_boat, 0, site("Isla Puti"), site("Chapel")),
+    trip(:second_boat, 0, site("Isla Gamay"), site("Chapel")),
+  ]
+}
+
+pub fn truck_from_the_chapel(starts: Str) -> Trip {
+  trip(:truck, clock.parse(starts) else panic("no such time"), site("Chapel"), site("Hill School"))
 }

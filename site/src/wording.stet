@@ -20,7 +20,9 @@ pub fn trip_title(village: Village, trip: Trip) -> Text {
 
 pub fn outcome(village: Village, made: Journey, aboard: Int) -> Text {
   match made.outcome {
+    :completed if aboard == 0 and village.is_for_waiting(made.trip.home) => "Arrives empty at {time_of_day(made.ends)}. When boarding began, nobody was waiting who'd fit aboard and in the shelter."
     :completed if aboard == 0 => "Arrives empty at {time_of_day(made.ends)}. Nobody is left who'd fit aboard and in the shelter."
+    :completed if village.is_for_waiting(made.trip.shelter) => "Brings {people(aboard)} to {village.place(made.trip.shelter).name} at {time_of_day(made.ends)}, to wait."
     :completed => "Brings {people(aboard)} to shelter at {time_of_day(made.ends)}."
     :called_off(halt) => "Called off. {cause(village, halt)}"
     :caught(halt) if aboard == 0 => "Stuck with nobody aboard. {cause(village, halt)}"

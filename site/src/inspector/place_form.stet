@@ -1,5 +1,7 @@
-import ../rules/village { Place }
+import ../rules/clock
+import ../rules/village { Place, people_in }
 import ../state/document
+import ../state/planning
 import ../state/results
 import ../wording
 import ./families { Families }
@@ -32,14 +34,33 @@ pub view PlaceForm(id: Int) {
             on.change={change_place(id, it => it.set_capacity(value))}
           />
         </label>
-        <p class="muted">
-          "The plan brings {wording.people(results.shown.rehearsal.at_end.people_inside(id))} here."
-        </p>
+        <label>
+          <input
+            type="checkbox"
+            checked={place.is_for_waiting()}
+            on.change={planning.set_waiting(id, checked)}
+          />
+          "Only for waiting"
+        </label>
+        <Intake shelter={place}/>
       }
       :junction => <p class="muted">"Routes meet or bend here. Nobody waits at a junction."</p>
     }
     <RemoveButton label="Remove {place.name}"/>
   </Panel>
+}
+
+view Intake(shelter: Place) {
+  at_end = results.shown.rehearsal.at_end
+
+  <p id="intake" class="muted">
+    if shelter.is_for_waiting() {
+      brought = people_in(at_end.arrivals_at(shelter.id, 0, clock.length))
+      "The plan brings {wording.people(brought)} here, and leaves {at_end.people_waiting_at(shelter.id)} waiting. Nobody is safe until a trip takes them on to an ordinary shelter."
+    } else {
+      "The plan brings {wording.people(at_end.people_inside(shelter.id))} here."
+    }
+  </p>
 }
 
 view LastWay(home: Place) {

@@ -2,14 +2,14 @@ import ../rules/clock { time_of_day }
 import ../rules/journey { Journey, boarding_minutes }
 import ../rules/village { Vehicle, people_in }
 import ../state/document
-import ../state/planning { change_trip }
+import ../state/planning { change_pick_up, change_trip }
 import ../state/results
 import ../wording
 import ./fields { Panel, PlaceField, RemoveButton, TimeField }
 
 pub view TripForm(id: Int) {
   made = results.shown.rehearsal.journey_of(id) else return
-  trip = made.trip
+  (trip, village) = (made.trip, document.village)
 
   <Panel title="Trip">
     <div class="pair">
@@ -26,13 +26,13 @@ pub view TripForm(id: Int) {
       />
       <PlaceField
         label="Picks up in"
-        places={document.village.neighborhoods()}
+        places={village.places.filter(it => not village.destinations_from(it).is_empty())}
         chosen={trip.home}
-        on.choose={change_trip(id, it => it.home = value)}
+        on.choose={change_pick_up(trip, value)}
       />
       <PlaceField
         label="Takes them to"
-        places={document.village.shelters()}
+        places={village.destinations_from(village.place(trip.home))}
         chosen={trip.shelter}
         on.choose={change_trip(id, it => it.shelter = value)}
       />
@@ -53,6 +53,7 @@ pub view TripForm(id: Int) {
 // What happens on the trip, under the storm that's being shown.
 view Story(made: Journey) {
   passengers = results.shown.rehearsal.passengers_of(made.trip.id)
+  latecomers = results.shown.rehearsal.latecomers_to(made)
   home = document.village.place(made.trip.home).name
   is_useful = made.outcome is :completed and not passengers.is_empty()
 
@@ -75,5 +76,8 @@ view Story(made: Journey) {
       <li>"Its way is {wording.way(document.village, made.carrying.map(it => it.link))}."</li>
     }
     if not passengers.is_empty() { <li>"Aboard: {wording.family_list(passengers)}."</li> }
+    if not latecomers.is_empty() {
+      <li>"These arrive during the boarding, and miss it: {wording.family_list(latecomers)}."</li>
+    }
   </ul>
 }

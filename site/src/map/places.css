@@ -4,6 +4,7 @@
 .neighborhood { fill: var(--home); }
 .emptied { fill: #66727a; }
 .shelter { fill: var(--safe); }
+.shelter.waiting { fill: var(--waiting); stroke-dasharray: 7 5; }
 .junction { fill: #fffaf0; stroke: #5d5340; stroke-width: 2.5; }
 
 text { text-anchor: middle; }

@@ -126,11 +126,25 @@ view Deadline(home: Int, warning: Text?) {
 }
 
 view Shelter(place: Place) {
-  count = "{results.roll_now.people_inside(place.id)}/{place.capacity()}"
+  (icon, people) = if place.is_for_waiting() {
+    (icons.hourglass, results.roll_now.people_waiting_at(place.id))
+  } else {
+    (icons.shield_plus, results.roll_now.people_inside(place.id))
+  }
+
+  count = "{people}/{place.capacity()}"
   width = 42 + count.size * 9
 
-  <rect class="shelter" x={-width / 2} y="-18" width={width} height="36" rx="8"/>
-  <Icon name={icons.shield_plus} x={7 - width / 2} y="-10" width="20" height="20"/>
+  <rect
+    class="shelter"
+    class.waiting={place.is_for_waiting()}
+    x={-width / 2}
+    y="-18"
+    width={width}
+    height="36"
+    rx="8"
+  />
+  <Icon name={icon} x={7 - width / 2} y="-10" width="20" height="20"/>
   <text class="count" x="11" y="5.5">{count}</text>
   <text class="name" y="37">{place.name}</text>
 }

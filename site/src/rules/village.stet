@@ -120,6 +120,13 @@ pub fn Village.ordinary_shelters(self) -> List<Place> {
   @places.filter(it => it.is_ordinary_shelter())
 }
 
+pub fn Village.waiting_shelters(self) -> List<Place> { @places.filter(it => it.is_for_waiting()) }
+
+// The shelters that a trip from this place may go to.
+pub fn Village.destinations_from(self, place: Place) -> List<Place> {
+  @places.filter(it => place.may_send_to(it))
+}
+
 pub fn Village.is_for_waiting(self, id: Int) -> Bool {
   @find_place(id) is some(place) and place.is_for_waiting()
 }

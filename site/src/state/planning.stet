@@ -26,6 +26,39 @@ pub fn change_trip(id: Int, make_change: fn(edit Trip)) {
   document.change(open => if edit open.find_trip(id) is some(trip) { make_change(edit trip) })
 }
 
+// If the trip can't go to its shelter from there, it goes to the nearest one that it may.
+pub fn change_pick_up(trip: Trip, home: Int) {
+  allowed = document.village.destinations_from(document.village.place(home)).map(it => it.id)
+  shelter = allowed.min_by(it => {
+    minutes = results.shown.network.usual_minutes(trip.vehicle, home, it)
+    (it != trip.shelter, minutes is none, minutes else 0)
+  }) else return
+
+  change_trip(trip.id, it => (it.home, it.shelter) = (home, shelter))
+}
+
+pub fn set_waiting(shelter: Int, is_for_waiting: Bool) {
+  before = document.current.trips.size
+  document.change(open => open.set_waiting(shelter, is_for_waiting))
+
+  // The change isn't made if another tab has just saved one of its own.
+  if document.village.is_for_waiting(shelter) != is_for_waiting { return }
+  removed = before - document.current.trips.size
+  if removed <= 0 { return }
+
+  name = document.village.place(shelter).name
+  reason = if is_for_waiting {
+    "to {name} from another waiting shelter"
+  } else {
+    "that picked up at {name}"
+  }
+
+  toasts.show(
+    "Removed {removed.with_noun("trip")} {reason}. Undo puts everything back.",
+    kind: :warning,
+  )
+}
+
 pub fn suggest() {
   trips = planner.better_plan(document.current) else {
     toasts.show("No better plan was found, so the trips are as they were.")
