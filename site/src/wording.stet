@@ -170,8 +170,27 @@ fn listed(items: [Text]) -> Text {
   "{items[..items.size - 1].join(", ")} and {items[items.size - 1]}"
 }
 
+// How a trip comes to its pick-up, as far as it gets. It's none if the trip isn't made.
+pub fn trip_way_in(village: Village, made: Journey) -> Text? {
+  links = made.fetching.map(it => it.link)
+  match made.outcome {
+    :no_route | :no_vehicle => none
+    :called_off(halt) if halt.link.from != made.trip.home => if links.is_empty() {
+      "It can't take its way in, and stays at {village.place(halt.link.from).name}."
+    } else {
+      "Its way in is {way(village, links)}, and it gets no farther."
+    }
+    :caught(_) if made.sets_out is none =>
+      "Its way in is {way(village, links)}, and it's caught on the last stretch."
+    _ if links.is_empty() =>
+      "It needs no way in, since it's already at {village.place(made.trip.home).name}."
+    else => "Its way in is {way(village, links)}."
+  }
+}
+
 // Such as "Baybay → Market → Chapel".
 pub fn way(village: Village, links: [Link]) -> Text {
   first = links.first() else return ""
-  ([first.from] + links.map(link => link.to)).map(id => Text(village.place(id).name)).join(" → ")
+  places = ([first.from] + links.map(link => link.to)).map(id => Text(village.place(id).name))
+  "{places.join(" → ")}{choice_of_routes(village, links)}"
 }

@@ -69,11 +69,12 @@ view Story(made: Journey) {
     if made.starts > made.trip.starts and made.outcome is not :no_vehicle {
       <li>"It waits until {time_of_day(made.starts)} for the trip before it."</li>
     }
+    if wording.trip_way_in(document.village, made) is some(words) { <li>{words}</li> }
     if made.sets_out is some(sets_out) {
       <li>
         "It boards for {boarding_minutes} minutes, and leaves {home} at {time_of_day(sets_out)}."
       </li>
-      <li>"Its way is {wording.way(document.village, made.carrying.map(it => it.link))}."</li>
+      <li>"Its way out is {wording.way(document.village, made.carrying.map(it => it.link))}."</li>
     }
     if not passengers.is_empty() { <li>"Aboard: {wording.family_list(passengers)}."</li> }
     if not latecomers.is_empty() {

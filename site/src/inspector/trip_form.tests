@@ -1,9 +1,10 @@
 import test_tabs { css, open_tab }
-import ../helpers { enter, open_drill, open_small, scrub }
-import ../rules/drill { small_drill }
+import ../helpers { enter, open_drill, open_small, scrub, site }
+import ../rules/drill { Drill, small_drill }
+import ../rules/example
 import ../rules/journey { trip }
 import ../rules/storm { keyframe, storm_of }
-import ../rules/village { chapel, school, shore }
+import ../rules/village { chapel, islet, mill, school, shore }
 
 with test_tabs
 
@@ -18,8 +19,9 @@ test "a trip is added at the playhead, and can be changed" {
   tab.press("enter")
   expect tab.texts(css("#outcome")) == ["Brings 9 people to shelter at 13:30."]
   expect tab.texts(css("#story li")) == [
+    "Its way in is School → Mill → Shore.",
     "It boards for 10 minutes, and leaves Shore at 12:40.",
-    "Its way is Shore → Mill → Chapel.",
+    "Its way out is Shore → Mill → Chapel.",
     "Aboard: Abad (6), Cruz (3).",
   ]
 
@@ -105,6 +107,39 @@ test "a truck that comes early and waits can take the last departure" {
 
   enter(tab, "Starts at", "11:25")
   enter(tab, "Wait before boarding, in minutes", "305")
-  expect tab.texts(css("#story li"))[0] == "It boards for 10 minutes, and leaves Shore at 17:10."
+  expect tab.texts(css("#story li"))[1] == "It boards for 10 minutes, and leaves Shore at 17:10."
   expect tab.texts(css("#outcome")) == ["Brings 9 people to shelter at 18:00."]
+}
+
+test "a trip's panel gives its way in, as far as the vehicle gets" {
+  tab = open_drill(Drill {
+    ..example.san_isidro(),
+    trips: [trip(:truck, 0, site("Baybay"), site("Chapel"))],
+  })
+
+  tab.click(css(".trip"))
+  whole = "Its way in is Chapel → Market → Riverside → Baybay"
+  for (starts, words) in [
+    ("14:30", "{whole}."),
+    ("14:50", "{whole}."),
+    ("15:00", "{whole}, and it's caught on the last stretch."),
+    ("15:20", "Its way in is Chapel → Market → Riverside, and it gets no farther."),
+    ("16:30", "It can't take its way in, and stays at Chapel."),
+  ] {
+    enter(tab, "Starts at", starts)
+    expect tab.texts(css("#story li"))[0] == words
+  }
+}
+
+test "it says when the vehicle is already there, and which of a road and a bridge it takes" {
+  var sketch = small_drill([trip(:second_boat, 0, islet, school), trip(:truck, 0, shore, chapel)])
+  road = sketch.connect(:road, mill, school) else panic("there's only a bridge")
+  sketch.village.route(road).minutes = 19
+  tab = open_drill(sketch)
+  tab.click(css(".second_boat .trip"))
+  expect tab.texts(css("#story li"))[0] == "It needs no way in, since it's already at Islet."
+
+  tab.click(css(".truck .trip"))
+  expect tab.texts(css("#story li"))[0]
+    == "Its way in is School → Mill → Shore (by the Mill–School road)."
 }
