@@ -1,8 +1,9 @@
 // The sentences that describe a drill's results.
 import ./rules/clock { time_of_day }
-import ./rules/departure { Departure, LastDeparture }
+import ./rules/departure { LastDeparture }
 import ./rules/geometry { units_per_km }
 import ./rules/journey { Journey, Trip }
+import ./rules/leg { Leg }
 import ./rules/rehearsal { Plight }
 import ./rules/travel { Halt, Link }
 import ./rules/village { Family, Place, Village, people_in }
@@ -57,7 +58,7 @@ pub fn verdict(stranded: Int, population: Int) -> Text {
 // A last departure in a word or two.
 pub fn deadline(last: LastDeparture) -> Text {
   match last {
-    :by(found) => time_of_day(found.minute)
+    :by(found) => time_of_day(found.leg.minute)
     :cut_off(_) => "Cut off"
     :no_room(_) => "No room"
     :no_route => "No route"
@@ -67,8 +68,8 @@ pub fn deadline(last: LastDeparture) -> Text {
 pub fn deadline_detail(village: Village, home: Place, last: LastDeparture) -> Text {
   match last {
     :by(found) if warning(village, home, last) is some(words) =>
-      "{last_trip(village, found)} {words}"
-    :by(found) => last_trip(village, found)
+      "{last_trip(village, found.leg)} {words}"
+    :by(found) => last_trip(village, found.leg)
     :cut_off(needed) =>
       "No vehicle can bring {family_of(needed)} to a shelter with room in time.{hope(home, needed)}"
     :no_room(needed) => "There's no room for {family_of(needed)}, aboard or in a shelter in reach.{hope(home, needed)}"
@@ -76,7 +77,7 @@ pub fn deadline_detail(village: Village, home: Place, last: LastDeparture) -> Te
   }
 }
 
-fn last_trip(village: Village, found: Departure) -> Text {
+fn last_trip(village: Village, found: Leg) -> Text {
   limit = if found.bottleneck() is some(link) {
     "the {village.route(link.route).kind.name} closes at {time_of_day(link.closes)}"
   } else {
@@ -102,13 +103,13 @@ fn way_in(village: Village, links: [Link]) -> Text {
 // everyone.
 pub fn warning(village: Village, home: Place, last: LastDeparture) -> Text? {
   :by(found) = last else return none
-  seats = village.setup(found.vehicle).seats
+  seats = village.setup(found.leg.vehicle).seats
   too_large = home.families().filter(family => family.size > seats)
 
   var sentences = List<Text>()
   if found.room < home.population() - people_in(too_large) {
     sentences.push(
-      "{village.place(found.shelter).name} has room for only {people(found.room)} from here."
+      "{village.place(found.leg.shelter).name} has room for only {people(found.room)} from here."
     )
   }
 

@@ -38,15 +38,15 @@ test "a departure's vehicle and shelter can take everyone, or else its words say
       :by(found) = last else continue
       words = deadline_detail(drill.village, home, last)
 
-      var room: Int = drill.village.place(found.shelter).capacity(), wanted = 0
+      var room: Int = drill.village.place(found.leg.shelter).capacity(), wanted = 0
       for other in outlooks[0].rehearsal.at_end.households {
-        if other.home != home.id and other.whereabouts == :sheltered(found.shelter) {
+        if other.home != home.id and other.whereabouts == :sheltered(found.leg.shelter) {
           room -= other.family.size
         }
       }
 
       for family in home.families() {
-        fits = family.size <= drill.village.setup(found.vehicle).seats
+        fits = family.size <= drill.village.setup(found.leg.vehicle).seats
         expect words.contains("{family.name} ({family.size})") == not fits
         if fits { wanted += family.size }
       }

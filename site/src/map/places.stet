@@ -103,7 +103,7 @@ const countdown_minutes = 30
 
 fn countdown(last: LastDeparture, now: Int) -> (Urgency, Text) {
   :by(found) = last else return (:missed, wording.deadline(last))
-  left = found.minute - now
+  left = found.leg.minute - now
   if left < 0 { return (:missed, "Too late") }
   if left == 0 { return (:soon, "Leave now") }
   if left <= countdown_minutes { return (:soon, "{left} min left") }

@@ -23,7 +23,8 @@ live traced = routes_of(selection.subject)
 fn routes_of(subject: Subject?) -> List<Int> {
   match subject {
     some(:route(id)) => [id]
-    some(:place(id)) if results.shown.departure_of(id) is :by(last) => last.way.map(it => it.route)
+    some(:place(id)) if results.shown.departure_of(id) is :by(last) =>
+      last.leg.way.map(it => it.route)
     some(:trip(id)) if results.shown.rehearsal.journey_of(id) is some(made) => {
       (made.fetching + made.carrying).map(it => it.link.route)
     }

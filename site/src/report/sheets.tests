@@ -11,9 +11,12 @@ test "each time on the sheet comes with its vehicle, its shelter and every place
       home = row.id.to_int() else panic("a row's id is its neighborhood's")
       for i, cell in [row.as_drawn, row.earlier, row.wider, row.both] {
         :by(found) = outlooks[i].departure_of(home) else continue
-        expect cell.starts_with(time_of_day(found.minute)) and cell.contains(found.vehicle.label)
-        for link in found.way { expect cell.contains(drill.village.place(link.to).name) }
-        if found.comes_by is some(minute) { expect cell.contains("base by {time_of_day(minute)}") }
+        expect cell.starts_with(time_of_day(found.leg.minute))
+          and cell.contains(found.leg.vehicle.label)
+        for link in found.leg.way { expect cell.contains(drill.village.place(link.to).name) }
+        if found.leg.comes_by is some(minute) {
+          expect cell.contains("base by {time_of_day(minute)}")
+        }
       }
     }
   }
@@ -59,10 +62,10 @@ test "each way to a shelter on the sheet can be read in only one way, which stay
       home = row.id.to_int() else panic("a row's id is its neighborhood's")
       for i, cell in [row.as_drawn, row.earlier, row.wider, row.both] {
         :by(found) = outlooks[i].departure_of(home) else continue
-        hops = model.hops_for(village, outlooks[i].weather, found.vehicle)
-        words = between(cell, " to {village.place(found.shelter).name}", ", before")
+        hops = model.hops_for(village, outlooks[i].weather, found.leg.vehicle)
+        words = between(cell, " to {village.place(found.leg.shelter).name}", ", before")
           else panic("no way out")
-        meant = ways_meant(village, hops, home, found.shelter, words)
+        meant = ways_meant(village, hops, home, found.leg.shelter, words)
         expect meant.size == 1
         expect model.follow(meant[0], home, minute_of(cell[..5])).has_arrived
       }
@@ -80,8 +83,8 @@ test "a driver keeps each last departure by its way in, which is named just when
       home = row.id.to_int() else panic("a row's id is its neighborhood's")
       for i, cell in [row.as_drawn, row.earlier, row.wider, row.both] {
         :by(found) = outlooks[i].departure_of(home) else continue
-        base = village.setup(found.vehicle).base else panic("it has a base")
-        hops = model.hops_for(village, outlooks[i].weather, found.vehicle)
+        base = village.setup(found.leg.vehicle).base else panic("it has a base")
+        hops = model.hops_for(village, outlooks[i].weather, found.leg.vehicle)
         all = model.ways(hops, base, home)
         usual =
           all.filter(way => all.all(other => model.minutes_of(way) <= model.minutes_of(other)))

@@ -1,24 +1,16 @@
 // The latest workable departure for a neighborhood: the last minute at which a load of its people
 // can set out and still reach a shelter.
-import ./clock { Minute }
-import ./journey { Trip, boarding_minutes, loaded_at, would_succeed }
-import ./latest
+import ./journey { Trip }
+import ./leg { Leg, is_no_later, is_workable, last_leg }
 import ./network { Network }
 import ./roll { Roll }
-import ./travel { Link, are_joined, is_quickest, is_usual, stays_open }
+import ./travel { are_joined }
 import ./village { Family, Place, Vehicle, Village, people_in }
 
 pub data Departure {
-  minute: Int,
-  vehicle: Vehicle,
-  shelter: Int,
-  // The places in that shelter that the plan doesn't give to other neighborhoods.
+  leg: Leg,
+  // The places in its shelter that the plan doesn't give to other neighborhoods.
   room: Int,
-  way: List<Link>,
-  // The way from its base, if one that's quickest on a calm day wouldn't get through.
-  way_in: List<Link>?,
-  // If the way in closes sooner, the vehicle has to leave its base by this minute, and then wait.
-  comes_by: Int?,
 }
 
 // `needed` is the size of the family that a departure has to suit. Smaller ones may still get out.
@@ -52,7 +44,7 @@ pub fn last_departure(
       if Int(trip.vehicle) < done
           and trip.home == home.id
           and counts(village, network, planned, home, trip.vehicle, trip.shelter) {
-        is_no_later(village, network, trip, best?.minute)
+        is_no_later(village, network, trip, best?.leg.minute)
       }
     }
 
@@ -64,7 +56,7 @@ pub fn last_departure(
     prove goals.is_empty() or counts(village, network, planned, home, vehicle, goals[0])
     has_room = has_room or not goals.is_empty()
     option = last_by(village, network, planned, vehicle, home.id, goals) else continue
-    if best is some(known) and known.minute >= option.minute { continue }
+    if best is some(known) and known.leg.minute >= option.leg.minute { continue }
     best = option
   }
 
@@ -95,7 +87,7 @@ fn with_room_for_all(
 
   proved require is_least_enough(village, network, home, needed)
   proved require is_option(village, network, planned, home, found)
-  claim result.minute >= found.minute and is_option(village, network, planned, home, result)
+  claim result.leg.minute >= found.leg.minute and is_option(village, network, planned, home, result)
   claim prefers_room(village, network, planned, home, result)
 
   travelers = people_in(home.families().filter(family => family.size <= needed))
@@ -111,7 +103,7 @@ fn with_room_for_all(
           and trip.home == home.id
           and counts(village, network, planned, home, trip.vehicle, trip.shelter)
           and takes_all(village, network, planned, home, trip.shelter) {
-        is_no_later(village, network, trip, found.minute - 1)
+        is_no_later(village, network, trip, found.leg.minute - 1)
       }
     }
 
@@ -125,7 +117,7 @@ fn with_room_for_all(
     }
 
     other = last_by(village, network, planned, vehicle, home.id, goals) else continue
-    if other.minute >= found.minute { return other }
+    if other.leg.minute >= found.leg.minute { return other }
   }
 
   found
@@ -204,71 +196,8 @@ fn last_by(
   home: Int,
   goals: [Int],
 ) -> Departure? {
-  claim if result is some(found) {
-    found.vehicle == vehicle
-      and goals.has(found.shelter)
-      and found.room == room_for(home, village.place(found.shelter), planned)
-      and is_workable(village, network, home, found)
-  }
-
-  claim every trip: Trip {
-    if trip.vehicle == vehicle and trip.home == home and goals.has(trip.shelter) {
-      is_no_later(village, network, trip, result?.minute)
-    }
-  }
-
-  links = network.links_for(vehicle)
-  base = try village.setup(vehicle).base
-
-  // The two searches cover both halves of any trip that succeeds.
-  prove every trip: Trip {
-    every to_home: List<Link> {
-      every to_shelter: List<Link> {
-        if trip.home != trip.shelter
-            and would_succeed(links, trip, base, trip.starts, to_home, to_shelter) {
-          latest.works(
-            links,
-            to_shelter,
-            trip.home,
-            trip.shelter,
-            loaded_at(trip, trip.starts, to_home),
-            clock.length,
-          )
-        }
-      }
-    }
-  } by {
-    travel.ends_by_dark(to_shelter, loaded_at(trip, trip.starts, to_home))
-  }
-
-  chance = try latest.last_chance(links, home, goals)
-
-  // The vehicle also has to be able to come from its base, and be boarded, by then.
-  needed_by = try Minute.of(chance.leaves - boarding_minutes)
-  last_start = (try latest.last_chance(links, base, [home], due: needed_by)).leaves
-  way_in = try travel.open_way(links, base, home, last_start)
-  waits = needed_by - travel.drive(way_in, last_start).ends
-  spec to_home = way_in
-  found = Departure {
-    minute: chance.leaves,
-    vehicle,
-    shelter: chance.goal,
-    room: room_for(home, village.place(chance.goal), planned),
-    way: chance.way,
-    way_in: if travel.usual_way_may_close(links, base, home, last_start) { way_in } else { none },
-    comes_by: if waits > 0 { last_start } else { none },
-  }
-
-  spec trip = Trip { id: 0, vehicle, starts: last_start, home, shelter: found.shelter, waits }
-  prove is_trip_for(village, network, home, found, trip, to_home)
-  found
-}
-
-// The stretch that leaves no time to spare. It's none if what's short is the day, and not the way.
-pub fn Departure.bottleneck(self) -> Link? {
-  stretches = travel.drive(@way, @minute).stretches
-  tight = try stretches.first_where(it => it.until == it.link.closes)
-  if tight.link.closes < clock.length { tight.link } else { none }
+  found = try last_leg(village, network, vehicle, home, goals)
+  Departure { leg: found, room: room_for(home, village.place(found.shelter), planned) }
 }
 
 // The rest of this file says what the claims mean.
@@ -279,12 +208,12 @@ pub spec fn is_last_departure(
   home: Place,
   last: LastDeparture,
 ) -> Bool {
-  minute = if last is :by(found) { some(found.minute) } else { none }
+  minute = if last is :by(found) { some(found.leg.minute) } else { none }
 
   // The time that's given works, with a vehicle and a shelter that are large enough.
   works = if last is :by(found) {
-    is_workable(village, network, home.id, found)
-      and counts(village, network, planned, home, found.vehicle, found.shelter)
+    is_workable(village, network, home.id, found.leg)
+      and counts(village, network, planned, home, found.leg.vehicle, found.leg.shelter)
       and is_of_use(village, planned, home, found)
   } else {
     true
@@ -325,11 +254,11 @@ pub spec fn prefers_room(
   home: Place,
   found: Departure,
 ) -> Bool {
-  takes_all(village, network, planned, home, found.shelter) or every trip: Trip {
+  takes_all(village, network, planned, home, found.leg.shelter) or every trip: Trip {
     if trip.home == home.id
         and counts(village, network, planned, home, trip.vehicle, trip.shelter)
         and takes_all(village, network, planned, home, trip.shelter) {
-      is_no_later(village, network, trip, found.minute - 1)
+      is_no_later(village, network, trip, found.leg.minute - 1)
     }
   }
 }
@@ -363,16 +292,16 @@ spec fn is_option(
   home: Place,
   found: Departure,
 ) -> Bool {
-  is_workable(village, network, home.id, found)
-    and counts(village, network, planned, home, found.vehicle, found.shelter)
-    and found.room == room_for(home.id, village.place(found.shelter), planned)
+  is_workable(village, network, home.id, found.leg)
+    and counts(village, network, planned, home, found.leg.vehicle, found.leg.shelter)
+    and found.room == room_for(home.id, village.place(found.leg.shelter), planned)
 }
 
 // If anyone lives there, some family would have room both aboard and in the shelter.
 spec fn is_of_use(village: Village, planned: Roll, home: Place, found: Departure) -> Bool {
   home.families().is_empty() or any family in home.families() {
-    family.size <= village.setup(found.vehicle).seats and any shelter in village.places {
-      shelter.id == found.shelter and family.size <= places_left(planned, home.id, shelter)
+    family.size <= village.setup(found.leg.vehicle).seats and any shelter in village.places {
+      shelter.id == found.leg.shelter and family.size <= places_left(planned, home.id, shelter)
     }
   }
 }
@@ -447,77 +376,4 @@ spec fn has_goal(
   vehicle: Vehicle,
 ) -> Bool {
   any shelter: Int { counts(village, network, planned, home, vehicle, shelter) }
-}
-
-// Whether a trip would succeed by these ways, if it were its vehicle's first.
-spec fn would_succeed_first(
-  village: Village,
-  network: Network,
-  trip: Trip,
-  to_home: [Link],
-  to_shelter: [Link],
-) -> Bool {
-  village.setup(trip.vehicle).base is some(base)
-    and would_succeed(network.links_for(trip.vehicle), trip, base, trip.starts, to_home, to_shelter)
-}
-
-// Some trip sets out at just this minute and succeeds. It waits only if `comes_by` gives its start.
-spec fn is_workable(village: Village, network: Network, home: Int, found: Departure) -> Bool {
-  any trip: Trip {
-    any to_home: List<Link> { is_trip_for(village, network, home, found, trip, to_home) }
-  }
-}
-
-spec fn is_trip_for(
-  village: Village,
-  network: Network,
-  home: Int,
-  found: Departure,
-  trip: Trip,
-  to_home: [Link],
-) -> Bool {
-  (trip.vehicle, trip.home, trip.shelter) == (found.vehicle, home, found.shelter)
-    and would_succeed_first(village, network, trip, to_home, found.way)
-    and village.setup(trip.vehicle).base is some(base)
-    and is_quickest(network.links_for(trip.vehicle), to_home, base, home, trip.starts)
-    and loaded_at(trip, trip.starts, to_home) == found.minute
-    and gives_way_in(network.links_for(trip.vehicle), base, found, trip, to_home)
-    and if found.comes_by is some(starts) {
-      trip.starts == starts and trip.waits > 0
-    } else {
-      trip.waits == 0
-    }
-}
-
-// The way in is given just when a usual way would close. Otherwise, any of those will do.
-spec fn gives_way_in(
-  links: [Link],
-  base: Int,
-  found: Departure,
-  trip: Trip,
-  to_home: [Link],
-) -> Bool {
-  if found.way_in is some(given) {
-    return given == to_home and any usual: List<Link> {
-      is_usual(links, usual, base, trip.home) and not stays_open(usual, trip.starts)
-    }
-  }
-
-  every usual: List<Link> {
-    if is_usual(links, usual, base, trip.home) {
-      stays_open(usual, trip.starts) and loaded_at(trip, trip.starts, usual) == found.minute
-    }
-  }
-}
-
-// No way lets this trip succeed and set out after the minute `last`, or at all if that's none.
-spec fn is_no_later(village: Village, network: Network, trip: Trip, last: Int?) -> Bool {
-  every to_home: List<Link> {
-    every to_shelter: List<Link> {
-      if trip.home != trip.shelter
-          and would_succeed_first(village, network, trip, to_home, to_shelter) {
-        last is some(minute) and loaded_at(trip, trip.starts, to_home) <= minute
-      }
-    }
-  }
 }

@@ -1,4 +1,5 @@
-import ./journey { Trip, trip }
+import ./journey { Trip, boarding_minutes, trip }
+import ./clock
 import ./model
 import ./network { easterly }
 import ./outlook
@@ -16,7 +17,7 @@ fn last_from(village: Village, storm: Storm, home: Int) -> LastDeparture {
 
 fn summary(last: LastDeparture) -> (Int, Vehicle, Int, Int?)? {
   :by(found) = last else return none
-  (found.minute, found.vehicle, found.shelter, found.bottleneck()?.route)
+  (found.leg.minute, found.leg.vehicle, found.leg.shelter, found.leg.bottleneck()?.route)
 }
 
 test "the last boat lands just as the crossing closes" {
@@ -31,11 +32,10 @@ test "a farther shelter is used if its road outlasts the bridge" {
 
 test "the stretch that's named is the one with no time to spare, and not the first to close" {
   way = [link(0, 1, 10, 100), link(1, 2, 60, 130), link(2, 3, 10, 200)]
-  expect Departure {
+  expect Leg {
     minute: 60,
     vehicle: :truck,
     shelter: 3,
-    room: 9,
     way,
     way_in: none,
     comes_by: none,
@@ -99,7 +99,7 @@ test "a neighborhood that can just be saved, with no minute to spare, isn't cut 
   // The boat is ready to leave the islet at minute 40, and the crossing closes at 70.
   just_enough = storm_of([keyframe(0, 871, 400), keyframe(440, 431, 400)])
   expect last_from(small_village(), just_enough, islet)
-    is :by(Departure { minute: 40, vehicle: :first_boat, comes_by: none, .. })
+    is :by(Departure { leg: Leg { minute: 40, vehicle: :first_boat, comes_by: none, .. }, .. })
 }
 
 test "a vehicle has to come early and wait if its way in closes before the way out" {
@@ -107,8 +107,9 @@ test "a vehicle has to come early and wait if its way in closes before the way o
 
   // The bridge closes at minute 106, and takes 20 minutes to cross.
   expect last_from(small_village(), over_the_bridge, shore)
-    is :by(Departure { comes_by: some(86), .. })
-  expect last_from(small_village(), easterly(), islet) is :by(Departure { comes_by: none, .. })
+    is :by(Departure { leg: Leg { comes_by: some(86), .. }, .. })
+  expect last_from(small_village(), easterly(), islet)
+    is :by(Departure { leg: Leg { comes_by: none, .. }, .. })
 }
 
 test "so does one whose only other way in is too slow" {
@@ -118,11 +119,11 @@ test "so does one whose only other way in is too slow" {
   // Over the bridge by minute 319, it's at the shore by 329. A minute later it would have to go
   // round, and wouldn't be there until 440.
   expect last_from(village, easterly(), shore)
-    is :by(Departure { minute: 430, comes_by: some(299), .. })
+    is :by(Departure { leg: Leg { minute: 430, comes_by: some(299), .. }, .. })
 
   // If the way round is quick enough, it can come that way and needn't wait.
   expect last_from(ring_village(), easterly(), shore)
-    is :by(Departure { minute: 430, comes_by: none, .. })
+    is :by(Departure { leg: Leg { minute: 430, comes_by: none, .. }, .. })
 }
 
 test "a neighborhood with no route has no departure" {
@@ -142,16 +143,16 @@ test "a trip that sets out at the last minute gets through, and none does a minu
   network = Network(village, Weather(storm, Variation {}))
 
   // Both vehicles that could be chosen start at the school, which is 30 minutes from either home.
-  just_in_time = found.minute - boarding_minutes - 30
-  starts = found.comes_by else just_in_time
+  just_in_time = found.leg.minute - boarding_minutes - 30
+  starts = found.leg.comes_by else just_in_time
   planned = Trip {
-    ..trip(found.vehicle, starts, home, found.shelter),
+    ..trip(found.leg.vehicle, starts, home, found.leg.shelter),
     waits: just_in_time - starts,
   }
 
   on_time = Rehearsal(village, network, [planned])
   expect on_time.journeys[0] is journey.Journey { outcome: :completed, .. }
-  expect on_time.journeys[0].sets_out == found.minute
+  expect on_time.journeys[0].sets_out == found.leg.minute
 
   for shelter in [school, chapel] {
     starts_late = Trip { ..planned, shelter, starts: starts + 1 }
@@ -168,7 +169,7 @@ test "a family that no vehicle could hold doesn't take away the others' departur
     Family { id: 24, name: "Diaz", size: 4 },
     Family { id: 25, name: "Enad", size: 12 },
   ])
-  expect last_from(village, easterly(), islet) is :by(Departure { minute: 69, .. })
+  expect last_from(village, easterly(), islet) is :by(Departure { leg: Leg { minute: 69, .. }, .. })
 }
 
 test "a neighborhood has no departure if none of its families fits any vehicle" {
@@ -180,7 +181,7 @@ test "a neighborhood has no departure if none of its families fits any vehicle" 
 test "one whose families haven't been entered yet has the departure of a single person" {
   var village = small_village()
   village.place(islet).role = :neighborhood([])
-  expect last_from(village, easterly(), islet) is :by(Departure { minute: 69, .. })
+  expect last_from(village, easterly(), islet) is :by(Departure { leg: Leg { minute: 69, .. }, .. })
 }
 
 // A vehicle and a shelter that could serve a neighborhood on a calm day. `last` is the last minute
@@ -250,9 +251,9 @@ test "in villages with many ways, the last departure is what trying every minute
       last = usable.filter_map(it => it.last).max()
       match under.departure_of(home.id) {
         :by(found) => {
-          expect found.minute == last
+          expect found.leg.minute == last
           expect preferred(drill.village, outlooks[0].rehearsal.at_end, home, usable).any(it => {
-            (it.vehicle, it.shelter.id, it.last) == (found.vehicle, found.shelter, last)
+            (it.vehicle, it.shelter.id, it.last) == (found.leg.vehicle, found.leg.shelter, last)
           })
         }
         :cut_off(_) => expect last is none and not usable.is_empty()
@@ -265,10 +266,10 @@ test "in villages with many ways, the last departure is what trying every minute
 
 // The trips that set out just at a last departure, found by trying each start.
 fn trips_on_time(village: Village, network: Network, home: Int, found: Departure) -> List<Trip> {
-  List.filled_by(found.minute, starts => starts).filter_map(starts => {
-    prompt = trip(found.vehicle, clock.nearest(starts), home, found.shelter)
-    ready = try journey.follow_track(village, network, found.vehicle, [prompt])[0].sets_out
-    Trip { ..prompt, waits: try journey.Wait.of(found.minute - ready) }
+  List.filled_by(found.leg.minute, starts => starts).filter_map(starts => {
+    prompt = trip(found.leg.vehicle, clock.nearest(starts), home, found.leg.shelter)
+    ready = try journey.follow_track(village, network, found.leg.vehicle, [prompt])[0].sets_out
+    Trip { ..prompt, waits: try journey.Wait.of(found.leg.minute - ready) }
   })
 }
 
@@ -281,15 +282,16 @@ test "a last departure can be rehearsed, and says when the vehicle has to come e
       :by(found) = under.departure_of(home.id) else continue
       latest_trip = trips_on_time(drill.village, under.network, home.id, found).last()
         else panic("no trip can set out then")
-      expect found.comes_by
+      expect found.leg.comes_by
         == if latest_trip.waits > 0 { some(Int(latest_trip.starts)) } else { none }
 
-      made = journey.follow_track(drill.village, under.network, found.vehicle, [latest_trip])[0]
-      expect made.outcome is :completed and made.sets_out == found.minute
+      made = journey.follow_track(drill.village, under.network, found.leg.vehicle, [latest_trip])[0]
+      expect made.outcome is :completed and made.sets_out == found.leg.minute
 
       late = Trip { ..latest_trip, waits: latest_trip.waits + 1 }
-      expect journey.follow_track(drill.village, under.network, found.vehicle, [late])[0].outcome
-        is not :completed
+      expect journey.follow_track(drill.village, under.network, found.leg.vehicle, [
+        late,
+      ])[0].outcome is not :completed
     }
   }
 }

@@ -96,7 +96,7 @@ pub fn Outlook.departure_of(self, home: Int) -> LastDeparture {
 }
 
 pub fn Outlook.last_minute_of(self, home: Int) -> Int? {
-  if @departures.get(home) is some(:by(found)) { found.minute } else { none }
+  if @departures.get(home) is some(:by(found)) { found.leg.minute } else { none }
 }
 
 // Those that have no departure at all come first.
