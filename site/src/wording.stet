@@ -1,6 +1,6 @@
 // The sentences that describe a drill's results.
 import ./rules/clock { time_of_day }
-import ./rules/departure { LastDeparture }
+import ./rules/departure { Departure, LastDeparture }
 import ./rules/geometry { units_per_km }
 import ./rules/journey { Journey, Trip }
 import ./rules/leg { Leg }
@@ -68,27 +68,39 @@ pub fn deadline(last: LastDeparture) -> Text {
 pub fn deadline_detail(village: Village, home: Place, last: LastDeparture) -> Text {
   match last {
     :by(found) if warning(village, home, last) is some(words) =>
-      "{last_trip(village, found.leg)} {words}"
-    :by(found) => last_trip(village, found.leg)
-    :cut_off(needed) =>
-      "No vehicle can bring {family_of(needed)} to a shelter with room in time.{hope(home, needed)}"
+      "{last_trips(village, found)} {words}"
+    :by(found) => last_trips(village, found)
+    :cut_off(needed) => "No vehicle can bring {family_of(needed)} to {a_shelter(village)} with room in time.{hope(home, needed)}"
     :no_room(needed) => "There's no room for {family_of(needed)}, aboard or in a shelter in reach.{hope(home, needed)}"
-    :no_route => "No vehicle can get from here to a shelter."
+    :no_route => "No vehicle can get from here to {a_shelter(village)}."
   }
 }
 
-fn last_trip(village: Village, found: Leg) -> Text {
-  limit = if found.bottleneck() is some(link) {
-    "the {village.route(link.route).kind.name} closes at {time_of_day(link.closes)}"
-  } else {
-    "dark"
-  }
+fn a_shelter(village: Village) -> Str {
+  if village.waiting_shelters().is_empty() { "a shelter" } else { "an ordinary shelter" }
+}
 
-  var words =
-    "{found.vehicle.label} to {destination(village, found.shelter, found.way)}, before {limit}."
-  if found.way_in is some(links) { words += " {way_in(village, links)}" }
-  if found.comes_by is some(minute) {
-    words += " It has to leave its base by {time_of_day(minute)}, and wait here."
+fn last_trips(village: Village, found: Departure) -> Text {
+  first = found.leg
+  limit = closing(village, first)
+  onward = found.onward else return leg_words(village, first, limit else "before dark", "here")
+
+  arrival = "{limit else "in time to change"}, arriving at {time_of_day(first.arrives())}"
+  leaving = "leaving {village.place(first.shelter).name} by {time_of_day(onward.minute)}, {closing(village, onward) else "before dark"}"
+  "{leg_words(village, first, arrival, "here")} Then {leg_words(village, onward, leaving, "there")}"
+}
+
+fn closing(village: Village, leg: Leg) -> Text? {
+  link = try leg.bottleneck()
+  "before the {village.route(link.route).kind.name} closes at {time_of_day(link.closes)}"
+}
+
+// `pick_up` is "here" or "there".
+fn leg_words(village: Village, leg: Leg, timing: Str, pick_up: Str) -> Text {
+  var words = "{leg.vehicle.label} to {destination(village, leg.shelter, leg.way)}, {timing}."
+  if leg.way_in is some(links) { words += " {way_in(village, links)}" }
+  if leg.comes_by is some(minute) {
+    words += " It has to leave its base by {time_of_day(minute)}, and wait {pick_up}."
   }
 
   words
@@ -103,18 +115,23 @@ fn way_in(village: Village, links: [Link]) -> Text {
 // everyone.
 pub fn warning(village: Village, home: Place, last: LastDeparture) -> Text? {
   :by(found) = last else return none
-  seats = village.setup(found.leg.vehicle).seats
+  seats = found.course.seats(village)
   too_large = home.families().filter(family => family.size > seats)
 
   var sentences = List<Text>()
   if found.room < home.population() - people_in(too_large) {
-    sentences.push(
-      "{village.place(found.leg.shelter).name} has room for only {people(found.room)} from here."
-    )
+    sentences.push("{found.course.shelter.name} has room for only {people(found.room)} from here.")
   }
 
   if not too_large.is_empty() {
-    sentences.push("No vehicle here can take {family_list(too_large)}.")
+    may_change = not village.waiting_shelters().is_empty() and not village.is_for_waiting(home.id)
+    sentences.push(
+      if may_change {
+        "No way from here has enough seats throughout for {family_list(too_large)}."
+      } else {
+        "No vehicle here can take {family_list(too_large)}."
+      }
+    )
   }
 
   if sentences.is_empty() { none } else { sentences.join(" ") }

@@ -5,7 +5,7 @@ import ./rules/village { Route, chapel, mill, ring_village, school, shore }
 test "where there's no departure, the words rule out only families that no trip shelters" {
   set_time_limit(120s)
   var partly_saved = 0
-  for seed in 0..samples.first_with_waiting {
+  for seed in 0..sample_count {
     drill = sample_drill(seed)
     under = outlook.outlooks(drill)[0]
     for home in drill.village.neighborhoods() {
@@ -38,20 +38,22 @@ test "a departure's vehicle and shelter can take everyone, or else its words say
       :by(found) = last else continue
       words = deadline_detail(drill.village, home, last)
 
-      var room: Int = drill.village.place(found.leg.shelter).capacity(), wanted = 0
+      last_leg = found.onward else found.leg
+      var room: Int = drill.village.place(last_leg.shelter).capacity(), wanted = 0
       for other in outlooks[0].rehearsal.at_end.households {
-        if other.home != home.id and other.whereabouts == :sheltered(found.leg.shelter) {
+        if other.home != home.id and other.whereabouts == :sheltered(last_leg.shelter) {
           room -= other.family.size
         }
       }
 
       for family in home.families() {
-        fits = family.size <= drill.village.setup(found.leg.vehicle).seats
+        fits = [found.leg, last_leg].all(it => family.size <= drill.village.setup(it.vehicle).seats)
         expect words.contains("{family.name} ({family.size})") == not fits
         if fits { wanted += family.size }
       }
 
-      expect words.contains("has room for only {people(room)}") == (room < wanted)
+      shelter = drill.village.place(last_leg.shelter).name
+      expect words.contains("{shelter} has room for only {people(room)}") == (room < wanted)
       kinds.add((room < wanted, wanted < home.population()))
     }
   }

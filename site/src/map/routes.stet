@@ -24,7 +24,7 @@ fn routes_of(subject: Subject?) -> List<Int> {
   match subject {
     some(:route(id)) => [id]
     some(:place(id)) if results.shown.departure_of(id) is :by(last) =>
-      last.leg.way.map(it => it.route)
+      last.legs().flat_map(it => it.way).map(it => it.route)
     some(:trip(id)) if results.shown.rehearsal.journey_of(id) is some(made) => {
       (made.fetching + made.carrying).map(it => it.link.route)
     }

@@ -1,23 +1,46 @@
+import ../rules/leg { Leg }
 import ../rules/model { Hop }
 import ../rules/outlook
 import ../rules/samples { sample_count, sample_drill }
+
+// One leg of a last departure, with the words that the sheet has for it and the minute that they
+// give.
+data PrintedLeg { from: Int, leg: Leg, hops: List<Hop>, words: Text, leaves: Int }
+
+fn printed_legs(village: Village, outlooks: [Outlook]) -> List<PrintedLeg> {
+  var printed = List<PrintedLeg>()
+  for row in departures(village, outlooks) {
+    home = row.id.to_int() else panic("a row's id is its place's")
+    for i, cell in [row.as_drawn, row.earlier, row.wider, row.both] {
+      :by(found) = outlooks[i].departure_of(home) else continue
+      parts = cell.split_text(" Then ")
+      expect parts.size == found.legs().size
+      for done, leg in found.legs() {
+        from = if done == 0 { home } else { found.leg.shelter }
+        time = if done == 0 {
+          cell[..5]
+        } else {
+          between(cell, "leaving {village.place(from).name} by ", ",") else ""
+        }
+
+        hops = model.hops_for(village, outlooks[i].weather, leg.vehicle)
+        printed.push(PrintedLeg { from, leg, hops, words: parts[done], leaves: minute_of(time) })
+      }
+    }
+  }
+
+  printed
+}
 
 test "each time on the sheet comes with its vehicle, its shelter and every place on its way" {
   set_time_limit(120s)
   for seed in 0..sample_count {
     drill = sample_drill(seed)
-    outlooks = outlook.outlooks(drill)
-    for row in departures(drill.village, outlooks) {
-      home = row.id.to_int() else panic("a row's id is its neighborhood's")
-      for i, cell in [row.as_drawn, row.earlier, row.wider, row.both] {
-        :by(found) = outlooks[i].departure_of(home) else continue
-        expect cell.starts_with(time_of_day(found.leg.minute))
-          and cell.contains(found.leg.vehicle.label)
-        for link in found.leg.way { expect cell.contains(drill.village.place(link.to).name) }
-        if found.leg.comes_by is some(minute) {
-          expect cell.contains("base by {time_of_day(minute)}")
-        }
-      }
+    for printed in printed_legs(drill.village, outlook.outlooks(drill)) {
+      (leg, words) = (printed.leg, printed.words)
+      expect printed.leaves == leg.minute and words.contains(leg.vehicle.label)
+      for link in leg.way { expect words.contains(drill.village.place(link.to).name) }
+      if leg.comes_by is some(minute) { expect words.contains("base by {time_of_day(minute)}") }
     }
   }
 }
@@ -58,16 +81,21 @@ test "each way to a shelter on the sheet can be read in only one way, which stay
       expect model.follow(meant[0], made.trip.home, minute_of(row.sets_out)).has_arrived
     }
 
-    for row in departures(village, outlooks) {
-      home = row.id.to_int() else panic("a row's id is its neighborhood's")
-      for i, cell in [row.as_drawn, row.earlier, row.wider, row.both] {
-        :by(found) = outlooks[i].departure_of(home) else continue
-        hops = model.hops_for(village, outlooks[i].weather, found.leg.vehicle)
-        words = between(cell, " to {village.place(found.leg.shelter).name}", ", before")
-          else panic("no way out")
-        meant = ways_meant(village, hops, home, found.leg.shelter, words)
-        expect meant.size == 1
-        expect model.follow(meant[0], home, minute_of(cell[..5])).has_arrived
+    legs = printed_legs(village, outlooks)
+    for i, printed in legs {
+      (from, to) = (printed.from, printed.leg.shelter)
+      rest = printed.words.cut_text(" to {village.place(to).name}").1 else panic("no way out")
+      way = rest.cut_text(", before").0.cut_text(", in time").0.cut_text(", leaving").0
+      meant = ways_meant(village, printed.hops, from, to, way)
+      expect meant.size == 1
+      stop = model.follow(meant[0], from, printed.leaves)
+      expect stop.has_arrived
+
+      // It's at a waiting shelter when the sheet says, which is in time for the next leg's
+      // boarding.
+      if village.is_for_waiting(to) {
+        expect stop.minute == minute_of(between(rest, "arriving at ", ".") else "")
+        expect legs[i + 1].from == to and stop.minute + model.boarding <= legs[i + 1].leaves
       }
     }
   }
@@ -78,36 +106,30 @@ test "a driver keeps each last departure by its way in, which is named just when
   var named = 0
   for seed in 0..sample_count {
     drill = sample_drill(seed)
-    (village, outlooks) = (drill.village, outlook.outlooks(drill))
-    for row in departures(village, outlooks) {
-      home = row.id.to_int() else panic("a row's id is its neighborhood's")
-      for i, cell in [row.as_drawn, row.earlier, row.wider, row.both] {
-        :by(found) = outlooks[i].departure_of(home) else continue
-        base = village.setup(found.leg.vehicle).base else panic("it has a base")
-        hops = model.hops_for(village, outlooks[i].weather, found.leg.vehicle)
-        all = model.ways(hops, base, home)
-        usual =
-          all.filter(way => all.all(other => model.minutes_of(way) <= model.minutes_of(other)))
-        words = between(cell, "Its way in from {village.place(base).name} is", ".")
-        ways = if words is some(given) {
-          ways_meant(village, hops, base, home, given.trim_prefix(" direct"))
-        } else {
-          usual
-        }
-
-        // Unless told to come early, a driver sets off just in time to board.
-        boards = minute_of(cell[..5]) - model.boarding
-        starts = between(cell, "base by ", ",").map(time => minute_of(time))
-          else boards - model.minutes_of(ways[0])
-        for way in ways {
-          stop = model.follow(way, base, starts)
-          expect starts >= 0 and stop.has_arrived and stop.minute <= boards
-        }
-
-        if words is none { continue }
-        named += 1
-        expect ways.size == 1 and usual.any(way => not model.follow(way, base, starts).has_arrived)
+    village = drill.village
+    for printed in printed_legs(village, outlook.outlooks(drill)) {
+      base = village.setup(printed.leg.vehicle).base else panic("it has a base")
+      all = model.ways(printed.hops, base, printed.from)
+      usual = all.filter(way => all.all(other => model.minutes_of(way) <= model.minutes_of(other)))
+      words = between(printed.words, "Its way in from {village.place(base).name} is", ".")
+      ways = if words is some(given) {
+        ways_meant(village, printed.hops, base, printed.from, given.trim_prefix(" direct"))
+      } else {
+        usual
       }
+
+      // Unless told to come early, a driver sets off just in time to board.
+      boards = printed.leaves - model.boarding
+      starts = between(printed.words, "base by ", ",").map(time => minute_of(time))
+        else boards - model.minutes_of(ways[0])
+      for way in ways {
+        stop = model.follow(way, base, starts)
+        expect starts >= 0 and stop.has_arrived and stop.minute <= boards
+      }
+
+      if words is none { continue }
+      named += 1
+      expect ways.size == 1 and usual.any(way => not model.follow(way, base, starts).has_arrived)
     }
   }
 

@@ -1,16 +1,25 @@
 // The latest workable departure for a neighborhood: the last minute at which a load of its people
-// can set out and still reach a shelter.
-import ./journey { Trip }
-import ./leg { Leg, is_no_later, is_workable, last_leg }
+// can set out and still reach an ordinary shelter.
+import ./clock { Minute }
+import ./course { Course, courses_from, has_seats, is_possible }
+import ./journey { boarding_minutes }
+import ./leg { Leg, can_go, is_workable, last_leg, last_leg_to }
 import ./network { Network }
 import ./roll { Roll }
-import ./travel { are_joined }
-import ./village { Family, Place, Vehicle, Village, people_in }
+import ./travel { is_quickest, time_taken }
+import ./village { Family, Place, Village, people_in }
 
 pub data Departure {
+  course: Course,
   leg: Leg,
-  // The places in its shelter that the plan doesn't give to other neighborhoods.
+  // If the course has a change, this goes on from the waiting shelter, at the last minute for that.
+  onward: Leg? = none,
+  // The places in the ordinary shelter that the plan doesn't give to others.
   room: Int,
+}
+
+pub fn Departure.legs(self) -> List<Leg> {
+  if @onward is some(second) { [@leg, second] } else { [@leg] }
 }
 
 // `needed` is the size of the family that a departure has to suit. Smaller ones may still get out.
@@ -31,173 +40,115 @@ pub fn last_departure(
 ) -> LastDeparture {
   claim is_last_departure(village, network, planned, home, result)
   claim gives_true_reason(village, network, planned, home, result)
-  claim if result is :by(found) { prefers_room(village, network, planned, home, found) }
+  claim if result is :by(found) { is_preferred(village, network, planned, home, found) }
 
-  needed = places_needed(village, network, home) else return :no_route
+  courses = courses_from(village, network, home.id)
+  needed = places_needed(village, network, home, courses) else return :no_route
+  usable = courses.filter(it => largest_family(village, planned, home.id, it) >= needed)
+  if usable.is_empty() { return :no_room(needed) }
+  found = latest_of(village, network, planned, home.id, usable) else return :cut_off(needed)
 
-  all_goals = Vehicle.all.map(it => goals_for(village, network, planned, home, it, needed))
-  var best: Departure? = none, has_room = false
-  for done, vehicle in Vehicle.all {
-    invariant if best is some(found) { is_option(village, network, planned, home, found) }
-
-    invariant every trip: Trip {
-      if Int(trip.vehicle) < done
-          and trip.home == home.id
-          and counts(village, network, planned, home, trip.vehicle, trip.shelter) {
-        is_no_later(village, network, trip, best?.leg.minute)
-      }
-    }
-
-    invariant has_room == any earlier: Vehicle {
-      Int(earlier) < done and has_goal(village, network, planned, home, earlier)
-    }
-
-    goals = all_goals[done]
-    prove goals.is_empty() or counts(village, network, planned, home, vehicle, goals[0])
-    has_room = has_room or not goals.is_empty()
-    option = last_by(village, network, planned, vehicle, home.id, goals) else continue
-    if best is some(known) and known.leg.minute >= option.leg.minute { continue }
-    best = option
-  }
-
-  if best is some(found) {
-    return :by(with_room_for_all(village, network, planned, home, needed, all_goals, found))
-  }
-
-  if has_room { :cut_off(needed) } else { :no_room(needed) }
-}
-
-// A departure that's as late, and whose shelter has room for everyone who can travel, if there's
-// one. `all_goals` has each vehicle's shelters, which are slow to find.
-fn with_room_for_all(
-  village: Village,
-  network: Network,
-  planned: Roll,
-  home: Place,
-  needed: Int,
-  all_goals: [List<Int>],
-  found: Departure,
-) -> Departure {
-  proved require all_goals.size == Vehicle.all.size and every vehicle: Vehicle {
-    every shelter: Int {
-      all_goals[Int(vehicle)].has(shelter)
-        == counts(village, network, planned, home, vehicle, shelter)
-    }
-  }
-
-  proved require is_least_enough(village, network, home, needed)
-  proved require is_option(village, network, planned, home, found)
-  claim result.leg.minute >= found.leg.minute and is_option(village, network, planned, home, result)
-  claim prefers_room(village, network, planned, home, result)
-
+  // One that's as late is better if its shelter has room for everyone who can travel.
   travelers = people_in(home.families().filter(family => family.size <= needed))
-  prove every family in home.families() {
-    (family.size <= needed) == can_travel(village, network, home.id, family)
-  }
-
-  prove travelers == travelers_in(village, network, home)
-  if found.room >= travelers { return found }
-  for done, vehicle in Vehicle.all {
-    invariant every trip: Trip {
-      if Int(trip.vehicle) < done
-          and trip.home == home.id
-          and counts(village, network, planned, home, trip.vehicle, trip.shelter)
-          and takes_all(village, network, planned, home, trip.shelter) {
-        is_no_later(village, network, trip, found.leg.minute - 1)
-      }
-    }
-
-    goals =
-      all_goals[done].filter(goal => room_for(home.id, village.place(goal), planned) >= travelers)
-    prove every shelter: Int {
-      if counts(village, network, planned, home, vehicle, shelter)
-          and takes_all(village, network, planned, home, shelter) {
-        goals.has(shelter)
-      }
-    }
-
-    other = last_by(village, network, planned, vehicle, home.id, goals) else continue
-    if other.leg.minute >= found.leg.minute { return other }
-  }
-
-  found
+  if found.room >= travelers { return :by(found) }
+  roomy = usable.filter(it => room_for(home.id, it.shelter, planned) >= travelers)
+  other = latest_of(village, network, planned, home.id, roomy) else return :by(found)
+  :by(if other.leg.minute >= found.leg.minute { other } else { found })
 }
 
 // A time is no use to a family that wouldn't fit, so it has to suit the largest that can travel.
-// If none can, no vehicle is large enough even for the smallest. It's none if no vehicle could get
-// from here to a shelter.
-fn places_needed(village: Village, network: Network, home: Place) -> Int? {
-  claim (result is none)
-    == every vehicle: Vehicle { not serves(village, network, vehicle, home.id) }
+// If none can, no course has the seats even for the smallest. It's none if there's no course.
+fn places_needed(village: Village, network: Network, home: Place, courses: [Course]) -> Int? {
+  proved require every course: Course {
+    courses.has(course) == is_possible(village, network, home.id, course)
+  }
+
+  claim (result is none) == courses.is_empty()
   claim if result is some(needed) { is_least_enough(village, network, home, needed) }
 
-  serving =
-    Vehicle.all.filter(it => not shelters_in_reach(village, network, it, home.id).is_empty())
-  most_seats = try serving.map(it => Int(village.setup(it).seats)).max()
+  most_seats = try courses.map(it => it.seats(village)).max()
   sizes = home.families().map(family => Int(family.size))
   sizes.filter(size => size <= most_seats).max() else sizes.min() else 1
 }
 
-// The shelters in a vehicle's reach that have `needed` places left, if it has that many seats.
-fn goals_for(
-  village: Village,
-  network: Network,
-  planned: Roll,
-  home: Place,
-  vehicle: Vehicle,
-  needed: Int,
-) -> List<Int> {
-  proved require is_least_enough(village, network, home, needed)
-  claim every shelter: Int {
-    result.has(shelter) == counts(village, network, planned, home, vehicle, shelter)
-  }
-
-  if village.setup(vehicle).seats < needed { return [] }
-  shelters_in_reach(village, network, vehicle, home.id)
-    .filter(shelter => room_for(home.id, shelter, planned) >= needed)
-    .map(shelter => shelter.id)
-}
-
-// The shelters that a vehicle could take a neighborhood's people to on a calm day.
-pub fn shelters_in_reach(
-  village: Village,
-  network: Network,
-  vehicle: Vehicle,
-  home: Int,
-) -> List<Place> {
-  claim every place in result {
-    village.places.has(place) and could_serve(village, network, vehicle, home, place)
-  }
-
-  claim every place in village.places {
-    result.has(place) or not could_serve(village, network, vehicle, home, place)
-  }
-
-  claim result.is_empty() == not serves(village, network, vehicle, home)
-
-  base = village.setup(vehicle).base else return []
-  if network.usual_minutes(vehicle, base, home) is none { return [] }
-  village.ordinary_shelters()
-    .filter(shelter => network.usual_minutes(vehicle, home, shelter.id) is not none)
+// The most that a course's vehicles and shelters all hold. Its waiting shelter is taken to be
+// empty.
+fn largest_family(village: Village, planned: Roll, home: Int, course: Course) -> Int {
+  most = min(course.seats(village), room_for(home, course.shelter, planned))
+  if course.change is some(change) { min(most, change.shelter.capacity()) } else { most }
 }
 
 fn room_for(home: Int, shelter: Place, planned: Roll) -> Int {
-  claim if shelter.is_shelter() { result == places_left(planned, home, shelter) }
+  claim if shelter.is_ordinary_shelter() { result == places_left(planned, home, shelter) }
 
   shelter.capacity()
     - planned.people(it => it.home != home and it.whereabouts == :sheltered(shelter.id))
 }
 
+// The latest departure by any of these courses. Of two that are equally late, it's the one with no
+// change.
+fn latest_of(
+  village: Village,
+  network: Network,
+  planned: Roll,
+  home: Int,
+  courses: [Course],
+) -> Departure? {
+  claim if result is some(found) {
+    courses.has(found.course) and works(village, network, planned, home, found)
+  }
+
+  claim every course in courses { is_no_better(village, network, home, course, result) }
+
+  var best: Departure? = none
+  for i, course in courses {
+    // One search covers all of the courses that differ only in where they end.
+    if courses[..i].any(it => starts_alike(it, course)) { continue }
+    alike = courses.filter(it => starts_alike(it, course))
+    option = last_by(village, network, planned, home, alike) else continue
+    if best is some(known) and known.rank() >= option.rank() { continue }
+    best = option
+  }
+
+  best
+}
+
+fn starts_alike(one: Course, other: Course) -> Bool {
+  one.vehicle == other.vehicle and one.change == other.change
+}
+
+fn Departure.rank(self) -> (Int, Bool) { (@leg.minute, @course.change is none) }
+
 fn last_by(
   village: Village,
   network: Network,
   planned: Roll,
-  vehicle: Vehicle,
   home: Int,
-  goals: [Int],
+  alike: [Course],
 ) -> Departure? {
-  found = try last_leg(village, network, vehicle, home, goals)
-  Departure { leg: found, room: room_for(home, village.place(found.shelter), planned) }
+  proved require alike.size > 0 and every course in alike { starts_alike(course, alike[0]) }
+  claim if result is some(found) {
+    alike.has(found.course) and works(village, network, planned, home, found)
+  }
+
+  claim every course in alike { is_no_better(village, network, home, course, result) }
+
+  (vehicle, goals) = (alike[0].vehicle, alike.map(it => it.shelter.id))
+  var onward: Leg? = none
+  first = if alike[0].change is some(change) {
+    // The families have to be at the waiting shelter when the second vehicle starts to board.
+    second = try last_leg(village, network, change.vehicle, change.shelter.id, goals)
+    due = try Minute.of(second.minute - boarding_minutes)
+    onward = second
+    try last_leg_to(village, network, vehicle, home, change.shelter.id, due)
+  } else {
+    try last_leg(village, network, vehicle, home, goals)
+  }
+
+  goal = onward?.shelter else first.shelter
+  taken =
+    alike.first_where(it => it.shelter.id == goal) else panic("a leg ends at one of its goals")
+  Departure { course: taken, leg: first, onward, room: room_for(home, taken.shelter, planned) }
 }
 
 // The rest of this file says what the claims mean.
@@ -208,22 +159,22 @@ pub spec fn is_last_departure(
   home: Place,
   last: LastDeparture,
 ) -> Bool {
-  minute = if last is :by(found) { some(found.leg.minute) } else { none }
-
-  // The time that's given works, with a vehicle and a shelter that are large enough.
-  works = if last is :by(found) {
-    is_workable(village, network, home.id, found.leg)
-      and counts(village, network, planned, home, found.leg.vehicle, found.leg.shelter)
-      and is_of_use(village, planned, home, found)
+  // The time that's given works, with vehicles and shelters that are large enough.
+  is_real = if last is :by(found) {
+    works(village, network, planned, home.id, found)
+      and counts(village, network, planned, home, found.course)
+      and is_of_use(village, planned, home, found.course)
   } else {
     true
   }
 
-  // No such trip sets out any later, and if no time is given, none succeeds at all.
-  works and every trip: Trip {
-    if trip.home == home.id
-        and counts(village, network, planned, home, trip.vehicle, trip.shelter) {
-      is_no_later(village, network, trip, minute)
+  // No such trips set out any later, and if no time is given, none succeed at all.
+  is_real and every course: Course {
+    every minute: Int {
+      if counts(village, network, planned, home, course)
+          and can_set_out(village, network, home.id, course, minute) {
+        last is :by(found) and minute <= found.leg.minute
+      }
     }
   }
 }
@@ -236,8 +187,8 @@ pub spec fn gives_true_reason(
   home: Place,
   last: LastDeparture,
 ) -> Bool {
-  has_way = any vehicle: Vehicle { serves(village, network, vehicle, home.id) }
-  has_room = any vehicle: Vehicle { has_goal(village, network, planned, home, vehicle) }
+  has_way = any course: Course { is_possible(village, network, home.id, course) }
+  has_room = any course: Course { counts(village, network, planned, home, course) }
   match last {
     :by(_) => has_way and has_room
     :cut_off(needed) => has_way and has_room and is_least_enough(village, network, home, needed)
@@ -246,19 +197,98 @@ pub spec fn gives_true_reason(
   }
 }
 
-// If its shelter can't take everyone who can travel, no trip to one that can sets out as late.
-pub spec fn prefers_room(
+// Among equally late departures, room for everyone who can travel comes first, and then not
+// changing.
+pub spec fn is_preferred(
   village: Village,
   network: Network,
   planned: Roll,
   home: Place,
   found: Departure,
 ) -> Bool {
-  takes_all(village, network, planned, home, found.leg.shelter) or every trip: Trip {
-    if trip.home == home.id
-        and counts(village, network, planned, home, trip.vehicle, trip.shelter)
-        and takes_all(village, network, planned, home, trip.shelter) {
-      is_no_later(village, network, trip, found.leg.minute - 1)
+  has_room = takes_all(village, network, planned, home, found.course)
+  every other: Course {
+    if counts(village, network, planned, home, other)
+        and can_set_out(village, network, home.id, other, found.leg.minute) {
+      if takes_all(village, network, planned, home, other) == has_room {
+        found.course.change is none or other.change is not none
+      } else {
+        has_room
+      }
+    }
+  }
+}
+
+// Each leg can be made as it's given. With a change, the first takes the quickest open way, and
+// arrives by the time that the second starts to board.
+spec fn works(
+  village: Village,
+  network: Network,
+  planned: Roll,
+  home: Int,
+  found: Departure,
+) -> Bool {
+  (course, first) = (found.course, found.leg)
+  first.vehicle == course.vehicle
+    and is_workable(village, network, home, first)
+    and found.room == room_for(home, course.shelter, planned)
+    and match (course.change, found.onward) {
+      (none, none) => first.shelter == course.shelter.id
+      (some(change), some(second)) => first.shelter == change.shelter.id
+        and is_quickest(
+          network.links_for(first.vehicle),
+          first.way,
+          home,
+          first.shelter,
+          first.minute,
+        )
+        and first.minute + time_taken(first.way) + boarding_minutes <= second.minute
+        and (second.vehicle, second.shelter) == (change.vehicle, course.shelter.id)
+        and is_workable(village, network, first.shelter, second)
+      else => false
+    }
+}
+
+// A family could set out at this minute and reach the course's shelter, on its vehicles' first
+// trips.
+spec fn can_set_out(
+  village: Village,
+  network: Network,
+  home: Int,
+  course: Course,
+  minute: Int,
+) -> Bool {
+  any arrives: Int {
+    if course.change is some(change) {
+      can_go(village, network, course.vehicle, home, change.shelter.id, minute, arrives)
+        and any leaves: Int {
+          any ends: Int {
+            arrives + boarding_minutes <= leaves
+              and can_go(
+                village, network, change.vehicle, change.shelter.id, course.shelter.id, leaves,
+                ends,
+              )
+          }
+        }
+    } else {
+      can_go(village, network, course.vehicle, home, course.shelter.id, minute, arrives)
+    }
+  }
+}
+
+// This course can't set out later than the best, nor as late without a change if the best has one.
+spec fn is_no_better(
+  village: Village,
+  network: Network,
+  home: Int,
+  course: Course,
+  best: Departure?,
+) -> Bool {
+  every minute: Int {
+    if can_set_out(village, network, home, course, minute) {
+      best is some(found)
+        and minute <= found.leg.minute
+        and (minute < found.leg.minute or found.course.change is none or course.change is not none)
     }
   }
 }
@@ -268,71 +298,44 @@ spec fn takes_all(
   network: Network,
   planned: Roll,
   home: Place,
-  shelter: Int,
+  course: Course,
 ) -> Bool {
-  village.find_place(shelter) is some(place)
-    and room_for(home.id, place, planned) >= travelers_in(village, network, home)
+  places_left(planned, home.id, course.shelter) >= travelers_in(village, network, home)
 }
 
 spec fn travelers_in(village: Village, network: Network, home: Place) -> Int {
   home.families().filter(it => can_travel(village, network, home.id, it)).sum(it => Int(it.size))
 }
 
+// Some way has seats for it throughout, with a change or without.
 spec fn can_travel(village: Village, network: Network, home: Int, family: Family) -> Bool {
-  any vehicle: Vehicle {
-    family.size <= village.setup(vehicle).seats and serves(village, network, vehicle, home)
+  any course: Course {
+    is_possible(village, network, home, course) and has_seats(village, course, family.size)
   }
 }
 
-// It works, with a vehicle and a shelter that are large enough.
-spec fn is_option(
-  village: Village,
-  network: Network,
-  planned: Roll,
-  home: Place,
-  found: Departure,
-) -> Bool {
-  is_workable(village, network, home.id, found.leg)
-    and counts(village, network, planned, home, found.leg.vehicle, found.leg.shelter)
-    and found.room == room_for(home.id, village.place(found.leg.shelter), planned)
+// If anyone lives there, some family would have room in each vehicle and each shelter.
+spec fn is_of_use(village: Village, planned: Roll, home: Place, course: Course) -> Bool {
+  home.families().is_empty()
+    or any family in home.families() { holds(village, planned, home.id, course, family.size) }
 }
 
-// If anyone lives there, some family would have room both aboard and in the shelter.
-spec fn is_of_use(village: Village, planned: Roll, home: Place, found: Departure) -> Bool {
-  home.families().is_empty() or any family in home.families() {
-    family.size <= village.setup(found.leg.vehicle).seats and any shelter in village.places {
-      shelter.id == found.leg.shelter and family.size <= places_left(planned, home.id, shelter)
+spec fn holds(village: Village, planned: Roll, home: Int, course: Course, size: Int) -> Bool {
+  has_seats(village, course, size)
+    and size <= places_left(planned, home, course.shelter)
+    and if course.change is some(change) {
+      change.shelter.role is :waiting_shelter(places) and size <= places
+    } else {
+      true
     }
-  }
 }
 
-// On a calm day, the vehicle could come from its base and go on to this shelter.
-spec fn could_serve(
-  village: Village,
-  network: Network,
-  vehicle: Vehicle,
-  home: Int,
-  shelter: Place,
-) -> Bool {
-  links = network.links_for(vehicle)
-  shelter.role is :shelter(_)
-    and village.setup(vehicle).base is some(base)
-    and are_joined(links, base, home)
-    and are_joined(links, home, shelter.id)
-}
-
-spec fn serves(village: Village, network: Network, vehicle: Vehicle, home: Int) -> Bool {
-  any shelter in village.places { could_serve(village, network, vehicle, home, shelter) }
-}
-
-// This many places would do for some family, and for each that a vehicle there has the seats for.
+// This many places would do for some family, and for each that can travel.
 spec fn is_enough(village: Village, network: Network, home: Place, places: Int) -> Bool {
   places >= 1
     and (home.families().is_empty() or any family in home.families() { family.size <= places })
     and every family in home.families() {
-      family.size <= places or every vehicle: Vehicle {
-        village.setup(vehicle).seats < family.size or not serves(village, network, vehicle, home.id)
-      }
+      family.size <= places or not can_travel(village, network, home.id, family)
     }
 }
 
@@ -340,10 +343,10 @@ spec fn is_least_enough(village: Village, network: Network, home: Place, needed:
   is_enough(village, network, home, needed) and not is_enough(village, network, home, needed - 1)
 }
 
-// The places in a shelter that the plan doesn't give to other neighborhoods.
+// The places in an ordinary shelter that the plan doesn't give to other neighborhoods.
 spec fn places_left(planned: Roll, home: Int, shelter: Place) -> Int {
-  :shelter(holds) = shelter.role else return 0
-  holds - planned.households.sum(it => {
+  :shelter(places) = shelter.role else return 0
+  places - planned.households.sum(it => {
     if it.home != home and it.whereabouts == :sheltered(shelter.id) {
       Int(it.family.size)
     } else {
@@ -352,28 +355,15 @@ spec fn places_left(planned: Roll, home: Int, shelter: Place) -> Int {
   })
 }
 
-// Whether a last departure may use this vehicle and this shelter.
+// Whether a last departure may take this course.
 spec fn counts(
   village: Village,
   network: Network,
   planned: Roll,
   home: Place,
-  vehicle: Vehicle,
-  shelter: Int,
+  course: Course,
 ) -> Bool {
-  is_enough(village, network, home, village.setup(vehicle).seats) and any place in village.places {
-    place.id == shelter
-      and could_serve(village, network, vehicle, home.id, place)
-      and is_enough(village, network, home, places_left(planned, home.id, place))
+  is_possible(village, network, home.id, course) and any places: Int {
+    is_enough(village, network, home, places) and holds(village, planned, home.id, course, places)
   }
-}
-
-spec fn has_goal(
-  village: Village,
-  network: Network,
-  planned: Roll,
-  home: Place,
-  vehicle: Vehicle,
-) -> Bool {
-  any shelter: Int { counts(village, network, planned, home, vehicle, shelter) }
 }

@@ -7,8 +7,12 @@ import ./rehearsal { Rehearsal, rehearse }
 import ./samples { sample_count, sample_drill }
 import ./storm { Keyframe, Storm, keyframe, storm_of }
 import ./travel { link }
-import ./village { Route, chapel, islet, ring_village, school, shore, small_village }
+import ./village {
+  Route, Vehicle, chapel, islet, landing_village, ring_village, school, shore, small_village,
+}
 import ./weather { Variation, Weather }
+
+const calm: Storm = storm_of([keyframe(0, 990, 10, 40, 10)])
 
 fn last_from(village: Village, storm: Storm, home: Int) -> LastDeparture {
   network = Network(village, Weather(storm, Variation {}))
@@ -61,7 +65,6 @@ test "nor does one that the plan fills with other neighborhoods" {
 
 test "of two equally late departures, the one with room for everyone is given, even by another vehicle" {
   // On a calm day, both the truck and a boat take 30 minutes, to the school and to the chapel.
-  calm = storm_of([keyframe(0, 990, 10, 40, 10)])
   var village = small_village()
   village.routes.push(Route {
     id: 15,
@@ -184,63 +187,129 @@ test "one whose families haven't been entered yet has the departure of a single 
   expect last_from(village, easterly(), islet) is :by(Departure { leg: Leg { minute: 69, .. }, .. })
 }
 
-// A vehicle and a shelter that could serve a neighborhood on a calm day. `last` is the last minute
-// at which it could set out under the storm.
-data Pairing { vehicle: Vehicle, shelter: Place, last: Int? }
-
-fn pairings(village: Village, weather: Weather, home: Int) -> List<Pairing> {
-  Vehicle.all.flat_map(vehicle => {
-    base = village.setup(vehicle).base else return []
-    hops = model.hops_for(village, weather, vehicle)
-    ways_in = model.ways(hops, base, home)
-    comes = ways_in.map(way => model.follow(way, base, 0)).filter(it => it.has_arrived)
-    ready = comes.map(it => it.minute + model.boarding).min() else model.day
-
-    village.ordinary_shelters().filter_map(shelter => {
-      ways_out = model.ways(hops, home, shelter.id)
-      if ways_in.is_empty() or ways_out.is_empty() { return none }
-      last = List.filled_by(model.day, minute => minute).last_where(minute => {
-        minute >= ready and ways_out.any(way => model.follow(way, home, minute).has_arrived)
-      })
-
-      Pairing { vehicle, shelter, last }
-    })
-  })
+test "with a change, the boat has to land ten minutes before the truck's last departure" {
+  // The truck takes an hour from the school to the chapel, and the boat 30 minutes to the school.
+  :by(found) = last_from(landing_village(), calm, islet) else panic("there's a way")
+  expect (found.leg.minute, found.leg.arrives(), found.leg.bottleneck()) == (380, 410, none)
+  expect found.onward is some(Leg { minute: 420, vehicle: :truck, .. })
 }
 
-// Those whose vehicle and shelter both hold the largest family that any of the vehicles could.
-fn large_enough(village: Village, planned: Roll, home: Place, all: [Pairing]) -> List<Pairing> {
-  var largest = home.families().map(family => Int(family.size)).min() else 1
-  for family in home.families() {
-    if all.any(it => family.size <= village.setup(it.vehicle).seats) {
-      largest = max(largest, family.size)
+test "of two equally late departures, room for everyone comes first, and then not changing" {
+  // A boat that goes straight to the chapel has to leave when one that meets the truck does.
+  var village = landing_village()
+  village.routes.push(Route {
+    id: 15,
+    kind: :crossing,
+    from: islet,
+    to: chapel,
+    limit: 50,
+    minutes: 100,
+  })
+
+  expect last_from(village, calm, islet) is :by(Departure { onward: none, room: 10, .. })
+
+  // Only the truck can reach a second shelter, which is as far away and has room for all 11.
+  village.places.push(Place { ..village.place(chapel), id: 6, role: :shelter(11) })
+  village.routes.push(Route { id: 16, kind: :road, from: school, to: 6, limit: 50, minutes: 60 })
+  expect last_from(village, calm, islet) is :by(Departure { onward: some(_), room: 11, .. })
+
+  village.place(chapel).set_capacity(11)
+  expect last_from(village, calm, islet) is :by(Departure { onward: none, room: 11, .. })
+}
+
+// The vehicles and the shelters, one or two of each, that could serve a place on a calm day. `last`
+// is the last minute at which a family could set out by them under the storm.
+data Pairing { vehicles: List<Vehicle>, shelters: List<Place>, last: Int? }
+
+// Each minute at which a vehicle from its base could set out between two places, with the soonest
+// that it could then arrive. It's none if it couldn't even on a calm day.
+fn runs(
+  village: Village,
+  hops: [model.Hop],
+  vehicle: Vehicle,
+  from: Int,
+  to: Int,
+) -> List<(Int, Int)>? {
+  base = try village.setup(vehicle).base
+  (ways_in, ways_out) = (model.ways(hops, base, from), model.ways(hops, from, to))
+  if ways_in.is_empty() or ways_out.is_empty() { return none }
+  comes = ways_in.map(way => model.follow(way, base, 0)).filter(it => it.has_arrived)
+  ready = comes.map(it => it.minute + model.boarding).min() else model.day
+  List
+    .filled_by(model.day, minute => minute)
+    .filter(minute => minute >= ready)
+    .filter_map(minute => {
+      stops = ways_out.map(way => model.follow(way, from, minute)).filter(it => it.has_arrived)
+      some((minute, try stops.map(it => it.minute).min()))
+    })
+}
+
+fn pairings(village: Village, weather: Weather, home: Int) -> List<Pairing> {
+  hops = Vehicle.all.map(vehicle => model.hops_for(village, weather, vehicle))
+  var all = List<Pairing>()
+  for first in Vehicle.all {
+    for stop in village.shelters() {
+      times = runs(village, hops[Int(first)], first, home, stop.id) else continue
+      if stop.role is :shelter(_) {
+        all.push(Pairing { vehicles: [first], shelters: [stop], last: times.last()?.0 })
+        continue
+      }
+
+      if village.place(home).role is not :neighborhood(_) { continue }
+      for second in Vehicle.all.filter(it => [first, it].count(one => one == :truck) == 1) {
+        for shelter in village.places.filter(it => it.role is :shelter(_)) {
+          onward = runs(village, hops[Int(second)], second, stop.id, shelter.id) else continue
+          last = times.last_where(run => onward.any(next => run.1 <= next.0 - model.boarding))
+          all.push(Pairing { vehicles: [first, second], shelters: [stop, shelter], last: last?.0 })
+        }
+      }
     }
   }
 
-  all.filter(
-    it => largest <= village.setup(it.vehicle).seats and it.has_room(planned, home, largest)
-  )
+  all
+}
+
+// Those whose vehicles and shelters all hold the largest family that any of them has the seats for.
+fn large_enough(village: Village, planned: Roll, home: Place, all: [Pairing]) -> List<Pairing> {
+  var largest = home.families().map(family => Int(family.size)).min() else 1
+  for family in home.families() {
+    if all.any(it => it.seats(village, family.size)) { largest = max(largest, family.size) }
+  }
+
+  all.filter(it => {
+    it.seats(village, largest)
+      and it.shelters.all(shelter => largest <= shelter.capacity())
+      and it.has_room(planned, home, largest)
+  })
+}
+
+fn Pairing.seats(self, village: Village, people: Int) -> Bool {
+  @vehicles.all(vehicle => people <= village.setup(vehicle).seats)
 }
 
 fn Pairing.has_room(self, planned: Roll, home: Place, people: Int) -> Bool {
+  shelter = @shelters[@shelters.size - 1]
   others = planned.households.filter(
-    it => it.home != home.id and it.whereabouts == :sheltered(@shelter.id)
+    it => not home.families().has(it.family) and it.whereabouts == :sheltered(shelter.id)
   )
-  people + others.sum(it => Int(it.family.size)) <= @shelter.capacity()
+  people + others.sum(it => Int(it.family.size)) <= shelter.capacity()
 }
 
-// Of the latest pairings, those with room for everyone who can travel, or all of them if none has.
+// Of the latest pairings, those with room for everyone who can travel, and of those, the ones with
+// no change. Either test is dropped if none passes it.
 fn preferred(village: Village, planned: Roll, home: Place, usable: [Pairing]) -> List<Pairing> {
   last = usable.filter_map(it => it.last).max()
   latest = usable.filter(it => it.last == last)
-  travelers = home.families()
-    .filter(family => usable.any(it => family.size <= village.setup(it.vehicle).seats))
+  travelers = home.families().filter(family => usable.any(it => it.seats(village, family.size)))
   roomy = latest.filter(it => it.has_room(planned, home, travelers.sum(family => Int(family.size))))
-  if roomy.is_empty() { latest } else { roomy }
+  best = if roomy.is_empty() { latest } else { roomy }
+  direct = best.filter(it => it.vehicles.size == 1)
+  if direct.is_empty() { best } else { direct }
 }
 
 test "in villages with many ways, the last departure is what trying every minute and way gives" {
   set_time_limit(120s)
+  var changes = Set<List<Vehicle>>()
   for seed in 0..sample_count {
     drill = sample_drill(seed)
     outlooks = outlook.outlooks(drill)
@@ -251,10 +320,14 @@ test "in villages with many ways, the last departure is what trying every minute
       last = usable.filter_map(it => it.last).max()
       match under.departure_of(home.id) {
         :by(found) => {
+          legs = found.legs()
           expect found.leg.minute == last
           expect preferred(drill.village, outlooks[0].rehearsal.at_end, home, usable).any(it => {
-            (it.vehicle, it.shelter.id, it.last) == (found.leg.vehicle, found.leg.shelter, last)
+            it.vehicles == legs.map(leg => leg.vehicle)
+              and it.shelters.map(shelter => shelter.id) == legs.map(leg => leg.shelter)
           })
+
+          if legs.size == 2 { changes.add(legs.map(leg => leg.vehicle)) }
         }
         :cut_off(_) => expect last is none and not usable.is_empty()
         :no_room(_) => expect usable.is_empty() and not all.is_empty()
@@ -262,36 +335,62 @@ test "in villages with many ways, the last departure is what trying every minute
       }
     }
   }
+
+  // Some changed from each boat to the truck, and some from the truck to each boat.
+  expect changes.size == 4
 }
 
-// The trips that set out just at a last departure, found by trying each start.
-fn trips_on_time(village: Village, network: Network, home: Int, found: Departure) -> List<Trip> {
-  List.filled_by(found.leg.minute, starts => starts).filter_map(starts => {
-    prompt = trip(found.leg.vehicle, clock.nearest(starts), home, found.leg.shelter)
-    ready = try journey.follow_track(village, network, found.leg.vehicle, [prompt])[0].sets_out
-    Trip { ..prompt, waits: try journey.Wait.of(found.leg.minute - ready) }
-  })
+// The trip with the latest start that sets out just when a leg does, found by trying each start.
+fn trip_on_time(village: Village, network: Network, home: Int, leg: Leg) -> Trip {
+  List
+      .filled_by(leg.minute, starts => starts)
+      .filter_map(starts => {
+        prompt = trip(leg.vehicle, clock.nearest(starts), home, leg.shelter)
+        ready = try journey.follow_track(village, network, leg.vehicle, [prompt])[0].sets_out
+        Trip { ..prompt, waits: try journey.Wait.of(leg.minute - ready) }
+      })
+      .last()
+    else panic("no trip can set out then")
 }
 
-test "a last departure can be rehearsed, and says when the vehicle has to come early and wait" {
+test "a last departure can be rehearsed, and says when a vehicle has to come early and wait" {
   set_time_limit(120s)
   for seed in 0..sample_count {
     drill = sample_drill(seed)
     under = outlook.outlooks(drill)[seed % outlook.Trial.all.size]
     for home in drill.village.neighborhoods() {
       :by(found) = under.departure_of(home.id) else continue
-      latest_trip = trips_on_time(drill.village, under.network, home.id, found).last()
-        else panic("no trip can set out then")
-      expect found.leg.comes_by
-        == if latest_trip.waits > 0 { some(Int(latest_trip.starts)) } else { none }
+      var trips = List<Trip>()
+      for leg in found.legs() {
+        planned =
+          trip_on_time(drill.village, under.network, trips.last()?.shelter else home.id, leg)
+        expect leg.comes_by == if planned.waits > 0 { some(Int(planned.starts)) } else { none }
 
-      made = journey.follow_track(drill.village, under.network, found.leg.vehicle, [latest_trip])[0]
-      expect made.outcome is :completed and made.sets_out == found.leg.minute
+        made = journey.follow_track(drill.village, under.network, leg.vehicle, [planned])[0]
+        expect made.outcome is :completed and made.sets_out == leg.minute
+        if trips.is_empty() and found.onward is not none { expect made.ends == leg.arrives() }
+        trips.push(planned)
+      }
 
-      late = Trip { ..latest_trip, waits: latest_trip.waits + 1 }
-      expect journey.follow_track(drill.village, under.network, found.leg.vehicle, [
-        late,
-      ])[0].outcome is not :completed
+      // The last load is the largest family that the vehicles hold, or one person if there's none.
+      var village = copy drill.village
+      size = home.families()
+          .map(it => it.size)
+          .filter(it => it <= found.course.seats(village))
+          .max()
+        else 1
+      village.place(home.id).role = :neighborhood([Family { id: 999, name: "Last", size }])
+      expect Rehearsal(village, under.network, trips).at_end.people_sheltered() == size
+
+      for i in 0..trips.size {
+        var late = copy trips
+        late[i].waits += 1
+        rehearsal = Rehearsal(village, under.network, late)
+        expect rehearsal.at_end.people_sheltered() == 0
+        if i == trips.size - 1 {
+          expect rehearsal.journey_of(late[i].id)?.outcome is not some(:completed)
+        }
+      }
     }
   }
 }

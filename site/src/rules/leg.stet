@@ -4,7 +4,7 @@ import ./clock { Minute }
 import ./journey { Trip, boarding_minutes, loaded_at, would_succeed }
 import ./latest
 import ./network { Network }
-import ./travel { Link, is_quickest, is_usual, stays_open }
+import ./travel { Link, is_quickest, is_usual, stays_open, time_taken }
 import ./village { Vehicle, Village }
 
 pub data Leg {
@@ -18,50 +18,36 @@ pub data Leg {
   comes_by: Int?,
 }
 
+// It has to reach one of the shelters `goals` by the minute `due`.
 pub fn last_leg(
   village: Village,
   network: Network,
   vehicle: Vehicle,
   home: Int,
   goals: [Int],
+  due: Minute = clock.length,
 ) -> Leg? {
   claim if result is some(found) {
     found.vehicle == vehicle
       and goals.has(found.shelter)
       and is_workable(village, network, home, found)
+      and found.minute + time_taken(found.way) <= due
   }
 
-  claim every trip: Trip {
-    if trip.vehicle == vehicle and trip.home == home and goals.has(trip.shelter) {
-      is_no_later(village, network, trip, result?.minute)
+  claim every goal in goals {
+    every sets_out: Int {
+      every arrives: Int {
+        if arrives <= due and can_go(village, network, vehicle, home, goal, sets_out, arrives) {
+          result is some(found) and sets_out <= found.minute
+        }
+      }
     }
   }
 
   links = network.links_for(vehicle)
   base = try village.setup(vehicle).base
 
-  // The two searches cover both halves of any trip that succeeds.
-  prove every trip: Trip {
-    every to_home: List<Link> {
-      every to_shelter: List<Link> {
-        if trip.home != trip.shelter
-            and would_succeed(links, trip, base, trip.starts, to_home, to_shelter) {
-          latest.works(
-            links,
-            to_shelter,
-            trip.home,
-            trip.shelter,
-            loaded_at(trip, trip.starts, to_home),
-            clock.length,
-          )
-        }
-      }
-    }
-  } by {
-    travel.ends_by_dark(to_shelter, loaded_at(trip, trip.starts, to_home))
-  }
-
-  chance = try latest.last_chance(links, home, goals)
+  chance = try latest.last_chance(links, home, goals, due: due)
 
   // The vehicle also has to be able to come from its base, and be boarded, by then.
   needed_by = try Minute.of(chance.leaves - boarding_minutes)
@@ -83,7 +69,45 @@ pub fn last_leg(
   found
 }
 
-// The stretch that leaves no time to spare. It's none if what's short is the day, and not the way.
+// The same for one shelter, by the way that a trip would take, so that it arrives when a trip
+// would.
+pub fn last_leg_to(
+  village: Village,
+  network: Network,
+  vehicle: Vehicle,
+  home: Int,
+  shelter: Int,
+  due: Minute,
+) -> Leg? {
+  claim if result is some(found) {
+    (found.vehicle, found.shelter) == (vehicle, shelter)
+      and is_workable(village, network, home, found)
+      and is_quickest(network.links_for(vehicle), found.way, home, shelter, found.minute)
+      and found.minute + time_taken(found.way) <= due
+  }
+
+  claim every sets_out: Int {
+    every arrives: Int {
+      if arrives <= due and can_go(village, network, vehicle, home, shelter, sets_out, arrives) {
+        result is some(found) and sets_out <= found.minute
+      }
+    }
+  }
+
+  found = try last_leg(village, network, vehicle, home, [shelter], due: due)
+  way = travel.open_way(network.links_for(vehicle), home, shelter, found.minute)
+    else panic("the leg's own way stays open")
+  Leg { ..found, way }
+}
+
+pub fn Leg.arrives(self) -> Int {
+  claim result == @minute + time_taken(@way)
+
+  @minute + @way.sum(link => Int(link.minutes))
+}
+
+// The stretch that leaves no time to spare. It's none if what's short is the day or the time for a
+// change, and not the way.
 pub fn Leg.bottleneck(self) -> Link? {
   stretches = travel.drive(@way, @minute).stretches
   tight = try stretches.first_where(it => it.until == it.link.closes)
@@ -147,13 +171,23 @@ spec fn gives_way_in(links: [Link], base: Int, found: Leg, trip: Trip, to_home: 
   }
 }
 
-// No way lets this trip succeed and set out after the minute `last`, or at all if that's none.
-pub spec fn is_no_later(village: Village, network: Network, trip: Trip, last: Int?) -> Bool {
-  every to_home: List<Link> {
-    every to_shelter: List<Link> {
-      if trip.home != trip.shelter
-          and would_succeed_first(village, network, trip, to_home, to_shelter) {
-        last is some(minute) and loaded_at(trip, trip.starts, to_home) <= minute
+// A vehicle's first trip could set out and arrive at just these minutes, by some ways or other.
+pub spec fn can_go(
+  village: Village,
+  network: Network,
+  vehicle: Vehicle,
+  from: Int,
+  to: Int,
+  sets_out: Int,
+  arrives: Int,
+) -> Bool {
+  from != to and any trip: Trip {
+    any to_home: List<Link> {
+      any to_shelter: List<Link> {
+        (trip.vehicle, trip.home, trip.shelter) == (vehicle, from, to)
+          and would_succeed_first(village, network, trip, to_home, to_shelter)
+          and sets_out == loaded_at(trip, trip.starts, to_home)
+          and arrives == sets_out + time_taken(to_shelter)
       }
     }
   }

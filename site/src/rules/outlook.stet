@@ -1,6 +1,6 @@
 // The plan is tried against four storms: the one that was drawn, and three that are worse.
 import ./clock
-import ./departure { LastDeparture, gives_true_reason, is_last_departure, prefers_room }
+import ./departure { LastDeparture, gives_true_reason, is_last_departure, is_preferred }
 import ./drill { Drill }
 import ./journey { Journey }
 import ./network { Network, links_in, shows_closings }
@@ -167,7 +167,7 @@ spec fn are_last_departures(
           and is_last_departure(village, network, planned, home, last)
           and gives_true_reason(village, network, planned, home, last)
           and if last is :by(found) {
-            prefers_room(village, network, planned, home, found)
+            is_preferred(village, network, planned, home, found)
           } else {
             true
           }

@@ -1,11 +1,12 @@
 // Proposes trips, which are then judged by the same rehearsal as anyone's.
 import ./clock { Minute }
-import ./departure { shelters_in_reach }
+import ./course
 import ./drill { Drill }
 import ./journey { Trip }
+import ./network { Network }
 import ./outlook { Outlook }
 import ./rehearsal { Rehearsal }
-import ./village { Vehicle, Village, people_in }
+import ./village { Place, Vehicle, Village, people_in }
 
 // A plan for the whole village, or none if it would be no better than the drill's own.
 pub fn better_plan(drill: Drill) -> List<Trip>? {
@@ -55,6 +56,15 @@ fn soonest_trip(village: Village, under: Outlook, trips: [Trip], home: Int, id: 
   })
 
   (try options.min_by(option => (option.0, option.1))).2
+}
+
+fn shelters_in_reach(
+  village: Village,
+  network: Network,
+  vehicle: Vehicle,
+  home: Int,
+) -> List<Place> {
+  course.in_reach(village, network, vehicle, home, village.ordinary_shelters())
 }
 
 // A first guess at a trip that someone is adding: from the most urgent neighborhood that still has
