@@ -8,7 +8,11 @@ import ./rules/rehearsal { Plight }
 import ./rules/travel { Halt, Link }
 import ./rules/village { Family, Place, Village, people_in }
 
-pub const last_load_caution = "For the last load, and only if its vehicle is free then. If it takes several loads, or another neighborhood needs that vehicle, start sooner."
+pub fn last_load_caution(village: Village) -> Text {
+  caution = "For the last load, and only if its vehicle is free then. If it takes several loads, or another neighborhood needs that vehicle, start sooner."
+  if village.waiting_shelters().is_empty() { return caution }
+  "{caution} With a change, both vehicles come from their bases, and both have to be free."
+}
 
 pub fn people(count: Int) -> Text { count.with_noun("person", "people") }
 

@@ -1,5 +1,5 @@
-import ../rules/clock
-import ../rules/village { Place, people_in }
+import ../rules/departure
+import ../rules/village { Place }
 import ../state/document
 import ../state/planning
 import ../state/results
@@ -43,6 +43,9 @@ pub view PlaceForm(id: Int) {
           "Only for waiting"
         </label>
         <Intake shelter={place}/>
+        if place.is_for_waiting() {
+          <LastWay home={departure.as_home(results.planned, place)}/>
+        }
       }
       :junction => <p class="muted">"Routes meet or bend here. Nobody waits at a junction."</p>
     }
@@ -55,7 +58,7 @@ view Intake(shelter: Place) {
 
   <p id="intake" class="muted">
     if shelter.is_for_waiting() {
-      brought = people_in(at_end.arrivals_at(shelter.id, 0, clock.length))
+      brought = at_end.people(it => it.is_from(shelter.id))
       "The plan brings {wording.people(brought)} here, and leaves {at_end.people_waiting_at(shelter.id)} waiting. Nobody is safe until a trip takes them on to an ordinary shelter."
     } else {
       "The plan brings {wording.people(at_end.people_inside(shelter.id))} here."
@@ -72,7 +75,9 @@ view LastWay(home: Place) {
         <p><strong>"The last load has to leave by {wording.deadline(last)}."</strong></p>
       }
       <p>{wording.deadline_detail(document.village, home, last)}</p>
-      if last is :by(_) { <small>{wording.last_load_caution}</small> }
+      if last is :by(_) {
+        <small>{wording.last_load_caution(document.village)}</small>
+      }
     </div>
   </div>
 }

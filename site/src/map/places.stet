@@ -19,7 +19,11 @@ live is_joining = sketching.tool.route is not none
 view PlaceMarker(place: Place) {
   live handle = Handle.place(place.id)
   live warning = if has_tag(place) {
-    wording.warning(document.village, place, results.shown.departure_of(place.id))
+    wording.warning(
+      document.village,
+      departure.as_home(results.planned, place),
+      results.shown.departure_of(place.id),
+    )
   } else {
     none
   }
@@ -60,16 +64,14 @@ view PlaceMarker(place: Place) {
   >
     <g class="marker">
       match place.role {
-        :neighborhood(_) => {
-          <Neighborhood place={place}/>
-          if has_tag(place) { <Deadline home={place.id} warning={@warning}/> }
-        }
+        :neighborhood(_) => <Neighborhood place={place}/>
         :shelter(_) | :waiting_shelter(_) => <Shelter place={place}/>
         :junction => {
           <circle class="junction" r="9"/>
           <text class="name minor" y="26">{place.name}</text>
         }
       }
+      if has_tag(place) { <Deadline home={place.id} warning={@warning}/> }
     </g>
   </g>
 }
@@ -93,7 +95,11 @@ view Neighborhood(place: Place) {
 
 // Once everyone has left, the time no longer matters.
 fn has_tag(place: Place) -> Bool {
-  results.roll_now.people_at_home(place.id) > 0 or place.population() == 0
+  match place.role {
+    :neighborhood(families) => results.roll_now.people_at_home(place.id) > 0 or families.is_empty()
+    :waiting_shelter(_) => results.roll_now.people_waiting_at(place.id) > 0
+    :shelter(_) | :junction => false
+  }
 }
 
 type Urgency = calm | soon | missed

@@ -26,11 +26,13 @@ pub view Briefing(on.close) {
     <ByStorm
       class="departures"
       title="Latest workable departures"
-      subject="Neighborhood"
+      subject={
+        if document.village.waiting_shelters().is_empty() { "Neighborhood" } else { "Place" }
+      }
       note="People"
       rows={sheets.departures(document.village, results.outlooks)}
     />
-    <p class="muted caution">{wording.last_load_caution}</p>
+    <p class="muted caution">{wording.last_load_caution(document.village)}</p>
     if document.village.population() > 0 { <StrandedByStorm/> }
     <Errands/>
     <Detours/>

@@ -4,7 +4,7 @@ import ../helpers { enter, open_drill, scrub, site, unplanned_example }
 import ../rules/drill { Drill }
 import ../rules/geometry { Spot }
 import ../rules/outlook { Trial }
-import ../rules/samples { sample_drill }
+import ../rules/samples { first_with_waiting, sample_drill }
 import ../rules/village { RouteKind }
 
 with test_tabs
@@ -84,7 +84,7 @@ test "a time that also works to a larger shelter isn't marked" {
 test "in random villages under each storm, a tag and a flag are marked with just what the list warns of" {
   set_time_limit(120s)
   var kinds = Set<Int>()
-  for seed in 0..30 {
+  for seed in List.filled_by(30, it => it) + List.filled_by(12, it => first_with_waiting + it) {
     drill = sample_drill(seed)
     tab = open_drill(drill)
     scrub(tab, 0)
@@ -96,7 +96,11 @@ test "in random villages under each storm, a tag and a flag are marked with just
           else panic("it's listed")
         warnings = row.trim_suffix(".")
           .split_text(". ")
-          .filter(it => it.contains("has room for only") or it.starts_with("No vehicle here"))
+          .filter(
+            it => it.contains("has room for only")
+              or it.starts_with("No vehicle here")
+              or it.starts_with("No way from here")
+          )
         kinds.add(warnings.size)
         for label in ["#place-{home.id} .deadline", ".flag[aria-label^='{home.name}']"] {
           mark = css("{label} .mark")

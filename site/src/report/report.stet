@@ -15,7 +15,7 @@ pub view Report() {
         "Add a neighborhood and a shelter to the map, and join them with a route."
       </p>
     } else {
-      <small class="muted">{wording.last_load_caution}</small>
+      <small class="muted">{wording.last_load_caution(document.village)}</small>
     }
     <ol>
       for home in results.homes_by_urgency { <DepartureRow home={home}/> }

@@ -1,6 +1,7 @@
 // The rows of the briefing's tables, as the text that's printed.
 import fields
 import ../rules/clock { time_of_day }
+import ../rules/departure
 import ../rules/journey { Journey }
 import ../rules/outlook { Outlook }
 import ../rules/village { Vehicle, Village, people_in }
@@ -40,7 +41,7 @@ fn compare(id: Int, name: Str, note: Str, cells: [Text]) -> Comparison {
 }
 
 pub fn departures(village: Village, outlooks: [Outlook]) -> List<Comparison> {
-  outlooks[0].by_urgency(village.neighborhoods()).map(home => {
+  outlooks[0].by_urgency(departure.origins(village, outlooks[0].rehearsal.at_end)).map(home => {
     times = outlooks.map(it => {
       last = it.departure_of(home.id)
       "{wording.deadline(last)}\n{wording.deadline_detail(village, home, last)}"
@@ -119,15 +120,16 @@ pub fn turnings_back(village: Village, under: Outlook) -> List<Text> {
   notes
 }
 
-// A trip's neighborhood and its shelter, each with the way there if the trip succeeds.
+// A trip's pick-up and its shelter, each with the way there if the trip succeeds.
 fn ways_of(village: Village, made: Journey) -> (Text, Text) {
   (home, shelter) = (made.trip.home, made.trip.shelter)
+  purpose = if village.is_for_waiting(shelter) { ", to wait" } else { "" }
   if made.outcome is not :completed {
-    return (village.place(home).name, village.place(shelter).name)
+    return (village.place(home).name, "{village.place(shelter).name}{purpose}")
   }
 
   (
     wording.destination(village, home, made.fetching.map(it => it.link)),
-    wording.destination(village, shelter, made.carrying.map(it => it.link)),
+    wording.destination(village, shelter, made.carrying.map(it => it.link)) + purpose,
   )
 }

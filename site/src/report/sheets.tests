@@ -48,7 +48,7 @@ test "each time on the sheet comes with its vehicle, its shelter and every place
 // Every way that a driver could take some words to mean. They're those after a place's name, such
 // as " via Mill and Market (by the Mill–Market road)".
 fn ways_meant(village: Village, hops: [Hop], from: Int, to: Int, words: Str) -> List<List<Hop>> {
-  (places, routes) = words.cut_text(" (by the ")
+  (places, routes) = words.trim_suffix(", to wait").cut_text(" (by the ")
   stops = places.trim_prefix(" via ").replace(" and ", ", ")
   model.ways(hops, from, to).filter(way => {
     passed = way.filter(hop => hop.to != to).map(hop => Text(village.place(hop.to).name))

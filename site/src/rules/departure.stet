@@ -1,5 +1,5 @@
-// The latest workable departure for a neighborhood: the last minute at which a load of its people
-// can set out and still reach an ordinary shelter.
+// The latest workable departure for a neighborhood or a waiting shelter: the last minute at which a
+// load of its people can set out and still reach an ordinary shelter.
 import ./clock { Minute }
 import ./course { Course, courses_from, has_seats, is_possible }
 import ./journey { boarding_minutes }
@@ -30,6 +30,30 @@ pub type LastDeparture =
   // Its vehicles are too small, or each shelter in reach is, or is filled by other neighborhoods.
   | no_room(needed: Int)
   | no_route
+
+// The places that have a last departure. A waiting shelter is given as a neighborhood, as if the
+// families that the plan brings there lived there.
+pub fn origins(village: Village, planned: Roll) -> List<Place> {
+  village.places
+    .filter(it => it.is_neighborhood() or it.is_for_waiting())
+    .map(place => as_home(planned, place))
+}
+
+pub fn as_home(planned: Roll, place: Place) -> Place {
+  claim result.id == place.id
+  claim if place.role is :waiting_shelter(_) {
+    result.families()
+      == planned.households
+        .filter(it => it.stopover is some(came) and came.shelter == place.id)
+        .map(it => it.family)
+  } else {
+    result == place
+  }
+
+  if not place.is_for_waiting() { return place }
+  brought = planned.households.filter(it => it.stopover?.shelter == place.id)
+  Place { ..place, role: :neighborhood(brought.map(it => it.family)) }
+}
 
 // `planned` is where the plan leaves everyone, which says what room the shelters have left.
 pub fn last_departure(
@@ -82,7 +106,7 @@ fn room_for(home: Int, shelter: Place, planned: Roll) -> Int {
   claim if shelter.is_ordinary_shelter() { result == places_left(planned, home, shelter) }
 
   shelter.capacity()
-    - planned.people(it => it.home != home and it.whereabouts == :sheltered(shelter.id))
+    - planned.people(it => not it.is_from(home) and it.whereabouts == :sheltered(shelter.id))
 }
 
 // The latest departure by any of these courses. Of two that are equally late, it's the one with no
@@ -343,15 +367,12 @@ spec fn is_least_enough(village: Village, network: Network, home: Place, needed:
   is_enough(village, network, home, needed) and not is_enough(village, network, home, needed - 1)
 }
 
-// The places in an ordinary shelter that the plan doesn't give to other neighborhoods.
+// The places in an ordinary shelter that the plan doesn't give to families from elsewhere.
 spec fn places_left(planned: Roll, home: Int, shelter: Place) -> Int {
   :shelter(places) = shelter.role else return 0
   places - planned.households.sum(it => {
-    if it.home != home and it.whereabouts == :sheltered(shelter.id) {
-      Int(it.family.size)
-    } else {
-      0
-    }
+    is_own = it.home == home or (it.stopover is some(came) and came.shelter == home)
+    if not is_own and it.whereabouts == :sheltered(shelter.id) { Int(it.family.size) } else { 0 }
   })
 }
 

@@ -307,6 +307,16 @@ fn preferred(village: Village, planned: Roll, home: Place, usable: [Pairing]) ->
   if direct.is_empty() { best } else { direct }
 }
 
+// The neighborhoods, and each waiting shelter with the passengers of the trips that arrive there.
+pub fn homes_of(village: Village, planned: Rehearsal) -> List<Place> {
+  village.neighborhoods() + village.waiting_shelters().map(stop => {
+    arrivals =
+      planned.journeys.filter(it => it.trip.shelter == stop.id and it.outcome is :completed)
+    families = arrivals.flat_map(it => planned.passengers_of(it.trip.id))
+    Place { ..stop, role: :neighborhood(families) }
+  })
+}
+
 test "in villages with many ways, the last departure is what trying every minute and way gives" {
   set_time_limit(120s)
   var changes = Set<List<Vehicle>>()
@@ -314,7 +324,7 @@ test "in villages with many ways, the last departure is what trying every minute
     drill = sample_drill(seed)
     outlooks = outlook.outlooks(drill)
     under = outlooks[seed % outlooks.size]
-    for home in drill.village.neighborhoods() {
+    for home in homes_of(drill.village, outlooks[0].rehearsal) {
       all = pairings(drill.village, under.weather, home.id)
       usable = large_enough(drill.village, outlooks[0].rehearsal.at_end, home, all)
       last = usable.filter_map(it => it.last).max()
@@ -357,8 +367,9 @@ test "a last departure can be rehearsed, and says when a vehicle has to come ear
   set_time_limit(120s)
   for seed in 0..sample_count {
     drill = sample_drill(seed)
-    under = outlook.outlooks(drill)[seed % outlook.Trial.all.size]
-    for home in drill.village.neighborhoods() {
+    outlooks = outlook.outlooks(drill)
+    under = outlooks[seed % outlooks.size]
+    for home in homes_of(drill.village, outlooks[0].rehearsal) {
       :by(found) = under.departure_of(home.id) else continue
       var trips = List<Trip>()
       for leg in found.legs() {

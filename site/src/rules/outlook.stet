@@ -32,7 +32,8 @@ pub fn Trial.label(self, worse: Variation) -> Text {
   }
 }
 
-// How the drill goes under one storm. The departures are by the id of the neighborhood.
+// How the drill goes under one storm. The departures are by the id of the neighborhood or waiting
+// shelter.
 pub data Outlook {
   key trial: Trial,
   weather: Weather,
@@ -83,8 +84,7 @@ fn last_departures(village: Village, network: Network, planned: Roll) -> Map<Int
   claim are_last_departures(village, network, planned, result)
 
   var departures = Map<Int, LastDeparture>()
-  for home in village.places {
-    if not home.is_neighborhood() { continue }
+  for home in departure.origins(village, planned) {
     departures[home.id] = departure.last_departure(village, network, planned, home)
   }
 
@@ -151,7 +151,8 @@ spec fn keeps_out_of_the_wind(village: Village, outlook: Outlook) -> Bool {
   }
 }
 
-// Each neighborhood's id has an entry, which is the last departure of a neighborhood with that id.
+// Each neighborhood's and waiting shelter's id has an entry, which is the last departure of a place
+// with that id.
 spec fn are_last_departures(
   village: Village,
   network: Network,
@@ -159,11 +160,12 @@ spec fn are_last_departures(
   departures: Map<Int, LastDeparture>,
 ) -> Bool {
   (every place in village.places {
-    place.role is not :neighborhood(_) or departures.has(place.id)
+    place.role is :shelter(_) | :junction or departures.has(place.id)
   })
     and every id, last in departures {
-      any home in village.places {
-        home.id == id
+      any place in village.places {
+        home = departure.as_home(planned, place)
+        place.id == id
           and is_last_departure(village, network, planned, home, last)
           and gives_true_reason(village, network, planned, home, last)
           and if last is :by(found) {

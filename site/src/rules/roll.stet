@@ -86,6 +86,9 @@ pub fn Household.is_ready_at(self, shelter: Int, minute: Int) -> Bool {
   @whereabouts == :waiting(shelter) and @stopover is some(stopover) and stopover.minute <= minute
 }
 
+// Whether it lives in this neighborhood, or has been brought to this waiting shelter.
+pub fn Household.is_from(self, place: Int) -> Bool { @home == place or @stopover?.shelter == place }
+
 pub fn Household.is_sheltered(self) -> Bool { @whereabouts is :sheltered(_) }
 
 fn aboard(households: [Household], vehicle: Vehicle) -> Int {

@@ -12,7 +12,7 @@ import ./weather { Variation }
 // Tests go through this many seeds, so that each run tries the same drills. Those from
 // `first_with_waiting` on have waiting shelters.
 pub const sample_count = 800
-const first_with_waiting = 300
+pub const first_with_waiting = 300
 
 fn pick<T: Copy>(edit rng: Rng, choices: [T]) -> T { choices[rng.below(choices.size)] }
 

@@ -1,4 +1,4 @@
-// A flag at each neighborhood's last departure.
+// A flag at each last departure.
 import icons { Icon }
 import ../rules/clock { time_of_day }
 import ../state/document
