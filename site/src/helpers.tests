@@ -48,6 +48,16 @@ pub fn landing_example(trips: List<Trip> = []) -> Drill {
   made
 }
 
+// The same with no trips, and nobody on the mainland.
+pub fn islanders_only() -> Drill {
+  var made = landing_example()
+  for home in ["Baybay", "Riverside", "Bukid"] {
+    made.change_families(site(home), families => families.clear())
+  }
+
+  made
+}
+
 // A boat from each island to the Chapel, both starting at 10:00.
 pub fn two_boats() -> List<Trip> {
   [

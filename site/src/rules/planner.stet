@@ -1,18 +1,38 @@
 // Proposes trips, which are then judged by the same rehearsal as anyone's.
 import ./clock { Minute }
-import ./course
+import ./course { in_reach }
 import ./drill { Drill }
-import ./journey { Trip }
+import ./journey { Trip, Wait, boarding_minutes }
 import ./network { Network }
-import ./outlook { Outlook }
+import ./outlook { Outlook, Trial }
 import ./rehearsal { Rehearsal }
 import ./village { Place, Vehicle, Village, people_in }
 
 // A plan for the whole village, or none if it would be no better than the drill's own.
 pub fn better_plan(drill: Drill) -> List<Trip>? {
-  plans = outlook.outlooks(Drill { ..drill, trips: [] }).map(it => plan_for(drill, it))
+  storms = outlook.outlooks(Drill { ..drill, trips: [] })
+  direct = storms.map(it => plan_for(drill, it, [], []))
+
+  // Changes are tried both after the direct trips and among them. A plan with none wins a tie.
+  var plans = copy direct
+  stops = drill.village.waiting_shelters()
+  if not stops.is_empty() {
+    for i, under in storms {
+      plans += [plan_for(drill, under, direct[i], stops), plan_for(drill, under, [], stops)]
+    }
+
+    // A plan for a worse storm may run early as drawn, and miss a connection.
+    as_drawn = storms[Int(Trial.as_drawn)].network
+    plans.retain(trips => takes_everyone_on(Rehearsal(drill.village, as_drawn, trips)))
+  }
+
   best = try plans.min_by(trips => score(stranded_by(drill, trips)))
   if score(stranded_by(drill, best)) < score(stranded_by(drill, drill.trips)) { best } else { none }
+}
+
+// Everyone who's brought to a waiting shelter reaches an ordinary one.
+fn takes_everyone_on(rehearsal: Rehearsal) -> Bool {
+  rehearsal.at_end.households.all(it => it.stopover is none or it.is_sheltered())
 }
 
 fn stranded_by(drill: Drill, trips: [Trip]) -> List<Int> {
@@ -22,40 +42,120 @@ fn stranded_by(drill: Drill, trips: [Trip]) -> List<Int> {
 // The storm as it's drawn counts first, and the worse ones settle a tie.
 fn score(stranded: [Int]) -> (Int, Int) { (stranded[0], stranded.sum()) }
 
-// Empties the neighborhoods in the order of their last departures, each as early as it can.
-fn plan_for(drill: Drill, under: Outlook) -> List<Trip> {
-  var trips = List<Trip>()
+// A plan as far as it has got, and how it goes under the storm that it's for.
+data Draft { trips: List<Trip>, rehearsal: Rehearsal }
+
+// A draft with more trips. The first of those takes `people`, and the last ends at `ends`.
+data Step { draft: Draft, people: Int, ends: Int }
+
+// Empties the neighborhoods in the order of their last departures, each as early as it can. It adds
+// to `trips`, and may change vehicles at the waiting shelters `stops`.
+fn plan_for(drill: Drill, under: Outlook, trips: [Trip], stops: [Place]) -> List<Trip> {
+  var draft = Draft { trips, rehearsal: Rehearsal(drill.village, under.network, trips) }
   for home in under.by_urgency(drill.village.neighborhoods()) {
-    while soonest_trip(drill.village, under, trips, home.id, unused_id(drill, trips))
-        is some(trip) {
-      trips.push(trip)
+    while soonest_load(drill, under.network, draft, home.id, stops) is some(step) {
+      draft = step.draft
     }
   }
 
-  trips
+  draft.trips
 }
 
 fn unused_id(drill: Drill, proposed: [Trip]) -> Int {
   Drill { ..drill, trips: drill.trips + proposed }.next_id()
 }
 
-// The trip to put at the end of some track that would bring more of these people in soonest.
-fn soonest_trip(village: Village, under: Outlook, trips: [Trip], home: Int, id: Int) -> Trip? {
-  before = Rehearsal(village, under.network, trips)
-  options = Vehicle.all.flat_map(vehicle => {
-    free_at = before.journeys.last_where(it => it.trip.vehicle == vehicle)?.ends else 0
-    shelters_in_reach(village, under.network, vehicle, home).filter_map(shelter => {
-      trip = Trip { id, vehicle, starts: clock.nearest(free_at), home, shelter: shelter.id }
-      after = Rehearsal(village, under.network, trips + [trip])
-      gain = after.at_end.people_sheltered() - before.at_end.people_sheltered()
+// The trips to put at the ends of the tracks that would bring more of these people in soonest.
+fn soonest_load(drill: Drill, network: Network, before: Draft, home: Int, stops: [Place]) -> Step? {
+  var options = next_trips(drill, network, before, home, drill.village.ordinary_shelters())
+  for stop in stops {
+    // The shelter may have more room once the pick-ups that are already planned have left.
+    pick_ups = before.rehearsal.journeys.filter(it => it.trip.home == stop.id)
+    for not_before in [some(0), pick_ups.filter_map(it => it.sets_out).max()].filter_map(it => it) {
+      landings = next_trips(drill, network, before, home, [copy stop], not_before)
+      options += landings.filter_map(landing => {
+        if with_pick_ups(drill, network, landing, stop.id) is some(step) { return step }
 
-      // It mustn't take places that an earlier choice was counting on.
-      if gain <= 0 or gain < people_in(after.passengers_of(id)) { return none }
-      some(((try after.journey_of(id)).ends, -gain, trip))
+        // There's no time for another pick-up, but the last one may be able to wait for this load.
+        with_pick_ups(
+          drill,
+          network,
+          try without_last_pick_up(drill.village, network, landing, stop.id),
+          stop.id,
+        )
+      })
+    }
+  }
+
+  soonest(before, options.filter(it => {
+    // It mustn't take places that an earlier choice was counting on.
+    gain(before, it.draft) >= it.people and takes_everyone_on(it.draft.rehearsal)
+  }))
+}
+
+fn soonest(before: Draft, options: [Step]) -> Step? {
+  options.min_by(it => (it.ends, -gain(before, it.draft)))
+}
+
+fn gain(before: Draft, after: Draft) -> Int {
+  after.rehearsal.at_end.people_sheltered() - before.rehearsal.at_end.people_sheltered()
+}
+
+// It's none unless the last pick-up from this shelter ends its vehicle's track.
+fn without_last_pick_up(village: Village, network: Network, landing: Step, stop: Int) -> Step? {
+  var trips = copy landing.draft.trips
+  index = try trips.find_last_where(it => it.home == stop)
+  vehicle = trips.remove(index).vehicle
+  if trips[index..].any(it => it.vehicle == vehicle) { return none }
+  rehearsal = Rehearsal(village, network, trips)
+  Step { draft: Draft { trips, rehearsal }, people: landing.people, ends: landing.ends }
+}
+
+// Adds pick-ups until nobody is left at a waiting shelter. It's none if that can't be done.
+fn with_pick_ups(drill: Drill, network: Network, landing: Step, stop: Int) -> Step? {
+  var step = copy landing
+  loop {
+    left = step.draft.rehearsal.at_end.households.filter(it => it.whereabouts == :waiting(stop))
+    last_arrival = left.filter_map(it => it.stopover?.minute).max() else return step
+    options = next_trips(
+      drill,
+      network,
+      step.draft,
+      stop,
+      drill.village.ordinary_shelters(),
+      last_arrival + boarding_minutes,
+    )
+    pick_up = try soonest(step.draft, options.filter(it => gain(step.draft, it.draft) > 0))
+    step = Step { ..pick_up, people: landing.people }
+  }
+}
+
+// Each trip that could go at the end of a track, and take someone from a place to one of these
+// shelters. If it would set out before the minute `not_before`, it waits until then.
+fn next_trips(
+  drill: Drill,
+  network: Network,
+  before: Draft,
+  from: Int,
+  shelters: [Place],
+  not_before: Int = 0,
+) -> List<Step> {
+  (village, id) = (drill.village, unused_id(drill, before.trips))
+  Vehicle.all.flat_map(vehicle => {
+    free_at = before.rehearsal.journeys.last_where(it => it.trip.vehicle == vehicle)?.ends else 0
+    in_reach(village, network, vehicle, from, shelters).filter_map(shelter => {
+      prompt = Trip { id, vehicle, starts: clock.nearest(free_at), home: from, shelter: shelter.id }
+      made =
+        try journey.follow_track(village, network, vehicle, copy before.trips + [prompt]).last()
+      waits = try Wait.of(max(not_before - (try made.sets_out), 0))
+
+      trips = before.trips + [Trip { ..prompt, waits }]
+      rehearsal = Rehearsal(village, network, trips)
+      (ends, people) = ((try rehearsal.journey_of(id)).ends, people_in(rehearsal.passengers_of(id)))
+      if people == 0 { return none }
+      some(Step { ends, people, draft: Draft { trips, rehearsal } })
     })
   })
-
-  (try options.min_by(option => (option.0, option.1))).2
 }
 
 fn shelters_in_reach(
@@ -64,7 +164,7 @@ fn shelters_in_reach(
   vehicle: Vehicle,
   home: Int,
 ) -> List<Place> {
-  course.in_reach(village, network, vehicle, home, village.ordinary_shelters())
+  in_reach(village, network, vehicle, home, village.ordinary_shelters())
 }
 
 // A first guess at a trip that someone is adding: from the most urgent neighborhood that still has

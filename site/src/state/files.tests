@@ -1,5 +1,5 @@
 import test_tabs { BrowserTab, css, open_blank_tab, open_tab, wait }
-import ../helpers { enter, open_small, saved }
+import ../helpers { enter, islanders_only, open_drill, open_small, saved, scrub, site }
 import ../rules/drill { small_drill }
 
 with test_tabs
@@ -22,6 +22,26 @@ test "a drill that's saved to a file opens in another browser" {
   choose_file(other, file.text())
   expect saved(other) == Drill { ..small_drill(), title: "June drill" }
   expect other.texts(css("#departures b")) == ["11:09", "17:10"]
+}
+
+test "a waiting shelter and a plan that's suggested through it last after a reload, and in a file" {
+  tab = open_drill(islanders_only())
+  tab.click("Suggest a plan")
+  planned = saved(tab)
+  expect planned.trips.any(it => it.home == site("Chapel"))
+  tab.reload()
+  tab.click(css("#file-menu"))
+  tab.click("Save to a file")
+
+  other = open_tab("/", browser: "other")
+  choose_file(other, tab.downloads()[0].text())
+  expect saved(other) == planned
+  for page in [tab, other] {
+    scrub(page, 480)
+    expect page.count(css(".trip")) == planned.trips.size
+    expect page.texts(css(".place:has(.shelter.waiting) .name")) == ["Chapel"]
+    expect page.texts(css("#place-{site("Hill School")} .count")) == ["45/70"]
+  }
 }
 
 test "a file that isn't a drill changes nothing" {
