@@ -36,6 +36,10 @@ view Steps() {
         " Press + on a vehicle's track, or double-click it. Drag a trip to change its time. Its shaded part is the way to the shelter."
       </li>
       <li>
+        <b>"Change vehicles, if you need to."</b>
+        " Where boats can't reach a shelter, add one at the shore and tick “Only for waiting”. Bring families there by boat, and add a truck trip that picks up there. It works the other way round too."
+      </li>
+      <li>
         <b>"Try worse storms."</b>
         " Choose one to see who would be stranded, and move trips until nobody is."
       </li>
@@ -55,7 +59,11 @@ view Rules() {
       <li>
         "Boarding takes {boarding_minutes} minutes. A family boards together, and only if there's room for it aboard and in the shelter."
       </li>
-      <li>"Anyone who isn't in a shelter by dark is stranded."</li>
+      <li>
+        "A pick-up at a waiting shelter goes to an ordinary one. It takes only families that had arrived when its boarding began, in order of arrival, and waits for nobody unless you give it a wait."
+      </li>
+      <li>"A last departure may change once, between a boat and the truck."</li>
+      <li>"Anyone who isn't in an ordinary shelter by dark is stranded, even in a waiting shelter."</li>
     </ul>
   </div>
 }

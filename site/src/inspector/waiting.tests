@@ -150,3 +150,15 @@ test "a late pick-up is caught with its passengers, and a later one leaves every
   expect story(tab)[0] == "Called off. The Market–Chapel road closes at 16:04."
   expect roll_call(tab, 480) == ["96 at home", "0 aboard", "18 waiting", "0 in shelter"]
 }
+
+test "a trip that's added picks up those who are left waiting, and the help explains changing" {
+  tab = open_drill(landing_example(two_boats()))
+  scrub(tab, 74)
+  tab.click("Add a trip for Truck")
+  expect tab.is_visible("Truck from Chapel to Hill School at 11:14")
+  expect story(tab)[0] == "Brings 14 people to shelter at 11:50."
+
+  tab.click("How it works")
+  expect tab.has_text(css(".help"), "Change vehicles")
+    and tab.has_text(css(".help"), "Only for waiting")
+}

@@ -158,30 +158,33 @@ fn next_trips(
   })
 }
 
+// A first guess at a trip that someone is adding: from the most urgent waiting shelter where people
+// are left, or else neighborhood that still has people at home, to the nearest shelter with room.
+// An ordinary one comes first. It's none if the vehicle has nowhere to go.
+pub fn likely_trip(village: Village, under: Outlook, vehicle: Vehicle, starts: Minute) -> Trip? {
+  at_end = under.rehearsal.at_end
+  stops = village.waiting_shelters().filter(it => at_end.people_waiting_at(it.id) > 0)
+  homes = (under.by_urgency(stops) + under.by_urgency(village.neighborhoods())).filter(home => {
+    not shelters_in_reach(village, under.network, vehicle, home).is_empty()
+  })
+
+  home = try homes.min_by(it => it.is_neighborhood() and at_end.people_at_home(it.id) == 0)
+  left = at_end.households.filter(it => it.is_from(home.id) and not it.is_sheltered())
+  smallest = left.map(it => Int(it.family.size)).min() else 1
+  shelter = try shelters_in_reach(village, under.network, vehicle, home).min_by(it => {
+    is_full =
+      at_end.people_inside(it.id) + at_end.people_waiting_at(it.id) + smallest > it.capacity()
+    (is_full, it.is_for_waiting(), under.network.usual_minutes(vehicle, home.id, it.id) else 0)
+  })
+
+  Trip { id: 0, vehicle, starts, home: home.id, shelter: shelter.id }
+}
+
 fn shelters_in_reach(
   village: Village,
   network: Network,
   vehicle: Vehicle,
-  home: Int,
+  home: Place,
 ) -> List<Place> {
-  in_reach(village, network, vehicle, home, village.ordinary_shelters())
-}
-
-// A first guess at a trip that someone is adding: from the most urgent neighborhood that still has
-// people at home, to the nearest shelter with room. It's none if the vehicle has nowhere to go.
-pub fn likely_trip(village: Village, under: Outlook, vehicle: Vehicle, starts: Minute) -> Trip? {
-  at_end = under.rehearsal.at_end
-  homes = under.by_urgency(village.neighborhoods()).filter(home => {
-    not shelters_in_reach(village, under.network, vehicle, home.id).is_empty()
-  })
-
-  home = try homes.min_by(it => at_end.people_at_home(it.id) == 0)
-  waiting = at_end.households.filter(it => it.home == home.id and not it.is_sheltered())
-  smallest = waiting.map(it => Int(it.family.size)).min() else 1
-  shelter = try shelters_in_reach(village, under.network, vehicle, home.id).min_by(it => {
-    is_full = at_end.people_inside(it.id) + smallest > it.capacity()
-    (is_full, under.network.usual_minutes(vehicle, home.id, it.id) else 0)
-  })
-
-  Trip { id: 0, vehicle, starts, home: home.id, shelter: shelter.id }
+  in_reach(village, network, vehicle, home.id, village.destinations_from(home))
 }
