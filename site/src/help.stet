@@ -63,7 +63,9 @@ view Rules() {
         "A pick-up at a waiting shelter goes to an ordinary one. It takes only families that had arrived when its boarding began, in order of arrival, and waits for nobody unless you give it a wait."
       </li>
       <li>"A last departure may change once, between a boat and the truck."</li>
-      <li>"Anyone who isn't in an ordinary shelter by dark is stranded, even in a waiting shelter."</li>
+      <li>
+        "Anyone who isn't in an ordinary shelter by dark is stranded, even in a waiting shelter."
+      </li>
     </ul>
   </div>
 }

@@ -1,11 +1,12 @@
-.roll-call { display: grid; gap: 0.2rem; min-width: 20rem; font-size: 0.85rem; }
+.roll-call { display: grid; gap: 0.2rem; width: var(--width, 20rem); font-size: 0.85rem; }
+.roll-call:has([data-kind="waiting"]) { --width: 24rem; }
 
 [data-kind="home"] { --tone: var(--home); }
 [data-kind="aboard"] { --tone: #4a7fe0; }
 [data-kind="waiting"] { --tone: var(--waiting); }
 [data-kind="safe"] { --tone: var(--safe); }
 
-ul { display: flex; justify-content: space-between; gap: 0.5rem; margin: 0; padding: 0; list-style: none; }
+ul { display: flex; justify-content: space-between; margin: 0; padding: 0; list-style: none; }
 li { margin: 0; font-variant-numeric: tabular-nums; white-space: nowrap; }
 
 li::before {

@@ -22,7 +22,7 @@
   gap: 0.6rem;
 }
 
-#inspector :global(label) { grid-template-columns: minmax(0, 1fr); }
+#inspector :global(label:not(:has([type="checkbox"]))) { grid-template-columns: minmax(0, 1fr); }
 
 .remove { justify-self: start; color: var(--destructive); }
 

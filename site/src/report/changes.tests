@@ -52,7 +52,8 @@ test "a departure with a change gives both legs, in the list, the panel and the 
 test "a waiting shelter has its own last departure, and a tag while anyone waits" {
   tab = open_drill(landing_example(example.san_isidro().trips))
   words = "Truck to Hill School via Market, before the road closes at 16:04. {room}"
-  expect row(tab, "Chapel") == "Chapel 15:52 {words}" and tab.is_visible("Chapel 15:52")
+  expect row(tab, "Chapel") == "Chapel 15:52 {words}"
+    and tab.texts(css(".flag")).has("Chapel 15:52")
 
   // The first boat lands at 11:29.
   scrub(tab, 88)
@@ -168,4 +169,16 @@ test "an old drill opens with no waiting shelter, and has the times that it had"
   tab.click(css("#trial-wider"))
   expect row(tab, "Baybay").starts_with("Baybay 14:56 Truck to Chapel")
     and marks(tab, "Baybay") == (0, 0)
+}
+
+test "the fourth count and the shelter's flag fit, in a window of any width" {
+  tab = open_drill(landing_example(example.san_isidro().trips))
+  tab.click(role(:button, "Chapel"))
+  for width in [1400, 900, 620, 390] {
+    tab.resize(width, 900)
+    expect not tab.overflows_horizontally(css("html"))
+    boxes =
+      tab.bounding_boxes(css(if width < 600 { ".roll-call li" } else { ".roll-call li, .flag" }))
+    for box in boxes { expect boxes.count(other => other.overlaps(box)) == 1 }
+  }
 }

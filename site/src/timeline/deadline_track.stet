@@ -16,11 +16,14 @@ live deadlines = results.homes_by_urgency.filter_map(home => {
 })
 
 pub view DeadlineTrack() {
-  <Track class="deadlines" aria-label="Last departures">
+  // A waiting shelter's time tends to fall among those of the places that it serves.
+  rows: Size = if document.village.waiting_shelters().is_empty() { 2 } else { 3 }
+
+  <Track class="deadlines" style.--rows={rows} aria-label="Last departures">
     view head() {
       <span class="track-label"><Icon name={icons.flag}/>"Last departures"</span>
     }
-    for i, flag in flags.lay_out(@deadlines) key i { <FlagButton flag={flag}/> }
+    for i, flag in flags.lay_out(@deadlines, rows) key i { <FlagButton flag={flag}/> }
   </Track>
 }
 
@@ -29,7 +32,7 @@ view FlagButton(flag: Flag) {
 
   <button
     class="plain flag"
-    class.lower={flag.row == 1}
+    style.--row={flag.row}
     class.bare={flag.row is none}
     class.early={flag.flies_right}
     style.left="{percent(deadline.minute)}%"

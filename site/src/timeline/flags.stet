@@ -10,14 +10,14 @@ pub data Deadline { home: Int, name: Text, minute: Int, warning: Text? = none }
 
 pub fn Deadline.label(self) -> Text { "{@name} {clock.time_of_day(@minute)}" }
 
-// A flag flies to the left of its pole unless it's too early to. One that has no room on either of
-// the two rows is left as a bare pole. In a narrow window its letters take up more of the track, so
+// A flag flies to the left of its pole unless it's too early to. One that has no room on any of
+// the rows is left as a bare pole. In a narrow window its letters take up more of the track, so
 // it has to keep within `reach` minutes of its pole.
 pub data Flag { deadline: Deadline, flies_right: Bool, row: Int?, reach: Int }
 
 // The deadlines have to be in order.
-pub fn lay_out(deadlines: [Deadline]) -> List<Flag> {
-  var flags = List<Flag>(), taken_until = [0, 0]
+pub fn lay_out(deadlines: [Deadline], rows: Size = 2) -> List<Flag> {
+  var flags = List<Flag>(), taken_until = List.filled(rows, 0)
   for deadline in deadlines {
     minute = deadline.minute
     letters = deadline.label().char_count()
