@@ -22,14 +22,41 @@ pub fn courses_from(village: Village, network: Network, home: Int) -> List<Cours
     result.has(course) == is_possible(village, network, home, course)
   }
 
-  ordinary = village.ordinary_shelters()
-  stops = if village.is_for_waiting(home) { [] } else { village.waiting_shelters() }
-  Vehicle.all.flat_map(vehicle => {
-    direct = in_reach(village, network, vehicle, home, ordinary)
-      .map(shelter => Course { vehicle, shelter })
-    direct + in_reach(village, network, vehicle, home, stops)
-      .flat_map(stop => courses_through(village, network, vehicle, stop))
-  })
+  var courses = List<Course>()
+  for done, vehicle in Vehicle.all {
+    invariant every course: Course {
+      courses.has(course)
+        == (Int(course.vehicle) < done and is_possible(village, network, home, course))
+    }
+
+    courses += courses_by(village, network, vehicle, home)
+  }
+
+  courses
+}
+
+fn courses_by(village: Village, network: Network, vehicle: Vehicle, home: Int) -> List<Course> {
+  claim every course: Course {
+    result.has(course)
+      == (course.vehicle == vehicle and is_possible(village, network, home, course))
+  }
+
+  var courses =
+    ending_at(vehicle, none, in_reach(village, network, vehicle, home, village.ordinary_shelters()))
+  if village.is_for_waiting(home) { return courses }
+  stops = in_reach(village, network, vehicle, home, village.waiting_shelters())
+  for done, stop in stops {
+    invariant every course: Course {
+      courses.has(course)
+        == (course.vehicle == vehicle
+          and is_possible(village, network, home, course)
+          and if course.change is some(change) { stops[..done].has(change.shelter) } else { true })
+    }
+
+    courses += courses_through(village, network, vehicle, stop)
+  }
+
+  courses
 }
 
 // The ways to go on from a waiting shelter, for a family that this vehicle has brought there.
@@ -39,10 +66,40 @@ fn courses_through(
   first: Vehicle,
   stop: Place,
 ) -> List<Course> {
-  Vehicle.all.filter(it => it.is_boat != first.is_boat).flat_map(vehicle => {
-    in_reach(village, network, vehicle, stop.id, village.ordinary_shelters())
-      .map(shelter => Course { vehicle: first, change: Change { shelter: stop, vehicle }, shelter })
-  })
+  claim every course: Course {
+    result.has(course)
+      == (course.vehicle == first
+        and course.change is some(change)
+        and change.shelter == stop
+        and (first == :truck) != (change.vehicle == :truck)
+        and village.places.has(course.shelter)
+        and course.shelter.role is :shelter(_)
+        and could_serve(village, network, change.vehicle, stop.id, course.shelter.id))
+  }
+
+  if first.is_boat { return changing_to(village, network, first, stop, :truck) }
+  changing_to(village, network, first, stop, :first_boat)
+    + changing_to(village, network, first, stop, :second_boat)
+}
+
+fn changing_to(
+  village: Village,
+  network: Network,
+  first: Vehicle,
+  stop: Place,
+  vehicle: Vehicle,
+) -> List<Course> {
+  shelters = in_reach(village, network, vehicle, stop.id, village.ordinary_shelters())
+  ending_at(first, Change { shelter: stop, vehicle }, shelters)
+}
+
+fn ending_at(vehicle: Vehicle, change: Change?, shelters: [Place]) -> List<Course> {
+  claim every course: Course {
+    result.has(course)
+      == (course.vehicle == vehicle and course.change == change and shelters.has(course.shelter))
+  }
+
+  shelters.map(shelter => Course { vehicle, change, shelter })
 }
 
 // Those of these shelters that a vehicle could take people to from a place, on a calm day.

@@ -69,13 +69,26 @@ pub fn last_departure(
   courses = courses_from(village, network, home.id)
   needed = places_needed(village, network, home, courses) else return :no_route
   usable = courses.filter(it => largest_family(village, planned, home.id, it) >= needed)
+  prove every course: Course {
+    usable.has(course) == counts(village, network, planned, home, course)
+  }
+
   if usable.is_empty() { return :no_room(needed) }
   found = latest_of(village, network, planned, home.id, usable) else return :cut_off(needed)
 
   // One that's as late is better if its shelter has room for everyone who can travel.
   travelers = people_in(home.families().filter(family => family.size <= needed))
+  prove every family in home.families() {
+    (family.size <= needed) == can_travel(village, network, home.id, family)
+  }
+
+  prove travelers == travelers_in(village, network, home)
   if found.room >= travelers { return :by(found) }
   roomy = usable.filter(it => room_for(home.id, it.shelter, planned) >= travelers)
+  prove every course: Course {
+    roomy.has(course) == (usable.has(course) and takes_all(village, network, planned, home, course))
+  }
+
   other = latest_of(village, network, planned, home.id, roomy) else return :by(found)
   :by(if other.leg.minute >= found.leg.minute { other } else { found })
 }
@@ -126,6 +139,16 @@ fn latest_of(
 
   var best: Departure? = none
   for i, course in courses {
+    invariant if best is some(found) {
+      courses.has(found.course) and works(village, network, planned, home, found)
+    }
+
+    invariant every other in courses {
+      every earlier in courses[..i] {
+        if starts_alike(earlier, other) { is_no_better(village, network, home, other, best) }
+      }
+    }
+
     // One search covers all of the courses that differ only in where they end.
     if courses[..i].any(it => starts_alike(it, course)) { continue }
     alike = courses.filter(it => starts_alike(it, course))
@@ -158,6 +181,7 @@ fn last_by(
   claim every course in alike { is_no_better(village, network, home, course, result) }
 
   (vehicle, goals) = (alike[0].vehicle, alike.map(it => it.shelter.id))
+  prove every course in alike { goals.has(course.shelter.id) }
   var onward: Leg? = none
   first = if alike[0].change is some(change) {
     // The families have to be at the waiting shelter when the second vehicle starts to board.

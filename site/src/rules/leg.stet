@@ -34,6 +34,19 @@ pub fn last_leg(
       and found.minute + time_taken(found.way) <= due
   }
 
+  // It's among the times that a trip could set out, and none of those is later.
+  claim if result is some(found) and found.shelter != home {
+    can_go(
+      village,
+      network,
+      vehicle,
+      home,
+      found.shelter,
+      found.minute,
+      found.minute + time_taken(found.way),
+    )
+  }
+
   claim every goal in goals {
     every sets_out: Int {
       every arrives: Int {
@@ -181,6 +194,16 @@ pub spec fn can_go(
   sets_out: Int,
   arrives: Int,
 ) -> Bool {
+  opaque
+
+  claim if result { 0 <= sets_out <= arrives <= clock.length }
+
+  prove every way: List<Link> {
+    if way.size > 0 and stays_open(way, sets_out) { sets_out + time_taken(way) <= clock.length }
+  } by {
+    travel.ends_by_dark(way, sets_out)
+  }
+
   from != to and any trip: Trip {
     any to_home: List<Link> {
       any to_shelter: List<Link> {

@@ -84,7 +84,9 @@ fn last_departures(village: Village, network: Network, planned: Roll) -> Map<Int
   claim are_last_departures(village, network, planned, result)
 
   var departures = Map<Int, LastDeparture>()
-  for home in departure.origins(village, planned) {
+  for place in village.places {
+    if not place.is_neighborhood() and not place.is_for_waiting() { continue }
+    home = departure.as_home(planned, place)
     departures[home.id] = departure.last_departure(village, network, planned, home)
   }
 

@@ -2,7 +2,7 @@
 import ./clock
 import ./journey { Journey, Trip, boarding_minutes, is_fair_track, is_in_order, keeps_to }
 import ./network { Network }
-import ./roll { Household, Roll, lives_in, same_families }
+import ./roll { Household, Roll, Stopover, lives_in, same_families }
 import ./village { Family, Vehicle, Village }
 
 part proofs/rehearsal
@@ -26,26 +26,53 @@ pub type Rehearsal {
   claim is_same_roll(@at_start, @at_end)
   claim is_timetable(@journeys, @events)
 
-// Whether this journey came to the family's neighborhood, and has put it where it is at this
+// Whether this journey came to where the family last was, and has put it where it is at this
 // minute.
 pub spec fn accounts_for(made: Journey, household: Household, minute: Int) -> Bool {
   sets_out = made.sets_out else return false
-  made.trip.home == household.home and match household.whereabouts {
+  match household.whereabouts {
     :at_home => false
-    :riding(vehicle, shelter) => vehicle == made.trip.vehicle
+    :waiting(_) => has_brought(made, household) and made.ends <= minute
+    :riding(vehicle, shelter) => came_for(made, household)
+      and vehicle == made.trip.vehicle
       and shelter == made.trip.shelter
       and sets_out <= minute < made.ends
-    :stuck(vehicle) =>
-      vehicle == made.trip.vehicle and made.outcome is :caught(_) and made.ends <= minute
-    :waiting(shelter) | :sheltered(shelter) =>
-      shelter == made.trip.shelter and made.outcome is :completed and made.ends <= minute
+    :stuck(vehicle) => came_for(made, household)
+      and vehicle == made.trip.vehicle
+      and made.outcome is :caught(_)
+      and made.ends <= minute
+    :sheltered(shelter) => came_for(made, household)
+      and shelter == made.trip.shelter
+      and made.outcome is :completed
+      and made.ends <= minute
   }
+}
+
+// It came to the family's home, or to its waiting shelter, and began to board once it was there.
+spec fn came_for(made: Journey, household: Household) -> Bool {
+  stopover = household.stopover else return made.trip.home == household.home
+  made.trip.home == stopover.shelter
+    and made.sets_out is some(minute)
+    and stopover.minute + boarding_minutes <= minute
+}
+
+// It went from the family's home to its waiting shelter, and arrived just when the roll says.
+spec fn has_brought(made: Journey, household: Household) -> Bool {
+  made.trip.home == household.home
+    and made.outcome is :completed
+    and household.stopover
+      == Stopover { shelter: made.trip.shelter, minute: made.ends, vehicle: made.trip.vehicle }
+}
+
+spec fn has_real_stopover(journeys: [Journey], household: Household) -> Bool {
+  household.stopover is none or any made in journeys { has_brought(made, household) }
 }
 
 spec fn are_accounted_for(journeys: [Journey], roll: Roll, minute: Int) -> Bool {
   every household in roll.households {
-    household.whereabouts == :at_home
-      or any made in journeys { accounts_for(made, household, minute) }
+    has_real_stopover(journeys, household)
+      and (household.whereabouts == :at_home
+        or any made in journeys { accounts_for(made, household, minute) })
   }
 }
 
@@ -221,8 +248,8 @@ pub type Plight =
 pub data Stranded { family: Family, home: Int, plight: Plight }
 
 pub fn Rehearsal.stranded(self) -> List<Stranded> {
-  // It lists every family that isn't in a shelter, once and with its own neighborhood, and no
-  // other.
+  // It lists every family that isn't in an ordinary shelter, once and with its own neighborhood,
+  // and no other.
   claim result.map(it => (it.family, it.home))
     == @at_end.households
       .filter(it => it.whereabouts is not :sheltered(_))

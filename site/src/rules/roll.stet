@@ -187,7 +187,13 @@ pub fn Roll.pick_up(
   }
 
   var boarded = List<Family>()
-  for i in in_order_of_arrival(@households) {
+  queue = in_order_of_arrival(@households)
+  for done, i in queue {
+    invariant every passed in queue[..done] {
+      not (@households[passed].is_ready_at(from, begins)
+        and @has_room_for(passed, vehicle, shelter))
+    }
+
     if @households[i].is_ready_at(from, begins) and @has_room_for(i, vehicle, shelter) {
       @households[i].whereabouts = :riding(vehicle, shelter)
       boarded.push(@households[i].family)
@@ -200,13 +206,17 @@ pub fn Roll.pick_up(
 // The positions of the families that have come to a waiting shelter. Ties go by the vehicle that
 // brought them, and then by listed order.
 fn in_order_of_arrival(households: [Household]) -> List<Size> {
-  var arrivals = List<(Int, Int, Size)>()
+  claim every i in result { i < households.size }
+  claim every i, household in households { household.stopover is none or result.has(i) }
+
+  var queue = List<Size>()
   for i, household in households {
-    stopover = household.stopover else continue
-    arrivals.push((stopover.minute, Int(stopover.vehicle), i))
+    if household.stopover is not none { queue.push(i) }
   }
 
-  arrivals.sorted().map(it => it.2)
+  queue.sorted_by(
+    i => households[i].stopover.map(it => (it.minute, Int(it.vehicle))) else panic("it has come")
+  )
 }
 
 fn Roll.has_room_for(self, index: Size, vehicle: Vehicle, shelter: Int) -> Bool {
@@ -246,9 +256,12 @@ pub fn Roll.arrive(edit self, vehicle: Vehicle, minute: Int) {
 pub fn Roll.strand(edit self, vehicle: Vehicle) {
   // This vehicle's passengers are stuck aboard it, and nobody else moves.
   claim every i, before in old @households {
-    @households[i].whereabouts == match before.whereabouts {
-      :riding(carrier, _) if carrier == vehicle => :stuck(vehicle)
-      else => before.whereabouts
+    @households[i] == match before.whereabouts {
+      :riding(carrier, _) if carrier == vehicle => Household {
+        ..before,
+        whereabouts: :stuck(vehicle),
+      }
+      else => before
     }
   }
 

@@ -48,14 +48,25 @@ spec fn is_timetable(journeys: [Journey], events: [Event]) -> Bool {
 // What an event may do to one family.
 spec fn is_moved(event: Event, before: Household, after: Household) -> Bool {
   trip = event.trip
-  after.home == before.home and match (event.happening, before.whereabouts) {
-    (:boarding, :at_home) if before.home == trip.home =>
-      after.whereabouts == :at_home or after.whereabouts == :riding(trip.vehicle, trip.shelter)
-    (:arrival, :riding(vehicle, shelter)) if vehicle == trip.vehicle =>
-      after.whereabouts == :sheltered(shelter)
-    (:stranding, :riding(vehicle, _)) if vehicle == trip.vehicle =>
-      after.whereabouts == :stuck(vehicle)
-    else => after.whereabouts == before.whereabouts
+  rides = Household { ..before, whereabouts: :riding(trip.vehicle, trip.shelter) }
+  match (event.happening, before.whereabouts) {
+    (:boarding, :at_home) if before.home == trip.home and before.stopover is none =>
+      after == before or after == rides
+    (:boarding, :waiting(_))
+      if before.stopover is some(stopover)
+        and stopover.shelter == trip.home
+        and stopover.minute + boarding_minutes <= event.minute => after == before or after == rides
+    (:arrival, :riding(vehicle, shelter)) if vehicle == trip.vehicle => after
+        == Household { ..before, whereabouts: :sheltered(shelter) }
+      or (before.stopover is none
+        and after == Household {
+          ..before,
+          whereabouts: :waiting(shelter),
+          stopover: Stopover { shelter, minute: event.minute, vehicle },
+        })
+    (:stranding, :riding(vehicle, _)) if vehicle == trip.vehicle => after
+      == Household { ..before, whereabouts: :stuck(vehicle) }
+    else => after == before
   }
 }
 
@@ -85,8 +96,9 @@ spec fn is_explained(
   done: Int,
   household: Household,
 ) -> Bool {
-  household.whereabouts == :at_home
-    or any made in journeys { explains(made, events, done, household) }
+  has_real_stopover(journeys, household)
+    and (household.whereabouts == :at_home
+      or any made in journeys { explains(made, events, done, household) })
 }
 
 spec fn are_explained(journeys: [Journey], events: [Event], done: Int, roll: Roll) -> Bool {
@@ -124,9 +136,9 @@ proof fn stays_explained(
   claim is_explained(journeys, events, done + 1, after)
 
   if journeys.first_where(made => is_event_of(made, events[done])) is some(current) {
-    if before.whereabouts == :at_home {
+    if events[done].happening == :boarding and after != before {
       // If the family boards, it boards the trip whose event this is.
-      prove after.whereabouts == :at_home or explains(current, events, done + 1, after)
+      prove explains(current, events, done + 1, after)
     } else if journeys.first_where(made => explains(made, events, done, before)) is some(carrier) {
       // A vehicle's trips don't overlap, so only the end of the family's own trip can move it.
       prove are_apart(current, carrier)
