@@ -139,10 +139,6 @@ fn latest_of(
 
   var best: Departure? = none
   for i, course in courses {
-    invariant if best is some(found) {
-      courses.has(found.course) and works(village, network, planned, home, found)
-    }
-
     invariant every other in courses {
       every earlier in courses[..i] {
         if starts_alike(earlier, other) { is_no_better(village, network, home, other, best) }
@@ -181,7 +177,6 @@ fn last_by(
   claim every course in alike { is_no_better(village, network, home, course, result) }
 
   (vehicle, goals) = (alike[0].vehicle, alike.map(it => it.shelter.id))
-  prove every course in alike { goals.has(course.shelter.id) }
   var onward: Leg? = none
   first = if alike[0].change is some(change) {
     // The families have to be at the waiting shelter when the second vehicle starts to board.

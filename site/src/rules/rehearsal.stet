@@ -215,6 +215,7 @@ pub fn Rehearsal.roll_at(self, minute: Int) -> Roll {
   var now = copy @at_start
   due = @events.partition_point(event => event.minute <= minute)
   for i in 0..due {
+    // The events that have been played so far explain where each family is.
     invariant is_same_roll(@at_start, now) and are_explained(@journeys, @events, i, now)
 
     spec before = now
