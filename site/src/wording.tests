@@ -1,3 +1,4 @@
+import ./rules/departure { homes_of }
 import ./rules/outlook
 import ./rules/samples { sample_count, sample_drill }
 import ./rules/village { Route, chapel, mill, ring_village, school, shore }
@@ -33,7 +34,7 @@ test "a departure's vehicle and shelter can take everyone, or else its words say
   for seed in 0..sample_count {
     drill = sample_drill(seed)
     outlooks = outlook.outlooks(drill)
-    for home in drill.village.neighborhoods() {
+    for home in homes_of(drill.village, outlooks[0].rehearsal) {
       last = outlooks[seed % outlooks.size].departure_of(home.id)
       :by(found) = last else continue
       words = deadline_detail(drill.village, home, last)
@@ -41,7 +42,8 @@ test "a departure's vehicle and shelter can take everyone, or else its words say
       last_leg = found.onward else found.leg
       var room: Int = drill.village.place(last_leg.shelter).capacity(), wanted = 0
       for other in outlooks[0].rehearsal.at_end.households {
-        if other.home != home.id and other.whereabouts == :sheltered(last_leg.shelter) {
+        if not home.families().has(other.family)
+            and other.whereabouts == :sheltered(last_leg.shelter) {
           room -= other.family.size
         }
       }

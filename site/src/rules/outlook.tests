@@ -1,6 +1,7 @@
 import ./drill { small_drill }
 import ./journey { trip }
 import ./rehearsal { Plan, trips_of }
+import ./samples { first_with_waiting, sample_count, sample_drill }
 import ./storm { Keyframe, storm_of }
 import ./village { islet, school, shore }
 
@@ -26,5 +27,18 @@ test "a worse storm never gives a neighborhood more time" (
     [as_drawn, earlier, wider, both] =
       all.map(it => it.last_minute_of(home) else -1) else panic("four trials")
     expect both <= earlier <= as_drawn and both <= wider <= as_drawn
+  }
+}
+
+test "nor does it where families change vehicles, for a neighborhood or a waiting shelter" {
+  set_time_limit(120s)
+  for seed in first_with_waiting..sample_count {
+    drill = sample_drill(seed)
+    all = outlooks(drill)
+    for place in drill.village.places {
+      [as_drawn, earlier, wider, both] =
+        all.map(it => it.last_minute_of(place.id) else -1) else panic("four trials")
+      expect both <= earlier <= as_drawn and both <= wider <= as_drawn
+    }
   }
 }
