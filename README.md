@@ -24,6 +24,8 @@ It opens with an example whose plan works for the storm as drawn, and fails in t
 - **Plan.** Press + on a track, or double-click it, and drag trips in time. Moving one changes no
   other's start, but to keep it waiting behind. *Suggest a plan* looks for a plan that strands fewer
   people, though it may miss the best one.
+- **Change vehicles.** Tick "Only for waiting" in a shelter's panel. Boats can land families there
+  for the truck to take on, or the other way round. It's drawn with an hourglass and a dashed edge.
 - **Test it.** Choose one of the four storms to see it on the map. *Briefing* sets them side by
   side, on a sheet to print.
 
@@ -70,7 +72,7 @@ Where it's silent, the rules are as follows.
   pick-ups at waiting shelters come before those at homes.
 - **The latest workable departure** is for a neighborhood's last load. It needs a vehicle that could
   have come from its base by then, and a shelter that the plan doesn't fill with other
-  neighborhoods. Both have to hold the largest family that any vehicle there could, and smaller
+  neighborhoods. Both have to hold the largest family that can travel from there, and smaller
   families get no time of their own. Among equally late departures, one is preferred whose shelter
   has room for everyone there who can travel. If no family fits any vehicle, there's no time to
   give, and until families are entered, the time is for one person.
@@ -82,7 +84,8 @@ Where it's silent, the rules are as follows.
   at the waiting shelter and the last minute to leave it.
 - **A waiting shelter has its own last departure,** with no further change, as if the families that
   the plan brings there as drawn lived there. Those include any that it then takes on. Its tag shows
-  only while someone waits.
+  only while someone waits. If the plan brings nobody, its time is for one person. A village that
+  has one gets a third row of flags.
 - **Each last departure takes its vehicles to be free,** and to come from their bases, so two may
   need the same one. The list, the briefing and a place's panel say so. A busy vehicle does count
   toward who is stranded.
@@ -107,10 +110,12 @@ Where it's silent, the rules are as follows.
   enforced.
 - **A trip's panel gives its way in and its way out,** each as far as the vehicle gets.
 - **A suggested plan** uses waiting shelters only if that strands fewer people, and as drawn, takes
-  on to an ordinary shelter everyone whom it brings to one.
+  on to an ordinary shelter everyone whom it brings to one. It plans each load through to an
+  ordinary shelter before the next, so it doesn't try gathering everyone at a waiting shelter first.
 - **A new trip** is a pick-up if the plan leaves people waiting, under the storm that's shown, where
   that vehicle could fetch them and go on to an ordinary shelter. From a neighborhood, it goes to a
-  waiting shelter only if no ordinary one in reach has room.
+  waiting shelter only if no ordinary one in reach has room. A trip that's changed to pick up at a
+  waiting shelter, and was going to one, goes to the nearest ordinary one.
 - **An entry that's still being typed** may be lost on a reload.
 
 ## What's proved
@@ -126,53 +131,66 @@ drill's own village and trips, and its own storm's settings.
   fails. Working out the wind and a route's travel time is only tested.
 - **Trips** (travel.stet, journey.stet). Each of the plan's trips is tried once, as soon as it's due
   and its vehicle is free. Unless the vehicle is stuck or has no base, it succeeds exactly when
-  there's a way from where that is to the neighborhood, and one on to the shelter after the wait and
+  there's a way from where that is to its pick-up, and one on to the shelter after the wait and
   the boarding, whose every stretch is open for every minute that the vehicle is on it. It then
   takes the quickest such ways. Where and when a trip fails, and whether the vehicle is stuck or
   turned back, are only tested.
 - **People** (roll.stet). The roll starts with each family at home in its own neighborhood, and
-  never gains or loses one. Its type allows a family to be only at home, aboard or in a shelter. No
-  vehicle or shelter is ever over its limit. Boarding takes only that neighborhood's families from
-  home, and leaves none that would have fitted. An arrival or a stranding moves all of that
-  vehicle's passengers and nobody else, and nobody goes back home or changes vehicles. That families
-  board in their listed order is only tested.
+  never gains or loses one. Its type allows a family to be only at home, aboard or in one shelter.
+  No vehicle or shelter of either kind is ever over its limit. A family counts as safe only in an
+  ordinary shelter, and never leaves one. It waits only in a waiting shelter, and rides on from
+  there only to an ordinary one. Boarding takes only that neighborhood's families from home, or
+  those that had come to that waiting shelter in time, and leaves none that would have fitted. An
+  arrival or a stranding moves all of that vehicle's passengers and nobody else, and nobody goes
+  back home. The order in which families board is only tested.
 - **The rehearsal** (rehearsal.stet). At every minute, a family that isn't at home is where a trip
-  from its own neighborhood has put it: aboard while that trip is on its way to the shelter, stuck
-  if it was caught, or in its shelter if it has arrived. That every trip does pick people up, who
-  goes first within a minute, and each trip's list of passengers are only tested.
+  has put it: aboard while that trip is on its way to the shelter, stuck if it was caught, or in its
+  shelter if it has arrived. That trip is from its own neighborhood, or from a waiting shelter to
+  which such a trip had brought it by the time that boarding began. That every trip does pick people
+  up, who goes first within a minute, each trip's list of passengers and who misses it are only
+  tested.
 - **The stranded** (rehearsal.stet, outlook.stet) are exactly the families that the final roll
-  doesn't have in a shelter, each under its own neighborhood, and the count is of their people. The
-  reasons that are given are only tested.
-- **The latest workable departure** (latest.stet, departure.stet). A vehicle's first trip can set
-  out at the minute that's given and succeed. It needs no wait, unless a minute to leave its base is
-  given, and then it works from that minute. It works by the way in that's given, and one is given
-  only if a calm day's quickest way would meet a closed route. If none is, it works by every one of
-  those. If anyone lives there, some family fits both its vehicle and its shelter, though the whole
-  last load may not. No first trip can set out later and succeed, with any vehicle and shelter that
-  are large enough, and if no time is given, no such trip succeeds at all. Smaller vehicles and
-  shelters are left out of that. If its shelter can't take everyone there who can travel, no trip to
-  one that can sets out as late. "Cut off", "No room" and "No route" are each given just when they
-  apply, with the right size of family. That the minute to leave the base is the last one, which
-  stretch is named as closing, and the figure that's shown for the shelter's room are only tested.
+  doesn't have in an ordinary shelter, each under its own neighborhood, and the count is of their
+  people. The reasons that are given are only tested.
+- **Each leg of a last departure** (latest.stet, leg.stet). A vehicle's first trip can set out at
+  the minute that's given and succeed. It needs no wait, unless a minute to leave its base is given,
+  and then it works from that minute. It works by the way in that's given, and one is given only if
+  a calm day's quickest way would meet a closed route. If none is, it works by every one of those.
+  That the minute to leave the base is the last one, and which stretch is named as closing, are only
+  tested.
+- **The latest workable departure** (course.stet, departure.stet) ends in an ordinary shelter. Any
+  change is between a boat and the truck at a waiting shelter, and the first leg arrives by the time
+  that the second starts to board. A waiting shelter's own has no change, and is for the families
+  that came to it as drawn. If anyone lives there, some family fits each vehicle and each shelter,
+  though the whole last load may not. No first trips can set out later and succeed, with a change or
+  without, by any vehicles and shelters that are large enough, and if no time is given, none succeed
+  at all. Smaller vehicles and shelters are left out of that. Among equally late departures, room
+  for everyone who can travel comes first, and then not changing. "Cut off", "No room" and "No
+  route" are each given just when they apply, with the right size of family. That a family does get
+  to the shelter when the two trips are rehearsed, that the minute to leave the waiting shelter is
+  the last one, and the figure that's shown for the shelter's room are only tested.
 - **Keyframes** (storm.stet) are always in order, with at most one in any minute.
 
 A proof says nothing about a call that panics or never ends, so that the searches end is only
 tested. The claims about departures take it that no two places share an id, which is checked when a
-drill is read and tested for edits. That no trip's shelter is its own neighborhood is checked at run
-time, in each rehearsal.
+drill is read and tested for edits. That no trip ends where it picks up, and that no pick-up goes to
+a waiting shelter, is checked at run time, in each rehearsal.
 
 ## What's only tested
 
 Besides what's named above, that's the suggested plans, editing, undo, saving, which trips are
 detours, which times are marked, and all that the page draws or puts into words.
 
-- **Against a plain model.** In 300 random villages with many ways between places (samples.tests),
-  each trip's end, each family's whereabouts at every minute, and each last departure are compared
-  with trying every way and every minute. Each departure is also rehearsed, on time and a minute
-  late, and its words are checked for its way and for whom it leaves out.
+- **Against a plain model.** In 800 random villages with many ways between places (samples.tests),
+  500 of them with waiting shelters, each trip's end, each family's whereabouts at every minute, and
+  each last departure are compared with trying every way and every minute. Each departure is also
+  rehearsed, on time and a minute late, and its words are checked for its way and for whom it leaves
+  out.
 - **The briefing.** In the same villages and under each storm, a driver who goes by the sheet's
-  words makes every trip that succeeds and every last departure, and meets no closed route. In 30 of
-  them, each tag and flag on the page is compared with the list's warnings.
+  words makes every trip that succeeds and every last departure, and meets no closed route. In 42 of
+  them, each neighborhood's tag and flag on the page is compared with the list's warnings.
+- **Suggested plans** are checked in those villages to leave nobody waiting. The planner also checks
+  that of each plan before it offers one.
 - **A damaged drill** is asked for after random runs of damage, edits, reloads and a full store.
 - **The wind** is checked against a plain formula at points along a route, and a worse storm is
   checked never to give more time.
