@@ -74,7 +74,7 @@ Where it's silent, the rules are as follows.
   have come from its base by then, and a shelter that the plan doesn't fill with other
   neighborhoods. Both have to hold the largest family that can travel from there, and smaller
   families get no time of their own. Among equally late departures, one is preferred whose shelter
-  has room for everyone there who can travel. If no family fits any vehicle, there's no time to
+  has room for everyone there who can travel. If no family can travel, there's no time to
   give, and until families are entered, the time is for one person.
 - **A last departure ends in an ordinary shelter, and may change once,** between a boat and the
   truck, at a waiting shelter. A family can travel if some way, with a change or without, has seats
@@ -93,10 +93,10 @@ Where it's silent, the rules are as follows.
   would have to come early and wait, the last minute at which it can leave its base. They name its
   way in from there just when a calm day's quickest way wouldn't get through, and where several are
   equally quick, when any of them wouldn't. They say when the shelter can't take the whole
-  neighborhood, and name any family that fits no vehicle. "Cut off" and "No room" are about the
-  largest family too, so they give its size, and say when smaller ones may still get out.
+  neighborhood, and name any family that can't travel. "Cut off" and "No room" are about the largest
+  family too, so they give its size, and say when smaller ones may still get out.
 - **A time's tag and flag carry a warning mark** just when the list warns of its shelter's room or
-  of a family that fits no vehicle, under the storm that's shown. The mark gives the same words, and
+  of a family that can't travel, under the storm that's shown. The mark gives the same words, and
   stays through the countdown and after it. "Cut off", "No room" and "No route" aren't times, and
   have no mark.
 - **A driver who follows the briefing's ways for a storm** makes every trip that succeeds in it, and
