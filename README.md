@@ -26,6 +26,8 @@ It opens with an example whose plan works for the storm as drawn, and fails in t
   people, though it may miss the best one.
 - **Change vehicles.** Tick "Only for waiting" in a shelter's panel. Boats can land families there
   for the truck to take on, or the other way round. It's drawn with an hourglass and a dashed edge.
+- **Start in a shelter.** For a family that goes there the evening before, choose the shelter under
+  "Starts in", in its neighborhood's panel.
 - **Test it.** Choose one of the four storms to see it on the map. *Briefing* sets them side by
   side, on a sheet to print.
 
@@ -60,6 +62,16 @@ Where it's silent, the rules are as follows.
 - **A trip** waits for the one before it, goes to one neighborhood or waiting shelter, waits there
   if it's told to, boards for 10 minutes and goes to one shelter. Families board whole, if there's
   room for them aboard and in the shelter. At home they board in their listed order.
+- **A family starts at home or in an ordinary shelter.** One that starts in a shelter is there from
+  10:00 on, in every storm, and needs no vehicle or route. Trips pass it over, and a suggested plan
+  never changes the choice. The briefing lists it under "Already in shelter", and its shelter's
+  panel counts it apart from those that the plan brings.
+- **It takes up its places in that shelter,** for its own neighbors too. The third rule above still
+  holds, so a change that would start more people in a shelter than it holds is refused, and the
+  page says why. That goes for choosing the shelter, making the family larger and making the shelter
+  smaller. A file with such a shelter isn't opened.
+- **If its shelter is removed or ticked "Only for waiting",** it starts at home again, in the same
+  step of Undo, and the page says how many families do. Unticking doesn't send them back.
 - **A waiting shelter** is one that's ticked "Only for waiting". Families change vehicles there, and
   nowhere else. Nobody is safe before reaching an ordinary shelter, and nobody leaves one. Any
   vehicle may bring families or pick them up, but a pick-up goes to an ordinary shelter. Trips that
@@ -76,6 +88,9 @@ Where it's silent, the rules are as follows.
   families get no time of their own. Among equally late departures, one is preferred whose shelter
   has room for everyone there who can travel. If no family can travel, there's no time to
   give, and until families are entered, the time is for one person.
+- **A last departure is for those who start at home,** and so are its warnings and the number of
+  people beside it in the briefing. If all of a neighborhood's families start in shelters, the time
+  is for one person. It's still listed and has its flag, but the map shows no tag.
 - **A last departure ends in an ordinary shelter, and may change once,** between a boat and the
   truck, at a waiting shelter. A family can travel if some way, with a change or without, has seats
   for it throughout. Both vehicles and both shelters have to hold the largest that can, and the
@@ -115,7 +130,9 @@ Where it's silent, the rules are as follows.
 - **A new trip** is a pick-up if the plan leaves people waiting, under the storm that's shown, where
   that vehicle could fetch them and go on to an ordinary shelter. From a neighborhood, it goes to a
   waiting shelter only if no ordinary one in reach has room. A trip that's changed to pick up at a
-  waiting shelter, and was going to one, goes to the nearest ordinary one.
+  waiting shelter, and was going to one, goes to the nearest ordinary one. A new trip goes
+  to a neighborhood whose families all start in shelters only if the vehicle can serve no other.
+- **A trip's block** shows at least three letters of its pick-up's name, or none.
 - **An entry that's still being typed** may be lost on a reload.
 
 ## What's proved
