@@ -41,6 +41,7 @@ pub fn Drill.is_sound(self) -> Bool {
       it => it.from != it.to and is_place.has(it.from) and is_place.has(it.to)
     )
     and @village.fleet.all(it => if it.base is some(base) { is_place.has(base) } else { true })
+    and @village.can_start()
     and @trips.all(trip => @can_make(trip))
 }
 
@@ -78,8 +79,9 @@ pub fn Drill.add_place(edit self, role: Role, spot: Spot) -> Int {
   id
 }
 
-// Its routes and trips go with it.
+// Its routes and trips go with it, and the families that started there start at home.
 pub fn Drill.remove_place(edit self, id: Int) {
+  @send_home_from(id)
   @village.places.retain(place => place.id != id)
   @village.routes.retain(route => not route.touches(id))
   @trips.retain(trip => trip.home != id and trip.shelter != id)
@@ -87,13 +89,25 @@ pub fn Drill.remove_place(edit self, id: Int) {
 }
 
 // Makes a shelter only for waiting, or ordinary again, and removes the trips that this rules out.
+// Nobody starts in a waiting shelter.
 pub fn Drill.set_waiting(edit self, id: Int, is_for_waiting: Bool) {
+  if is_for_waiting { @send_home_from(id) }
   if edit @village.find_place(id) is some(place) and place.is_shelter() {
     holds = place.capacity()
     place.role = if is_for_waiting { :waiting_shelter(holds) } else { :shelter(holds) }
   }
 
   @trips = @trips.filter(trip => @can_make(trip))
+}
+
+fn Drill.send_home_from(edit self, shelter: Int) {
+  for edit place in @village.places {
+    if edit place.role is :neighborhood(families) {
+      for edit family in families {
+        if family.starts_in == shelter { family.starts_in = none }
+      }
+    }
+  }
 }
 
 // Returns the new route's id, or none if there's nothing to join, or a route of that kind does so.

@@ -2,7 +2,7 @@ import ./journey { trip }
 import ./network { easterly }
 import ./outlook
 import ./samples { sample_count, sample_drill }
-import ./village { chapel, islet, mill, school, shore, small_village }
+import ./village { chapel, islet, mill, school, shore, small_village, start_in }
 
 pub fn small_drill(trips: List<Trip> = []) -> Drill {
   Drill { title: "Small drill", village: small_village(), storm: easterly(), trips }
@@ -28,6 +28,39 @@ test "changing what a shelter is for removes just the trips that it rules out" {
     changed.set_waiting(shelter, is_for_waiting)
     expect changed.trips == drill.trips[..2]
     expect from_text(json.encode(Drill { ..changed, trips: drill.trips })) is none
+  }
+}
+
+test "removing a shelter, or making it only for waiting, sends home just those who start there" {
+  var expected = small_drill()
+  start_in(edit expected.village, chapel, ["Cruz"])
+  var before = copy expected
+  start_in(edit before.village, school, ["Abad", "Enad"])
+
+  var removed = copy before, ticked = copy before, untouched = copy before
+  removed.remove_place(school)
+  ticked.set_waiting(school, true)
+  for after in [removed, ticked] {
+    expect after.village.neighborhoods() == expected.village.neighborhoods() and after.is_sound()
+  }
+
+  untouched.set_waiting(school, false)
+  expect untouched == before
+}
+
+test "a file is read only if each family starts at home, or in an ordinary shelter with room" {
+  var full = small_drill()
+  start_in(edit full.village, chapel, ["Abad", "Diaz"])
+  expect from_text(json.encode(full)) == full
+
+  var crowded = copy full, waiting = copy full
+  crowded.village.place(chapel).set_capacity(9)
+  waiting.village.place(chapel).role = :waiting_shelter(10)
+  expect from_text(json.encode(crowded)) is none and from_text(json.encode(waiting)) is none
+  for place in [shore, mill, 77] {
+    var misplaced = copy full
+    start_in(edit misplaced.village, place, ["Cruz"])
+    expect from_text(json.encode(misplaced)) is none
   }
 }
 
@@ -125,8 +158,16 @@ type Edit =
   | remove_route(Id)
   | set_waiting(Id, Bool)
 
-test "whatever is done to a drill, it can be saved and read back" (edits: List<Edit>) {
+test "whatever is done to a drill, it can be saved and read back" (
+  edits: List<Edit>,
+  has_some_in_shelter: Bool,
+) {
   var drill = small_drill()
+  if has_some_in_shelter {
+    start_in(edit drill.village, school, ["Abad", "Enad"])
+    start_in(edit drill.village, chapel, ["Cruz"])
+  }
+
   for step in edits {
     match step {
       :add_shelter(spot) => _ = drill.add_place(:shelter(9), spot)

@@ -2,7 +2,7 @@
 import ./clock
 import ./journey { Journey, Trip, boarding_minutes, is_fair_track, is_in_order, keeps_to }
 import ./network { Network }
-import ./roll { Household, Roll, Stopover, lives_in, same_families }
+import ./roll { Household, Roll, Stopover, is_where_it_started, lives_in, same_families }
 import ./village { Family, Vehicle, Village }
 
 part proofs/rehearsal
@@ -19,10 +19,10 @@ pub type Rehearsal {
   events: List<Event>,
   passengers: Map<Int, List<Family>>,
 }
-  // When the drill ends, each family is at home or where one of its trips has left it.
+  // When the drill ends, each family is where it started, or where one of its trips has left it.
   claim are_accounted_for(@journeys, @at_end, clock.length)
   // The rest is what it takes to play the drill back to any minute.
-  claim every household in @at_start.households { household.whereabouts == :at_home }
+  claim every household in @at_start.households { is_where_it_started(household) }
   claim is_same_roll(@at_start, @at_end)
   claim is_timetable(@journeys, @events)
 
@@ -71,7 +71,7 @@ spec fn has_real_stopover(journeys: [Journey], household: Household) -> Bool {
 spec fn are_accounted_for(journeys: [Journey], roll: Roll, minute: Int) -> Bool {
   every household in roll.households {
     has_real_stopover(journeys, household)
-      and (household.whereabouts == :at_home
+      and (is_where_it_started(household)
         or any made in journeys { accounts_for(made, household, minute) })
   }
 }
@@ -255,6 +255,8 @@ pub fn Rehearsal.stranded(self) -> List<Stranded> {
     == @at_end.households
       .filter(it => it.whereabouts is not :sheltered(_))
       .map(it => (it.family, it.home))
+
+  claim every it in result { it.family.starts_in is none }
 
   @at_end.households.filter(it => not it.is_sheltered()).map(household => {
     Stranded { family: household.family, home: household.home, plight: @plight_of(household) }

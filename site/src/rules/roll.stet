@@ -29,11 +29,17 @@ pub type Roll { pub readonly village: Village, pub readonly households: List<Hou
   // Nobody counts as safe anywhere but in an ordinary shelter, or waits anywhere but in a waiting
   // one.
   claim every household in @households { is_in_place(@village, household) }
+  // A family that starts in a shelter is always there, and so is never aboard or stranded.
+  claim every household in @households {
+    if household.family.starts_in is some(shelter) {
+      household.whereabouts == :sheltered(shelter) and household.stopover is none
+    }
+  }
   // Those limits never change, and nobody is ever added to the roll or lost from it.
   claim every method { identical(old @village, @village) }
   claim every method { same_families(old @households, @households) }
   // Nobody goes back home, leaves an ordinary shelter, changes vehicles anywhere but in a waiting
-  // one, or comes to a shelter other than by riding to it.
+  // one, or comes to a shelter during the drill other than by riding to it.
   claim every method {
     every i, now in @households {
       may_become((old @households)[i].whereabouts, now.whereabouts)
@@ -86,8 +92,10 @@ pub fn Household.is_ready_at(self, shelter: Int, minute: Int) -> Bool {
   @whereabouts == :waiting(shelter) and @stopover is some(stopover) and stopover.minute <= minute
 }
 
-// Whether it lives in this neighborhood, or has been brought to this waiting shelter.
-pub fn Household.is_from(self, place: Int) -> Bool { @home == place or @stopover?.shelter == place }
+// Whether it starts at home in this neighborhood, or has been brought to this waiting shelter.
+pub fn Household.is_from(self, place: Int) -> Bool {
+  (@home == place and @family.starts_in is none) or @stopover?.shelter == place
+}
 
 pub fn Household.is_sheltered(self) -> Bool { @whereabouts is :sheltered(_) }
 
@@ -111,15 +119,29 @@ pub spec fn lives_in(village: Village, household: Household) -> Bool {
   }
 }
 
-// Everyone starts at home.
+pub spec fn is_where_it_started(household: Household) -> Bool {
+  match household.whereabouts {
+    :at_home => household.family.starts_in is none
+    :sheltered(shelter) => household.family.starts_in == shelter
+    else => false
+  }
+}
+
 pub fn Roll.new(take village: Village) -> Roll {
+  // A drill can't start a family anywhere else, or overfill a shelter from the start.
+  require village.can_start()
+
   claim result.households.map(it => it.family) == village.places.flat_map(it => it.families())
-  claim every household in result.households { household.whereabouts == :at_home }
+  claim every household in result.households { is_where_it_started(household) }
   claim every household in result.households { lives_in(village, household) }
   claim identical(result.village, village)
 
   households = village.places.flat_map(place => {
-    place.families().map(family => Household { family, home: place.id, whereabouts: :at_home })
+    place.families().map(family => Household {
+      family,
+      home: place.id,
+      whereabouts: if family.starts_in is some(shelter) { :sheltered(shelter) } else { :at_home },
+    })
   })
 
   Roll { village, households }

@@ -1,4 +1,4 @@
-import ./village { chapel, islet, landing_village, mill, school, shore, small_village }
+import ./village { chapel, islet, landing_village, mill, school, shore, small_village, start_in }
 
 fn names(families: [Family]) -> List<Text> { families.map(family => Text(family.name)) }
 
@@ -43,4 +43,17 @@ test "people in a waiting shelter aren't safe, and hold their places there" {
   expect roll.people_sheltered() == 0 and roll.people_unsheltered() == 25
   expect names(roll.board(:first_boat, islet, school)) == ["Diaz"]
   expect roll.board(:truck, shore, school).is_empty()
+}
+
+test "a family that starts in a shelter is passed over, and takes up its places there" {
+  var village = small_village()
+  start_in(edit village, chapel, ["Abad"])
+  var roll = Roll(village)
+  expect roll.people_inside(chapel) == 6 and roll.people_at_home(shore) == 8
+
+  // Four places are left, which is too few for the Batos.
+  expect names(roll.board(:truck, shore, chapel)) == ["Cruz"]
+  roll.strand(:truck)
+  expect names(roll.board(:first_boat, shore, school)) == ["Bato"]
+  expect roll.people_inside(chapel) == 6 and roll.people_unsheltered() == 19
 }

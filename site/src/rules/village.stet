@@ -13,7 +13,8 @@ pub type Seats = Int where 1 <= it <= 999, "A vehicle holds from 1 to 999 people
 pub type Capacity = Int where 0 <= it <= 9999, "A shelter holds from 0 to 9999 people."
 pub type TravelTime = Int where 1 <= it <= 480, "Give a time from 1 to 480 minutes."
 
-pub data Family { key id: Int, name: Name, size: FamilySize }
+// `starts_in` is the ordinary shelter that it went to the evening before, if it isn't at home.
+pub data Family { key id: Int, name: Name, size: FamilySize, starts_in: Int? = none }
 
 pub type Role =
   | neighborhood(families: List<Family>)
@@ -132,6 +133,28 @@ pub fn Village.is_for_waiting(self, id: Int) -> Bool {
 }
 
 pub fn Village.population(self) -> Int { @places.sum(place => place.population()) }
+
+// The families that start in a shelter, in their listed order.
+pub fn Village.already_sheltered(self) -> List<Family> {
+  @places.flat_map(place => place.families()).filter(family => family.starts_in is not none)
+}
+
+pub fn people_starting_in(families: [Family], shelter: Int) -> Int {
+  families.sum(family => if family.starts_in == shelter { Int(family.size) } else { 0 })
+}
+
+// A shelter in which more people would start than it holds.
+pub fn Village.overfilled_shelter(self) -> read Place? {
+  families = @already_sheltered()
+  @places.first_where(it => people_starting_in(families, it.id) > it.capacity())
+}
+
+// Each family starts at home, or in an ordinary shelter that holds all who start there.
+pub fn Village.can_start(self) -> Bool {
+  @overfilled_shelter() is none and @already_sheltered().all(family => {
+    family.starts_in is some(id) and @find_place(id) is some(place) and place.is_ordinary_shelter()
+  })
+}
 
 // The places where a vehicle could be kept, which are the ends of the routes that it can use.
 pub fn Village.stops_for(self, vehicle: Vehicle) -> List<Place> {

@@ -70,6 +70,17 @@ pub fn landing_village() -> Village {
   village
 }
 
+// Starts the families that have these names in a shelter.
+pub fn start_in(edit village: Village, shelter: Int, names: [Str]) {
+  for edit place in village.places {
+    if edit place.role is :neighborhood(families) {
+      for edit it in families {
+        if names.has(it.name) { it.starts_in = shelter }
+      }
+    }
+  }
+}
+
 test "a village counts its people" {
   village = small_village()
   expect village.neighborhoods().map(place => place.population()) == [14, 11]

@@ -97,7 +97,7 @@ spec fn is_explained(
   household: Household,
 ) -> Bool {
   has_real_stopover(journeys, household)
-    and (household.whereabouts == :at_home
+    and (is_where_it_started(household)
       or any made in journeys { explains(made, events, done, household) })
 }
 
