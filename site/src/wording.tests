@@ -9,11 +9,12 @@ test "where there's no departure, the words rule out only families that no trip 
   for seed in 0..sample_count {
     drill = sample_drill(seed)
     under = outlook.outlooks(drill)[0]
-    for home in drill.village.neighborhoods() {
+    for home in homes_of(drill.village, under.rehearsal) {
       last = under.departure_of(home.id)
-      if last is :by(_) { continue }
-      saved =
-        under.rehearsal.at_end.households.filter(it => it.home == home.id and it.is_sheltered())
+      if last is :by(_) or drill.village.is_for_waiting(home.id) { continue }
+      saved = under.rehearsal.at_end.households.filter(
+        it => home.families().has(it.family) and it.is_sheltered()
+      )
       largest_saved = saved.map(it => Int(it.family.size)).max() else continue
       partly_saved += 1
 

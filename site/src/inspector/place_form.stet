@@ -22,7 +22,7 @@ pub view PlaceForm(id: Int) {
     </label>
     match place.role {
       :neighborhood(families) => {
-        <LastWay home={place}/>
+        <LastWay home={departure.as_home(results.planned, place)}/>
         <Families home={id} families={families}/>
       }
       :shelter(capacity) | :waiting_shelter(capacity) => {

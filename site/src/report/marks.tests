@@ -4,7 +4,7 @@ import ../helpers { enter, open_drill, scrub, site, unplanned_example }
 import ../rules/drill { Drill }
 import ../rules/geometry { Spot }
 import ../rules/outlook { Trial }
-import ../rules/samples { first_with_waiting, sample_drill }
+import ../rules/samples { first_with_starts, first_with_waiting, sample_drill }
 import ../rules/village { RouteKind }
 
 with test_tabs
@@ -84,7 +84,10 @@ test "a time that also works to a larger shelter isn't marked" {
 test "in random villages under each storm, a tag and a flag are marked with just what the list warns of" {
   set_time_limit(120s)
   var kinds = Set<Int>()
-  for seed in List.filled_by(30, it => it) + List.filled_by(12, it => first_with_waiting + it) {
+  seeds = List.filled_by(30, it => it)
+    + List.filled_by(12, it => first_with_waiting + it)
+    + List.filled_by(12, it => first_with_starts + it)
+  for seed in seeds {
     drill = sample_drill(seed)
     tab = open_drill(drill)
     scrub(tab, 0)

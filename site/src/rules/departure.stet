@@ -14,7 +14,7 @@ pub data Departure {
   leg: Leg,
   // If the course has a change, this goes on from the waiting shelter, at the last minute for that.
   onward: Leg? = none,
-  // The places in the ordinary shelter that the plan doesn't give to others.
+  // The places in the ordinary shelter that others don't start in, and aren't given by the plan.
   room: Int,
 }
 
@@ -31,8 +31,9 @@ pub type LastDeparture =
   | no_room(needed: Int)
   | no_route
 
-// The places that have a last departure. A waiting shelter is given as a neighborhood, as if the
-// families that the plan brings there lived there.
+// The places that have a last departure. A neighborhood is given with just the families that start
+// at home. A waiting shelter is given as a neighborhood, as if those that the plan brings there
+// lived there.
 pub fn origins(village: Village, planned: Roll) -> List<Place> {
   village.places
     .filter(it => it.is_neighborhood() or it.is_for_waiting())
@@ -41,13 +42,17 @@ pub fn origins(village: Village, planned: Roll) -> List<Place> {
 
 pub fn as_home(planned: Roll, place: Place) -> Place {
   claim result.id == place.id
-  claim if place.role is :waiting_shelter(_) {
-    result.families()
+  claim match place.role {
+    :neighborhood(families) => result.families() == families.filter(it => it.starts_in is none)
+    :waiting_shelter(_) => result.families()
       == planned.households
         .filter(it => it.stopover is some(came) and came.shelter == place.id)
         .map(it => it.family)
-  } else {
-    result == place
+    else => result == place
+  }
+
+  if place.role is :neighborhood(families) {
+    return Place { ..place, role: :neighborhood(families.filter(it => it.starts_in is none)) }
   }
 
   if not place.is_for_waiting() { return place }
@@ -117,6 +122,12 @@ fn largest_family(village: Village, planned: Roll, home: Int, course: Course) ->
 
 fn room_for(home: Int, shelter: Place, planned: Roll) -> Int {
   claim if shelter.is_ordinary_shelter() { result == places_left(planned, home, shelter) }
+
+  // The places of those who start in the shelter are never offered, even to their own neighbors.
+  claim result
+    <= shelter.capacity() - planned.households.sum(it => {
+      if it.family.starts_in == shelter.id { Int(it.family.size) } else { 0 }
+    })
 
   shelter.capacity()
     - planned.people(it => not it.is_from(home) and it.whereabouts == :sheltered(shelter.id))
@@ -386,11 +397,13 @@ spec fn is_least_enough(village: Village, network: Network, home: Place, needed:
   is_enough(village, network, home, needed) and not is_enough(village, network, home, needed - 1)
 }
 
-// The places in an ordinary shelter that the plan doesn't give to families from elsewhere.
+// The places in an ordinary shelter that nobody starts in, and that the plan doesn't give to
+// families from elsewhere.
 spec fn places_left(planned: Roll, home: Int, shelter: Place) -> Int {
   :shelter(places) = shelter.role else return 0
   places - planned.households.sum(it => {
-    is_own = it.home == home or (it.stopover is some(came) and came.shelter == home)
+    is_own = it.family.starts_in is none
+      and (it.home == home or (it.stopover is some(came) and came.shelter == home))
     if not is_own and it.whereabouts == :sheltered(shelter.id) { Int(it.family.size) } else { 0 }
   })
 }

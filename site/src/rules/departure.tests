@@ -9,6 +9,7 @@ import ./storm { Keyframe, Storm, keyframe, storm_of }
 import ./travel { link }
 import ./village {
   Route, Vehicle, chapel, islet, landing_village, ring_village, school, shore, small_village,
+  start_in,
 }
 import ./weather { Variation, Weather }
 
@@ -16,7 +17,7 @@ const calm: Storm = storm_of([keyframe(0, 990, 10, 40, 10)])
 
 fn last_from(village: Village, storm: Storm, home: Int) -> LastDeparture {
   network = Network(village, Weather(storm, Variation {}))
-  last_departure(village, network, Roll(village), village.place(home))
+  last_departure(village, network, Roll(village), as_home(Roll(village), village.place(home)))
 }
 
 fn summary(last: LastDeparture) -> (Int, Vehicle, Int, Int?)? {
@@ -61,6 +62,27 @@ test "nor does one that the plan fills with other neighborhoods" {
   network = Network(village, Weather(easterly(), Variation {}))
   planned = rehearse([trip(:truck, 0, shore, school)]).at_end
   expect last_departure(village, network, planned, village.place(islet)) is :no_room(7)
+}
+
+test "a time is for those who start at home, and their neighbors' places in a shelter are taken" {
+  // The Abads leave four places in the chapel, which is too few for the Batos.
+  var village = small_village()
+  start_in(edit village, chapel, ["Abad"])
+  expect summary(last_from(village, easterly(), shore)) == (409, Vehicle.truck, school, some(12))
+
+  start_in(edit village, school, ["Bato"])
+  expect last_from(village, easterly(), shore)
+    is :by(Departure { leg: Leg { minute: 430, .. }, room: 4, .. })
+}
+
+test "if every family starts in a shelter, the time is for one person" {
+  var village = small_village()
+  start_in(edit village, school, ["Diaz", "Enad"])
+  village.place(school).set_capacity(12)
+  expect last_from(village, easterly(), islet) is :by(Departure { room: 1, .. })
+
+  village.place(school).set_capacity(11)
+  expect last_from(village, easterly(), islet) is :no_room(1)
 }
 
 test "of two equally late departures, the one with room for everyone is given, even by another vehicle" {
@@ -307,9 +329,16 @@ fn preferred(village: Village, planned: Roll, home: Place, usable: [Pairing]) ->
   if direct.is_empty() { best } else { direct }
 }
 
-// The neighborhoods, and each waiting shelter with the passengers of the trips that arrive there.
+// Each neighborhood with those who are at home at 10:00, and each waiting shelter with the
+// passengers of the trips that arrive there.
 pub fn homes_of(village: Village, planned: Rehearsal) -> List<Place> {
-  village.neighborhoods() + village.waiting_shelters().map(stop => {
+  at_home = planned.roll_at(0).households.filter(it => it.whereabouts == :at_home)
+  neighborhoods = village.neighborhoods().map(home => {
+    families = at_home.filter(it => it.home == home.id).map(it => it.family)
+    Place { ..home, role: :neighborhood(families) }
+  })
+
+  neighborhoods + village.waiting_shelters().map(stop => {
     arrivals =
       planned.journeys.filter(it => it.trip.shelter == stop.id and it.outcome is :completed)
     families = arrivals.flat_map(it => planned.passengers_of(it.trip.id))
@@ -390,14 +419,16 @@ test "a last departure can be rehearsed, and says when a vehicle has to come ear
           .filter(it => it <= found.course.seats(village))
           .max()
         else 1
-      village.place(home.id).role = :neighborhood([Family { id: 999, name: "Last", size }])
-      expect Rehearsal(village, under.network, trips).at_end.people_sheltered() == size
+      gone = village.place(home.id).families().filter(it => it.starts_in is not none)
+      village.place(home.id).role = :neighborhood(gone + [Family { id: 999, name: "Last", size }])
+      already = people_in(drill.village.already_sheltered())
+      expect Rehearsal(village, under.network, trips).at_end.people_sheltered() == already + size
 
       for i in 0..trips.size {
         var late = copy trips
         late[i].waits += 1
         rehearsal = Rehearsal(village, under.network, late)
-        expect rehearsal.at_end.people_sheltered() == 0
+        expect rehearsal.at_end.people_sheltered() == already
         if i == trips.size - 1 {
           expect rehearsal.journey_of(late[i].id)?.outcome is not some(:completed)
         }

@@ -1,7 +1,7 @@
 import ./drill { small_drill }
 import ./journey { trip }
 import ./rehearsal { Plan, trips_of }
-import ./samples { first_with_waiting, sample_count, sample_drill }
+import ./samples { first_with_starts, first_with_waiting, sample_count, sample_drill }
 import ./storm { Keyframe, storm_of }
 import ./village { islet, school, shore }
 
@@ -41,4 +41,52 @@ test "nor does it where families change vehicles, for a neighborhood or a waitin
       expect both <= earlier <= as_drawn and both <= wider <= as_drawn
     }
   }
+}
+
+// The same drill without the families that start in shelters, or the places that they take up.
+pub fn without_the_sheltered(drill: Drill) -> Drill {
+  var rest = copy drill
+  for home in drill.village.neighborhoods() {
+    rest.change_families(home.id, families => families.retain(it => it.starts_in is none))
+    for family in home.families() {
+      edit shelter = rest.village.place(family.starts_in else continue)
+      shelter.set_capacity(shelter.capacity() - family.size)
+    }
+  }
+
+  rest
+}
+
+fn gist(last: LastDeparture) -> Text {
+  :by(found) = last else return "{last}"
+  "{found.legs()} {found.room}"
+}
+
+test "a family that starts in a shelter stays there, and only takes places there from the others" {
+  set_time_limit(120s)
+  var count = 0
+  for seed in first_with_starts..sample_count {
+    drill = sample_drill(seed)
+    others = outlooks(without_the_sheltered(drill))
+    for i, under in outlooks(drill) {
+      expect under.rehearsal.stranded() == others[i].rehearsal.stranded()
+      for made in drill.trips {
+        expect under.rehearsal.passengers_of(made.id) == others[i].rehearsal.passengers_of(made.id)
+      }
+
+      for place in drill.village.places {
+        expect gist(under.departure_of(place.id)) == gist(others[i].departure_of(place.id))
+      }
+
+      for minute in 0..=clock.length {
+        for household in under.rehearsal.roll_at(minute).households {
+          expect household.whereabouts == :sheltered(household.family.starts_in else continue)
+        }
+      }
+    }
+
+    count += drill.village.already_sheltered().size
+  }
+
+  expect count > 500
 }

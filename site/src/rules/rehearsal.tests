@@ -171,6 +171,12 @@ fn tally_of(village: Village) -> Tally {
     }
   }
 
+  for edit household in tally.households {
+    shelter = household.family.starts_in else continue
+    household.whereabouts = :sheltered(shelter)
+    tally.places_left[shelter] -= household.family.size
+  }
+
   tally
 }
 

@@ -10,9 +10,11 @@ import ./village { Role, RouteKind, Vehicle }
 import ./weather { Variation }
 
 // Tests go through this many seeds, so that each run tries the same drills. Those from
-// `first_with_waiting` on have waiting shelters.
-pub const sample_count = 800
+// `first_with_waiting` to `first_with_starts` have waiting shelters. So do half of the rest, in
+// which families may start in shelters.
+pub const sample_count = 1100
 pub const first_with_waiting = 300
+pub const first_with_starts = 800
 
 fn pick<T: Copy>(edit rng: Rng, choices: [T]) -> T { choices[rng.below(choices.size)] }
 
@@ -73,8 +75,26 @@ pub fn sample_drill(seed: Int) -> Drill {
     _ = made.add_trip(trip)
   }
 
-  if seed >= first_with_waiting { add_waiting_shelters(edit rng, edit made, homes, shelters) }
+  has_waiting = if seed < first_with_starts { seed >= first_with_waiting } else { seed % 2 == 0 }
+  if has_waiting { add_waiting_shelters(edit rng, edit made, homes, shelters) }
+  if seed >= first_with_starts { start_in_shelters(edit rng, edit made, homes, shelters) }
   made
+}
+
+// In some neighborhoods, that's every family for which there's room.
+fn start_in_shelters(edit rng: Rng, edit made: Drill, homes: [Int], shelters: [Int]) {
+  var places_left = shelters.map(id => Int(made.village.place(id).capacity()))
+  for home in homes {
+    share = pick(edit rng, [0.2, 0.4, 1.0])
+    made.change_families(home, families => {
+      for edit family in families {
+        i = rng.below(shelters.size)
+        if not rng.chance(share) or family.size > places_left[i] { continue }
+        places_left[i] -= family.size
+        family.starts_in = shelters[i]
+      }
+    })
+  }
 }
 
 fn join(edit rng: Rng, edit made: Drill, kind: RouteKind, from: Int, to: Int) {
