@@ -58,6 +58,15 @@ pub fn islanders_only() -> Drill {
   made
 }
 
+// Starts every family of these neighborhoods in a shelter of the example.
+pub fn start_all_in(edit made: Drill, shelter: Str, homes: [Str]) {
+  for home in homes {
+    made.change_families(site(home), families => {
+      for edit family in families { family.starts_in = site(shelter) }
+    })
+  }
+}
+
 // A boat from each island to the Chapel, both starting at 10:00.
 pub fn two_boats() -> List<Trip> {
   [

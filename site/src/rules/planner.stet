@@ -168,7 +168,9 @@ pub fn likely_trip(village: Village, under: Outlook, vehicle: Vehicle, starts: M
     not shelters_in_reach(village, under.network, vehicle, home).is_empty()
   })
 
-  home = try homes.min_by(it => it.is_neighborhood() and at_end.people_at_home(it.id) == 0)
+  home = try homes.min_by(
+    it => (it.is_neighborhood() and at_end.people_at_home(it.id) == 0, needs_no_trip(it))
+  )
   left = at_end.households.filter(it => it.is_from(home.id) and not it.is_sheltered())
   smallest = left.map(it => Int(it.family.size)).min() else 1
   shelter = try shelters_in_reach(village, under.network, vehicle, home).min_by(it => {
@@ -178,6 +180,11 @@ pub fn likely_trip(village: Village, under: Outlook, vehicle: Vehicle, starts: M
   })
 
   Trip { id: 0, vehicle, starts, home: home.id, shelter: shelter.id }
+}
+
+fn needs_no_trip(home: Place) -> Bool {
+  families = home.families()
+  not families.is_empty() and families.all(it => it.starts_in is not none)
 }
 
 fn shelters_in_reach(

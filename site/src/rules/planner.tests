@@ -1,7 +1,10 @@
-import ../helpers { islanders_only, landing_example, site, truck_from_the_chapel, two_boats }
+import ../helpers {
+  islanders_only, landing_example, site, start_all_in, truck_from_the_chapel, two_boats,
+}
 import ./drill { small_drill }
 import ./example
 import ./journey { trip }
+import ./outlook { without_the_sheltered }
 import ./samples { sample_count, sample_drill }
 import ./village { chapel, islet, school, shore }
 
@@ -133,6 +136,32 @@ test "a new trip picks up at a waiting shelter just when people are left there w
   expect guess(landing_example(two_boats() + first), :truck) == "Chapel to Hill School"
   both = first[..] + [truck_from_the_chapel("12:00")]
   expect guess(landing_example(two_boats() + both), :truck) == "Baybay to Hill School"
+}
+
+test "a new trip passes over a neighborhood whose families all start in shelters" {
+  var drill = example.san_isidro()
+  drill.village.place(site("Hill School")).set_capacity(100)
+  expect guess(drill, :truck) == "Baybay to Hill School"
+
+  // The plan fills the Chapel and leaves nobody at home, so it's the most urgent of the others.
+  start_all_in(edit drill, "Hill School", ["Baybay"])
+  expect guess(drill, :truck) == "Riverside to Hill School"
+  expect guess(Drill { ..drill, trips: [] }, :truck) == "Riverside to Chapel"
+
+  // With no other in reach, there's still a trip to edit.
+  start_all_in(edit drill, "Hill School", ["Riverside", "Bukid"])
+  expect guess(drill, :truck) is not none
+}
+
+test "a suggestion is the one that the other families would get, with the places that are left" {
+  set_time_limit(120s)
+  for seed in samples.first_with_starts..sample_count {
+    drill = sample_drill(seed)
+    plans = [drill, without_the_sheltered(drill)].map(
+      it => better_plan(it).map(trips => trips.map(made => Trip { ..made, id: 0 }))
+    )
+    expect plans[0] == plans[1]
+  }
 }
 
 test "whatever trip is guessed can be added" {
