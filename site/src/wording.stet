@@ -6,7 +6,7 @@ import ./rules/journey { Journey, Trip }
 import ./rules/leg { Leg }
 import ./rules/rehearsal { Plight }
 import ./rules/travel { Halt, Link }
-import ./rules/village { Family, Place, Village, people_in }
+import ./rules/village { Family, Place, Village, people_in, people_starting_in }
 
 pub fn last_load_caution(village: Village) -> Text {
   caution = "For the last load, and only if its vehicle is free then. If it takes several loads, or another neighborhood needs that vehicle, start sooner."
@@ -52,6 +52,12 @@ pub fn turning_back(village: Village, made: Journey, halt: Halt, next: [Journey]
   how_far = if made.fetching.is_empty() { " before it leaves" } else { ", and goes only as far as" }
   starts = next.map(it => "for {village.place(it.trip.home).name} at {time_of_day(it.starts)}")
   "{title} is called off{how_far} {place}. From there it starts {starts.join(", then ")}."
+}
+
+// Why a change is refused. The village is as the change would have left it.
+pub fn overfilling(village: Village, shelter: Place) -> Text {
+  starting = people_starting_in(village.already_sheltered(), shelter.id)
+  "That would start {people(starting)} in {shelter.name}, with room for only {shelter.capacity()}, so this change wasn't made."
 }
 
 pub fn verdict(stranded: Int, population: Int) -> Text {

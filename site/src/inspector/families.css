@@ -13,4 +13,17 @@ h3 { margin: 0; font-size: 1rem; }
 }
 
 .family input { width: 100%; min-width: 0; }
+
+.starts-in {
+  display: flex;
+  grid-column: 1 / 3;
+  align-items: center;
+  gap: 0.5rem;
+  margin-bottom: 0.5rem;
+  white-space: nowrap;
+}
+
+/* A shelter's long name mustn't widen the row. */
+.starts-in select { flex: 1; width: 0; min-width: 0; }
+
 .new { margin-top: 0.3rem; }

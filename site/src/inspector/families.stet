@@ -55,6 +55,19 @@ view FamilyRow(home: Int, family: Family) {
     >
       <Icon name={icons.x}/>
     </button>
+    <label class="starts-in">
+      "Starts in"
+      <select
+        aria-label="{family.name} starts in"
+        value={family.starts_in}
+        on.change={change_family(home, family.id, it => it.starts_in = value)}
+      >
+        <option value="">"Home"</option>
+        for shelter in document.village.ordinary_shelters() {
+          <option value={shelter.id}>{shelter.name}</option>
+        }
+      </select>
+    </label>
   </div>
 }
 

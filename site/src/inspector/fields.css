@@ -13,7 +13,7 @@
 }
 
 #inspector header h2 { margin: 0; }
-#inspector :global(p) { margin: 0; }
+#inspector :global(p) { margin: 0; overflow-wrap: anywhere; }
 
 #inspector :global(.pair) {
   display: grid;

@@ -4,6 +4,7 @@ import extra/undo
 import widgets/toasts
 import ../rules/drill { Drill }
 import ../rules/example
+import ../wording
 import ./damaged
 
 live store = storage.slot(
@@ -35,6 +36,14 @@ pub fn change(make_change: fn(edit Drill)) {
 pub fn preview(make_change: fn(edit Drill)) {
   var changed = copy @store.value
   make_change(edit changed)
+
+  // Choosing a shelter, a larger family or a smaller shelter could each overfill one from the start.
+  if changed.village.overfilled_shelter() is some(shelter) {
+    drop_preview()
+    toasts.show(wording.overfilling(changed.village, shelter), kind: :warning)
+    return
+  }
+
   @draft = changed
 }
 

@@ -1,5 +1,5 @@
 import test_tabs { BrowserTab, css, open_blank_tab, open_tab, wait }
-import ../helpers { enter, islanders_only, open_drill, open_small, saved, scrub, site }
+import ../helpers { enter, islanders_only, open_drill, open_small, saved, scrub, site, start_all_in, unplanned_example }
 import ../rules/drill { small_drill }
 
 with test_tabs
@@ -41,6 +41,27 @@ test "a waiting shelter and a plan that's suggested through it last after a relo
     expect page.count(css(".trip")) == planned.trips.size
     expect page.texts(css(".place:has(.shelter.waiting) .name")) == ["Chapel"]
     expect page.texts(css("#place-{site("Hill School")} .count")) == ["45/70"]
+  }
+}
+
+test "families that start in a shelter still do after a suggestion, a reload, and in a file" {
+  var drill = unplanned_example("Hill School", 100)
+  start_all_in(edit drill, "Hill School", ["Baybay", "Riverside", "Bukid"])
+  tab = open_drill(drill)
+  tab.click("Suggest a plan")
+  planned = saved(tab)
+  expect planned.village == drill.village
+  expect planned.trips.all(it => [site("Isla Puti"), site("Isla Gamay")].has(it.home))
+  expect tab.texts(css("#trial-as_drawn strong")) == ["Everyone sheltered"]
+  tab.reload()
+  tab.click(css("#file-menu"))
+  tab.click("Save to a file")
+
+  other = open_tab("/", browser: "other")
+  choose_file(other, tab.downloads()[0].text())
+  for page in [tab, other] {
+    scrub(page, 0)
+    expect page.texts(css(".roll-call li")) == ["45 at home", "0 aboard", "69 in shelter"]
   }
 }
 

@@ -1,0 +1,133 @@
+// A family can start the drill in an ordinary shelter.
+import test_tabs { BrowserTab, css, open_tab, role }
+import ../helpers { enter, open_drill, open_small, saved, scrub, site }
+import ../rules/drill { Drill }
+import ../rules/example
+import ../rules/village { Vehicle }
+
+with test_tabs
+
+fn choose(tab: BrowserTab, home: Str, families: [Str], shelter: Str) {
+  tab.click(role(:button, home))
+  for family in families { tab.type("{family} starts in", shelter) }
+}
+
+fn roll_call_at_ten(tab: BrowserTab) -> List<Text> {
+  scrub(tab, 0)
+  tab.texts(css(".roll-call li"))
+}
+
+fn stranded(tab: BrowserTab) -> List<Int> {
+  tab.texts(css(".trial strong")).map(it => {
+    if it == "Everyone sheltered" { return 0 }
+    it.trim_suffix(" stranded").to_int() else panic("it's a count")
+  })
+}
+
+fn on_the_map(tab: BrowserTab, place: Str, part: Str) -> List<Text> {
+  tab.texts(css("#place-{site(place)} {part}"))
+}
+
+fn departure(tab: BrowserTab, home: Str) -> Text {
+  tab.texts(css("#departures li")).first_where(it => it.starts_with(home)) else panic("it's listed")
+}
+
+test "a family that starts in a shelter is counted there, and the boat passes it over" {
+  tab = open_tab("/")
+  choose(tab, "Isla Puti", ["Alon"], "Hill School")
+  expect tab.texts(css("h3")) == ["6 families, 27 people"]
+  expect roll_call_at_ten(tab) == ["107 at home", "0 aboard", "7 in shelter"]
+  expect on_the_map(tab, "Isla Puti", ".count") == ["20"]
+  expect on_the_map(tab, "Hill School", ".count") == ["7/70"]
+  expect stranded(tab) == [0, 12, 12, 27]
+  tab.click("Boat 1 from Isla Puti to Chapel at 12:10")
+  expect tab.texts(css("#story li")).last() == "Aboard: Cruz (2)."
+
+  choose(tab, "Isla Puti", ["Alon"], "Home")
+  expect stranded(tab) == [0, 19, 19, 34] and saved(tab) == example.san_isidro()
+  tab.click("Undo")
+  expect stranded(tab) == [0, 12, 12, 27] and tab.value("Alon starts in") == "{site("Hill School")}"
+}
+
+test "a neighborhood whose families all start in shelters has a time, but no tag" {
+  tab = open_tab("/")
+  scrub(tab, 0)
+  expect on_the_map(tab, "Bukid", ".deadline") == ["Leave by 17:17"]
+  choose(tab, "Bukid", ["Magsino", "Flores", "Castro"], "Hill School")
+  expect stranded(tab) == [0, 19, 19, 19]
+  expect on_the_map(tab, "Bukid", ".count") == ["0"] and on_the_map(tab, "Bukid", ".deadline") == []
+
+  tab.click("Truck from Bukid to Hill School at 15:48")
+  expect tab.texts(css("#outcome"))[0].starts_with("Arrives empty at 16:40.")
+  tab.click("Done")
+  expect departure(tab, "Bukid").starts_with("Bukid 17:17 ")
+}
+
+test "a family that no boat holds stops marking the time once it starts in a shelter" {
+  var drill = Drill { ..example.san_isidro(), trips: [] }
+  for boat in Vehicle.all[1..] { drill.village.setup(boat).seats = 6 }
+  tab = open_drill(drill)
+  scrub(tab, 0)
+  tab.click(role(:button, "Isla Puti"))
+  expect on_the_map(tab, "Isla Puti", ".deadline") == ["Leave by 13:06"]
+  expect tab.name_of(css(".deadline .mark")) == "No vehicle here can take Alon (7)."
+  expect tab.has_text(css("#last-way"), "Alon (7)")
+
+  tab.type("Alon starts in", "Hill School")
+  expect on_the_map(tab, "Isla Puti", ".deadline") == ["Leave by 13:06"]
+  expect tab.count(css(".mark")) == 0 and not tab.has_text(css("#last-way"), "Alon")
+  tab.click("Briefing")
+  expect tab.texts(css(".departures tbody tr"))[0].starts_with("Isla Puti 20 13:06 ")
+}
+
+test "a family that starts in a shelter needs no route" {
+  var drill = example.san_isidro()
+  for route in copy drill.village.routes {
+    if route.touches(site("Isla Gamay")) { drill.remove_route(route.id) }
+  }
+
+  tab = open_drill(drill)
+  expect departure(tab, "Isla Gamay").starts_with("Isla Gamay No route ")
+  expect stranded(tab)[0] == 18
+  choose(tab, "Isla Gamay", ["Santos"], "Hill School")
+  tab.click("Done")
+  expect stranded(tab)[0] == 12
+  expect tab.texts(css("#stranded small")) == ["Abrenica (5), Gomez (3), Yap (4)"]
+}
+
+test "a change that would start more people in a shelter than it holds is refused" {
+  refusal = "so this change wasn't made."
+  tab = open_small()
+  choose(tab, "Shore", ["Abad", "Bato"], "Chapel")
+  expect tab.is_visible("That would start 11 people in Chapel, with room for only 10, {refusal}")
+  expect tab.value("Bato starts in") == ""
+
+  // Filling it exactly is allowed.
+  choose(tab, "Islet", ["Diaz"], "Chapel")
+  full = saved(tab)
+  enter(tab, "People in Diaz", "6")
+  expect tab.is_visible("That would start 12 people in Chapel, with room for only 10, {refusal}")
+  expect tab.value("People in Diaz") == "4"
+
+  tab.click(role(:button, "Chapel"))
+  enter(tab, "People it holds", "9")
+  expect tab.is_visible("That would start 10 people in Chapel, with room for only 9, {refusal}")
+  expect tab.value("People it holds") == "10" and saved(tab) == full
+  expect roll_call_at_ten(tab) == ["15 at home", "0 aboard", "10 in shelter"]
+
+  // A refusal is no step to undo.
+  tab.click("Undo")
+  expect roll_call_at_ten(tab) == ["19 at home", "0 aboard", "6 in shelter"]
+}
+
+test "the choice fits a phone, even with a long name for a shelter" {
+  var drill = example.san_isidro()
+  long_name = "W".repeat(30)
+  drill.village.place(site("Chapel")).name = long_name
+  tab = open_drill(drill)
+  tab.resize(340, 800)
+  choose(tab, "Isla Puti", ["Alon"], long_name)
+  box = tab.bounding_box("Alon starts in")
+  expect not tab.overflows_horizontally(css("html")) and box.width > 120.0
+  expect box.x + box.width <= 340.0
+}
