@@ -60,6 +60,13 @@ pub fn overfilling(village: Village, shelter: Place) -> Text {
   "That would start {people(starting)} in {shelter.name}, with room for only {shelter.capacity()}, so this change wasn't made."
 }
 
+// What to say once nobody can start in this shelter. The village is as it was before that.
+pub fn sent_home(village: Village, shelter: Int) -> Text? {
+  count = village.already_sheltered().count(family => family.starts_in == shelter)
+  if count == 0 { return none }
+  "{count.with_noun("family starts", "families start")} at home again, and not in {village.place(shelter).name}. Undo puts everything back."
+}
+
 pub fn verdict(stranded: Int, population: Int) -> Text {
   if population == 0 { return "No residents yet" }
   if stranded == 0 { "Everyone sheltered" } else { "{stranded} stranded" }

@@ -1,4 +1,5 @@
 // A family can start the drill in an ordinary shelter.
+import random
 import test_tabs { BrowserTab, css, open_tab, role }
 import ../helpers { enter, open_drill, open_small, saved, scrub, site }
 import ../rules/drill { Drill }
@@ -93,6 +94,84 @@ test "a family that starts in a shelter needs no route" {
   tab.click("Done")
   expect stranded(tab)[0] == 12
   expect tab.texts(css("#stranded small")) == ["Abrenica (5), Gomez (3), Yap (4)"]
+}
+
+test "families start at home again if their shelter is ticked or removed, and one Undo restores it" {
+  for step in ["Only for waiting", "Remove Chapel"] {
+    tab = open_drill(example.san_isidro())
+    choose(tab, "Isla Puti", ["Alon", "Cruz"], "Chapel")
+    before = saved(tab)
+    expect stranded(tab) == [0, 10, 10, 25]
+    expect tab.texts(css(".families li:first-child option")) == ["Home", "Hill School", "Chapel"]
+
+    tab.click(role(:button, "Chapel"))
+    tab.click(step)
+    expect tab.is_visible(
+      "2 families start at home again, and not in Chapel. Undo puts everything back."
+    )
+    expect roll_call_at_ten(tab)[0] == "114 at home"
+    if step == "Only for waiting" { expect stranded(tab) == [60, 60, 60, 75] }
+    tab.click(role(:button, "Isla Puti"))
+    expect tab.texts(css(".families li:first-child option")) == ["Home", "Hill School"]
+    expect tab.value("Alon starts in") == ""
+
+    tab.click("Undo")
+    expect stranded(tab) == [0, 10, 10, 25] and saved(tab) == before
+    expect tab.value("Alon starts in") == "{site("Chapel")}"
+    tab.close()
+  }
+}
+
+test "only those who started in that shelter are said to start at home again" {
+  tab = open_small()
+  choose(tab, "Shore", ["Abad"], "School")
+  choose(tab, "Islet", ["Diaz"], "Chapel")
+  tab.press_in(role(:button, "Shore"), "enter")
+  tab.press("delete")
+  tab.click(role(:button, "School"))
+  tab.click("Only for waiting")
+  expect not tab.screen().contains("at home again")
+
+  tab.press_in(role(:button, "Chapel"), "enter")
+  tab.press("delete")
+  expect tab.is_visible(
+    "1 family starts at home again, and not in Chapel. Undo puts everything back."
+  )
+}
+
+test "no run of choices, sizes, ticks and undos overfills a shelter, or spoils what's saved" {
+  set_time_limit(120s)
+  tab = open_small()
+  var rng = random.new(1), refusals = 0, most_sheltered = 0
+  for _ in 0..150 {
+    before = saved(tab)
+    (homes, shelters) = (before.village.neighborhoods(), before.village.shelters())
+    (home, shelter) = (homes[rng.below(2)], shelters[rng.below(2)])
+    family = home.families()[rng.below(2)]
+    action = rng.below(12)
+    tab.press_in(role(:button, if action < 8 { home.name } else { shelter.name }), "enter")
+    match action {
+      0..=5 => if shelter.is_ordinary_shelter() {
+        tab.type("{family.name} starts in", shelter.name)
+        if family.starts_in != shelter.id and saved(tab) == before { refusals += 1 }
+      }
+      6 | 7 => enter(tab, "People in {family.name}", "{1 + rng.below(12)}")
+      8 | 9 => enter(tab, "People it holds", "{rng.below(25)}")
+      10 => tab.click("Only for waiting")
+      else => if not tab.is_disabled("Undo") { tab.click("Undo") }
+    }
+
+    village = saved(tab).village
+    families = village.places.flat_map(it => it.families())
+    most_sheltered = max(most_sheltered, families.count(it => it.starts_in is not none))
+    for place in village.shelters() {
+      inside = families.filter(it => it.starts_in == place.id).sum(it => Int(it.size))
+      expect inside <= if place.is_for_waiting() { 0 } else { place.capacity() }
+      expect tab.texts(css("#place-{place.id} .count")) == ["{inside}/{place.capacity()}"]
+    }
+  }
+
+  expect refusals > 5 and most_sheltered >= 3
 }
 
 test "a change that would start more people in a shelter than it holds is refused" {

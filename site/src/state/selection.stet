@@ -2,6 +2,7 @@
 import widgets/toasts
 import ../rules/drill { Drill }
 import ../rules/village { Vehicle, Village }
+import ../wording
 import ./document
 import ./playback
 
@@ -44,6 +45,9 @@ pub fn remove() {
   })
 
   report_new_bases(before, document.village)
+  if thing is :place(id) and document.village.find_place(id) is none {
+    if wording.sent_home(before, id) is some(words) { toasts.show(words, kind: :warning) }
+  }
 }
 
 // Every trip's time depends on where its vehicle starts, so that mustn't change unnoticed.
