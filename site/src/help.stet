@@ -28,6 +28,10 @@ view Steps() {
         " Add neighborhoods and shelters, and join them. The truck uses roads and bridges, and the boats use crossings."
       </li>
       <li>
+        <b>"Say who's already in shelter."</b>
+        " If a family goes to a shelter the evening before, click its neighborhood and choose that shelter under “Starts in”. It's there from 10:00, and needs no trip."
+      </li>
+      <li>
         <b>"Draw the storm."</b>
         " Move the playhead, and drag the storm's eye or edge. That sets a keyframe."
       </li>
@@ -62,7 +66,12 @@ view Rules() {
       <li>
         "A pick-up at a waiting shelter goes to an ordinary one. It takes only families that had arrived when its boarding began, in order of arrival, and waits for nobody unless you give it a wait."
       </li>
-      <li>"A last departure may change once, between a boat and the truck."</li>
+      <li>
+        "A family can start in an ordinary shelter that has room for it, and takes up its places there. If that's removed or made only for waiting, the family starts at home again."
+      </li>
+      <li>
+        "A last departure is for those who start at home. It may change once, between a boat and the truck."
+      </li>
       <li>
         "Anyone who isn't in an ordinary shelter by dark is stranded, even in a waiting shelter."
       </li>

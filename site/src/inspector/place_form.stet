@@ -1,5 +1,5 @@
 import ../rules/departure
-import ../rules/village { Place }
+import ../rules/village { Place, people_starting_in }
 import ../state/document
 import ../state/planning
 import ../state/results
@@ -61,7 +61,11 @@ view Intake(shelter: Place) {
       brought = at_end.people(it => it.is_from(shelter.id))
       "The plan brings {wording.people(brought)} here, and leaves {at_end.people_waiting_at(shelter.id)} waiting. Nobody is safe until a trip takes them on to an ordinary shelter."
     } else {
-      "The plan brings {wording.people(at_end.people_inside(shelter.id))} here."
+      starting = people_starting_in(document.village.already_sheltered(), shelter.id)
+      if starting > 0 {
+        "{starting.with_noun("person starts", "people start")} here. "
+      }
+      "The plan brings {wording.people(at_end.people_inside(shelter.id) - starting)} here."
     }
   </p>
 }

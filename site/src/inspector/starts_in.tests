@@ -50,6 +50,34 @@ test "a family that starts in a shelter is counted there, and the boat passes it
   expect stranded(tab) == [0, 12, 12, 27] and tab.value("Alon starts in") == "{site("Hill School")}"
 }
 
+test "the shelter's panel and the briefing give those who start in a shelter apart from the rest" {
+  (section, rows) = ("Already in shelter", css("section[aria-label='Already in shelter'] tr"))
+  tab = open_tab("/")
+  choose(tab, "Isla Puti", ["Alon"], "Hill School")
+  tab.click(role(:button, "Hill School"))
+  expect tab.texts(css("#intake")) == ["7 people start here. The plan brings 54 people here."]
+  tab.click(role(:button, "Chapel"))
+  expect tab.texts(css("#intake")) == ["The plan brings 53 people here."]
+
+  choose(tab, "Baybay", ["Lim"], "Chapel")
+  tab.click("Briefing")
+  expect tab.texts(css(".briefing h3")).has(section)
+  expect tab.texts(rows)
+    == ["Family People Neighborhood Shelter", "Lim 3 Baybay Chapel", "Alon 7 Isla Puti Hill School"]
+  tab.click("Close")
+
+  choose(tab, "Baybay", ["Lim"], "Home")
+  choose(tab, "Isla Puti", ["Alon"], "Home")
+  tab.click("Briefing")
+  expect not tab.texts(css(".briefing h3")).has(section) and tab.count(rows) == 0
+}
+
+test "the help explains the choice" {
+  tab = open_tab("/")
+  tab.click("How it works")
+  expect tab.has_text(css(".help"), "choose that shelter under “Starts in”")
+}
+
 test "a neighborhood whose families all start in shelters has a time, but no tag" {
   tab = open_tab("/")
   scrub(tab, 0)

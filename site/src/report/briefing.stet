@@ -33,6 +33,7 @@ pub view Briefing(on.close) {
       rows={sheets.departures(document.village, results.outlooks)}
     />
     <p class="muted caution">{wording.last_load_caution(document.village)}</p>
+    if not document.village.already_sheltered().is_empty() { <AlreadySheltered/> }
     if document.village.population() > 0 { <StrandedByStorm/> }
     <Errands/>
     <Detours/>
@@ -56,6 +57,22 @@ view ByStorm(title: Str, subject: Str, note: Str, rows: List<Comparison>, ...sec
   <section aria-label={title} ...>
     <h3>{title}</h3>
     <data_table.Table table={@table} label={title} empty="There are none on the map yet."/>
+  </section>
+}
+
+view AlreadySheltered() {
+  live rows = sheets.already_sheltered(document.village)
+  live columns = [
+    plain_column("name", "Family"),
+    plain_column("size", "People"),
+    plain_column("home", "Neighborhood"),
+    plain_column("shelter", "Shelter"),
+  ]
+  live table = data_table.table(@rows, row => row.id, @columns, is_paged: false)
+
+  <section aria-label="Already in shelter">
+    <h3>"Already in shelter"</h3>
+    <data_table.Table table={@table} label="Already in shelter"/>
   </section>
 }
 

@@ -31,9 +31,12 @@ pub data Errand {
 
 pub data Detour { id: Text, vehicle: Text, starts: Text, home: Text, shelter: Text, arrives: Text }
 
+pub data Sheltered { id: Text, name: Text, size: Text, home: Text, shelter: Text }
+
 pub Comparison is fields.Fields
 pub Errand is fields.Fields
 pub Detour is fields.Fields
+pub Sheltered is fields.Fields
 
 fn compare(id: Int, name: Str, note: Str, cells: [Text]) -> Comparison {
   [as_drawn, earlier, wider, both] = cells else panic("there are four storms")
@@ -49,6 +52,18 @@ pub fn departures(village: Village, outlooks: [Outlook]) -> List<Comparison> {
 
     compare(home.id, home.name, "{home.population()}", times)
   })
+}
+
+pub fn already_sheltered(village: Village) -> List<Sheltered> {
+  village.places.flat_map(home => home.families().filter_map(family => {
+    Sheltered {
+      id: "{family.id}",
+      name: family.name,
+      size: "{family.size}",
+      home: home.name,
+      shelter: village.place(try family.starts_in).name,
+    }
+  }))
 }
 
 pub fn closings(village: Village, outlooks: [Outlook]) -> List<Comparison> {

@@ -37,7 +37,8 @@ pub fn preview(make_change: fn(edit Drill)) {
   var changed = copy @store.value
   make_change(edit changed)
 
-  // Choosing a shelter, a larger family or a smaller shelter could each overfill one from the start.
+  // Choosing a shelter, a larger family or a smaller shelter could each overfill one from the
+  // start.
   if changed.village.overfilled_shelter() is some(shelter) {
     drop_preview()
     toasts.show(wording.overfilling(changed.village, shelter), kind: :warning)

@@ -1,5 +1,8 @@
 import test_tabs { BrowserTab, css, open_blank_tab, open_tab, wait }
-import ../helpers { enter, islanders_only, open_drill, open_small, saved, scrub, site, start_all_in, unplanned_example }
+import ../helpers {
+  enter, islanders_only, open_drill, open_small, saved, scrub, site, start_all_in,
+  unplanned_example,
+}
 import ../rules/drill { small_drill }
 
 with test_tabs
