@@ -171,6 +171,14 @@ test "an old drill opens with no waiting shelter, and has the times that it had"
     and marks(tab, "Baybay") == (0, 0)
 }
 
+test "in an old drill, everyone starts at home" {
+  tab = open_blank_tab()
+  tab.store(:local, "drill", old_drill)
+  tab.visit("/")
+  expect tab.count(css(".trip")) == 0
+  expect tab.texts(css(".roll-call li")) == ["114 at home", "0 aboard", "0 in shelter"]
+}
+
 test "the fourth count and the shelter's flag fit, in a window of any width" {
   tab = open_drill(landing_example(example.san_isidro().trips))
   tab.click(role(:button, "Chapel"))

@@ -1,8 +1,9 @@
 // A time that leaves people out is marked on the map and the timeline, as it is in the list.
 import test_tabs { BrowserTab, css, open_tab, role, wait }
-import ../helpers { enter, open_drill, scrub, site, unplanned_example }
+import ../helpers { enter, landing_example, open_drill, scrub, site, unplanned_example }
 import ../rules/drill { Drill }
 import ../rules/geometry { Spot }
+import ../rules/journey { trip }
 import ../rules/outlook { Trial }
 import ../rules/samples { first_with_starts, first_with_waiting, sample_drill }
 import ../rules/village { RouteKind }
@@ -79,6 +80,24 @@ test "a time that also works to a larger shelter isn't marked" {
   tab = open_drill(unplanned_example("Hill School", 20))
   expect marked_tags(tab) == ["Riverside: Hill School has room for only 20 people from here."]
   expect marked_flags(tab) == ["Riverside 16:59"]
+}
+
+test "a waiting shelter's warning is for those who come as drawn, though a worse storm brings fewer" {
+  (puti, chapel) = (site("Isla Puti"), site("Chapel"))
+  var drill =
+    landing_example([trip(:first_boat, 0, puti, chapel), trip(:second_boat, 130, puti, chapel)])
+  drill.village.place(site("Hill School")).set_capacity(12)
+  tab = open_drill(drill)
+  tab.click(role(:button, "Chapel"))
+  expect tab.texts(css("#intake"))[0].starts_with("The plan brings 18 people here")
+  tab.click(css("#trial-earlier"))
+  expect tab.texts(css("#intake"))[0].starts_with("The plan brings 10 people here")
+
+  scrub(tab, 120)
+  warning = "Hill School has room for only 12 people from here."
+  expect tab.texts(css("#place-{chapel} .deadline")) == ["Leave by 15:07"]
+  expect tab.name_of(css("#place-{chapel} .deadline .mark")) == warning
+  expect tab.has_text(css("#last-way"), warning)
 }
 
 test "in random villages under each storm, a tag and a flag are marked with just what the list warns of" {
