@@ -1,4 +1,5 @@
 // Where each trip's block goes on its vehicle's track.
+import unicode
 import ../rules/clock
 import ../rules/journey { Journey }
 
@@ -36,3 +37,19 @@ pub fn Block.percent_empty(self) -> F64 {
   sets_out = @journey.sets_out else return 100.0
   F64(sets_out - @from) * 100.0 / F64(@until - @from)
 }
+
+const fewest_letters = 3
+
+// The least of a name that's worth showing on a block.
+pub fn shortest_form(name: Str) -> Text {
+  var letters = 0
+  for (at, character) in unicode.char_indices(name) {
+    if letters == fewest_letters { return "{name[..at]}…" }
+    if unicode.is_letter(character) { letters += 1 }
+  }
+
+  name
+}
+
+expect ["Chapel", "St. Ana", "Niño", "Poo", "Uy"].map(it => shortest_form(it))
+  == ["Cha…", "St. A…", "Niñ…", "Poo", "Uy"]

@@ -21,7 +21,22 @@
 
 .trip > *, .trip > :global(svg) { position: relative; }
 .trip > :global(svg) { flex: none; width: 0.85rem; height: 0.85rem; color: var(--destructive); }
-.home { flex: 1; min-width: 0; overflow: hidden; text-overflow: ellipsis; text-align: start; }
+
+/* A name is at least as wide as its shortest form. If there's no room for that, it wraps past an
+   empty first item to a second line, which is out of sight. */
+.home { display: flex; flex: 1; flex-wrap: wrap; min-width: 0; height: 1lh; overflow: hidden; }
+.home::before { content: ""; height: 1lh; }
+.name { flex: 1; text-align: start; }
+
+.name::before {
+  content: attr(data-shortest);
+  display: block;
+  height: 0;
+  padding-right: 1px;
+  visibility: hidden;
+}
+
+.name > span { display: block; contain: inline-size; overflow: hidden; text-overflow: ellipsis; }
 
 /* The darker part is the time that the vehicle is loaded. */
 .trip > .carrying {

@@ -51,6 +51,7 @@ view TripBlock(block: Block) {
   trip = made.trip
   aboard = people_in(results.shown.rehearsal.passengers_of(trip.id))
   has_failed = made.outcome is not :completed
+  home = document.village.place(trip.home).name
   title = wording.trip_title(document.village, trip)
 
   <button
@@ -68,7 +69,9 @@ view TripBlock(block: Block) {
   >
     <span class="carrying" style.left="{block.percent_empty()}%"></span>
     if has_failed { <Icon name={icons.triangle_alert}/> }
-    <span class="home">{document.village.place(trip.home).name}</span>
+    <span class="home">
+      <span class="name" data-shortest={blocks.shortest_form(home)}><span>{home}</span></span>
+    </span>
     if made.sets_out is not none { <b>{aboard}</b> }
   </button>
 }

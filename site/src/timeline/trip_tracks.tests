@@ -1,5 +1,7 @@
 import test_tabs { css }
-import ../helpers { open_small, scrub }
+import ../helpers {
+  landing_example, open_drill, open_small, scrub, truck_from_the_chapel, two_boats,
+}
 import ../rules/journey { trip }
 import ../rules/village { chapel, islet, school, shore }
 
@@ -55,4 +57,25 @@ test "trips that aren't made don't hide each other, even at the drill's end" {
   tab = open_small([200, 201, 479, 480].map(minute => trip(:truck, minute, islet, school)))
   lefts = tab.bounding_boxes(css(".trip")).map(box => box.x)
   for i in 1..4 { expect lefts[i] - lefts[i - 1] > 25.0 }
+}
+
+test "a short trip's block shows its people, and three letters of its name or none" {
+  tab = open_drill(landing_example(two_boats() + [truck_from_the_chapel("11:14")]))
+  expect tab.texts(css(".truck .trip b")) == ["14"]
+
+  var seen = Set<Bool>()
+  for width in [900, 1200, 1440, 1520, 1600, 1680, 1920] {
+    tab.resize(width, 900)
+    [block, room, name, count] = ["", ".home", ".name", "b"].map(
+      part => tab.bounding_box(css(".truck .trip {part}"))
+    ) else panic("there are four")
+    expect block.x <= count.x and count.x + count.width <= block.x + block.width
+
+    // "Cha…" takes at least 30 pixels.
+    is_shown = name.y < room.y + room.height - 0.5
+    expect not is_shown or 30.0 <= name.width <= room.width
+    seen.add(is_shown)
+  }
+
+  expect seen.size == 2
 }
