@@ -41,7 +41,7 @@ pub fn origins(village: Village, planned: Roll) -> List<Place> {
 }
 
 pub fn as_home(planned: Roll, place: Place) -> Place {
-  claim result.id == place.id
+  claim result == Place { ..place, role: result.role }
   claim match place.role {
     :neighborhood(families) => result.families() == families.filter(it => it.starts_in is none)
     :waiting_shelter(_) => result.families()
