@@ -152,15 +152,17 @@ drill's own village and trips, and its own storm's settings.
   the boarding, whose every stretch is open for every minute that the vehicle is on it. It then
   takes the quickest such ways. Where and when a trip fails, and whether the vehicle is stuck or
   turned back, are only tested.
-- **People** (roll.stet). The roll starts with each family at home in its own neighborhood, and
-  never gains or loses one. Its type allows a family to be only at home, aboard or in one shelter.
-  No vehicle or shelter of either kind is ever over its limit. A family counts as safe only in an
-  ordinary shelter, and never leaves one. It waits only in a waiting shelter, and rides on from
-  there only to an ordinary one. Boarding takes only that neighborhood's families from home, or
-  those that had come to that waiting shelter in time, and leaves none that would have fitted. An
-  arrival or a stranding moves all of that vehicle's passengers and nobody else, and nobody goes
-  back home. The order in which families board is only tested.
-- **The rehearsal** (rehearsal.stet). At every minute, a family that isn't at home is where a trip
+- **People** (roll.stet). The roll starts with each family at home in its own neighborhood, or in
+  the shelter that it starts in, and never gains or loses one. One that starts in a shelter is there
+  at every minute of every storm, and is never aboard or stranded. The roll's type allows a family
+  to be only at home, aboard or in one shelter. No vehicle or shelter of either kind is ever over
+  its limit, counting those who start there. A family counts as safe only in an ordinary shelter,
+  and never leaves one. It waits only in a waiting shelter, and rides on from there only to an
+  ordinary one. Boarding takes only that neighborhood's families from home, or those that had come
+  to that waiting shelter in time, and leaves none that would have fitted. An arrival or a stranding
+  moves all of that vehicle's passengers and nobody else, and nobody goes back home. The order in
+  which families board is only tested.
+- **The rehearsal** (rehearsal.stet). At every minute, a family is where it started, or where a trip
   has put it: aboard while that trip is on its way to the shelter, stuck if it was caught, or in its
   shelter if it has arrived. That trip is from its own neighborhood, or from a waiting shelter to
   which such a trip had brought it by the time that boarding began. That every trip does pick people
@@ -177,37 +179,44 @@ drill's own village and trips, and its own storm's settings.
   tested.
 - **The latest workable departure** (course.stet, departure.stet) ends in an ordinary shelter. Any
   change is between a boat and the truck at a waiting shelter, and the first leg arrives by the time
-  that the second starts to board. A waiting shelter's own has no change, and is for the families
-  that came to it as drawn. If anyone lives there, some family fits each vehicle and each shelter,
-  though the whole last load may not. No first trips can set out later and succeed, with a change or
-  without, by any vehicles and shelters that are large enough, and if no time is given, none succeed
-  at all. Smaller vehicles and shelters are left out of that. Among equally late departures, room
-  for everyone who can travel comes first, and then not changing. "Cut off", "No room" and "No
-  route" are each given just when they apply, with the right size of family. That a family does get
-  to the shelter when the two trips are rehearsed, that the minute to leave the waiting shelter is
-  the last one, and the figure that's shown for the shelter's room are only tested.
+  that the second starts to board. A neighborhood's is for just the families that start at home, and
+  no place that a family starts in is counted as free. A waiting shelter's own has no change, and is
+  for the families that came to it as drawn. If it's for anyone, some family fits each vehicle and
+  each shelter, though the whole last load may not. No first trips can set out later and succeed,
+  with a change or without, by any vehicles and shelters that are large enough, and if no time is
+  given, none succeed at all. Smaller vehicles and shelters are left out of that. Among equally late
+  departures, room for everyone who can travel comes first, and then not changing. "Cut off", "No
+  room" and "No route" are each given just when they apply, with the right size of family. That a
+  family does get to the shelter when the two trips are rehearsed, that the minute to leave the
+  waiting shelter is the last one, and the figure that's shown for the shelter's room are only
+  tested.
 - **Keyframes** (storm.stet) are always in order, with at most one in any minute.
 
 A proof says nothing about a call that panics or never ends, so that the searches end is only
 tested. The claims about departures take it that no two places share an id, which is checked when a
 drill is read and tested for edits. That no trip ends where it picks up, and that no pick-up goes to
-a waiting shelter, is checked at run time, in each rehearsal.
+a waiting shelter, is checked at run time, in each rehearsal. So is that families start only at home
+or in ordinary shelters that hold them. That the page refuses any edit or file that breaks this, and
+sends families home when their shelter goes, is only tested.
 
 ## What's only tested
 
 Besides what's named above, that's the suggested plans, editing, undo, saving, which trips are
 detours, which times are marked, and all that the page draws or puts into words.
 
-- **Against a plain model.** In 800 random villages with many ways between places (samples.tests),
-  500 of them with waiting shelters, each trip's end, each family's whereabouts at every minute, and
-  each last departure are compared with trying every way and every minute. Each departure is also
-  rehearsed, on time and a minute late, and its words are checked for its way and for whom it leaves
-  out.
+- **Against a plain model.** In 1,100 random villages with many ways between places (samples.tests),
+  650 of them with waiting shelters and 300 in which families may start in shelters, each trip's
+  end, each family's whereabouts at every minute, and each last departure are compared with trying
+  every way and every minute. Each departure is also rehearsed, on time and a minute late, and its
+  words are checked for its way and for whom it leaves out.
 - **The briefing.** In the same villages and under each storm, a driver who goes by the sheet's
-  words makes every trip that succeeds and every last departure, and meets no closed route. In 42 of
+  words makes every trip that succeeds and every last departure, and meets no closed route. In 54 of
   them, each neighborhood's tag and flag on the page is compared with the list's warnings.
 - **Suggested plans** are checked in those villages to leave nobody waiting. The planner also checks
   that of each plan before it offers one.
+- **Starting in a shelter.** In those 300, the other families' trips, last departures and suggested
+  plans are compared with those of the same village without the families that start in shelters, or
+  the places that they take up. A random run of edits on the page never overfills a shelter.
 - **A damaged drill** is asked for after random runs of damage, edits, reloads and a full store.
 - **The wind** is checked against a plain formula at points along a route, and a worse storm is
   checked never to give more time.
