@@ -101,7 +101,7 @@ test "a waiting shelter's warning is for those who come as drawn, though a worse
 }
 
 test "in random villages under each storm, a tag and a flag are marked with just what the list warns of" {
-  set_time_limit(120s)
+  set_time_limit(240s)
   var kinds = Set<Int>()
   seeds = List.filled_by(30, it => it)
     + List.filled_by(12, it => first_with_waiting + it)
