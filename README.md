@@ -137,67 +137,59 @@ Where it's silent, the rules are as follows.
 
 ## What's proved
 
-These are claims in site/src/rules, which `stet prove` proves for every input. They're carried
-through to the four results that the page shows (outlook.stet), each of which is proved to have the
-drill's own village and trips, and its own storm's settings.
+These are claims in site/src/rules, which `stet prove` proves for every input. They hold for the
+drill's own village and trips, under each of the four storms (outlook.stet).
 
-- **Closing** (weather.stet, network.stet). A route is open only in minutes when its wind is under
-  its limit, and doesn't close before the wind has reached that. The closing time that's looked up
-  for the page is that same minute. The truck has just the roads and bridges, and the boats just the
-  crossings. No vehicle is ever on a route in a wind that has reached its limit, even on a trip that
-  fails. Working out the wind and a route's travel time is only tested.
-- **Trips** (travel.stet, journey.stet). Each of the plan's trips is tried once, as soon as it's due
-  and its vehicle is free. Unless the vehicle is stuck or has no base, it succeeds exactly when
-  there's a way from where that is to its pick-up, and one on to the shelter after the wait and
-  the boarding, whose every stretch is open for every minute that the vehicle is on it. It then
+They all take the wind and the travel times as given. Working those out is only tested, and that
+includes making the storm earlier or wider.
+
+- **Closing** (weather.stet, network.stet). A route is open only while its wind is under its limit,
+  and doesn't close before the wind has reached that. No vehicle moves along a closed route, even on
+  a trip that fails, but one that's caught stays out on the route, in the wind. The truck uses only
+  roads and bridges, and the boats only crossings.
+- **Trips** (travel.stet, journey.stet). Each trip is tried once, as soon as it's due and its
+  vehicle is free. Unless the vehicle is stuck or has no base, the trip succeeds exactly when some
+  way to the pick-up, and some way on to the shelter, stay open while the vehicle is on them. It
   takes the quickest such ways. Where and when a trip fails, and whether the vehicle is stuck or
   turned back, are only tested.
-- **People** (roll.stet). The roll starts with each family at home in its own neighborhood, or in
-  the shelter that it starts in, and never gains or loses one. One that starts in a shelter is there
-  at every minute of every storm, and is never aboard or stranded. The roll's type allows a family
-  to be only at home, aboard or in one shelter. No vehicle or shelter of either kind is ever over
-  its limit, counting those who start there. A family counts as safe only in an ordinary shelter,
-  and never leaves one. It waits only in a waiting shelter, and rides on from there only to an
-  ordinary one. Boarding takes only that neighborhood's families from home, or those that had come
-  to that waiting shelter in time, and leaves none that would have fitted. An arrival or a stranding
-  moves all of that vehicle's passengers and nobody else, and nobody goes back home. The order in
-  which families board is only tested.
-- **The rehearsal** (rehearsal.stet). At every minute, a family is where it started, or where a trip
-  has put it: aboard while that trip is on its way to the shelter, stuck if it was caught, or in its
-  shelter if it has arrived. That trip is from its own neighborhood, or from a waiting shelter to
-  which such a trip had brought it by the time that boarding began. That every trip does pick people
-  up, who goes first within a minute, each trip's list of passengers and who misses it are only
-  tested.
-- **The stranded** (rehearsal.stet, outlook.stet) are exactly the families that the final roll
-  doesn't have in an ordinary shelter, each under its own neighborhood, and the count is of their
+- **People** (roll.stet). Each family is always at home, aboard one vehicle or in one shelter, and
+  none is gained or lost. No vehicle or shelter is ever over its limit, counting those who start
+  there. A family that starts in a shelter is there at every minute of every storm, and is never
+  aboard or stranded. Nobody goes back home or leaves an ordinary shelter. Families change vehicles
+  only in a waiting shelter, and go on from there only to an ordinary one.
+- **Who rides** (rehearsal.stet). A family moves only on a trip that came to its home, or to a
+  waiting shelter that it had reached when boarding began. It's aboard until that trip ends, and is
+  then in the trip's shelter, or stuck if the trip was caught. That a trip takes every family that
+  would fit is only tested. So are the order of boarding, and the lists of who's aboard and who
+  misses a trip.
+- **The stranded** (rehearsal.stet, outlook.stet) are exactly the families that aren't in an
+  ordinary shelter at the end. Each is listed under its own neighborhood, and the count is of their
   people. The reasons that are given are only tested.
-- **Each leg of a last departure** (latest.stet, leg.stet). A vehicle's first trip can set out at
-  the minute that's given and succeed. It needs no wait, unless a minute to leave its base is given,
-  and then it works from that minute. It works by the way in that's given, and one is given only if
-  a calm day's quickest way would meet a closed route. If none is, it works by every one of those.
-  That the minute to leave the base is the last one, and which stretch is named as closing, are only
-  tested.
-- **The latest workable departure** (course.stet, departure.stet) ends in an ordinary shelter. Any
-  change is between a boat and the truck at a waiting shelter, and the first leg arrives by the time
-  that the second starts to board. A neighborhood's is for just the families that start at home, and
-  no place that a family starts in is counted as free. A waiting shelter's own has no change, and is
-  for the families that came to it as drawn. If it's for anyone, some family fits each vehicle and
-  each shelter, though the whole last load may not. No first trips can set out later and succeed,
-  with a change or without, by any vehicles and shelters that are large enough, and if no time is
-  given, none succeed at all. Smaller vehicles and shelters are left out of that. Among equally late
-  departures, room for everyone who can travel comes first, and then not changing. "Cut off", "No
-  room" and "No route" are each given just when they apply, with the right size of family. That a
-  family does get to the shelter when the two trips are rehearsed, that the minute to leave the
-  waiting shelter is the last one, and the figure that's shown for the shelter's room are only
-  tested.
+- **A last departure works** (latest.stet, leg.stet, departure.stet). Its vehicle can come from its
+  base, set out at that minute and reach an ordinary shelter, by the ways and with any wait that are
+  given. If no way in is given, any of a calm day's quickest will do. Any change is between a boat
+  and the truck at a waiting shelter, and the first arrives by the time that the second starts to
+  board. There's room throughout for the largest family that can travel, though maybe not for a
+  whole load.
+- **None is later** (course.stet, departure.stet), with a change or without, by vehicles and
+  shelters that hold that family. If no time is given, none works at all, and "Cut off", "No room"
+  or "No route" is the true reason, with the right size of family. Among equally late departures,
+  room for everyone who can travel comes first, and then not changing.
+- **Whom a departure is for** (departure.stet). A neighborhood's is for the families that start at
+  home. A waiting shelter's is for those that the plan brings there as drawn, and has no change.
+  Room that's taken by a family that starts in a shelter is never counted as free.
 - **Keyframes** (storm.stet) are always in order, with at most one in any minute.
 
-A proof says nothing about a call that panics or never ends, so that the searches end is only
-tested. The claims about departures take it that no two places share an id, which is checked when a
-drill is read and tested for edits. That no trip ends where it picks up, and that no pick-up goes to
-a waiting shelter, is checked at run time, in each rehearsal. So is that families start only at home
-or in ordinary shelters that hold them. That the page refuses any edit or file that breaks this, and
-sends families home when their shelter goes, is only tested.
+The proofs about last departures take the vehicles to be free and any waiting shelter to be empty,
+and judge the other shelters' room by the storm as drawn. So they don't show that a departure fits
+in with the rest of the plan. Also only tested are that a family arrives when a departure is played
+as a plan of its own, that the minutes to leave a base or to go on after a change are the last ones,
+and which route is named as closing.
+
+The proofs also rely on a sound drill. No two places share an id, no trip ends where it picks up, no
+pick-up at a waiting shelter goes to another, and families start only at home or in ordinary
+shelters that hold them. That's checked whenever a drill is read. That edits keep it so, by refusing
+a change or by sending families home, is only tested. So is that the page never panics or hangs.
 
 ## What's only tested
 
