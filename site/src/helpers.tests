@@ -1,5 +1,5 @@
 import json
-import test_tabs { BrowserTab, open_blank_tab }
+import test_tabs { BrowserTab, css, open_blank_tab }
 import ./rules/clock
 import ./rules/drill { Drill, small_drill }
 import ./rules/example
@@ -26,6 +26,14 @@ pub fn enter(tab: BrowserTab, field: Str, text: Str) {
 
 pub fn saved(tab: BrowserTab) -> Drill {
   drill.from_text(tab.stored(:local, "drill") else "") else panic("no drill is saved")
+}
+
+// How many people each of the four storms strands.
+pub fn stranded(tab: BrowserTab) -> List<Int> {
+  tab.texts(css(".trial strong")).map(it => {
+    if it == "Everyone sheltered" { return 0 }
+    it.trim_suffix(" stranded").to_int() else panic("it's a count")
+  })
 }
 
 // The id of a place in the example.

@@ -1,7 +1,7 @@
 // A family can start the drill in an ordinary shelter.
 import random
 import test_tabs { BrowserTab, css, open_tab, role }
-import ../helpers { enter, open_drill, open_small, saved, scrub, site }
+import ../helpers { enter, open_drill, open_small, saved, scrub, site, stranded }
 import ../rules/drill { Drill }
 import ../rules/example
 import ../rules/village { Vehicle }
@@ -16,13 +16,6 @@ fn choose(tab: BrowserTab, home: Str, families: [Str], shelter: Str) {
 fn roll_call_at_ten(tab: BrowserTab) -> List<Text> {
   scrub(tab, 0)
   tab.texts(css(".roll-call li"))
-}
-
-fn stranded(tab: BrowserTab) -> List<Int> {
-  tab.texts(css(".trial strong")).map(it => {
-    if it == "Everyone sheltered" { return 0 }
-    it.trim_suffix(" stranded").to_int() else panic("it's a count")
-  })
 }
 
 fn on_the_map(tab: BrowserTab, place: Str, part: Str) -> List<Text> {

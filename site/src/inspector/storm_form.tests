@@ -1,5 +1,5 @@
-import test_tabs { css }
-import ../helpers { enter, open_small, scrub }
+import test_tabs { BrowserTab, css, open_tab }
+import ../helpers { enter, open_small, scrub, stranded }
 
 with test_tabs
 
@@ -63,4 +63,38 @@ test "Escape in the middle of a slide leaves no unsaved change on show" {
   tab.press("escape")
   tab.pointer_up()
   expect tab.is_visible("Islet 11:09") and tab.is_disabled("Undo")
+}
+
+// In its first minute, the example's storm grows to 20 km and drops to 40 km/h.
+fn open_with_a_sudden_change() -> BrowserTab {
+  tab = open_tab("/")
+  scrub(tab, 1)
+  tab.click("Storm")
+  tab.type("Radius", "800")
+  tab.type("Wind at the eye", "40")
+  tab.click("Done")
+  scrub(tab, 0)
+  tab
+}
+
+test "a storm that widens as it weakens isn't taken to be at its widest and strongest at once" {
+  tab = open_with_a_sudden_change()
+  expect tab.texts(css("#departures li"))[0].starts_with("Isla Puti 13:06 ")
+  expect stranded(tab) == [0, 19, 27, 60]
+  for crossing in ["Isla Puti–Isla Gamay crossing", "Isla Puti–Chapel crossing"] {
+    tab.press_in(crossing, "enter")
+    expect tab.texts(css("#closing"))[0].starts_with("It closes at 13:27,")
+  }
+
+  expect [27, 28].any(
+    wind => tab.texts(css("#wind")) == ["Its strongest wind at 10:00 is {wind} km/h."]
+  )
+}
+
+test "a wind that reaches a route's limit only partway through a minute closes it" {
+  // The wind there is 0 as the minute begins, and 25 as it ends.
+  tab = open_with_a_sudden_change()
+  tab.press_in("Isla Puti–Chapel crossing", "enter")
+  enter(tab, "Wind limit in km/h", "27")
+  expect tab.texts(css("#closing"))[0].starts_with("It closes at 10:00,")
 }
