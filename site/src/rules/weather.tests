@@ -52,8 +52,8 @@ test "the storm that's drawn is as much earlier and wider as the one that's trie
     == Shape { eye: Point { x: 740.0, y: 300.0 }, radius: 300.0, peak: 100.0 }
 }
 
-// The README's wind at one point and instant, worked out afresh from keyframes that are in order.
-fn plain_wind(keyframes: [Keyframe], variation: Variation, point: Point, instant: F64) -> F64 {
+// The README's storm at one instant, worked out afresh from keyframes that are in order.
+fn plain_shape(keyframes: [Keyframe], variation: Variation, instant: F64) -> Shape {
   time = instant + F64(variation.earlier)
   last = keyframes.last_where(it => F64(it.minute) <= time) else keyframes[0]
   next = keyframes.first_where(it => F64(it.minute) > time) else last
@@ -65,8 +65,87 @@ fn plain_wind(keyframes: [Keyframe], variation: Variation, point: Point, instant
     (Int(last.peak), Int(next.peak)),
   ].map(((from, to)) => F64(from) * (1.0 - part) + F64(to) * part) else panic("four numbers")
 
-  edge = radius * (1.0 + F64(variation.wider) / 100.0)
-  peak * (1.0 - (point.x - x).hypot(point.y - y) / edge)
+  Shape { eye: Point { x, y }, radius: radius * (1.0 + F64(variation.wider) / 100.0), peak }
+}
+
+fn plain_wind(keyframes: [Keyframe], variation: Variation, point: Point, instant: F64) -> F64 {
+  shape = plain_shape(keyframes, variation, instant)
+  shape.peak * (1.0 - (point.x - shape.eye.x).hypot(point.y - shape.eye.y) / shape.radius)
+}
+
+// The strongest wind on a route in one minute, to well under 0.01 km/h. It tries 200 moments, and
+// closes in on each that's windier than those beside it.
+fn plain_strongest(keyframes: [Keyframe], variation: Variation, route: Line, minute: Int) -> F64 {
+  var strongest = 0.0
+  winds = List.filled_by(201, i => wind_at(keyframes, variation, route, minute, F64(i) / 200.0))
+  for i, wind in winds {
+    if (i > 0 and winds[i - 1] >= wind) or (i < 200 and winds[i + 1] > wind) { continue }
+    var part = F64(i) / 200.0, step = 1.0 / 200.0
+    for _ in 0..20 {
+      step /= 2.0
+      for tried in [max(part - step, 0.0), min(part + step, 1.0)] {
+        [there, here] = [tried, part].map(it => wind_at(keyframes, variation, route, minute, it))
+          else panic("two winds")
+        if there > here { part = tried }
+      }
+    }
+
+    strongest = max(strongest, wind_at(keyframes, variation, route, minute, part))
+  }
+
+  strongest
+}
+
+fn wind_at(keyframes: [Keyframe], worse: Variation, route: Line, minute: Int, part: F64) -> F64 {
+  shape = plain_shape(keyframes, worse, F64(minute) + part)
+  shape.peak * (1.0 - route.distance_to(shape.eye) / shape.radius)
+}
+
+test "a minute's wind is its strongest moment's, or at most 1 km/h more, and routes close by that" {
+  set_time_limit(120s)
+  var rng = random.new(1), closed_partway = 0
+  for _ in 0..300 {
+    // The keyframes are from one to twelve minutes apart, and the last is before minute 48.
+    var keyframes = List<Keyframe>(), next = 0
+    for _ in 0..2 + rng.below(3) {
+      (x, y) = (rng.below(1001), rng.below(601))
+      keyframes.push(keyframe(next, x, y, 40 + rng.below(761), 10 + rng.below(291)))
+      next += 1 + rng.below(if rng.chance(0.5) { 2 } else { 12 })
+    }
+
+    variation = Variation { earlier: rng.below(3), wider: rng.below(101) }
+    ends = List.filled_by(4, _ => F64(rng.below(601)))
+    (route, limit) = (line(ends[0], ends[1], ends[2], ends[3]), 10 + rng.below(140))
+    weather = Weather(storm_of(keyframes), variation)
+    closes = weather.closing_minute(route, limit)
+    if 0 < closes < clock.length { closed_partway += 1 }
+
+    var so_far = 0.0
+    for minute in -variation.earlier..next {
+      strongest = plain_strongest(keyframes, variation, route, minute)
+      expect strongest.floor() <= F64(weather.wind_on(route, minute)) <= strongest + 1.0
+
+      so_far = max(so_far, strongest)
+      if minute < 0 { continue }
+      expect if minute < closes { so_far < F64(limit) } else { so_far >= F64(limit - 1) }
+    }
+  }
+
+  expect closed_partway >= 50
+}
+
+test "a wind that comes to a whole number exactly isn't rounded down to the one below" {
+  // The eye stands still, so the wind as each minute ends can be worked out in whole numbers.
+  for gap in 0..200 by 7 {
+    for minutes in [30, 70, 90, 210] {
+      building = [keyframe(0, 600 + gap, 300, 210, 10), keyframe(minutes, 600 + gap, 300, 210, 220)]
+      weather = Weather(storm_of(building), Variation {})
+      for minute in 0..minutes {
+        exact = (10 * minutes + 210 * (minute + 1)) * (210 - gap) / (minutes * 210)
+        expect weather.wind_on(coast, minute) >= exact
+      }
+    }
+  }
 }
 
 test "while a route is open, the wind is under its limit at each point and instant that's tried" {
