@@ -51,6 +51,10 @@ Where it's silent, the rules are as follows.
   shelter by then is stranded. The day and the boarding time are fixed.
 - **Wind** falls evenly from the eye to the storm's edge. A route closes in the first minute in
   which the wind on any part of it reaches its limit.
+- **A minute's strongest wind** is the most that the storm brings at any one moment of it, with the
+  position, radius and wind that it has at that moment. In whole km/h, the page may overstate that
+  by 1 at most, and never understates it. So a route is never open once the wind has reached its
+  limit, and never closes before the wind has come within 1 km/h of it.
 - **A closed route stays closed.** Otherwise the "latest departure" could be one that's after the
   storm has gone over the houses.
 - **Drivers** take the quickest way that will stay open under the storm that's being tried, since
@@ -210,8 +214,9 @@ detours, which times are marked, and all that the page draws or puts into words.
   plans are compared with those of the same village without the families that start in shelters, or
   the places that they take up. A random run of edits on the page never overfills a shelter.
 - **A damaged drill** is asked for after random runs of damage, edits, reloads and a full store.
-- **The wind** is checked against a plain formula at points along a route, and a worse storm is
-  checked never to give more time.
+- **The wind** is checked against a plain formula at points along a route. In 400 storms that change
+  within minutes, each minute's wind and each closing are checked to be within the 1 km/h, and never
+  on the unsafe side. A worse storm is checked never to give more time.
 - **Page tests** read back the figures, lists and positions for small villages that were worked out
   by hand, both as the storm is drawn and under a worse one. They also try interrupted drags, bad
   entries, damaged files, a full store, two tabs, sketching by keyboard and a phone's screen.

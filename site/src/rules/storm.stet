@@ -71,11 +71,7 @@ pub fn Storm.shape_at(self, minute: Int) -> Shape {
   last = @keyframes[index]
   next = @keyframes.get(index + 1) else return last.shape()
   fraction = F64(minute - last.minute) / F64(next.minute - last.minute)
-  Shape {
-    eye: Line { from: last.eye.point(), to: next.eye.point() }.point_at(fraction),
-    radius: between(F64(last.radius), F64(next.radius), fraction),
-    peak: between(F64(last.peak), F64(next.peak), fraction),
-  }
+  last.shape().part_way_to(next.shape(), fraction)
 }
 
 // A keyframe that would leave the storm as it is.
@@ -95,6 +91,14 @@ pub fn nearest_radius(radius: F64) -> Radius {
 
 fn Keyframe.shape(self) -> Shape {
   Shape { eye: @eye.point(), radius: F64(@radius), peak: F64(@peak) }
+}
+
+pub fn Shape.part_way_to(self, next: Shape, fraction: F64) -> Shape {
+  Shape {
+    eye: Line { from: @eye, to: next.eye }.point_at(fraction),
+    radius: between(@radius, next.radius, fraction),
+    peak: between(@peak, next.peak, fraction),
+  }
 }
 
 // How far from the eye the wind is at least this strong, if it is anywhere.

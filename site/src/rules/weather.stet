@@ -12,9 +12,16 @@ pub type Percent = Int where 0 <= it <= most_wider
 // How a storm differs from the one that was drawn. `earlier` is in minutes.
 pub data Variation { earlier: Lead = 0, wider: Percent = 0 }
 
-// All that the storm covers in one minute. Measuring the wind from the eye's whole path means that
-// a fast storm can't slip past a route between one minute and the next.
-type Sweep { path: Line, radius: F64, peak: F64 }
+// How far a wind may be overstated, in km/h. The README promises 1, which leaves room for rounding.
+const most_overstated = 0.9
+
+// Without this, rounding could bring a wind of exactly 50 km/h down to 49.
+const rounding_allowance = 0.000001
+
+// The storm as it's drawn, at the start and the end of a minute or of part of one. It changes
+// evenly in between, since keyframes are on whole minutes. `halvings` is how often it has to be
+// halved for each part's ceiling to be near the real wind.
+type Sweep { from: Shape, to: Shape, halvings: Size }
 
 // An earlier storm has been blowing for a while when the drill starts, so the sweeps begin then.
 pub type Weather {
@@ -29,12 +36,7 @@ pub fn Weather.new(take storm: Storm, variation: Variation) -> Weather {
 
   var sweeps = List<Sweep>()
   for minute in 0..variation.earlier + clock.length + 1 {
-    (now, next) = (storm.shape_at(minute), storm.shape_at(minute + 1))
-    sweeps.push(Sweep {
-      path: Line { from: now.eye, to: next.eye },
-      radius: widened(max(now.radius, next.radius), variation.wider),
-      peak: max(now.peak, next.peak),
-    })
+    sweeps.push(Sweep(storm.shape_at(minute), storm.shape_at(minute + 1)))
   }
 
   Weather { storm, variation, sweeps }
@@ -47,15 +49,77 @@ pub fn Weather.shape_at(self, minute: Minute) -> Shape {
   Shape { ..drawn, radius: widened(drawn.radius, @variation.wider) }
 }
 
-// The strongest wind anywhere on a line during one minute, in whole km/h.
+// The strongest wind anywhere on a line at any moment of one minute, in whole km/h. It may be 1 too
+// high, and is never too low.
 pub fn Weather.wind_on(self, line: Line, minute: Int) -> Int {
   require -@variation.earlier <= minute <= clock.length
 
+  (sweep, wider) = (@sweeps[minute + @variation.earlier], @variation.wider)
+  for wind in reverse 1..=sweep.ceiling_on(line, wider) {
+    if sweep.reaches(line, wider, wind) { return wind }
+  }
+
+  0
+}
+
+// This is quicker than working out the wind, since most minutes' ceilings are under the limit.
+fn Weather.reaches(self, line: Line, minute: Int, limit: Wind) -> Bool {
+  require -@variation.earlier <= minute <= clock.length
+  claim result == (@wind_on(line, minute) >= limit)
+
   sweep = @sweeps[minute + @variation.earlier]
+  proof reaches_less(sweep, line, @variation.wider, @wind_on(line, minute), limit)
+  sweep.reaches(line, @variation.wider, limit)
+}
+
+fn Sweep.new(from: Shape, to: Shape) -> Sweep {
+  // When the eye is nearest, the storm may be at its weakest and narrowest. The real wind is then
+  // at most this far under the ceiling, and half as far in each half of the sweep.
+  growth = (to.radius - from.radius).abs() / min(from.radius, to.radius)
+  var slack = (to.peak - from.peak).abs() + max(from.peak, to.peak) * growth
+
+  var halvings: Size = 0
+  while slack > most_overstated { (slack, halvings) = (slack / 2.0, halvings + 1) }
+  Sweep { from, to, halvings }
+}
+
+// Whether the ceiling comes to this wind in any of the sweep's smallest parts.
+fn Sweep.reaches(self, line: Line, wider: Percent, wind: Int) -> Bool {
+  claim terminates
+  decreases @halvings
+
+  if @ceiling_on(line, wider) < wind { return false }
+  if @halvings == 0 { return true }
+  (first, second) = @halves()
+  first.reaches(line, wider, wind) or second.reaches(line, wider, wind)
+}
+
+// A wind that's reached has passed each weaker one.
+proof fn reaches_less(sweep: Sweep, line: Line, wider: Percent, wind: Int, less: Int) {
+  claim if less <= wind and sweep.reaches(line, wider, wind) { sweep.reaches(line, wider, less) }
+  decreases sweep.halvings
+
+  if sweep.halvings == 0 { return }
+  reaches_less(sweep.halves().0, line, wider, wind, less)
+  reaches_less(sweep.halves().1, line, wider, wind, less)
+}
+
+fn Sweep.halves(self) -> (Sweep, Sweep) {
+  require @halvings > 0
+
+  (middle, halvings) = (@from.part_way_to(@to, 0.5), @halvings - 1)
+  (Sweep { from: @from, to: middle, halvings }, Sweep { from: middle, to: @to, halvings })
+}
+
+// The wind if the storm were at its nearest, widest and strongest all at once. Measuring from the
+// eye's whole path means that a fast storm can't slip past a route.
+fn Sweep.ceiling_on(self, line: Line, wider: Percent) -> Int {
+  gap = line.gap_to(Line { from: @from.eye, to: @to.eye })
+  (radius, peak) = (widened(max(@from.radius, @to.radius), wider), max(@from.peak, @to.peak))
 
   // In this form, rounding can't make a wider storm come out weaker.
-  wind = sweep.peak - sweep.peak * line.gap_to(sweep.path) / sweep.radius
-  wind.floor().to_int_clamped(0, storm.most_wind)
+  wind = peak - peak * gap / radius
+  (wind + rounding_allowance).floor().to_int_clamped(0, storm.most_wind)
 }
 
 // The first minute in which the wind on a line reaches `limit`, or the drill's end if it never
@@ -69,7 +133,7 @@ pub fn Weather.closing_minute(self, line: Line, limit: Wind) -> Minute {
     or any minute in -@variation.earlier..result + 1 { @wind_on(line, minute) >= limit }
 
   for minute in -@variation.earlier..clock.length {
-    if @wind_on(line, minute) >= limit { return max(minute, 0) }
+    if @reaches(line, minute, limit) { return max(minute, 0) }
   }
 
   clock.length

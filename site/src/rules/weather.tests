@@ -104,7 +104,7 @@ fn wind_at(keyframes: [Keyframe], worse: Variation, route: Line, minute: Int, pa
 test "a minute's wind is its strongest moment's, or at most 1 km/h more, and routes close by that" {
   set_time_limit(120s)
   var rng = random.new(1), closed_partway = 0
-  for _ in 0..300 {
+  for _ in 0..400 {
     // The keyframes are from one to twelve minutes apart, and the last is before minute 48.
     var keyframes = List<Keyframe>(), next = 0
     for _ in 0..2 + rng.below(3) {
