@@ -1,5 +1,5 @@
 import test_tabs { BrowserTab, css, open_tab, role }
-import ../helpers { open_drill, open_small, site }
+import ../helpers { enter, open_drill, open_small, site }
 import ../rules/drill { Drill }
 import ../rules/example
 import ../rules/journey { trip }
@@ -187,6 +187,62 @@ test "it does so for the storm as drawn too, and for a trip that never leaves" {
   other.click("Briefing")
   expect other.texts(css("section[aria-label='Trips'] > p")) == [
     "Boat 2's 13:30 trip to Isla Puti is called off before it leaves Chapel. From there it starts for Isla Gamay at 13:35.",
+  ]
+}
+
+// The same for the trips that fail.
+fn failures(tab: BrowserTab) -> List<List<Text>> {
+  ["earlier", "wider", "both"].map(storm => tab.texts(css("#failures-{storm} :is(tbody tr, p)")))
+}
+
+test "the sheet lists the trips that fail in each worse storm, on the screen and in print" {
+  (to_chapel, not_made) = (
+    "The Isla Puti–Chapel crossing closes at",
+    "Boat 1 13:30 Isla Gamay Not made. The vehicle is stuck on an earlier trip.",
+  )
+
+  tab = open_tab("/")
+  tab.click("Briefing")
+  for is_printing in [false, true] {
+    tab.set_printing(is_printing)
+    expect failures(tab) == [
+      [
+        "Boat 1 12:10 Isla Puti Called off. {to_chapel} 12:42.",
+        "Boat 1 13:30 Isla Gamay Called off. The Isla Puti–Isla Gamay crossing closes at 12:42.",
+      ],
+      ["Boat 1 12:10 Isla Puti Stuck with 9 people aboard. {to_chapel} 13:09.", not_made],
+      [
+        "Truck 15:48 Bukid Stuck with 15 people aboard. The Rice Mill–Hill School road closes at 16:37.",
+        "Boat 1 12:10 Isla Puti Stuck with nobody aboard. {to_chapel} 12:24.",
+        not_made,
+      ],
+    ]
+  }
+}
+
+test "it says so if none fails, and lists one that also fails as drawn" {
+  tab = open_tab("/")
+  for title in ["Isla Puti to Chapel at 12:10", "Isla Gamay to Chapel at 13:30"] {
+    tab.click("Boat 1 from {title}")
+    tab.click("Remove this trip")
+  }
+
+  tab.click("Briefing")
+  road = "The Rice Mill–Hill School road closes at"
+  expect failures(tab) == [
+    ["No trip fails."],
+    ["No trip fails."],
+    ["Truck 15:48 Bukid Stuck with 15 people aboard. {road} 16:37."],
+  ]
+
+  tab.click("Close")
+  tab.click("Truck from Bukid to Hill School at 15:48")
+  enter(tab, "Starts at", "17:00")
+  tab.click("Briefing")
+  expect failures(tab) == [
+    ["Truck 17:00 Bukid Called off. {road} 16:53."],
+    ["Truck 17:00 Bukid Stuck with 15 people aboard. {road} 17:22."],
+    ["Truck 17:00 Bukid Called off. {road} 16:37."],
   ]
 }
 
