@@ -1,9 +1,12 @@
 import test_tabs { BrowserTab, css, open_tab, role }
 import ../helpers { enter, open_drill, open_small, site }
+import ../rules/clock { time_of_day }
 import ../rules/drill { Drill }
 import ../rules/example
 import ../rules/journey { trip }
-import ../rules/village { chapel, islet, school, shore }
+import ../rules/outlook
+import ../rules/samples { sample_count, sample_drill }
+import ../rules/village { Vehicle, chapel, islet, school, shore }
 
 with test_tabs
 
@@ -244,6 +247,48 @@ test "it says so if none fails, and lists one that also fails as drawn" {
     ["Truck 17:00 Bukid Stuck with 15 people aboard. {road} 17:22."],
     ["Truck 17:00 Bukid Called off. {road} 16:37."],
   ]
+}
+
+test "in random villages, the sheet shows a trip as failing under just the storms in which it fails" {
+  set_time_limit(240s)
+  var told = Set<Text>()
+  for seed in 0..sample_count by 37 {
+    drill = sample_drill(seed)
+    outlooks = outlook.outlooks(drill)
+    tab = open_drill(drill)
+
+    // What happens is read from each trip's block, under the storm in question.
+    var expected = List<List<Text>>()
+    for under in outlooks[1..] {
+      tab.click(css("#trial-{under.trial.name}"))
+      var rows = List<Text>()
+      for vehicle in Vehicle.all {
+        for i, made in under.rehearsal.journeys.filter(it => it.trip.vehicle == vehicle) {
+          if made.outcome is :completed { continue }
+          tip = tab.attribute(css(".{vehicle.name} .trip:nth-of-type({i + 1})"), "data-tip") else ""
+          story = tip.cut_text(". ").1 else panic("the tip has a title and a story")
+          home = drill.village.place(made.trip.home).name
+          rows.push("{vehicle.label} {time_of_day(made.trip.starts)} {home} {story}")
+          told.add(story.cut(' ').0)
+        }
+      }
+
+      expected.push(if rows.is_empty() { ["No trip fails."] } else { rows })
+    }
+
+    tab.click("Briefing")
+    expect failures(tab) == expected
+    as_drawn = tab.texts(css("section[aria-label='Trips'] tbody tr"))
+    for i, made in outlooks[0].rehearsal.journeys {
+      is_shown_failing =
+        ["Called off.", "Stuck with", "Not made."].any(it => as_drawn[i].contains(it))
+      expect is_shown_failing == (made.outcome is not :completed)
+    }
+
+    tab.close()
+  }
+
+  expect ["Called", "Stuck", "Not"].all(word => told.has(word))
 }
 
 test "an empty drill's briefing says that it's empty" {
