@@ -122,6 +122,9 @@ Where it's silent, the rules are as follows.
   every last departure, without meeting a closed route.
 - **The briefing gives both ways of each trip that succeeds** as drawn. Under each worse storm,
   "Detours" lists every trip that succeeds there by other routes, or that succeeds only there.
+- **Under each worse storm, it lists every trip that fails there,** even one that also fails as
+  drawn, or says that none does. It gives the vehicle, the planned start, the pick-up and what
+  happens, in the words of the trip's panel. A trip that arrives empty hasn't failed.
 - **If a trip is called off and a later one succeeds,** the briefing says for that storm how far the
   vehicle goes, by which way, and when its next trips start. Their ways begin where it stopped.
 - **A way is given by every place that it passes.** Where a road and a bridge join the same two
@@ -207,7 +210,8 @@ detours, which times are marked, and all that the page draws or puts into words.
   words are checked for its way and for whom it leaves out.
 - **The briefing.** In the same villages and under each storm, a driver who goes by the sheet's
   words makes every trip that succeeds and every last departure, and meets no closed route. In 54 of
-  them, each neighborhood's tag and flag on the page is compared with the list's warnings.
+  them, each neighborhood's tag and flag on the page is compared with the list's warnings. In 30,
+  the sheet is checked to show as failing just the trips that fail, under each storm.
 - **Suggested plans** are checked in those villages to leave nobody waiting. The planner also checks
   that of each plan before it offers one.
 - **Starting in a shelter.** In those 300, the other families' trips, last departures and suggested

@@ -11,9 +11,12 @@ header {
 h2 { margin: 0; font-size: 1.5rem; }
 h3 { margin: 1rem 0 0.4rem; font-size: 1.1rem; break-after: avoid; }
 h4 { margin: 0 0 0.3rem; font-size: 0.95rem; break-after: avoid; }
+h5 { margin: 0 0 0.2rem; font-size: 0.85rem; break-after: avoid; }
 
 .caution { margin: 0.4rem 0 0; }
-.detours { margin-top: 0.7rem; }
+.worse { margin-top: 0.9rem; }
+.failures h5 { color: var(--destructive); }
+.detours { margin-top: 0.4rem; }
 section p { margin: 0; }
 section .note { margin-top: 0.4rem; }
 

@@ -36,7 +36,7 @@ pub view Briefing(on.close) {
     if not document.village.already_sheltered().is_empty() { <AlreadySheltered/> }
     if document.village.population() > 0 { <StrandedByStorm/> }
     <Errands/>
-    <Detours/>
+    <WorseStorms/>
     <ByStorm
       title="When routes close"
       subject="Route"
@@ -110,16 +110,42 @@ view Errands() {
   </section>
 }
 
-view Detours() {
+view WorseStorms() {
   <section aria-label="Detours">
-    <h3>"Detours"</h3>
+    <h3>"Detours, and trips that fail"</h3>
     <p class="muted">
-      "In a worse storm, these ways take the place of those above. A way with no “via” is direct."
+      "In a worse storm, some trips may fail, and a detour's ways take the place of those above. A way with no “via” is direct."
     </p>
     for outlook in results.outlooks {
-      if outlook.trial != :as_drawn { <DetoursUnder outlook={outlook}/> }
+      if outlook.trial == :as_drawn { continue }
+      <div class="worse">
+        <h4>{outlook.trial.label(document.current.worse)}</h4>
+        <FailuresUnder outlook={outlook}/>
+        <DetoursUnder outlook={outlook}/>
+      </div>
     }
   </section>
+}
+
+view FailuresUnder(outlook: Outlook) {
+  live storm = outlook.trial.label(document.current.worse)
+  live rows = sheets.failed_trips(document.village, outlook)
+  live columns = [
+    plain_column("vehicle", "Vehicle"),
+    plain_column("starts", "Planned start"),
+    plain_column("home", "Picks up in"),
+    plain_column("outcome", "What happens"),
+  ]
+  live table = data_table.table(@rows, row => row.id, @columns, is_paged: false)
+
+  <div id="failures-{outlook.trial.name}" class="failures">
+    if @rows.is_empty() {
+      <p>"No trip fails."</p>
+    } else {
+      <h5>"Trips that fail"</h5>
+      <data_table.Table table={@table} label="Trips that fail: {@storm}"/>
+    }
+  </div>
 }
 
 view DetoursUnder(outlook: Outlook) {
@@ -135,10 +161,10 @@ view DetoursUnder(outlook: Outlook) {
   live table = data_table.table(@rows, row => row.id, @columns, is_paged: false)
 
   <div id="detours-{outlook.trial.name}" class="detours">
-    <h4>{@storm}</h4>
     if @rows.is_empty() {
       <p>"No detours."</p>
     } else {
+      <h5>"Detours"</h5>
       <data_table.Table table={@table} label="Detours: {@storm}"/>
     }
     <TurningsBack outlook={outlook}/>

@@ -244,7 +244,7 @@ test "it says so if none fails, and lists one that also fails as drawn" {
   tab.click("Briefing")
   expect failures(tab) == [
     ["Truck 17:00 Bukid Called off. {road} 16:53."],
-    ["Truck 17:00 Bukid Stuck with 15 people aboard. {road} 17:22."],
+    ["Truck 17:00 Bukid Stuck with 15 people aboard. The Bukid–Rice Mill bridge closes at 17:38."],
     ["Truck 17:00 Bukid Called off. {road} 16:37."],
   ]
 }

@@ -31,11 +31,14 @@ pub data Errand {
 
 pub data Detour { id: Text, vehicle: Text, starts: Text, home: Text, shelter: Text, arrives: Text }
 
+pub data FailedTrip { id: Text, vehicle: Text, starts: Text, home: Text, outcome: Text }
+
 pub data Sheltered { id: Text, name: Text, size: Text, home: Text, shelter: Text }
 
 pub Comparison is fields.Fields
 pub Errand is fields.Fields
 pub Detour is fields.Fields
+pub FailedTrip is fields.Fields
 pub Sheltered is fields.Fields
 
 fn compare(id: Int, name: Str, note: Str, cells: [Text]) -> Comparison {
@@ -109,6 +112,19 @@ pub fn detours(village: Village, as_drawn: Outlook, under: Outlook) -> List<Deto
       home,
       shelter,
       arrives: time_of_day(made.ends),
+    }
+  })
+}
+
+pub fn failed_trips(village: Village, under: Outlook) -> List<FailedTrip> {
+  under.rehearsal.journeys.filter(made => made.outcome is not :completed).map(made => {
+    aboard = people_in(under.rehearsal.passengers_of(made.trip.id))
+    FailedTrip {
+      id: "{made.trip.id}",
+      vehicle: made.trip.vehicle.label,
+      starts: time_of_day(made.trip.starts),
+      home: village.place(made.trip.home).name,
+      outcome: wording.outcome(village, made, aboard),
     }
   })
 }
