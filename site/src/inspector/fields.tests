@@ -1,0 +1,37 @@
+import test_tabs { BrowserTab, css, open_blank_tab }
+
+with test_tabs
+
+// The example on a phone, with the storm's panel open at 14:15.
+fn open_phone() -> BrowserTab {
+  tab = open_blank_tab()
+  tab.add_touch_screen()
+  tab.resize(390, 800)
+  tab.visit("/")
+  tab.tap("Storm")
+  tab
+}
+
+// Puts a finger down some part of the way along a slider, and moves it by some pixels.
+fn swipe(tab: BrowserTab, slider: Str, part: F64, across: F64, down: F64) {
+  box = tab.bounding_box(slider)
+  (x, y) = (box.width * part, box.height / 2.0)
+  tab.finger_down(slider, x, y)
+  tab.finger_move(slider, x + across, y + down)
+  tab.finger_up()
+}
+
+fn page_top(tab: BrowserTab) -> F64 { tab.bounding_box(css(".editor")).y }
+
+test "scrolling with a finger that lands on Radius leaves the storm alone" {
+  tab = open_phone()
+  top = page_top(tab)
+  swipe(tab, "Radius", 0.9, 0.0, -120.0)
+  expect page_top(tab) < top and tab.texts(css(".slider"))[0] == "Radius 8.3 km"
+  expect tab.count(css(".keyframe")) == 4 and tab.is_disabled("Undo")
+
+  swipe(tab, "Radius", 0.4, 100.0, 0.0)
+  expect tab.texts(css(".slider"))[0] != "Radius 8.3 km" and tab.count(css(".keyframe")) == 5
+  tab.click("Undo")
+  expect tab.texts(css(".slider"))[0] == "Radius 8.3 km" and tab.is_disabled("Undo")
+}
