@@ -1,10 +1,11 @@
 import test_tabs { BrowserTab, css, open_blank_tab }
+import ../helpers { scrub }
 
 with test_tabs
 
 // The example on a phone, with the storm's panel open at 14:15.
-fn open_phone() -> BrowserTab {
-  tab = open_blank_tab()
+fn open_phone(browser: Str = "phone") -> BrowserTab {
+  tab = open_blank_tab(browser: browser)
   tab.add_touch_screen()
   tab.resize(390, 800)
   tab.visit("/")
@@ -34,4 +35,33 @@ test "scrolling with a finger that lands on Radius leaves the storm alone" {
   expect tab.texts(css(".slider"))[0] != "Radius 8.3 km" and tab.count(css(".keyframe")) == 5
   tab.click("Undo")
   expect tab.texts(css(".slider"))[0] == "Radius 8.3 km" and tab.is_disabled("Undo")
+}
+
+test "whichever slider a scroll starts on, it changes nothing, and a tap or a drag still sets it" {
+  set_time_limit(240s)
+  sliders = ["Radius", "Wind at the eye", "East", "South", "Earlier by", "Wider by", "Time"]
+  for slider in sliders {
+    tab = open_phone(browser: slider)
+    tab.tap("How much worse?")
+    expect tab.count(css("input[type=range]")) == sliders.size
+    (screen, amount) = (tab.screen(), tab.value(slider))
+
+    // On an exact diagonal, the browser goes on moving the slider while it scrolls.
+    for (part, across) in [(0.9, 0.0), (0.1, 30.0), (0.9, -80.0)] {
+      tab.hover(slider)
+      top = page_top(tab)
+      swipe(tab, slider, part, across, if top < -100.0 { 80.0 } else { -80.0 })
+      expect page_top(tab) != top and tab.stored(:local, "drill") is none
+      expect tab.value(slider) == amount and tab.screen() == screen
+    }
+
+    for across in [0.0, -30.0] {
+      swipe(tab, slider, 0.95, across, 0.0)
+      expect tab.value(slider) != amount
+      if slider == "Time" { scrub(tab, 255) } else { tab.click("Undo") }
+      expect tab.value(slider) == amount and tab.is_disabled("Undo")
+    }
+
+    tab.close()
+  }
 }
