@@ -140,6 +140,8 @@ Where it's silent, the rules are as follows.
   waiting shelter, and was going to one, goes to the nearest ordinary one. A new trip goes
   to a neighborhood whose families all start in shelters only if the vehicle can serve no other.
 - **A trip's block** shows at least three letters of its pick-up's name, or none.
+- **A swipe that scrolls the page** leaves the drill and the playhead as they were, and adds no step
+  to Undo, whichever slider it starts on. A tap or a sideways drag sets the slider.
 - **An entry that's still being typed** may be lost on a reload.
 
 ## What's proved
@@ -223,7 +225,8 @@ detours, which times are marked, and all that the page draws or puts into words.
   on the unsafe side. A worse storm is checked never to give more time.
 - **Page tests** read back the figures, lists and positions for small villages that were worked out
   by hand, both as the storm is drawn and under a worse one. They also try interrupted drags, bad
-  entries, damaged files, a full store, two tabs, sketching by keyboard and a phone's screen.
+  entries, damaged files, a full store, two tabs, sketching by keyboard and a phone's screen, with
+  scrolls that start on each slider.
 
 ## The code
 

@@ -29,7 +29,7 @@
 .slider { gap: 0; }
 .slider span { display: flex; justify-content: space-between; gap: 0.5rem; }
 .slider b { font-variant-numeric: tabular-nums; }
-.slider input { width: 100%; min-width: 0; }
+.slider :global(input) { width: 100%; min-width: 0; }
 
 /* The form goes first, to be as near as it can to the map and the timeline above it. */
 @media (width < 900px) {

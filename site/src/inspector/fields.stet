@@ -1,6 +1,7 @@
 // The parts that the side panel's forms share.
 import icons { Icon }
 import widgets/toasts
+import ../range { Range }
 import ../rules/clock { Minute, time_of_day }
 import ../rules/village { Place }
 import ../state/document
@@ -60,17 +61,16 @@ pub view Slider(
 ) {
   <label class="slider">
     <span>{label} <b>{reading}</b></span>
-    <input
-      type="range"
+    <Range
       aria-label={label}
       aria-valuetext={reading}
       min={least}
       max={most}
       step={step}
-      value={amount}
-      on.input={on.slide(value)}
-      on.change={document.keep_preview()}
-      on.pointerup={document.keep_preview()}
+      amount={amount}
+      on.slide={on.slide(value)}
+      on.release={document.keep_preview()}
+      on.cancel={document.drop_preview()}
     />
   </label>
 }

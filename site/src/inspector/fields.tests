@@ -44,13 +44,16 @@ test "whichever slider a scroll starts on, it changes nothing, and a tap or a dr
     tab = open_phone(browser: slider)
     tab.tap("How much worse?")
     expect tab.count(css("input[type=range]")) == sliders.size
+
+    // These two are at the very end of the page, until the lists are shown below them.
+    if slider.ends_with(" by") { tab.tap("Done") }
     (screen, amount) = (tab.screen(), tab.value(slider))
 
-    // On an exact diagonal, the browser goes on moving the slider while it scrolls.
-    for (part, across) in [(0.9, 0.0), (0.1, 30.0), (0.9, -80.0)] {
-      tab.hover(slider)
+    // The scrolls go up and down in turn, which keeps the slider in sight.
+    tab.hover(slider)
+    for (part, across, down) in [(0.9, 0.0, -100.0), (0.1, 30.0, 60.0), (0.9, -59.0, -60.0)] {
       top = page_top(tab)
-      swipe(tab, slider, part, across, if top < -100.0 { 80.0 } else { -80.0 })
+      swipe(tab, slider, part, across, down)
       expect page_top(tab) != top and tab.stored(:local, "drill") is none
       expect tab.value(slider) == amount and tab.screen() == screen
     }
@@ -64,4 +67,14 @@ test "whichever slider a scroll starts on, it changes nothing, and a tap or a dr
 
     tab.close()
   }
+}
+
+test "nor does a second finger that lands on a slider while the page is scrolling" {
+  tab = open_phone()
+  tab.hover("East")
+  tab.finger_down("East", 20.0, 12.0)
+  tab.finger_move("East", 20.0, -40.0)
+  tab.finger_down("Radius", 320.0, 12.0, finger: 2)
+  for finger in [2, 1] { tab.finger_up(finger: finger) }
+  expect tab.value("Radius") == "332" and tab.is_disabled("Undo")
 }

@@ -23,7 +23,7 @@
 }
 
 /* The slider overhangs the ruler by half its thumb, so that the thumb's middle is on the minute. */
-#ruler input {
+#ruler :global(input) {
   position: absolute;
   inset: 0 -9px;
   width: calc(100% + 18px);
@@ -36,15 +36,19 @@
   cursor: ew-resize;
 }
 
-#ruler input::-webkit-slider-runnable-track {
+#ruler :global(input)::-webkit-slider-runnable-track {
   height: 6px;
   border-radius: 3px;
   background: var(--accent);
 }
 
-#ruler input::-moz-range-track { height: 6px; border-radius: 3px; background: var(--accent); }
+#ruler :global(input)::-moz-range-track {
+  height: 6px;
+  border-radius: 3px;
+  background: var(--accent);
+}
 
-#ruler input::-webkit-slider-thumb {
+#ruler :global(input)::-webkit-slider-thumb {
   appearance: none;
   width: 18px;
   height: 18px;
@@ -54,7 +58,7 @@
   background: var(--primary);
 }
 
-#ruler input::-moz-range-thumb {
+#ruler :global(input)::-moz-range-thumb {
   width: 18px;
   height: 18px;
   border: none;

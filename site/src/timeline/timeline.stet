@@ -1,5 +1,6 @@
 // The clock, and the tracks under it.
 import icons { Icon }
+import ../range { Range }
 import ../rules/clock
 import ../rules/village { Vehicle }
 import ../state/entries
@@ -40,15 +41,15 @@ view Ruler() {
     for hour in 0..=clock.length / 60 {
       <span style.left="{percent(hour * 60)}%">{clock.time_of_day(hour * 60)}</span>
     }
-    <input
-      type="range"
+    <Range
       aria-label="Time"
       aria-valuetext={clock.time_of_day(playback.minute)}
       min="0"
       max={clock.length}
-      value={playback.minute}
-      on.pointerdown={entries.finish()}
-      on.input={playback.seek(value)}
+      amount={playback.minute}
+      on.press={entries.finish()}
+      on.slide={playback.seek(value)}
+      on.cancel={playback.seek(value)}
     />
   </div>
 }
