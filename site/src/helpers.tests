@@ -1,5 +1,5 @@
 import json
-import test_tabs { BrowserTab, css, open_blank_tab }
+import test_tabs { BrowserTab, css, open_blank_tab, role }
 import ./rules/clock
 import ./rules/drill { Drill, small_drill }
 import ./rules/example
@@ -26,6 +26,18 @@ pub fn enter(tab: BrowserTab, field: Str, text: Str) {
 
 pub fn saved(tab: BrowserTab) -> Drill {
   drill.from_text(tab.stored(:local, "drill") else "") else panic("no drill is saved")
+}
+
+// The toasts that are showing, oldest first.
+pub fn notices(tab: BrowserTab) -> List<Text> {
+  newest_first = tab.texts(css("[aria-label=Notifications] [data-kind]"))
+  newest_first.reversed().map(it => Text(it.trim_suffix(" ×")))
+}
+
+pub fn draw(tab: BrowserTab, tool: Str, from: Str, to: Str) {
+  tab.press_in("{tool} tool", "enter")
+  for place in [from, to] { tab.press_in(role(:button, place), "enter") }
+  tab.press_in("Select tool", "enter")
 }
 
 // How many people each of the four storms strands.

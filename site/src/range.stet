@@ -5,7 +5,8 @@ pub view Range(amount: Int, on.press, on.slide: Int, on.release, on.cancel: Int,
   var amount_when_pressed: Int? = none
   var is_touched = false
 
-  // While the page scrolls, a finger is a touch but not a pointer, even one that has only just landed.
+  // While the page scrolls, a finger is a touch but not a pointer, even one that has only just
+  // landed.
   live is_scrolling = @is_touched and @amount_when_pressed is none
 
   <input
