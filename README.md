@@ -62,7 +62,10 @@ Where it's silent, the rules are as follows.
   vehicle that's caught on a route, or cut off after setting out for the shelter, stays there with
   its passengers. One that's turned back before that can make its next trip.
 - **A vehicle's base** is where it starts. If that loses its last route, the vehicle is moved to a
-  place that has one, and the page says so.
+  place that has one. If no place has, it stays where it is on the map, even after a reload, and
+  still starts there if the next route that it can use touches that place.
+- **Whenever an edit gives a vehicle another base,** or its first, the page says where. Undo, Redo
+  and replacing the whole drill don't.
 - **A trip** waits for the one before it, goes to one neighborhood or waiting shelter, waits there
   if it's told to, boards for 10 minutes and goes to one shelter. Families board whole, if there's
   room for them aboard and in the shelter. At home they board in their listed order.
@@ -219,6 +222,8 @@ detours, which times are marked, and all that the page draws or puts into words.
 - **Starting in a shelter.** In those 300, the other families' trips, last departures and suggested
   plans are compared with those of the same village without the families that start in shelters, or
   the places that they take up. A random run of edits on the page never overfills a shelter.
+- **Bases.** After each of a random run of edits and reloads, every vehicle starts where the page
+  last said.
 - **A damaged drill** is asked for after random runs of damage, edits, reloads and a full store.
 - **The wind** is checked against a plain formula at points along a route. In 400 storms that change
   within minutes, each minute's wind and each closing are checked to be within the 1 km/h, and never

@@ -6,7 +6,7 @@ import ./rules/journey { Journey, Trip }
 import ./rules/leg { Leg }
 import ./rules/rehearsal { Plight }
 import ./rules/travel { Halt, Link }
-import ./rules/village { Family, Place, Village, people_in, people_starting_in }
+import ./rules/village { Family, Place, Vehicle, Village, people_in, people_starting_in }
 
 pub fn last_load_caution(village: Village) -> Text {
   caution = "For the last load, and only if its vehicle is free then. If it takes several loads, or another neighborhood needs that vehicle, start sooner."
@@ -32,12 +32,16 @@ pub fn outcome(village: Village, made: Journey, aboard: Int) -> Text {
     :called_off(halt) => "Called off. {cause(village, halt)}"
     :caught(halt) if aboard == 0 => "Stuck with nobody aboard. {cause(village, halt)}"
     :caught(halt) => "Stuck with {people(aboard)} aboard. {cause(village, halt)}"
+    :no_route | :no_vehicle if not has_route(village, made.trip.vehicle) =>
+      "Not made. There's no route that it can use."
     :no_route if made.trip.vehicle.is_boat => "Not made. No crossings lead there."
     :no_route => "Not made. No roads lead there."
-    :no_vehicle if village.setup(made.trip.vehicle).base is none =>
-      "Not made. There's no route that it can use."
     :no_vehicle => "Not made. The vehicle is stuck on an earlier trip."
   }
+}
+
+fn has_route(village: Village, vehicle: Vehicle) -> Bool {
+  village.setup(vehicle).base is not none and village.routes.any(route => vehicle.can_use(route))
 }
 
 fn cause(village: Village, halt: Halt) -> Text {
@@ -65,6 +69,22 @@ pub fn sent_home(village: Village, shelter: Int) -> Text? {
   count = village.already_sheltered().count(family => family.starts_in == shelter)
   if count == 0 { return none }
   "{count.with_noun("family starts", "families start")} at home again, and not in {village.place(shelter).name}. Undo puts everything back."
+}
+
+// What to say of each vehicle to which an edit has given another base, or its first.
+pub fn new_bases(before: Village, after: Village) -> List<Text> {
+  Vehicle.all.filter_map(vehicle => {
+    (was, now) = (before.setup(vehicle).base, try after.setup(vehicle).base)
+    if was == now { return none }
+    starts = "now starts from {after.place(now).name}."
+    if was is some(left) and not after.stops_for(vehicle).any(it => it.id == left) {
+      return some(
+        "{vehicle.label} has no route from {before.place(left).name} any more, so it {starts}"
+      )
+    }
+
+    some("{vehicle.label} {starts}")
+  })
 }
 
 pub fn verdict(stranded: Int, population: Int) -> Text {

@@ -4,6 +4,7 @@ import ./fields { Panel, PlaceField }
 
 pub view VehicleForm(vehicle: Vehicle) {
   setup = document.village.setup(vehicle)
+  stops = document.village.stops_for(vehicle)
 
   <Panel title={vehicle.label}>
     <div class="pair">
@@ -15,10 +16,10 @@ pub view VehicleForm(vehicle: Vehicle) {
           on.change={document.change(open => open.village.setup(vehicle).seats = value)}
         />
       </label>
-      if setup.base is some(base) {
+      if setup.base is some(base) and not stops.is_empty() {
         <PlaceField
           label="Starts from"
-          places={document.village.stops_for(vehicle)}
+          places={stops}
           chosen={base}
           on.choose={document.change(open => open.village.setup(vehicle).base = value)}
         />
@@ -30,7 +31,11 @@ pub view VehicleForm(vehicle: Vehicle) {
       } else {
         "It can use only roads and bridges."
       }
-      if setup.base is none { " Draw one, and it will start from there." }
+      if setup.base is none {
+        " Draw one, and it will start from there."
+      } else if setup.base is some(base) and stops.is_empty() {
+        " Draw one at {document.village.place(base).name}, and it will still start from there."
+      }
     </p>
   </Panel>
 }

@@ -1,5 +1,8 @@
-import test_tabs { BrowserTab, css, open_tab }
-import ../helpers { draw, notices, site }
+import json
+import test_tabs { BrowserTab, css, open_tab, wait }
+import ../helpers { draw, notices, open_drill, open_small, saved, site }
+import ../rules/drill { Drill }
+import ../rules/geometry { Spot }
 
 with test_tabs
 
@@ -38,4 +41,35 @@ test "if the next crossing is somewhere else, the page says where each boat now 
     "Boat 1 has no route from Chapel any more, so it now starts from Isla Puti.",
     "Boat 2 has no route from Chapel any more, so it now starts from Isla Puti.",
   ]
+}
+
+test "a vehicle with no route says where it's kept, and a road doesn't make the boats forget that" {
+  tab = open_with_crossings_removed()
+  draw(tab, "Road", "Baybay", "Chapel")
+  tab.click("Boat 1 from Isla Puti to Chapel at 10:15")
+  expect tab.texts(css("#outcome")) == ["Not made. There's no route that it can use."]
+  tab.click("Boat 1, 10 seats")
+  expect tab.count(css("#inspector select")) == 0
+  expect tab.texts(css("#inspector p"))
+    == ["It can use only crossings. Draw one at Chapel, and it will still start from there."]
+}
+
+test "the page gives a vehicle's first base, but not one that Undo, Redo or another drill brings" {
+  var sketch = drill.blank()
+  for x in [200, 600] { _ = sketch.add_place(:shelter(9), Spot { x, y: 300 }) }
+  tab = open_drill(sketch)
+  draw(tab, "Road", "Shelter 2", "Shelter 1")
+  expect notices(tab) == ["Truck now starts from Shelter 1."]
+
+  wait(10s)
+  for step in ["Undo", "Redo", css("#file-menu"), "Load the example", "Replace"] { tab.click(step) }
+  expect tab.count(css(".place")) == 9 and notices(tab) == []
+}
+
+test "it says nothing of a base if another tab's change stops the edit" {
+  tab = open_small()
+  tab.press_in("Mill–School bridge", "enter")
+  tab.store(:local, "drill", json.encode(Drill { ..saved(tab), title: "Other" }), is_heard: false)
+  tab.click("Remove this bridge")
+  expect notices(tab) == ["Another tab has just changed the drill, so this change wasn't made."]
 }

@@ -131,12 +131,15 @@ pub fn Drill.remove_route(edit self, id: Int) {
   @find_bases()
 }
 
-// Moves each vehicle that's left with no route to a place that has one.
+// Moves each vehicle whose base has no route to a place that has one. If no place has, the vehicle
+// stays where it is, in case its route is being drawn again.
 fn Drill.find_bases(edit self) {
   for vehicle in Vehicle.all {
     stops = @village.stops_for(vehicle).map(place => place.id)
-    edit setup = @village.setup(vehicle)
-    if not (setup.base is some(base) and stops.has(base)) { setup.base = stops.first() }
+    can_stay = @village.setup(vehicle).base is some(base)
+      and @village.find_place(base) is not none
+      and (stops.is_empty() or stops.has(base))
+    if not can_stay { @village.setup(vehicle).base = stops.first() }
   }
 }
 

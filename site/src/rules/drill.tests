@@ -13,7 +13,7 @@ test "removing a place takes its routes and trips, and moves the vehicles that w
   drill.remove_place(school)
   expect drill.village.routes.map(route => route.id) == [11, 13]
   expect drill.trips.map(it => it.shelter) == [chapel]
-  expect drill.village.fleet.map(setup => setup.base) == [shore, none, none]
+  expect drill.village.fleet.map(setup => setup.base) == [shore, none, islet]
 }
 
 test "changing what a shelter is for removes just the trips that it rules out" {

@@ -47,7 +47,8 @@ pub table Vehicle | label: Str | is_boat: Bool {
   second_boat     | "Boat 2"   | true
 }
 
-// `base` is where a vehicle starts the drill. It has none until there's a route that it can use.
+// `base` is where a vehicle starts the drill. It has none until there's a route that it can use,
+// and keeps it if the last such route is removed.
 pub data Setup { seats: Seats, base: Int? = none }
 
 pub data Village {

@@ -48,11 +48,20 @@ pub fn preview(make_change: fn(edit Drill)) {
   @draft = changed
 }
 
+// Every edit ends here, so this is where the page says what mustn't change unnoticed.
 pub fn keep_preview() {
   changed = replace(edit @draft, none) else return
-  if changed == @store.value { return }
-  @history.record(@store.value)
-  save(changed)
+  before = copy @store.value
+  if not save_as_step(changed) { return }
+  for words in wording.new_bases(before.village, changed.village) {
+    toasts.show(words, kind: :warning)
+  }
+}
+
+// Another drill's places have nothing to do with this one's, so there's nothing to say of them.
+pub fn replace_with(other: Drill) {
+  drop_preview()
+  _ = save_as_step(other)
 }
 
 pub fn drop_preview() { @draft = none }
@@ -60,17 +69,24 @@ pub fn drop_preview() { @draft = none }
 pub fn step_back() {
   drop_preview()
   var version = copy @store.value
-  if @history.undo(edit version) { save(version) }
+  if @history.undo(edit version) { _ = save(version) }
 }
 
 pub fn step_forward() {
   drop_preview()
   var version = copy @store.value
-  if @history.redo(edit version) { save(version) }
+  if @history.redo(edit version) { _ = save(version) }
 }
 
-// Another tab may have saved something that this one hasn't heard of yet, and that's left alone.
-fn save(next: Drill) {
+fn save_as_step(next: Drill) -> Bool {
+  if next == @store.value { return false }
+  @history.record(@store.value)
+  save(next)
+}
+
+// Another tab may have saved something that this one hasn't heard of yet. That's left alone, and
+// this returns false.
+fn save(next: Drill) -> Bool {
   damaged.keep_in_order()
   known = copy @store.value
   is_saved = @store.change(newest => {
@@ -79,9 +95,10 @@ fn save(next: Drill) {
     true
   })
 
-  if is_saved { return }
+  if is_saved { return true }
   forget_history()
   toasts.show("Another tab has just changed the drill, so this change wasn't made.", kind: :warning)
+  false
 }
 
 // Once another tab has changed the drill, an undo here would erase its work.

@@ -63,7 +63,7 @@ fn switch_to(next: Drill) -> Bool {
     }
   }
 
-  document.change(current => current = copy next)
+  document.replace_with(next)
   selection.clear()
   sketching.choose(:select)
   results.show(:as_drawn)

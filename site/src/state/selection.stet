@@ -1,7 +1,7 @@
 // The one thing that's picked out on the map or the timeline, and shown in the side panel.
 import widgets/toasts
 import ../rules/drill { Drill }
-import ../rules/village { Vehicle, Village }
+import ../rules/village { Vehicle }
 import ../wording
 import ./document
 import ./playback
@@ -44,20 +44,7 @@ pub fn remove() {
     :vehicle(_) => {}
   })
 
-  report_new_bases(before, document.village)
   if thing is :place(id) and document.village.find_place(id) is none {
     if wording.sent_home(before, id) is some(words) { toasts.show(words, kind: :warning) }
-  }
-}
-
-// Every trip's time depends on where its vehicle starts, so that mustn't change unnoticed.
-fn report_new_bases(before: Village, after: Village) {
-  for vehicle in Vehicle.all {
-    (some(was), some(now)) = (before.setup(vehicle).base, after.setup(vehicle).base) else continue
-    if now == was { continue }
-    toasts.show(
-      "{vehicle.label} has no route from {before.place(was).name} any more, so it now starts from {after.place(now).name}.",
-      kind: :warning,
-    )
   }
 }
