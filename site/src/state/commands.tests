@@ -1,7 +1,9 @@
-import test_tabs { css, open_tab, role }
+import test_tabs { BrowserTab, css, open_tab, role, wait }
 import ../helpers { notices, open_drill, open_small, saved, stranded }
 import ../rules/drill { small_drill }
 import ../rules/example
+import ../rules/journey { trip }
+import ../rules/village { islet, school, shore }
 
 with test_tabs
 
@@ -78,6 +80,111 @@ test "the page says what went with a place, whether a key or its button removes 
 
     tab.click("Undo")
     expect saved(tab) == example.san_isidro() and stranded(tab) == [0, 19, 19, 34]
+    tab.close()
+  }
+}
+
+// How many places, families, routes, trips and keyframes there are.
+fn inventory(tab: BrowserTab) -> List<Int> {
+  open = saved(tab)
+  (places, routes) = (open.village.places, open.village.routes)
+  families = places.flat_map(it => it.families())
+  [places.size, families.size, routes.size, open.trips.size, open.storm.keyframes.size]
+}
+
+fn expect_keys_remove_nothing(tab: BrowserTab) {
+  before = inventory(tab)
+  for key in ["delete", "backspace"] { tab.press(key) }
+  expect inventory(tab) == before
+}
+
+const removable: List<Text> = [
+  "Islet",
+  "School",
+  "Mill–School bridge",
+  "Truck from Shore to School at 10:00",
+  "Keyframe at 10:00",
+]
+
+test "wherever Tab or a click lands in the side panel, the keys remove nothing until it's left" {
+  set_time_limit(240s)
+  for thing in removable {
+    tab = open_small([trip(:truck, 0, shore, school)])
+    whole = inventory(tab)
+    tab.press_in(role(:button, thing), "enter")
+    tab.focus(css("#trial-as_drawn"))
+    var stops = 0
+    while tab.count(css("aside :focus")) == 1 {
+      expect_keys_remove_nothing(tab)
+      tab.press("tab")
+      stops += 1
+    }
+
+    expect stops >= 8
+    for target in ["#inspector h2", "#trial-as_drawn", "aside summary"] {
+      tab.press_in(role(:button, thing), "enter")
+      tab.click(css(target))
+      expect_keys_remove_nothing(tab)
+    }
+
+    // The header is neither the map nor the timeline.
+    tab.click(css("h1"))
+    expect_keys_remove_nothing(tab)
+
+    tab.press_in(role(:button, thing), "enter")
+    tab.press("backspace")
+    expect inventory(tab) != whole
+    tab.close()
+  }
+}
+
+test "a click or a finger goes into the side panel and back, wherever the focus is" {
+  tab = open_small([trip(:truck, 0, shore, school)])
+  tab.click(css("#departures button", showing: "Islet"))
+  expect_keys_remove_nothing(tab)
+  tab.click(role(:button, "Islet"))
+  tab.click(css(".families li:first-child button:not(.ghost)"))
+  expect_keys_remove_nothing(tab)
+
+  // A finger's drag picks the place, and leaves the focus in the side panel.
+  tab.click(css("#trial-as_drawn"))
+  tab.finger_down(css("#map"), 700.0, 400.0)
+  tab.finger_move(css("#map"), 650.0, 400.0)
+  tab.finger_up()
+  tab.press("delete")
+  expect saved(tab).village.find_place(islet) is none
+
+  tab.click(css("#trial-as_drawn"))
+  tab.click(css(".trip"))
+  tab.press("delete")
+  expect saved(tab).trips == []
+}
+
+test "the keys still edit text in the side panel" {
+  tab = open_small()
+  tab.click(role(:button, "Mill"))
+  tab.type("Name", "Mills")
+  tab.press("backspace")
+  expect tab.value("Name") == "Mill"
+}
+
+test "whichever place is removed, and if Redo removes it again, the page counts just what's gone" {
+  set_time_limit(120s)
+  for place in example.san_isidro().village.places {
+    tab = open_drill(example.san_isidro())
+    before = inventory(tab)
+    tab.press_in(role(:button, place.name), "enter")
+    tab.press("delete")
+    [_, families, routes, trips, _] =
+      List.filled_by(5, i => before[i] - inventory(tab)[i]) else panic("there are five counts")
+    words = "Removed {place.name}, with {families.with_noun("family", "families")}, {routes.with_noun("route")} and {trips.with_noun("trip")}. Undo brings them back."
+    expect notices(tab).filter(it => it.starts_with("Removed")) == [words]
+
+    wait(10s)
+    tab.press("ctrl+z")
+    expect notices(tab) == [] and saved(tab) == example.san_isidro()
+    tab.press("ctrl+shift+z")
+    expect notices(tab) == [words]
     tab.close()
   }
 }
