@@ -143,6 +143,8 @@ Where it's silent, the rules are as follows.
   waiting shelter, and was going to one, goes to the nearest ordinary one. A new trip goes
   to a neighborhood whose families all start in shelters only if the vehicle can serve no other.
 - **A trip's block** shows at least three letters of its pick-up's name, or none.
+- **Delete and Backspace** remove what's selected. After a click or a Tab into the side panel, they
+  only edit text, until the map, its tools or the timeline is next pressed or gets the focus.
 - **A swipe that scrolls the page** leaves the drill and the playhead as they were, and adds no step
   to Undo, whichever slider it starts on. A tap or a sideways drag sets the slider.
 - **An entry that's still being typed** may be lost on a reload.

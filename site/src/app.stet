@@ -1,3 +1,4 @@
+import browser
 import widgets/dialog { ConfirmDialog }
 import widgets/toasts { ToastList }
 import widgets/tooltips { Tooltips }
@@ -6,6 +7,7 @@ import ./inspector/inspector { Inspector }
 import ./map/map { VillageMap }
 import ./report/report { Report }
 import ./report/trials { Trials }
+import ./state/attention
 import ./state/commands
 import ./state/document
 import ./state/files
@@ -17,7 +19,7 @@ view Page() {
     <Header/>
     <VillageMap/>
     <Timeline/>
-    <aside>
+    <aside on.mount={attention.watch(element, :side_panel)}>
       <StorageTrouble/>
       <Trials/>
       if selection.subject is some(subject) {

@@ -15,7 +15,9 @@ pub view Help(on.close) {
     </div>
     <h3>"Keys"</h3>
     <shortcuts.Sheet commands={commands.all}/>
-    <p class="muted">"The arrow keys move the place, trip or keyframe that has the focus."</p>
+    <p class="muted">
+      "The arrow keys move the place, trip or keyframe that has the focus. Once you're in the side panel, Delete removes nothing until you go back to the map or the timeline."
+    </p>
   </Dialog>
 }
 

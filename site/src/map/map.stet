@@ -1,5 +1,7 @@
+import browser
 import extra/zoomable { Zoomable }
 import ../rules/geometry { map_height, map_width, units_per_km }
+import ../state/attention
 import ../state/document
 import ../state/gestures { on_map }
 import ../state/results
@@ -13,7 +15,7 @@ import ./typhoon { Typhoon }
 import ./vehicles { Vehicles }
 
 pub view VillageMap() {
-  <section class="map" aria-label="Map">
+  <section class="map" aria-label="Map" on.mount={attention.watch(element, :map)}>
     <Toolbar/>
     <div class="sea">
       <Zoomable label="Map of the village" fills most={4.0}><Picture/></Zoomable>

@@ -1,5 +1,6 @@
 // The keyboard's shortcuts.
 import widgets/shortcuts { Command }
+import ./attention
 import ./document
 import ./gestures
 import ./playback
@@ -38,7 +39,7 @@ pub fn press(event: KeyEvent) {
     :forward => playback.seek(playback.minute + 5)
     :undo => document.step_back()
     :redo => document.step_forward()
-    :remove => selection.remove()
+    :remove => if attention.area != :side_panel { selection.remove() }
     :escape => {
       document.drop_preview()
       if sketching.tool == :select { selection.clear() } else { sketching.choose(:select) }

@@ -1,8 +1,10 @@
 // The clock, and the tracks under it.
+import browser
 import icons { Icon }
 import ../range { Range }
 import ../rules/clock
 import ../rules/village { Vehicle }
+import ../state/attention
 import ../state/entries
 import ../state/playback
 import ./deadline_track { DeadlineTrack }
@@ -11,7 +13,7 @@ import ./storm_track { StormTrack }
 import ./trip_tracks { TripTrack }
 
 pub view Timeline() {
-  <section class="timeline" aria-label="Timeline">
+  <section class="timeline" aria-label="Timeline" on.mount={attention.watch(element, :timeline)}>
     <Transport/>
     <Ruler/>
     <StormTrack/>
