@@ -145,6 +145,9 @@ Where it's silent, the rules are as follows.
 - **A trip's block** shows at least three letters of its pick-up's name, or none.
 - **Delete and Backspace** remove what's selected. After a click or a Tab into the side panel, they
   only edit text, until the map, its tools or the timeline is next pressed or gets the focus.
+- **When a place is removed,** by a key, its button or Redo, the page says which, how many families,
+  routes and trips went with it, and that Undo brings them back. It doesn't when Undo takes back a
+  place that was just added, or when the whole drill is replaced.
 - **A swipe that scrolls the page** leaves the drill and the playhead as they were, and adds no step
   to Undo, whichever slider it starts on. A tap or a sideways drag sets the slider.
 - **An entry that's still being typed** may be lost on a reload.
@@ -233,7 +236,7 @@ detours, which times are marked, and all that the page draws or puts into words.
 - **Page tests** read back the figures, lists and positions for small villages that were worked out
   by hand, both as the storm is drawn and under a worse one. They also try interrupted drags, bad
   entries, damaged files, a full store, two tabs, sketching by keyboard and a phone's screen, with
-  scrolls that start on each slider.
+  scrolls that start on each slider. They press Delete at every stop of Tab in the side panel.
 
 ## The code
 

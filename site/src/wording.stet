@@ -1,6 +1,7 @@
 // The sentences that describe a drill's results.
 import ./rules/clock { time_of_day }
 import ./rules/departure { Departure, LastDeparture }
+import ./rules/drill { Drill }
 import ./rules/geometry { units_per_km }
 import ./rules/journey { Journey, Trip }
 import ./rules/leg { Leg }
@@ -69,6 +70,16 @@ pub fn sent_home(village: Village, shelter: Int) -> Text? {
   count = village.already_sheltered().count(family => family.starts_in == shelter)
   if count == 0 { return none }
   "{count.with_noun("family starts", "families start")} at home again, and not in {village.place(shelter).name}. Undo puts everything back."
+}
+
+// What to say of each place that an edit has removed.
+pub fn removed_places(before: Drill, after: Drill) -> List<Text> {
+  before.village.places.filter(it => after.village.find_place(it.id) is none).map(place => {
+    families = place.families().size.with_noun("family", "families")
+    routes = before.village.routes.count(it => it.touches(place.id)).with_noun("route")
+    trips = before.trips.count(it => it.home == place.id or it.shelter == place.id).with_noun("trip")
+    "Removed {place.name}, with {families}, {routes} and {trips}. Undo brings them back."
+  })
 }
 
 // What to say of each vehicle to which an edit has given another base, or its first.

@@ -53,9 +53,12 @@ pub fn keep_preview() {
   changed = replace(edit @draft, none) else return
   before = copy @store.value
   if not save_as_step(changed) { return }
-  for words in wording.new_bases(before.village, changed.village) {
-    toasts.show(words, kind: :warning)
-  }
+  warn(wording.removed_places(before, changed))
+  warn(wording.new_bases(before.village, changed.village))
+}
+
+fn warn(notices: [Text]) {
+  for words in notices { toasts.show(words, kind: :warning) }
 }
 
 // Another drill's places have nothing to do with this one's, so there's nothing to say of them.
@@ -74,8 +77,12 @@ pub fn step_back() {
 
 pub fn step_forward() {
   drop_preview()
-  var version = copy @store.value
-  if @history.redo(edit version) { _ = save(version) }
+  before = copy @store.value
+  var version = copy before
+  if not (@history.redo(edit version) and save(version)) { return }
+
+  // The step may instead be one that replaced the whole drill.
+  if before.has_one_more_place_than(version) { warn(wording.removed_places(before, version)) }
 }
 
 fn save_as_step(next: Drill) -> Bool {

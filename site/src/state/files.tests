@@ -1,6 +1,6 @@
 import test_tabs { BrowserTab, css, open_blank_tab, open_tab, wait }
 import ../helpers {
-  enter, islanders_only, open_drill, open_small, saved, scrub, site, start_all_in,
+  enter, islanders_only, notices, open_drill, open_small, saved, scrub, site, start_all_in,
   unplanned_example,
 }
 import ../rules/drill { small_drill }
@@ -89,6 +89,10 @@ test "starting over asks first, and can be undone" {
 
   tab.click("Undo")
   expect saved(tab) == small_drill()
+
+  // The places weren't removed one by one, so they aren't listed.
+  tab.click("Redo")
+  expect tab.count(css(".place")) == 0 and notices(tab) == []
 }
 
 test "a saved drill that's damaged gives way to the example, and the page says so" {
