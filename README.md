@@ -157,8 +157,8 @@ Where it's silent, the rules are as follows.
 These are claims in site/src/rules, which `stet prove` proves for every input. They hold for the
 drill's own village and trips, under each of the four storms (outlook.stet).
 
-They all take the wind and the travel times as given. Working those out is only tested, and that
-includes making the storm earlier or wider.
+They all take the page's wind and travel times as given. Working those out is only tested, and that
+includes the wind's limit of 1 km/h, and making the storm earlier or wider.
 
 - **Closing** (weather.stet, network.stet). A route is open only while its wind is under its limit,
   and doesn't close before the wind has reached that. No vehicle moves along a closed route, even on
@@ -210,8 +210,9 @@ a change or by sending families home, is only tested. So is that the page never 
 
 ## What's only tested
 
-Besides what's named above, that's the suggested plans, editing, undo, saving, which trips are
-detours, which times are marked, and all that the page draws or puts into words.
+Besides what's named above, that's the suggested plans, editing, undo, saving, which trips the
+briefing lists as detours or as failing, which times are marked, and all that the page draws or puts
+into words.
 
 - **Against a plain model.** In 1,100 random villages with many ways between places (samples.tests),
   650 of them with waiting shelters and 300 in which families may start in shelters, each trip's

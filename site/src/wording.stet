@@ -77,7 +77,8 @@ pub fn removed_places(before: Drill, after: Drill) -> List<Text> {
   before.village.places.filter(it => after.village.find_place(it.id) is none).map(place => {
     families = place.families().size.with_noun("family", "families")
     routes = before.village.routes.count(it => it.touches(place.id)).with_noun("route")
-    trips = before.trips.count(it => it.home == place.id or it.shelter == place.id).with_noun("trip")
+    trips =
+      before.trips.count(it => it.home == place.id or it.shelter == place.id).with_noun("trip")
     "Removed {place.name}, with {families}, {routes} and {trips}. Undo brings them back."
   })
 }

@@ -90,7 +90,8 @@ pub fn Drill.remove_place(edit self, id: Int) {
 
 // Whether the other drill is just this one with a place removed.
 pub fn Drill.has_one_more_place_than(self, other: Drill) -> Bool {
-  place = @village.places.first_where(it => other.village.find_place(it.id) is none) else return false
+  place =
+    @village.places.first_where(it => other.village.find_place(it.id) is none) else return false
   var without = copy self
   without.remove_place(place.id)
   without == other

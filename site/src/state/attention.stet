@@ -7,7 +7,7 @@ pub type Area = map | timeline | side_panel
 // The last one to be pressed or tabbed into.
 pub var area = Area.map
 
-// It listens on the way down, since the map's and the timeline's handles stop a press from bubbling.
+// It listens on the way down, since whatever can be dragged stops a press from bubbling.
 pub fn watch(element: HTMLElement, entered: Area) {
   element.on_pointerdown(_ => @area = entered, capture: true)
   element.on_focusin(_ => @area = entered)
