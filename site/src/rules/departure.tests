@@ -128,9 +128,9 @@ test "a neighborhood that can just be saved, with no minute to spare, isn't cut 
 }
 
 test "a vehicle has to come early and wait if its way in closes before the way out" {
-  over_the_bridge = storm_of([keyframe(228, 300, 187, 40, 168), keyframe(0, 300, 479, 478, 59)])
+  over_the_bridge = storm_of([keyframe(0, 300, 300, peak: 33), keyframe(107, 300, 300, peak: 140)])
 
-  // The bridge closes at minute 106, and takes 20 minutes to cross.
+  // The bridge gets half the eye's wind, so it closes at minute 106. It takes 20 minutes to cross.
   expect last_from(small_village(), over_the_bridge, shore)
     is :by(Departure { leg: Leg { comes_by: some(86), .. }, .. })
   expect last_from(small_village(), easterly(), islet)
