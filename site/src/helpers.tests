@@ -28,6 +28,11 @@ pub fn saved(tab: BrowserTab) -> Drill {
   drill.from_text(tab.stored(:local, "drill") else "") else panic("no drill is saved")
 }
 
+// The page doesn't hear of it until it next tries to save.
+pub fn save_in_another_tab(tab: BrowserTab, other: Drill) {
+  tab.store(:local, "drill", json.encode(other), is_heard: false)
+}
+
 // The toasts that are showing, oldest first.
 pub fn notices(tab: BrowserTab) -> List<Text> {
   newest_first = tab.texts(css("[aria-label=Notifications] [data-kind]"))
@@ -38,6 +43,12 @@ pub fn draw(tab: BrowserTab, tool: Str, from: Str, to: Str) {
   tab.press_in("{tool} tool", "enter")
   for place in [from, to] { tab.press_in(role(:button, place), "enter") }
   tab.press_in("Select tool", "enter")
+}
+
+// Sets "Starts in" for some of a neighborhood's families.
+pub fn choose_start(tab: BrowserTab, home: Str, families: [Str], shelter: Str) {
+  tab.click(role(:button, home))
+  for family in families { tab.type("{family} starts in", shelter) }
 }
 
 // How many people each of the four storms strands.

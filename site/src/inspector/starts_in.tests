@@ -1,17 +1,12 @@
 // A family can start the drill in an ordinary shelter.
 import random
 import test_tabs { BrowserTab, css, open_tab, role }
-import ../helpers { enter, open_drill, open_small, saved, scrub, site, stranded }
+import ../helpers { choose_start, enter, open_drill, open_small, saved, scrub, site, stranded }
 import ../rules/drill { Drill }
 import ../rules/example
 import ../rules/village { Vehicle }
 
 with test_tabs
-
-fn choose(tab: BrowserTab, home: Str, families: [Str], shelter: Str) {
-  tab.click(role(:button, home))
-  for family in families { tab.type("{family} starts in", shelter) }
-}
 
 fn roll_call_at_ten(tab: BrowserTab) -> List<Text> {
   scrub(tab, 0)
@@ -28,7 +23,7 @@ fn departure(tab: BrowserTab, home: Str) -> Text {
 
 test "a family that starts in a shelter is counted there, and the boat passes it over" {
   tab = open_tab("/")
-  choose(tab, "Isla Puti", ["Alon"], "Hill School")
+  choose_start(tab, "Isla Puti", ["Alon"], "Hill School")
   expect tab.texts(css("h3")) == ["6 families, 27 people"]
   expect roll_call_at_ten(tab) == ["107 at home", "0 aboard", "7 in shelter"]
   expect on_the_map(tab, "Isla Puti", ".count") == ["20"]
@@ -37,7 +32,7 @@ test "a family that starts in a shelter is counted there, and the boat passes it
   tab.click("Boat 1 from Isla Puti to Chapel at 12:10")
   expect tab.texts(css("#story li")).last() == "Aboard: Cruz (2)."
 
-  choose(tab, "Isla Puti", ["Alon"], "Home")
+  choose_start(tab, "Isla Puti", ["Alon"], "Home")
   expect stranded(tab) == [0, 19, 19, 34] and saved(tab) == example.san_isidro()
   tab.click("Undo")
   expect stranded(tab) == [0, 12, 12, 27] and tab.value("Alon starts in") == "{site("Hill School")}"
@@ -46,21 +41,21 @@ test "a family that starts in a shelter is counted there, and the boat passes it
 test "the shelter's panel and the briefing give those who start in a shelter apart from the rest" {
   (section, rows) = ("Already in shelter", css("section[aria-label='Already in shelter'] tr"))
   tab = open_tab("/")
-  choose(tab, "Isla Puti", ["Alon"], "Hill School")
+  choose_start(tab, "Isla Puti", ["Alon"], "Hill School")
   tab.click(role(:button, "Hill School"))
   expect tab.texts(css("#intake")) == ["7 people start here. The plan brings 54 people here."]
   tab.click(role(:button, "Chapel"))
   expect tab.texts(css("#intake")) == ["The plan brings 53 people here."]
 
-  choose(tab, "Baybay", ["Lim"], "Chapel")
+  choose_start(tab, "Baybay", ["Lim"], "Chapel")
   tab.click("Briefing")
   expect tab.texts(css(".briefing h3")).has(section)
   expect tab.texts(rows)
     == ["Family People Neighborhood Shelter", "Lim 3 Baybay Chapel", "Alon 7 Isla Puti Hill School"]
   tab.click("Close")
 
-  choose(tab, "Baybay", ["Lim"], "Home")
-  choose(tab, "Isla Puti", ["Alon"], "Home")
+  choose_start(tab, "Baybay", ["Lim"], "Home")
+  choose_start(tab, "Isla Puti", ["Alon"], "Home")
   tab.click("Briefing")
   expect not tab.texts(css(".briefing h3")).has(section) and tab.count(rows) == 0
 }
@@ -75,7 +70,7 @@ test "a neighborhood whose families all start in shelters has a time, but no tag
   tab = open_tab("/")
   scrub(tab, 0)
   expect on_the_map(tab, "Bukid", ".deadline") == ["Leave by 17:17"]
-  choose(tab, "Bukid", ["Magsino", "Flores", "Castro"], "Hill School")
+  choose_start(tab, "Bukid", ["Magsino", "Flores", "Castro"], "Hill School")
   expect stranded(tab) == [0, 19, 19, 19]
   expect on_the_map(tab, "Bukid", ".count") == ["0"] and on_the_map(tab, "Bukid", ".deadline") == []
 
@@ -111,7 +106,7 @@ test "a family that starts in a shelter needs no route" {
   tab = open_drill(drill)
   expect departure(tab, "Isla Gamay").starts_with("Isla Gamay No route ")
   expect stranded(tab)[0] == 18
-  choose(tab, "Isla Gamay", ["Santos"], "Hill School")
+  choose_start(tab, "Isla Gamay", ["Santos"], "Hill School")
   tab.click("Done")
   expect stranded(tab)[0] == 12
   expect tab.texts(css("#stranded small")) == ["Abrenica (5), Gomez (3), Yap (4)"]
@@ -120,7 +115,7 @@ test "a family that starts in a shelter needs no route" {
 test "families start at home again if their shelter is ticked or removed, and one Undo restores it" {
   for step in ["Only for waiting", "Remove Chapel"] {
     tab = open_drill(example.san_isidro())
-    choose(tab, "Isla Puti", ["Alon", "Cruz"], "Chapel")
+    choose_start(tab, "Isla Puti", ["Alon", "Cruz"], "Chapel")
     before = saved(tab)
     expect stranded(tab) == [0, 10, 10, 25]
     expect tab.texts(css(".families li:first-child option")) == ["Home", "Hill School", "Chapel"]
@@ -145,8 +140,8 @@ test "families start at home again if their shelter is ticked or removed, and on
 
 test "only those who started in that shelter are said to start at home again" {
   tab = open_small()
-  choose(tab, "Shore", ["Abad"], "School")
-  choose(tab, "Islet", ["Diaz"], "Chapel")
+  choose_start(tab, "Shore", ["Abad"], "School")
+  choose_start(tab, "Islet", ["Diaz"], "Chapel")
   tab.press_in(role(:button, "Shore"), "enter")
   tab.press("delete")
   tab.click(role(:button, "School"))
@@ -198,12 +193,12 @@ test "no run of choices, sizes, ticks and undos overfills a shelter, or spoils w
 test "a change that would start more people in a shelter than it holds is refused" {
   refusal = "so this change wasn't made."
   tab = open_small()
-  choose(tab, "Shore", ["Abad", "Bato"], "Chapel")
+  choose_start(tab, "Shore", ["Abad", "Bato"], "Chapel")
   expect tab.is_visible("That would start 11 people in Chapel, with room for only 10, {refusal}")
   expect tab.value("Bato starts in") == ""
 
   // Filling it exactly is allowed.
-  choose(tab, "Islet", ["Diaz"], "Chapel")
+  choose_start(tab, "Islet", ["Diaz"], "Chapel")
   full = saved(tab)
   enter(tab, "People in Diaz", "6")
   expect tab.is_visible("That would start 12 people in Chapel, with room for only 10, {refusal}")
@@ -226,7 +221,7 @@ test "the choice fits a phone, even with a long name for a shelter" {
   drill.village.place(site("Chapel")).name = long_name
   tab = open_drill(drill)
   tab.resize(340, 800)
-  choose(tab, "Isla Puti", ["Alon"], long_name)
+  choose_start(tab, "Isla Puti", ["Alon"], long_name)
   box = tab.bounding_box("Alon starts in")
   expect not tab.overflows_horizontally(css("html")) and box.width > 120.0
   expect box.x + box.width <= 340.0

@@ -1,6 +1,5 @@
-import json
 import test_tabs { BrowserTab, css, open_tab, wait }
-import ../helpers { draw, notices, open_drill, open_small, saved, site }
+import ../helpers { draw, notices, open_drill, open_small, save_in_another_tab, saved, site }
 import ../rules/drill { Drill }
 import ../rules/geometry { Spot }
 
@@ -69,7 +68,7 @@ test "the page gives a vehicle's first base, but not one that Undo, Redo or anot
 test "it says nothing of a base if another tab's change stops the edit" {
   tab = open_small()
   tab.press_in("Mill–School bridge", "enter")
-  tab.store(:local, "drill", json.encode(Drill { ..saved(tab), title: "Other" }), is_heard: false)
+  save_in_another_tab(tab, Drill { ..saved(tab), title: "Other" })
   tab.click("Remove this bridge")
   expect notices(tab) == ["Another tab has just changed the drill, so this change wasn't made."]
 }

@@ -1,5 +1,5 @@
 import test_tabs { css, open_tab, role }
-import ../helpers { open_drill, open_small, scrub, unplanned_example }
+import ../helpers { open_drill, open_small, scrub, site, unplanned_example }
 import ../rules/drill { small_drill }
 import ../rules/journey { trip }
 import ../rules/village { chapel, islet, ring_village, school, shore }
@@ -108,6 +108,15 @@ test "the map counts down to a neighborhood's last departure" {
   })
 
   expect tags == ["Leave by 11:09", "24 min left", "Leave now", "Too late"]
+}
+
+test "the countdown begins half an hour before" {
+  tab = open_tab("/")
+  tag = css("#place-{site("Isla Puti")} .deadline")
+  scrub(tab, 155)
+  expect tab.texts(tag) == ["Leave by 13:06"]
+  scrub(tab, 156)
+  expect tab.texts(tag) == ["30 min left"]
 }
 
 test "a flag takes the playhead to its minute" {

@@ -1,7 +1,6 @@
-import json
 import random { Rng }
 import test_tabs { BrowserTab, css, open_blank_tab, role, wait }
-import ../helpers { draw, notices, open_small, saved }
+import ../helpers { draw, notices, open_small, save_in_another_tab, saved }
 import ../rules/village { RouteKind, Vehicle, shore }
 
 with test_tabs
@@ -13,7 +12,7 @@ test "no edit, undo or redo erases work from another tab that this one hasn't he
 
     var other = saved(tab)
     other.add_family(shore, "Faro", 2)
-    tab.store(:local, "drill", json.encode(other), is_heard: false)
+    save_in_another_tab(tab, other)
     tab.click(button)
     expect saved(tab) == other
 

@@ -75,6 +75,18 @@ test "a file that isn't a drill changes nothing" {
   expect saved(tab) == small_drill()
 }
 
+test "a file of 1,000,000 bytes opens, and a larger one doesn't" {
+  padded = Drill { ..example.san_isidro(), title: "Padded drill" }
+  text = json.encode(padded)
+  tab = open_drill(example.san_isidro())
+  choose_file(tab, text + " ".repeat(1_000_001 - text.size))
+  expect notices(tab) == ["That file isn't a drill that this page can read."]
+  expect saved(tab) == example.san_isidro()
+
+  choose_file(tab, text + " ".repeat(1_000_000 - text.size))
+  expect saved(tab) == padded
+}
+
 test "starting over asks first, and can be undone" {
   tab = open_small()
   tab.click(css("#file-menu"))

@@ -1,0 +1,62 @@
+// What the page says after an edit, of all that the edit changed.
+import test_tabs { BrowserTab, css, role, wait }
+import ../helpers { choose_start, notices, open_drill, save_in_another_tab, saved }
+import ../rules/drill { Drill }
+import ../rules/example
+
+with test_tabs
+
+test "removing a shelter tells all that it changed, and Redo tells only of the removal" {
+  tab = open_drill(example.san_isidro())
+  choose_start(tab, "Isla Puti", ["Alon", "Cruz"], "Chapel")
+  tab.click(role(:button, "Chapel"))
+  tab.click("Remove Chapel")
+  removal = "Removed Chapel, with 0 families, 4 routes and 6 trips. Undo brings them back."
+  expect notices(tab) == [
+    removal,
+    "Truck has no route from Chapel any more, so it now starts from Baybay.",
+    "Boat 1 has no route from Chapel any more, so it now starts from Isla Puti.",
+    "Boat 2 has no route from Chapel any more, so it now starts from Isla Puti.",
+    "2 families start at home again, and not in Chapel. Undo puts everything back.",
+  ]
+
+  // Toasts stay for as long as the pointer is on them.
+  tab.hover(css("h1"))
+  wait(10s)
+  tab.click("Undo")
+  expect notices(tab) == []
+  tab.click("Redo")
+  expect notices(tab) == [removal]
+}
+
+// Alon starts in Hill School, and the truck has a pick-up that goes there from the Chapel.
+fn open_at_a_busy_school() -> BrowserTab {
+  tab = open_drill(example.san_isidro())
+  choose_start(tab, "Isla Puti", ["Alon"], "Hill School")
+  tab.click(role(:button, "Chapel"))
+  for step in ["Only for waiting", "Add a trip for Truck"] { tab.click(step) }
+  expect tab.is_visible("Truck from Chapel to Hill School at 14:15")
+  tab.click(role(:button, "Hill School"))
+  tab
+}
+
+test "a tick tells of the families that it sends home, and then of the trips that it removes" {
+  tab = open_at_a_busy_school()
+  tab.click("Only for waiting")
+  expect notices(tab) == [
+    "1 family starts at home again, and not in Hill School. Undo puts everything back.",
+    "Removed 1 trip to Hill School from another waiting shelter. Undo puts everything back.",
+  ]
+}
+
+const stopped = "Another tab has just changed the drill, so this change wasn't made."
+
+test "a tick or a removal that another tab's change stops says only that" {
+  for step in ["Only for waiting", "Remove Hill School"] {
+    tab = open_at_a_busy_school()
+    save_in_another_tab(tab, Drill { ..saved(tab), title: "Other" })
+    tab.click(step)
+    expect notices(tab) == [stopped]
+    tab.close()
+  }
+}
