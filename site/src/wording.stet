@@ -1,13 +1,13 @@
 // The sentences that describe a drill's results.
 import ./rules/clock { time_of_day }
-import ./rules/departure { Departure, LastDeparture }
+import ./rules/departure { Departure, LastDeparture, Origin }
 import ./rules/drill { Drill }
 import ./rules/geometry { units_per_km }
 import ./rules/journey { Journey, Trip }
 import ./rules/leg { Leg }
 import ./rules/rehearsal { Plight }
 import ./rules/travel { Halt, Link }
-import ./rules/village { Family, Place, Vehicle, Village, people_in, people_starting_in }
+import ./rules/village { Family, Place, Vehicle, Village, people_starting_in }
 
 pub fn last_load_caution(village: Village) -> Text {
   caution = "For the last load, and only if its vehicle is free then. If it takes several loads, or another neighborhood needs that vehicle, start sooner."
@@ -106,7 +106,7 @@ pub fn verdict(stranded: Int, population: Int) -> Text {
 
 // A last departure in a word or two.
 pub fn deadline(last: LastDeparture) -> Text {
-  match last {
+  match last.timing {
     :by(found) => time_of_day(found.leg.minute)
     :cut_off(_) => "Cut off"
     :no_room(_) => "No room"
@@ -114,13 +114,12 @@ pub fn deadline(last: LastDeparture) -> Text {
   }
 }
 
-pub fn deadline_detail(village: Village, home: Place, last: LastDeparture) -> Text {
-  match last {
-    :by(found) if warning(village, home, last) is some(words) =>
-      "{last_trips(village, found)} {words}"
+pub fn deadline_detail(village: Village, last: LastDeparture) -> Text {
+  match last.timing {
+    :by(found) if warning(village, last) is some(words) => "{last_trips(village, found)} {words}"
     :by(found) => last_trips(village, found)
-    :cut_off(needed) => "No vehicle can bring {family_of(needed)} to {a_shelter(village)} with room in time.{hope(home, needed)}"
-    :no_room(needed) => "There's no room for {family_of(needed)}, aboard or in a shelter in reach.{hope(home, needed)}"
+    :cut_off(needed) => "No vehicle can bring {family_of(needed)} to {a_shelter(village)} with room in time.{hope(last.origin, needed)}"
+    :no_room(needed) => "There's no room for {family_of(needed)}, aboard or in a shelter in reach.{hope(last.origin, needed)}"
     :no_route => "No vehicle can get from here to {a_shelter(village)}."
   }
 }
@@ -160,25 +159,21 @@ fn way_in(village: Village, links: [Link]) -> Text {
   "Its way in from {village.place(links[0].from).name} is{places}{choice_of_routes(village, links)}."
 }
 
-// Whom a time leaves out. It has room for any one family that can travel, which may not be
-// everyone.
-pub fn warning(village: Village, home: Place, last: LastDeparture) -> Text? {
-  :by(found) = last else return none
-  seats = found.course.seats(village)
-  too_large = home.families().filter(family => family.size > seats)
-
+// Whom a time leaves out, if anyone.
+pub fn warning(village: Village, last: LastDeparture) -> Text? {
+  :by(found) = last.timing else return none
   var sentences = List<Text>()
-  if found.room < home.population() - people_in(too_large) {
+  if last.is_short_of_room() {
     sentences.push("{found.course.shelter.name} has room for only {people(found.room)} from here.")
   }
 
-  if not too_large.is_empty() {
-    may_change = not village.waiting_shelters().is_empty() and not village.is_for_waiting(home.id)
+  if not last.too_large.is_empty() {
+    may_change = not village.waiting_shelters().is_empty() and not last.origin.is_for_waiting
     sentences.push(
       if may_change {
-        "No way from here has enough seats throughout for {family_list(too_large)}."
+        "No way from here has enough seats throughout for {family_list(last.too_large)}."
       } else {
-        "No vehicle here can take {family_list(too_large)}."
+        "No vehicle here can take {family_list(last.too_large)}."
       }
     )
   }
@@ -190,8 +185,8 @@ fn family_of(size: Int) -> Text {
   if size == 1 { "anyone" } else { "a family of {size}" }
 }
 
-fn hope(home: Place, needed: Int) -> Str {
-  if home.families().any(it => it.size < needed) {
+fn hope(home: Origin, needed: Int) -> Str {
+  if home.families.any(it => it.size < needed) {
     " Smaller families may still get out."
   } else {
     ""

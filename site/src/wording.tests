@@ -10,15 +10,15 @@ test "where there's no departure, the words rule out only families that no trip 
     drill = sample_drill(seed)
     under = outlook.outlooks(drill)[0]
     for home in homes_of(drill.village, under.rehearsal) {
-      last = under.departure_of(home.id)
-      if last is :by(_) or drill.village.is_for_waiting(home.id) { continue }
+      last = outlook.listed(under, home.id)
+      if last.timing is :by(_) or drill.village.is_for_waiting(home.id) { continue }
       saved = under.rehearsal.at_end.households.filter(
         it => home.families().has(it.family) and it.is_sheltered()
       )
       largest_saved = saved.map(it => Int(it.family.size)).max() else continue
       partly_saved += 1
 
-      words = deadline_detail(drill.village, home, last)
+      words = deadline_detail(drill.village, last)
       expect words.ends_with("Smaller families may still get out.")
       expect home.families().any(family => {
         family.size > largest_saved and words.contains("a family of {family.size}")
@@ -36,9 +36,9 @@ test "a departure's vehicle and shelter can take everyone, or else its words say
     drill = sample_drill(seed)
     outlooks = outlook.outlooks(drill)
     for home in homes_of(drill.village, outlooks[0].rehearsal) {
-      last = outlooks[seed % outlooks.size].departure_of(home.id)
-      :by(found) = last else continue
-      words = deadline_detail(drill.village, home, last)
+      last = outlook.listed(outlooks[seed % outlooks.size], home.id)
+      :by(found) = last.timing else continue
+      words = deadline_detail(drill.village, last)
 
       last_leg = found.onward else found.leg
       var room: Int = drill.village.place(last_leg.shelter).capacity(), wanted = 0

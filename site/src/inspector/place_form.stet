@@ -1,4 +1,3 @@
-import ../rules/departure
 import ../rules/village { Place, people_starting_in }
 import ../state/document
 import ../state/planning
@@ -22,7 +21,7 @@ pub view PlaceForm(id: Int) {
     </label>
     match place.role {
       :neighborhood(families) => {
-        <LastWay home={departure.as_home(results.planned, place)}/>
+        <LastWay place={id}/>
         <Families home={id} families={families}/>
       }
       :shelter(capacity) | :waiting_shelter(capacity) => {
@@ -43,9 +42,7 @@ pub view PlaceForm(id: Int) {
           "Only for waiting"
         </label>
         <Intake shelter={place}/>
-        if place.is_for_waiting() {
-          <LastWay home={departure.as_home(results.planned, place)}/>
-        }
+        if place.is_for_waiting() { <LastWay place={id}/> }
       }
       :junction => <p class="muted">"Routes meet or bend here. Nobody waits at a junction."</p>
     }
@@ -70,16 +67,17 @@ view Intake(shelter: Place) {
   </p>
 }
 
-view LastWay(home: Place) {
-  last = results.shown.departure_of(home.id)
+view LastWay(place: Int) {
+  last = results.shown.departure_of(place) else return
+  has_time = last.timing is :by(_)
 
-  <div id="last-way" class="alert {if last is :by(_) { "primary" } else { "danger" }}">
+  <div id="last-way" class="alert {if has_time { "primary" } else { "danger" }}">
     <div>
-      if last is :by(_) {
+      if has_time {
         <p><strong>"The last load has to leave by {wording.deadline(last)}."</strong></p>
       }
-      <p>{wording.deadline_detail(document.village, home, last)}</p>
-      if last is :by(_) {
+      <p>{wording.deadline_detail(document.village, last)}</p>
+      if has_time {
         <small>{wording.last_load_caution(document.village)}</small>
       }
     </div>

@@ -18,15 +18,8 @@ live is_joining = sketching.tool.route is not none
 
 view PlaceMarker(place: Place) {
   live handle = Handle.place(place.id)
-  live warning = if has_tag(place) {
-    wording.warning(
-      document.village,
-      departure.as_home(results.planned, place),
-      results.shown.departure_of(place.id),
-    )
-  } else {
-    none
-  }
+  live tagged = if has_tag(place) { results.shown.departure_of(place.id) } else { none }
+  live warning = if @tagged is some(last) { wording.warning(document.village, last) } else { none }
 
   // A route starts at the press and can end at the release, so it can be dragged as well as
   // clicked.
@@ -71,7 +64,7 @@ view PlaceMarker(place: Place) {
           <text class="name minor" y="26">{place.name}</text>
         }
       }
-      if has_tag(place) { <Deadline home={place.id} warning={@warning}/> }
+      if @tagged is some(last) { <Deadline last={last} warning={@warning}/> }
     </g>
   </g>
 }
@@ -108,22 +101,22 @@ type Urgency = calm | soon | missed
 const countdown_minutes = 30
 
 fn countdown(last: LastDeparture, now: Int) -> (Urgency, Text) {
-  :by(found) = last else return (:missed, wording.deadline(last))
-  left = found.leg.minute - now
+  minute = last.minute() else return (:missed, wording.deadline(last))
+  left = minute - now
   if left < 0 { return (:missed, "Too late") }
   if left == 0 { return (:soon, "Leave now") }
   if left <= countdown_minutes { return (:soon, "{left} min left") }
   (:calm, "Leave by {wording.deadline(last)}")
 }
 
-view Deadline(home: Int, warning: Text?) {
-  (urgency, words) = countdown(results.shown.departure_of(home), playback.minute)
+view Deadline(last: LastDeparture, warning: Text?) {
+  (urgency, words) = countdown(last, playback.minute)
   mark_width = if warning is none { 0 } else { 20 }
 
   <g class="deadline {urgency.name}" data-tip={warning}>
     <rect x={-54 - mark_width / 2} y="44" width={108 + mark_width} height="22" rx="11"/>
     if warning is some(label) {
-      <g id="tag-mark-{home}" class="mark" role="img" aria-label={label}>
+      <g id="tag-mark-{last.origin.id}" class="mark" role="img" aria-label={label}>
         <Icon name={icons.triangle_alert} x="-58" y="46.5" width="16" height="16"/>
       </g>
     }

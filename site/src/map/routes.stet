@@ -19,12 +19,12 @@ fn condition_of(route: Route) -> Condition {
 
 live traced = routes_of(selection.subject)
 
-// The routes to pick out: a neighborhood's last way to shelter, or those that a trip uses.
+// The routes to pick out: those of a place's last departure, or those that a trip uses.
 fn routes_of(subject: Subject?) -> List<Int> {
   match subject {
     some(:route(id)) => [id]
-    some(:place(id)) if results.shown.departure_of(id) is :by(last) =>
-      last.legs().flat_map(it => it.way).map(it => it.route)
+    some(:place(id)) if results.shown.departure_of(id)?.timing is some(:by(found)) =>
+      found.legs().flat_map(it => it.way).map(it => it.route)
     some(:trip(id)) if results.shown.rehearsal.journey_of(id) is some(made) => {
       (made.fetching + made.carrying).map(it => it.link.route)
     }

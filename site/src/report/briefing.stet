@@ -91,7 +91,7 @@ view StrandedByStorm() {
 }
 
 view Errands() {
-  live rows = sheets.errands(document.village, results.outlooks[Int(Trial.as_drawn)])
+  live rows = sheets.errands(document.village, results.as_drawn)
   live columns = [
     plain_column("vehicle", "Vehicle"),
     plain_column("starts", "Starts"),
@@ -106,7 +106,7 @@ view Errands() {
   <section aria-label="Trips">
     <h3>"Trips, with the storm as drawn"</h3>
     <data_table.Table table={@table} label="Trips" empty="No trips are planned yet."/>
-    <TurningsBack outlook={results.outlooks[Int(Trial.as_drawn)]}/>
+    <TurningsBack outlook={results.as_drawn}/>
   </section>
 }
 
@@ -150,7 +150,7 @@ view FailuresUnder(outlook: Outlook) {
 
 view DetoursUnder(outlook: Outlook) {
   live storm = outlook.trial.label(document.current.worse)
-  live rows = sheets.detours(document.village, results.outlooks[Int(Trial.as_drawn)], outlook)
+  live rows = sheets.detours(document.village, results.as_drawn, outlook)
   live columns = [
     plain_column("vehicle", "Vehicle"),
     plain_column("starts", "Planned start"),

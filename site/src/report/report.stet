@@ -1,6 +1,6 @@
 // What the drill shows under the chosen storm: when each neighborhood has to leave, and who doesn't
 // reach a shelter.
-import ../rules/village { Place }
+import ../rules/departure { LastDeparture }
 import ../state/document
 import ../state/results
 import ../state/selection
@@ -10,7 +10,7 @@ import ./stranded { StrandedList }
 pub view Report() {
   <section id="departures">
     <h2>"Last moment to set out"</h2>
-    if results.homes_by_urgency.is_empty() {
+    if results.departures.is_empty() {
       <p class="muted">
         "Add a neighborhood and a shelter to the map, and join them with a route."
       </p>
@@ -18,7 +18,7 @@ pub view Report() {
       <small class="muted">{wording.last_load_caution(document.village)}</small>
     }
     <ol>
-      for home in results.homes_by_urgency { <DepartureRow home={home}/> }
+      for last in results.departures key last.origin.id { <DepartureRow last={last}/> }
     </ol>
   </section>
   if document.village.population() > 0 {
@@ -32,14 +32,12 @@ pub view Report() {
   </p>
 }
 
-view DepartureRow(home: Place) {
-  last = results.shown.departure_of(home.id)
-
+view DepartureRow(last: LastDeparture) {
   <li>
-    <button class="plain departure" on.click={selection.select(:place(home.id))}>
-      <strong>{home.name}</strong>
-      <b class.danger={last is not :by(_)}>{wording.deadline(last)}</b>
-      <small>{wording.deadline_detail(document.village, home, last)}</small>
+    <button class="plain departure" on.click={selection.select(:place(last.origin.id))}>
+      <strong>{last.origin.name}</strong>
+      <b class.danger={last.timing is not :by(_)}>{wording.deadline(last)}</b>
+      <small>{wording.deadline_detail(document.village, last)}</small>
     </button>
   </li>
 }

@@ -1,9 +1,8 @@
 // The rows of the briefing's tables, as the text that's printed.
 import fields
 import ../rules/clock { time_of_day }
-import ../rules/departure
 import ../rules/journey { Journey }
-import ../rules/outlook { Outlook }
+import ../rules/outlook { Outlook, as_drawn_in }
 import ../rules/village { Vehicle, Village, people_in }
 import ../wording
 
@@ -47,13 +46,14 @@ fn compare(id: Int, name: Str, note: Str, cells: [Text]) -> Comparison {
 }
 
 pub fn departures(village: Village, outlooks: [Outlook]) -> List<Comparison> {
-  outlooks[0].by_urgency(departure.origins(village, outlooks[0].rehearsal.at_end)).map(home => {
+  as_drawn_in(outlooks).departures_by_urgency().map(drawn => {
+    home = drawn.origin
     times = outlooks.map(it => {
-      last = it.departure_of(home.id)
-      "{wording.deadline(last)}\n{wording.deadline_detail(village, home, last)}"
+      last = it.departure_of(home.id) else panic("each storm has the same places")
+      "{wording.deadline(last)}\n{wording.deadline_detail(village, last)}"
     })
 
-    compare(home.id, home.name, "{home.population()}", times)
+    compare(home.id, home.name, "{people_in(home.families)}", times)
   })
 }
 
@@ -70,8 +70,8 @@ pub fn already_sheltered(village: Village) -> List<Sheltered> {
 }
 
 pub fn closings(village: Village, outlooks: [Outlook]) -> List<Comparison> {
-  in_order =
-    village.routes.sorted_by(route => outlooks[0].network.closing_of(route.id) else clock.length)
+  as_drawn = as_drawn_in(outlooks).network
+  in_order = village.routes.sorted_by(route => as_drawn.closing_of(route.id) else clock.length)
   in_order.map(route => {
     times = outlooks.map(
       it => it.network.closing_of(route.id).map(minute => time_of_day(minute)) else "Stays open"

@@ -12,7 +12,7 @@ fn printed_legs(village: Village, outlooks: [Outlook]) -> List<PrintedLeg> {
   for row in departures(village, outlooks) {
     home = row.id.to_int() else panic("a row's id is its place's")
     for i, cell in [row.as_drawn, row.earlier, row.wider, row.both] {
-      :by(found) = outlooks[i].departure_of(home) else continue
+      :by(found) = outlook.listed(outlooks[i], home).timing else continue
       parts = cell.split_text(" Then ")
       expect parts.size == found.legs().size
       for done, leg in found.legs() {

@@ -7,7 +7,7 @@ import ./leg { Leg, can_go, is_workable, last_leg, last_leg_to }
 import ./network { Network }
 import ./roll { Roll }
 import ./travel { is_quickest, time_taken }
-import ./village { Family, Place, Village, people_in }
+import ./village { Family, Name, Place, Village, people_in }
 
 pub data Departure {
   course: Course,
@@ -23,56 +23,112 @@ pub fn Departure.legs(self) -> List<Leg> {
 }
 
 // `needed` is the size of the family that a departure has to suit. Smaller ones may still get out.
-pub type LastDeparture =
+pub type Timing =
   | by(Departure)
   // The storm closes every way before a vehicle could come and go.
   | cut_off(needed: Int)
-  // Its vehicles are too small, or each shelter in reach is, or is filled by other neighborhoods.
+  // Its vehicles are too small, or each shelter in reach is, or is filled by others.
   | no_room(needed: Int)
   | no_route
 
-// The places that have a last departure. A neighborhood is given with just the families that start
-// at home. A waiting shelter is given as a neighborhood, as if those that the plan brings there
-// lived there.
-pub fn origins(village: Village, planned: Roll) -> List<Place> {
-  village.places
-    .filter(it => it.is_neighborhood() or it.is_for_waiting())
-    .map(place => as_home(planned, place))
+// A neighborhood with the families that start at home there, or a waiting shelter with those that
+// the plan brings there.
+pub data Origin { id: Int, name: Name, is_for_waiting: Bool, families: List<Family> }
+
+pub data LastDeparture {
+  origin: Origin,
+  // How many of its people can travel, and the families for which no way has enough seats.
+  travelers: Int,
+  too_large: List<Family>,
+  timing: Timing,
 }
 
-pub fn as_home(planned: Roll, place: Place) -> Place {
-  claim result == Place { ..place, role: result.role }
-  claim match place.role {
-    :neighborhood(families) => result.families() == families.filter(it => it.starts_in is none)
-    :waiting_shelter(_) => result.families()
-      == planned.households
-        .filter(it => it.stopover is some(came) and came.shelter == place.id)
-        .map(it => it.family)
-    else => result == place
-  }
-
-  if place.role is :neighborhood(families) {
-    return Place { ..place, role: :neighborhood(families.filter(it => it.starts_in is none)) }
-  }
-
-  if not place.is_for_waiting() { return place }
-  brought = planned.households.filter(it => it.stopover?.shelter == place.id)
-  Place { ..place, role: :neighborhood(brought.map(it => it.family)) }
+pub fn LastDeparture.minute(self) -> Int? {
+  if @timing is :by(found) { found.leg.minute } else { none }
 }
 
-// `planned` is where the plan leaves everyone, which says what room the shelters have left.
+// A time has room for any one family that can travel, which may not be all of them.
+pub fn LastDeparture.is_short_of_room(self) -> Bool {
+  @timing is :by(found) and found.room < @travelers
+}
+
+// `planned` is where the plan leaves everyone. It's none for a place that has no last departure.
+pub fn origin_at(planned: Roll, place: Place) -> Origin? {
+  claim (result is none) == (place.role is :shelter(_) | :junction)
+  claim if result is some(home) {
+    (home.id, home.name) == (place.id, place.name)
+      and home.is_for_waiting == (place.role is :waiting_shelter(_))
+      and home.families == match place.role {
+        :neighborhood(families) => families.filter(it => it.starts_in is none)
+        else => planned.households
+          .filter(it => it.stopover is some(came) and came.shelter == place.id)
+          .map(it => it.family)
+      }
+  }
+
+  families = match place.role {
+    :neighborhood(residents) => residents.filter(it => it.starts_in is none)
+    :waiting_shelter(_) =>
+      planned.households.filter(it => it.stopover?.shelter == place.id).map(it => it.family)
+    :shelter(_) | :junction => return none
+  }
+
+  Origin { id: place.id, name: place.name, is_for_waiting: place.is_for_waiting(), families }
+}
+
+// `planned` also says what room the shelters have left.
 pub fn last_departure(
   village: Village,
   network: Network,
   planned: Roll,
-  home: Place,
+  take home: Origin,
 ) -> LastDeparture {
-  claim is_last_departure(village, network, planned, home, result)
+  claim result.origin == home and is_last_departure(village, network, planned, result)
+
+  courses = courses_from(village, network, home.id)
+  most_seats = courses.map(it => it.seats(village)).max() else 0
+  prove every family in home.families {
+    (family.size <= most_seats) == can_travel(village, network, home.id, family)
+  }
+
+  travelers = people_in(home.families.filter(it => it.size <= most_seats))
+  too_large = home.families.filter(it => it.size > most_seats)
+  timing: Timing = if courses.is_empty() {
+    :no_route
+  } else {
+    needed = places_needed(home.families, most_seats)
+    timing_by(village, network, planned, home, courses, needed, travelers)
+  }
+
+  LastDeparture { origin: home, travelers, too_large, timing }
+}
+
+// A time is no use to a family that wouldn't fit, so it has to suit the largest that can travel.
+// If none can, no course has the seats even for the smallest.
+fn places_needed(families: [Family], most_seats: Int) -> Int {
+  sizes = families.map(family => Int(family.size))
+  sizes.filter(size => size <= most_seats).max() else sizes.min() else 1
+}
+
+fn timing_by(
+  village: Village,
+  network: Network,
+  planned: Roll,
+  home: Origin,
+  courses: [Course],
+  needed: Int,
+  travelers: Int,
+) -> Timing {
+  proved require courses.size > 0 and every course: Course {
+    courses.has(course) == is_possible(village, network, home.id, course)
+  }
+
+  proved require is_least_enough(village, network, home, needed)
+  proved require travelers == travelers_in(village, network, home)
+  claim is_latest(village, network, planned, home, result)
   claim gives_true_reason(village, network, planned, home, result)
   claim if result is :by(found) { is_preferred(village, network, planned, home, found) }
 
-  courses = courses_from(village, network, home.id)
-  needed = places_needed(village, network, home, courses) else return :no_route
   usable = courses.filter(it => largest_family(village, planned, home.id, it) >= needed)
   prove every course: Course {
     usable.has(course) == counts(village, network, planned, home, course)
@@ -82,12 +138,6 @@ pub fn last_departure(
   found = latest_of(village, network, planned, home.id, usable) else return :cut_off(needed)
 
   // One that's as late is better if its shelter has room for everyone who can travel.
-  travelers = people_in(home.families().filter(family => family.size <= needed))
-  prove every family in home.families() {
-    (family.size <= needed) == can_travel(village, network, home.id, family)
-  }
-
-  prove travelers == travelers_in(village, network, home)
   if found.room >= travelers { return :by(found) }
   roomy = usable.filter(it => room_for(home.id, it.shelter, planned) >= travelers)
   prove every course: Course {
@@ -96,21 +146,6 @@ pub fn last_departure(
 
   other = latest_of(village, network, planned, home.id, roomy) else return :by(found)
   :by(if other.leg.minute >= found.leg.minute { other } else { found })
-}
-
-// A time is no use to a family that wouldn't fit, so it has to suit the largest that can travel.
-// If none can, no course has the seats even for the smallest. It's none if there's no course.
-fn places_needed(village: Village, network: Network, home: Place, courses: [Course]) -> Int? {
-  proved require every course: Course {
-    courses.has(course) == is_possible(village, network, home.id, course)
-  }
-
-  claim (result is none) == courses.is_empty()
-  claim if result is some(needed) { is_least_enough(village, network, home, needed) }
-
-  most_seats = try courses.map(it => it.seats(village)).max()
-  sizes = home.families().map(family => Int(family.size))
-  sizes.filter(size => size <= most_seats).max() else sizes.min() else 1
 }
 
 // The most that a course's vehicles and shelters all hold. Its waiting shelter is taken to be
@@ -210,11 +245,29 @@ pub spec fn is_last_departure(
   village: Village,
   network: Network,
   planned: Roll,
-  home: Place,
   last: LastDeparture,
 ) -> Bool {
+  home = last.origin
+  is_latest(village, network, planned, home, last.timing)
+    and gives_true_reason(village, network, planned, home, last.timing)
+    and (if last.timing is :by(found) {
+      is_preferred(village, network, planned, home, found)
+    } else {
+      true
+    })
+    and last.travelers == travelers_in(village, network, home)
+    and last.too_large == home.families.filter(it => not can_travel(village, network, home.id, it))
+}
+
+spec fn is_latest(
+  village: Village,
+  network: Network,
+  planned: Roll,
+  home: Origin,
+  timing: Timing,
+) -> Bool {
   // The time that's given works, with vehicles and shelters that are large enough.
-  is_real = if last is :by(found) {
+  is_real = if timing is :by(found) {
     works(village, network, planned, home.id, found)
       and counts(village, network, planned, home, found.course)
       and is_of_use(village, planned, home, found.course)
@@ -227,23 +280,23 @@ pub spec fn is_last_departure(
     every minute: Int {
       if counts(village, network, planned, home, course)
           and can_set_out(village, network, home.id, course, minute) {
-        last is :by(found) and minute <= found.leg.minute
+        timing is :by(found) and minute <= found.leg.minute
       }
     }
   }
 }
 
 // The storm is blamed only if there'd be a way and enough room on a calm day.
-pub spec fn gives_true_reason(
+spec fn gives_true_reason(
   village: Village,
   network: Network,
   planned: Roll,
-  home: Place,
-  last: LastDeparture,
+  home: Origin,
+  timing: Timing,
 ) -> Bool {
   has_way = any course: Course { is_possible(village, network, home.id, course) }
   has_room = any course: Course { counts(village, network, planned, home, course) }
-  match last {
+  match timing {
     :by(_) => has_way and has_room
     :cut_off(needed) => has_way and has_room and is_least_enough(village, network, home, needed)
     :no_room(needed) => has_way and not has_room and is_least_enough(village, network, home, needed)
@@ -253,11 +306,11 @@ pub spec fn gives_true_reason(
 
 // Among equally late departures, room for everyone who can travel comes first, and then not
 // changing.
-pub spec fn is_preferred(
+spec fn is_preferred(
   village: Village,
   network: Network,
   planned: Roll,
-  home: Place,
+  home: Origin,
   found: Departure,
 ) -> Bool {
   has_room = takes_all(village, network, planned, home, found.course)
@@ -351,14 +404,14 @@ spec fn takes_all(
   village: Village,
   network: Network,
   planned: Roll,
-  home: Place,
+  home: Origin,
   course: Course,
 ) -> Bool {
   places_left(planned, home.id, course.shelter) >= travelers_in(village, network, home)
 }
 
-spec fn travelers_in(village: Village, network: Network, home: Place) -> Int {
-  home.families().filter(it => can_travel(village, network, home.id, it)).sum(it => Int(it.size))
+spec fn travelers_in(village: Village, network: Network, home: Origin) -> Int {
+  home.families.filter(it => can_travel(village, network, home.id, it)).sum(it => Int(it.size))
 }
 
 // Some way has seats for it throughout, with a change or without.
@@ -369,9 +422,9 @@ spec fn can_travel(village: Village, network: Network, home: Int, family: Family
 }
 
 // If anyone lives there, some family would have room in each vehicle and each shelter.
-spec fn is_of_use(village: Village, planned: Roll, home: Place, course: Course) -> Bool {
-  home.families().is_empty()
-    or any family in home.families() { holds(village, planned, home.id, course, family.size) }
+spec fn is_of_use(village: Village, planned: Roll, home: Origin, course: Course) -> Bool {
+  home.families.is_empty()
+    or any family in home.families { holds(village, planned, home.id, course, family.size) }
 }
 
 spec fn holds(village: Village, planned: Roll, home: Int, course: Course, size: Int) -> Bool {
@@ -385,15 +438,15 @@ spec fn holds(village: Village, planned: Roll, home: Int, course: Course, size: 
 }
 
 // This many places would do for some family, and for each that can travel.
-spec fn is_enough(village: Village, network: Network, home: Place, places: Int) -> Bool {
+spec fn is_enough(village: Village, network: Network, home: Origin, places: Int) -> Bool {
   places >= 1
-    and (home.families().is_empty() or any family in home.families() { family.size <= places })
-    and every family in home.families() {
+    and (home.families.is_empty() or any family in home.families { family.size <= places })
+    and every family in home.families {
       family.size <= places or not can_travel(village, network, home.id, family)
     }
 }
 
-spec fn is_least_enough(village: Village, network: Network, home: Place, needed: Int) -> Bool {
+spec fn is_least_enough(village: Village, network: Network, home: Origin, needed: Int) -> Bool {
   is_enough(village, network, home, needed) and not is_enough(village, network, home, needed - 1)
 }
 
@@ -413,7 +466,7 @@ spec fn counts(
   village: Village,
   network: Network,
   planned: Roll,
-  home: Place,
+  home: Origin,
   course: Course,
 ) -> Bool {
   is_possible(village, network, home.id, course) and any places: Int {

@@ -2,7 +2,7 @@ import ./journey { Trip, boarding_minutes, trip }
 import ./clock
 import ./model
 import ./network { easterly }
-import ./outlook
+import ./outlook { listed }
 import ./rehearsal { Rehearsal, rehearse }
 import ./samples { sample_count, sample_drill }
 import ./storm { Keyframe, Storm, keyframe, storm_of }
@@ -15,12 +15,16 @@ import ./weather { Variation, Weather }
 
 const calm: Storm = storm_of([keyframe(0, 990, 10, 40, 10)])
 
-fn last_from(village: Village, storm: Storm, home: Int) -> LastDeparture {
-  network = Network(village, Weather(storm, Variation {}))
-  last_departure(village, network, Roll(village), as_home(Roll(village), village.place(home)))
+fn last_from(village: Village, storm: Storm, home: Int) -> Timing {
+  last_after(Roll(village), village, storm, home)
 }
 
-fn summary(last: LastDeparture) -> (Int, Vehicle, Int, Int?)? {
+fn last_after(planned: Roll, village: Village, storm: Storm, home: Int) -> Timing {
+  origin = origin_at(planned, village.place(home)) else panic("it has a last departure")
+  last_departure(village, Network(village, Weather(storm, Variation {})), planned, origin).timing
+}
+
+fn summary(last: Timing) -> (Int, Vehicle, Int, Int?)? {
   :by(found) = last else return none
   (found.leg.minute, found.leg.vehicle, found.leg.shelter, found.leg.bottleneck()?.route)
 }
@@ -59,9 +63,8 @@ test "a shelter that couldn't take the largest family doesn't count" {
 test "nor does one that the plan fills with other neighborhoods" {
   var village = small_village()
   village.place(school).role = :shelter(15)
-  network = Network(village, Weather(easterly(), Variation {}))
   planned = rehearse([trip(:truck, 0, shore, school)]).at_end
-  expect last_departure(village, network, planned, village.place(islet)) is :no_room(7)
+  expect last_after(planned, village, easterly(), islet) is :no_room(7)
 }
 
 test "a time is for those who start at home, and their neighbors' places in a shelter are taken" {
@@ -357,7 +360,7 @@ test "in villages with many ways, the last departure is what trying every minute
       all = pairings(drill.village, under.weather, home.id)
       usable = large_enough(drill.village, outlooks[0].rehearsal.at_end, home, all)
       last = usable.filter_map(it => it.last).max()
-      match under.departure_of(home.id) {
+      match listed(under, home.id).timing {
         :by(found) => {
           legs = found.legs()
           expect found.leg.minute == last
@@ -399,7 +402,7 @@ test "a last departure can be rehearsed, and says when a vehicle has to come ear
     outlooks = outlook.outlooks(drill)
     under = outlooks[seed % outlooks.size]
     for home in homes_of(drill.village, outlooks[0].rehearsal) {
-      :by(found) = under.departure_of(home.id) else continue
+      :by(found) = listed(under, home.id).timing else continue
       var trips = List<Trip>()
       for leg in found.legs() {
         planned =

@@ -1,6 +1,6 @@
 // The plan is tried against four storms: the one that was drawn, and three that are worse.
 import ./clock
-import ./departure { LastDeparture, gives_true_reason, is_last_departure, is_preferred }
+import ./departure { LastDeparture, is_last_departure }
 import ./drill { Drill }
 import ./journey { Journey }
 import ./network { Network, links_in, shows_closings }
@@ -61,15 +61,17 @@ pub fn outlooks(drill: Drill) -> List<Outlook> {
   var all = List<Outlook>()
   for trial in Trial.all { all.push(rehearse_under(drill, trial)) }
 
-  // Room in the shelters is judged by the plan as it's meant to go. Otherwise a worse storm could
-  // give one neighborhood more time, by stranding another.
-  planned = copy all[Int(Trial.as_drawn)].rehearsal.at_end
+  // Whom a departure is for, and the room in the shelters, are judged by the plan as it's meant to
+  // go. Otherwise a worse storm could give one neighborhood more time, by stranding another.
+  planned = copy as_drawn_in(all).rehearsal.at_end
   for edit outlook in all {
     outlook.departures = last_departures(drill.village, outlook.network, planned)
   }
 
   all
 }
+
+pub fn as_drawn_in(all: [Outlook]) -> read Outlook { all[Int(Trial.as_drawn)] }
 
 fn rehearse_under(drill: Drill, trial: Trial) -> Outlook {
   claim result.trial == trial and is_rehearsal_of(drill, result)
@@ -85,26 +87,28 @@ fn last_departures(village: Village, network: Network, planned: Roll) -> Map<Int
 
   var departures = Map<Int, LastDeparture>()
   for place in village.places {
-    if not place.is_neighborhood() and not place.is_for_waiting() { continue }
-    home = departure.as_home(planned, place)
-    departures[home.id] = departure.last_departure(village, network, planned, home)
+    home = departure.origin_at(planned, place) else continue
+    departures[place.id] = departure.last_departure(village, network, planned, home)
   }
 
   departures
 }
 
-pub fn Outlook.departure_of(self, home: Int) -> LastDeparture {
-  @departures.get(home) else :no_route
+// It's none unless the place is a neighborhood or a waiting shelter.
+pub fn Outlook.departure_of(self, place: Int) -> read LastDeparture? { @departures.get(place) }
+
+pub fn Outlook.last_minute_of(self, place: Int) -> Int? { (try @departure_of(place)).minute() }
+
+pub fn Outlook.by_urgency(self, places: [Place]) -> List<Place> {
+  places.sorted_by(place => @urgency_of(place.id))
 }
 
-pub fn Outlook.last_minute_of(self, home: Int) -> Int? {
-  if @departures.get(home) is some(:by(found)) { found.leg.minute } else { none }
+pub fn Outlook.departures_by_urgency(self) -> List<LastDeparture> {
+  @departures.values().sorted_by(last => @urgency_of(last.origin.id))
 }
 
-// Those that have no departure at all come first.
-pub fn Outlook.by_urgency(self, homes: [Place]) -> List<Place> {
-  homes.sorted_by(home => @last_minute_of(home.id) else -1)
-}
+// The lowest comes first, which is a place that has no time to leave by at all.
+fn Outlook.urgency_of(self, place: Int) -> Int { @last_minute_of(place) else -1 }
 
 // The trips that succeed under this storm by other routes than as drawn, or that succeed only here.
 pub fn Outlook.detours(self, as_drawn: Outlook) -> List<Journey> {
@@ -165,16 +169,8 @@ spec fn are_last_departures(
     place.role is :shelter(_) | :junction or departures.has(place.id)
   })
     and every id, last in departures {
-      any place in village.places {
-        home = departure.as_home(planned, place)
-        place.id == id
-          and is_last_departure(village, network, planned, home, last)
-          and gives_true_reason(village, network, planned, home, last)
-          and if last is :by(found) {
-            is_preferred(village, network, planned, home, found)
-          } else {
-            true
-          }
+      is_last_departure(village, network, planned, last) and any place in village.places {
+        place.id == id and departure.origin_at(planned, place) == last.origin
       }
     }
 }

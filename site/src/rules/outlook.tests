@@ -5,6 +5,11 @@ import ./samples { first_with_starts, first_with_waiting, sample_count, sample_d
 import ./storm { Keyframe, storm_of }
 import ./village { islet, school, shore }
 
+// The last departure of a place that has to have one.
+pub fn listed(under: Outlook, place: Int) -> read LastDeparture {
+  under.departure_of(place) else panic("it has no last departure")
+}
+
 test "a plan that just works as drawn fails in a worse storm" {
   trips = [trip(:second_boat, 0, islet, school), trip(:first_boat, 20, islet, school)]
   all = outlooks(Drill { ..small_drill(trips), worse: Variation { earlier: 15, wider: 5 } })
@@ -57,8 +62,9 @@ pub fn without_the_sheltered(drill: Drill) -> Drill {
   rest
 }
 
-fn gist(last: LastDeparture) -> Text {
-  :by(found) = last else return "{last}"
+fn gist(under: Outlook, place: Int) -> Text? {
+  timing = try under.departure_of(place)?.timing
+  :by(found) = timing else return "{timing}"
   "{found.legs()} {found.room}"
 }
 
@@ -75,7 +81,7 @@ test "a family that starts in a shelter stays there, and only takes places there
       }
 
       for place in drill.village.places {
-        expect gist(under.departure_of(place.id)) == gist(others[i].departure_of(place.id))
+        expect gist(under, place.id) == gist(others[i], place.id)
       }
 
       for minute in 0..=clock.length {

@@ -22,7 +22,7 @@ pub fn better_plan(drill: Drill) -> List<Trip>? {
     }
 
     // A plan for a worse storm may run early as drawn, and miss a connection.
-    as_drawn = storms[Int(Trial.as_drawn)].network
+    as_drawn = outlook.as_drawn_in(storms).network
     plans.retain(trips => takes_everyone_on(Rehearsal(drill.village, as_drawn, trips)))
   }
 
@@ -40,7 +40,7 @@ fn stranded_by(drill: Drill, trips: [Trip]) -> List<Int> {
 }
 
 // The storm as it's drawn counts first, and the worse ones settle a tie.
-fn score(stranded: [Int]) -> (Int, Int) { (stranded[0], stranded.sum()) }
+fn score(stranded: [Int]) -> (Int, Int) { (stranded[Int(Trial.as_drawn)], stranded.sum()) }
 
 // A plan as far as it has got, and how it goes under the storm that it's for.
 data Draft { trips: List<Trip>, rehearsal: Rehearsal }

@@ -9,10 +9,14 @@ import ./flags { Deadline, Flag }
 import ./scale { percent }
 import ./track { Track }
 
-live deadlines = results.homes_by_urgency.filter_map(home => {
-  minute = try results.shown.last_minute_of(home.id)
-  warning = wording.warning(document.village, home, results.shown.departure_of(home.id))
-  some(Deadline { home: home.id, name: home.name, minute, warning })
+live deadlines = results.departures.filter_map(last => {
+  warning = wording.warning(document.village, last)
+  some(Deadline {
+    home: last.origin.id,
+    name: last.origin.name,
+    minute: try last.minute(),
+    warning,
+  })
 })
 
 pub view DeadlineTrack() {
