@@ -1,11 +1,11 @@
 // The sentences that describe a drill's results.
 import ./rules/clock { time_of_day }
 import ./rules/departure { Departure, LastDeparture, Origin }
-import ./rules/drill { Drill }
 import ./rules/geometry { units_per_km }
 import ./rules/journey { Journey, Trip }
 import ./rules/leg { Leg }
 import ./rules/rehearsal { Plight }
+import ./rules/side_effects { SideEffect }
 import ./rules/travel { Halt, Link }
 import ./rules/village { Family, Place, Vehicle, Village, people_starting_in }
 
@@ -65,38 +65,17 @@ pub fn overfilling(village: Village, shelter: Place) -> Text {
   "That would start {people(starting)} in {shelter.name}, with room for only {shelter.capacity()}, so this change wasn't made."
 }
 
-// What to say once nobody can start in this shelter. The village is as it was before that.
-pub fn sent_home(village: Village, shelter: Int) -> Text? {
-  count = village.already_sheltered().count(family => family.starts_in == shelter)
-  if count == 0 { return none }
-  "{count.with_noun("family starts", "families start")} at home again, and not in {village.place(shelter).name}. Undo puts everything back."
-}
-
-// What to say of each place that an edit has removed.
-pub fn removed_places(before: Drill, after: Drill) -> List<Text> {
-  before.village.places.filter(it => after.village.find_place(it.id) is none).map(place => {
-    families = place.families().size.with_noun("family", "families")
-    routes = before.village.routes.count(it => it.touches(place.id)).with_noun("route")
-    trips =
-      before.trips.count(it => it.home == place.id or it.shelter == place.id).with_noun("trip")
-    "Removed {place.name}, with {families}, {routes} and {trips}. Undo brings them back."
-  })
-}
-
-// What to say of each vehicle to which an edit has given another base, or its first.
-pub fn new_bases(before: Village, after: Village) -> List<Text> {
-  Vehicle.all.filter_map(vehicle => {
-    (was, now) = (before.setup(vehicle).base, try after.setup(vehicle).base)
-    if was == now { return none }
-    starts = "now starts from {after.place(now).name}."
-    if was is some(left) and not after.stops_for(vehicle).any(it => it.id == left) {
-      return some(
-        "{vehicle.label} has no route from {before.place(left).name} any more, so it {starts}"
-      )
-    }
-
-    some("{vehicle.label} {starts}")
-  })
+pub fn side_effect(effect: SideEffect) -> Text {
+  match effect {
+    :place_removed(name, families, routes, trips) => "Removed {name}, with {families.with_noun("family", "families")}, {routes.with_noun("route")} and {trips.with_noun("trip")}. Undo brings them back."
+    :new_base(vehicle, base, some(left)) =>
+      "{vehicle.label} has no route from {left} any more, so it now starts from {base}."
+    :new_base(vehicle, base, none) => "{vehicle.label} now starts from {base}."
+    :sent_home(shelter, families) => "{families.with_noun("family starts", "families start")} at home again, and not in {shelter}. Undo puts everything back."
+    :trips_ruled_out(shelter, true, trips) => "Removed {trips.with_noun("trip")} to {shelter} from another waiting shelter. Undo puts everything back."
+    :trips_ruled_out(shelter, false, trips) =>
+      "Removed {trips.with_noun("trip")} that picked up at {shelter}. Undo puts everything back."
+  }
 }
 
 pub fn verdict(stranded: Int, population: Int) -> Text {

@@ -1,6 +1,5 @@
 import ../rules/village { Place, people_starting_in }
 import ../state/document
-import ../state/planning
 import ../state/results
 import ../wording
 import ./families { Families }
@@ -37,7 +36,7 @@ pub view PlaceForm(id: Int) {
           <input
             type="checkbox"
             checked={place.is_for_waiting()}
-            on.change={planning.set_waiting(id, checked)}
+            on.change={document.change(open => open.set_waiting(id, checked))}
           />
           "Only for waiting"
         </label>

@@ -88,15 +88,6 @@ pub fn Drill.remove_place(edit self, id: Int) {
   @find_bases()
 }
 
-// Whether the other drill is just this one with a place removed.
-pub fn Drill.has_one_more_place_than(self, other: Drill) -> Bool {
-  place =
-    @village.places.first_where(it => other.village.find_place(it.id) is none) else return false
-  var without = copy self
-  without.remove_place(place.id)
-  without == other
-}
-
 // Makes a shelter only for waiting, or ordinary again, and removes the trips that this rules out.
 // Nobody starts in a waiting shelter.
 pub fn Drill.set_waiting(edit self, id: Int, is_for_waiting: Bool) {

@@ -4,6 +4,7 @@ import extra/undo
 import widgets/toasts
 import ../rules/drill { Drill }
 import ../rules/example
+import ../rules/side_effects { SideEffect }
 import ../wording
 import ./damaged
 
@@ -15,7 +16,11 @@ live store = storage.slot(
   on.outside_change: forget_history(),
 )
 
-var history = undo.History<Drill>.new(max_steps: 200)
+// A drill, with the side effects of the edit that made it, which Redo may have to tell of again.
+data Version { drill: Drill, effects: List<SideEffect> }
+
+var history = undo.History<Version>.new(max_steps: 200)
+var latest_effects = List<SideEffect>()
 
 // How the drill would be if the drag that's under way ended now. A whole drag is one step to undo.
 var draft: Drill? = none
@@ -48,61 +53,63 @@ pub fn preview(make_change: fn(edit Drill)) {
   @draft = changed
 }
 
-// Every edit ends here, so this is where the page says what mustn't change unnoticed.
+// Every edit ends here, so this is the one place that tells of an edit's side effects.
 pub fn keep_preview() {
   changed = replace(edit @draft, none) else return
-  before = copy @store.value
-  if not save_as_step(changed) { return }
-  warn(wording.removed_places(before, changed))
-  warn(wording.new_bases(before.village, changed.village))
+  effects = side_effects.of_edit(@store.value, changed)
+  if save_as_step(Version { drill: changed, effects }) { tell_of(effects) }
 }
 
-fn warn(notices: [Text]) {
-  for words in notices { toasts.show(words, kind: :warning) }
+fn tell_of(effects: [SideEffect]) {
+  for effect in effects { toasts.show(wording.side_effect(effect), kind: :warning) }
 }
 
 // Another drill's places have nothing to do with this one's, so there's nothing to say of them.
 pub fn replace_with(other: Drill) {
   drop_preview()
-  _ = save_as_step(other)
+  _ = save_as_step(Version { drill: other, effects: [] })
 }
 
 pub fn drop_preview() { @draft = none }
 
 pub fn step_back() {
   drop_preview()
-  var version = copy @store.value
+  var version = saved_version()
   if @history.undo(edit version) { _ = save(version) }
 }
 
 pub fn step_forward() {
   drop_preview()
-  before = copy @store.value
-  var version = copy before
-  if not (@history.redo(edit version) and save(version)) { return }
-
-  // The step may instead be one that replaced the whole drill.
-  if before.has_one_more_place_than(version) { warn(wording.removed_places(before, version)) }
+  var version = saved_version()
+  if @history.redo(edit version) and save(version) {
+    tell_of(version.effects.filter(it => it is :place_removed(_, _, _, _)))
+  }
 }
 
-fn save_as_step(next: Drill) -> Bool {
-  if next == @store.value { return false }
-  @history.record(@store.value)
+fn saved_version() -> Version { Version { drill: @store.value, effects: @latest_effects } }
+
+fn save_as_step(next: Version) -> Bool {
+  if next.drill == @store.value { return false }
+  @history.record(saved_version())
   save(next)
 }
 
 // Another tab may have saved something that this one hasn't heard of yet. That's left alone, and
 // this returns false.
-fn save(next: Drill) -> Bool {
+fn save(next: Version) -> Bool {
   damaged.keep_in_order()
   known = copy @store.value
   is_saved = @store.change(newest => {
     if newest != known { return false }
-    newest = copy next
+    newest = copy next.drill
     true
   })
 
-  if is_saved { return true }
+  if is_saved {
+    @latest_effects = copy next.effects
+    return true
+  }
+
   forget_history()
   toasts.show("Another tab has just changed the drill, so this change wasn't made.", kind: :warning)
   false
@@ -112,4 +119,5 @@ fn save(next: Drill) -> Bool {
 fn forget_history() {
   drop_preview()
   @history.clear()
+  @latest_effects.clear()
 }

@@ -4,6 +4,7 @@ import ../helpers {
   unplanned_example,
 }
 import ../rules/drill { small_drill }
+import ../rules/village { chapel }
 
 with test_tabs
 
@@ -105,6 +106,15 @@ test "starting over asks first, and can be undone" {
   // The places weren't removed one by one, so they aren't listed.
   tab.click("Redo")
   expect tab.count(css(".place")) == 0 and notices(tab) == []
+}
+
+test "Redo doesn't take a file for a removal, though it's the same drill but for one place" {
+  var smaller = small_drill()
+  smaller.remove_place(chapel)
+  tab = open_small()
+  choose_file(tab, json.encode(smaller))
+  for step in ["Replace", "Undo", "Redo"] { tab.click(step) }
+  expect saved(tab) == smaller and notices(tab) == []
 }
 
 test "a saved drill that's damaged gives way to the example, and the page says so" {

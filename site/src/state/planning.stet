@@ -4,7 +4,6 @@ import ../rules/clock
 import ../rules/journey { Trip }
 import ../rules/planner
 import ../rules/village { Vehicle }
-import ../wording
 import ./document
 import ./results
 import ./selection
@@ -36,30 +35,6 @@ pub fn change_pick_up(trip: Trip, home: Int) {
   }) else return
 
   change_trip(trip.id, it => (it.home, it.shelter) = (home, shelter))
-}
-
-pub fn set_waiting(shelter: Int, is_for_waiting: Bool) {
-  before = document.current.trips.size
-  sent_home = wording.sent_home(document.village, shelter)
-  document.change(open => open.set_waiting(shelter, is_for_waiting))
-
-  // The change isn't made if another tab has just saved one of its own.
-  if document.village.is_for_waiting(shelter) != is_for_waiting { return }
-  if is_for_waiting and sent_home is some(words) { toasts.show(words, kind: :warning) }
-  removed = before - document.current.trips.size
-  if removed <= 0 { return }
-
-  name = document.village.place(shelter).name
-  reason = if is_for_waiting {
-    "to {name} from another waiting shelter"
-  } else {
-    "that picked up at {name}"
-  }
-
-  toasts.show(
-    "Removed {removed.with_noun("trip")} {reason}. Undo puts everything back.",
-    kind: :warning,
-  )
 }
 
 pub fn suggest() {

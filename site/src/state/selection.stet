@@ -1,8 +1,6 @@
 // The one thing that's picked out on the map or the timeline, and shown in the side panel.
-import widgets/toasts
 import ../rules/drill { Drill }
 import ../rules/village { Vehicle }
-import ../wording
 import ./document
 import ./playback
 
@@ -34,7 +32,6 @@ pub fn clear() { @chosen = none }
 pub fn remove() {
   thing = @subject else return
   minute = playback.minute
-  before = copy document.village
   clear()
   document.change(open => match thing {
     :place(id) => open.remove_place(id)
@@ -43,8 +40,4 @@ pub fn remove() {
     :storm => if open.storm.index_at(minute) is some(index) { open.storm.remove(index) }
     :vehicle(_) => {}
   })
-
-  if thing is :place(id) and document.village.find_place(id) is none {
-    if wording.sent_home(before, id) is some(words) { toasts.show(words, kind: :warning) }
-  }
 }

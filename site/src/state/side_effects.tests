@@ -1,6 +1,8 @@
 // What the page says after an edit, of all that the edit changed.
 import test_tabs { BrowserTab, css, role, wait }
-import ../helpers { choose_start, notices, open_drill, save_in_another_tab, saved }
+import ../helpers {
+  choose_start, notices, open_drill, open_small, save_in_another_tab, saved, site,
+}
 import ../rules/drill { Drill }
 import ../rules/example
 
@@ -58,5 +60,42 @@ test "a tick or a removal that another tab's change stops says only that" {
     tab.click(step)
     expect notices(tab) == [stopped]
     tab.close()
+  }
+}
+
+test "it says no more if the other tab has made that very change" {
+  for step in ["Only for waiting", "Remove Hill School"] {
+    tab = open_at_a_busy_school()
+    var other = saved(tab)
+    school = site("Hill School")
+    if step == "Only for waiting" {
+      other.set_waiting(school, true)
+    } else {
+      other.remove_place(school)
+    }
+
+    save_in_another_tab(tab, other)
+    tab.click(step)
+    expect notices(tab) == [stopped]
+    tab.close()
+  }
+}
+
+test "Redo tells of a removal only at its own step, however far Undo has gone back" {
+  tab = open_small()
+  tab.click("Add a keyframe")
+  tab.press_in(role(:button, "Chapel"), "enter")
+  tab.press("delete")
+  tab.click("Add a trip for Truck")
+  for _ in 0..2 {
+    for _ in 0..3 { tab.click("Undo") }
+    told = List.filled_by(3, _ => {
+      wait(10s)
+      tab.click("Redo")
+      notices(tab)
+    })
+
+    expect told
+      == [[], ["Removed Chapel, with 0 families, 1 route and 0 trips. Undo brings them back."], []]
   }
 }
