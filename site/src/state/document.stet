@@ -32,18 +32,25 @@ pub live has_save_failed = @store.has_failed
 pub live can_undo = @history.can_undo()
 pub live can_redo = @history.can_redo()
 
-pub fn change(make_change: fn(edit Drill)) {
-  preview(make_change)
+// Returns what `make_change` does, such as the id of something new. If the change is then refused,
+// the drill may have nothing with that id.
+pub fn change<R: Owned>(make_change: fn(edit Drill) -> R) -> R {
+  var changed = copy @store.value
+  outcome = make_change(edit changed)
+  show_draft(changed)
   keep_preview()
+  outcome
 }
 
 // Shows a change to the saved drill, in place of any other that's being shown, without saving it.
 pub fn preview(make_change: fn(edit Drill)) {
   var changed = copy @store.value
   make_change(edit changed)
+  show_draft(changed)
+}
 
-  // Choosing a shelter, a larger family or a smaller shelter could each overfill one from the
-  // start.
+// Choosing a shelter, a larger family or a smaller shelter could each overfill one from the start.
+fn show_draft(take changed: Drill) {
   if changed.village.overfilled_shelter() is some(shelter) {
     drop_preview()
     toasts.show(wording.overfilling(changed.village, shelter), kind: :warning)

@@ -17,9 +17,7 @@ pub fn add_trip(vehicle: Vehicle, starts: Int) {
     return
   }
 
-  id = document.current.next_id()
-  document.change(open => _ = open.add_trip(trip))
-  selection.select(:trip(id))
+  if document.change(open => open.add_trip(trip)) is some(id) { selection.select(:trip(id)) }
 }
 
 pub fn change_trip(id: Int, make_change: fn(edit Trip)) {

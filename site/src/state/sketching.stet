@@ -48,8 +48,8 @@ pub fn point_at(point: Point?) {
   if @tool.route is not none { @pointer = point }
 }
 
-// Uses the tool on a point of the map.
-pub fn use_at(point: Point) {
+// Uses the tool on a point of the map. Returns the id of the place that this adds, if any.
+pub fn use_at(point: Point) -> ignorable Int? {
   spot = point.spot(margin: place_margin)
   near = document.village.places.first_where(
     it => it.spot.point().distance_to(spot.point()) < snap_distance
@@ -57,19 +57,19 @@ pub fn use_at(point: Point) {
   match @tool {
     :select => selection.clear()
     :neighborhood | :shelter if near is not none => toasts.show("There's already a place there.")
-    :neighborhood => add_place(:neighborhood([]), spot)
-    :shelter => add_place(:shelter(usual_capacity), spot)
-    else => if near is some(id) { use_on(id) } else { bend_at(spot) }
+    :neighborhood => return add_place(:neighborhood([]), spot)
+    :shelter => return add_place(:shelter(usual_capacity), spot)
+    else => if near is some(id) { use_on(id) } else { return bend_at(spot) }
   }
+
+  none
 }
 
 // Does for the keyboard what a click on an empty part of the map does. The new place gets the
 // focus, so that the arrow keys can move it.
 pub fn use_at_free_spot() {
   near = (@start?.spot else Spot { x: map_width / 2, y: map_height / 2 }).point()
-  id = document.current.next_id()
-  use_at(document.village.free_spot(near).point())
-  Window.focus("place-{id}")
+  if use_at(document.village.free_spot(near).point()) is some(id) { Window.focus("place-{id}") }
 }
 
 // Starts or ends a route at a place.
@@ -83,26 +83,31 @@ pub fn use_on(place: Int) {
 
   if from == place { return }
   @anchor = none
-  id = document.current.next_id()
-  document.change(open => _ = open.connect(kind, from, place))
-  if document.village.find_route(id) is none {
-    toasts.show("A {kind.name} already joins those two.")
-  } else {
+  added = document.change(open => open.connect(kind, from, place))
+
+  // There's no such route if another tab's change has stopped this one.
+  if added is some(id) and document.village.find_route(id) is not none {
     selection.select(:route(id))
+  } else {
+    toasts.show("A {kind.name} already joins those two.")
   }
 }
 
-fn add_place(role: Role, spot: Spot) {
-  id = document.current.next_id()
-  document.change(open => _ = open.add_place(role, spot))
+fn add_place(role: Role, spot: Spot) -> Int {
+  id = document.change(open => open.add_place(role, spot))
   selection.select(:place(id))
   choose(:select)
+  id
 }
 
 // Carries the route on to a new junction, from which it can go further.
-fn bend_at(spot: Spot) {
-  (some(kind), some(from)) = (@tool.route, @start?.id) else return
-  id = document.current.next_id()
-  document.change(open => _ = open.connect(kind, from, open.add_place(:junction, spot)))
-  @anchor = id
+fn bend_at(spot: Spot) -> Int? {
+  (some(kind), some(from)) = (@tool.route, @start?.id) else return none
+  @anchor = document.change(open => {
+    bend = open.add_place(:junction, spot)
+    _ = open.connect(kind, from, bend)
+    bend
+  })
+
+  @anchor
 }
