@@ -3,7 +3,7 @@ import icons { Icon }
 import extra/sortable { Sortable }
 import ../rules/village { Family, FamilySize, Name, people_in }
 import ../state/document
-import ../wording
+import ../wording/amounts { people }
 
 fn change_families(home: Int, make_change: fn(edit List<Family>)) {
   document.change(open => open.change_families(home, make_change))
@@ -17,9 +17,7 @@ fn change_family(home: Int, id: Int, make_change: fn(edit Family)) {
 
 pub view Families(home: Int, families: List<Family>) {
   <div class="families">
-    <h3>
-      "{families.size.with_noun("family", "families")}, {wording.people(people_in(families))}"
-    </h3>
+    <h3>"{families.size.with_noun("family", "families")}, {people(people_in(families))}"</h3>
     <small class="muted">"They board in this order, and each family stays together."</small>
     <Sortable
       items={families}

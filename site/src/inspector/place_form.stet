@@ -1,7 +1,8 @@
 import ../rules/village { Place, people_starting_in }
 import ../state/document
 import ../state/results
-import ../wording
+import ../wording/amounts { people }
+import ../wording/departure_words
 import ./families { Families }
 import ./fields { Panel, RemoveButton }
 
@@ -55,13 +56,13 @@ view Intake(shelter: Place) {
   <p id="intake" class="muted">
     if shelter.is_for_waiting() {
       brought = at_end.people(it => it.is_from(shelter.id))
-      "The plan brings {wording.people(brought)} here, and leaves {at_end.people_waiting_at(shelter.id)} waiting. Nobody is safe until a trip takes them on to an ordinary shelter."
+      "The plan brings {people(brought)} here, and leaves {at_end.people_waiting_at(shelter.id)} waiting. Nobody is safe until a trip takes them on to an ordinary shelter."
     } else {
       starting = people_starting_in(document.village.already_sheltered(), shelter.id)
       if starting > 0 {
         "{starting.with_noun("person starts", "people start")} here. "
       }
-      "The plan brings {wording.people(at_end.people_inside(shelter.id) - starting)} here."
+      "The plan brings {people(at_end.people_inside(shelter.id) - starting)} here."
     }
   </p>
 }
@@ -73,11 +74,11 @@ view LastWay(place: Int) {
   <div id="last-way" class="alert {if has_time { "primary" } else { "danger" }}">
     <div>
       if has_time {
-        <p><strong>"The last load has to leave by {wording.deadline(last)}."</strong></p>
+        <p><strong>"The last load has to leave by {departure_words.headline(last)}."</strong></p>
       }
-      <p>{wording.deadline_detail(document.village, last)}</p>
+      <p>{departure_words.detail(document.village, last)}</p>
       if has_time {
-        <small>{wording.last_load_caution(document.village)}</small>
+        <small>{departure_words.last_load_caution(document.village)}</small>
       }
     </div>
   </div>

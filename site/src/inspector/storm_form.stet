@@ -5,7 +5,7 @@ import ../rules/geometry { map_height, map_width }
 import ../rules/storm { Keyframe }
 import ../state/document
 import ../state/playback
-import ../wording { km }
+import ../wording/amounts { km }
 import ./fields { Panel, RemoveButton, Slider, TimeField }
 
 fn preview_keyframe(make_change: fn(edit Keyframe)) {

@@ -4,7 +4,9 @@ import ../rules/village { Vehicle, people_in }
 import ../state/document
 import ../state/planning { change_pick_up, change_trip }
 import ../state/results
-import ../wording
+import ../wording/amounts { family_list }
+import ../wording/trip_words
+import ../wording/way_words
 import ./fields { Panel, PlaceField, RemoveButton, TimeField }
 
 pub view TripForm(id: Int) {
@@ -63,22 +65,24 @@ view Story(made: Journey) {
     class.success={is_useful}
     class.danger={made.outcome is not :completed}
   >
-    {wording.outcome(document.village, made, people_in(passengers))}
+    {trip_words.outcome(document.village, made, people_in(passengers))}
   </p>
   <ul id="story">
     if made.starts > made.trip.starts and made.outcome is not :no_vehicle {
       <li>"It waits until {time_of_day(made.starts)} for the trip before it."</li>
     }
-    if wording.trip_way_in(document.village, made) is some(words) { <li>{words}</li> }
+    if trip_words.progress_to_pick_up(document.village, made) is some(words) { <li>{words}</li> }
     if made.sets_out is some(sets_out) {
       <li>
         "It boards for {boarding_minutes} minutes, and leaves {home} at {time_of_day(sets_out)}."
       </li>
-      <li>"Its way out is {wording.way(document.village, made.carrying.map(it => it.link))}."</li>
+      <li>
+        "Its way out is {way_words.with_arrows(document.village, made.carrying.map(it => it.link))}."
+      </li>
     }
-    if not passengers.is_empty() { <li>"Aboard: {wording.family_list(passengers)}."</li> }
+    if not passengers.is_empty() { <li>"Aboard: {family_list(passengers)}."</li> }
     if not latecomers.is_empty() {
-      <li>"These arrive during the boarding, and miss it: {wording.family_list(latecomers)}."</li>
+      <li>"These arrive during the boarding, and miss it: {family_list(latecomers)}."</li>
     }
   </ul>
 }

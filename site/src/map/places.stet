@@ -8,7 +8,7 @@ import ../state/playback
 import ../state/results
 import ../state/selection
 import ../state/sketching
-import ../wording
+import ../wording/departure_words
 
 pub view Places() {
   for place in document.village.places { <PlaceMarker place={place}/> }
@@ -19,7 +19,11 @@ live is_joining = sketching.tool.route is not none
 view PlaceMarker(place: Place) {
   live handle = Handle.place(place.id)
   live tagged = if has_tag(place) { results.shown.departure_of(place.id) } else { none }
-  live warning = if @tagged is some(last) { wording.warning(document.village, last) } else { none }
+  live warning = if @tagged is some(last) {
+    departure_words.warning(document.village, last)
+  } else {
+    none
+  }
 
   // A route starts at the press and can end at the release, so it can be dragged as well as
   // clicked.
@@ -101,12 +105,12 @@ type Urgency = calm | soon | missed
 const countdown_minutes = 30
 
 fn countdown(last: LastDeparture, now: Int) -> (Urgency, Text) {
-  minute = last.minute() else return (:missed, wording.deadline(last))
+  minute = last.minute() else return (:missed, departure_words.headline(last))
   left = minute - now
   if left < 0 { return (:missed, "Too late") }
   if left == 0 { return (:soon, "Leave now") }
   if left <= countdown_minutes { return (:soon, "{left} min left") }
-  (:calm, "Leave by {wording.deadline(last)}")
+  (:calm, "Leave by {departure_words.headline(last)}")
 }
 
 view Deadline(last: LastDeparture, warning: Text?) {

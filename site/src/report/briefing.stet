@@ -5,7 +5,7 @@ import widgets/dialog { Dialog }
 import ../rules/outlook { Outlook, Trial }
 import ../state/document
 import ../state/results
-import ../wording
+import ../wording/departure_words
 import ./sheets { Comparison }
 import ./stranded { StrandedList }
 
@@ -32,7 +32,7 @@ pub view Briefing(on.close) {
       note="People"
       rows={sheets.departures(document.village, results.outlooks)}
     />
-    <p class="muted caution">{wording.last_load_caution(document.village)}</p>
+    <p class="muted caution">{departure_words.last_load_caution(document.village)}</p>
     if not document.village.already_sheltered().is_empty() { <AlreadySheltered/> }
     if document.village.population() > 0 { <StrandedByStorm/> }
     <Errands/>

@@ -4,7 +4,7 @@ import ../rules/departure { LastDeparture }
 import ../state/document
 import ../state/results
 import ../state/selection
-import ../wording
+import ../wording/departure_words
 import ./stranded { StrandedList }
 
 pub view Report() {
@@ -15,7 +15,7 @@ pub view Report() {
         "Add a neighborhood and a shelter to the map, and join them with a route."
       </p>
     } else {
-      <small class="muted">{wording.last_load_caution(document.village)}</small>
+      <small class="muted">{departure_words.last_load_caution(document.village)}</small>
     }
     <ol>
       for last in results.departures key last.origin.id { <DepartureRow last={last}/> }
@@ -36,8 +36,8 @@ view DepartureRow(last: LastDeparture) {
   <li>
     <button class="plain departure" on.click={selection.select(:place(last.origin.id))}>
       <strong>{last.origin.name}</strong>
-      <b class.danger={last.timing is not :by(_)}>{wording.deadline(last)}</b>
-      <small>{wording.deadline_detail(document.village, last)}</small>
+      <b class.danger={last.timing is not :by(_)}>{departure_words.headline(last)}</b>
+      <small>{departure_words.detail(document.village, last)}</small>
     </button>
   </li>
 }

@@ -4,7 +4,10 @@ import ../rules/clock { time_of_day }
 import ../rules/journey { Journey }
 import ../rules/outlook { Outlook, as_drawn_in }
 import ../rules/village { Vehicle, Village, people_in }
-import ../wording
+import ../wording/amounts { family_list }
+import ../wording/departure_words
+import ../wording/trip_words
+import ../wording/way_words
 
 // Something that has a time under each of the four storms.
 pub data Comparison {
@@ -50,7 +53,7 @@ pub fn departures(village: Village, outlooks: [Outlook]) -> List<Comparison> {
     home = drawn.origin
     times = outlooks.map(it => {
       last = it.departure_of(home.id) else panic("each storm has the same places")
-      "{wording.deadline(last)}\n{wording.deadline_detail(village, last)}"
+      "{departure_words.headline(last)}\n{departure_words.detail(village, last)}"
     })
 
     compare(home.id, home.name, "{people_in(home.families)}", times)
@@ -94,9 +97,9 @@ pub fn errands(village: Village, under: Outlook) -> List<Errand> {
       shelter,
       arrives: if made.outcome is :completed { time_of_day(made.ends) } else { "–" },
       aboard: if is_useful {
-        wording.family_list(passengers)
+        family_list(passengers)
       } else {
-        wording.outcome(village, made, people_in(passengers))
+        trip_words.outcome(village, made, people_in(passengers))
       },
     }
   })
@@ -124,7 +127,7 @@ pub fn failed_trips(village: Village, under: Outlook) -> List<FailedTrip> {
       vehicle: made.trip.vehicle.label,
       starts: time_of_day(made.trip.starts),
       home: village.place(made.trip.home).name,
-      outcome: wording.outcome(village, made, aboard),
+      outcome: trip_words.outcome(village, made, aboard),
     }
   })
 }
@@ -144,7 +147,7 @@ pub fn turnings_back(village: Village, under: Outlook) -> List<Text> {
 
       // The next one that's called off has a note of its own, which takes over from this.
       last = later.find_where(it => it.outcome is :called_off(_)) else later.size - 1
-      notes.push(wording.turning_back(village, made, halt, later[..last + 1]))
+      notes.push(trip_words.turning_back(village, made, halt, later[..last + 1]))
     }
   }
 
@@ -160,7 +163,7 @@ fn ways_of(village: Village, made: Journey) -> (Text, Text) {
   }
 
   (
-    wording.destination(village, home, made.fetching.map(it => it.link)),
-    wording.destination(village, shelter, made.carrying.map(it => it.link)) + purpose,
+    way_words.place_via(village, home, made.fetching.map(it => it.link)),
+    way_words.place_via(village, shelter, made.carrying.map(it => it.link)) + purpose,
   )
 }

@@ -1,7 +1,8 @@
 import ../rules/outlook { Outlook }
 import ../rules/village { people_in }
 import ../state/document
-import ../wording
+import ../wording/amounts { family_list }
+import ../wording/stranded_words
 
 // Families that are stranded in the same way are listed together.
 pub view StrandedList(outlook: Outlook) {
@@ -17,8 +18,8 @@ pub view StrandedList(outlook: Outlook) {
       families = group.map(it => it.family)
       <li>
         <b>{people_in(families)}</b>
-        <span>{wording.plight(document.village, home, plight)}</span>
-        <small>{wording.family_list(families)}</small>
+        <span>{stranded_words.plight(document.village, home, plight)}</span>
+        <small>{family_list(families)}</small>
       </li>
     }
   </ul>

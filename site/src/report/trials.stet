@@ -4,7 +4,7 @@ import ../rules/clock
 import ../rules/weather
 import ../state/document
 import ../state/results
-import ../wording
+import ../wording/stranded_words
 
 pub view Trials() {
   <section>
@@ -20,7 +20,7 @@ pub view Trials() {
         >
           <small>{outlook.trial.label(document.current.worse)}</small>
           <strong class.danger={stranded > 0} class.success={stranded == 0 and population > 0}>
-            {wording.verdict(stranded, population)}
+            {stranded_words.verdict(stranded, population)}
           </strong>
         </button>
       }

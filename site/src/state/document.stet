@@ -5,7 +5,7 @@ import widgets/toasts
 import ../rules/drill { Drill }
 import ../rules/example
 import ../rules/side_effects { SideEffect }
-import ../wording
+import ../wording/edit_words
 import ./damaged
 
 live store = storage.slot(
@@ -53,7 +53,7 @@ pub fn preview(make_change: fn(edit Drill)) {
 fn show_draft(take changed: Drill) {
   if changed.village.overfilled_shelter() is some(shelter) {
     drop_preview()
-    toasts.show(wording.overfilling(changed.village, shelter), kind: :warning)
+    toasts.show(edit_words.overfilling(changed.village, shelter), kind: :warning)
     return
   }
 
@@ -68,7 +68,7 @@ pub fn keep_preview() {
 }
 
 fn tell_of(effects: [SideEffect]) {
-  for effect in effects { toasts.show(wording.side_effect(effect), kind: :warning) }
+  for effect in effects { toasts.show(edit_words.side_effect(effect), kind: :warning) }
 }
 
 // Another drill's places have nothing to do with this one's, so there's nothing to say of them.

@@ -4,13 +4,13 @@ import ../rules/clock { time_of_day }
 import ../state/document
 import ../state/playback
 import ../state/results
-import ../wording
+import ../wording/departure_words
 import ./flags { Deadline, Flag }
 import ./scale { percent }
 import ./track { Track }
 
 live deadlines = results.departures.filter_map(last => {
-  warning = wording.warning(document.village, last)
+  warning = departure_words.warning(document.village, last)
   some(Deadline {
     home: last.origin.id,
     name: last.origin.name,

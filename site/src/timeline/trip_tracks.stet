@@ -9,7 +9,7 @@ import ../state/planning
 import ../state/playback
 import ../state/results
 import ../state/selection
-import ../wording
+import ../wording/trip_words
 import ./blocks { Block }
 import ./scale { percent }
 import ./track { Track }
@@ -52,7 +52,7 @@ view TripBlock(block: Block) {
   aboard = people_in(results.shown.rehearsal.passengers_of(trip.id))
   has_failed = made.outcome is not :completed
   home = document.village.place(trip.home).name
-  title = wording.trip_title(document.village, trip)
+  title = trip_words.title(document.village, trip)
 
   <button
     class="plain trip"
@@ -65,7 +65,7 @@ view TripBlock(block: Block) {
     on.click={selection.select(:trip(trip.id))}
     on.pointerdown={gestures.press(:trip(trip.id), event)}
     on.keydown={gestures.nudge(:trip(trip.id), event)}
-    data-tip="{title}. {wording.outcome(document.village, made, aboard)}"
+    data-tip="{title}. {trip_words.outcome(document.village, made, aboard)}"
   >
     <span class="carrying" style.left="{block.percent_empty()}%"></span>
     if has_failed { <Icon name={icons.triangle_alert}/> }

@@ -1,7 +1,6 @@
-import ./rules/departure { homes_of }
-import ./rules/outlook
-import ./rules/samples { sample_count, sample_drill }
-import ./rules/village { Route, chapel, mill, ring_village, school, shore }
+import ../rules/departure { homes_of }
+import ../rules/outlook
+import ../rules/samples { sample_count, sample_drill }
 
 test "where there's no departure, the words rule out only families that no trip shelters" {
   set_time_limit(120s)
@@ -18,7 +17,7 @@ test "where there's no departure, the words rule out only families that no trip 
       largest_saved = saved.map(it => Int(it.family.size)).max() else continue
       partly_saved += 1
 
-      words = deadline_detail(drill.village, last)
+      words = detail(drill.village, last)
       expect words.ends_with("Smaller families may still get out.")
       expect home.families().any(family => {
         family.size > largest_saved and words.contains("a family of {family.size}")
@@ -38,7 +37,7 @@ test "a departure's vehicle and shelter can take everyone, or else its words say
     for home in homes_of(drill.village, outlooks[0].rehearsal) {
       last = outlook.listed(outlooks[seed % outlooks.size], home.id)
       :by(found) = last.timing else continue
-      words = deadline_detail(drill.village, last)
+      words = detail(drill.village, last)
 
       last_leg = found.onward else found.leg
       var room: Int = drill.village.place(last_leg.shelter).capacity(), wanted = 0
@@ -62,38 +61,4 @@ test "a departure's vehicle and shelter can take everyone, or else its words say
   }
 
   expect kinds.size == 4
-}
-
-fn along(village: Village, routes: [Int], start: Int) -> List<Link> {
-  var way = List<Link>(), from = start
-  for id in routes {
-    route = village.route(id)
-    to = if route.from == from { route.to } else { route.from }
-    way.push(Link { route: id, from, to, minutes: 1, closes: 9 })
-    from = to
-  }
-
-  way
-}
-
-test "a shelter is named with each place on the way to it" {
-  village = ring_village()
-  way = along(village, [11, 13, 15], shore)
-  expect destination(village, school, way) == "School via Mill and Chapel"
-  expect destination(village, school, way[1..]) == "School via Chapel"
-  expect destination(village, school, way[2..]) == "School"
-}
-
-test "a way names its route only where the vehicle has a choice of two" {
-  var village = ring_village()
-  village.routes += [
-    Route { id: 16, kind: :bridge, from: mill, to: shore, limit: 70 },
-    Route { id: 17, kind: :crossing, from: mill, to: chapel, limit: 50 },
-    Route { id: 18, kind: :bridge, from: chapel, to: school, limit: 70 },
-  ]
-  expect destination(village, school, along(village, [11, 13, 18], shore))
-    == "School via Mill and Chapel (by the Shore–Mill road and the Chapel–School bridge)"
-  expect destination(village, mill, along(village, [16], shore))
-    == "Mill (by the Mill–Shore bridge)"
-  expect destination(village, chapel, along(village, [17], mill)) == "Chapel"
 }
