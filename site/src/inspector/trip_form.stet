@@ -57,12 +57,11 @@ view Story(made: Journey) {
   passengers = results.shown.rehearsal.passengers_of(made.trip.id)
   latecomers = results.shown.rehearsal.latecomers_to(made)
   home = document.village.place(made.trip.home).name
-  is_useful = made.outcome is :completed and not passengers.is_empty()
 
   <p
     id="outcome"
     class="alert"
-    class.success={is_useful}
+    class.success={results.shown.rehearsal.brings_anyone(made)}
     class.danger={made.outcome is not :completed}
   >
     {trip_words.outcome(document.village, made, people_in(passengers))}

@@ -1,12 +1,12 @@
 // All of the drill's results on one sheet, to print and hand round.
 import icons { Icon }
-import extra/data_table { Column, column }
 import widgets/dialog { Dialog }
 import ../rules/outlook { Outlook, Trial }
 import ../state/document
 import ../state/results
 import ../wording/departure_words
-import ./sheets { Comparison }
+import ./sheet_table { Heading, SheetTable }
+import ./sheets { Comparison, TripRow }
 import ./stranded { StrandedList }
 
 pub view Briefing(on.close) {
@@ -35,7 +35,7 @@ pub view Briefing(on.close) {
     <p class="muted caution">{departure_words.last_load_caution(document.village)}</p>
     if not document.village.already_sheltered().is_empty() { <AlreadySheltered/> }
     if document.village.population() > 0 { <StrandedByStorm/> }
-    <Errands/>
+    <Trips/>
     <WorseStorms/>
     <ByStorm
       title="When routes close"
@@ -46,33 +46,38 @@ pub view Briefing(on.close) {
   </Dialog>
 }
 
-// The rows are already in the order that matters, so the tables aren't for sorting.
-fn plain_column(field: Str, label: Str) -> Column { column(field, label, sortable: false) }
-
 view ByStorm(title: Str, subject: Str, note: Str, rows: List<Comparison>, ...section) {
-  live columns = [plain_column("name", subject), plain_column("note", note)]
-    + Trial.all.map(trial => plain_column(trial.name, trial.label(document.current.worse)))
-  live table = data_table.table(rows, row => row.id, @columns, is_paged: false)
+  live headings: List<Heading> = [("name", subject), ("note", note)]
+    + Trial.all.map(trial => (Text(trial.name), trial.label(document.current.worse)))
 
   <section aria-label={title} ...>
     <h3>{title}</h3>
-    <data_table.Table table={@table} label={title} empty="There are none on the map yet."/>
+    <SheetTable
+      label={title}
+      headings={@headings}
+      rows={rows}
+      id={row => row.id}
+      empty="There are none on the map yet."
+    />
   </section>
 }
 
-view AlreadySheltered() {
-  live rows = sheets.already_sheltered(document.village)
-  live columns = [
-    plain_column("name", "Family"),
-    plain_column("size", "People"),
-    plain_column("home", "Neighborhood"),
-    plain_column("shelter", "Shelter"),
-  ]
-  live table = data_table.table(@rows, row => row.id, @columns, is_paged: false)
+const sheltered_headings: List<Heading> = [
+  ("name", "Family"),
+  ("size", "People"),
+  ("home", "Neighborhood"),
+  ("shelter", "Shelter"),
+]
 
+view AlreadySheltered() {
   <section aria-label="Already in shelter">
     <h3>"Already in shelter"</h3>
-    <data_table.Table table={@table} label="Already in shelter"/>
+    <SheetTable
+      label="Already in shelter"
+      headings={sheltered_headings}
+      rows={sheets.already_sheltered(document.village)}
+      id={row => row.id}
+    />
   </section>
 }
 
@@ -90,22 +95,26 @@ view StrandedByStorm() {
   </section>
 }
 
-view Errands() {
-  live rows = sheets.errands(document.village, results.as_drawn)
-  live columns = [
-    plain_column("vehicle", "Vehicle"),
-    plain_column("starts", "Starts"),
-    plain_column("home", "Picks up in"),
-    plain_column("sets_out", "Leaves"),
-    plain_column("shelter", "Shelter"),
-    plain_column("arrives", "Arrives"),
-    plain_column("aboard", "Aboard"),
-  ]
-  live table = data_table.table(@rows, row => row.id, @columns, is_paged: false)
+const trip_headings: List<Heading> = [
+  ("vehicle", "Vehicle"),
+  ("starts", "Starts"),
+  ("home", "Picks up in"),
+  ("sets_out", "Leaves"),
+  ("shelter", "Shelter"),
+  ("arrives", "Arrives"),
+  ("outcome", "Aboard"),
+]
 
+view Trips() {
   <section aria-label="Trips">
     <h3>"Trips, with the storm as drawn"</h3>
-    <data_table.Table table={@table} label="Trips" empty="No trips are planned yet."/>
+    <SheetTable
+      label="Trips"
+      headings={trip_headings}
+      rows={sheets.trips(document.village, results.as_drawn)}
+      id={row => row.id}
+      empty="No trips are planned yet."
+    />
     <TurningsBack outlook={results.as_drawn}/>
   </section>
 }
@@ -117,58 +126,63 @@ view WorseStorms() {
       "In a worse storm, some trips may fail, and a detour's ways take the place of those above. A way with no “via” is direct."
     </p>
     for outlook in results.outlooks {
-      if outlook.trial == :as_drawn { continue }
-      <div class="worse">
-        <h4>{outlook.trial.label(document.current.worse)}</h4>
-        <FailuresUnder outlook={outlook}/>
-        <DetoursUnder outlook={outlook}/>
-      </div>
+      if outlook.trial != :as_drawn { <WorseStorm outlook={outlook}/> }
     }
   </section>
 }
 
-view FailuresUnder(outlook: Outlook) {
-  live storm = outlook.trial.label(document.current.worse)
-  live rows = sheets.failed_trips(document.village, outlook)
-  live columns = [
-    plain_column("vehicle", "Vehicle"),
-    plain_column("starts", "Planned start"),
-    plain_column("home", "Picks up in"),
-    plain_column("outcome", "What happens"),
-  ]
-  live table = data_table.table(@rows, row => row.id, @columns, is_paged: false)
+view WorseStorm(outlook: Outlook) {
+  storm = outlook.trial.label(document.current.worse)
 
-  <div id="failures-{outlook.trial.name}" class="failures">
-    if @rows.is_empty() {
-      <p>"No trip fails."</p>
-    } else {
-      <h5>"Trips that fail"</h5>
-      <data_table.Table table={@table} label="Trips that fail: {@storm}"/>
-    }
+  <div class="worse">
+    <h4>{storm}</h4>
+    <div id="failures-{outlook.trial.name}" class="failures">
+      <TripsIfAny
+        title="Trips that fail"
+        storm={storm}
+        last_headings={[("outcome", "What happens")]}
+        rows={sheets.failed_trips(document.village, outlook)}
+        if_none="No trip fails."
+      />
+    </div>
+    <div id="detours-{outlook.trial.name}" class="detours">
+      <TripsIfAny
+        title="Detours"
+        storm={storm}
+        last_headings={[("shelter", "Shelter"), ("arrives", "Arrives")]}
+        rows={sheets.detours(document.village, results.as_drawn, outlook)}
+        if_none="No detours."
+      />
+      <TurningsBack outlook={outlook}/>
+    </div>
   </div>
 }
 
-view DetoursUnder(outlook: Outlook) {
-  live storm = outlook.trial.label(document.current.worse)
-  live rows = sheets.detours(document.village, results.as_drawn, outlook)
-  live columns = [
-    plain_column("vehicle", "Vehicle"),
-    plain_column("starts", "Planned start"),
-    plain_column("home", "Picks up in"),
-    plain_column("shelter", "Shelter"),
-    plain_column("arrives", "Arrives"),
-  ]
-  live table = data_table.table(@rows, row => row.id, @columns, is_paged: false)
+// These say which trip it is. A worse storm may hold one up, so it goes by its planned start.
+const first_headings: List<Heading> = [
+  ("vehicle", "Vehicle"),
+  ("planned_start", "Planned start"),
+  ("home", "Picks up in"),
+]
 
-  <div id="detours-{outlook.trial.name}" class="detours">
-    if @rows.is_empty() {
-      <p>"No detours."</p>
-    } else {
-      <h5>"Detours"</h5>
-      <data_table.Table table={@table} label="Detours: {@storm}"/>
-    }
-    <TurningsBack outlook={outlook}/>
-  </div>
+view TripsIfAny(
+  title: Str,
+  storm: Str,
+  last_headings: List<Heading>,
+  rows: List<TripRow>,
+  if_none: Str,
+) {
+  if rows.is_empty() {
+    <p>{if_none}</p>
+  } else {
+    <h5>{title}</h5>
+    <SheetTable
+      label="{title}: {storm}"
+      headings={first_headings + last_headings}
+      rows={rows}
+      id={row => row.id}
+    />
+  }
 }
 
 view TurningsBack(outlook: Outlook) {

@@ -45,6 +45,17 @@ test "the briefing sets the four storms side by side" {
   expect tab.texts(css("#stranded-wider small")) == ["Bato (5)", "Diaz (4)", "Enad (7)"]
 }
 
+test "each table of trips has its own columns" {
+  tab = open_tab("/")
+  tab.click("Briefing")
+  expect tab.texts(css(":is(section[aria-label='Trips'], #failures-both, #detours-both) thead"))
+    == [
+      "Vehicle Starts Picks up in Leaves Shelter Arrives Aboard",
+      "Vehicle Planned start Picks up in What happens",
+      "Vehicle Planned start Picks up in Shelter Arrives",
+    ]
+}
+
 test "a departure that works only the long way round says so, in the list and on the sheet" {
   // Isla Puti's own crossing to the chapel takes 32 minutes, and closes at 13:27.
   tab = open_tab("/")

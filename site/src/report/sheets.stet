@@ -20,27 +20,24 @@ pub data Comparison {
   both: Text,
 }
 
-pub data Errand {
+// A trip under one storm. Each table of trips prints some of these cells.
+pub data TripRow {
   id: Text,
   vehicle: Text,
+  planned_start: Text,
   starts: Text,
   home: Text,
   sets_out: Text,
   shelter: Text,
   arrives: Text,
-  aboard: Text,
+  // The families that it brings, or if it brings nobody, what happens.
+  outcome: Text,
 }
-
-pub data Detour { id: Text, vehicle: Text, starts: Text, home: Text, shelter: Text, arrives: Text }
-
-pub data FailedTrip { id: Text, vehicle: Text, starts: Text, home: Text, outcome: Text }
 
 pub data Sheltered { id: Text, name: Text, size: Text, home: Text, shelter: Text }
 
 pub Comparison is fields.Fields
-pub Errand is fields.Fields
-pub Detour is fields.Fields
-pub FailedTrip is fields.Fields
+pub TripRow is fields.Fields
 pub Sheltered is fields.Fields
 
 fn compare(id: Int, name: Str, note: Str, cells: [Text]) -> Comparison {
@@ -83,53 +80,51 @@ pub fn closings(village: Village, outlooks: [Outlook]) -> List<Comparison> {
   })
 }
 
-pub fn errands(village: Village, under: Outlook) -> List<Errand> {
-  under.rehearsal.journeys.map(made => {
-    passengers = under.rehearsal.passengers_of(made.trip.id)
-    is_useful = made.outcome is :completed and not passengers.is_empty()
-    (home, shelter) = ways_of(village, made)
-    Errand {
-      id: "{made.trip.id}",
-      vehicle: made.trip.vehicle.label,
-      starts: time_of_day(made.starts),
-      home,
-      sets_out: if made.sets_out is some(minute) { time_of_day(minute) } else { "–" },
-      shelter,
-      arrives: if made.outcome is :completed { time_of_day(made.ends) } else { "–" },
-      aboard: if is_useful {
-        family_list(passengers)
-      } else {
-        trip_words.outcome(village, made, people_in(passengers))
-      },
-    }
-  })
+pub fn trips(village: Village, under: Outlook) -> List<TripRow> {
+  under.rehearsal.journeys.map(made => trip_row(village, under, made))
 }
 
-pub fn detours(village: Village, as_drawn: Outlook, under: Outlook) -> List<Detour> {
-  under.detours(as_drawn).map(made => {
-    (home, shelter) = ways_of(village, made)
-    Detour {
-      id: "{made.trip.id}",
-      vehicle: made.trip.vehicle.label,
-      starts: time_of_day(made.trip.starts),
-      home,
-      shelter,
-      arrives: time_of_day(made.ends),
-    }
-  })
+pub fn detours(village: Village, as_drawn: Outlook, under: Outlook) -> List<TripRow> {
+  under.detours(as_drawn).map(made => trip_row(village, under, made))
 }
 
-pub fn failed_trips(village: Village, under: Outlook) -> List<FailedTrip> {
-  under.rehearsal.journeys.filter(made => made.outcome is not :completed).map(made => {
-    aboard = people_in(under.rehearsal.passengers_of(made.trip.id))
-    FailedTrip {
-      id: "{made.trip.id}",
-      vehicle: made.trip.vehicle.label,
-      starts: time_of_day(made.trip.starts),
-      home: village.place(made.trip.home).name,
-      outcome: trip_words.outcome(village, made, aboard),
-    }
-  })
+pub fn failed_trips(village: Village, under: Outlook) -> List<TripRow> {
+  failed = under.rehearsal.journeys.filter(made => made.outcome is not :completed)
+  failed.map(made => trip_row(village, under, made))
+}
+
+fn trip_row(village: Village, under: Outlook, made: Journey) -> TripRow {
+  passengers = under.rehearsal.passengers_of(made.trip.id)
+  (home, shelter) = ways_of(village, made)
+  TripRow {
+    id: "{made.trip.id}",
+    vehicle: made.trip.vehicle.label,
+    planned_start: time_of_day(made.trip.starts),
+    starts: time_of_day(made.starts),
+    home,
+    sets_out: if made.sets_out is some(minute) { time_of_day(minute) } else { "–" },
+    shelter,
+    arrives: if made.outcome is :completed { time_of_day(made.ends) } else { "–" },
+    outcome: if under.rehearsal.brings_anyone(made) {
+      family_list(passengers)
+    } else {
+      trip_words.outcome(village, made, people_in(passengers))
+    },
+  }
+}
+
+// A trip's pick-up and its shelter, each with the way there if the trip succeeds.
+fn ways_of(village: Village, made: Journey) -> (Text, Text) {
+  (home, shelter) = (made.trip.home, made.trip.shelter)
+  purpose = if village.is_for_waiting(shelter) { ", to wait" } else { "" }
+  if made.outcome is not :completed {
+    return (village.place(home).name, "{village.place(shelter).name}{purpose}")
+  }
+
+  (
+    way_words.place_via(village, home, made.fetching.map(it => it.link)),
+    way_words.place_via(village, shelter, made.carrying.map(it => it.link)) + purpose,
+  )
 }
 
 // A trip that's called off leaves its vehicle somewhere else, and may free it sooner. A driver has
@@ -152,18 +147,4 @@ pub fn turnings_back(village: Village, under: Outlook) -> List<Text> {
   }
 
   notes
-}
-
-// A trip's pick-up and its shelter, each with the way there if the trip succeeds.
-fn ways_of(village: Village, made: Journey) -> (Text, Text) {
-  (home, shelter) = (made.trip.home, made.trip.shelter)
-  purpose = if village.is_for_waiting(shelter) { ", to wait" } else { "" }
-  if made.outcome is not :completed {
-    return (village.place(home).name, "{village.place(shelter).name}{purpose}")
-  }
-
-  (
-    way_words.place_via(village, home, made.fetching.map(it => it.link)),
-    way_words.place_via(village, shelter, made.carrying.map(it => it.link)) + purpose,
-  )
 }

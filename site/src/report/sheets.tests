@@ -71,7 +71,7 @@ test "each way to a shelter on the sheet can be read in only one way, which stay
   for seed in 0..sample_count {
     drill = sample_drill(seed)
     (village, outlooks) = (drill.village, outlook.outlooks(drill))
-    for i, row in errands(village, outlooks[0]) {
+    for i, row in trips(village, outlooks[0]) {
       made = outlooks[0].rehearsal.journeys[i]
       if made.outcome is not :completed { continue }
       hops = model.hops_for(village, outlooks[0].weather, made.trip.vehicle)
@@ -136,23 +136,19 @@ test "a driver keeps each last departure by its way in, which is named just when
   expect named > 0
 }
 
-// The row that the sheet has for a trip in one storm, which is its detour if it has one.
-fn printed_row(village: Village, as_drawn: Outlook, under: Outlook, trip: Int) -> Detour {
+// What a driver reads of a trip.
+data Orders { starts: Text, home: Text, shelter: Text }
+
+// They're from the trip's row for the storm as drawn, unless it has a detour in this one.
+fn orders_for(village: Village, as_drawn: Outlook, under: Outlook, trip: Int) -> Orders {
   if detours(village, as_drawn, under).first_where(it => it.id == "{trip}") is some(detour) {
-    return detour
+    return Orders { starts: detour.planned_start, home: detour.home, shelter: detour.shelter }
   }
 
-  row = errands(village, as_drawn).first_where(it => it.id == "{trip}")
+  row = trips(village, as_drawn).first_where(it => it.id == "{trip}")
     else panic("each trip has a row")
   expect row.arrives != "–"
-  Detour {
-    id: row.id,
-    vehicle: row.vehicle,
-    starts: row.starts,
-    home: row.home,
-    shelter: row.shelter,
-    arrives: row.arrives,
-  }
+  Orders { starts: row.starts, home: row.home, shelter: row.shelter }
 }
 
 // Takes the one way that some words give to a place, and returns the minute at which it gets there.
@@ -189,11 +185,11 @@ fn follow_the_sheet(village: Village, as_drawn: Outlook, under: Outlook, vehicle
   for made in track[..last_success + 1] {
     trip = made.trip
     if made.outcome is :completed {
-      row = printed_row(village, as_drawn, under, trip.id)
-      starts = starts_given.pop_front() else minute_of(row.starts)
-      now = drive_by(village, hops, place, trip.home, row.home, max(now, starts))
+      orders = orders_for(village, as_drawn, under, trip.id)
+      starts = starts_given.pop_front() else minute_of(orders.starts)
+      now = drive_by(village, hops, place, trip.home, orders.home, max(now, starts))
       leaves = now + trip.waits + model.boarding
-      now = drive_by(village, hops, trip.home, trip.shelter, row.shelter, leaves)
+      now = drive_by(village, hops, trip.home, trip.shelter, orders.shelter, leaves)
       place = trip.shelter
       expect now == made.ends
     } else if made.outcome is :called_off(_) {

@@ -232,6 +232,13 @@ pub fn Rehearsal.journey_of(self, trip: Int) -> read Journey? {
 
 pub fn Rehearsal.passengers_of(self, trip: Int) -> List<Family> { @passengers.get(trip) else [] }
 
+// A trip that arrives empty brings nobody, though it hasn't failed.
+pub fn Rehearsal.brings_anyone(self, made: Journey) -> Bool {
+  made.outcome is :completed
+    and @passengers.get(made.trip.id) is some(aboard)
+    and not aboard.is_empty()
+}
+
 // The families that come to a waiting shelter while this trip is boarding there, and so miss it.
 pub fn Rehearsal.latecomers_to(self, made: Journey) -> List<Family> {
   sets_out = made.sets_out else return []

@@ -57,7 +57,7 @@ view TripBlock(block: Block) {
   <button
     class="plain trip"
     class.failed={has_failed}
-    class.idle={not has_failed and aboard == 0}
+    class.idle={not has_failed and not results.shown.rehearsal.brings_anyone(made)}
     style.left="{percent(block.from)}%"
     style.width="{percent(block.until - block.from)}%"
     aria-label="{title} at {time_of_day(trip.starts)}"

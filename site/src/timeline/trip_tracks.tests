@@ -18,6 +18,18 @@ test "a trip's block covers its minutes, and says who it brings" {
   expect block.width.is_near(lane.width * 90.0 / 480.0, 1.0)
 }
 
+test "a trip that brings nobody is drawn as idle, and its panel calls it no success or failure" {
+  // The first trip leaves one place in the chapel, and the third would end after dark.
+  tab = open_small([0, 200, 470].map(minute => trip(:truck, minute, shore, chapel)))
+  expect tab.texts(css(".trip.idle")) == ["Shore 0"]
+  looks = ["10:00", "13:20", "17:50"].map(time => {
+    tab.click("Truck from Shore to Chapel at {time}")
+    (tab.count(css("#outcome.success")), tab.count(css("#outcome.danger")))
+  })
+
+  expect looks == [(1, 0), (0, 0), (0, 1)]
+}
+
 test "the map and the roll call follow people from home to the shelter" {
   tab = open_small([trip(:truck, 0, shore, school)])
   scrub(tab, 39)
