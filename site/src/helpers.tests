@@ -1,17 +1,19 @@
+// Driving the page, and reading it back. The drills to open are in rules/.
 import json
 import test_tabs { BrowserTab, css, open_blank_tab, role }
-import ./rules/clock
 import ./rules/drill { Drill, small_drill }
-import ./rules/example
-import ./rules/journey { Trip, trip }
-import ./rules/village { Capacity }
+import ./rules/example_drills { site }
+import ./rules/journey { Trip }
 
-pub fn open_drill(saved: Drill) -> BrowserTab {
+// Opens the page in a browser that has this text as its saved drill.
+pub fn open_stored(text: Str) -> BrowserTab {
   tab = open_blank_tab()
-  tab.store(:local, "drill", json.encode(saved))
+  tab.store(:local, "drill", text)
   tab.visit("/")
   tab
 }
+
+pub fn open_drill(saved: Drill) -> BrowserTab { open_stored(json.encode(saved)) }
 
 // The village that's pictured in rules/village.tests. As the storm is drawn, its crossing closes at
 // 11:39 and its bridge at 17:19.
@@ -59,53 +61,26 @@ pub fn stranded(tab: BrowserTab) -> List<Int> {
   })
 }
 
-// The id of a place in the example.
-pub fn site(name: Str) -> Int {
-  (example.san_isidro().village.places.first_where(it => it.name == name)
-    else panic("no {name}")).id
+// The header's counts, once the playhead is at this minute.
+pub fn roll_call(tab: BrowserTab, minute: Int) -> List<Text> {
+  scrub(tab, minute)
+  tab.texts(css(".roll-call li"))
 }
 
-// The example with no trips, and a shelter that holds this many.
-pub fn unplanned_example(shelter: Str, holds: Capacity) -> Drill {
-  var made = Drill { ..example.san_isidro(), trips: [] }
-  made.village.place(site(shelter)).role = :shelter(holds)
-  made
+// A place's row in the list of last departures.
+pub fn departure_row(tab: BrowserTab, place: Str) -> Text {
+  tab.texts(css("#departures li")).first_where(it => it.starts_with(place)) else panic("no {place}")
 }
 
-// The example with the Chapel only for waiting, and these trips in place of its own.
-pub fn landing_example(trips: List<Trip> = []) -> Drill {
-  var made = Drill { ..example.san_isidro(), trips }
-  made.set_waiting(site("Chapel"), true)
-  made
+// Part of the marker of a place in the example, such as its ".count" or its ".deadline".
+pub fn on_the_map(tab: BrowserTab, place: Str, part: Str) -> List<Text> {
+  tab.texts(css("#place-{site(place)} {part}"))
 }
 
-// The same with no trips, and nobody on the mainland.
-pub fn islanders_only() -> Drill {
-  var made = landing_example()
-  for home in ["Baybay", "Riverside", "Bukid"] {
-    made.change_families(site(home), families => families.clear())
-  }
-
-  made
-}
-
-// Starts every family of these neighborhoods in a shelter of the example.
-pub fn start_all_in(edit made: Drill, shelter: Str, homes: [Str]) {
-  for home in homes {
-    made.change_families(site(home), families => {
-      for edit family in families { family.starts_in = site(shelter) }
-    })
-  }
-}
-
-// A boat from each island to the Chapel, both starting at 10:00.
-pub fn two_boats() -> List<Trip> {
-  [
-    trip(:first_boat, 0, site("Isla Puti"), site("Chapel")),
-    trip(:second_boat, 0, site("Isla Gamay"), site("Chapel")),
-  ]
-}
-
-pub fn truck_from_the_chapel(starts: Str) -> Trip {
-  trip(:truck, clock.parse(starts) else panic("no such time"), site("Chapel"), site("Hill School"))
+// How many warning marks there are on the tag of a place in the example, and on its flag.
+pub fn marks(tab: BrowserTab, place: Str) -> (Int, Int) {
+  (
+    tab.count(css("#place-{site(place)} .mark")),
+    tab.count(css(".flag[aria-label^='{place}'] .mark")),
+  )
 }

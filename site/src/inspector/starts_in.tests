@@ -1,31 +1,22 @@
 // A family can start the drill in an ordinary shelter.
 import random
-import test_tabs { BrowserTab, css, open_tab, role }
-import ../helpers { choose_start, enter, open_drill, open_small, saved, scrub, site, stranded }
+import test_tabs { css, open_tab, role }
+import ../helpers {
+  choose_start, departure_row, enter, on_the_map, open_drill, open_small, roll_call, saved, scrub,
+  stranded,
+}
 import ../rules/drill { Drill }
 import ../rules/example
+import ../rules/example_drills { site }
 import ../rules/village { Vehicle }
 
 with test_tabs
-
-fn roll_call_at_ten(tab: BrowserTab) -> List<Text> {
-  scrub(tab, 0)
-  tab.texts(css(".roll-call li"))
-}
-
-fn on_the_map(tab: BrowserTab, place: Str, part: Str) -> List<Text> {
-  tab.texts(css("#place-{site(place)} {part}"))
-}
-
-fn departure(tab: BrowserTab, home: Str) -> Text {
-  tab.texts(css("#departures li")).first_where(it => it.starts_with(home)) else panic("it's listed")
-}
 
 test "a family that starts in a shelter is counted there, and the boat passes it over" {
   tab = open_tab("/")
   choose_start(tab, "Isla Puti", ["Alon"], "Hill School")
   expect tab.texts(css("h3")) == ["6 families, 27 people"]
-  expect roll_call_at_ten(tab) == ["107 at home", "0 aboard", "7 in shelter"]
+  expect roll_call(tab, 0) == ["107 at home", "0 aboard", "7 in shelter"]
   expect on_the_map(tab, "Isla Puti", ".count") == ["20"]
   expect on_the_map(tab, "Hill School", ".count") == ["7/70"]
   expect stranded(tab) == [0, 12, 12, 27]
@@ -77,7 +68,7 @@ test "a neighborhood whose families all start in shelters has a time, but no tag
   tab.click("Truck from Bukid to Hill School at 15:48")
   expect tab.texts(css("#outcome"))[0].starts_with("Arrives empty at 16:40.")
   tab.click("Done")
-  expect departure(tab, "Bukid").starts_with("Bukid 17:17 ")
+  expect departure_row(tab, "Bukid").starts_with("Bukid 17:17 ")
 }
 
 test "a family that no boat holds stops marking the time once it starts in a shelter" {
@@ -104,7 +95,7 @@ test "a family that starts in a shelter needs no route" {
   }
 
   tab = open_drill(drill)
-  expect departure(tab, "Isla Gamay").starts_with("Isla Gamay No route ")
+  expect departure_row(tab, "Isla Gamay").starts_with("Isla Gamay No route ")
   expect stranded(tab)[0] == 18
   choose_start(tab, "Isla Gamay", ["Santos"], "Hill School")
   tab.click("Done")
@@ -125,7 +116,7 @@ test "families start at home again if their shelter is ticked or removed, and on
     expect tab.is_visible(
       "2 families start at home again, and not in Chapel. Undo puts everything back."
     )
-    expect roll_call_at_ten(tab)[0] == "114 at home"
+    expect roll_call(tab, 0)[0] == "114 at home"
     if step == "Only for waiting" { expect stranded(tab) == [60, 60, 60, 75] }
     tab.click(role(:button, "Isla Puti"))
     expect tab.texts(css(".families li:first-child option")) == ["Home", "Hill School"]
@@ -208,11 +199,11 @@ test "a change that would start more people in a shelter than it holds is refuse
   enter(tab, "People it holds", "9")
   expect tab.is_visible("That would start 10 people in Chapel, with room for only 9, {refusal}")
   expect tab.value("People it holds") == "10" and saved(tab) == full
-  expect roll_call_at_ten(tab) == ["15 at home", "0 aboard", "10 in shelter"]
+  expect roll_call(tab, 0) == ["15 at home", "0 aboard", "10 in shelter"]
 
   // A refusal is no step to undo.
   tab.click("Undo")
-  expect roll_call_at_ten(tab) == ["19 at home", "0 aboard", "6 in shelter"]
+  expect roll_call(tab, 0) == ["19 at home", "0 aboard", "6 in shelter"]
 }
 
 test "the choice fits a phone, even with a long name for a shelter" {

@@ -1,7 +1,8 @@
 import test_tabs { css, open_tab }
-import ../helpers { enter, open_drill, open_small, scrub, site }
+import ../helpers { enter, open_drill, open_small, scrub }
 import ../rules/drill { Drill, small_drill }
 import ../rules/example
+import ../rules/example_drills { site }
 import ../rules/journey { trip }
 import ../rules/storm { keyframe, storm_of }
 import ../rules/village { chapel, islet, mill, school, shore }

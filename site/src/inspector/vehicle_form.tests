@@ -1,6 +1,7 @@
 import test_tabs { BrowserTab, css, open_tab, wait }
-import ../helpers { draw, notices, open_drill, open_small, save_in_another_tab, saved, site }
+import ../helpers { draw, notices, open_drill, open_small, save_in_another_tab, saved }
 import ../rules/drill { Drill }
+import ../rules/example_drills { site }
 import ../rules/geometry { Spot }
 
 with test_tabs

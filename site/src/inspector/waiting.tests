@@ -1,19 +1,13 @@
 // Families change vehicles at a shelter that's only for waiting.
 import test_tabs { BrowserTab, css, open_tab, role }
-import ../helpers {
-  enter, landing_example, open_drill, saved, scrub, site, truck_from_the_chapel, two_boats,
-}
+import ../helpers { enter, open_drill, roll_call, saved, scrub }
 import ../rules/drill { Drill }
 import ../rules/example
+import ../rules/example_drills { landing_example, site, truck_from_the_chapel, two_boats }
 import ../rules/geometry { Spot }
 import ../rules/journey { trip }
 
 with test_tabs
-
-fn roll_call(tab: BrowserTab, minute: Int) -> List<Text> {
-  scrub(tab, minute)
-  tab.texts(css(".roll-call li"))
-}
 
 fn story(tab: BrowserTab) -> List<Text> { tab.texts(css("#outcome, #story li")) }
 

@@ -1,8 +1,9 @@
 import test_tabs { BrowserTab, css, open_tab, role }
-import ../helpers { enter, open_drill, open_small, site }
+import ../helpers { enter, open_drill, open_small }
 import ../rules/clock { time_of_day }
 import ../rules/drill { Drill }
 import ../rules/example
+import ../rules/example_drills { site }
 import ../rules/journey { trip }
 import ../rules/outlook
 import ../rules/samples { sample_count, sample_drill }
@@ -105,9 +106,10 @@ test "where a road and a bridge join the same two places, the sheet says which i
   )
 }
 
-// The rows under each of the three worse storms, or the words that say that there are none.
-fn detours(tab: BrowserTab) -> List<List<Text>> {
-  ["earlier", "wider", "both"].map(storm => tab.texts(css("#detours-{storm} :is(tbody tr, p)")))
+// The "detours" or the "failures" under each of the three worse storms, or the words that say that
+// there are none.
+fn listed(tab: BrowserTab, part: Str) -> List<List<Text>> {
+  ["earlier", "wider", "both"].map(storm => tab.texts(css("#{part}-{storm} :is(tbody tr, p)")))
 }
 
 const no_detours: List<Text> = ["No detours."]
@@ -121,7 +123,7 @@ test "the sheet gives both of a trip's ways, and its detour in a worse storm, wh
       == "Truck 14:38 Riverside via Market 15:15 Hill School via Market 15:44 Villar (7), Ramos (3)"
     expect tab.texts(css("section[aria-label='Detours'] h4"))
       == ["45 min earlier", "20% wider", "Earlier and wider"]
-    expect detours(tab) == [
+    expect listed(tab, "detours") == [
       no_detours,
       no_detours,
       ["Truck 14:38 Riverside via Market Hill School via Bukid and Rice Mill 15:54"],
@@ -142,13 +144,13 @@ test "a trip's way in may be the long way round, and one that fails in a worse s
   expect tab.texts(css("section[aria-label='Trips'] tbody tr")) == [
     "Truck 16:00 Riverside via Rice Mill and Bukid 16:49 Hill School via Bukid and Rice Mill 17:28 Mercado (5), Aquino (6), Tan (4)",
   ]
-  expect detours(tab) == [no_detours, no_detours, no_detours]
+  expect listed(tab, "detours") == [no_detours, no_detours, no_detours]
 }
 
 test "taking the road in place of the bridge beside it is a detour" {
   tab = open_drill(example_with_a_road_beside_the_bridge())
   tab.click("Briefing")
-  expect detours(tab) == [
+  expect listed(tab, "detours") == [
     no_detours,
     no_detours,
     [
@@ -163,7 +165,7 @@ test "a detour gives the trip's planned start, though it's held up behind anothe
   tab = open_drill(drill)
   tab.click("Briefing")
   expect tab.texts(css("section[aria-label='Trips'] tbody tr"))[3].starts_with("Truck 14:34")
-  expect detours(tab)[2]
+  expect listed(tab, "detours")[2]
     == ["Truck 13:30 Riverside via Market Hill School via Bukid and Rice Mill 15:50"]
 }
 
@@ -178,7 +180,7 @@ test "the sheet says how far a trip goes before it's called off, if a later one 
     "Truck 14:40 Bukid Hill School via Rice Mill 15:46",
     "Truck's 14:30 trip to Baybay is called off, and goes only as far as Riverside via Market. From there it starts for Bukid at 14:57.",
   ]
-  expect detours(tab) == [saved, no_detours, saved]
+  expect listed(tab, "detours") == [saved, no_detours, saved]
 }
 
 test "it does so for the storm as drawn too, and for a trip that never leaves" {
@@ -204,11 +206,6 @@ test "it does so for the storm as drawn too, and for a trip that never leaves" {
   ]
 }
 
-// The same for the trips that fail.
-fn failures(tab: BrowserTab) -> List<List<Text>> {
-  ["earlier", "wider", "both"].map(storm => tab.texts(css("#failures-{storm} :is(tbody tr, p)")))
-}
-
 test "the sheet lists the trips that fail in each worse storm, on the screen and in print" {
   (to_chapel, not_made) = (
     "The Isla Puti–Chapel crossing closes at",
@@ -219,7 +216,7 @@ test "the sheet lists the trips that fail in each worse storm, on the screen and
   tab.click("Briefing")
   for is_printing in [false, true] {
     tab.set_printing(is_printing)
-    expect failures(tab) == [
+    expect listed(tab, "failures") == [
       [
         "Boat 1 12:10 Isla Puti Called off. {to_chapel} 12:42.",
         "Boat 1 13:30 Isla Gamay Called off. The Isla Puti–Isla Gamay crossing closes at 12:42.",
@@ -243,7 +240,7 @@ test "it says so if none fails, and lists one that also fails as drawn" {
 
   tab.click("Briefing")
   road = "The Rice Mill–Hill School road closes at"
-  expect failures(tab) == [
+  expect listed(tab, "failures") == [
     ["No trip fails."],
     ["No trip fails."],
     ["Truck 15:48 Bukid Stuck with 15 people aboard. {road} 16:37."],
@@ -253,7 +250,7 @@ test "it says so if none fails, and lists one that also fails as drawn" {
   tab.click("Truck from Bukid to Hill School at 15:48")
   enter(tab, "Starts at", "17:00")
   tab.click("Briefing")
-  expect failures(tab) == [
+  expect listed(tab, "failures") == [
     ["Truck 17:00 Bukid Called off. {road} 16:53."],
     ["Truck 17:00 Bukid Stuck with 15 people aboard. The Bukid–Rice Mill bridge closes at 17:38."],
     ["Truck 17:00 Bukid Called off. {road} 16:37."],
@@ -288,7 +285,7 @@ test "in random villages, the sheet shows a trip as failing under just the storm
     }
 
     tab.click("Briefing")
-    expect failures(tab) == expected
+    expect listed(tab, "failures") == expected
     as_drawn = tab.texts(css("section[aria-label='Trips'] tbody tr"))
     for i, made in outlooks[0].rehearsal.journeys {
       is_shown_failing =

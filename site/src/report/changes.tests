@@ -1,29 +1,13 @@
 // Last departures that change vehicles at a waiting shelter, and that shelter's own.
-import test_tabs { BrowserTab, css, open_blank_tab, role }
-import ../helpers {
-  enter, landing_example, open_drill, scrub, site, truck_from_the_chapel, two_boats,
-}
+import test_tabs { css, role }
+import ../helpers { departure_row, enter, marks, on_the_map, open_drill, open_stored, scrub }
 import ../rules/drill { Drill }
 import ../rules/example
+import ../rules/example_drills { landing_example, site, truck_from_the_chapel, two_boats }
 import ../rules/journey { trip }
 import ../rules/outlook { Trial }
 
 with test_tabs
-
-fn row(tab: BrowserTab, place: Str) -> Text {
-  tab.texts(css("#departures li")).first_where(it => it.starts_with(place)) else panic("no {place}")
-}
-
-fn tag(tab: BrowserTab, place: Str) -> List<Text> {
-  tab.texts(css("#place-{site(place)} .deadline"))
-}
-
-fn marks(tab: BrowserTab, place: Str) -> (Int, Int) {
-  (
-    tab.count(css("#place-{site(place)} .mark")),
-    tab.count(css(".flag[aria-label^='{place}'] .mark")),
-  )
-}
 
 const by_boat =
   "Boat 1 to Chapel via Isla Gamay, before the crossing closes at 13:27, arriving at 13:55."
@@ -34,7 +18,8 @@ test "a departure with a change gives both legs, in the list, the panel and the 
   tab = open_drill(landing_example(example.san_isidro().trips))
   scrub(tab, 0)
   words = "{by_boat} Then Truck to Hill School via Market, leaving Chapel by 15:52, before the road closes at 16:04. {room}"
-  expect row(tab, "Isla Puti") == "Isla Puti 13:06 {words}" and marks(tab, "Isla Puti") == (1, 1)
+  expect departure_row(tab, "Isla Puti") == "Isla Puti 13:06 {words}"
+    and marks(tab, "Isla Puti") == (1, 1)
   caution = tab.texts(css("#departures > small"))[0]
   expect caution.ends_with(
     "With a change, both vehicles come from their bases, and both have to be free."
@@ -52,14 +37,15 @@ test "a departure with a change gives both legs, in the list, the panel and the 
 test "a waiting shelter has its own last departure, and a tag while anyone waits" {
   tab = open_drill(landing_example(example.san_isidro().trips))
   words = "Truck to Hill School via Market, before the road closes at 16:04. {room}"
-  expect row(tab, "Chapel") == "Chapel 15:52 {words}"
+  expect departure_row(tab, "Chapel") == "Chapel 15:52 {words}"
     and tab.texts(css(".flag")).has("Chapel 15:52")
 
   // The first boat lands at 11:29.
   scrub(tab, 88)
-  expect tag(tab, "Chapel").is_empty() and marks(tab, "Chapel") == (0, 1)
+  expect on_the_map(tab, "Chapel", ".deadline").is_empty() and marks(tab, "Chapel") == (0, 1)
   scrub(tab, 89)
-  expect tag(tab, "Chapel") == ["Leave by 15:52"] and marks(tab, "Chapel") == (1, 1)
+  expect on_the_map(tab, "Chapel", ".deadline") == ["Leave by 15:52"]
+    and marks(tab, "Chapel") == (1, 1)
 
   tab.click(role(:button, "Chapel"))
   expect tab.texts(css("#last-way p")) == ["The last load has to leave by 15:52.", words]
@@ -72,10 +58,10 @@ test "its families are those that the plan brings there as drawn, even if it tak
   var sketch = landing_example(two_boats() + pick_ups)
   sketch.village.place(site("Hill School")).set_capacity(18)
   tab = open_drill(sketch)
-  expect row(tab, "Chapel")
+  expect departure_row(tab, "Chapel")
     == "Chapel 15:52 Truck to Hill School via Market, before the road closes at 16:04."
   scrub(tab, 480)
-  expect tag(tab, "Chapel").is_empty()
+  expect on_the_map(tab, "Chapel", ".deadline").is_empty()
 
   // This boat lands as drawn, and is caught in an earlier storm.
   var late = landing_example([trip(:first_boat, 130, site("Isla Puti"), site("Chapel"))])
@@ -84,7 +70,7 @@ test "its families are those that the plan brings there as drawn, even if it tak
   other = open_drill(late)
   other.click(css("#trial-earlier"))
   expect other.count(css(".trip.failed")) == 1
-  expect row(other, "Chapel").ends_with("No vehicle here can take Dagat (6).")
+  expect departure_row(other, "Chapel").ends_with("No vehicle here can take Dagat (6).")
 }
 
 fn with_a_weak_road(trips: List<journey.Trip>) -> Drill {
@@ -98,11 +84,13 @@ fn with_a_weak_road(trips: List<journey.Trip>) -> Drill {
 
 test "if the road closes first, the boat has to meet the last truck" {
   tab = open_drill(with_a_weak_road([]))
-  expect row(tab, "Isla Gamay")
+  expect departure_row(tab, "Isla Gamay")
     == "Isla Gamay 14:39 Boat 1 to Chapel, in time to change, arriving at 15:07. Then Truck to Hill School via Market, leaving Chapel by 15:17, before the road closes at 15:29."
   times = Trial.all.map(trial => {
     tab.click(css("#trial-{trial.name}"))
-    ["Chapel", "Isla Gamay"].map(place => Text(row(tab, place).trim_prefix(place)[1..6])).join(" ")
+    ["Chapel", "Isla Gamay"]
+      .map(place => Text(departure_row(tab, place).trim_prefix(place)[1..6]))
+      .join(" ")
   })
 
   expect times == ["15:17 14:39", "14:32 13:54", "14:54 14:16", "14:09 13:31"]
@@ -126,10 +114,11 @@ test "both vehicles and both shelters have to hold the largest family that can t
   var sketch = landing_example()
   sketch.village.setup(:truck).seats = 6
   tab = open_drill(sketch)
-  expect row(tab, "Isla Puti").starts_with("Isla Puti 13:06") and marks(tab, "Isla Puti") == (1, 1)
-  expect row(tab, "Isla Puti")
+  expect departure_row(tab, "Isla Puti").starts_with("Isla Puti 13:06")
+    and marks(tab, "Isla Puti") == (1, 1)
+  expect departure_row(tab, "Isla Puti")
     .ends_with("16:04. No way from here has enough seats throughout for Alon (7).")
-  expect row(tab, "Isla Gamay").starts_with("Isla Gamay 14:45")
+  expect departure_row(tab, "Isla Gamay").starts_with("Isla Gamay 14:45")
     and marks(tab, "Isla Gamay") == (0, 0)
 
   tab.click("Truck, 6 seats")
@@ -137,8 +126,9 @@ test "both vehicles and both shelters have to hold the largest family that can t
   tab.click(role(:button, "Chapel"))
   enter(tab, "People it holds", "6")
   tab.click("Done")
-  expect row(tab, "Isla Puti").starts_with("Isla Puti No room There's no room for a family of 7")
-  expect row(tab, "Isla Gamay").starts_with("Isla Gamay 14:45")
+  expect departure_row(tab, "Isla Puti")
+    .starts_with("Isla Puti No room There's no room for a family of 7")
+  expect departure_row(tab, "Isla Gamay").starts_with("Isla Gamay 14:45")
     and marks(tab, "Isla Gamay") == (0, 0)
 }
 
@@ -159,22 +149,18 @@ test "the briefing has the trips to and from a waiting shelter, and their detour
 const old_drill: Str = embed "old_drill.json"
 
 test "an old drill opens with no waiting shelter, and has the times that it had" {
-  tab = open_blank_tab()
-  tab.store(:local, "drill", old_drill)
-  tab.visit("/")
+  tab = open_stored(old_drill)
   expect tab.count(css(".trip, .shelter.waiting")) == 0 and tab.count(css(".roll-call li")) == 3
-  expect row(tab, "Baybay").starts_with("Baybay 15:19 Truck to Hill School")
+  expect departure_row(tab, "Baybay").starts_with("Baybay 15:19 Truck to Hill School")
     and marks(tab, "Baybay") == (1, 1)
 
   tab.click(css("#trial-wider"))
-  expect row(tab, "Baybay").starts_with("Baybay 14:56 Truck to Chapel")
+  expect departure_row(tab, "Baybay").starts_with("Baybay 14:56 Truck to Chapel")
     and marks(tab, "Baybay") == (0, 0)
 }
 
 test "in an old drill, everyone starts at home" {
-  tab = open_blank_tab()
-  tab.store(:local, "drill", old_drill)
-  tab.visit("/")
+  tab = open_stored(old_drill)
   expect tab.count(css(".trip")) == 0
   expect tab.texts(css(".roll-call li")) == ["114 at home", "0 aboard", "0 in shelter"]
 }

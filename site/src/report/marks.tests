@@ -1,7 +1,8 @@
 // A time that leaves people out is marked on the map and the timeline, as it is in the list.
 import test_tabs { BrowserTab, css, open_tab, role, wait }
-import ../helpers { enter, landing_example, open_drill, scrub, site, unplanned_example }
+import ../helpers { departure_row, enter, open_drill, scrub }
 import ../rules/drill { Drill }
+import ../rules/example_drills { landing_example, site, unplanned_example }
 import ../rules/geometry { Spot }
 import ../rules/journey { trip }
 import ../rules/outlook { Trial }
@@ -113,10 +114,8 @@ test "in random villages under each storm, a tag and a flag are marked with just
     for trial in Trial.all {
       tab.click(css("#trial-{trial.name}"))
       for home in drill.village.neighborhoods() {
-        row = tab.texts(css("#departures li", showing: home.name))
-            .first_where(it => it.starts_with(home.name))
-          else panic("it's listed")
-        warnings = row.trim_suffix(".")
+        warnings = departure_row(tab, home.name)
+          .trim_suffix(".")
           .split_text(". ")
           .filter(
             it => it.contains("has room for only")

@@ -1,6 +1,7 @@
 import test_tabs { css, open_tab, role }
-import ../helpers { open_drill, open_small, scrub, site, unplanned_example }
+import ../helpers { on_the_map, open_drill, open_small, scrub }
 import ../rules/drill { small_drill }
+import ../rules/example_drills { unplanned_example }
 import ../rules/journey { trip }
 import ../rules/village { chapel, islet, ring_village, school, shore }
 
@@ -112,11 +113,10 @@ test "the map counts down to a neighborhood's last departure" {
 
 test "the countdown begins half an hour before" {
   tab = open_tab("/")
-  tag = css("#place-{site("Isla Puti")} .deadline")
   scrub(tab, 155)
-  expect tab.texts(tag) == ["Leave by 13:06"]
+  expect on_the_map(tab, "Isla Puti", ".deadline") == ["Leave by 13:06"]
   scrub(tab, 156)
-  expect tab.texts(tag) == ["30 min left"]
+  expect on_the_map(tab, "Isla Puti", ".deadline") == ["30 min left"]
 }
 
 test "a flag takes the playhead to its minute" {

@@ -1,12 +1,10 @@
-import ../helpers {
-  islanders_only, landing_example, site, start_all_in, truck_from_the_chapel, two_boats,
-}
 import ./drill { small_drill }
 import ./example
+import ./example_drills { islanders_only, landing_example, site, truck_from_the_chapel, two_boats }
 import ./journey { trip }
 import ./outlook { without_the_sheltered }
 import ./samples { sample_count, sample_drill }
-import ./village { chapel, islet, school, shore }
+import ./village { chapel, islet, school, shore, start_in }
 
 test "the suggestion for the example shelters everyone in all four storms" {
   drill = example.san_isidro()
@@ -144,12 +142,12 @@ test "a new trip passes over a neighborhood whose families all start in shelters
   expect guess(drill, :truck) == "Baybay to Hill School"
 
   // The plan fills the Chapel and leaves nobody at home, so it's the most urgent of the others.
-  start_all_in(edit drill, "Hill School", ["Baybay"])
+  start_in(edit drill.village, site("Hill School"), ["Baybay"])
   expect guess(drill, :truck) == "Riverside to Hill School"
   expect guess(Drill { ..drill, trips: [] }, :truck) == "Riverside to Chapel"
 
   // With no other in reach, there's still a trip to edit.
-  start_all_in(edit drill, "Hill School", ["Riverside", "Bukid"])
+  start_in(edit drill.village, site("Hill School"), ["Riverside", "Bukid"])
   expect guess(drill, :truck) is not none
 }
 

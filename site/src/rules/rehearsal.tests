@@ -4,7 +4,7 @@ import ./network { easterly, small_network }
 import ./roll { Stopover }
 import ./samples { sample_count, sample_drill }
 import ./storm { Keyframe, storm_of }
-import ./village { Route, chapel, islet, landing_village, school, shore, small_village }
+import ./village { Route, chapel, islet, landing_village, names, school, shore, small_village }
 import ./weather { Variation, Weather }
 
 pub fn rehearse(trips: [Trip]) -> Rehearsal {
@@ -39,8 +39,6 @@ test "a family that's still in a waiting shelter at dark is stranded" {
   expect plights(Rehearsal(landing_village(), small_network(easterly()), trips))
     == [("Bato", :no_room), ("Diaz", :left_waiting(school)), ("Enad", :no_room)]
 }
-
-fn names(families: [Family]) -> List<Text> { families.map(family => Text(family.name)) }
 
 test "a pick-up takes those who had come when its boarding began, and the others miss it" {
   // The boat lands the Diazes at minute 70.

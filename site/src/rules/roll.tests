@@ -1,6 +1,6 @@
-import ./village { chapel, islet, landing_village, mill, school, shore, small_village, start_in }
-
-fn names(families: [Family]) -> List<Text> { families.map(family => Text(family.name)) }
+import ./village {
+  chapel, islet, landing_village, mill, names, school, shore, small_village, start_in,
+}
 
 test "a family that doesn't fit waits, and a smaller one behind it boards" {
   var roll = Roll(small_village())

@@ -70,12 +70,14 @@ pub fn landing_village() -> Village {
   village
 }
 
-// Starts the families that have these names in a shelter.
-pub fn start_in(edit village: Village, shelter: Int, names: [Str]) {
+pub fn names(families: [Family]) -> List<Text> { families.map(family => Text(family.name)) }
+
+// Starts some families in a shelter. `who` has their names, or those of whole neighborhoods.
+pub fn start_in(edit village: Village, shelter: Int, who: [Str]) {
   for edit place in village.places {
     if edit place.role is :neighborhood(families) {
       for edit it in families {
-        if names.has(it.name) { it.starts_in = shelter }
+        if who.has(it.name) or who.has(place.name) { it.starts_in = shelter }
       }
     }
   }

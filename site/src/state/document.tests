@@ -1,6 +1,6 @@
 import random { Rng }
-import test_tabs { BrowserTab, css, open_blank_tab, role, wait }
-import ../helpers { draw, notices, open_small, save_in_another_tab, saved }
+import test_tabs { BrowserTab, css, role, wait }
+import ../helpers { draw, notices, open_small, open_stored, save_in_another_tab, saved }
 import ../rules/village { RouteKind, Vehicle, shore }
 
 with test_tabs
@@ -33,9 +33,7 @@ test "changes that couldn't be saved aren't taken for another tab's, and are sav
 }
 
 test "nor is a saved drill that's damaged, whose text is put aside at the first change" {
-  tab = open_blank_tab()
-  tab.store(:local, "drill", "damaged")
-  tab.visit("/")
+  tab = open_stored("damaged")
   tab.click("Add a trip for Truck")
   expect saved(tab).trips.size == 11 and tab.stored(:local, "drill.unread") == "damaged"
 }

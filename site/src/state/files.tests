@@ -1,10 +1,8 @@
-import test_tabs { BrowserTab, css, open_blank_tab, open_tab, wait }
-import ../helpers {
-  enter, islanders_only, notices, open_drill, open_small, saved, scrub, site, start_all_in,
-  unplanned_example,
-}
+import test_tabs { BrowserTab, css, open_tab, wait }
+import ../helpers { enter, notices, open_drill, open_small, open_stored, roll_call, saved, scrub }
 import ../rules/drill { small_drill }
-import ../rules/village { chapel }
+import ../rules/example_drills { islanders_only, site, unplanned_example }
+import ../rules/village { chapel, start_in }
 
 with test_tabs
 
@@ -50,7 +48,7 @@ test "a waiting shelter and a plan that's suggested through it last after a relo
 
 test "families that start in a shelter still do after a suggestion, a reload, and in a file" {
   var drill = unplanned_example("Hill School", 100)
-  start_all_in(edit drill, "Hill School", ["Baybay", "Riverside", "Bukid"])
+  start_in(edit drill.village, site("Hill School"), ["Baybay", "Riverside", "Bukid"])
   tab = open_drill(drill)
   tab.click("Suggest a plan")
   planned = saved(tab)
@@ -64,8 +62,7 @@ test "families that start in a shelter still do after a suggestion, a reload, an
   other = open_tab("/", browser: "other")
   choose_file(other, tab.downloads()[0].text())
   for page in [tab, other] {
-    scrub(page, 0)
-    expect page.texts(css(".roll-call li")) == ["45 at home", "0 aboard", "69 in shelter"]
+    expect roll_call(page, 0) == ["45 at home", "0 aboard", "69 in shelter"]
   }
 }
 
@@ -118,9 +115,7 @@ test "Redo doesn't take a file for a removal, though it's the same drill but for
 }
 
 test "a saved drill that's damaged gives way to the example, and the page says so" {
-  tab = open_blank_tab()
-  tab.store(:local, "drill", json.encode(small_drill()).replace(`"to":2`, `"to":77`))
-  tab.visit("/")
+  tab = open_stored(json.encode(small_drill()).replace(`"to":2`, `"to":77`))
   expect tab.is_visible("The drill that was saved here couldn't be read, so this is the example.")
   expect tab.count(css(".place")) == 9
 }
@@ -130,9 +125,7 @@ const rescue = "Save the damaged drill to a file"
 test "a damaged drill can be saved to a file, from the warning and afterward from the menu" {
   whole = json.encode(example.san_isidro())
   cut = whole[..whole.size - 20]
-  tab = open_blank_tab()
-  tab.store(:local, "drill", cut)
-  tab.visit("/")
+  tab = open_stored(cut)
   tab.click(css("[role=alert] button", text: rescue))
   expect tab.downloads().map(it => it.text()) == [cut] and tab.stored(:local, "drill") == cut
 

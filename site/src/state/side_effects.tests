@@ -1,10 +1,9 @@
 // What the page says after an edit, of all that the edit changed.
 import test_tabs { BrowserTab, css, role, wait }
-import ../helpers {
-  choose_start, notices, open_drill, open_small, save_in_another_tab, saved, site,
-}
+import ../helpers { choose_start, notices, open_drill, open_small, save_in_another_tab, saved }
 import ../rules/drill { Drill }
 import ../rules/example
+import ../rules/example_drills { site }
 
 with test_tabs
 

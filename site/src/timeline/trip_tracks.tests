@@ -1,7 +1,6 @@
 import test_tabs { css }
-import ../helpers {
-  landing_example, open_drill, open_small, scrub, truck_from_the_chapel, two_boats,
-}
+import ../helpers { open_drill, open_small, roll_call }
+import ../rules/example_drills { landing_example, truck_from_the_chapel, two_boats }
 import ../rules/journey { trip }
 import ../rules/village { chapel, islet, school, shore }
 
@@ -32,16 +31,13 @@ test "a trip that brings nobody is drawn as idle, and its panel calls it no succ
 
 test "the map and the roll call follow people from home to the shelter" {
   tab = open_small([trip(:truck, 0, shore, school)])
-  scrub(tab, 39)
-  expect tab.texts(css(".roll-call li")) == ["25 at home", "0 aboard", "0 in shelter"]
+  expect roll_call(tab, 39) == ["25 at home", "0 aboard", "0 in shelter"]
 
-  scrub(tab, 60)
-  expect tab.texts(css(".roll-call li")) == ["16 at home", "9 aboard", "0 in shelter"]
+  expect roll_call(tab, 60) == ["16 at home", "9 aboard", "0 in shelter"]
   expect tab.name_of(css(".vehicle.truck")) == "Truck, 9 aboard"
   expect tab.attribute(css(".vehicle.truck"), "style") == "translate: 400px 300px;"
 
-  scrub(tab, 70)
-  expect tab.texts(css(".roll-call li")) == ["16 at home", "0 aboard", "9 in shelter"]
+  expect roll_call(tab, 70) == ["16 at home", "0 aboard", "9 in shelter"]
   expect tab.texts(css(".place .count")) == ["5", "9/20", "11", "0/10"]
 }
 
