@@ -84,3 +84,11 @@ pub fn marks(tab: BrowserTab, place: Str) -> (Int, Int) {
     tab.count(css(".flag[aria-label^='{place}'] .mark")),
   )
 }
+
+// How many places, families, routes, trips and keyframes there are.
+pub fn inventory(tab: BrowserTab) -> List<Int> {
+  open = saved(tab)
+  (places, routes) = (open.village.places, open.village.routes)
+  families = places.flat_map(it => it.families())
+  [places.size, families.size, routes.size, open.trips.size, open.storm.keyframes.size]
+}

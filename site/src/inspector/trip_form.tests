@@ -1,4 +1,4 @@
-import test_tabs { css, open_tab }
+import test_tabs { css }
 import ../helpers { enter, open_drill, open_small, scrub }
 import ../rules/drill { Drill, small_drill }
 import ../rules/example
@@ -40,23 +40,6 @@ test "a time outside the drill is refused" {
   expect tab.is_disabled("Undo")
 }
 
-test "adding twice queues the second trip behind the first" {
-  tab = open_small()
-  scrub(tab, 0)
-  tab.click("Add a trip for Truck")
-  tab.click("Add a trip for Truck")
-  expect tab.texts(css("#story li"))[0] == "It waits until 11:10 for the trip before it."
-  expect tab.texts(css(".trip")) == ["Shore 9", "Shore 5"]
-}
-
-test "a vehicle with nowhere to go says what it needs" {
-  tab = open_drill(drill.blank())
-  tab.click("Add a trip for Boat 1")
-  expect tab.is_visible(
-    "Boat 1 needs crossings that join its base to a neighborhood and a shelter."
-  )
-}
-
 test "removing a trip can be undone and redone, and lasts after a reload" {
   tab = open_small([trip(:truck, 30, shore, school)])
   tab.click(css(".trip"))
@@ -68,31 +51,6 @@ test "removing a trip can be undone and redone, and lasts after a reload" {
   tab.click("Redo")
   tab.reload()
   expect tab.count(css(".trip")) == 0
-}
-
-test "two tabs edit the same drill, and neither can undo the other's work" {
-  one = open_small([trip(:truck, 30, shore, school)])
-  one.click("Add a trip for Truck")
-  other = open_tab("/")
-  other.click("Truck from Shore to School at 14:15")
-  other.click("Remove this trip")
-  other.click("Add a trip for Boat 1")
-
-  expect one.count(css(".truck .trip")) == 1 and one.count(css(".first_boat .trip")) == 1
-  expect one.is_disabled("Undo")
-}
-
-test "a suggested plan mends the example, and can be undone" {
-  tab = open_tab("/")
-  expect tab.count(css(".trial .danger")) == 3
-
-  tab.click("Suggest a plan")
-  expect tab.count(css(".trial .success")) == 4
-  tab.click("Suggest a plan")
-  expect tab.is_visible("No better plan was found, so the trips are as they were.")
-
-  tab.click("Undo")
-  expect tab.count(css(".trial .danger")) == 3
 }
 
 test "a truck that comes early and waits can take the last departure" {

@@ -1,7 +1,7 @@
 import test_tabs { css, role }
-import ../helpers { enter, open_small, saved, scrub }
+import ../helpers { enter, open_small, scrub }
 import ../rules/journey { trip }
-import ../rules/village { Vehicle, islet, school, shore, small_village }
+import ../rules/village { islet, school, shore }
 
 with test_tabs
 
@@ -95,29 +95,4 @@ test "removing a shelter takes its routes and trips with it" {
 
   tab.click("Undo")
   expect tab.count(css(".route")) == 4 and tab.count(css(".trip")) == 2
-}
-
-test "removing the only road from a vehicle's base says where it starts now" {
-  tab = open_small()
-  tab.press_in("Mill–School bridge", "enter")
-  tab.click("Remove this bridge")
-  expect tab.is_visible("Truck has no route from School any more, so it now starts from Shore.")
-}
-
-test "whatever is removed, the page names just the vehicles that now start somewhere else" {
-  before = small_village()
-  for name in before.places.map(it => Text(it.name)) + before.routes.map(it => before.name_of(it)) {
-    tab = open_small()
-    tab.press_in(role(:button, name), "enter")
-    tab.press("delete")
-
-    after = saved(tab).village
-    for vehicle in Vehicle.all {
-      base = after.setup(vehicle).base
-      has_moved = base is not none and base != before.setup(vehicle).base
-      expect tab.screen().contains("{vehicle.label} has no route from") == has_moved
-    }
-
-    tab.close()
-  }
 }

@@ -156,3 +156,15 @@ test "a trip that's added picks up those who are left waiting, and the help expl
   expect tab.has_text(css(".help"), "Change vehicles")
     and tab.has_text(css(".help"), "Only for waiting")
 }
+
+test "the fourth count and the shelter's flag fit, in a window of any width" {
+  tab = open_drill(landing_example(example.san_isidro().trips))
+  tab.click(role(:button, "Chapel"))
+  for width in [1400, 900, 620, 390] {
+    tab.resize(width, 900)
+    expect not tab.overflows_horizontally(css("html"))
+    boxes =
+      tab.bounding_boxes(css(if width < 600 { ".roll-call li" } else { ".roll-call li, .flag" }))
+    for box in boxes { expect boxes.count(other => other.overlaps(box)) == 1 }
+  }
+}

@@ -1,7 +1,6 @@
-import test_tabs { BrowserTab, css, open_tab, role, wait }
-import ../helpers { notices, open_drill, open_small, saved, stranded }
+import test_tabs { BrowserTab, css, open_tab, role }
+import ../helpers { inventory, open_small, saved }
 import ../rules/drill { small_drill }
-import ../rules/example
 import ../rules/journey { trip }
 import ../rules/village { islet, school, shore }
 
@@ -68,28 +67,6 @@ test "Delete and Backspace don't remove what's being edited in the side panel" {
   tab.click("Keyframe at 13:10")
   tab.press_in("Radius", "backspace")
   expect tab.count(css(".keyframe")) == 4
-}
-
-test "the page says what went with a place, whether a key or its button removes it" {
-  for is_by_key in [true, false] {
-    tab = open_drill(example.san_isidro())
-    tab.click(role(:button, "Isla Puti"))
-    if is_by_key { tab.press("delete") } else { tab.click("Remove Isla Puti") }
-    expect notices(tab)
-      == ["Removed Isla Puti, with 6 families, 2 routes and 3 trips. Undo brings them back."]
-
-    tab.click("Undo")
-    expect saved(tab) == example.san_isidro() and stranded(tab) == [0, 19, 19, 34]
-    tab.close()
-  }
-}
-
-// How many places, families, routes, trips and keyframes there are.
-fn inventory(tab: BrowserTab) -> List<Int> {
-  open = saved(tab)
-  (places, routes) = (open.village.places, open.village.routes)
-  families = places.flat_map(it => it.families())
-  [places.size, families.size, routes.size, open.trips.size, open.storm.keyframes.size]
 }
 
 fn expect_keys_remove_nothing(tab: BrowserTab) {
@@ -166,25 +143,4 @@ test "the keys still edit text in the side panel" {
   tab.type("Name", "Mills")
   tab.press("backspace")
   expect tab.value("Name") == "Mill"
-}
-
-test "whichever place is removed, and if Redo removes it again, the page counts just what's gone" {
-  set_time_limit(120s)
-  for place in example.san_isidro().village.places {
-    tab = open_drill(example.san_isidro())
-    before = inventory(tab)
-    tab.press_in(role(:button, place.name), "enter")
-    tab.press("delete")
-    [_, families, routes, trips, _] =
-      List.filled_by(5, i => before[i] - inventory(tab)[i]) else panic("there are five counts")
-    words = "Removed {place.name}, with {families.with_noun("family", "families")}, {routes.with_noun("route")} and {trips.with_noun("trip")}. Undo brings them back."
-    expect notices(tab).filter(it => it.starts_with("Removed")) == [words]
-
-    wait(10s)
-    tab.press("ctrl+z")
-    expect notices(tab) == [] and saved(tab) == example.san_isidro()
-    tab.press("ctrl+shift+z")
-    expect notices(tab) == [words]
-    tab.close()
-  }
 }

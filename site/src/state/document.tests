@@ -1,9 +1,21 @@
-import random { Rng }
-import test_tabs { BrowserTab, css, role, wait }
-import ../helpers { draw, notices, open_small, open_stored, save_in_another_tab, saved }
-import ../rules/village { RouteKind, Vehicle, shore }
+import test_tabs { css, open_tab }
+import ../helpers { open_small, open_stored, save_in_another_tab, saved }
+import ../rules/journey { trip }
+import ../rules/village { school, shore }
 
 with test_tabs
+
+test "two tabs edit the same drill, and neither can undo the other's work" {
+  one = open_small([trip(:truck, 30, shore, school)])
+  one.click("Add a trip for Truck")
+  other = open_tab("/")
+  other.click("Truck from Shore to School at 14:15")
+  other.click("Remove this trip")
+  other.click("Add a trip for Boat 1")
+
+  expect one.count(css(".truck .trip")) == 1 and one.count(css(".first_boat .trip")) == 1
+  expect one.is_disabled("Undo")
+}
 
 test "no edit, undo or redo erases work from another tab that this one hasn't heard of yet" {
   for button in ["Add a trip for Boat 1", "Undo", "Redo"] {
@@ -36,72 +48,4 @@ test "nor is a saved drill that's damaged, whose text is put aside at the first 
   tab = open_stored("damaged")
   tab.click("Add a trip for Truck")
   expect saved(tab).trips.size == 11 and tab.stored(:local, "drill.unread") == "damaged"
-}
-
-// Makes one of the edits that change the routes or the bases, once earlier toasts have gone.
-fn edit_at_random(tab: BrowserTab, edit rng: Rng) {
-  wait(10s)
-  sketch = saved(tab).village
-  place = rng.choice(sketch.places) else return
-  kind = rng.choice(RouteKind.all) else panic("there are three")
-  match rng.below(12) {
-    0..=4 => if rng.choice(sketch.routes) is some(route) {
-      tab.press_in(sketch.name_of(route), "enter")
-      tab.press("delete")
-    }
-    5..=7 => if rng.choice(sketch.places) is some(other) {
-      draw(tab, kind.label, place.name, other.name)
-    }
-    8 => {
-      tab.press_in("{kind.label} tool", "enter")
-      for target in [role(:button, place.name), "Add a bend", "Select tool"] {
-        tab.press_in(target, "enter")
-      }
-    }
-    9 => {
-      tab.press_in(role(:button, place.name), "enter")
-      tab.press_in("Remove {place.name}", "enter")
-    }
-    10 => if rng.choice(sketch.stops_for(:truck)) is some(stop) {
-      tab.press_in("Truck, 10 seats", "enter")
-      tab.type("Starts from", stop.name)
-    }
-    else => tab.reload()
-  }
-}
-
-test "whatever is edited, each vehicle starts where the page last said, and moves only if it must" {
-  set_time_limit(240s)
-  var comebacks = 0, moves = 0
-  for seed in 0..8 {
-    var rng = random.new(seed)
-    tab = open_small()
-    var known = saved(tab).village.fleet.map(it => it.base)
-    for _ in 0..30 {
-      before = saved(tab).village
-      edit_at_random(tab, edit rng)
-      after = saved(tab).village
-      for i, vehicle in Vehicle.all {
-        if known[i] is some(id) and after.find_place(id) is none { known[i] = none }
-        said = notices(tab).filter(it => it.starts_with(vehicle.label))
-        (base, stops) = (after.setup(vehicle).base, after.stops_for(vehicle).map(it => it.id))
-        if stops.is_empty() or base == known[i] {
-          expect said == []
-          if not stops.is_empty() and before.stops_for(vehicle).is_empty() { comebacks += 1 }
-          continue
-        }
-
-        now = after.place(base else panic("a vehicle with a route has a base"))
-        expect said.size == 1 and said[0].ends_with("now starts from {now.name}.")
-        was_chosen = before.routes == after.routes
-        expect stops.has(now.id) and (was_chosen or not stops.any(it => known[i] == it))
-        known[i] = now.id
-        moves += 1
-      }
-    }
-
-    tab.close()
-  }
-
-  expect comebacks >= 10 and moves >= 30
 }

@@ -1,11 +1,48 @@
 // What the page says after an edit, of all that the edit changed.
 import test_tabs { BrowserTab, css, role, wait }
-import ../helpers { choose_start, notices, open_drill, open_small, save_in_another_tab, saved }
+import ../helpers {
+  choose_start, inventory, notices, open_drill, open_small, save_in_another_tab, saved, stranded,
+}
 import ../rules/drill { Drill }
 import ../rules/example
 import ../rules/example_drills { site }
 
 with test_tabs
+
+test "the page says what went with a place, whether a key or its button removes it" {
+  for is_by_key in [true, false] {
+    tab = open_drill(example.san_isidro())
+    tab.click(role(:button, "Isla Puti"))
+    if is_by_key { tab.press("delete") } else { tab.click("Remove Isla Puti") }
+    expect notices(tab)
+      == ["Removed Isla Puti, with 6 families, 2 routes and 3 trips. Undo brings them back."]
+
+    tab.click("Undo")
+    expect saved(tab) == example.san_isidro() and stranded(tab) == [0, 19, 19, 34]
+    tab.close()
+  }
+}
+
+test "whichever place is removed, and if Redo removes it again, the page counts just what's gone" {
+  set_time_limit(120s)
+  for place in example.san_isidro().village.places {
+    tab = open_drill(example.san_isidro())
+    before = inventory(tab)
+    tab.press_in(role(:button, place.name), "enter")
+    tab.press("delete")
+    [_, families, routes, trips, _] =
+      List.filled_by(5, i => before[i] - inventory(tab)[i]) else panic("there are five counts")
+    words = "Removed {place.name}, with {families.with_noun("family", "families")}, {routes.with_noun("route")} and {trips.with_noun("trip")}. Undo brings them back."
+    expect notices(tab).filter(it => it.starts_with("Removed")) == [words]
+
+    wait(10s)
+    tab.press("ctrl+z")
+    expect notices(tab) == [] and saved(tab) == example.san_isidro()
+    tab.press("ctrl+shift+z")
+    expect notices(tab) == [words]
+    tab.close()
+  }
+}
 
 test "removing a shelter tells all that it changed, and Redo tells only of the removal" {
   tab = open_drill(example.san_isidro())

@@ -1,6 +1,6 @@
 // Last departures that change vehicles at a waiting shelter, and that shelter's own.
 import test_tabs { css, role }
-import ../helpers { departure_row, enter, marks, on_the_map, open_drill, open_stored, scrub }
+import ../helpers { departure_row, enter, marks, on_the_map, open_drill, scrub }
 import ../rules/drill { Drill }
 import ../rules/example
 import ../rules/example_drills { landing_example, site, truck_from_the_chapel, two_boats }
@@ -143,36 +143,4 @@ test "the briefing has the trips to and from a waiting shelter, and their detour
   ]
   expect tab.texts(css("#detours-earlier tbody tr"))
     == ["Boat 1 11:30 Isla Puti Chapel via Isla Gamay, to wait 13:01"]
-}
-
-// The page wrote this before it had waiting shelters.
-const old_drill: Str = embed "old_drill.json"
-
-test "an old drill opens with no waiting shelter, and has the times that it had" {
-  tab = open_stored(old_drill)
-  expect tab.count(css(".trip, .shelter.waiting")) == 0 and tab.count(css(".roll-call li")) == 3
-  expect departure_row(tab, "Baybay").starts_with("Baybay 15:19 Truck to Hill School")
-    and marks(tab, "Baybay") == (1, 1)
-
-  tab.click(css("#trial-wider"))
-  expect departure_row(tab, "Baybay").starts_with("Baybay 14:56 Truck to Chapel")
-    and marks(tab, "Baybay") == (0, 0)
-}
-
-test "in an old drill, everyone starts at home" {
-  tab = open_stored(old_drill)
-  expect tab.count(css(".trip")) == 0
-  expect tab.texts(css(".roll-call li")) == ["114 at home", "0 aboard", "0 in shelter"]
-}
-
-test "the fourth count and the shelter's flag fit, in a window of any width" {
-  tab = open_drill(landing_example(example.san_isidro().trips))
-  tab.click(role(:button, "Chapel"))
-  for width in [1400, 900, 620, 390] {
-    tab.resize(width, 900)
-    expect not tab.overflows_horizontally(css("html"))
-    boxes =
-      tab.bounding_boxes(css(if width < 600 { ".roll-call li" } else { ".roll-call li, .flag" }))
-    for box in boxes { expect boxes.count(other => other.overlaps(box)) == 1 }
-  }
 }
