@@ -1,5 +1,5 @@
-// Proposes trips, which are then judged by the same rehearsal as anyone's.
-import ./clock { Minute }
+// The suggested plan. Its trips are judged by the same rehearsal as anyone's.
+import ./clock
 import ./course { in_reach }
 import ./drill { Drill }
 import ./journey { Trip, Wait, boarding_minutes }
@@ -69,28 +69,37 @@ fn unused_id(drill: Drill, proposed: [Trip]) -> Int {
 fn soonest_load(drill: Drill, network: Network, before: Draft, home: Int, stops: [Place]) -> Step? {
   var options = next_trips(drill, network, before, home, drill.village.ordinary_shelters())
   for stop in stops {
-    // The shelter may have more room once the pick-ups that are already planned have left.
-    pick_ups = before.rehearsal.journeys.filter(it => it.trip.home == stop.id)
-    for not_before in [some(0), pick_ups.filter_map(it => it.sets_out).max()].filter_map(it => it) {
-      landings = next_trips(drill, network, before, home, [copy stop], not_before)
-      options += landings.filter_map(landing => {
-        if with_pick_ups(drill, network, landing, stop.id) is some(step) { return step }
-
-        // There's no time for another pick-up, but the last one may be able to wait for this load.
-        with_pick_ups(
-          drill,
-          network,
-          try without_last_pick_up(drill.village, network, landing, stop.id),
-          stop.id,
-        )
-      })
-    }
+    options += landings_at(drill, network, before, home, stop)
+      .filter_map(landing => taken_on(drill, network, landing, stop.id))
   }
 
   soonest(before, options.filter(it => {
     // It mustn't take places that an earlier choice was counting on.
     gain(before, it.draft) >= it.people and takes_everyone_on(it.draft.rehearsal)
   }))
+}
+
+// Each trip that could bring a load to a waiting shelter. It's tried at once, and again after the
+// pick-ups that are already planned have left, when the shelter may have more room.
+fn landings_at(
+  drill: Drill,
+  network: Network,
+  before: Draft,
+  home: Int,
+  stop: Place,
+) -> List<Step> {
+  at_once = next_trips(drill, network, before, home, [copy stop])
+  pick_ups = before.rehearsal.journeys.filter(it => it.trip.home == stop.id)
+  last_leaves = pick_ups.filter_map(it => it.sets_out).max() else return at_once
+  at_once + next_trips(drill, network, before, home, [copy stop], not_before: last_leaves)
+}
+
+// A landing with the pick-ups that take its load on. If there's no time for another pick-up, the
+// last one is planned again, since it may be able to wait for this load.
+fn taken_on(drill: Drill, network: Network, landing: Step, stop: Int) -> Step? {
+  if with_pick_ups(drill, network, landing, stop) is some(step) { return step }
+  reopened = try without_last_pick_up(drill.village, network, landing, stop)
+  with_pick_ups(drill, network, reopened, stop)
 }
 
 fn soonest(before: Draft, options: [Step]) -> Step? {
@@ -123,7 +132,7 @@ fn with_pick_ups(drill: Drill, network: Network, landing: Step, stop: Int) -> St
       step.draft,
       stop,
       drill.village.ordinary_shelters(),
-      last_arrival + boarding_minutes,
+      not_before: last_arrival + boarding_minutes,
     )
     pick_up = try soonest(step.draft, options.filter(it => gain(step.draft, it.draft) > 0))
     step = Step { ..pick_up, people: landing.people }
@@ -156,42 +165,4 @@ fn next_trips(
       some(Step { ends, people, draft: Draft { trips, rehearsal } })
     })
   })
-}
-
-// A first guess at a trip that someone is adding: from the most urgent waiting shelter where people
-// are left, or else neighborhood that still has people at home, to the nearest shelter with room.
-// An ordinary one comes first. It's none if the vehicle has nowhere to go.
-pub fn likely_trip(village: Village, under: Outlook, vehicle: Vehicle, starts: Minute) -> Trip? {
-  at_end = under.rehearsal.at_end
-  stops = village.waiting_shelters().filter(it => at_end.people_waiting_at(it.id) > 0)
-  homes = (under.by_urgency(stops) + under.by_urgency(village.neighborhoods())).filter(home => {
-    not shelters_in_reach(village, under.network, vehicle, home).is_empty()
-  })
-
-  home = try homes.min_by(
-    it => (it.is_neighborhood() and at_end.people_at_home(it.id) == 0, needs_no_trip(it))
-  )
-  left = at_end.households.filter(it => it.is_from(home.id) and not it.is_sheltered())
-  smallest = left.map(it => Int(it.family.size)).min() else 1
-  shelter = try shelters_in_reach(village, under.network, vehicle, home).min_by(it => {
-    is_full =
-      at_end.people_inside(it.id) + at_end.people_waiting_at(it.id) + smallest > it.capacity()
-    (is_full, it.is_for_waiting(), under.network.usual_minutes(vehicle, home.id, it.id) else 0)
-  })
-
-  Trip { id: 0, vehicle, starts, home: home.id, shelter: shelter.id }
-}
-
-fn needs_no_trip(home: Place) -> Bool {
-  families = home.families()
-  not families.is_empty() and families.all(it => it.starts_in is not none)
-}
-
-fn shelters_in_reach(
-  village: Village,
-  network: Network,
-  vehicle: Vehicle,
-  home: Place,
-) -> List<Place> {
-  in_reach(village, network, vehicle, home.id, village.destinations_from(home))
 }

@@ -2,6 +2,7 @@
 import widgets/toasts
 import ../rules/clock
 import ../rules/journey { Trip }
+import ../rules/new_trip
 import ../rules/planner
 import ../rules/village { Vehicle }
 import ./document
@@ -9,7 +10,12 @@ import ./results
 import ./selection
 
 pub fn add_trip(vehicle: Vehicle, starts: Int) {
-  trip = planner.likely_trip(document.village, results.shown, vehicle, clock.nearest(starts)) else {
+  trip = new_trip.likely_trip(
+    document.village,
+    results.shown,
+    vehicle,
+    clock.nearest(starts),
+  ) else {
     routes = if vehicle.is_boat { "crossings" } else { "roads" }
     toasts.show(
       "{vehicle.label} needs {routes} that join its base to a neighborhood and a shelter."
