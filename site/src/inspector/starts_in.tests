@@ -1,7 +1,10 @@
 // A family can start the drill in an ordinary shelter.
 import random
 import test_tabs { css, open_tab, role }
-import ../helpers { choose_start, departure_row, enter, on_the_map, open_drill, open_small, roll_call, saved, scrub, stranded }
+import ../helpers {
+  choose_start, departure_row, enter, on_the_map, open_drill, open_small, roll_call, saved, scrub,
+  stranded,
+}
 import ../rules/drill { Drill }
 import ../rules/example
 import ../rules/example_drills { site }

@@ -12,9 +12,9 @@ const warning_minutes = 30
 type Condition = open | closing | closed
 
 fn condition_of(route: Route) -> Condition {
-  closes = results.shown.network.closing_of(route.id) else return :open
-  if closes <= playback.minute { return :closed }
-  if closes <= playback.minute + warning_minutes { :closing } else { :open }
+  network = results.shown.network
+  if network.is_closed(route.id, playback.minute) { return :closed }
+  if network.is_closed(route.id, playback.minute + warning_minutes) { :closing } else { :open }
 }
 
 live traced = routes_of(selection.subject)

@@ -1,5 +1,5 @@
-// What the drill shows under the chosen storm: when each neighborhood has to leave, and who doesn't
-// reach a shelter.
+// What the drill shows under the chosen storm: each last departure, and who doesn't reach a
+// shelter.
 import ../rules/departure { LastDeparture }
 import ../state/document
 import ../state/results

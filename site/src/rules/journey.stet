@@ -12,8 +12,8 @@ pub const boarding_minutes = 10
 
 pub type Wait = Int where 0 <= it <= clock.length, "Give a wait from 0 to 480 minutes."
 
-// The vehicle goes from wherever it is to `home`, which is a neighborhood or a waiting shelter. It
-// waits there if it's told to, and takes people from there to `shelter`.
+// The vehicle goes from wherever it is to its pick-up, `home`, which is a neighborhood or a waiting
+// shelter. It waits there if it's told to, and takes people from there to `shelter`.
 pub data Trip {
   key id: Int,
   vehicle: Vehicle,
@@ -180,7 +180,7 @@ fn attempt(trip: Trip, links: [Link], place: Int?, starts: Int) -> Journey {
   sets_out = starts + to_home.sum(link => Int(link.minutes)) + trip.waits + boarding_minutes
   to_shelter = choose_way(links, trip.home, trip.shelter, sets_out) else return not_made
 
-  // No other way gets to the neighborhood sooner, so none leaves more time for the way out.
+  // No other way gets to the pick-up sooner, so none leaves more time for the way out.
   prove every other_in: List<Link> {
     every other_out: List<Link> {
       if would_succeed(links, trip, from, starts, other_in, other_out) {
@@ -240,7 +240,7 @@ fn play_out(trip: Trip, starts: Int, to_home: [Link], to_shelter: [Link]) -> Jou
   Journey { ..so_far, ends: carry.ends, outcome, sets_out, carrying: carry.stretches }
 }
 
-// The ids of the routes that it takes to the neighborhood, and of those that it takes from there.
+// The ids of the routes that it takes to the pick-up, and of those that it takes from there.
 pub fn Journey.routes(self) -> (List<Int>, List<Int>) {
   (@fetching.map(it => it.link.route), @carrying.map(it => it.link.route))
 }

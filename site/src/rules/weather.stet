@@ -55,21 +55,25 @@ pub fn Weather.wind_on(self, line: Line, minute: Int) -> Int {
   require -@variation.earlier <= minute <= clock.length
 
   (sweep, wider) = (@sweeps[minute + @variation.earlier], @variation.wider)
+
+  // The ceiling is too high if the storm is changing quickly, so this counts down from it to the
+  // first wind that passes the very test by which routes close. Working the wind out some other way
+  // could round it differently, and show a route open in a wind that's at its limit.
   for wind in reverse 1..=sweep.ceiling_on(line, wider) {
-    if sweep.reaches(line, wider, wind) { return wind }
+    if sweep.may_bring(line, wider, wind) { return wind }
   }
 
   0
 }
 
-// This is quicker than working out the wind, since most minutes' ceilings are under the limit.
-fn Weather.reaches(self, line: Line, minute: Int, limit: Wind) -> Bool {
+// This tests just one wind, so it's quicker than working out what the wind is.
+fn Weather.is_at_limit(self, line: Line, minute: Int, limit: Wind) -> Bool {
   require -@variation.earlier <= minute <= clock.length
   claim result == (@wind_on(line, minute) >= limit)
 
   sweep = @sweeps[minute + @variation.earlier]
-  proof reaches_less(sweep, line, @variation.wider, @wind_on(line, minute), limit)
-  sweep.reaches(line, @variation.wider, limit)
+  proof may_bring_less(sweep, line, @variation.wider, @wind_on(line, minute), limit)
+  sweep.may_bring(line, @variation.wider, limit)
 }
 
 fn Sweep.new(from: Shape, to: Shape) -> Sweep {
@@ -83,25 +87,29 @@ fn Sweep.new(from: Shape, to: Shape) -> Sweep {
   Sweep { from, to, halvings }
 }
 
-// Whether the ceiling comes to this wind in any of the sweep's smallest parts.
-fn Sweep.reaches(self, line: Line, wider: Percent, wind: Int) -> Bool {
+// Whether the ceiling comes to this wind in any of the sweep's smallest parts. A half is looked
+// into only if its own ceiling is that high.
+fn Sweep.may_bring(self, line: Line, wider: Percent, wind: Int) -> Bool {
   claim terminates
   decreases @halvings
 
   if @ceiling_on(line, wider) < wind { return false }
   if @halvings == 0 { return true }
   (first, second) = @halves()
-  first.reaches(line, wider, wind) or second.reaches(line, wider, wind)
+  first.may_bring(line, wider, wind) or second.may_bring(line, wider, wind)
 }
 
-// A wind that's reached has passed each weaker one.
-proof fn reaches_less(sweep: Sweep, line: Line, wider: Percent, wind: Int, less: Int) {
-  claim if less <= wind and sweep.reaches(line, wider, wind) { sweep.reaches(line, wider, less) }
+// A sweep that may bring a wind may bring each weaker one.
+proof fn may_bring_less(sweep: Sweep, line: Line, wider: Percent, wind: Int, less: Int) {
+  claim if less <= wind and sweep.may_bring(line, wider, wind) {
+    sweep.may_bring(line, wider, less)
+  }
+
   decreases sweep.halvings
 
   if sweep.halvings == 0 { return }
-  reaches_less(sweep.halves().0, line, wider, wind, less)
-  reaches_less(sweep.halves().1, line, wider, wind, less)
+  may_bring_less(sweep.halves().0, line, wider, wind, less)
+  may_bring_less(sweep.halves().1, line, wider, wind, less)
 }
 
 fn Sweep.halves(self) -> (Sweep, Sweep) {
@@ -133,7 +141,7 @@ pub fn Weather.closing_minute(self, line: Line, limit: Wind) -> Minute {
     or any minute in -@variation.earlier..result + 1 { @wind_on(line, minute) >= limit }
 
   for minute in -@variation.earlier..clock.length {
-    if @reaches(line, minute, limit) { return max(minute, 0) }
+    if @is_at_limit(line, minute, limit) { return max(minute, 0) }
   }
 
   clock.length

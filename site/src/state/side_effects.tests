@@ -1,6 +1,8 @@
 // What the page says after an edit, of all that the edit changed.
 import test_tabs { BrowserTab, css, role, wait }
-import ../helpers { choose_start, inventory, notices, open_drill, open_small, save_in_another_tab, saved, stranded }
+import ../helpers {
+  choose_start, inventory, notices, open_drill, open_small, save_in_another_tab, saved, stranded,
+}
 import ../rules/drill { Drill }
 import ../rules/example
 import ../rules/example_drills { site }
